@@ -1,0 +1,1 @@
+// Finds onward journeys for the passengers of a late flight.
