@@ -1,0 +1,112 @@
+// What the transfer desk passes in.
+
+import json { Json }
+
+pub type Id = Text where not it.is_empty(), "can't be blank"
+
+// Codes are compared exactly, so "doh" is refused rather than taken for another airport than "DOH".
+pub type Airport = Text where is_airport_code(it), "must be a code in capitals, such as DOH"
+
+pub type Minutes = u32
+
+// Go sends 0 for a field that was forgotten, which mustn't pass for a connection that takes no
+// time.
+pub type SomeMinutes = Int where 1 <= it <= 0xFFFF_FFFF
+
+// Where and when a flight leaves or lands. An airport with one terminal can leave its name blank.
+pub data Stop { airport: Airport, terminal: Text, time: Moment }
+
+pub data Flight { id: Id, departure: Stop, arrival: Stop, spare_seats: Size }
+  where departure.time < arrival.time, "must arrive after it departs"
+
+pub data Traveler {
+  name: Id,
+  // The airports that this person may leave through passport control.
+  may_enter_at: List<Airport> = [],
+}
+
+// People who travel together.
+pub data Party {
+  id: Id,
+  travelers: List<Traveler>,
+  // Where and when their late flight lands.
+  arrival: Stop,
+  destination: Airport,
+  checked_bags: Size,
+  // How much longer than others they need at each connection, as with a wheelchair.
+  extra_minutes: Minutes = 0,
+  // Parties with a higher priority choose first.
+  priority: Int = 0,
+}
+  where not travelers.is_empty(), "must have a traveler",
+    arrival.airport != destination, "is already at its destination"
+
+// The least time from landing at one terminal to leaving from another, or from the same one.
+pub data ConnectionTime {
+  airport: Airport,
+  from_terminal: Text,
+  to_terminal: Text,
+  people_minutes: SomeMinutes,
+  bag_minutes: SomeMinutes,
+  // Whether the way leads through passport control.
+  needs_entry: Bool = false,
+}
+
+pub data Policy {
+  // The most flights that one route may have.
+  max_flights: Int where it >= 1,
+}
+
+pub data Request {
+  // No connection is counted as starting before this.
+  now: Moment,
+  parties: List<Party> = [],
+  flights: List<Flight> = [],
+  connection_times: List<ConnectionTime> = [],
+  policy: Policy,
+}
+
+pub Request is Json
+
+// Two entries that can't be told apart, so that a plan would be ambiguous.
+pub type Duplicate = party(Text) | flight(Text) | connection_time(ConnectionTime)
+
+pub Duplicate is Shown {
+  fn text(self) -> Text {
+    match self {
+      :party(id) => "party {id} is listed twice"
+      :flight(id) => "flight {id} is listed twice"
+      :connection_time(row) => "the connection time at {row.airport} from terminal "
+        + "\"{row.from_terminal}\" to \"{row.to_terminal}\" is listed twice"
+    }
+  }
+}
+
+fn is_airport_code(code: Str) -> Bool {
+  not code.is_empty() and code.bytes.all(byte => byte is 'A'..='Z' | '0'..='9')
+}
+
+pub fn Party.can_enter(self, airport: Str) -> Bool {
+  @travelers.all(traveler => traveler.can_enter(airport))
+}
+
+pub fn Traveler.can_enter(self, airport: Str) -> Bool {
+  @may_enter_at.any(allowed => allowed == airport)
+}
+
+pub fn Request.refuse_duplicates(self) fails Duplicate {
+  var parties = Set<Text>(), flights = Set<Text>(), ways = Set<(Text, Text, Text)>()
+  for party in @parties {
+    if not parties.add(party.id) { fail :party(party.id) }
+  }
+
+  for flight in @flights {
+    if not flights.add(flight.id) { fail :flight(flight.id) }
+  }
+
+  for row in @connection_times {
+    if not ways.add((row.airport, row.from_terminal, row.to_terminal)) {
+      fail :connection_time(row)
+    }
+  }
+}
