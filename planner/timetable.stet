@@ -1,0 +1,48 @@
+// The flights and connection times of a request, and the rule for changing between flights.
+
+import ./request { ConnectionTime, Flight, Party, Request, Stop }
+
+// Why a party can't take a flight.
+pub type Obstacle = no_connection_time | needs_entry | too_soon_for_people | too_soon_for_bags
+
+pub type Timetable {
+  pub readonly now: Moment,
+  pub readonly flights: List<Flight>,
+  times_by_airport: Map<Text, List<ConnectionTime>>,
+}
+
+pub fn Timetable.new(request: Request) -> Timetable {
+  Timetable {
+    now: request.now,
+    flights: request.flights,
+    times_by_airport: request.connection_times.group_by(row => copy row.airport),
+  }
+}
+
+// Returns the connection time between two terminals of one airport, if the caller gave one.
+pub fn Timetable.connection_time(self, landing: Stop, departure: Stop) -> read ConnectionTime? {
+  if landing.airport != departure.airport { return none }
+
+  rows = try @times_by_airport.get(landing.airport)
+  rows.first_where(row => {
+    row.from_terminal == landing.terminal and row.to_terminal == departure.terminal
+  })
+}
+
+// A party that has already landed can't set off, or have its bags retagged, until it has a plan.
+pub fn Timetable.ready_at(self, landing: Stop) -> Moment { max(landing.time, @now) }
+
+// Returns what stops a party that lands at one stop from leaving at another, seats aside.
+pub fn Timetable.obstacle(self, party: Party, landing: Stop, departure: Stop) -> Obstacle? {
+  row = @connection_time(landing, departure) else return :no_connection_time
+  available = departure.time - @ready_at(landing)
+
+  if available < time_for_people(party, row) { return :too_soon_for_people }
+  if party.checked_bags > 0 and available < row.bag_minutes * 1m { return :too_soon_for_bags }
+  if row.needs_entry and not party.can_enter(landing.airport) { return :needs_entry }
+  none
+}
+
+pub fn time_for_people(party: Party, row: ConnectionTime) -> Duration {
+  (row.people_minutes + party.extra_minutes) * 1m
+}
