@@ -1,7 +1,7 @@
-import ./samples { at, connection, flight, party, request }
+import ./samples { at, connection, flight, party, request_with }
 
 fn sample() -> Request {
-  request([party("Rao", 1)], [flight("QR1", "DOH", 60, "LHR", 480)])
+  request_with([party("Rao", 1)], [flight("QR1", "DOH", 60, "LHR", 480)])
 }
 
 // Returns why the sample's JSON is refused after one edit.

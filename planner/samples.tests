@@ -48,7 +48,7 @@ pub fn connection(
 
 pub fn policy() -> Policy { Policy { max_flights: 3 } }
 
-pub fn request(parties: [Party], flights: [Flight]) -> Request {
+pub fn request_with(parties: [Party], flights: [Flight]) -> Request {
   Request {
     now: at(0),
     parties,

@@ -1,8 +1,8 @@
-import ./samples { at, connection, party, request, stop }
+import ./samples { at, connection, party, request_with, stop }
 
 // Returns what stops a party from leaving DOH at this minute. People need 45, and bags 60.
 fn obstacle_at(minute: Int, travelers: Party, now: Int = 0) -> Obstacle? {
-  timetable = Timetable(Request { ..request([], []), now: at(now) })
+  timetable = Timetable(Request { ..request_with([], []), now: at(now) })
   timetable.obstacle(travelers, stop("DOH", 0), stop("DOH", minute))
 }
 
@@ -40,7 +40,7 @@ test "a change of terminal needs its own time, in that direction, and may need e
     needs_entry: true,
   }
 
-  timetable = Timetable(Request { ..request([], []), connection_times: [across] })
+  timetable = Timetable(Request { ..request_with([], []), connection_times: [across] })
   var family = party("Rao", 3)
 
   expect timetable.obstacle(family, stop("DOH", 0, "1"), stop("DOH", 90, "2")) is none

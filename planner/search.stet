@@ -1,0 +1,95 @@
+// Finds the route that gets one party to its destination first.
+
+import ./request { Party, Request, Stop }
+import ./timetable { Timetable }
+
+// The flights to take, by their positions in the timetable.
+pub type Route = List<Size>
+
+pub type Network {
+  pub readonly timetable: Timetable,
+  pub readonly max_flights: Int,
+  // The flights that leave each airport.
+  departures: Map<Text, List<Size>>,
+  // For each flight, a number for the terminal at which it lands.
+  landing_terminals: List<Size>,
+  terminal_count: Size,
+}
+
+pub fn Network.new(request: Request) -> Network {
+  var departures = Map<Text, List<Size>>(), landing_terminals = List<Size>()
+  var numbers = Map<(Text, Text), Size>()
+  for index, flight in request.flights {
+    departures.get_or_insert(flight.departure.airport, []).push(index)
+    next = numbers.size
+    number = numbers.get_or_insert((flight.arrival.airport, flight.arrival.terminal), next)
+    landing_terminals.push(number)
+  }
+
+  Network {
+    timetable: Timetable(request),
+    max_flights: request.policy.max_flights,
+    departures,
+    landing_terminals,
+    terminal_count: numbers.size,
+  }
+}
+
+// Returns where and when the party lands, once it has taken these flights.
+pub fn Network.end_of(self, party: Party, route: [Size]) -> read Stop {
+  last = route.last() else return party.arrival
+  @timetable.flights[last].arrival
+}
+
+// Returns the earliest route whose connections the party can make, among the flights with room.
+pub fn Network.earliest_workable(self, party: Party, has_room: pure fn(Size) -> Bool) -> Route? {
+  @earliest(party, (landing, index) => {
+    has_room(index)
+      and @timetable.obstacle(party, landing, @timetable.flights[index].departure) is none
+  })
+}
+
+// Returns the route that arrives first, and of those, one with the fewest flights. If `can_take`
+// allows a flight after one landing, it has to allow it after an earlier one at that terminal too.
+//
+// Each round adds one flight to the routes from the round before. A route is only kept if nothing
+// so far lands at its terminal as early, since whatever follows it could follow that one instead.
+fn Network.earliest(self, party: Party, can_take: pure fn(Stop, Size) -> Bool) -> Route? {
+  var first_landings = List<Moment?>.filled(@terminal_count, none)
+  var best: Route? = none, best_arrival: Moment? = none
+  var routes: List<Route> = [[]], flights_left = @max_flights
+
+  while flights_left > 0 and not routes.is_empty() {
+    flights_left -= 1
+    var longer = Map<Size, Route>()
+    for route in routes {
+      landing = @end_of(party, route)
+      onward = @departures.get(landing.airport) else continue
+      for index in onward {
+        arrival = @timetable.flights[index].arrival
+        terminal = @landing_terminals[index]
+        if not is_sooner(arrival.time, best_arrival) { continue }
+        if not is_sooner(arrival.time, first_landings[terminal]) { continue }
+
+        is_there = arrival.airport == party.destination
+        if not (is_there or flights_left > 0) or not can_take(landing, index) { continue }
+
+        first_landings[terminal] = arrival.time
+        if is_there {
+          best = route + [index]
+          best_arrival = arrival.time
+        } else {
+          longer[terminal] = route + [index]
+        }
+      }
+    }
+
+    routes = longer.values()
+  }
+
+  best
+}
+
+fn is_sooner(time: Moment, so_far: Moment?) -> Bool {
+  if so_far is some(other) { time < other } else { true }
+}
