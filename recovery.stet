@@ -1,1 +1,15 @@
 // Finds onward journeys for the passengers of a late flight.
+
+import ./planner/proposal { Proposal, propose }
+import ./planner/request { Duplicate, Request }
+import ./planner/search { Network }
+import ./planner/seating { assign_routes }
+
+// Returns a proposal for each party, in the order that they were given.
+pub fn plan(request: Request) -> List<Proposal> fails Duplicate {
+  request.refuse_duplicates()
+
+  network = Network(request)
+  routes = assign_routes(network, request.parties)
+  List.filled_by(routes.size, index => propose(network, request.parties[index], routes[index]))
+}

@@ -1,0 +1,45 @@
+import ./planner/request { Flight, Party }
+import ./planner/samples { flight, party, request_with }
+
+// Returns each party's flights, as in "Rao: QR1 BA2".
+fn routes_for(parties: [Party], flights: [Flight]) -> List<Text> {
+  plan(request_with(parties, flights)).map(proposal => {
+    ids = proposal.legs.map(leg => leg.flight).join(" ")
+    "{proposal.party}: {if ids.is_empty() { "stranded" } else { ids }}"
+  })
+}
+
+fn two_flights(first_seats: Size, second_seats: Size) -> List<Flight> {
+  [
+    flight("QR1", "DOH", 60, "LHR", 480, first_seats),
+    flight("QR3", "DOH", 300, "LHR", 720, second_seats),
+  ]
+}
+
+test "no parties get no proposals" { expect routes_for([], two_flights(1, 1)).is_empty() }
+
+test "a family waits for a flight that takes all of it" {
+  expect routes_for([party("Rao", 4)], two_flights(3, 4)) == ["Rao: QR3"]
+  expect routes_for([party("Rao", 4)], two_flights(3, 3)) == ["Rao: stranded"]
+}
+
+test "larger parties choose first, and smaller ones fill the gaps" {
+  parties = [party("Kim", 1), party("Ali", 2), party("Rao", 3)]
+  expect routes_for(parties, two_flights(4, 2)) == ["Kim: QR1", "Ali: QR3", "Rao: QR1"]
+}
+
+test "priority comes before size, and a tie goes to the party listed first" {
+  parties = [party("Rao", 2), party("Ali", 2), Party { ..party("Kim", 1), priority: 1 }]
+  expect routes_for(parties, two_flights(2, 2)) == ["Rao: QR3", "Ali: stranded", "Kim: QR1"]
+}
+
+test "every leg needs room, and a stranded party holds no seats" {
+  flights = [flight("out", "DOH", 60, "FRA", 400, 3), flight("on", "FRA", 460, "LHR", 560, 2)]
+  parties = [party("Rao", 3), party("Ali", 2), party("Kim", 1), party("Ito", 1, "FRA")]
+  expect routes_for(parties, flights)
+    == ["Rao: stranded", "Ali: out on", "Kim: stranded", "Ito: out"]
+}
+
+test "a flight that's listed twice is refused, so that its seats aren't counted twice" {
+  expect plan(request_with([], two_flights(1, 1) + two_flights(1, 1))) fails :flight("QR1")
+}
