@@ -1,0 +1,104 @@
+package recovery
+
+import (
+	"errors"
+	"reflect"
+	"strings"
+	"sync"
+	"testing"
+	"time"
+)
+
+var landing = time.Date(2027, 1, 7, 23, 30, 0, 0, time.FixedZone("Doha", 3*60*60))
+
+// at returns the time that many minutes after the late flight lands.
+func at(minute int) time.Time { return landing.Add(time.Duration(minute) * time.Minute).UTC() }
+
+func sample() Request {
+	return Request{
+		Now: landing,
+		Parties: []Party{{
+			ID:          "Rao",
+			Travelers:   []Traveler{{"Asha", []string{"DOH"}}, {"ديف", []string{"DOH"}}},
+			Arrival:     Stop{"DOH", "", landing},
+			Destination: "LHR",
+			CheckedBags: 3,
+		}},
+		Flights: []Flight{
+			{"QR1", Stop{"DOH", "", at(90)}, Stop{"LHR", "4", at(510)}, 1},
+			{"QR3", Stop{"DOH", "", at(600)}, Stop{"LHR", "4", at(1020)}, 2},
+		},
+		ConnectionTimes: []ConnectionTime{{Airport: "DOH", PeopleMinutes: 45, BagMinutes: 60}},
+		Policy:          Policy{MaxFlights: 2},
+	}
+}
+
+func mustPlan(t *testing.T, request Request) []Proposal {
+	t.Helper()
+	proposals, err := Plan(request)
+	if err != nil {
+		t.Fatal(err)
+	}
+	return proposals
+}
+
+func expectEqual[T any](t *testing.T, got, want T) {
+	t.Helper()
+	if !reflect.DeepEqual(got, want) {
+		t.Errorf("got  %+v\nwant %+v", got, want)
+	}
+}
+
+func TestRoute(t *testing.T) {
+	proposal := mustPlan(t, sample())[0]
+	expectEqual(t, proposal.Party, "Rao")
+	expectEqual(t, proposal.Seats, 2)
+	expectEqual(t, proposal.Legs, []Leg{{"QR3", Stop{"DOH", "", at(600)}, Stop{"LHR", "4", at(1020)}}})
+}
+
+func TestEmptyLists(t *testing.T) {
+	request := sample()
+	request.Flights, request.ConnectionTimes = nil, nil
+	expectEqual(t, len(mustPlan(t, request)[0].Legs), 0)
+
+	request.Parties = nil
+	expectEqual(t, len(mustPlan(t, request)), 0)
+}
+
+func TestBadRequests(t *testing.T) {
+	for message, spoil := range map[string]func(*Request){
+		"now":                        func(r *Request) { r.Now = time.Time{} },
+		"parties[0].arrival.time":    func(r *Request) { r.Parties[0].Arrival.Time = time.Time{} },
+		"parties[0].travelers":       func(r *Request) { r.Parties[0].Travelers = nil },
+		"parties[0].extra_minutes":   func(r *Request) { r.Parties[0].ExtraMinutes = -1 },
+		"flights[1].spare_seats":     func(r *Request) { r.Flights[1].SpareSeats = -1 },
+		"flight QR1 is listed twice": func(r *Request) { r.Flights[1].ID = "QR1" },
+		"bag_minutes":                func(r *Request) { r.ConnectionTimes[0].BagMinutes = 0 },
+		"policy":                     func(r *Request) { r.Policy = Policy{} },
+		"year":                       func(r *Request) { r.Now = landing.AddDate(9000, 0, 0) },
+	} {
+		request := sample()
+		spoil(&request)
+		_, err := Plan(request)
+		if !errors.Is(err, ErrBadRequest) || !strings.Contains(err.Error(), message) {
+			t.Errorf("got %v, want a bad request that mentions %q", err, message)
+		}
+	}
+}
+
+func TestCallsAtTheSameTime(t *testing.T) {
+	want := mustPlan(t, sample())
+	var desks sync.WaitGroup
+	for range 8 {
+		desks.Add(1)
+		go func() {
+			defer desks.Done()
+			for range 100 {
+				got, err := Plan(sample())
+				expectEqual(t, err, nil)
+				expectEqual(t, got, want)
+			}
+		}()
+	}
+	desks.Wait()
+}

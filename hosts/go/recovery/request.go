@@ -1,0 +1,72 @@
+package recovery
+
+import "time"
+
+// These types mirror planner/request.stet. A zero time is left out of the JSON, so that a
+// forgotten one is refused instead of meaning the year 1.
+
+// Request is everything that one plan is made from.
+type Request struct {
+	// No connection is counted as starting before Now.
+	Now             time.Time        `json:"now,omitzero"`
+	Parties         []Party          `json:"parties,omitempty"`
+	Flights         []Flight         `json:"flights,omitempty"`
+	ConnectionTimes []ConnectionTime `json:"connection_times,omitempty"`
+	Policy          Policy           `json:"policy"`
+}
+
+// Stop is where and when a flight leaves or lands.
+type Stop struct {
+	// Airport is a code in capitals, such as DOH.
+	Airport string `json:"airport"`
+	// Terminal can be blank at an airport that has only one.
+	Terminal string    `json:"terminal"`
+	Time     time.Time `json:"time,omitzero"`
+}
+
+// Flight is one takeoff and landing. Its ID has to be unique, so add the date if a number repeats.
+type Flight struct {
+	ID         string `json:"id"`
+	Departure  Stop   `json:"departure"`
+	Arrival    Stop   `json:"arrival"`
+	SpareSeats int    `json:"spare_seats"`
+}
+
+// Traveler is one person, who needs one seat.
+type Traveler struct {
+	Name string `json:"name"`
+	// MayEnterAt lists the airports that this person may leave through passport control.
+	MayEnterAt []string `json:"may_enter_at,omitempty"`
+}
+
+// Party is people who travel together.
+type Party struct {
+	ID        string     `json:"id"`
+	Travelers []Traveler `json:"travelers"`
+	// Arrival is where and when their late flight lands.
+	Arrival     Stop   `json:"arrival"`
+	Destination string `json:"destination"`
+	CheckedBags int    `json:"checked_bags"`
+	// ExtraMinutes is how much longer than others they need at each connection.
+	ExtraMinutes int `json:"extra_minutes"`
+	// Parties with a higher Priority choose first.
+	Priority int `json:"priority"`
+}
+
+// ConnectionTime is the least time from landing at one terminal to leaving from another, or from
+// the same one. No connection is proposed without one.
+type ConnectionTime struct {
+	Airport       string `json:"airport"`
+	FromTerminal  string `json:"from_terminal"`
+	ToTerminal    string `json:"to_terminal"`
+	PeopleMinutes int    `json:"people_minutes"`
+	BagMinutes    int    `json:"bag_minutes"`
+	// NeedsEntry says that the way leads through passport control.
+	NeedsEntry bool `json:"needs_entry"`
+}
+
+// Policy is what the airline offers to passengers who missed a connection.
+type Policy struct {
+	// MaxFlights is the most flights that one route may have.
+	MaxFlights int `json:"max_flights"`
+}
