@@ -12,7 +12,9 @@ pub fn plan(request: Request) -> List<Proposal> fails Duplicate {
 
   network = Network(request)
   routes = assign_routes(network, request.parties)
-  List.filled_by(routes.size, index => propose(network, request.parties[index], routes[index]))
+  List.filled_by(routes.size, index => {
+    propose(network, request.policy, request.parties[index], routes[index])
+  })
 }
 
 // What's wrong with a request, in words for the caller.

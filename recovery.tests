@@ -1,5 +1,6 @@
+import ./planner/care { Hotel, TerminalPlace, Wait }
 import ./planner/request { Flight, Party }
-import ./planner/samples { flight, party, request_with }
+import ./planner/samples { at, flight, party, request_with }
 
 // Returns each party's flights, as in "Rao: QR1 BA2".
 fn routes_for(parties: [Party], flights: [Flight]) -> List<Text> {
@@ -42,4 +43,31 @@ test "every leg needs room, and a stranded party holds no seats" {
 
 test "a flight that's listed twice is refused, so that its seats aren't counted twice" {
   expect plan(request_with([], two_flights(1, 1) + two_flights(1, 1))) fails :flight("QR1")
+}
+
+test "each wait has its own care, and entry at the hub isn't entry elsewhere" {
+  flights = [flight("out", "DOH", 600, "FRA", 960), flight("on", "FRA", 1500, "LHR", 1600)]
+  slow = Party { ..party("Rao", 2), extra_minutes: 20 }
+  [at_hub, abroad] = plan(request_with([slow], flights))[0].waits else panic("expected two waits")
+
+  // They leave the hotel in time for a trip of 60 minutes, a connection of 45 and their own 20.
+  hotel = Hotel { rooms: 1, check_in: at(60), check_out: at(475) }
+  expect at_hub
+    == Wait { airport: "DOH", from: at(0), until: at(600), meals: 4, shelter: :hotel(hotel) }
+
+  inside = TerminalPlace {
+    places: 2,
+    why_no_hotel: :cannot_enter,
+    cannot_enter: ["Rao 1", "Rao 2"],
+  }
+
+  expect abroad
+    == Wait { airport: "FRA", from: at(960), until: at(1500), meals: 4, shelter: :terminal(inside) }
+}
+
+test "a stranded party is cared for too, and the time it has already waited counts" {
+  given = Request { ..request_with([party("Rao", 1)], []), now: at(180) }
+  hotel = Hotel { rooms: 1, check_in: at(240), check_out: at(1560) }
+  expect plan(given)[0].waits
+    == [Wait { airport: "DOH", from: at(0), until: at(1620), meals: 6, shelter: :hotel(hotel) }]
 }

@@ -1,8 +1,10 @@
 // What the transfer desk gets back for each party.
 
 import json { Json }
-import ./request { Party, Stop }
+import ./care { FreeTime, Wait, care_for }
+import ./request { ConnectionTime, Party, Policy, Stop }
 import ./search { Network }
+import ./timetable { Timetable, time_for_people }
 
 pub data Leg { flight: Text, departure: Stop, arrival: Stop }
 
@@ -12,15 +14,62 @@ pub data Proposal {
   seats: Size,
   // This is empty if the party is stranded.
   legs: List<Leg>,
+  // The wait before each leg. A stranded party has one, which lasts as long as the policy says.
+  waits: List<Wait>,
 }
 
 pub Proposal is Json
 
-pub fn propose(network: Network, party: Party, route: [Size]) -> Proposal {
+pub fn propose(network: Network, policy: Policy, party: Party, route: [Size]) -> Proposal {
+  timetable = network.timetable
   legs = route.map(index => {
-    flight = network.timetable.flights[index]
+    flight = timetable.flights[index]
     Leg { flight: flight.id, departure: flight.departure, arrival: flight.arrival }
   })
 
-  Proposal { party: party.id, seats: party.travelers.size, legs }
+  waits = if legs.is_empty() {
+    [stranded_wait(timetable, policy, party)]
+  } else {
+    List.filled_by(legs.size, step => {
+      wait_between(
+        timetable,
+        policy,
+        party,
+        landing_before(party, legs, step),
+        legs[step].departure,
+      )
+    })
+  }
+
+  Proposal { party: party.id, seats: party.travelers.size, legs, waits }
+}
+
+fn landing_before(party: Party, legs: [Leg], step: Size) -> read Stop {
+  if step == 0 { party.arrival } else { legs[step - 1].arrival }
+}
+
+fn connection_on_route(
+  timetable: Timetable,
+  landing: Stop,
+  departure: Stop,
+) -> read ConnectionTime {
+  timetable.connection_time(landing, departure) else panic("a route has a connection with no time")
+}
+
+fn wait_between(
+  timetable: Timetable,
+  policy: Policy,
+  party: Party,
+  landing: Stop,
+  departure: Stop,
+) -> Wait {
+  to_gate = time_for_people(party, connection_on_route(timetable, landing, departure))
+  free = FreeTime { from: timetable.ready_at(landing), until: departure.time - to_gate }
+  care_for(policy, party, landing, departure.time, free)
+}
+
+fn stranded_wait(timetable: Timetable, policy: Policy, party: Party) -> Wait {
+  from = timetable.ready_at(party.arrival)
+  until = from + policy.stranded_care_minutes * 1m
+  care_for(policy, party, party.arrival, until, FreeTime { from, until })
 }

@@ -55,6 +55,18 @@ pub data ConnectionTime {
 pub data Policy {
   // The most flights that one route may have.
   max_flights: Int where it >= 1,
+  // A wait this long earns a meal, and then another for each interval after that.
+  first_meal_minutes: SomeMinutes,
+  meal_interval_minutes: SomeMinutes,
+  // A wait this long earns a hotel, or else a place inside the terminal.
+  rest_after_minutes: SomeMinutes,
+  // The trip between the terminal and a hotel, each way, with passport control and security.
+  hotel_trip_minutes: SomeMinutes,
+  // The shortest stay that's worth the trip.
+  shortest_stay_minutes: SomeMinutes,
+  guests_per_room: Int where it >= 1,
+  // How far ahead to arrange care for a party that has no route.
+  stranded_care_minutes: SomeMinutes,
 }
 
 pub data Request {

@@ -46,7 +46,18 @@ pub fn connection(
   }
 }
 
-pub fn policy() -> Policy { Policy { max_flights: 3 } }
+pub fn policy() -> Policy {
+  Policy {
+    max_flights: 3,
+    first_meal_minutes: 120,
+    meal_interval_minutes: 300,
+    rest_after_minutes: 480,
+    hotel_trip_minutes: 60,
+    shortest_stay_minutes: 240,
+    guests_per_room: 2,
+    stranded_care_minutes: 1440,
+  }
+}
 
 pub fn request_with(parties: [Party], flights: [Flight]) -> Request {
   Request {

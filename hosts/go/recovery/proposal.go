@@ -1,5 +1,7 @@
 package recovery
 
+import "time"
+
 // Proposal is the plan for one party. Its times are in UTC.
 type Proposal struct {
 	Party string `json:"party"`
@@ -7,6 +9,8 @@ type Proposal struct {
 	Seats int `json:"seats"`
 	// Legs is empty if the party is stranded.
 	Legs []Leg `json:"legs"`
+	// Waits has the wait before each leg. A stranded party has one, as long as the policy says.
+	Waits []Wait `json:"waits"`
 }
 
 // Leg is one flight of a route.
@@ -15,3 +19,45 @@ type Leg struct {
 	Departure Stop   `json:"departure"`
 	Arrival   Stop   `json:"arrival"`
 }
+
+// Wait is a party's time at one airport, and the care that it needs there.
+type Wait struct {
+	Airport string    `json:"airport"`
+	From    time.Time `json:"from"`
+	Until   time.Time `json:"until"`
+	// Meals is the number for the whole party.
+	Meals   int     `json:"meals"`
+	Shelter Shelter `json:"shelter"`
+}
+
+// Shelter is where a party rests. Only the fields for its Kind are set.
+type Shelter struct {
+	Kind ShelterKind `json:"kind"`
+
+	// For a Hotel. Leaving it at CheckOut is in time for the next flight.
+	Rooms    int       `json:"rooms"`
+	CheckIn  time.Time `json:"check_in"`
+	CheckOut time.Time `json:"check_out"`
+
+	// For the Terminal. CannotEnter names the travelers who aren't marked as able to enter.
+	Places      int        `json:"places"`
+	WhyNoHotel  WhyNoHotel `json:"why_no_hotel"`
+	CannotEnter []string   `json:"cannot_enter"`
+}
+
+// ShelterKind says whether a party rests outside the airport, inside it or not at all.
+type ShelterKind string
+
+const (
+	NotNeeded ShelterKind = "not_needed"
+	Hotel     ShelterKind = "hotel"
+	Terminal  ShelterKind = "terminal"
+)
+
+// WhyNoHotel says why a party has to rest inside the terminal.
+type WhyNoHotel string
+
+const (
+	CannotEnter   WhyNoHotel = "cannot_enter"
+	TooLittleTime WhyNoHotel = "too_little_time"
+)

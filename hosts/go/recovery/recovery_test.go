@@ -29,7 +29,16 @@ func sample() Request {
 			{"QR3", Stop{"DOH", "", at(600)}, Stop{"LHR", "4", at(1020)}, 2},
 		},
 		ConnectionTimes: []ConnectionTime{{Airport: "DOH", PeopleMinutes: 45, BagMinutes: 60}},
-		Policy:          Policy{MaxFlights: 2},
+		Policy: Policy{
+			MaxFlights:          2,
+			FirstMealMinutes:    120,
+			MealIntervalMinutes: 300,
+			RestAfterMinutes:    480,
+			HotelTripMinutes:    60,
+			ShortestStayMinutes: 240,
+			GuestsPerRoom:       2,
+			StrandedCareMinutes: 1440,
+		},
 	}
 }
 
@@ -54,6 +63,24 @@ func TestRoute(t *testing.T) {
 	expectEqual(t, proposal.Party, "Rao")
 	expectEqual(t, proposal.Seats, 2)
 	expectEqual(t, proposal.Legs, []Leg{{"QR3", Stop{"DOH", "", at(600)}, Stop{"LHR", "4", at(1020)}}})
+}
+
+func TestCare(t *testing.T) {
+	request := sample()
+	expectWait := func(want Shelter) {
+		t.Helper()
+		expectEqual(t, mustPlan(t, request)[0].Waits, []Wait{{"DOH", at(0), at(600), 4, want}})
+	}
+	expectWait(Shelter{Kind: Hotel, Rooms: 1, CheckIn: at(60), CheckOut: at(495)})
+
+	request.Now = at(300)
+	expectWait(Shelter{Kind: Terminal, Places: 2, WhyNoHotel: TooLittleTime, CannotEnter: []string{}})
+
+	request.Parties[0].Travelers[1].MayEnterAt = nil
+	expectWait(Shelter{Kind: Terminal, Places: 2, WhyNoHotel: CannotEnter, CannotEnter: []string{"ديف"}})
+
+	request.Policy.RestAfterMinutes = 601
+	expectWait(Shelter{Kind: NotNeeded})
 }
 
 func TestEmptyLists(t *testing.T) {

@@ -65,8 +65,21 @@ type ConnectionTime struct {
 	NeedsEntry bool `json:"needs_entry"`
 }
 
-// Policy is what the airline offers to passengers who missed a connection.
+// Policy is what the airline offers to passengers who missed a connection. Every field has to be
+// at least 1.
 type Policy struct {
 	// MaxFlights is the most flights that one route may have.
 	MaxFlights int `json:"max_flights"`
+	// A wait of FirstMealMinutes earns a meal, and then another for each interval after that.
+	FirstMealMinutes    int `json:"first_meal_minutes"`
+	MealIntervalMinutes int `json:"meal_interval_minutes"`
+	// A wait of RestAfterMinutes earns a hotel, or else a place inside the terminal.
+	RestAfterMinutes int `json:"rest_after_minutes"`
+	// HotelTripMinutes is the trip to or from a hotel, with passport control and security.
+	HotelTripMinutes int `json:"hotel_trip_minutes"`
+	// ShortestStayMinutes is the shortest stay that's worth that trip.
+	ShortestStayMinutes int `json:"shortest_stay_minutes"`
+	GuestsPerRoom       int `json:"guests_per_room"`
+	// StrandedCareMinutes is how far ahead to arrange care for a party that has no route.
+	StrandedCareMinutes int `json:"stranded_care_minutes"`
 }

@@ -1,0 +1,81 @@
+// Works out what the care policy gives a party for one wait at an airport.
+
+import json { Json }
+import ./request { Party, Policy, Stop }
+
+pub data Wait {
+  airport: Text,
+  from: Moment,
+  until: Moment,
+  // The number for the whole party.
+  meals: Size,
+  shelter: Shelter,
+}
+
+pub type Shelter = not_needed | hotel(Hotel) | terminal(TerminalPlace)
+
+pub Shelter is Json { tag = :member("kind") }
+
+// The hotel is outside the airport. Leaving it at `check_out` is in time for the next flight.
+pub data Hotel { rooms: Size, check_in: Moment, check_out: Moment }
+
+pub data TerminalPlace {
+  places: Size,
+  why_no_hotel: WhyNoHotel,
+  // The travelers who aren't marked as able to enter.
+  cannot_enter: List<Text>,
+}
+
+pub type WhyNoHotel = cannot_enter | too_little_time
+
+// The part of a wait in which the party is free. It begins once they have landed and have a plan,
+// and ends when they have to set off for their gate.
+pub data FreeTime { from: Moment, until: Moment }
+
+pub fn care_for(
+  policy: Policy,
+  party: Party,
+  landing: Stop,
+  until: Moment,
+  free: FreeTime,
+) -> Wait {
+  minutes = (until - landing.time) / 1m
+  Wait {
+    airport: landing.airport,
+    from: landing.time,
+    until,
+    meals: meals_each(policy, minutes) * party.travelers.size,
+    shelter: if minutes < policy.rest_after_minutes {
+      :not_needed
+    } else {
+      place_to_rest(policy, party, landing.airport, free)
+    },
+  }
+}
+
+fn meals_each(policy: Policy, minutes: Int) -> Size {
+  if minutes < policy.first_meal_minutes { return 0 }
+  1 + (minutes - policy.first_meal_minutes) / policy.meal_interval_minutes
+}
+
+// If one traveler has to stay inside, the whole party does.
+fn place_to_rest(policy: Policy, party: Party, airport: Str, free: FreeTime) -> Shelter {
+  places = party.travelers.size
+  if not party.can_enter(airport) {
+    barred = party.travelers.filter(traveler => not traveler.can_enter(airport))
+    cannot_enter = barred.map(traveler => Text(traveler.name))
+    return :terminal(TerminalPlace { places, why_no_hotel: :cannot_enter, cannot_enter })
+  }
+
+  stay_minutes = (free.until - free.from) / 1m - 2 * policy.hotel_trip_minutes
+  if stay_minutes < policy.shortest_stay_minutes {
+    return :terminal(TerminalPlace { places, why_no_hotel: :too_little_time, cannot_enter: [] })
+  }
+
+  trip = policy.hotel_trip_minutes * 1m
+  :hotel(Hotel {
+    rooms: places.ceil_div(policy.guests_per_room),
+    check_in: free.from + trip,
+    check_out: free.until - trip,
+  })
+}
