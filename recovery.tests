@@ -1,6 +1,7 @@
 import ./planner/care { Hotel, TerminalPlace, Wait }
+import ./planner/proposal { BagTransfer }
 import ./planner/request { Flight, Party }
-import ./planner/samples { at, flight, party, request_with }
+import ./planner/samples { at, flight, party, request_with, stop }
 
 // Returns each party's flights, as in "Rao: QR1 BA2".
 fn routes_for(parties: [Party], flights: [Flight]) -> List<Text> {
@@ -70,4 +71,29 @@ test "a stranded party is cared for too, and the time it has already waited coun
   hotel = Hotel { rooms: 1, check_in: at(240), check_out: at(1560) }
   expect plan(given)[0].waits
     == [Wait { airport: "DOH", from: at(0), until: at(1620), meals: 6, shelter: :hotel(hotel) }]
+}
+
+test "checked bags are moved before each leg" {
+  flights = [flight("out", "DOH", 90, "FRA", 400), flight("on", "FRA", 460, "LHR", 560)]
+  parties = [party("Rao", 3), Party { ..party("Kim", 1), checked_bags: 0 }, party("Ito", 1, "NRT")]
+  proposals = plan(Request { ..request_with(parties, flights), now: at(10) })
+
+  expect proposals[0].bag_transfers == [
+    BagTransfer {
+      bags: 3,
+      to_flight: "out",
+      from: stop("DOH", 0),
+      to: stop("DOH", 90),
+      spare_minutes: 20,
+    },
+    BagTransfer {
+      bags: 3,
+      to_flight: "on",
+      from: stop("FRA", 400),
+      to: stop("FRA", 460),
+      spare_minutes: 0,
+    },
+  ]
+  expect proposals[1].legs.size == 2 and proposals[1].bag_transfers.is_empty()
+  expect proposals[2].bag_transfers.is_empty()
 }

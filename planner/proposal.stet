@@ -8,6 +8,16 @@ import ./timetable { Timetable, time_for_people }
 
 pub data Leg { flight: Text, departure: Stop, arrival: Stop }
 
+// A party's checked bags, to be moved from the flight that they came on to the next.
+pub data BagTransfer {
+  bags: Size,
+  to_flight: Text,
+  from: Stop,
+  to: Stop,
+  // What's left after the connection time for bags, so that the desk can rush the tightest.
+  spare_minutes: Int,
+}
+
 pub data Proposal {
   party: Text,
   // The seats to book on each leg, which is one for each traveler.
@@ -16,6 +26,8 @@ pub data Proposal {
   legs: List<Leg>,
   // The wait before each leg. A stranded party has one, which lasts as long as the policy says.
   waits: List<Wait>,
+  // There's one before each leg, unless the party has no checked bags.
+  bag_transfers: List<BagTransfer>,
 }
 
 pub Proposal is Json
@@ -41,7 +53,13 @@ pub fn propose(network: Network, policy: Policy, party: Party, route: [Size]) ->
     })
   }
 
-  Proposal { party: party.id, seats: party.travelers.size, legs, waits }
+  Proposal {
+    party: party.id,
+    seats: party.travelers.size,
+    legs,
+    waits,
+    bag_transfers: bag_transfers(timetable, party, legs),
+  }
 }
 
 fn landing_before(party: Party, legs: [Leg], step: Size) -> read Stop {
@@ -72,4 +90,16 @@ fn stranded_wait(timetable: Timetable, policy: Policy, party: Party) -> Wait {
   from = timetable.ready_at(party.arrival)
   until = from + policy.stranded_care_minutes * 1m
   care_for(policy, party, party.arrival, until, FreeTime { from, until })
+}
+
+fn bag_transfers(timetable: Timetable, party: Party, legs: [Leg]) -> List<BagTransfer> {
+  if party.checked_bags == 0 { return [] }
+
+  List.filled_by(legs.size, step => {
+    from = landing_before(party, legs, step)
+    to = legs[step].departure
+    minutes = (to.time - timetable.ready_at(from)) / 1m
+    spare_minutes = minutes - connection_on_route(timetable, from, to).bag_minutes
+    BagTransfer { bags: party.checked_bags, to_flight: legs[step].flight, from, to, spare_minutes }
+  })
 }

@@ -11,6 +11,8 @@ type Proposal struct {
 	Legs []Leg `json:"legs"`
 	// Waits has the wait before each leg. A stranded party has one, as long as the policy says.
 	Waits []Wait `json:"waits"`
+	// BagTransfers has one before each leg, unless the party has no checked bags.
+	BagTransfers []BagTransfer `json:"bag_transfers"`
 }
 
 // Leg is one flight of a route.
@@ -18,6 +20,16 @@ type Leg struct {
 	Flight    string `json:"flight"`
 	Departure Stop   `json:"departure"`
 	Arrival   Stop   `json:"arrival"`
+}
+
+// BagTransfer is a party's checked bags, to be moved from the flight that they came on to the next.
+type BagTransfer struct {
+	Bags     int    `json:"bags"`
+	ToFlight string `json:"to_flight"`
+	From     Stop   `json:"from"`
+	To       Stop   `json:"to"`
+	// SpareMinutes is what's left after the connection time for bags.
+	SpareMinutes int `json:"spare_minutes"`
 }
 
 // Wait is a party's time at one airport, and the care that it needs there.

@@ -63,6 +63,9 @@ func TestRoute(t *testing.T) {
 	expectEqual(t, proposal.Party, "Rao")
 	expectEqual(t, proposal.Seats, 2)
 	expectEqual(t, proposal.Legs, []Leg{{"QR3", Stop{"DOH", "", at(600)}, Stop{"LHR", "4", at(1020)}}})
+	expectEqual(t, proposal.BagTransfers, []BagTransfer{
+		{3, "QR3", Stop{"DOH", "", at(0)}, Stop{"DOH", "", at(600)}, 540},
+	})
 }
 
 func TestCare(t *testing.T) {
