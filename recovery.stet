@@ -2,18 +2,27 @@
 
 import json
 import ./planner/proposal { Proposal, propose }
+import ./planner/reasons { explain }
 import ./planner/request { Duplicate, Request }
 import ./planner/search { Network }
-import ./planner/seating { assign_routes }
+import ./planner/seating { seat }
 
 // Returns a proposal for each party, in the order that they were given.
 pub fn plan(request: Request) -> List<Proposal> fails Duplicate {
   request.refuse_duplicates()
 
   network = Network(request)
-  routes = assign_routes(network, request.parties)
-  List.filled_by(routes.size, index => {
-    propose(network, request.policy, request.parties[index], routes[index])
+  seating = seat(network, request.parties)
+  List.filled_by(request.parties.size, index => {
+    party = request.parties[index]
+    route = seating.routes[index]
+    propose(
+      network,
+      request.policy,
+      party,
+      route,
+      explain(network, party, route, seating.seats_left),
+    )
   })
 }
 

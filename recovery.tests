@@ -97,3 +97,48 @@ test "checked bags are moved before each leg" {
   expect proposals[1].legs.size == 2 and proposals[1].bag_transfers.is_empty()
   expect proposals[2].bag_transfers.is_empty()
 }
+
+// Returns the first party's reason, and then a line for each route that was passed over.
+fn reasons_for(parties: [Party], flights: [Flight]) -> List<Text> {
+  proposal = plan(request_with(parties, flights))[0]
+  [Text(proposal.reason.name)] + proposal.passed_over.map(other => {
+    "{other.flights.join("+")}: {other.blocked_flight} {other.obstacle.name}"
+  })
+}
+
+test "each earlier nonstop that's still to leave is explained, in order of arrival" {
+  flights = [
+    flight("bags", "DOH", 50, "LHR", 470),
+    flight("people", "DOH", 20, "LHR", 440),
+    flight("gone", "DOH", -1, "LHR", 420),
+  ]
+  given = flights + two_flights(2, 3)
+  too_soon: List<Text> = ["people: people too_soon_for_people", "bags: bags too_soon_for_bags"]
+
+  expect reasons_for([party("Rao", 2)], given) == ["earliest"] + too_soon
+  expect reasons_for([party("Rao", 3)], given)
+    == ["earlier_routes_full"] + too_soon + ["QR1: QR1 too_few_seats"]
+  expect reasons_for([party("Rao", 2)], flights) == ["no_workable_route"] + too_soon
+  expect reasons_for([party("Rao", 2)], flights[2..]) == ["no_flights"]
+}
+
+test "seats that went to another party are a lack of room" {
+  expect reasons_for([party("Ali", 2), party("Rao", 3)], two_flights(4, 1))
+    == ["no_room", "QR1: QR1 too_few_seats", "QR3: QR3 too_few_seats"]
+}
+
+test "a missing connection time further on is named" {
+  flights = [flight("out", "DOH", 60, "CDG", 400), flight("on", "CDG", 600, "LHR", 660)]
+  expect reasons_for([party("Rao", 1)], flights)
+    == ["no_workable_route", "out+on: on no_connection_time"]
+}
+
+test "a flight that the party itself filled isn't blamed" {
+  flights = [
+    flight("out", "DOH", 60, "FRA", 400, 2),
+    flight("small", "FRA", 460, "LHR", 560, 1),
+    flight("large", "FRA", 600, "LHR", 700, 2),
+  ]
+  expect reasons_for([party("Rao", 2)], flights)
+    == ["earlier_routes_full", "out+small: small too_few_seats"]
+}

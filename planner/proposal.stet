@@ -2,6 +2,7 @@
 
 import json { Json }
 import ./care { FreeTime, Wait, care_for }
+import ./reasons { Explanation, PassedOver, Reason }
 import ./request { ConnectionTime, Party, Policy, Stop }
 import ./search { Network }
 import ./timetable { Timetable, time_for_people }
@@ -28,11 +29,20 @@ pub data Proposal {
   waits: List<Wait>,
   // There's one before each leg, unless the party has no checked bags.
   bag_transfers: List<BagTransfer>,
+  reason: Reason,
+  // Routes that would have arrived sooner, earliest first.
+  passed_over: List<PassedOver>,
 }
 
 pub Proposal is Json
 
-pub fn propose(network: Network, policy: Policy, party: Party, route: [Size]) -> Proposal {
+pub fn propose(
+  network: Network,
+  policy: Policy,
+  party: Party,
+  route: [Size],
+  why: Explanation,
+) -> Proposal {
   timetable = network.timetable
   legs = route.map(index => {
     flight = timetable.flights[index]
@@ -59,6 +69,8 @@ pub fn propose(network: Network, policy: Policy, party: Party, route: [Size]) ->
     legs,
     waits,
     bag_transfers: bag_transfers(timetable, party, legs),
+    reason: why.reason,
+    passed_over: why.passed_over,
   }
 }
 

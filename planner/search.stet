@@ -49,6 +49,27 @@ pub fn Network.earliest_workable(self, party: Party, has_room: pure fn(Size) -> 
   })
 }
 
+// Returns the route that would be earliest if connections took no time and flights were never full.
+pub fn Network.earliest_on_paper(self, party: Party) -> Route? {
+  @earliest(party, (landing, index) => @leaves_after(landing, index))
+}
+
+// Returns a route for each flight that's still to leave and goes straight to the destination.
+pub fn Network.nonstops(self, party: Party) -> List<Route> {
+  onward = @departures.get(party.arrival.airport) else return []
+  var routes = List<Route>()
+  for index in onward {
+    goes_there = @timetable.flights[index].arrival.airport == party.destination
+    if goes_there and @leaves_after(party.arrival, index) { routes.push([index]) }
+  }
+
+  routes
+}
+
+fn Network.leaves_after(self, landing: Stop, index: Size) -> Bool {
+  @timetable.flights[index].departure.time >= @timetable.ready_at(landing)
+}
+
 // Returns the route that arrives first, and of those, one with the fewest flights. If `can_take`
 // allows a flight after one landing, it has to allow it after an earlier one at that terminal too.
 //

@@ -3,8 +3,14 @@
 import ./request { Party }
 import ./search { Network, Route }
 
-// Returns a route for each party, which is empty if the party is stranded.
-pub fn assign_routes(network: Network, parties: [Party]) -> List<Route> {
+pub data Seating {
+  // The route for each party, which is empty if the party is stranded.
+  routes: List<Route>,
+  // What remains on each flight.
+  seats_left: List<Int>,
+}
+
+pub fn seat(network: Network, parties: [Party]) -> Seating {
   // Large parties go before small ones, which can fill the gaps that they leave.
   var order = List.filled_by(parties.size, index => index)
   order.sort_with((a, b) => rank(parties[a]) > rank(parties[b]))
@@ -15,7 +21,7 @@ pub fn assign_routes(network: Network, parties: [Party]) -> List<Route> {
 fn rank(party: Party) -> (Int, Int) { (party.priority, party.travelers.size) }
 
 // Gives each party in turn the earliest route that still has room for all of it.
-fn seat_in_order(network: Network, parties: [Party], order: [Int]) -> List<Route> {
+fn seat_in_order(network: Network, parties: [Party], order: [Int]) -> Seating {
   var routes = List<Route>.filled(parties.size, [])
   var seats_left: List<Int> = network.timetable.flights.map(flight => Int(flight.spare_seats))
   for turn in order {
@@ -27,5 +33,5 @@ fn seat_in_order(network: Network, parties: [Party], order: [Int]) -> List<Route
     routes[turn] = route
   }
 
-  routes
+  Seating { routes, seats_left }
 }

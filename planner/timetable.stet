@@ -3,7 +3,12 @@
 import ./request { ConnectionTime, Flight, Party, Request, Stop }
 
 // Why a party can't take a flight.
-pub type Obstacle = no_connection_time | needs_entry | too_soon_for_people | too_soon_for_bags
+pub type Obstacle =
+  | no_connection_time
+  | needs_entry
+  | too_soon_for_people
+  | too_soon_for_bags
+  | too_few_seats
 
 pub type Timetable {
   pub readonly now: Moment,

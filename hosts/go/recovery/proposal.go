@@ -13,6 +13,9 @@ type Proposal struct {
 	Waits []Wait `json:"waits"`
 	// BagTransfers has one before each leg, unless the party has no checked bags.
 	BagTransfers []BagTransfer `json:"bag_transfers"`
+	Reason       Reason        `json:"reason"`
+	// PassedOver has routes that would have arrived sooner, earliest first.
+	PassedOver []PassedOver `json:"passed_over"`
 }
 
 // Leg is one flight of a route.
@@ -72,4 +75,38 @@ type WhyNoHotel string
 const (
 	CannotEnter   WhyNoHotel = "cannot_enter"
 	TooLittleTime WhyNoHotel = "too_little_time"
+)
+
+// Reason says why a party got its route and not an earlier one, or why it got none.
+type Reason string
+
+const (
+	// Earliest means that no route that the party could make arrives sooner.
+	Earliest Reason = "earliest"
+	// EarlierRoutesFull means that one does, but hasn't room for the whole party.
+	EarlierRoutesFull Reason = "earlier_routes_full"
+	// NoRoom means that the party could make a route, but none has room for all of it.
+	NoRoom Reason = "no_room"
+	// NoWorkableRoute means that every route has a connection that the party can't make.
+	NoWorkableRoute Reason = "no_workable_route"
+	// NoFlights means that no flights that are still to leave go there, within Policy.MaxFlights.
+	NoFlights Reason = "no_flights"
+)
+
+// PassedOver is a route that would have arrived sooner, with a flight that the party can't take.
+type PassedOver struct {
+	Flights       []string `json:"flights"`
+	BlockedFlight string   `json:"blocked_flight"`
+	Obstacle      Obstacle `json:"obstacle"`
+}
+
+// Obstacle says why a party can't take a flight.
+type Obstacle string
+
+const (
+	NoConnectionTime Obstacle = "no_connection_time"
+	NeedsEntry       Obstacle = "needs_entry"
+	TooSoonForPeople Obstacle = "too_soon_for_people"
+	TooSoonForBags   Obstacle = "too_soon_for_bags"
+	TooFewSeats      Obstacle = "too_few_seats"
 )

@@ -86,10 +86,35 @@ func TestCare(t *testing.T) {
 	expectWait(Shelter{Kind: NotNeeded})
 }
 
+func TestReasons(t *testing.T) {
+	for _, c := range []struct {
+		change   func(*Request)
+		reason   Reason
+		obstacle Obstacle
+	}{
+		{func(r *Request) {}, EarlierRoutesFull, TooFewSeats},
+		{func(r *Request) { r.Flights[1].SpareSeats = 0 }, NoRoom, TooFewSeats},
+		{func(r *Request) { r.Parties[0].ExtraMinutes = 46 }, Earliest, TooSoonForPeople},
+		{func(r *Request) { r.ConnectionTimes[0].BagMinutes = 91 }, Earliest, TooSoonForBags},
+		{func(r *Request) { r.ConnectionTimes = nil }, NoWorkableRoute, NoConnectionTime},
+		{func(r *Request) {
+			r.ConnectionTimes[0].NeedsEntry = true
+			r.Parties[0].Travelers[0].MayEnterAt = nil
+		}, NoWorkableRoute, NeedsEntry},
+	} {
+		request := sample()
+		c.change(&request)
+		proposal := mustPlan(t, request)[0]
+		expectEqual(t, proposal.Reason, c.reason)
+		expectEqual(t, proposal.PassedOver[0], PassedOver{[]string{"QR1"}, "QR1", c.obstacle})
+	}
+}
+
 func TestEmptyLists(t *testing.T) {
 	request := sample()
 	request.Flights, request.ConnectionTimes = nil, nil
 	expectEqual(t, len(mustPlan(t, request)[0].Legs), 0)
+	expectEqual(t, mustPlan(t, request)[0].Reason, NoFlights)
 
 	request.Parties = nil
 	expectEqual(t, len(mustPlan(t, request)), 0)

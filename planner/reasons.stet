@@ -1,0 +1,77 @@
+// Explains why a party got its route and not an earlier one, or why it got none.
+
+import ./request { Party }
+import ./search { Network, Route }
+import ./timetable { Obstacle }
+
+pub type Reason =
+  // No route that the party could make arrives sooner.
+  | earliest
+  // One does, but hasn't room for the whole party.
+  | earlier_routes_full
+  // The party could make a route, but none has room for all of it.
+  | no_room
+  // Flights go there, but every route has a connection that the party can't make.
+  | no_workable_route
+  // No flights that are still to leave go there, within the policy's limit.
+  | no_flights
+
+// A route that would have arrived sooner, with a flight on it that the party can't take.
+pub data PassedOver { flights: List<Text>, blocked_flight: Text, obstacle: Obstacle }
+
+pub data Explanation { reason: Reason, passed_over: List<PassedOver> }
+
+// Explains the route that was given, which is empty for a stranded party. `seats_left` is what
+// remains on each flight once everyone is seated.
+pub fn explain(network: Network, party: Party, given: [Size], seats_left: [Int]) -> Explanation {
+  workable = network.earliest_workable(party, _ => true)
+  on_paper = network.earliest_on_paper(party)
+
+  // There can be a great many routes, so these are just the ones that a passenger would ask about.
+  var others = network.nonstops(party)
+  if workable is some(route) { others.push_unique(route) }
+  if on_paper is some(route) { others.push_unique(route) }
+  others.retain(route => is_better(network, party, route, given))
+  others.sort_by(route => network.end_of(party, route).time)
+
+  lacked_room = workable is some(route) and is_better(network, party, route, given)
+  Explanation {
+    reason: reason_for(not given.is_empty(), lacked_room, on_paper is not none),
+    passed_over: others.map(route => passed_over(network, party, route, given, seats_left)),
+  }
+}
+
+table reason_for(has_route: Bool, lacked_room: Bool, has_flights: Bool) -> Reason {
+  true  | false | _     => :earliest
+  true  | true  | _     => :earlier_routes_full
+  false | true  | _     => :no_room
+  false | false | true  => :no_workable_route
+  false | false | false => :no_flights
+}
+
+fn is_better(network: Network, party: Party, route: [Size], given: [Size]) -> Bool {
+  given.is_empty() or network.end_of(party, route).time < network.end_of(party, given).time
+}
+
+// A connection that can't be made is named before a lack of seats, since more seats wouldn't help.
+fn passed_over(
+  network: Network,
+  party: Party,
+  route: [Size],
+  given: [Size],
+  seats_left: [Int],
+) -> PassedOver {
+  timetable = network.timetable
+  flights = route.map(index => Text(timetable.flights[index].id))
+  for step, index in route {
+    landing = network.end_of(party, route[..step])
+    if timetable.obstacle(party, landing, timetable.flights[index].departure) is some(obstacle) {
+      return PassedOver { flights, blocked_flight: flights[step], obstacle }
+    }
+  }
+
+  full = route.find_where(
+    index => seats_left[index] < party.travelers.size and not given.has(index)
+  ) else panic("an earlier route had room")
+  PassedOver { flights, blocked_flight: flights[full], obstacle: :too_few_seats }
+}
