@@ -1,0 +1,238 @@
+// Checks plans for small, crowded worlds against the rules in NOTES.md. The model here lists every
+// possible route, and shares no logic with the planner.
+
+import random
+import ../recovery { plan }
+import ../planner/care { Wait }
+import ../planner/proposal { Proposal }
+import ../planner/request {
+  Airport, ConnectionTime, Flight, Party, Policy, Request, Stop, Traveler,
+}
+import ../planner/samples { at, policy }
+
+const airports: List<Airport> = ["DOH", "FRA", "IST", "LHR"]
+const terminals: List<Text> = ["1", "2"]
+
+// Times are multiples of half an hour, so that ties and exact fits are common.
+fn world(seed: u32) -> Request {
+  var rng = random.new(seed), flights = List<Flight>(), parties = List<Party>()
+  for number in 0..rng.below(30) {
+    from = if rng.below(3) == 0 { 0 } else { rng.below(4) }
+    departs = 30 * rng.below(32)
+    flights.push(Flight {
+      id: "F{number}",
+      departure: some_stop(edit rng, airports[from], departs),
+      arrival: some_stop(edit rng, airports[rng.below(4)], departs + 30 * (1 + rng.below(4))),
+      spare_seats: rng.below(7),
+    })
+  }
+
+  for number in 0..rng.below(7) { parties.push(some_party(edit rng, number)) }
+
+  var connection_times = List<ConnectionTime>()
+  for airport in airports {
+    for (from_terminal, to_terminal) in [("1", "1"), ("1", "2"), ("2", "1"), ("2", "2")] {
+      if rng.below(8) == 0 { continue }
+      connection_times.push(ConnectionTime {
+        airport,
+        from_terminal,
+        to_terminal,
+        people_minutes: 30 * (1 + rng.below(3)),
+        bag_minutes: 30 * (1 + rng.below(3)),
+        needs_entry: rng.below(6) == 0,
+      })
+    }
+  }
+
+  care = Policy {
+    ..policy(),
+    max_flights: 1 + rng.below(4),
+    rest_after_minutes: 30 * (1 + rng.below(16)),
+  }
+
+  Request { now: at(30 * rng.below(4)), parties, flights, connection_times, policy: care }
+}
+
+fn some_stop(edit rng: random.Rng, airport: Airport, minute: Int) -> Stop {
+  Stop { airport, terminal: terminals[rng.below(2)], time: at(minute) }
+}
+
+fn some_party(edit rng: random.Rng, number: Int) -> Party {
+  var travelers = List<Traveler>()
+  for seat in 0..=rng.below(4) {
+    travelers.push(Traveler {
+      name: "T{seat}",
+      may_enter_at: airports.filter(_ => rng.below(6) > 0),
+    })
+  }
+
+  Party {
+    id: "P{number}",
+    travelers,
+    arrival: some_stop(edit rng, "DOH", 30 * rng.below(4)),
+    destination: airports[1 + rng.below(3)],
+    checked_bags: rng.below(3),
+    extra_minutes: u32(30 * rng.below(2)),
+    priority: rng.below(4) / 3,
+  }
+}
+
+fn all_may_enter(party: Party, airport: Airport) -> Bool {
+  party.travelers.count(traveler => traveler.may_enter_at.has(airport)) == party.travelers.size
+}
+
+fn can_change(given: Request, party: Party, from: Stop, to: Stop) -> Bool {
+  from.airport == to.airport and given.connection_times.any(row => {
+    bag_minutes = if party.checked_bags == 0 { 0 } else { Int(row.bag_minutes) }
+    needed = max(row.people_minutes + party.extra_minutes, bag_minutes) * 1m
+    (row.airport, row.from_terminal, row.to_terminal) == (from.airport, from.terminal, to.terminal)
+      and from.time + needed <= to.time
+      and given.now + needed <= to.time
+      and (all_may_enter(party, from.airport) or not row.needs_entry)
+  })
+}
+
+fn every_route(given: Request, party: Party, from: Stop, flights_left: Int) -> List<List<Flight>> {
+  if from.airport == party.destination { return [[]] }
+  if flights_left == 0 { return [] }
+
+  given.flights
+    .filter(flight => can_change(given, party, from, flight.departure))
+    .flat_map(flight => {
+      every_route(given, party, flight.arrival, flights_left - 1).map(rest => [flight] + rest)
+    })
+}
+
+fn is_on(proposal: Proposal, flight: Flight) -> Bool {
+  proposal.legs.any(leg => leg.flight == flight.id)
+}
+
+// Returns how many people the proposals put on a flight, from the parties that `counts` accepts.
+fn people_on(
+  given: Request,
+  proposals: [Proposal],
+  flight: Flight,
+  counts: fn(Party) -> Bool,
+) -> Int {
+  var people = 0
+  for index, party in given.parties {
+    if counts(party) and is_on(proposals[index], flight) { people += party.travelers.size }
+  }
+
+  people
+}
+
+fn check_route(given: Request, proposals: [Proposal], party: Party, proposal: Proposal) {
+  routes = every_route(given, party, party.arrival, given.policy.max_flights)
+  taken = proposal.legs.map(leg => (leg.flight, leg.departure, leg.arrival))
+  expect taken.is_empty()
+    or routes.any(
+      route => route.map(flight => (Text(flight.id), flight.departure, flight.arrival)) == taken
+    )
+
+  // Seats that are empty, or that went to a lower priority, were this party's for the asking.
+  landing = proposal.legs.last()?.arrival.time else at(1_000_000)
+  for route in routes {
+    is_open = route.all(flight => {
+      others = people_on(
+        given,
+        proposals,
+        flight,
+        other => other.id != party.id and other.priority >= party.priority,
+      )
+      others + party.travelers.size <= flight.spare_seats
+    })
+
+    if is_open {
+      expect (landing, taken.size) <= (route[route.size - 1].arrival.time, route.size)
+    }
+  }
+
+  is_delayed = routes.any(route => route[route.size - 1].arrival.time < landing)
+  expect (proposal.reason is :earlier_routes_full | :no_room) == is_delayed
+  expect (proposal.reason is :earliest | :earlier_routes_full) == not taken.is_empty()
+}
+
+fn check_wait(given: Request, party: Party, wait: Wait) {
+  care = given.policy
+  size = party.travelers.size
+  var meals = 0, mealtime = wait.from + care.first_meal_minutes * 1m
+  while mealtime <= wait.until {
+    meals += size
+    mealtime += care.meal_interval_minutes * 1m
+  }
+
+  expect wait.meals == meals
+  expect (wait.shelter is :not_needed) == (wait.until < wait.from + care.rest_after_minutes * 1m)
+  match wait.shelter {
+    :not_needed => {}
+    :hotel(hotel) => {
+      expect all_may_enter(party, wait.airport)
+      expect (hotel.rooms - 1) * care.guests_per_room < size <= hotel.rooms * care.guests_per_room
+      expect hotel.check_in == max(wait.from, given.now) + care.hotel_trip_minutes * 1m
+      expect hotel.check_in + care.shortest_stay_minutes * 1m <= hotel.check_out
+    }
+    :terminal(place) => {
+      expect place.places == size
+      expect (place.why_no_hotel is :too_little_time) == all_may_enter(party, wait.airport)
+    }
+  }
+}
+
+fn check_waits(given: Request, party: Party, proposal: Proposal) {
+  expect proposal.waits.size == max(proposal.legs.size, 1)
+  var landing = party.arrival
+  for step, wait in proposal.waits {
+    expect wait.airport == landing.airport and wait.from == landing.time
+    check_wait(given, party, wait)
+
+    leg = proposal.legs.get(step) else break
+    expect wait.until == leg.departure.time
+    if wait.shelter is :hotel(hotel) {
+      // Back from the hotel, the people can still make the flight. Their bags went ahead.
+      back = Stop { ..landing, time: hotel.check_out + given.policy.hotel_trip_minutes * 1m }
+      expect can_change(given, Party { ..party, checked_bags: 0 }, back, leg.departure)
+    }
+
+    landing = leg.arrival
+  }
+}
+
+fn checked_plan(given: Request) -> List<Proposal> {
+  proposals = plan(given)
+  expect proposals.size == given.parties.size
+  for index, party in given.parties {
+    proposal = proposals[index]
+    expect proposal.party == party.id and proposal.seats == party.travelers.size
+    check_route(given, proposals, party, proposal)
+    check_waits(given, party, proposal)
+  }
+
+  for flight in given.flights {
+    expect people_on(given, proposals, flight, _ => true) <= flight.spare_seats
+  }
+
+  proposals
+}
+
+test "any plan keeps the rules" (seed: u32) { _ = checked_plan(world(seed)) }
+
+test "2,000 plans keep the rules, and between them reach every outcome" {
+  var seen = Set<Text>()
+  for seed in 0..2_000 {
+    for proposal in checked_plan(world(u32(seed))) {
+      seen.extend(["{proposal.legs.size} legs", "{proposal.reason}"])
+      for other in proposal.passed_over { seen.add(other.obstacle.name) }
+      for wait in proposal.waits {
+        seen.add(match wait.shelter {
+          :not_needed => "no rest"
+          :hotel(_) => "hotel"
+          :terminal(place) => place.why_no_hotel.name
+        })
+      }
+    }
+  }
+
+  // That's 0 to 3 legs, 5 reasons, 5 obstacles and 4 kinds of rest.
+  expect seen.size == 18
+}
