@@ -142,3 +142,23 @@ test "a flight that the party itself filled isn't blamed" {
   expect reasons_for([party("Rao", 2)], flights)
     == ["earlier_routes_full", "out+small: small too_few_seats"]
 }
+
+test "a party with another way to go makes room for one with none, unless it has priority" {
+  flights = [
+    flight("out", "DOH", 60, "FRA", 400, 3),
+    flight("on", "FRA", 460, "LHR", 560, 3),
+    flight("direct", "DOH", 300, "LHR", 720, 3),
+  ]
+  ito = party("Ito", 2, "FRA")
+
+  expect routes_for([party("Rao", 3), ito], flights) == ["Rao: direct", "Ito: out"]
+  expect routes_for([Party { ..party("Rao", 3), priority: 1 }, ito], flights)
+    == ["Rao: out on", "Ito: stranded"]
+}
+
+test "a party gives up its only route just if more people then travel" {
+  parties = [party("Rao", 3), party("Ali", 2), party("Ito", 2)]
+  expect routes_for(parties, two_flights(4, 0)) == ["Rao: stranded", "Ali: QR1", "Ito: QR1"]
+  expect routes_for(parties + [party("Kim", 1)], two_flights(4, 0))
+    == ["Rao: QR1", "Ali: stranded", "Ito: stranded", "Kim: QR1"]
+}

@@ -1,0 +1,97 @@
+package recovery
+
+import (
+	"fmt"
+	"math/rand"
+	"testing"
+	"time"
+)
+
+// busyHub returns two days at a hub with 150 destinations, each of which has flights to others.
+// Everyone is bound for just 20 of them, so that seats run short.
+func busyHub(people, largestParty, mostSeats int) Request {
+	random := rand.New(rand.NewSource(1))
+	request := Request{Now: landing, Policy: sample().Policy}
+	request.Policy.MaxFlights = 3
+
+	airport := func(number int) string { return fmt.Sprintf("A%d", number) }
+	terminals := []string{"1", "2"}
+	for number := range 151 {
+		for _, from := range terminals {
+			for _, to := range terminals {
+				request.ConnectionTimes = append(request.ConnectionTimes, ConnectionTime{airport(number), from, to, 45, 60, false})
+			}
+		}
+	}
+
+	for number := range 3000 {
+		from := 0
+		if number >= 600 {
+			from = 1 + random.Intn(150)
+		}
+		departs := random.Intn(48 * 60)
+		request.Flights = append(request.Flights, Flight{
+			ID:         fmt.Sprint("F", number),
+			Departure:  Stop{airport(from), terminals[random.Intn(2)], at(departs)},
+			Arrival:    Stop{airport(1 + random.Intn(150)), terminals[random.Intn(2)], at(departs + 60 + random.Intn(420))},
+			SpareSeats: random.Intn(mostSeats + 1),
+		})
+	}
+
+	for people > 0 {
+		size := min(people, 1+random.Intn(largestParty))
+		people -= size
+		party := Party{
+			ID:          fmt.Sprint("P", people),
+			Arrival:     Stop{airport(0), "1", landing},
+			Destination: airport(1 + random.Intn(20)),
+			CheckedBags: random.Intn(size + 1),
+		}
+		for range size {
+			party.Travelers = append(party.Travelers, Traveler{"Traveler", []string{airport(0)}})
+		}
+		request.Parties = append(request.Parties, party)
+	}
+	return request
+}
+
+func TestRealSizes(t *testing.T) {
+	for _, c := range []struct {
+		name                            string
+		people, largestParty, mostSeats int
+	}{
+		{"one late flight", 200, 5, 9},
+		{"one late flight, and few seats", 200, 5, 3},
+		{"200 alone, and hardly a seat", 200, 1, 1},
+		{"three late flights", 600, 5, 6},
+	} {
+		t.Run(c.name, func(t *testing.T) {
+			request := busyHub(c.people, c.largestParty, c.mostSeats)
+			started := time.Now()
+			proposals := mustPlan(t, request)
+			took := time.Since(started)
+
+			expectEqual(t, len(proposals), len(request.Parties))
+			booked, seated := map[string]int{}, 0
+			for index, proposal := range proposals {
+				party := request.Parties[index]
+				for _, leg := range proposal.Legs {
+					booked[leg.Flight] += len(party.Travelers)
+				}
+				if last := len(proposal.Legs) - 1; last >= 0 {
+					expectEqual(t, proposal.Legs[last].Arrival.Airport, party.Destination)
+					seated += len(party.Travelers)
+				}
+			}
+			for _, flight := range request.Flights {
+				if booked[flight.ID] > flight.SpareSeats {
+					t.Errorf("%s has %d people for %d seats", flight.ID, booked[flight.ID], flight.SpareSeats)
+				}
+			}
+			if seated == 0 {
+				t.Error("nobody was seated")
+			}
+			t.Logf("seated %d of %d people in %v", seated, c.people, took)
+		})
+	}
+}
