@@ -1,0 +1,107 @@
+package main
+
+import (
+	"fmt"
+	"strings"
+	"time"
+
+	"transferdesk/recovery"
+)
+
+var reasons = map[recovery.Reason]string{
+	recovery.Earliest:          "the earliest route that they can make",
+	recovery.EarlierRoutesFull: "earlier routes haven't room for the whole party",
+	recovery.NoRoom:            "STRANDED, as no route has room for the whole party",
+	recovery.NoWorkableRoute:   "STRANDED, as they can't make the connections",
+	recovery.NoFlights:         "STRANDED, as no flights go there",
+}
+
+var obstacles = map[recovery.Obstacle]string{
+	recovery.NoConnectionTime: "has no known connection time",
+	recovery.NeedsEntry:       "is beyond passport control",
+	recovery.TooSoonForPeople: "leaves too soon to reach",
+	recovery.TooSoonForBags:   "leaves too soon for their bags",
+	recovery.TooFewSeats:      "has too few seats",
+}
+
+// sheet is a work sheet that's being written, with its running totals.
+type sheet struct {
+	strings.Builder
+	zone                                         *time.Location
+	routed, stranded, meals, rooms, places, bags int
+}
+
+// workSheet shows every time on the desk's own clock, which is that of the request's Now.
+func workSheet(request recovery.Request, proposals []recovery.Proposal) string {
+	_, offset := request.Now.Zone()
+	s := &sheet{zone: time.FixedZone("", offset)}
+	fmt.Fprintf(s, "All times are UTC%s.\n", request.Now.Format("-07:00"))
+	for index, proposal := range proposals {
+		s.addParty(request.Parties[index], proposal)
+	}
+	fmt.Fprintf(s, "\nPeople: %d routed, %d stranded\n", s.routed, s.stranded)
+	fmt.Fprintf(s, "To arrange: %s, %s, %s, %s\n", count(s.meals, "meal"), count(s.rooms, "hotel room"),
+		count(s.places, "terminal place"), count(s.bags, "bag move"))
+	return s.String()
+}
+
+func (s *sheet) addParty(party recovery.Party, proposal recovery.Proposal) {
+	fmt.Fprintf(s, "\n%s (%d) to %s: %s\n", party.ID, proposal.Seats, party.Destination, reasons[proposal.Reason])
+	if len(proposal.Legs) == 0 {
+		s.stranded += proposal.Seats
+	} else {
+		s.routed += proposal.Seats
+	}
+
+	for step, wait := range proposal.Waits {
+		s.addCare(wait)
+		if step < len(proposal.BagTransfers) {
+			move := proposal.BagTransfers[step]
+			s.bags += move.Bags
+			s.line("bags", "%d onto %s at %s, with %d min to spare", move.Bags, move.ToFlight, move.To.Airport, move.SpareMinutes)
+		}
+		if step < len(proposal.Legs) {
+			leg := proposal.Legs[step]
+			s.line("fly", "%s from %s %s to %s %s", leg.Flight,
+				leg.Departure.Airport, s.clock(leg.Departure.Time), leg.Arrival.Airport, s.clock(leg.Arrival.Time))
+		}
+	}
+	for _, other := range proposal.PassedOver {
+		s.line("not", "%s, as %s %s", strings.Join(other.Flights, " + "), other.BlockedFlight, obstacles[other.Obstacle])
+	}
+}
+
+func (s *sheet) addCare(wait recovery.Wait) {
+	shelter := wait.Shelter
+	s.meals += wait.Meals
+	s.rooms += shelter.Rooms
+	s.places += shelter.Places
+
+	if wait.Meals > 0 {
+		s.line("meals", "%d at %s", wait.Meals, wait.Airport)
+	}
+	switch shelter.Kind {
+	case recovery.Hotel:
+		s.line("hotel", "%s at %s, from %s to %s", count(shelter.Rooms, "room"), wait.Airport,
+			s.clock(shelter.CheckIn), s.clock(shelter.CheckOut))
+	case recovery.Terminal:
+		why := "there's too little time for a hotel"
+		if shelter.WhyNoHotel == recovery.CannotEnter {
+			why = strings.Join(shelter.CannotEnter, " and ") + " can't enter"
+		}
+		s.line("rest", "%s inside %s until %s, as %s", count(shelter.Places, "place"), wait.Airport, s.clock(wait.Until), why)
+	}
+}
+
+func (s *sheet) line(label, format string, values ...any) {
+	fmt.Fprintf(s, "  %-6s %s\n", label, fmt.Sprintf(format, values...))
+}
+
+func (s *sheet) clock(t time.Time) string { return t.In(s.zone).Format("Jan 2 15:04") }
+
+func count(number int, noun string) string {
+	if number != 1 {
+		noun += "s"
+	}
+	return fmt.Sprintf("%d %s", number, noun)
+}
