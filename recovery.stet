@@ -4,11 +4,21 @@ import json
 import ./planner/proposal { Proposal, propose }
 import ./planner/reasons { explain }
 import ./planner/request { Duplicate, Request }
+import ./planner/rules { all_may_enter, is_cared_for }
 import ./planner/search { Network }
 import ./planner/seating { seat }
 
 // Returns a proposal for each party, in the order that they were given.
 pub fn plan(request: Request) -> List<Proposal> fails Duplicate {
+  claim if succeeds {
+    result.size == request.parties.size and every index, party in request.parties {
+      every wait in result[index].waits {
+        is_cared_for(request.policy, party, wait)
+          and (wait.shelter is not :hotel(_) or all_may_enter(party, wait.airport))
+      }
+    }
+  }
+
   request.refuse_duplicates()
 
   network = Network(request)

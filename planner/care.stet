@@ -2,6 +2,7 @@
 
 import json { Json }
 import ./request { Party, Policy, Stop }
+import ./rules { all_may_enter, is_cared_for }
 
 pub data Wait {
   airport: Text,
@@ -39,6 +40,10 @@ pub fn care_for(
   until: Moment,
   free: FreeTime,
 ) -> Wait {
+  claim result.airport == landing.airport and result.from == landing.time and result.until == until
+  claim is_cared_for(policy, party, result)
+  claim if result.shelter is :hotel(_) { all_may_enter(party, landing.airport) }
+
   minutes = (until - landing.time) / 1m
   Wait {
     airport: landing.airport,
