@@ -4,15 +4,25 @@ import json
 import ./planner/proposal { Proposal, propose }
 import ./planner/reasons { explain }
 import ./planner/request { Duplicate, Request }
-import ./planner/rules { all_may_enter, is_cared_for }
+import ./planner/rules { all_may_enter, has_every_wait, is_cared_for, is_workable }
 import ./planner/search { Network }
 import ./planner/seating { seat }
 
 // Returns a proposal for each party, in the order that they were given.
 pub fn plan(request: Request) -> List<Proposal> fails Duplicate {
+  // Each party gets one answer, for all of its travelers, with a route that they can really take.
   claim if succeeds {
     result.size == request.parties.size and every index, party in request.parties {
-      every wait in result[index].waits {
+      result[index].party == party.id
+        and result[index].seats == party.travelers.size
+        and is_workable(request, party, result[index].legs)
+    }
+  }
+
+  // Every wait has the care that it's due, and nobody is sent where they may not go.
+  claim if succeeds {
+    result.size == request.parties.size and every index, party in request.parties {
+      has_every_wait(party, result[index]) and every wait in result[index].waits {
         is_cared_for(request.policy, party, wait)
           and (wait.shelter is not :hotel(_) or all_may_enter(party, wait.airport))
       }

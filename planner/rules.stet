@@ -1,7 +1,8 @@
 // The terms for stating the rules in NOTES.md as claims. They share no logic with the planner.
 
 import ./care { Wait }
-import ./request { Party, Policy }
+import ./proposal { Leg, Proposal }
+import ./request { ConnectionTime, Party, Policy, Request, Stop }
 
 pub spec fn in_micros(minutes: Int) -> Int { minutes * 60_000_000 }
 
@@ -26,5 +27,49 @@ pub spec fn is_cared_for(policy: Policy, party: Party, wait: Wait) -> Bool {
     :hotel(hotel) =>
       minutes >= policy.rest_after_minutes and hotel.rooms * policy.guests_per_room >= people
     :terminal(place) => minutes >= policy.rest_after_minutes and place.places == people
+  }
+}
+
+// Whether the caller's connection times let the party and its bags get from one flight to the next.
+pub spec fn can_connect(
+  times: [ConnectionTime],
+  now: Moment,
+  party: Party,
+  landing: Stop,
+  departure: Stop,
+) -> Bool {
+  available = departure.time.micros() - max(landing.time.micros(), now.micros())
+  landing.airport == departure.airport and any row in times {
+    row.airport == landing.airport
+      and row.from_terminal == landing.terminal
+      and row.to_terminal == departure.terminal
+      and available >= in_micros(row.people_minutes + party.extra_minutes)
+      and (party.checked_bags == 0 or available >= in_micros(row.bag_minutes))
+      and (not row.needs_entry or all_may_enter(party, landing.airport))
+  }
+}
+
+// Whether the legs are flights of the request that take the party all the way, or there are none.
+pub spec fn is_workable(request: Request, party: Party, legs: [Leg]) -> Bool {
+  (legs.size == 0 or legs[legs.size - 1].arrival.airport == party.destination)
+    and every step, leg in legs {
+      landing = if step == 0 { party.arrival } else { legs[step - 1].arrival }
+      can_connect(request.connection_times, request.now, party, landing, leg.departure)
+        and any flight in request.flights {
+          flight.id == leg.flight
+            and flight.departure == leg.departure
+            and flight.arrival == leg.arrival
+        }
+    }
+}
+
+// Whether there's a wait from each landing to the next departure, or one for a stranded party.
+pub spec fn has_every_wait(party: Party, proposal: Proposal) -> Bool {
+  legs = proposal.legs
+  proposal.waits.size == max(legs.size, 1) and every step, wait in proposal.waits {
+    landing = if step == 0 { party.arrival } else { legs[step - 1].arrival }
+    wait.airport == landing.airport
+      and wait.from == landing.time
+      and (legs.size == 0 or wait.until == legs[step].departure.time)
   }
 }

@@ -1,6 +1,7 @@
 // Finds the route that gets one party to its destination first.
 
 import ./request { Party, Request, Stop }
+import ./rules { can_connect }
 import ./timetable { Timetable }
 
 // The flights to take, by their positions in the timetable.
@@ -41,8 +42,46 @@ pub fn Network.end_of(self, party: Party, route: [Size]) -> read Stop {
   @timetable.flights[last].arrival
 }
 
+// Whether each flight of the route exists, and can be taken from the landing before it.
+spec fn Network.allows(
+  self,
+  party: Party,
+  route: [Size],
+  can_take: fn(Stop, Size) -> Bool,
+) -> Bool {
+  (every index in route { index < @timetable.flights.size }) and every step, index in route {
+    can_take(
+      if step == 0 { party.arrival } else { @timetable.flights[route[step - 1]].arrival },
+      index,
+    )
+  }
+}
+
+spec fn Network.reaches(self, party: Party, route: [Size]) -> Bool {
+  route.size > 0
+    and route[route.size - 1] < @timetable.flights.size
+    and @timetable.flights[route[route.size - 1]].arrival.airport == party.destination
+}
+
+pub spec fn Network.is_workable(self, party: Party, route: [Size]) -> Bool {
+  @reaches(party, route) and @allows(party, route, (landing, index) => {
+    index < @timetable.flights.size
+      and can_connect(
+        @timetable.connection_times,
+        @timetable.now,
+        party,
+        landing,
+        @timetable.flights[index].departure,
+      )
+  })
+}
+
 // Returns the earliest route whose connections the party can make, among the flights with room.
 pub fn Network.earliest_workable(self, party: Party, has_room: pure fn(Size) -> Bool) -> Route? {
+  claim if result is some(route) {
+    @is_workable(party, route) and every index in route { has_room(index) }
+  }
+
   @earliest(party, (landing, index) => {
     has_room(index)
       and @timetable.obstacle(party, landing, @timetable.flights[index].departure) is none
@@ -76,17 +115,34 @@ fn Network.leaves_after(self, landing: Stop, index: Size) -> Bool {
 // Each round adds one flight to the routes from the round before. A route is only kept if nothing
 // so far lands at its terminal as early, since whatever follows it could follow that one instead.
 fn Network.earliest(self, party: Party, can_take: pure fn(Stop, Size) -> Bool) -> Route? {
+  claim if result is some(route) { @reaches(party, route) and @allows(party, route, can_take) }
+
   var first_landings = List<Moment?>.filled(@terminal_count, none)
   var best: Route? = none, best_arrival: Moment? = none
   var routes: List<Route> = [[]], flights_left = @max_flights
 
   while flights_left > 0 and not routes.is_empty() {
+    invariant if best is some(found) { @reaches(party, found) and @allows(party, found, can_take) }
+    invariant every kept in routes { @allows(party, kept, can_take) }
+
     flights_left -= 1
     var longer = Map<Size, Route>()
     for route in routes {
+      invariant if best is some(found) {
+        @reaches(party, found) and @allows(party, found, can_take)
+      }
+
+      invariant every _, kept in longer { @allows(party, kept, can_take) }
+
       landing = @end_of(party, route)
       onward = @departures.get(landing.airport) else continue
       for index in onward {
+        invariant if best is some(found) {
+          @reaches(party, found) and @allows(party, found, can_take)
+        }
+
+        invariant every _, kept in longer { @allows(party, kept, can_take) }
+
         arrival = @timetable.flights[index].arrival
         terminal = @landing_terminals[index]
         if not is_sooner(arrival.time, best_arrival) { continue }
@@ -95,6 +151,7 @@ fn Network.earliest(self, party: Party, can_take: pure fn(Stop, Size) -> Bool) -
         is_there = arrival.airport == party.destination
         if not (is_there or flights_left > 0) or not can_take(landing, index) { continue }
 
+        prove @allows(party, route + [index], can_take)
         first_landings[terminal] = arrival.time
         if is_there {
           best = route + [index]

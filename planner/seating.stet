@@ -10,8 +10,16 @@ pub data Seating {
   seats_left: List<Int>,
 }
 
+pub spec fn Seating.is_sound(self, network: Network, parties: [Party]) -> Bool {
+  @routes.size == parties.size and every index, route in @routes {
+    route.size == 0 or network.is_workable(parties[index], route)
+  }
+}
+
 // Each priority is settled before the next, so nobody is delayed for a party with a lower one.
 pub fn seat(network: Network, parties: [Party]) -> Seating {
+  claim result.is_sound(network, parties)
+
   // Large parties go before small ones, which can fill the gaps that they leave.
   var order = List.filled_by(parties.size, index => index)
   order.sort_with((a, b) => rank(parties[a]) > rank(parties[b]))
@@ -22,6 +30,8 @@ pub fn seat(network: Network, parties: [Party]) -> Seating {
   }
 
   for equals in order.chunks_by(index => parties[index].priority) {
+    invariant seating.is_sound(network, parties)
+
     seating = seat_equals(network, parties, seating, equals)
   }
 
@@ -34,9 +44,14 @@ fn rank(party: Party) -> (Int, Int) { (party.priority, party.travelers.size) }
 // when it had other choices itself. So each stranded party gets a try at choosing first, and that
 // order is kept if it strands fewer people.
 fn seat_equals(network: Network, parties: [Party], before: Seating, equals: [Int]) -> Seating {
+  proved require before.is_sound(network, parties)
+  claim result.is_sound(network, parties)
+
   var order = copy equals
   var best = seat_in_order(network, parties, before, order)
   for hopeful in equals {
+    invariant best.is_sound(network, parties)
+
     if not best.routes[hopeful].is_empty() { continue }
     if before.route_for(network, parties[hopeful]) is none { continue }
 
@@ -53,8 +68,13 @@ fn seat_equals(network: Network, parties: [Party], before: Seating, equals: [Int
 
 // Gives each party in turn the earliest route that still has room for all of it.
 fn seat_in_order(network: Network, parties: [Party], before: Seating, order: [Int]) -> Seating {
+  proved require before.is_sound(network, parties)
+  claim result.is_sound(network, parties)
+
   var seating = copy before
   for turn in order {
+    invariant seating.is_sound(network, parties)
+
     route = seating.route_for(network, parties[turn]) else continue
     for index in route { seating.seats_left[index] -= parties[turn].travelers.size }
     seating.routes[turn] = route

@@ -1,6 +1,7 @@
 // The flights and connection times of a request, and the rule for changing between flights.
 
 import ./request { ConnectionTime, Flight, Party, Request, Stop }
+import ./rules { can_connect }
 
 // Why a party can't take a flight.
 pub type Obstacle =
@@ -13,13 +14,18 @@ pub type Obstacle =
 pub type Timetable {
   pub readonly now: Moment,
   pub readonly flights: List<Flight>,
+  pub readonly connection_times: List<ConnectionTime>,
   times_by_airport: Map<Text, List<ConnectionTime>>,
 }
+  claim every airport, rows in @times_by_airport {
+    every row in rows { row.airport == airport and @connection_times.has(row) }
+  }
 
 pub fn Timetable.new(request: Request) -> Timetable {
   Timetable {
     now: request.now,
     flights: request.flights,
+    connection_times: request.connection_times,
     times_by_airport: request.connection_times.group_by(row => copy row.airport),
   }
 }
@@ -39,6 +45,10 @@ pub fn Timetable.ready_at(self, landing: Stop) -> Moment { max(landing.time, @no
 
 // Returns what stops a party that lands at one stop from leaving at another, seats aside.
 pub fn Timetable.obstacle(self, party: Party, landing: Stop, departure: Stop) -> Obstacle? {
+  claim if result is none {
+    can_connect(@connection_times, @now, party, landing, departure)
+  }
+
   row = @connection_time(landing, departure) else return :no_connection_time
   available = departure.time - @ready_at(landing)
 
