@@ -4,7 +4,7 @@ import json
 import ./planner/proposal { Proposal, propose }
 import ./planner/reasons { explain }
 import ./planner/request { Duplicate, Request }
-import ./planner/rules { all_may_enter, has_every_wait, is_cared_for, is_workable }
+import ./planner/rules { all_may_enter, has_every_wait, is_cared_for, is_workable, seats_on }
 import ./planner/search { Network }
 import ./planner/seating { seat }
 
@@ -16,6 +16,13 @@ pub fn plan(request: Request) -> List<Proposal> fails Duplicate {
       result[index].party == party.id
         and result[index].seats == party.travelers.size
         and is_workable(request, party, result[index].legs)
+    }
+  }
+
+  // No flight receives more people than it has room for.
+  claim if succeeds {
+    every flight in request.flights {
+      result.sum(proposal => seats_on(proposal, flight.id)) <= flight.spare_seats
     }
   }
 

@@ -107,6 +107,12 @@ pub fn Traveler.can_enter(self, airport: Str) -> Bool {
 }
 
 pub fn Request.refuse_duplicates(self) fails Duplicate {
+  claim if succeeds {
+    every index, flight in @flights {
+      every other in @flights[..index] { other.id != flight.id }
+    }
+  }
+
   var parties = Set<Text>(), flights = Set<Text>(), ways = Set<(Text, Text, Text)>()
   for party in @parties {
     if not parties.add(party.id) { fail :party(party.id) }

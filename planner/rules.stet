@@ -73,3 +73,8 @@ pub spec fn has_every_wait(party: Party, proposal: Proposal) -> Bool {
       and (legs.size == 0 or wait.until == legs[step].departure.time)
   }
 }
+
+// The seats that a proposal asks for on the flight with this id.
+pub spec fn seats_on(proposal: Proposal, flight: Str) -> Int {
+  if any leg in proposal.legs { leg.flight == flight } { proposal.seats } else { 0 }
+}

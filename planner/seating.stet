@@ -10,10 +10,28 @@ pub data Seating {
   seats_left: List<Int>,
 }
 
+// The seats that one party takes on one flight.
+pub spec fn Seating.seats_taken(self, parties: [Party], party: Int, flight: Int) -> Int {
+  is_aboard = 0 <= party < min(parties.size, @routes.size)
+    and any index in @routes[party] { index == flight }
+  if is_aboard { parties[party].travelers.size } else { 0 }
+}
+
+pub spec fn Seating.people_on(self, parties: [Party], flight: Int) -> Int {
+  range_list(0, parties.size).sum(party => @seats_taken(parties, party, flight))
+}
+
+// Whether every route is workable, no flight is overfull, and the seats left are really free.
 pub spec fn Seating.is_sound(self, network: Network, parties: [Party]) -> Bool {
-  @routes.size == parties.size and every index, route in @routes {
-    route.size == 0 or network.is_workable(parties[index], route)
-  }
+  flights = network.timetable.flights
+  @routes.size == parties.size
+    and @seats_left.size == flights.size
+    and (every index, route in @routes {
+      route.size == 0 or network.is_workable(parties[index], route)
+    })
+    and every index, flight in flights {
+      @people_on(parties, index) + max(@seats_left[index], 0) <= flight.spare_seats
+    }
 }
 
 // Each priority is settled before the next, so nobody is delayed for a party with a lower one.
@@ -76,11 +94,54 @@ fn seat_in_order(network: Network, parties: [Party], before: Seating, order: [In
     invariant seating.is_sound(network, parties)
 
     route = seating.route_for(network, parties[turn]) else continue
-    for index in route { seating.seats_left[index] -= parties[turn].travelers.size }
-    seating.routes[turn] = route
+    seating.board(parties, turn, route)
   }
 
   seating
+}
+
+fn Seating.board(edit self, parties: [Party], party: Int, take route: Route) {
+  proved require @routes.size == parties.size
+  claim @routes.size == parties.size and @seats_left.size == (old @seats_left).size
+  claim every index, now in @routes {
+    now == if index == party { old route } else { (old @routes)[index] }
+  }
+
+  claim every flight, left in @seats_left {
+    taken = if any index in old route { index == flight } {
+      parties[party].travelers.size
+    } else {
+      0
+    }
+
+    left <= (old @seats_left)[flight] - taken
+      and @people_on(parties, flight) <= (old self).people_on(parties, flight) + taken
+  }
+
+  size = parties[party].travelers.size
+  for step, index in route {
+    invariant @seats_left.size == (old @seats_left).size
+    invariant every flight, left in @seats_left {
+      left
+        <= (old @seats_left)[flight]
+          - if any done in route[..step] { done == flight } { size } else { 0 }
+    }
+
+    @seats_left[index] -= size
+  }
+
+  @routes[party] = route
+  prove every flight in 0..@seats_left.size {
+    @people_on(parties, flight) - @seats_taken(parties, party, flight)
+      == (old self).people_on(parties, flight) - (old self).seats_taken(parties, party, flight)
+  } by {
+    sum_differs_at(
+      range_list(0, parties.size),
+      party,
+      other => @seats_taken(parties, other, flight),
+      other => (old self).seats_taken(parties, other, flight),
+    )
+  }
 }
 
 fn Seating.route_for(self, network: Network, party: Party) -> Route? {
