@@ -4,7 +4,9 @@ import json
 import ./planner/proposal { Proposal, propose }
 import ./planner/reasons { explain }
 import ./planner/request { Duplicate, Request }
-import ./planner/rules { all_may_enter, has_every_wait, is_cared_for, is_workable, seats_on }
+import ./planner/rules {
+  all_may_enter, has_every_wait, is_back_in_time, is_cared_for, is_workable, seats_on,
+}
 import ./planner/search { Network }
 import ./planner/seating { seat }
 
@@ -36,11 +38,27 @@ pub fn plan(request: Request) -> List<Proposal> fails Duplicate {
     }
   }
 
+  // Nobody misses a flight because they were at their hotel.
+  claim if succeeds {
+    result.size == request.parties.size and every index, party in request.parties {
+      proposal = result[index]
+      proposal.waits.size >= proposal.legs.size and every step, leg in proposal.legs {
+        is_back_in_time(
+          request.connection_times,
+          request.policy,
+          party,
+          proposal.waits[step],
+          leg.departure,
+        )
+      }
+    }
+  }
+
   request.refuse_duplicates()
 
   network = Network(request)
   seating = seat(network, request.parties)
-  List.filled_by(request.parties.size, index => {
+  proposals = List.filled_by(request.parties.size, index => {
     party = request.parties[index]
     route = seating.routes[index]
     propose(
@@ -51,6 +69,15 @@ pub fn plan(request: Request) -> List<Proposal> fails Duplicate {
       explain(network, party, route, seating.seats_left),
     )
   })
+
+  // Ids are unique, so counting a flight's seats by its id is the same as by its position.
+  prove every at, flight in request.flights {
+    every index, proposal in proposals {
+      seats_on(proposal, flight.id) == seating.seats_taken(request.parties, index, at)
+    }
+  }
+
+  proposals
 }
 
 // What's wrong with a request, in words for the caller.

@@ -4,6 +4,7 @@ import json { Json }
 import ./care { FreeTime, Wait, care_for }
 import ./reasons { Explanation, PassedOver, Reason }
 import ./request { ConnectionTime, Party, Policy, Stop }
+import ./rules { is_back_in_time }
 import ./search { Network }
 import ./timetable { Timetable, time_for_people }
 
@@ -93,6 +94,8 @@ fn wait_between(
   landing: Stop,
   departure: Stop,
 ) -> Wait {
+  claim is_back_in_time(timetable.connection_times, policy, party, result, departure)
+
   to_gate = time_for_people(party, connection_on_route(timetable, landing, departure))
   free = FreeTime { from: timetable.ready_at(landing), until: departure.time - to_gate }
   care_for(policy, party, landing, departure.time, free)

@@ -78,3 +78,20 @@ pub spec fn has_every_wait(party: Party, proposal: Proposal) -> Bool {
 pub spec fn seats_on(proposal: Proposal, flight: Str) -> Int {
   if any leg in proposal.legs { leg.flight == flight } { proposal.seats } else { 0 }
 }
+
+// Whether a party that leaves its hotel on time can get back to the airport and to its gate.
+pub spec fn is_back_in_time(
+  times: [ConnectionTime],
+  policy: Policy,
+  party: Party,
+  wait: Wait,
+  departure: Stop,
+) -> Bool {
+  :hotel(hotel) = wait.shelter else return true
+  any row in times {
+    row.airport == departure.airport
+      and row.to_terminal == departure.terminal
+      and departure.time.micros() - hotel.check_out.micros()
+        >= in_micros(policy.hotel_trip_minutes + row.people_minutes + party.extra_minutes)
+  }
+}

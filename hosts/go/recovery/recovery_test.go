@@ -2,6 +2,7 @@ package recovery
 
 import (
 	"errors"
+	"math"
 	"reflect"
 	"strings"
 	"sync"
@@ -118,6 +119,28 @@ func TestEmptyLists(t *testing.T) {
 
 	request.Parties = nil
 	expectEqual(t, len(mustPlan(t, request)), 0)
+}
+
+func TestExtremeValues(t *testing.T) {
+	request := sample()
+	request.Flights[0].SpareSeats = 1 << 56
+	request.Flights[0].Departure.Time = time.Date(9999, 12, 30, 0, 0, 0, 0, time.UTC)
+	request.Flights[0].Arrival.Time = time.Date(9999, 12, 31, 0, 0, 0, 0, time.UTC)
+	request.Parties[0].ExtraMinutes = 1 << 31
+	request.Parties[0].Priority = math.MinInt
+	request.Policy.MaxFlights = math.MaxInt
+	request.Policy.GuestsPerRoom = math.MaxInt
+	request.Policy.MealIntervalMinutes = 1
+	proposal := mustPlan(t, request)[0]
+	expectEqual(t, proposal.Legs[0].Flight, "QR1")
+	expectEqual(t, proposal.Waits[0].Shelter.Rooms, 1)
+
+	// This wait would end after the year 9999, which Go's JSON can't express.
+	request.Flights = nil
+	request.Policy.StrandedCareMinutes = math.MaxUint32
+	if _, err := Plan(request); err == nil || !strings.Contains(err.Error(), "can't read the plan") {
+		t.Errorf("got %v, want an error about reading the plan", err)
+	}
 }
 
 func TestBadRequests(t *testing.T) {
