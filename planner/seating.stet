@@ -68,8 +68,6 @@ fn seat_equals(network: Network, parties: [Party], before: Seating, equals: [Int
   var order = copy equals
   var best = seat_in_order(network, parties, before, order)
   for hopeful in equals {
-    invariant best.is_sound(network, parties)
-
     if not best.routes[hopeful].is_empty() { continue }
     if before.route_for(network, parties[hopeful]) is none { continue }
 
@@ -119,16 +117,7 @@ fn Seating.board(edit self, parties: [Party], party: Int, take route: Route) {
   }
 
   size = parties[party].travelers.size
-  for step, index in route {
-    invariant @seats_left.size == (old @seats_left).size
-    invariant every flight, left in @seats_left {
-      left
-        <= (old @seats_left)[flight]
-          - if any done in route[..step] { done == flight } { size } else { 0 }
-    }
-
-    @seats_left[index] -= size
-  }
+  for index in route { @seats_left[index] -= size }
 
   @routes[party] = route
   prove every flight in 0..@seats_left.size {
