@@ -48,6 +48,7 @@ pub fn plan(request: Request) -> List<Proposal> fails Duplicate {
           request.policy,
           party,
           proposal.waits[step],
+          if step == 0 { party.arrival } else { proposal.legs[step - 1].arrival },
           leg.departure,
         )
       }

@@ -94,7 +94,7 @@ fn wait_between(
   landing: Stop,
   departure: Stop,
 ) -> Wait {
-  claim is_back_in_time(timetable.connection_times, policy, party, result, departure)
+  claim is_back_in_time(timetable.connection_times, policy, party, result, landing, departure)
 
   to_gate = time_for_people(party, connection_on_route(timetable, landing, departure))
   free = FreeTime { from: timetable.ready_at(landing), until: departure.time - to_gate }

@@ -85,11 +85,13 @@ pub spec fn is_back_in_time(
   policy: Policy,
   party: Party,
   wait: Wait,
+  landing: Stop,
   departure: Stop,
 ) -> Bool {
   :hotel(hotel) = wait.shelter else return true
   any row in times {
     row.airport == departure.airport
+      and row.from_terminal == landing.terminal
       and row.to_terminal == departure.terminal
       and departure.time.micros() - hotel.check_out.micros()
         >= in_micros(policy.hotel_trip_minutes + row.people_minutes + party.extra_minutes)
