@@ -1,2 +1,94 @@
 # Missed connection recovery
-A library for a transfer desk's Go program, which finds onward journeys for the passengers of a late flight. SPEC.md describes it.
+A library for a transfer desk's Go program. When a late flight reaches the hub, it finds an onward route for each traveling party, and itemizes the meals, the hotel or place inside the terminal, and the bag transfers that the route needs. It returns proposals and reasons. Bookings and announcements stay with the caller.
+
+## Build it and try it
+You need Stet, Go 1.24 or later, and a C compiler.
+```sh
+stet release recovery.stet --lib c -o hosts/go/recovery/lib
+cd hosts/go
+go run ./desk < desk/testdata/doha.json
+go test ./...
+```
+`desk` is a small caller that prints a work sheet. Its sample is a late flight into Doha, and part of the sheet is:
+```text
+Haddad (3) to NBO: the earliest route that they can make
+  meals  12 at DOH
+  rest   3 places inside DOH until Jan 8 18:20, as Omar can't enter
+  bags   3 onto QR1341 at DOH, with 970 min to spare
+  fly    QR1341 from DOH Jan 8 18:20 to NBO Jan 8 23:40
+```
+
+## Call it from Go
+There's one function, `recovery.Plan`. This program runs from any new folder in hosts/go/. To use the package elsewhere, copy hosts/go/recovery/ into your own module once it's built.
+```go
+package main
+
+import (
+	"fmt"
+	"log"
+	"time"
+
+	"transferdesk/recovery"
+)
+
+func main() {
+	now := time.Now()
+	stop := func(airport string, hours time.Duration) recovery.Stop {
+		return recovery.Stop{Airport: airport, Time: now.Add(hours * time.Hour)}
+	}
+
+	proposals, err := recovery.Plan(recovery.Request{
+		Now: now,
+		Parties: []recovery.Party{{
+			ID: "Rao", Arrival: stop("DOH", 0), Destination: "LHR", CheckedBags: 2,
+			Travelers: []recovery.Traveler{
+				{Name: "Asha", MayEnterAt: []string{"DOH"}},
+				{Name: "Dev", MayEnterAt: []string{"DOH"}},
+			},
+		}},
+		Flights: []recovery.Flight{
+			{ID: "QR7", Departure: stop("DOH", 2), Arrival: stop("LHR", 9), SpareSeats: 1},
+			{ID: "QR15", Departure: stop("DOH", 12), Arrival: stop("LHR", 19), SpareSeats: 6},
+		},
+		ConnectionTimes: []recovery.ConnectionTime{{Airport: "DOH", PeopleMinutes: 45, BagMinutes: 60}},
+		Policy: recovery.Policy{
+			MaxFlights: 2, FirstMealMinutes: 120, MealIntervalMinutes: 300, RestAfterMinutes: 480,
+			HotelTripMinutes: 60, ShortestStayMinutes: 240, GuestsPerRoom: 2, StrandedCareMinutes: 1440,
+		},
+	})
+	if err != nil {
+		log.Fatal(err)
+	}
+
+	for _, proposal := range proposals {
+		fmt.Println(proposal.Party, proposal.Reason) // Rao earlier_routes_full
+		for _, leg := range proposal.Legs {          // A stranded party has none.
+			fmt.Println(leg.Flight, proposal.Seats) // QR15 2
+		}
+		for _, wait := range proposal.Waits {
+			fmt.Println(wait.Airport, wait.Meals, wait.Shelter.Kind) // DOH 6 hotel
+		}
+	}
+}
+```
+[request.go](hosts/go/recovery/request.go) and [proposal.go](hosts/go/recovery/proposal.go) describe each field. A malformed or ambiguous request gives an error that wraps `ErrBadRequest`. Nothing is kept between calls, so parties that compete for the same seats belong in one request.
+
+## How it chooses
+Parties choose by priority, and then the largest first. Each takes the route that arrives soonest among those with room for all of it. Then each stranded party gets a try at choosing first among its own priority, and that order is kept if it strands fewer people. This doesn't always find the seating that strands the fewest. [NOTES.md](NOTES.md) has the finer rules.
+
+With 3,000 flights, a plan for 200 people took 0.03 s, or 3 s when they all traveled alone and nearly half were stranded. The tries take longer as more parties are stranded, so 2,000 people with seats for half took 47 s.
+
+## What's proved
+These hold for every plan that the library returns. The claims are on `plan` in recovery.stet.
+- Each party gets one proposal, with one route or none, and a seat for each of its travelers.
+- No flight receives more people than it has room for.
+- A route uses the given flights, and leads from where the party lands to its destination. Each connection allows the given time for the people and for any checked bags, and passes passport control only if everyone may enter.
+- A hotel is proposed only when everyone in the party is marked as able to enter there. A party that leaves it at check-out has time for the trip back and for its connection.
+- Each wait has the meals that the policy gives. A long one has enough rooms or terminal places for everyone.
+
+## What's only tested
+- That a route is found when one is open, that it's the earliest and within the policy's number of flights, and that priority is respected. These are compared with a model that lists every route, in thousands of small cases.
+- The tries for stranded parties, the length of their care, the reasons and the list of bag transfers.
+- That the right requests are refused, the JSON between Stet and Go, and all of the Go code.
+
+If a route that's listed as passed over turns out to have been open, the call fails instead of returning a plan. That's checked on every call.
