@@ -162,3 +162,34 @@ test "a party gives up its only route just if more people then travel" {
   expect routes_for(parties + [party("Kim", 1)], two_flights(4, 0))
     == ["Rao: QR1", "Ali: stranded", "Ito: stranded", "Kim: QR1"]
 }
+
+test "a try at choosing first builds on the earlier tries that helped" {
+  flights = [flight("QR1", "DOH", 60, "LHR", 480, 4), flight("QR67", "DOH", 60, "FRA", 400, 4)]
+  to_london = [party("Rao", 3), party("Ali", 2), party("Ito", 2)]
+  to_frankfurt = [party("Kim", 3, "FRA"), party("Roy", 2, "FRA"), party("Lee", 2, "FRA")]
+  expect routes_for(to_london[..] + to_frankfurt, flights)
+    == ["Rao: stranded", "Ali: QR1", "Ito: QR1", "Kim: stranded", "Roy: QR67", "Lee: QR67"]
+}
+
+test "a flight that left after the party landed, but before now, is gone" {
+  given = request_with([party("Rao", 1)], [flight("QR1", "DOH", 90, "LHR", 510)])
+
+  leaving = plan(Request { ..given, now: at(90) })[0]
+  expect leaving.reason == :no_workable_route and leaving.passed_over.size == 1
+
+  gone = plan(Request { ..given, now: at(90) + 1us })[0]
+  expect gone.reason == :no_flights and gone.passed_over.is_empty()
+}
+
+test "a flight with exactly enough seats isn't blamed" {
+  flights = [flight("out", "DOH", 60, "FRA", 400, 2), flight("on", "FRA", 460, "LHR", 560, 1)]
+  expect reasons_for([party("Rao", 2)], flights) == ["no_room", "out+on: on too_few_seats"]
+}
+
+test "a part of a minute isn't counted as time to spare for bags" {
+  given = request_with([party("Rao", 1)], [flight("QR1", "DOH", 62, "LHR", 480)])
+  for (late_by, spare_minutes) in [(0s, 2), (1us, 1), (60s, 1), (61s, 0), (120s, 0)] {
+    proposal = plan(Request { ..given, now: at(0) + late_by })[0]
+    expect proposal.bag_transfers[0].spare_minutes == spare_minutes
+  }
+}
