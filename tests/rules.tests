@@ -4,7 +4,7 @@
 import random
 import ../recovery { plan }
 import ../planner/care { Wait }
-import ../planner/proposal { Proposal }
+import ../planner/proposal { BagTransfer, Proposal }
 import ../planner/request {
   Airport, ConnectionTime, Flight, Party, Policy, Request, Stop, Traveler,
 }
@@ -53,6 +53,47 @@ fn world(seed: u32) -> Request {
   Request { now: at(30 * rng.below(4)), parties, flights, connection_times, policy: care }
 }
 
+// Returns a world with longer routes, times that are just off the minute, a policy of its own, more
+// priorities, and parties that land at other airports.
+fn rough_world(seed: u32) -> Request {
+  var given = world(seed), rng = random.new(~seed)
+  given.flights.extend(world(~seed).flights.map(flight => Flight { ..flight, id: "{flight.id}b" }))
+  if rng.below(2) == 0 { given.flights.retain(flight => is_short_hop(flight)) }
+
+  given.now += nudge(edit rng) + 30m * rng.below(4)
+  for edit flight in given.flights {
+    departure = Stop { ..flight.departure, time: flight.departure.time + nudge(edit rng) }
+    arrival = Stop { ..flight.arrival, time: flight.arrival.time + nudge(edit rng) }
+    flight = Flight { ..flight, departure, arrival }
+  }
+
+  for edit party in given.parties {
+    airport = if rng.below(4) == 0 { airports[rng.below(4)] } else { "DOH" }
+    if airport == party.destination { continue }
+    arrival = Stop { ..party.arrival, airport, time: party.arrival.time + nudge(edit rng) }
+    party = Party { ..party, arrival, priority: rng.below(3) - 1 }
+  }
+
+  given.policy = Policy {
+    ..given.policy,
+    first_meal_minutes: 30 * (1 + rng.below(8)),
+    meal_interval_minutes: 30 * (1 + rng.below(8)),
+    hotel_trip_minutes: 15 * (1 + rng.below(4)),
+    shortest_stay_minutes: 30 * (1 + rng.below(8)),
+    guests_per_room: 1 + rng.below(3),
+    stranded_care_minutes: 30 * (1 + rng.below(24)),
+  }
+
+  given
+}
+
+// With only these, it takes three flights to get from DOH to LHR.
+fn is_short_hop(flight: Flight) -> Bool {
+  not ["DOH-IST", "DOH-LHR", "FRA-LHR"].has("{flight.departure.airport}-{flight.arrival.airport}")
+}
+
+fn nudge(edit rng: random.Rng) -> Duration { [0s, 0s, 0s, 1us, -1us, 31s][rng.below(6)] }
+
 fn some_stop(edit rng: random.Rng, airport: Airport, minute: Int) -> Stop {
   Stop { airport, terminal: terminals[rng.below(2)], time: at(minute) }
 }
@@ -81,11 +122,15 @@ fn all_may_enter(party: Party, airport: Airport) -> Bool {
   party.travelers.count(traveler => traveler.may_enter_at.has(airport)) == party.travelers.size
 }
 
+fn is_row_for(row: ConnectionTime, from: Stop, to: Stop) -> Bool {
+  (row.airport, row.from_terminal, row.to_terminal) == (from.airport, from.terminal, to.terminal)
+}
+
 fn can_change(given: Request, party: Party, from: Stop, to: Stop) -> Bool {
   from.airport == to.airport and given.connection_times.any(row => {
     bag_minutes = if party.checked_bags == 0 { 0 } else { Int(row.bag_minutes) }
     needed = max(row.people_minutes + party.extra_minutes, bag_minutes) * 1m
-    (row.airport, row.from_terminal, row.to_terminal) == (from.airport, from.terminal, to.terminal)
+    is_row_for(row, from, to)
       and from.time + needed <= to.time
       and given.now + needed <= to.time
       and (all_may_enter(party, from.airport) or not row.needs_entry)
@@ -153,7 +198,13 @@ fn check_route(given: Request, proposals: [Proposal], party: Party, proposal: Pr
   expect (proposal.reason is :earliest | :earlier_routes_full) == not taken.is_empty()
 }
 
-fn check_wait(given: Request, party: Party, wait: Wait) {
+// Returns the connection time for a change that the party can make.
+fn row_for(given: Request, from: Stop, to: Stop) -> read ConnectionTime {
+  given.connection_times.first_where(row => is_row_for(row, from, to)) else panic("no such row")
+}
+
+// `free_until` is when the party has to set off for its gate, or when a stranded one's care ends.
+fn check_wait(given: Request, party: Party, wait: Wait, free_until: Moment) {
   care = given.policy
   size = party.travelers.size
   var meals = 0, mealtime = wait.from + care.first_meal_minutes * 1m
@@ -164,17 +215,23 @@ fn check_wait(given: Request, party: Party, wait: Wait) {
 
   expect wait.meals == meals
   expect (wait.shelter is :not_needed) == (wait.until < wait.from + care.rest_after_minutes * 1m)
+
+  check_in = max(wait.from, given.now) + care.hotel_trip_minutes * 1m
+  check_out = free_until - care.hotel_trip_minutes * 1m
+  is_worth_the_trip = check_in + care.shortest_stay_minutes * 1m <= check_out
   match wait.shelter {
     :not_needed => {}
     :hotel(hotel) => {
       expect all_may_enter(party, wait.airport)
       expect (hotel.rooms - 1) * care.guests_per_room < size <= hotel.rooms * care.guests_per_room
-      expect hotel.check_in == max(wait.from, given.now) + care.hotel_trip_minutes * 1m
-      expect hotel.check_in + care.shortest_stay_minutes * 1m <= hotel.check_out
+      expect hotel.check_in == check_in and hotel.check_out == check_out and is_worth_the_trip
     }
     :terminal(place) => {
+      barred = party.travelers.filter(traveler => not traveler.may_enter_at.has(wait.airport))
       expect place.places == size
+      expect place.cannot_enter == barred.map(traveler => Text(traveler.name))
       expect (place.why_no_hotel is :too_little_time) == all_may_enter(party, wait.airport)
+      expect not (all_may_enter(party, wait.airport) and is_worth_the_trip)
     }
   }
 }
@@ -184,10 +241,15 @@ fn check_waits(given: Request, party: Party, proposal: Proposal) {
   var landing = party.arrival
   for step, wait in proposal.waits {
     expect wait.airport == landing.airport and wait.from == landing.time
-    check_wait(given, party, wait)
+    leg = proposal.legs.get(step) else {
+      expect wait.until == max(landing.time, given.now) + given.policy.stranded_care_minutes * 1m
+      check_wait(given, party, wait, wait.until)
+      break
+    }
 
-    leg = proposal.legs.get(step) else break
     expect wait.until == leg.departure.time
+    to_gate = row_for(given, landing, leg.departure).people_minutes + party.extra_minutes
+    check_wait(given, party, wait, wait.until - to_gate * 1m)
     if wait.shelter is :hotel(hotel) {
       // Back from the hotel, the people can still make the flight. Their bags went ahead.
       back = Stop { ..landing, time: hotel.check_out + given.policy.hotel_trip_minutes * 1m }
@@ -198,6 +260,25 @@ fn check_waits(given: Request, party: Party, proposal: Proposal) {
   }
 }
 
+fn check_bags(given: Request, party: Party, proposal: Proposal) {
+  var transfers = List<BagTransfer>(), from = party.arrival
+  for leg in proposal.legs {
+    to = leg.departure
+    loaded = max(from.time, given.now) + row_for(given, from, to).bag_minutes * 1m
+    var spare_minutes = 0
+    while loaded + (spare_minutes + 1) * 1m <= to.time { spare_minutes += 1 }
+
+    bags = party.checked_bags
+    if bags > 0 {
+      transfers.push(BagTransfer { bags, to_flight: leg.flight, from, to, spare_minutes })
+    }
+
+    from = leg.arrival
+  }
+
+  expect proposal.bag_transfers == transfers
+}
+
 fn checked_plan(given: Request) -> List<Proposal> {
   proposals = plan(given)
   expect proposals.size == given.parties.size
@@ -206,6 +287,7 @@ fn checked_plan(given: Request) -> List<Proposal> {
     expect proposal.party == party.id and proposal.seats == party.travelers.size
     check_route(given, proposals, party, proposal)
     check_waits(given, party, proposal)
+    check_bags(given, party, proposal)
   }
 
   for flight in given.flights {
@@ -215,12 +297,19 @@ fn checked_plan(given: Request) -> List<Proposal> {
   proposals
 }
 
-test "any plan keeps the rules" (seed: u32) { _ = checked_plan(world(seed)) }
+test "any plan keeps the rules" (seed: u32) {
+  _ = checked_plan(world(seed))
+  _ = checked_plan(rough_world(seed))
+}
 
-test "2,000 plans keep the rules, and between them reach every outcome" {
+test "2,000 plans keep the rules, and between them reach every outcome" { check_worlds(world) }
+
+test "so do 2,000 with odd times and policies" { check_worlds(rough_world) }
+
+fn check_worlds(world_for: fn(u32) -> Request) {
   var seen = Set<Text>()
   for seed in 0..2_000 {
-    for proposal in checked_plan(world(u32(seed))) {
+    for proposal in checked_plan(world_for(u32(seed))) {
       seen.extend(["{proposal.legs.size} legs", "{proposal.reason}"])
       for other in proposal.passed_over { seen.add(other.obstacle.name) }
       for wait in proposal.waits {
