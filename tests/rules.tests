@@ -5,10 +5,12 @@ import random
 import ../recovery { plan }
 import ../planner/care { Wait }
 import ../planner/proposal { BagTransfer, Proposal }
+import ../planner/reasons { PassedOver, Reason }
 import ../planner/request {
   Airport, ConnectionTime, Flight, Party, Policy, Request, Stop, Traveler,
 }
 import ../planner/samples { at, policy }
+import ../planner/timetable { Obstacle }
 
 const airports: List<Airport> = ["DOH", "FRA", "IST", "LHR"]
 const terminals: List<Text> = ["1", "2"]
@@ -137,16 +139,36 @@ fn can_change(given: Request, party: Party, from: Stop, to: Stop) -> Bool {
   })
 }
 
-fn every_route(given: Request, party: Party, from: Stop, flights_left: Int) -> List<List<Flight>> {
+fn every_route(
+  given: Request,
+  party: Party,
+  from: Stop,
+  flights_left: Int,
+  connects: fn(Stop, Stop) -> Bool,
+) -> List<List<Flight>> {
   if from.airport == party.destination { return [[]] }
   if flights_left == 0 { return [] }
 
-  given.flights
-    .filter(flight => can_change(given, party, from, flight.departure))
-    .flat_map(flight => {
-      every_route(given, party, flight.arrival, flights_left - 1).map(rest => [flight] + rest)
-    })
+  given.flights.filter(flight => connects(from, flight.departure)).flat_map(flight => {
+    every_route(given, party, flight.arrival, flights_left - 1, connects)
+      .map(rest => [flight] + rest)
+  })
 }
+
+fn workable_routes(given: Request, party: Party) -> List<List<Flight>> {
+  every_route(given, party, party.arrival, given.policy.max_flights, (from, to) => {
+    can_change(given, party, from, to)
+  })
+}
+
+// These would work if connections took no time.
+fn paper_routes(given: Request, party: Party) -> List<List<Flight>> {
+  every_route(given, party, party.arrival, given.policy.max_flights, (from, to) => {
+    from.airport == to.airport and from.time <= to.time and given.now <= to.time
+  })
+}
+
+fn arrival_of(route: [Flight]) -> Moment { route[route.size - 1].arrival.time }
 
 fn is_on(proposal: Proposal, flight: Flight) -> Bool {
   proposal.legs.any(leg => leg.flight == flight.id)
@@ -168,7 +190,7 @@ fn people_on(
 }
 
 fn check_route(given: Request, proposals: [Proposal], party: Party, proposal: Proposal) {
-  routes = every_route(given, party, party.arrival, given.policy.max_flights)
+  routes = workable_routes(given, party)
   taken = proposal.legs.map(leg => (leg.flight, leg.departure, leg.arrival))
   expect taken.is_empty()
     or routes.any(
@@ -189,13 +211,83 @@ fn check_route(given: Request, proposals: [Proposal], party: Party, proposal: Pr
     })
 
     if is_open {
-      expect (landing, taken.size) <= (route[route.size - 1].arrival.time, route.size)
+      expect (landing, taken.size) <= (arrival_of(route), route.size)
     }
   }
+}
 
-  is_delayed = routes.any(route => route[route.size - 1].arrival.time < landing)
-  expect (proposal.reason is :earlier_routes_full | :no_room) == is_delayed
-  expect (proposal.reason is :earliest | :earlier_routes_full) == not taken.is_empty()
+// Returns what stops the party from making a change that would work on paper.
+fn obstacle_to(given: Request, party: Party, from: Stop, to: Stop) -> Obstacle? {
+  if can_change(given, party, from, to) { return none }
+  if not given.connection_times.any(row => is_row_for(row, from, to)) { return :no_connection_time }
+
+  row = row_for(given, from, to)
+  start = max(from.time, given.now)
+  if start + row.people_minutes * 1m + party.extra_minutes * 1m > to.time {
+    :too_soon_for_people
+  } else if party.checked_bags > 0 and start + row.bag_minutes * 1m > to.time {
+    :too_soon_for_bags
+  } else {
+    :needs_entry
+  }
+}
+
+// Names the first change that the party can't make, or else the first flight that it can't fit on.
+fn blame(given: Request, proposals: [Proposal], party: Party, route: [Flight]) -> PassedOver {
+  flights = route.map(flight => Text(flight.id))
+  var from = party.arrival
+  for flight in route {
+    if obstacle_to(given, party, from, flight.departure) is some(obstacle) {
+      return PassedOver { flights, blocked_flight: flight.id, obstacle }
+    }
+
+    from = flight.arrival
+  }
+
+  full = route.first_where(flight => {
+    others = people_on(given, proposals, flight, other => other.id != party.id)
+    others + party.travelers.size > flight.spare_seats
+  }) else panic("{flights} was open")
+
+  PassedOver { flights, blocked_flight: full.id, obstacle: :too_few_seats }
+}
+
+// Returns the routes that tie for the earliest arrival, and then for the fewest flights.
+fn best_of(routes: [List<Flight>]) -> List<List<Flight>> {
+  best = routes.map(route => (arrival_of(route), route.size)).min() else return []
+  routes.filter(route => (arrival_of(route), route.size) == best)
+}
+
+fn check_reasons(given: Request, proposals: [Proposal], party: Party, proposal: Proposal) {
+  landing = proposal.legs.last()?.arrival.time else at(1_000_000)
+  workable = workable_routes(given, party).filter(route => arrival_of(route) < landing)
+  on_paper = paper_routes(given, party).filter(route => arrival_of(route) < landing)
+
+  reason: Reason = if not proposal.legs.is_empty() {
+    if workable.is_empty() { :earliest } else { :earlier_routes_full }
+  } else if not workable.is_empty() {
+    :no_room
+  } else {
+    if on_paper.is_empty() { :no_flights } else { :no_workable_route }
+  }
+
+  expect proposal.reason == reason
+
+  listed = proposal.passed_over.map(other => {
+    other.flights.flat_map(id => given.flights.filter(flight => flight.id == id))
+  })
+
+  expect proposal.passed_over == listed.map(route => blame(given, proposals, party, route))
+  expect listed.map(arrival_of).is_sorted()
+  expect listed.all(route => listed.count(other => other == route) == 1)
+
+  // It has every nonstop, one of the best of each kind, and nothing else.
+  nonstops = on_paper.filter(route => route.size == 1)
+  kinds = [best_of(workable), best_of(on_paper)]
+  expect nonstops.all(route => listed.has(route))
+  expect kinds.all(best => best.is_empty() or best.any(route => listed.has(route)))
+  expect listed.all(route => nonstops.has(route) or kinds.any(best => best.has(route)))
+  expect listed.size <= nonstops.size + 2
 }
 
 // Returns the connection time for a change that the party can make.
@@ -286,6 +378,7 @@ fn checked_plan(given: Request) -> List<Proposal> {
     proposal = proposals[index]
     expect proposal.party == party.id and proposal.seats == party.travelers.size
     check_route(given, proposals, party, proposal)
+    check_reasons(given, proposals, party, proposal)
     check_waits(given, party, proposal)
     check_bags(given, party, proposal)
   }
