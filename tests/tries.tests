@@ -1,0 +1,89 @@
+// Checks the order in which parties choose, and the tries for stranded ones, against a model of
+// README.md's "How it chooses". Flights are nonstop and never tie, so there's just one right plan.
+
+import random
+import ../recovery { plan }
+import ../planner/request { Airport, Party, Request }
+import ../planner/samples { flight, party, request_with }
+
+const destinations: List<Airport> = ["FRA", "IST", "LHR"]
+
+// The flights are listed in order of arrival, and every party is in time for all of them.
+fn world(seed: u32) -> Request {
+  var rng = random.new(seed), given = request_with([], [])
+  for number in 0..rng.below(7) {
+    to = destinations[rng.below(3)]
+    given.flights.push(flight("F{number}", "DOH", 60, to, 400 + number, 3 + rng.below(6)))
+  }
+
+  for number in 0..rng.below(21) {
+    // Lone travelers fill every gap, so with many of them a try would seldom help.
+    size = if rng.below(12) == 0 { 1 } else { 2 + rng.below(3) }
+    travelers = party("P{number}", size, destinations[rng.below(3)])
+    given.parties.push(Party { ..travelers, priority: rng.below(8) / 7 })
+  }
+
+  given
+}
+
+// Returns the flight of each party that gets one, by their ids, if they choose in this order.
+fn choose(given: Request, order: [Party]) -> Map<Text, Text> {
+  var flights = copy given.flights, chosen = Map<Text, Text>()
+  for next in order {
+    size = next.travelers.size
+    index = flights.find_where(flight => {
+      flight.arrival.airport == next.destination and flight.spare_seats >= size
+    }) else continue
+
+    flights[index].spare_seats -= size
+    chosen[next.id] = flights[index].id
+  }
+
+  chosen
+}
+
+fn people_flying(given: Request, order: [Party]) -> Int {
+  chosen = choose(given, order)
+  order.filter(next => chosen.has(next.id)).sum(next => next.travelers.size)
+}
+
+// Returns how many tries helped.
+fn check_plan(given: Request) -> Int {
+  var settled = List<Party>(), helped = 0
+  for priority in [1, 0] {
+    equals = given.parties
+      .filter(next => next.priority == priority)
+      .sorted_by(next => -next.travelers.size)
+
+    var order = copy equals
+    for hopeful in equals {
+      if choose(given, settled + order).has(hopeful.id) { continue }
+
+      other_order = [hopeful] + order.filter(next => next.id != hopeful.id)
+      if people_flying(given, settled + other_order) > people_flying(given, settled + order) {
+        order = other_order
+        helped += 1
+      }
+    }
+
+    settled.extend(order)
+  }
+
+  chosen = choose(given, settled)
+  for proposal in plan(given) {
+    expect (proposal.legs.first()?.flight else "none") == (chosen.get(proposal.party) else "none")
+  }
+
+  helped
+}
+
+test "any parties choose in the model's order" (seed: u32) { _ = check_plan(world(seed)) }
+
+test "so do those of 5,000 worlds, in some of which several tries help" {
+  var with_several = 0
+  for seed in 0..5_000 {
+    if check_plan(world(u32(seed))) > 1 { with_several += 1 }
+  }
+
+  expect with_several >= 10
+}
