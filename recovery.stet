@@ -5,13 +5,17 @@ import ./planner/proposal { Proposal, propose }
 import ./planner/reasons { explain }
 import ./planner/request { Duplicate, Request }
 import ./planner/rules {
-  all_may_enter, has_every_wait, is_back_in_time, is_cared_for, is_workable, seats_on,
+  all_may_enter, has_every_wait, is_back_in_time, is_cared_for, is_unambiguous, is_workable,
+  seats_on,
 }
 import ./planner/search { Network }
 import ./planner/seating { seat }
 
 // Returns a proposal for each party, in the order that they were given.
 pub fn plan(request: Request) -> List<Proposal> fails Duplicate {
+  // A request is only refused if it lists something twice.
+  claim succeeds == is_unambiguous(request)
+
   // Each party gets one answer, for all of its travelers, with a route that they can really take.
   claim if succeeds {
     result.size == request.parties.size and every index, party in request.parties {

@@ -1,6 +1,7 @@
 // What the transfer desk passes in.
 
 import json { Json }
+import ./rules { is_unambiguous }
 
 pub type Id = Text where not it.is_empty(), "can't be blank"
 
@@ -107,11 +108,7 @@ pub fn Traveler.can_enter(self, airport: Str) -> Bool {
 }
 
 pub fn Request.refuse_duplicates(self) fails Duplicate {
-  claim if succeeds {
-    every index, flight in @flights {
-      every other in @flights[..index] { other.id != flight.id }
-    }
-  }
+  claim succeeds == is_unambiguous(self)
 
   var parties = Set<Text>(), flights = Set<Text>(), ways = Set<(Text, Text, Text)>()
   for party in @parties {

@@ -6,6 +6,25 @@ import ./request { ConnectionTime, Party, Policy, Request, Stop }
 
 pub spec fn in_micros(minutes: Int) -> Int { minutes * 60_000_000 }
 
+// Whether no party, flight or connection time is listed twice.
+pub spec fn is_unambiguous(request: Request) -> Bool {
+  request.parties.all_distinct(party => party.id)
+    and request.flights.all_distinct(flight => flight.id)
+    and has_no_way_twice(request.connection_times)
+}
+
+pub spec fn has_no_way_twice(times: [ConnectionTime]) -> Bool {
+  times.all_distinct(row => (row.airport, row.from_terminal, row.to_terminal))
+}
+
+// Whether this is the connection time from one stop to the other.
+pub spec fn is_row_for(row: ConnectionTime, landing: Stop, departure: Stop) -> Bool {
+  row.airport == landing.airport
+    and row.airport == departure.airport
+    and row.from_terminal == landing.terminal
+    and row.to_terminal == departure.terminal
+}
+
 pub spec fn all_may_enter(party: Party, airport: Str) -> Bool {
   every traveler in party.travelers {
     any allowed in traveler.may_enter_at { allowed == airport }
@@ -39,10 +58,8 @@ pub spec fn can_connect(
   departure: Stop,
 ) -> Bool {
   available = departure.time.micros() - max(landing.time.micros(), now.micros())
-  landing.airport == departure.airport and any row in times {
-    row.airport == landing.airport
-      and row.from_terminal == landing.terminal
-      and row.to_terminal == departure.terminal
+  any row in times {
+    is_row_for(row, landing, departure)
       and available >= in_micros(row.people_minutes + party.extra_minutes)
       and (party.checked_bags == 0 or available >= in_micros(row.bag_minutes))
       and (not row.needs_entry or all_may_enter(party, landing.airport))

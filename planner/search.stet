@@ -1,7 +1,7 @@
 // Finds the route that gets one party to its destination first.
 
 import ./request { Party, Request, Stop }
-import ./rules { can_connect }
+import ./rules { can_connect, has_no_way_twice }
 import ./timetable { Timetable }
 
 // The flights to take, by their positions in the timetable.
@@ -18,6 +18,8 @@ pub type Network {
 }
 
 pub fn Network.new(request: Request) -> Network {
+  proved require has_no_way_twice(request.connection_times)
+
   var departures = Map<Text, List<Size>>(), landing_terminals = List<Size>()
   var numbers = Map<(Text, Text), Size>()
   for index, flight in request.flights {

@@ -1,7 +1,7 @@
 // The flights and connection times of a request, and the rule for changing between flights.
 
 import ./request { ConnectionTime, Flight, Party, Request, Stop }
-import ./rules { can_connect }
+import ./rules { can_connect, has_no_way_twice, is_row_for }
 
 // Why a party can't take a flight.
 pub type Obstacle =
@@ -20,8 +20,14 @@ pub type Timetable {
   claim every airport, rows in @times_by_airport {
     every row in rows { row.airport == airport and @connection_times.has(row) }
   }
+  claim every row in @connection_times {
+    @times_by_airport.get(row.airport) is some(rows) and rows.has(row)
+  }
+  claim has_no_way_twice(@connection_times)
 
 pub fn Timetable.new(request: Request) -> Timetable {
+  proved require has_no_way_twice(request.connection_times)
+
   Timetable {
     now: request.now,
     flights: request.flights,
@@ -32,6 +38,14 @@ pub fn Timetable.new(request: Request) -> Timetable {
 
 // Returns the connection time between two terminals of one airport, if the caller gave one.
 pub fn Timetable.connection_time(self, landing: Stop, departure: Stop) -> read ConnectionTime? {
+  claim if result is some(found) {
+    @connection_times.has(found) and is_row_for(found, landing, departure)
+  }
+
+  claim every row in @connection_times {
+    if is_row_for(row, landing, departure) { result is some(found) and found == row }
+  }
+
   if landing.airport != departure.airport { return none }
 
   rows = try @times_by_airport.get(landing.airport)
@@ -45,9 +59,7 @@ pub fn Timetable.ready_at(self, landing: Stop) -> Moment { max(landing.time, @no
 
 // Returns what stops a party that lands at one stop from leaving at another, seats aside.
 pub fn Timetable.obstacle(self, party: Party, landing: Stop, departure: Stop) -> Obstacle? {
-  claim if result is none {
-    can_connect(@connection_times, @now, party, landing, departure)
-  }
+  claim (result is none) == can_connect(@connection_times, @now, party, landing, departure)
 
   row = @connection_time(landing, departure) else return :no_connection_time
   available = departure.time - @ready_at(landing)
