@@ -5,8 +5,8 @@ import ./planner/proposal { Proposal, propose }
 import ./planner/reasons { explain }
 import ./planner/request { Duplicate, Request }
 import ./planner/rules {
-  all_may_enter, has_every_wait, is_back_in_time, is_cared_for, is_unambiguous, is_workable,
-  seats_on,
+  all_may_enter, has_every_wait, is_back_in_time, is_cared_for, is_sheltered_between,
+  is_stranded_wait, is_unambiguous, is_workable, seats_on,
 }
 import ./planner/search { Network }
 import ./planner/seating { seat }
@@ -38,6 +38,28 @@ pub fn plan(request: Request) -> List<Proposal> fails Duplicate {
       has_every_wait(party, result[index]) and every wait in result[index].waits {
         is_cared_for(request.policy, party, wait)
           and (wait.shelter is not :hotel(_) or all_may_enter(party, wait.airport))
+      }
+    }
+  }
+
+  // Nobody who's due a hotel is kept inside, and a stranded party's care isn't cut short.
+  claim if succeeds {
+    result.size == request.parties.size and every index, party in request.parties {
+      proposal = result[index]
+      proposal.waits.size == max(proposal.legs.size, 1) and every step, wait in proposal.waits {
+        if proposal.legs.size == 0 {
+          is_stranded_wait(request.now, request.policy, party, wait)
+        } else {
+          is_sheltered_between(
+            request.connection_times,
+            request.now,
+            request.policy,
+            party,
+            wait,
+            if step == 0 { party.arrival } else { proposal.legs[step - 1].arrival },
+            proposal.legs[step].departure,
+          )
+        }
       }
     }
   }

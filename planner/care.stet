@@ -2,7 +2,7 @@
 
 import json { Json }
 import ./request { Party, Policy, Stop }
-import ./rules { all_may_enter, in_micros, is_cared_for }
+import ./rules { all_may_enter, in_micros, is_cared_for, is_sheltered }
 
 pub data Wait {
   airport: Text,
@@ -42,6 +42,7 @@ pub fn care_for(
 ) -> Wait {
   claim result.airport == landing.airport and result.from == landing.time and result.until == until
   claim is_cared_for(policy, party, result)
+  claim is_sheltered(policy, party, result, free.from.micros(), free.until.micros())
   claim if result.shelter is :hotel(_) { all_may_enter(party, landing.airport) }
 
   // Nobody is kept inside who could have had a hotel.

@@ -4,7 +4,7 @@ import json { Json }
 import ./care { FreeTime, Wait, care_for }
 import ./reasons { Explanation, PassedOver, Reason }
 import ./request { ConnectionTime, Party, Policy, Stop }
-import ./rules { is_back_in_time }
+import ./rules { can_connect, is_back_in_time, is_sheltered_between }
 import ./search { Network }
 import ./timetable { Timetable, time_for_people }
 
@@ -94,7 +94,11 @@ fn wait_between(
   landing: Stop,
   departure: Stop,
 ) -> Wait {
-  claim is_back_in_time(timetable.connection_times, policy, party, result, landing, departure)
+  spec times = timetable.connection_times
+  claim is_back_in_time(times, policy, party, result, landing, departure)
+  claim if can_connect(times, timetable.now, party, landing, departure) {
+    is_sheltered_between(times, timetable.now, policy, party, result, landing, departure)
+  }
 
   to_gate = time_for_people(party, connection_on_route(timetable, landing, departure))
   free = FreeTime { from: timetable.ready_at(landing), until: departure.time - to_gate }

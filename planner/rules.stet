@@ -43,10 +43,58 @@ pub spec fn is_cared_for(policy: Policy, party: Party, wait: Wait) -> Bool {
 
   wait.meals == meals_each * people and match wait.shelter {
     :not_needed => minutes < policy.rest_after_minutes
-    :hotel(hotel) =>
-      minutes >= policy.rest_after_minutes and hotel.rooms * policy.guests_per_room >= people
+    :hotel(hotel) => minutes >= policy.rest_after_minutes
+      and (hotel.rooms - 1) * policy.guests_per_room < people
+      and hotel.rooms * policy.guests_per_room >= people
     :terminal(place) => minutes >= policy.rest_after_minutes and place.places == people
   }
+}
+
+// Whether a party that needs rest gets a hotel just if it may enter and a stay is worth the trip.
+// It's free to be away from `from` to `until`, which are in microseconds.
+pub spec fn is_sheltered(policy: Policy, party: Party, wait: Wait, from: Int, until: Int) -> Bool {
+  check_in = from + in_micros(policy.hotel_trip_minutes)
+  check_out = until - in_micros(policy.hotel_trip_minutes)
+  may_enter = all_may_enter(party, wait.airport)
+  is_due_a_hotel = may_enter and check_out - check_in >= in_micros(policy.shortest_stay_minutes)
+
+  match wait.shelter {
+    :not_needed => true
+    :hotel(hotel) => is_due_a_hotel
+      and hotel.check_in.micros() == check_in
+      and hotel.check_out.micros() == check_out
+    :terminal(place) => not is_due_a_hotel and (place.why_no_hotel is :too_little_time) == may_enter
+  }
+}
+
+// When a connection starts, in microseconds.
+pub spec fn start_of(landing: Stop, now: Moment) -> Int { max(landing.time.micros(), now.micros()) }
+
+// Whether the shelter is right for the time until the party has to set off for its gate.
+pub spec fn is_sheltered_between(
+  times: [ConnectionTime],
+  now: Moment,
+  policy: Policy,
+  party: Party,
+  wait: Wait,
+  landing: Stop,
+  departure: Stop,
+) -> Bool {
+  any row in times {
+    set_off = departure.time.micros() - in_micros(row.people_minutes + party.extra_minutes)
+    is_row_for(row, landing, departure)
+      and is_sheltered(policy, party, wait, start_of(landing, now), set_off)
+  }
+}
+
+// The latest time that a Moment can hold, some 18,000 years from now.
+const last_micros = 1 << 59
+
+// Whether a stranded party's wait is as long as the policy says, with the right shelter for that.
+pub spec fn is_stranded_wait(now: Moment, policy: Policy, party: Party, wait: Wait) -> Bool {
+  from = start_of(party.arrival, now)
+  until = min(from + in_micros(policy.stranded_care_minutes), last_micros)
+  wait.until.micros() == until and is_sheltered(policy, party, wait, from, until)
 }
 
 // Whether the caller's connection times let the party and its bags get from one flight to the next.
@@ -57,7 +105,7 @@ pub spec fn can_connect(
   landing: Stop,
   departure: Stop,
 ) -> Bool {
-  available = departure.time.micros() - max(landing.time.micros(), now.micros())
+  available = departure.time.micros() - start_of(landing, now)
   any row in times {
     is_row_for(row, landing, departure)
       and available >= in_micros(row.people_minutes + party.extra_minutes)
