@@ -6,7 +6,7 @@ import ./planner/reasons { explain }
 import ./planner/request { Duplicate, Request }
 import ./planner/rules {
   all_may_enter, has_every_wait, is_back_in_time, is_cared_for, is_sheltered_between,
-  is_stranded_wait, is_unambiguous, is_workable, seats_on,
+  is_stranded_wait, is_unambiguous, is_workable, moves_every_bag, seats_on,
 }
 import ./planner/search { Network }
 import ./planner/seating { seat }
@@ -79,6 +79,12 @@ pub fn plan(request: Request) -> List<Proposal> fails Duplicate {
         )
       }
     }
+  }
+
+  // No checked bag is left behind, and the desk is never told that it has more time than it does.
+  claim if succeeds {
+    result.size == request.parties.size
+      and every index, party in request.parties { moves_every_bag(request, party, result[index]) }
   }
 
   request.refuse_duplicates()

@@ -162,3 +162,23 @@ pub spec fn is_back_in_time(
         >= in_micros(policy.hotel_trip_minutes + row.people_minutes + party.extra_minutes)
   }
 }
+
+// Whether all of a party's checked bags are moved to each leg, from where they landed before it.
+// The time to spare is the whole minutes that are left after the connection time for bags.
+pub spec fn moves_every_bag(request: Request, party: Party, proposal: Proposal) -> Bool {
+  legs = proposal.legs
+  proposal.bag_transfers.size == (if party.checked_bags == 0 { 0 } else { legs.size })
+    and every step, transfer in proposal.bag_transfers {
+      landing = if step == 0 { party.arrival } else { legs[step - 1].arrival }
+      available = legs[step].departure.time.micros() - start_of(landing, request.now)
+      transfer.bags == party.checked_bags
+        and transfer.to_flight == legs[step].flight
+        and transfer.from == landing
+        and transfer.to == legs[step].departure
+        and transfer.spare_minutes >= 0
+        and any row in request.connection_times {
+          used = in_micros(row.bag_minutes + transfer.spare_minutes)
+          is_row_for(row, landing, legs[step].departure) and used <= available < used + in_micros(1)
+        }
+    }
+}
