@@ -111,6 +111,16 @@ fn Network.leaves_after(self, landing: Stop, index: Size) -> Bool {
   @timetable.flights[index].departure.time >= @timetable.ready_at(landing)
 }
 
+// What a search has found so far.
+type Progress {
+  // The earliest landing at each terminal.
+  first_landings: List<Moment?>,
+  best: Route? = none,
+  best_arrival: Moment? = none,
+  // The routes that the next round will add a flight to, by the terminal at which they land.
+  longer: Map<Size, Route> = Map(),
+}
+
 // Returns the route that arrives first, and of those, one with the fewest flights. If `can_take`
 // allows a flight after one landing, it has to allow it after an earlier one at that terminal too.
 //
@@ -119,55 +129,91 @@ fn Network.leaves_after(self, landing: Stop, index: Size) -> Bool {
 fn Network.earliest(self, party: Party, can_take: pure fn(Stop, Size) -> Bool) -> Route? {
   claim if result is some(route) { @reaches(party, route) and @allows(party, route, can_take) }
 
-  var first_landings = List<Moment?>.filled(@terminal_count, none)
-  var best: Route? = none, best_arrival: Moment? = none
+  var progress = Progress { first_landings: List<Moment?>.filled(@terminal_count, none) }
   var routes: List<Route> = [[]], flights_left = @max_flights
 
   while flights_left > 0 and not routes.is_empty() {
-    invariant if best is some(found) { @reaches(party, found) and @allows(party, found, can_take) }
+    invariant progress.is_valid(self, party, can_take)
     invariant every kept in routes { @allows(party, kept, can_take) }
 
     flights_left -= 1
-    var longer = Map<Size, Route>()
-    for route in routes {
-      invariant if best is some(found) {
-        @reaches(party, found) and @allows(party, found, can_take)
-      }
-
-      invariant every _, kept in longer { @allows(party, kept, can_take) }
-
-      landing = @end_of(party, route)
-      onward = @departures.get(landing.airport) else continue
-      for index in onward {
-        invariant if best is some(found) {
-          @reaches(party, found) and @allows(party, found, can_take)
-        }
-
-        invariant every _, kept in longer { @allows(party, kept, can_take) }
-
-        arrival = @timetable.flights[index].arrival
-        terminal = @landing_terminals[index]
-        if not is_sooner(arrival.time, best_arrival) { continue }
-        if not is_sooner(arrival.time, first_landings[terminal]) { continue }
-
-        is_there = arrival.airport == party.destination
-        if not (is_there or flights_left > 0) or not can_take(landing, index) { continue }
-
-        prove @allows(party, route + [index], can_take)
-        first_landings[terminal] = arrival.time
-        if is_there {
-          best = route + [index]
-          best_arrival = arrival.time
-        } else {
-          longer[terminal] = route + [index]
-        }
-      }
-    }
-
-    routes = longer.values()
+    routes = @next_round(edit progress, party, routes, flights_left > 0, can_take)
   }
 
-  best
+  progress.best
+}
+
+// Adds a flight to each of the routes, and returns those that are worth adding another to.
+fn Network.next_round(
+  self,
+  edit progress: Progress,
+  party: Party,
+  routes: [Route],
+  may_go_on: Bool,
+  can_take: pure fn(Stop, Size) -> Bool,
+) -> List<Route> {
+  proved require progress.is_valid(self, party, can_take)
+  proved require every route in routes { @allows(party, route, can_take) }
+  claim progress.is_valid(self, party, can_take)
+  claim every route in result { @allows(party, route, can_take) }
+
+  progress.longer = Map()
+  for route in routes {
+    invariant progress.is_valid(self, party, can_take)
+
+    @extend(edit progress, party, route, may_go_on, can_take)
+  }
+
+  progress.longer.values()
+}
+
+// Tries each flight that leaves from the end of the route.
+fn Network.extend(
+  self,
+  edit progress: Progress,
+  party: Party,
+  route: Route,
+  may_go_on: Bool,
+  can_take: pure fn(Stop, Size) -> Bool,
+) {
+  proved require progress.is_valid(self, party, can_take) and @allows(party, route, can_take)
+  claim progress.is_valid(self, party, can_take)
+
+  landing = @end_of(party, route)
+  onward = @departures.get(landing.airport) else return
+  for index in onward {
+    invariant progress.is_valid(self, party, can_take)
+
+    arrival = @timetable.flights[index].arrival
+    terminal = @landing_terminals[index]
+    if not is_sooner(arrival.time, progress.best_arrival) { continue }
+    if not is_sooner(arrival.time, progress.first_landings[terminal]) { continue }
+
+    is_there = arrival.airport == party.destination
+    if not (is_there or may_go_on) or not can_take(landing, index) { continue }
+
+    prove @allows(party, route + [index], can_take)
+    progress.first_landings[terminal] = arrival.time
+    if is_there {
+      progress.best = route + [index]
+      progress.best_arrival = arrival.time
+    } else {
+      progress.longer[terminal] = route + [index]
+    }
+  }
+}
+
+spec fn Progress.is_valid(
+  self,
+  network: Network,
+  party: Party,
+  can_take: fn(Stop, Size) -> Bool,
+) -> Bool {
+  (if @best is some(route) {
+    network.reaches(party, route) and network.allows(party, route, can_take)
+  } else {
+    true
+  }) and every _, kept in @longer { network.allows(party, kept, can_take) }
 }
 
 fn is_sooner(time: Moment, so_far: Moment?) -> Bool {
