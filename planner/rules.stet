@@ -114,9 +114,11 @@ pub spec fn can_connect(
   }
 }
 
-// Whether the legs are flights of the request that take the party all the way, or there are none.
+// Whether the legs are flights of the request that take the party all the way, within the policy's
+// limit, or there are none.
 pub spec fn is_workable(request: Request, party: Party, legs: [Leg]) -> Bool {
-  (legs.size == 0 or legs[legs.size - 1].arrival.airport == party.destination)
+  legs.size <= request.policy.max_flights
+    and (legs.size == 0 or legs[legs.size - 1].arrival.airport == party.destination)
     and every step, leg in legs {
       landing = if step == 0 { party.arrival } else { legs[step - 1].arrival }
       can_connect(request.connection_times, request.now, party, landing, leg.departure)

@@ -60,7 +60,7 @@ spec fn Network.allows(
 }
 
 spec fn Network.reaches(self, party: Party, route: [Size]) -> Bool {
-  route.size > 0
+  0 < route.size <= @max_flights
     and route[route.size - 1] < @timetable.flights.size
     and @timetable.flights[route[route.size - 1]].arrival.airport == party.destination
 }
@@ -133,11 +133,12 @@ fn Network.earliest(self, party: Party, can_take: pure fn(Stop, Size) -> Bool) -
   var routes: List<Route> = [[]], flights_left = @max_flights
 
   while flights_left > 0 and not routes.is_empty() {
-    invariant progress.is_valid(self, party, can_take)
-    invariant every kept in routes { @allows(party, kept, can_take) }
+    invariant progress.is_valid(self, party, flights_left, can_take)
+    invariant flights_left <= @max_flights and progress.longer.is_empty()
+    invariant every kept in routes { @is_begun(party, kept, flights_left, can_take) }
 
     flights_left -= 1
-    routes = @next_round(edit progress, party, routes, flights_left > 0, can_take)
+    routes = @next_round(edit progress, party, routes, flights_left, can_take)
   }
 
   progress.best
@@ -149,22 +150,23 @@ fn Network.next_round(
   edit progress: Progress,
   party: Party,
   routes: [Route],
-  may_go_on: Bool,
+  flights_left: Int,
   can_take: pure fn(Stop, Size) -> Bool,
 ) -> List<Route> {
-  proved require progress.is_valid(self, party, can_take)
-  proved require every route in routes { @allows(party, route, can_take) }
-  claim progress.is_valid(self, party, can_take)
-  claim every route in result { @allows(party, route, can_take) }
+  proved require progress.is_valid(self, party, flights_left, can_take)
+  proved require flights_left >= 0
+  proved require every route in routes { @is_begun(party, route, flights_left + 1, can_take) }
+  claim progress.is_valid(self, party, flights_left, can_take)
+  claim progress.longer.is_empty()
+  claim every route in result { @is_begun(party, route, flights_left, can_take) }
 
-  progress.longer = Map()
   for route in routes {
-    invariant progress.is_valid(self, party, can_take)
+    invariant progress.is_valid(self, party, flights_left, can_take)
 
-    @extend(edit progress, party, route, may_go_on, can_take)
+    @extend(edit progress, party, route, flights_left, can_take)
   }
 
-  progress.longer.values()
+  replace(edit progress.longer, Map()).values()
 }
 
 // Tries each flight that leaves from the end of the route.
@@ -173,16 +175,17 @@ fn Network.extend(
   edit progress: Progress,
   party: Party,
   route: Route,
-  may_go_on: Bool,
+  flights_left: Int,
   can_take: pure fn(Stop, Size) -> Bool,
 ) {
-  proved require progress.is_valid(self, party, can_take) and @allows(party, route, can_take)
-  claim progress.is_valid(self, party, can_take)
+  proved require progress.is_valid(self, party, flights_left, can_take)
+  proved require flights_left >= 0 and @is_begun(party, route, flights_left + 1, can_take)
+  claim progress.is_valid(self, party, flights_left, can_take)
 
   landing = @end_of(party, route)
   onward = @departures.get(landing.airport) else return
   for index in onward {
-    invariant progress.is_valid(self, party, can_take)
+    invariant progress.is_valid(self, party, flights_left, can_take)
 
     arrival = @timetable.flights[index].arrival
     terminal = @landing_terminals[index]
@@ -190,7 +193,7 @@ fn Network.extend(
     if not is_sooner(arrival.time, progress.first_landings[terminal]) { continue }
 
     is_there = arrival.airport == party.destination
-    if not (is_there or may_go_on) or not can_take(landing, index) { continue }
+    if not (is_there or flights_left > 0) or not can_take(landing, index) { continue }
 
     prove @allows(party, route + [index], can_take)
     progress.first_landings[terminal] = arrival.time
@@ -203,17 +206,28 @@ fn Network.extend(
   }
 }
 
+// Whether the route can be taken, and leaves this many flights of the policy's limit.
+spec fn Network.is_begun(
+  self,
+  party: Party,
+  route: [Size],
+  flights_left: Int,
+  can_take: fn(Stop, Size) -> Bool,
+) -> Bool {
+  route.size + flights_left <= @max_flights and @allows(party, route, can_take)
+}
+
 spec fn Progress.is_valid(
   self,
   network: Network,
   party: Party,
+  flights_left: Int,
   can_take: fn(Stop, Size) -> Bool,
 ) -> Bool {
-  (if @best is some(route) {
-    network.reaches(party, route) and network.allows(party, route, can_take)
-  } else {
-    true
-  }) and every _, kept in @longer { network.allows(party, kept, can_take) }
+  (every _, kept in @longer { network.is_begun(party, kept, flights_left, can_take) })
+    and if @best is some(route) {
+      network.reaches(party, route) and network.is_begun(party, route, flights_left, can_take)
+    }
 }
 
 fn is_sooner(time: Moment, so_far: Moment?) -> Bool {
