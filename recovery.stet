@@ -83,8 +83,16 @@ pub fn plan(request: Request) -> List<Proposal> fails Duplicate {
 
   // No checked bag is left behind, and the desk is never told that it has more time than it does.
   claim if succeeds {
-    result.size == request.parties.size
-      and every index, party in request.parties { moves_every_bag(request, party, result[index]) }
+    result.size == request.parties.size and every index, party in request.parties {
+      legs = result[index].legs
+      moves_every_bag(
+        request.connection_times,
+        request.now,
+        party,
+        legs,
+        result[index].bag_transfers,
+      )
+    }
   }
 
   request.refuse_duplicates()

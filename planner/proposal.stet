@@ -4,7 +4,7 @@ import json { Json }
 import ./care { FreeTime, Wait, care_for }
 import ./reasons { Explanation, PassedOver, Reason }
 import ./request { ConnectionTime, Party, Policy, Stop }
-import ./rules { can_connect, is_back_in_time, is_sheltered_between }
+import ./rules { can_connect, is_back_in_time, is_sheltered_between, moves_every_bag }
 import ./search { Network }
 import ./timetable { Timetable, time_for_people }
 
@@ -112,6 +112,19 @@ fn stranded_wait(timetable: Timetable, policy: Policy, party: Party) -> Wait {
 }
 
 fn bag_transfers(timetable: Timetable, party: Party, legs: [Leg]) -> List<BagTransfer> {
+  spec times = timetable.connection_times
+  claim if every step, leg in legs {
+    can_connect(
+      times,
+      timetable.now,
+      party,
+      if step == 0 { party.arrival } else { legs[step - 1].arrival },
+      leg.departure,
+    )
+  } {
+    moves_every_bag(times, timetable.now, party, legs, result)
+  }
+
   if party.checked_bags == 0 { return [] }
 
   List.filled_by(legs.size, step => {

@@ -24,8 +24,8 @@ pub data Explanation { reason: Reason, passed_over: List<PassedOver> }
 // Explains the route that was given, which is empty for a stranded party. `seats_left` is what
 // remains on each flight once everyone is seated.
 pub fn explain(network: Network, party: Party, given: [Size], seats_left: [Int]) -> Explanation {
-  workable = network.earliest_workable(party, _ => true)
-  on_paper = network.earliest_on_paper(party)
+  workable = network.earliest(party, :connections)
+  on_paper = network.earliest(party, :on_paper)
 
   // There can be a great many routes, so these are just the ones that a passenger would ask about.
   var others = network.nonstops(party)

@@ -1,7 +1,7 @@
 // The terms for stating the rules in NOTES.md as claims. They share no logic with the planner.
 
 import ./care { Wait }
-import ./proposal { Leg, Proposal }
+import ./proposal { BagTransfer, Leg, Proposal }
 import ./request { ConnectionTime, Party, Policy, Request, Stop }
 
 pub spec fn in_micros(minutes: Int) -> Int { minutes * 60_000_000 }
@@ -167,18 +167,23 @@ pub spec fn is_back_in_time(
 
 // Whether all of a party's checked bags are moved to each leg, from where they landed before it.
 // The time to spare is the whole minutes that are left after the connection time for bags.
-pub spec fn moves_every_bag(request: Request, party: Party, proposal: Proposal) -> Bool {
-  legs = proposal.legs
-  proposal.bag_transfers.size == (if party.checked_bags == 0 { 0 } else { legs.size })
-    and every step, transfer in proposal.bag_transfers {
+pub spec fn moves_every_bag(
+  times: [ConnectionTime],
+  now: Moment,
+  party: Party,
+  legs: [Leg],
+  transfers: [BagTransfer],
+) -> Bool {
+  transfers.size == (if party.checked_bags == 0 { 0 } else { legs.size })
+    and every step, transfer in transfers {
       landing = if step == 0 { party.arrival } else { legs[step - 1].arrival }
-      available = legs[step].departure.time.micros() - start_of(landing, request.now)
+      available = legs[step].departure.time.micros() - start_of(landing, now)
       transfer.bags == party.checked_bags
         and transfer.to_flight == legs[step].flight
         and transfer.from == landing
         and transfer.to == legs[step].departure
         and transfer.spare_minutes >= 0
-        and any row in request.connection_times {
+        and any row in times {
           used = in_micros(row.bag_minutes + transfer.spare_minutes)
           is_row_for(row, landing, legs[step].departure) and used <= available < used + in_micros(1)
         }

@@ -1,11 +1,22 @@
 // Finds the route that gets one party to its destination first.
 
+part proofs/search
+
 import ./request { Party, Request, Stop }
-import ./rules { can_connect, has_no_way_twice }
+import ./rules { can_connect, has_no_way_twice, start_of }
 import ./timetable { Timetable }
 
 // The flights to take, by their positions in the timetable.
 pub type Route = List<Size>
+
+// What a search has to allow for.
+pub type Limits =
+  // Connections take no time, and flights are never full.
+  | on_paper
+  // The party has to make each connection.
+  | connections
+  // It also has to fit in the seats that are left on each flight.
+  | connections_and_seats([Int])
 
 pub type Network {
   pub readonly timetable: Timetable,
@@ -16,13 +27,50 @@ pub type Network {
   landing_terminals: List<Size>,
   terminal_count: Size,
 }
+  claim @landing_terminals.size == @timetable.flights.size
+  claim every number in @landing_terminals { number < @terminal_count }
+  claim every index, flight in @timetable.flights {
+    every other_index, other in @timetable.flights {
+      if @landing_terminals.get(index) == @landing_terminals.get(other_index) {
+        flight.arrival.airport == other.arrival.airport
+          and flight.arrival.terminal == other.arrival.terminal
+      }
+    }
+  }
+  claim every index, flight in @timetable.flights {
+    @departures.get(flight.departure.airport) is some(onward) and onward.has(index)
+  }
+  claim every airport, onward in @departures {
+    every index in onward {
+      index < @timetable.flights.size and @timetable.flights[index].departure.airport == airport
+    }
+  }
 
 pub fn Network.new(request: Request) -> Network {
   proved require has_no_way_twice(request.connection_times)
+  claim result.max_flights == request.policy.max_flights and result.timetable.now == request.now
+  claim result.timetable.flights == request.flights
+  claim result.timetable.connection_times == request.connection_times
 
   var departures = Map<Text, List<Size>>(), landing_terminals = List<Size>()
   var numbers = Map<(Text, Text), Size>()
   for index, flight in request.flights {
+    invariant landing_terminals.size == index
+    invariant every at, entry in numbers.entry_list() { entry.value == at }
+    invariant every done, seen in request.flights[..index] {
+      numbers.get((seen.arrival.airport, seen.arrival.terminal)) == landing_terminals[done]
+    }
+
+    invariant every done, seen in request.flights[..index] {
+      departures.get(seen.departure.airport) is some(onward) and onward.has(done)
+    }
+
+    invariant every airport, onward in departures {
+      every done in onward {
+        done < index and request.flights[done].departure.airport == airport
+      }
+    }
+
     departures.get_or_insert(flight.departure.airport, []).push(index)
     next = numbers.size
     number = numbers.get_or_insert((flight.arrival.airport, flight.arrival.terminal), next)
@@ -44,55 +92,58 @@ pub fn Network.end_of(self, party: Party, route: [Size]) -> read Stop {
   @timetable.flights[last].arrival
 }
 
-// Whether each flight of the route exists, and can be taken from the landing before it.
-spec fn Network.allows(
-  self,
-  party: Party,
-  route: [Size],
-  can_take: fn(Stop, Size) -> Bool,
-) -> Bool {
-  (every index in route { index < @timetable.flights.size }) and every step, index in route {
-    can_take(
-      if step == 0 { party.arrival } else { @timetable.flights[route[step - 1]].arrival },
-      index,
-    )
+// The same for claims, with an answer for any route.
+pub spec fn Network.landing_after(self, party: Party, route: [Size]) -> Stop {
+  if route.size > 0 and route[route.size - 1] < @timetable.flights.size {
+    @timetable.flights[route[route.size - 1]].arrival
+  } else {
+    party.arrival
   }
 }
 
-spec fn Network.reaches(self, party: Party, route: [Size]) -> Bool {
+// Whether the route arrives before its rival, or with it and on no more flights.
+pub spec fn Network.is_as_good(self, party: Party, route: [Size], rival: [Size]) -> Bool {
+  time = @landing_after(party, route).time
+  rival_time = @landing_after(party, rival).time
+  time < rival_time or (time == rival_time and route.size <= rival.size)
+}
+
+// Whether the flight exists, and the party can take it after this landing.
+pub spec fn Network.may_take(
+  self,
+  party: Party,
+  landing: Stop,
+  index: Int,
+  limits: Limits,
+) -> Bool {
+  flight = @timetable.flights.get(index) else return false
+  connects =
+    can_connect(@timetable.connection_times, @timetable.now, party, landing, flight.departure)
+  flight.departure.airport == landing.airport and match limits {
+    :on_paper => flight.departure.time.micros() >= start_of(landing, @timetable.now)
+    :connections => connects
+    :connections_and_seats(seats_left) =>
+      connects and seats_left.get(index) is some(left) and left >= party.travelers.size
+  }
+}
+
+// Whether each flight of the route exists, and can be taken from the landing before it.
+pub spec fn Network.allows(self, party: Party, route: [Size], limits: Limits) -> Bool {
+  (every index in route { index < @timetable.flights.size }) and every step, index in route {
+    landing = if step == 0 { party.arrival } else { @timetable.flights[route[step - 1]].arrival }
+    @may_take(party, landing, index, limits)
+  }
+}
+
+// Whether the route ends at the party's destination, within the policy's number of flights.
+pub spec fn Network.reaches(self, party: Party, route: [Size]) -> Bool {
   0 < route.size <= @max_flights
     and route[route.size - 1] < @timetable.flights.size
     and @timetable.flights[route[route.size - 1]].arrival.airport == party.destination
 }
 
 pub spec fn Network.is_workable(self, party: Party, route: [Size]) -> Bool {
-  @reaches(party, route) and @allows(party, route, (landing, index) => {
-    index < @timetable.flights.size
-      and can_connect(
-        @timetable.connection_times,
-        @timetable.now,
-        party,
-        landing,
-        @timetable.flights[index].departure,
-      )
-  })
-}
-
-// Returns the earliest route whose connections the party can make, among the flights with room.
-pub fn Network.earliest_workable(self, party: Party, has_room: pure fn(Size) -> Bool) -> Route? {
-  claim if result is some(route) {
-    @is_workable(party, route) and every index in route { has_room(index) }
-  }
-
-  @earliest(party, (landing, index) => {
-    has_room(index)
-      and @timetable.obstacle(party, landing, @timetable.flights[index].departure) is none
-  })
-}
-
-// Returns the route that would be earliest if connections took no time and flights were never full.
-pub fn Network.earliest_on_paper(self, party: Party) -> Route? {
-  @earliest(party, (landing, index) => @leaves_after(landing, index))
+  @reaches(party, route) and @allows(party, route, :connections)
 }
 
 // Returns a route for each flight that's still to leave and goes straight to the destination.
@@ -111,6 +162,19 @@ fn Network.leaves_after(self, landing: Stop, index: Size) -> Bool {
   @timetable.flights[index].departure.time >= @timetable.ready_at(landing)
 }
 
+fn Network.can_take(self, party: Party, landing: Stop, index: Size, limits: Limits) -> Bool {
+  proved require index < @timetable.flights.size
+  proved require @timetable.flights[index].departure.airport == landing.airport
+  claim result == @may_take(party, landing, index, limits)
+
+  if limits is :on_paper { return @leaves_after(landing, index) }
+  if limits is :connections_and_seats(seats_left) and seats_left[index] < party.travelers.size {
+    return false
+  }
+
+  @timetable.obstacle(party, landing, @timetable.flights[index].departure) is none
+}
+
 // What a search has found so far.
 type Progress {
   // The earliest landing at each terminal.
@@ -121,24 +185,40 @@ type Progress {
   longer: Map<Size, Route> = Map(),
 }
 
-// Returns the route that arrives first, and of those, one with the fewest flights. If `can_take`
-// allows a flight after one landing, it has to allow it after an earlier one at that terminal too.
+// Returns the route that arrives first, and of those, one with the fewest flights.
 //
 // Each round adds one flight to the routes from the round before. A route is only kept if nothing
 // so far lands at its terminal as early, since whatever follows it could follow that one instead.
-fn Network.earliest(self, party: Party, can_take: pure fn(Stop, Size) -> Bool) -> Route? {
-  claim if result is some(route) { @reaches(party, route) and @allows(party, route, can_take) }
+pub fn Network.earliest(self, party: Party, limits: Limits) -> Route? {
+  claim if result is some(route) { @reaches(party, route) and @allows(party, route, limits) }
+  claim every rival: Route {
+    if @reaches(party, rival) and @allows(party, rival, limits) {
+      result is some(route) and @is_as_good(party, route, rival)
+    }
+  }
 
   var progress = Progress { first_landings: List<Moment?>.filled(@terminal_count, none) }
   var routes: List<Route> = [[]], flights_left = @max_flights
 
   while flights_left > 0 and not routes.is_empty() {
-    invariant progress.is_valid(self, party, flights_left, can_take)
+    invariant progress.is_valid(self, party, flights_left, limits)
     invariant flights_left <= @max_flights and progress.longer.is_empty()
-    invariant every kept in routes { @is_begun(party, kept, flights_left, can_take) }
+    invariant every kept in routes { @is_begun(party, kept, flights_left, limits) }
+    invariant progress.has_the_best(self, party, flights_left, limits)
+    invariant if flights_left > 0 {
+      progress.misses_nothing(self, party, routes, flights_left, limits)
+    }
 
     flights_left -= 1
-    routes = @next_round(edit progress, party, routes, flights_left, can_take)
+    routes = @next_round(edit progress, party, routes, flights_left, limits)
+  }
+
+  prove every rival: Route {
+    if flights_left > 0 and @reaches(party, rival) and @allows(party, rival, limits) {
+      progress.beats(self, rival[rival.size - 1])
+    }
+  } by {
+    nothing_left(self, party, progress, rival, flights_left, limits)
   }
 
   progress.best
@@ -151,21 +231,41 @@ fn Network.next_round(
   party: Party,
   routes: [Route],
   flights_left: Int,
-  can_take: pure fn(Stop, Size) -> Bool,
+  limits: Limits,
 ) -> List<Route> {
-  proved require progress.is_valid(self, party, flights_left, can_take)
-  proved require flights_left >= 0
-  proved require every route in routes { @is_begun(party, route, flights_left + 1, can_take) }
-  claim progress.is_valid(self, party, flights_left, can_take)
+  proved require progress.is_valid(self, party, flights_left, limits)
+  proved require 0 <= flights_left < @max_flights
+  proved require progress.has_the_best(self, party, flights_left + 1, limits)
+  proved require progress.misses_nothing(self, party, routes, flights_left + 1, limits)
+  proved require every route in routes { @is_begun(party, route, flights_left + 1, limits) }
+  claim progress.is_valid(self, party, flights_left, limits)
   claim progress.longer.is_empty()
-  claim every route in result { @is_begun(party, route, flights_left, can_take) }
-
-  for route in routes {
-    invariant progress.is_valid(self, party, flights_left, can_take)
-
-    @extend(edit progress, party, route, flights_left, can_take)
+  claim every route in result { @is_begun(party, route, flights_left, limits) }
+  claim progress.has_the_best(self, party, flights_left, limits)
+  claim if flights_left > 0 {
+    progress.misses_nothing(self, party, result, flights_left, limits)
   }
 
+  for at, route in routes {
+    invariant progress.is_valid(self, party, flights_left, limits)
+    invariant progress.improves_on(old progress, self, party)
+    invariant every done in routes[..at] {
+      progress.has_tried(self, party, @landing_after(party, done), flights_left, limits)
+    }
+
+    @extend(edit progress, party, route, flights_left, limits)
+  }
+
+  proof after_round(
+    self,
+    party,
+    old progress,
+    progress,
+    routes,
+    progress.longer.values(),
+    flights_left,
+    limits,
+  )
   replace(edit progress.longer, Map()).values()
 }
 
@@ -176,16 +276,23 @@ fn Network.extend(
   party: Party,
   route: Route,
   flights_left: Int,
-  can_take: pure fn(Stop, Size) -> Bool,
+  limits: Limits,
 ) {
-  proved require progress.is_valid(self, party, flights_left, can_take)
-  proved require flights_left >= 0 and @is_begun(party, route, flights_left + 1, can_take)
-  claim progress.is_valid(self, party, flights_left, can_take)
+  proved require progress.is_valid(self, party, flights_left, limits)
+  proved require flights_left >= 0 and @is_begun(party, route, flights_left + 1, limits)
+  claim progress.is_valid(self, party, flights_left, limits)
+  claim progress.improves_on(old progress, self, party)
+  claim progress.has_tried(self, party, @landing_after(party, route), flights_left, limits)
 
   landing = @end_of(party, route)
   onward = @departures.get(landing.airport) else return
-  for index in onward {
-    invariant progress.is_valid(self, party, flights_left, can_take)
+  for at, index in onward {
+    invariant progress.is_valid(self, party, flights_left, limits)
+    invariant progress.improves_on(old progress, self, party)
+    invariant every done in onward[..at] {
+      is_useful = flights_left > 0 or @timetable.flights[done].arrival.airport == party.destination
+      if is_useful and @may_take(party, landing, done, limits) { progress.beats(self, done) }
+    }
 
     arrival = @timetable.flights[index].arrival
     terminal = @landing_terminals[index]
@@ -193,9 +300,11 @@ fn Network.extend(
     if not is_sooner(arrival.time, progress.first_landings[terminal]) { continue }
 
     is_there = arrival.airport == party.destination
-    if not (is_there or flights_left > 0) or not can_take(landing, index) { continue }
+    if not (is_there or flights_left > 0) or not @can_take(party, landing, index, limits) {
+      continue
+    }
 
-    prove @allows(party, route + [index], can_take)
+    prove @allows(party, route + [index], limits)
     progress.first_landings[terminal] = arrival.time
     if is_there {
       progress.best = route + [index]
@@ -204,30 +313,6 @@ fn Network.extend(
       progress.longer[terminal] = route + [index]
     }
   }
-}
-
-// Whether the route can be taken, and leaves this many flights of the policy's limit.
-spec fn Network.is_begun(
-  self,
-  party: Party,
-  route: [Size],
-  flights_left: Int,
-  can_take: fn(Stop, Size) -> Bool,
-) -> Bool {
-  route.size + flights_left <= @max_flights and @allows(party, route, can_take)
-}
-
-spec fn Progress.is_valid(
-  self,
-  network: Network,
-  party: Party,
-  flights_left: Int,
-  can_take: fn(Stop, Size) -> Bool,
-) -> Bool {
-  (every _, kept in @longer { network.is_begun(party, kept, flights_left, can_take) })
-    and if @best is some(route) {
-      network.reaches(party, route) and network.is_begun(party, route, flights_left, can_take)
-    }
 }
 
 fn is_sooner(time: Moment, so_far: Moment?) -> Bool {

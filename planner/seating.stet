@@ -134,7 +134,7 @@ fn Seating.board(edit self, parties: [Party], party: Int, take route: Route) {
 }
 
 fn Seating.route_for(self, network: Network, party: Party) -> Route? {
-  network.earliest_workable(party, index => @seats_left[index] >= party.travelers.size)
+  network.earliest(party, :connections_and_seats(@seats_left))
 }
 
 fn Seating.people_seated(self, parties: [Party]) -> Int {
