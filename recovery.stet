@@ -1,15 +1,18 @@
 // Finds onward journeys for the passengers of a late flight.
 
+part proofs/recovery
+
 import json
 import ./planner/proposal { Proposal, propose }
 import ./planner/reasons { explain }
-import ./planner/request { Duplicate, Request }
+import ./planner/request { Duplicate, Party, Request }
 import ./planner/rules {
   all_may_enter, has_every_wait, is_back_in_time, is_cared_for, is_sheltered_between,
-  is_stranded_wait, is_unambiguous, is_workable, moves_every_bag, seats_on,
+  is_stranded_wait, is_treated_fairly, is_unambiguous, could_take, seats_ahead, is_workable,
+  moves_every_bag, seats_on,
 }
 import ./planner/search { Network }
-import ./planner/seating { seat }
+import ./planner/seating { Seating, seat }
 
 // Returns a proposal for each party, in the order that they were given.
 pub fn plan(request: Request) -> List<Proposal> fails Duplicate {
@@ -30,6 +33,12 @@ pub fn plan(request: Request) -> List<Proposal> fails Duplicate {
     every flight in request.flights {
       result.sum(proposal => seats_on(proposal, flight.id)) <= flight.spare_seats
     }
+  }
+
+  // Nobody is stranded or delayed while seats that would serve them are empty or go to a lower
+  // priority.
+  claim if succeeds {
+    every party in 0..request.parties.size { is_treated_fairly(request, result, party) }
   }
 
   // Every wait has the care that it's due, and nobody is sent where they may not go.
@@ -116,6 +125,10 @@ pub fn plan(request: Request) -> List<Proposal> fails Duplicate {
     every index, proposal in proposals {
       seats_on(proposal, flight.id) == seating.seats_taken(request.parties, index, at)
     }
+  }
+
+  prove every party in 0..request.parties.size { is_treated_fairly(request, proposals, party) } by {
+    fair_seating_is_fair_plan(request, network, seating, proposals, party)
   }
 
   proposals

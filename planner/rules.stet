@@ -189,3 +189,61 @@ pub spec fn moves_every_bag(
         }
     }
 }
+
+// Whether the flights at these positions of the request lead to the party's destination, within the
+// policy's limit, and each `connects` with the landing before it.
+pub spec fn leads_there(
+  request: Request,
+  party: Party,
+  route: [Size],
+  connects: fn(Stop, Stop) -> Bool,
+) -> Bool {
+  flights = request.flights
+  0 < route.size <= request.policy.max_flights
+    and (every index in route { index < flights.size })
+    and flights[route[route.size - 1]].arrival.airport == party.destination
+    and every step, index in route {
+      landing = if step == 0 { party.arrival } else { flights[route[step - 1]].arrival }
+      connects(landing, flights[index].departure)
+    }
+}
+
+// Whether the party could take the route, if there were seats.
+pub spec fn could_take(request: Request, party: Party, route: [Size]) -> Bool {
+  leads_there(request, party, route, (landing, departure) => {
+    can_connect(request.connection_times, request.now, party, landing, departure)
+  })
+}
+
+// The seats on a flight that went to other parties, whose priority is no lower than this one's.
+pub spec fn seats_ahead(parties: [Party], proposals: [Proposal], party: Int, flight: Str) -> Int {
+  range_list(0, parties.size).sum(other => {
+    counts = 0 <= other < min(parties.size, proposals.size)
+      and 0 <= party < parties.size
+      and other != party
+      and parties[other].priority >= parties[party].priority
+    if counts { seats_on(proposals[other], flight) } else { 0 }
+  })
+}
+
+// Whether the party travels if any route has seats for it that are empty or went to a lower
+// priority. No such route may arrive sooner than its own, or as soon on fewer flights.
+pub spec fn is_treated_fairly(request: Request, proposals: [Proposal], party: Int) -> Bool {
+  0 <= party < min(request.parties.size, proposals.size) and every route: List<Size> {
+    is_open = could_take(request, request.parties[party], route) and every index in route {
+      flight = request.flights[index]
+      seats_ahead(request.parties, proposals, party, flight.id)
+          + request.parties[party].travelers.size
+        <= flight.spare_seats
+    }
+
+    legs = proposals[party].legs
+    if is_open {
+      legs.size > 0 and {
+        time = legs[legs.size - 1].arrival.time
+        other_time = request.flights[route[route.size - 1]].arrival.time
+        time < other_time or (time == other_time and legs.size <= route.size)
+      }
+    }
+  }
+}

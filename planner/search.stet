@@ -48,9 +48,7 @@ pub type Network {
 
 pub fn Network.new(request: Request) -> Network {
   proved require has_no_way_twice(request.connection_times)
-  claim result.max_flights == request.policy.max_flights and result.timetable.now == request.now
-  claim result.timetable.flights == request.flights
-  claim result.timetable.connection_times == request.connection_times
+  claim result.is_for(request)
 
   var departures = Map<Text, List<Size>>(), landing_terminals = List<Size>()
   var numbers = Map<(Text, Text), Size>()
@@ -84,6 +82,13 @@ pub fn Network.new(request: Request) -> Network {
     landing_terminals,
     terminal_count: numbers.size,
   }
+}
+
+pub spec fn Network.is_for(self, request: Request) -> Bool {
+  @max_flights == request.policy.max_flights
+    and @timetable.now == request.now
+    and @timetable.flights == request.flights
+    and @timetable.connection_times == request.connection_times
 }
 
 // Returns where and when the party lands, once it has taken these flights.

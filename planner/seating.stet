@@ -1,5 +1,7 @@
 // Shares the spare seats among the parties.
 
+part proofs/seating
+
 import ./request { Party }
 import ./search { Network, Route }
 
@@ -21,7 +23,7 @@ pub spec fn Seating.people_on(self, parties: [Party], flight: Int) -> Int {
   range_list(0, parties.size).sum(party => @seats_taken(parties, party, flight))
 }
 
-// Whether every route is workable, no flight is overfull, and the seats left are really free.
+// Whether every route is workable, no flight is overfull, and the seats left are the free ones.
 pub spec fn Seating.is_sound(self, network: Network, parties: [Party]) -> Bool {
   flights = network.timetable.flights
   @routes.size == parties.size
@@ -30,13 +32,44 @@ pub spec fn Seating.is_sound(self, network: Network, parties: [Party]) -> Bool {
       route.size == 0 or network.is_workable(parties[index], route)
     })
     and every index, flight in flights {
-      @people_on(parties, index) + max(@seats_left[index], 0) <= flight.spare_seats
+      @seats_left[index] >= 0
+        and @people_on(parties, index) + @seats_left[index] == flight.spare_seats
     }
+}
+
+pub spec fn is_ahead(parties: [Party], other: Int, party: Int) -> Bool {
+  0 <= other < parties.size
+    and 0 <= party < parties.size
+    and other != party
+    and parties[other].priority >= parties[party].priority
+}
+
+// The people on a flight who belong to other parties, and whose priority is no lower.
+pub spec fn Seating.people_ahead(self, parties: [Party], party: Int, flight: Int) -> Int {
+  range_list(0, parties.size).sum(other => {
+    if is_ahead(parties, other, party) { @seats_taken(parties, other, flight) } else { 0 }
+  })
+}
+
+// Whether the party's route is as good as any whose seats are empty or went to a lower priority.
+pub spec fn Seating.is_fair_to(self, network: Network, parties: [Party], party: Int) -> Bool {
+  opaque
+  0 <= party < min(parties.size, @routes.size) and every rival: Route {
+    is_open = network.is_workable(parties[party], rival) and every index in rival {
+      @people_ahead(parties, party, index) + parties[party].travelers.size
+        <= network.timetable.flights[index].spare_seats
+    }
+
+    if is_open {
+      @routes[party].size > 0 and network.is_as_good(parties[party], @routes[party], rival)
+    }
+  }
 }
 
 // Each priority is settled before the next, so nobody is delayed for a party with a lower one.
 pub fn seat(network: Network, parties: [Party]) -> Seating {
   claim result.is_sound(network, parties)
+  claim every party in 0..parties.size { result.is_fair_to(network, parties, party) }
 
   // Large parties go before small ones, which can fill the gaps that they leave.
   var order = List.filled_by(parties.size, index => index)
@@ -47,8 +80,17 @@ pub fn seat(network: Network, parties: [Party]) -> Seating {
     seats_left: network.timetable.flights.map(flight => Int(flight.spare_seats)),
   }
 
-  for equals in order.chunks_by(index => parties[index].priority) {
+  groups = order.chunks_by(index => parties[index].priority)
+  proof grouped_by_priority(parties, order)
+  for at, equals in groups {
     invariant seating.is_sound(network, parties)
+    invariant every done in groups[..at] {
+      every party in done { seating.is_fair_to(network, parties, party) }
+    }
+
+    invariant every party, route in seating.routes {
+      route.size == 0 or any done in groups[..at] { done.has(party) }
+    }
 
     seating = seat_equals(network, parties, seating, equals)
   }
@@ -62,12 +104,17 @@ fn rank(party: Party) -> (Int, Int) { (party.priority, party.travelers.size) }
 // when it had other choices itself. So each stranded party gets a try at choosing first, and that
 // order is kept if it strands fewer people.
 fn seat_equals(network: Network, parties: [Party], before: Seating, equals: [Int]) -> Seating {
-  proved require before.is_sound(network, parties)
-  claim result.is_sound(network, parties)
+  proved require before.is_sound(network, parties) and before.is_ready_for(parties, equals)
+  claim result.is_sound(network, parties) and result.has_seated(before, network, parties, equals)
 
   var order = copy equals
   var best = seat_in_order(network, parties, before, order)
   for hopeful in equals {
+    invariant best.is_sound(network, parties) and best.has_seated(before, network, parties, equals)
+    invariant order.all_distinct(turn => turn)
+    invariant every party in 0..parties.size { order.has(party) == equals.has(party) }
+    invariant every turn in order { 0 <= turn < parties.size }
+
     if not best.routes[hopeful].is_empty() { continue }
     if before.route_for(network, parties[hopeful]) is none { continue }
 
@@ -84,22 +131,46 @@ fn seat_equals(network: Network, parties: [Party], before: Seating, equals: [Int
 
 // Gives each party in turn the earliest route that still has room for all of it.
 fn seat_in_order(network: Network, parties: [Party], before: Seating, order: [Int]) -> Seating {
-  proved require before.is_sound(network, parties)
-  claim result.is_sound(network, parties)
+  proved require before.is_sound(network, parties) and before.is_ready_for(parties, order)
+  claim result.is_sound(network, parties) and result.has_seated(before, network, parties, order)
 
   var seating = copy before
-  for turn in order {
+  for at, turn in order {
     invariant seating.is_sound(network, parties)
+    invariant seating.has_seated(before, network, parties, order[..at])
 
-    route = seating.route_for(network, parties[turn]) else continue
-    seating.board(parties, turn, route)
+    seating.take_turn(network, parties, turn)
   }
 
   seating
 }
 
+fn Seating.take_turn(edit self, network: Network, parties: [Party], party: Int) {
+  proved require @is_sound(network, parties) and @is_ready_for(parties, [party])
+  claim @is_sound(network, parties) and @has_seated(old self, network, parties, [party])
+
+  proof all_are_ahead(self, parties, party)
+  if @route_for(network, parties[party]) is some(route) {
+    proof no_flight_twice(network, parties[party], route)
+    @board(parties, party, route)
+    proof stays_fair(old self, self, network, parties, party)
+  }
+
+  prove @is_fair_to(network, parties, party) by {
+    prove every rival: Route {
+      if network.is_workable(parties[party], rival) and every index in rival {
+        @people_ahead(parties, party, index) + parties[party].travelers.size
+          <= network.timetable.flights[index].spare_seats
+      } {
+        network.allows(parties[party], rival, :connections_and_seats(old @seats_left))
+      }
+    }
+  }
+}
+
 fn Seating.board(edit self, parties: [Party], party: Int, take route: Route) {
-  proved require @routes.size == parties.size
+  proved require @routes.size == parties.size and 0 <= party < parties.size
+  proved require @routes[party].size == 0 and route.all_distinct(index => index)
   claim @routes.size == parties.size and @seats_left.size == (old @seats_left).size
   claim every index, now in @routes {
     now == if index == party { old route } else { (old @routes)[index] }
@@ -112,12 +183,20 @@ fn Seating.board(edit self, parties: [Party], party: Int, take route: Route) {
       0
     }
 
-    left <= (old @seats_left)[flight] - taken
-      and @people_on(parties, flight) <= (old self).people_on(parties, flight) + taken
+    left == (old @seats_left)[flight] - taken
+      and @people_on(parties, flight) == (old self).people_on(parties, flight) + taken
   }
 
   size = parties[party].travelers.size
-  for index in route { @seats_left[index] -= size }
+  for step, index in route {
+    invariant every flight, left in @seats_left {
+      left
+        == (old @seats_left)[flight]
+          - if any done in route[..step] { done == flight } { size } else { 0 }
+    }
+
+    @seats_left[index] -= size
+  }
 
   @routes[party] = route
   prove every flight in 0..@seats_left.size {
