@@ -4,12 +4,12 @@ part proofs/recovery
 
 import json
 import ./planner/proposal { Proposal, propose }
-import ./planner/reasons { explain }
+import ./planner/reasons { explain, is_true_reason }
 import ./planner/request { Duplicate, Party, Request }
 import ./planner/rules {
   all_may_enter, has_every_wait, is_back_in_time, is_cared_for, is_sheltered_between,
-  is_stranded_wait, is_treated_fairly, is_unambiguous, could_take, seats_ahead, is_workable,
-  moves_every_bag, seats_on,
+  is_stranded_wait, is_treated_fairly, is_unambiguous, has_true_reason, works_on_paper, could_take,
+  seats_ahead, is_workable, moves_every_bag, seats_on,
 }
 import ./planner/search { Network }
 import ./planner/seating { Seating, seat }
@@ -39,6 +39,12 @@ pub fn plan(request: Request) -> List<Proposal> fails Duplicate {
   // priority.
   claim if succeeds {
     every party in 0..request.parties.size { is_treated_fairly(request, result, party) }
+  }
+
+  // The desk is told why each party got its route and not an earlier one, or why it got none.
+  claim if succeeds {
+    result.size == request.parties.size
+      and every index, party in request.parties { has_true_reason(request, party, result[index]) }
   }
 
   // Every wait has the care that it's due, and nobody is sent where they may not go.
@@ -129,6 +135,12 @@ pub fn plan(request: Request) -> List<Proposal> fails Duplicate {
 
   prove every party in 0..request.parties.size { is_treated_fairly(request, proposals, party) } by {
     fair_seating_is_fair_plan(request, network, seating, proposals, party)
+  }
+
+  prove every index, party in request.parties {
+    has_true_reason(request, party, proposals[index])
+  } by {
+    reason_stays_true(request, network, party, seating.routes[index], proposals[index])
   }
 
   proposals

@@ -21,9 +21,27 @@ pub data PassedOver { flights: List<Text>, blocked_flight: Text, obstacle: Obsta
 
 pub data Explanation { reason: Reason, passed_over: List<PassedOver> }
 
+pub spec fn is_true_reason(network: Network, party: Party, given: [Size], reason: Reason) -> Bool {
+  has_flights = any route: Route {
+    network.reaches(party, route) and network.allows(party, route, :on_paper)
+  }
+
+  could_do_better = any route: Route {
+    network.is_workable(party, route)
+      and (given.size == 0
+        or network.landing_after(party, route).time < network.landing_after(party, given).time)
+  }
+
+  reason == reason_for(given.size > 0, could_do_better, has_flights)
+}
+
 // Explains the route that was given, which is empty for a stranded party. `seats_left` is what
 // remains on each flight once everyone is seated.
 pub fn explain(network: Network, party: Party, given: [Size], seats_left: [Int]) -> Explanation {
+  claim if every index in given { index < network.timetable.flights.size } {
+    is_true_reason(network, party, given, result.reason)
+  }
+
   workable = network.earliest(party, :connections)
   on_paper = network.earliest(party, :on_paper)
 

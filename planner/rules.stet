@@ -247,3 +247,30 @@ pub spec fn is_treated_fairly(request: Request, proposals: [Proposal], party: In
     }
   }
 }
+
+// Whether the party could take the route, if there were seats and connections took no time.
+pub spec fn works_on_paper(request: Request, party: Party, route: [Size]) -> Bool {
+  leads_there(request, party, route, (landing, departure) => {
+    departure.airport == landing.airport
+      and departure.time.micros() >= start_of(landing, request.now)
+  })
+}
+
+// Whether the reason tells the desk the truth about the routes that the party didn't get.
+pub spec fn has_true_reason(request: Request, party: Party, proposal: Proposal) -> Bool {
+  legs = proposal.legs
+  has_flights = any route: List<Size> { works_on_paper(request, party, route) }
+  could_do_better = any route: List<Size> {
+    could_take(request, party, route)
+      and (legs.size == 0
+        or request.flights[route[route.size - 1]].arrival.time < legs[legs.size - 1].arrival.time)
+  }
+
+  match proposal.reason {
+    :earliest => legs.size > 0 and not could_do_better
+    :earlier_routes_full => legs.size > 0 and could_do_better
+    :no_room => legs.size == 0 and could_do_better
+    :no_workable_route => legs.size == 0 and not could_do_better and has_flights
+    :no_flights => legs.size == 0 and not could_do_better and not has_flights
+  }
+}

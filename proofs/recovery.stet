@@ -5,6 +5,8 @@ part of recovery
 proof fn same_routes(request: Request, network: Network, party: Party, route: [Size]) {
   require network.is_for(request)
   claim could_take(request, party, route) == network.is_workable(party, route)
+  claim works_on_paper(request, party, route)
+    == (network.reaches(party, route) and network.allows(party, route, :on_paper))
 }
 
 proof fn fair_seating_is_fair_plan(
@@ -39,5 +41,29 @@ proof fn fair_seating_is_fair_plan(
     could_take(request, parties[party], route) == network.is_workable(parties[party], route)
   } by {
     same_routes(request, network, parties[party], route)
+  }
+}
+
+proof fn reason_stays_true(
+  request: Request,
+  network: Network,
+  party: Party,
+  given: [Size],
+  proposal: Proposal,
+) {
+  require network.is_for(request) and is_true_reason(network, party, given, proposal.reason)
+  require proposal.legs.size == given.size
+  require every step, leg in proposal.legs {
+    given[step] < request.flights.size and leg.arrival == request.flights[given[step]].arrival
+  }
+
+  claim has_true_reason(request, party, proposal)
+
+  prove every route: List<Size> {
+    could_take(request, party, route) == network.is_workable(party, route)
+      and works_on_paper(request, party, route)
+        == (network.reaches(party, route) and network.allows(party, route, :on_paper))
+  } by {
+    same_routes(request, network, party, route)
   }
 }
