@@ -3,6 +3,7 @@
 part proofs/recovery
 
 import json
+import ./planner/care { meals_for }
 import ./planner/proposal { Proposal, propose }
 import ./planner/reasons { explain, is_true_reason }
 import ./planner/request { Duplicate, Party, Request }
@@ -12,12 +13,16 @@ import ./planner/rules {
   seats_ahead, is_workable, moves_every_bag, seats_on,
 }
 import ./planner/search { Network }
-import ./planner/seating { Seating, seat }
+import ./planner/seating { Seating, seat, sooner_routes_are_full }
 
 // Returns a proposal for each party, in the order that they were given.
 pub fn plan(request: Request) -> List<Proposal> fails Duplicate {
   // A request is only refused if it lists something twice.
   claim succeeds == is_unambiguous(request)
+
+  // Every call ends with a plan or a refusal, unless a count of meals or people overflows.
+  claim never panics except [meals_for, Seating.people_seated]
+  claim terminates
 
   // Each party gets one answer, for all of its travelers, with a route that they can really take.
   claim if succeeds {
@@ -114,6 +119,12 @@ pub fn plan(request: Request) -> List<Proposal> fails Duplicate {
 
   network = Network(request)
   seating = seat(network, request.parties)
+  prove every index, party in request.parties {
+    network.has_no_sooner_room(party, seating.routes[index], seating.seats_left)
+  } by {
+    sooner_routes_are_full(seating, network, request.parties, index)
+  }
+
   proposals = List.filled_by(request.parties.size, index => {
     party = request.parties[index]
     route = seating.routes[index]

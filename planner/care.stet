@@ -64,7 +64,7 @@ pub fn care_for(
     airport: landing.airport,
     from: landing.time,
     until,
-    meals: meals_each(policy, minutes) * party.travelers.size,
+    meals: meals_for(policy, party, minutes),
     shelter: if minutes < policy.rest_after_minutes {
       :not_needed
     } else {
@@ -73,9 +73,10 @@ pub fn care_for(
   }
 }
 
-fn meals_each(policy: Policy, minutes: Int) -> Size {
+pub fn meals_for(policy: Policy, party: Party, minutes: Int) -> Size {
   if minutes < policy.first_meal_minutes { return 0 }
-  1 + (minutes - policy.first_meal_minutes) / policy.meal_interval_minutes
+  meals_each = 1 + (minutes - policy.first_meal_minutes) / policy.meal_interval_minutes
+  meals_each * party.travelers.size
 }
 
 // If one traveler has to stay inside, the whole party does.

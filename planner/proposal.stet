@@ -1,10 +1,13 @@
 // What the transfer desk gets back for each party.
 
 import json { Json }
-import ./care { FreeTime, Wait, care_for }
+import ./care { FreeTime, Wait, care_for, meals_for }
 import ./reasons { Explanation, PassedOver, Reason }
 import ./request { ConnectionTime, Party, Policy, Stop }
-import ./rules { can_connect, is_back_in_time, is_sheltered_between, moves_every_bag }
+import ./rules {
+  can_connect, has_every_wait, is_back_in_time, is_cared_for, is_stranded_wait,
+  is_sheltered_between, moves_every_bag,
+}
 import ./search { Network }
 import ./timetable { Timetable, time_for_people }
 
@@ -44,6 +47,28 @@ pub fn propose(
   route: [Size],
   why: Explanation,
 ) -> Proposal {
+  proved require route.size == 0 or network.is_workable(party, route)
+  spec times = network.timetable.connection_times
+  spec now = network.timetable.now
+  claim never panics except [meals_for]
+  claim result.party == party.id and result.seats == party.travelers.size
+  claim result.reason == why.reason
+  claim result.legs.size == route.size and every step, leg in result.legs {
+    flight = network.timetable.flights[route[step]]
+    leg.flight == flight.id and leg.departure == flight.departure and leg.arrival == flight.arrival
+  }
+
+  claim moves_every_bag(times, now, party, result.legs, result.bag_transfers)
+  claim has_every_wait(party, result)
+    and every wait in result.waits { is_cared_for(policy, party, wait) }
+
+  claim if route.size == 0 { is_stranded_wait(now, policy, party, result.waits[0]) }
+  claim every step, leg in result.legs {
+    landing = if step == 0 { party.arrival } else { result.legs[step - 1].arrival }
+    is_sheltered_between(times, now, policy, party, result.waits[step], landing, leg.departure)
+      and is_back_in_time(times, policy, party, result.waits[step], landing, leg.departure)
+  }
+
   timetable = network.timetable
   legs = route.map(index => {
     flight = timetable.flights[index]
@@ -95,10 +120,9 @@ fn wait_between(
   departure: Stop,
 ) -> Wait {
   spec times = timetable.connection_times
+  proved require can_connect(times, timetable.now, party, landing, departure)
   claim is_back_in_time(times, policy, party, result, landing, departure)
-  claim if can_connect(times, timetable.now, party, landing, departure) {
-    is_sheltered_between(times, timetable.now, policy, party, result, landing, departure)
-  }
+  claim is_sheltered_between(times, timetable.now, policy, party, result, landing, departure)
 
   to_gate = time_for_people(party, connection_on_route(timetable, landing, departure))
   free = FreeTime { from: timetable.ready_at(landing), until: departure.time - to_gate }
@@ -113,17 +137,13 @@ fn stranded_wait(timetable: Timetable, policy: Policy, party: Party) -> Wait {
 
 fn bag_transfers(timetable: Timetable, party: Party, legs: [Leg]) -> List<BagTransfer> {
   spec times = timetable.connection_times
-  claim if every step, leg in legs {
-    can_connect(
-      times,
-      timetable.now,
-      party,
-      if step == 0 { party.arrival } else { legs[step - 1].arrival },
-      leg.departure,
-    )
-  } {
-    moves_every_bag(times, timetable.now, party, legs, result)
+  proved require every step, leg in legs {
+    landing = if step == 0 { party.arrival } else { legs[step - 1].arrival }
+    can_connect(times, timetable.now, party, landing, leg.departure)
   }
+
+  claim moves_every_bag(times, timetable.now, party, legs, result)
+  claim never panics
 
   if party.checked_bags == 0 { return [] }
 

@@ -38,9 +38,11 @@ pub spec fn is_true_reason(network: Network, party: Party, given: [Size], reason
 // Explains the route that was given, which is empty for a stranded party. `seats_left` is what
 // remains on each flight once everyone is seated.
 pub fn explain(network: Network, party: Party, given: [Size], seats_left: [Int]) -> Explanation {
-  claim if every index in given { index < network.timetable.flights.size } {
-    is_true_reason(network, party, given, result.reason)
-  }
+  proved require every index in given { index < network.timetable.flights.size }
+  proved require seats_left.size == network.timetable.flights.size
+  proved require network.has_no_sooner_room(party, given, seats_left)
+  claim is_true_reason(network, party, given, result.reason)
+  claim never panics
 
   workable = network.earliest(party, :connections)
   on_paper = network.earliest(party, :on_paper)
@@ -79,9 +81,21 @@ fn passed_over(
   given: [Size],
   seats_left: [Int],
 ) -> PassedOver {
+  proved require seats_left.size == network.timetable.flights.size
+  proved require every index in route { index < seats_left.size }
+  proved require if network.allows(party, route, :connections) {
+    any index in route {
+      seats_left[index] < party.travelers.size and not given.has(index)
+    }
+  }
+
+  claim never panics
+
   timetable = network.timetable
   flights = route.map(index => Text(timetable.flights[index].id))
   for step, index in route {
+    invariant network.allows(party, route[..step], :connections)
+
     landing = network.end_of(party, route[..step])
     if timetable.obstacle(party, landing, timetable.flights[index].departure) is some(obstacle) {
       return PassedOver { flights, blocked_flight: flights[step], obstacle }

@@ -20,7 +20,7 @@ pub type Limits =
 
 pub type Network {
   pub readonly timetable: Timetable,
-  pub readonly max_flights: Int,
+  pub readonly max_flights: Int where it >= 1,
   // The flights that leave each airport.
   departures: Map<Text, List<Size>>,
   // For each flight, a number for the terminal at which it lands.
@@ -113,6 +113,10 @@ pub spec fn Network.is_as_good(self, party: Party, route: [Size], rival: [Size])
   time < rival_time or (time == rival_time and route.size <= rival.size)
 }
 
+spec fn Network.has_count_for_each(self, limits: Limits) -> Bool {
+  if limits is :connections_and_seats(seats_left) { seats_left.size == @timetable.flights.size }
+}
+
 // Whether the flight exists, and the party can take it after this landing.
 pub spec fn Network.may_take(
   self,
@@ -151,8 +155,31 @@ pub spec fn Network.is_workable(self, party: Party, route: [Size]) -> Bool {
   @reaches(party, route) and @allows(party, route, :connections)
 }
 
+// Whether each workable route that arrives before the given one needs another flight, which hasn't
+// enough seats left. A stranded party is given no route.
+pub spec fn Network.has_no_sooner_room(
+  self,
+  party: Party,
+  given: [Size],
+  seats_left: [Int],
+) -> Bool {
+  every route: Route {
+    arrives_first =
+      given.size == 0 or @landing_after(party, route).time < @landing_after(party, given).time
+    if @is_workable(party, route) and arrives_first {
+      any index in route {
+        index < seats_left.size
+          and seats_left[index] < party.travelers.size
+          and not given.has(index)
+      }
+    }
+  }
+}
+
 // Returns a route for each flight that's still to leave and goes straight to the destination.
 pub fn Network.nonstops(self, party: Party) -> List<Route> {
+  claim every route in result { route.size == 1 and @reaches(party, route) }
+
   onward = @departures.get(party.arrival.airport) else return []
   var routes = List<Route>()
   for index in onward {
@@ -168,7 +195,7 @@ fn Network.leaves_after(self, landing: Stop, index: Size) -> Bool {
 }
 
 fn Network.can_take(self, party: Party, landing: Stop, index: Size, limits: Limits) -> Bool {
-  proved require index < @timetable.flights.size
+  proved require index < @timetable.flights.size and @has_count_for_each(limits)
   proved require @timetable.flights[index].departure.airport == landing.airport
   claim result == @may_take(party, landing, index, limits)
 
@@ -195,6 +222,7 @@ type Progress {
 // Each round adds one flight to the routes from the round before. A route is only kept if nothing
 // so far lands at its terminal as early, since whatever follows it could follow that one instead.
 pub fn Network.earliest(self, party: Party, limits: Limits) -> Route? {
+  proved require @has_count_for_each(limits)
   claim if result is some(route) { @reaches(party, route) and @allows(party, route, limits) }
   claim every rival: Route {
     if @reaches(party, rival) and @allows(party, rival, limits) {
@@ -239,7 +267,7 @@ fn Network.next_round(
   limits: Limits,
 ) -> List<Route> {
   proved require progress.is_valid(self, party, flights_left, limits)
-  proved require 0 <= flights_left < @max_flights
+  proved require 0 <= flights_left < @max_flights and @has_count_for_each(limits)
   proved require progress.has_the_best(self, party, flights_left + 1, limits)
   proved require progress.misses_nothing(self, party, routes, flights_left + 1, limits)
   proved require every route in routes { @is_begun(party, route, flights_left + 1, limits) }
@@ -284,6 +312,7 @@ fn Network.extend(
   limits: Limits,
 ) {
   proved require progress.is_valid(self, party, flights_left, limits)
+  proved require @has_count_for_each(limits)
   proved require flights_left >= 0 and @is_begun(party, route, flights_left + 1, limits)
   claim progress.is_valid(self, party, flights_left, limits)
   claim progress.improves_on(old progress, self, party)

@@ -70,6 +70,7 @@ pub spec fn Seating.is_fair_to(self, network: Network, parties: [Party], party: 
 pub fn seat(network: Network, parties: [Party]) -> Seating {
   claim result.is_sound(network, parties)
   claim every party in 0..parties.size { result.is_fair_to(network, parties, party) }
+  claim never panics except [Seating.people_seated]
 
   // Large parties go before small ones, which can fill the gaps that they leave.
   var order = List.filled_by(parties.size, index => index)
@@ -80,7 +81,8 @@ pub fn seat(network: Network, parties: [Party]) -> Seating {
     seats_left: network.timetable.flights.map(flight => Int(flight.spare_seats)),
   }
 
-  groups = order.chunks_by(index => parties[index].priority)
+  // Every index is in range, but a proof can't tell which ones `chunks_by` asks about.
+  groups = order.chunks_by(index => parties.get(index)?.priority)
   proof grouped_by_priority(parties, order)
   for at, equals in groups {
     invariant seating.is_sound(network, parties)
@@ -170,6 +172,10 @@ fn Seating.take_turn(edit self, network: Network, parties: [Party], party: Int) 
 
 fn Seating.board(edit self, parties: [Party], party: Int, take route: Route) {
   proved require @routes.size == parties.size and 0 <= party < parties.size
+  proved require every index in route {
+    index < @seats_left.size and @seats_left[index] >= parties[party].travelers.size
+  }
+
   proved require @routes[party].size == 0 and route.all_distinct(index => index)
   claim @routes.size == parties.size and @seats_left.size == (old @seats_left).size
   claim every index, now in @routes {
@@ -213,10 +219,12 @@ fn Seating.board(edit self, parties: [Party], party: Int, take route: Route) {
 }
 
 fn Seating.route_for(self, network: Network, party: Party) -> Route? {
+  proved require @seats_left.size == network.timetable.flights.size
+
   network.earliest(party, :connections_and_seats(@seats_left))
 }
 
-fn Seating.people_seated(self, parties: [Party]) -> Int {
+pub fn Seating.people_seated(self, parties: [Party]) -> Int {
   var people = 0
   for index, route in @routes {
     if not route.is_empty() { people += parties[index].travelers.size }

@@ -87,14 +87,14 @@ spec fn priority_of(parties: [Party], party: Int) -> Int {
 
 // Cutting the order wherever the priority drops puts each party in one group, with its equals.
 proof fn grouped_by_priority(parties: [Party], order: [Int]) {
-  require order.all_distinct(party => party)
+  require order.all_distinct(party => party) and every party in order { 0 <= party < parties.size }
   require every at, party in order {
     every earlier in order[..at] { priority_of(parties, earlier) >= priority_of(parties, party) }
   }
 
   decreases order.size
 
-  spec groups = order.chunks_by(party => priority_of(parties, party))
+  spec groups = order.chunks_by(party => parties.get(party)?.priority)
   claim every party in order {
     any group in groups { group.has(party) }
   }
@@ -112,4 +112,37 @@ proof fn grouped_by_priority(parties: [Party], order: [Int]) {
   }
 
   if order.size > 0 { grouped_by_priority(parties, order[groups[0].size..]) }
+}
+
+// A sooner route was closed to the party by those ahead of it, on a flight that it didn't take.
+pub proof fn sooner_routes_are_full(
+  seating: Seating,
+  network: Network,
+  parties: [Party],
+  party: Int,
+) {
+  require seating.is_sound(network, parties) and seating.is_fair_to(network, parties, party)
+  claim network.has_no_sooner_room(parties[party], seating.routes[party], seating.seats_left)
+
+  prove every flight: Int {
+    seating.people_ahead(parties, party, flight) + seating.seats_taken(parties, party, flight)
+      <= seating.people_on(parties, flight)
+  } by {
+    spec all = range_list(0, parties.size)
+    sum_differs_at(
+      all,
+      party,
+      other => seating.seats_taken(parties, other, flight),
+      other => if other == party { 0 } else { seating.seats_taken(parties, other, flight) },
+    )
+    sum_le(
+      all,
+      other => if is_ahead(parties, other, party) {
+        seating.seats_taken(parties, other, flight)
+      } else {
+        0
+      },
+      other => if other == party { 0 } else { seating.seats_taken(parties, other, flight) },
+    )
+  }
 }
