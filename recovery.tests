@@ -193,3 +193,15 @@ test "a part of a minute isn't counted as time to spare for bags" {
     expect proposal.bag_transfers[0].spare_minutes == spare_minutes
   }
 }
+
+// `stet test --thorough` runs this again with the JSON damaged, and fails if the library panics.
+test "a request in JSON gets its plan, or a refusal in words" {
+  flights = [flight("out", "DOH", 600, "FRA", 960, 2), flight("on", "FRA", 1500, "LHR", 1600)]
+  given = request_with([party("Rao", 2), party("Kim", 1)], flights)
+  text = json.encode(given)
+
+  expect plan_json(text) == json.encode(plan(given))
+  expect plan_json(text.replace(`"id":"Kim"`, `"id":"Rao"`)) fails Refusal {
+    message: "party Rao is listed twice",
+  }
+}

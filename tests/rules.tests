@@ -1,8 +1,9 @@
 // Checks plans for small, crowded worlds against the rules in NOTES.md. The model here lists every
 // possible route, and shares no logic with the planner.
 
+import json
 import random
-import ../recovery { plan }
+import ../recovery { plan, plan_json }
 import ../planner/care { Wait }
 import ../planner/proposal { BagTransfer, Proposal }
 import ../planner/reasons { PassedOver, Reason }
@@ -417,4 +418,9 @@ fn check_worlds(world_for: fn(u32) -> Request) {
 
   // That's 0 to 3 legs, 5 reasons, 5 obstacles and 4 kinds of rest.
   expect seen.size == 18
+}
+
+test "the call in JSON gives the same plan" (seed: u32) {
+  given = rough_world(seed)
+  expect json.decode_strict<List<Proposal>>(plan_json(json.encode(given))) == plan(given)
 }

@@ -111,6 +111,40 @@ func TestReasons(t *testing.T) {
 	}
 }
 
+func TestPriority(t *testing.T) {
+	request := sample()
+	request.Parties = append(request.Parties, sample().Parties[0])
+	request.Parties[1].ID, request.Parties[1].Priority = "Ali", 1
+	proposals := mustPlan(t, request)
+	expectEqual(t, proposals[0].Reason, NoRoom)
+	expectEqual(t, proposals[1].Legs[0].Flight, "QR3")
+}
+
+func TestChangeOfTerminal(t *testing.T) {
+	request := sample()
+	request.Flights = []Flight{
+		{"out", Stop{"DOH", "", at(60)}, Stop{"FRA", "1", at(400)}, 2},
+		{"on", Stop{"FRA", "2", at(500)}, Stop{"LHR", "4", at(600)}, 2},
+	}
+	request.ConnectionTimes = append(request.ConnectionTimes,
+		ConnectionTime{Airport: "FRA", FromTerminal: "1", ToTerminal: "2", PeopleMinutes: 50, BagMinutes: 90})
+	expectEqual(t, mustPlan(t, request)[0].BagTransfers, []BagTransfer{
+		{3, "out", Stop{"DOH", "", at(0)}, Stop{"DOH", "", at(60)}, 0},
+		{3, "on", Stop{"FRA", "1", at(400)}, Stop{"FRA", "2", at(500)}, 10},
+	})
+
+	request.Policy.MaxFlights = 1
+	expectEqual(t, mustPlan(t, request)[0].Reason, NoFlights)
+}
+
+func TestStrandedCare(t *testing.T) {
+	request := sample()
+	request.Flights = nil
+	expectEqual(t, mustPlan(t, request)[0].Waits, []Wait{
+		{"DOH", at(0), at(1440), 10, Shelter{Kind: Hotel, Rooms: 1, CheckIn: at(60), CheckOut: at(1380)}},
+	})
+}
+
 func TestEmptyLists(t *testing.T) {
 	request := sample()
 	request.Flights, request.ConnectionTimes = nil, nil
