@@ -234,9 +234,7 @@ pub fn Network.earliest(self, party: Party, limits: Limits) -> Route? {
   var routes: List<Route> = [[]], flights_left = @max_flights
 
   while flights_left > 0 and not routes.is_empty() {
-    invariant progress.is_valid(self, party, flights_left, limits)
-    invariant flights_left <= @max_flights and progress.longer.is_empty()
-    invariant every kept in routes { @is_begun(party, kept, flights_left, limits) }
+    // Shorter routes have all been weighed, and longer ones can be found by going on from `routes`.
     invariant progress.has_the_best(self, party, flights_left, limits)
     invariant if flights_left > 0 {
       progress.misses_nothing(self, party, routes, flights_left, limits)
@@ -279,15 +277,7 @@ fn Network.next_round(
     progress.misses_nothing(self, party, result, flights_left, limits)
   }
 
-  for at, route in routes {
-    invariant progress.is_valid(self, party, flights_left, limits)
-    invariant progress.improves_on(old progress, self, party)
-    invariant every done in routes[..at] {
-      progress.has_tried(self, party, @landing_after(party, done), flights_left, limits)
-    }
-
-    @extend(edit progress, party, route, flights_left, limits)
-  }
+  for route in routes { @extend(edit progress, party, route, flights_left, limits) }
 
   proof after_round(
     self,

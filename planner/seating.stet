@@ -112,7 +112,6 @@ fn seat_equals(network: Network, parties: [Party], before: Seating, equals: [Int
   var order = copy equals
   var best = seat_in_order(network, parties, before, order)
   for hopeful in equals {
-    invariant best.is_sound(network, parties) and best.has_seated(before, network, parties, equals)
     invariant order.all_distinct(turn => turn)
     invariant every party in 0..parties.size { order.has(party) == equals.has(party) }
     invariant every turn in order { 0 <= turn < parties.size }

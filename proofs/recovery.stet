@@ -63,7 +63,5 @@ proof fn reason_stays_true(
     could_take(request, party, route) == network.is_workable(party, route)
       and works_on_paper(request, party, route)
         == (network.reaches(party, route) and network.allows(party, route, :on_paper))
-  } by {
-    same_routes(request, network, party, route)
   }
 }

@@ -198,6 +198,7 @@ proof fn after_round(
     after.misses_nothing(network, party, longer, flights_left, limits)
   }
 
+  // A landing that was only about to be tried has been now.
   prove every landing: Stop {
     if before.covers(network, party, routes, landing, limits) {
       after.has_tried(network, party, landing, flights_left, limits)
@@ -208,8 +209,6 @@ proof fn after_round(
     if flights_left > 0 and after.beats(network, index) {
       after.covers(network, party, longer, flight.arrival, limits)
     }
-  } by {
-    cases before.beats(network, index)
   }
 
   prove every rival: Route {
@@ -220,31 +219,6 @@ proof fn after_round(
     }
   } by {
     without_last(network, party, rival, limits)
-    prove network.is_begun(party, rival[..rival.size - 1], flights_left + 1, limits)
-    prove before.covers(
-      network,
-      party,
-      routes,
-      network.landing_after(party, rival[..rival.size - 1]),
-      limits,
-    )
-  }
-
-  prove every rival: Route {
-    if flights_left > 0 and network.is_begun(party, rival, flights_left, limits) {
-      after.covers(network, party, longer, network.landing_after(party, rival), limits)
-    }
-  } by {
-    if rival.size > 0 {
-      spec last = rival[rival.size - 1]
-      prove after.beats(network, last)
-      prove after.covers(network, party, longer, network.timetable.flights[last].arrival, limits)
-    } else {
-      prove network.is_begun(party, rival, flights_left + 1, limits)
-      prove before.covers(network, party, routes, party.arrival, limits)
-      prove after.has_tried(network, party, party.arrival, flights_left, limits)
-      prove after.has_tried(network, party, party.arrival, 1, limits)
-    }
   }
 }
 
@@ -265,9 +239,6 @@ proof fn nothing_left(
   claim if rival.size > 0 { progress.beats(network, rival[rival.size - 1]) }
 
   if rival.size > 0 {
-    without_last(network, party, rival, limits)
     nothing_left(network, party, progress, rival[..rival.size - 1], flights_left, limits)
-  } else {
-    prove network.is_begun(party, rival, flights_left, limits)
   }
 }

@@ -45,10 +45,6 @@ proof fn no_flight_twice(network: Network, party: Party, route: Route) {
   claim route.all_distinct(index => index)
 
   spec flights = network.timetable.flights
-  prove every step in 1..route.size {
-    flights[route[step - 1]].arrival.time < flights[route[step]].arrival.time
-  }
-
   prove every step in 0..route.size {
     every earlier in 0..step {
       flights[route[earlier]].arrival.time < flights[route[step]].arrival.time
