@@ -26,5 +26,8 @@
 - Parties don't share rooms, and bags stay checked through during a hotel stay.
 - A stranded party's care runs for the policy's time from when its connection would start. It gets no bag transfers.
 - `passed_over` isn't every earlier route. It has the nonstops that are still to leave, the earliest route that the party could make if there were seats, and the earliest if connections took no time.
+- A flight is still to leave if it departs at or after the time that the connection starts.
+- A route that's passed over blames the first connection that the party can't make, or else the first flight that it doesn't fit on. For one connection, a missing connection time is named first, then the time for people, the time for bags and passport control.
+- A bag transfer's time to spare is rounded down to a whole minute.
 - One bad entry refuses the whole request. That includes a party with no travelers or already at its destination, a flight that doesn't arrive after it departs, and a repeated party, flight or connection time.
 - Go's JSON stops at the year 9999, so a plan with a later time is an error.

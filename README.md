@@ -79,16 +79,20 @@ Parties choose by priority, and then the largest first. Each takes the route tha
 With 3,000 flights, a plan for 200 people took 0.03 s, or 3 s when they all traveled alone and nearly half were stranded. The tries take longer as more parties are stranded, so 2,000 people with seats for half took 47 s.
 
 ## What's proved
-These hold for every plan that the library returns. The claims are on `plan` in recovery.stet.
+The claims are on `plan` in recovery.stet, in terms that planner/rules.stet defines. They hold for every request that has been read.
+- It gets a plan, unless it lists a party, a flight or a connection time twice.
 - Each party gets one proposal, with one route or none, and a seat for each of its travelers.
 - No flight receives more people than it has room for.
-- A route uses the given flights, and leads from where the party lands to its destination. Each connection allows the given time for the people and for any checked bags, and passes passport control only if everyone may enter.
-- A hotel is proposed only when everyone in the party is marked as able to enter there. A party that leaves it at check-out has time for the trip back and for its connection.
-- Each wait has the meals that the policy gives. A long one has enough rooms or terminal places for everyone.
+- A route uses the given flights, no more of them than the policy allows, and leads from where the party lands to its destination. Each connection allows the given time for the people and for any checked bags, and passes passport control only if everyone may enter.
+- A party travels if any such route has seats for it that are empty or went to a lower priority. None of those routes arrives sooner than its own, or as soon on fewer flights.
+- Each proposal's `Reason` is true.
+- Each wait has the meals that the policy gives, and a long one has just enough rooms or terminal places for everyone. A stranded party's wait lasts as long as the policy says.
+- A party that's due a rest gets a hotel if, and only if, everyone in it is marked as able to enter there and there's time for the shortest stay. If it leaves at check-out, it has time for the trip back and for its connection.
+- All of a party's checked bags are moved before each leg, from where they landed, and the time to spare is right to the whole minute.
+
+The proofs stop at `plan`, so they don't cover the JSON on either side of it. They take it on trust that Stet's own library works as documented. A call could still fail by running out of memory, or if a count of meals or people overflowed, which takes millions of travelers and is checked at run time. They say that a call ends, but not how soon.
 
 ## What's only tested
-- That a route is found when one is open, that it's the earliest and within the policy's number of flights, and that priority is respected. These are compared with a model that lists every route, in thousands of small cases.
-- The tries for stranded parties, the length of their care, the reasons and the list of bag transfers.
-- That the right requests are refused, the JSON between Stet and Go, and all of the Go code.
-
-If a route that's listed as passed over turns out to have been open, the call fails instead of returning a plan. That's checked on every call.
+- Who gets the seats among parties of the same priority: the order in which they choose, and the tries for stranded ones. These are compared with a model in thousands of small cases with nonstop flights, and a few examples have connections.
+- Which routes are listed as passed over, the flight and the obstacle that each blames, and the names of the travelers who can't enter. These are compared with a model that lists every route, in thousands of small cases, which also checks the rules above again.
+- That a malformed request is refused and the words for a refusal, the JSON between Stet and Go, and all of the Go code.

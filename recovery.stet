@@ -8,9 +8,9 @@ import ./planner/proposal { Proposal, propose }
 import ./planner/reasons { explain, is_true_reason }
 import ./planner/request { Duplicate, Party, Request }
 import ./planner/rules {
-  all_may_enter, has_every_wait, is_back_in_time, is_cared_for, is_sheltered_between,
-  is_stranded_wait, is_treated_fairly, is_unambiguous, has_true_reason, works_on_paper, could_take,
-  seats_ahead, is_workable, moves_every_bag, seats_on,
+  all_may_enter, could_take, has_every_wait, has_true_reason, is_back_in_time, is_cared_for,
+  is_sheltered_between, is_stranded_wait, is_treated_fairly, is_unambiguous, is_workable,
+  moves_every_bag, seats_ahead, seats_on, works_on_paper,
 }
 import ./planner/search { Network }
 import ./planner/seating { Seating, seat, sooner_routes_are_full }
