@@ -7,18 +7,13 @@ import (
 )
 
 func TestWorkSheet(t *testing.T) {
-	request, err := os.Open("testdata/doha.json")
-	if err != nil {
-		t.Fatal(err)
-	}
-	defer request.Close()
 	want, err := os.ReadFile("testdata/doha.txt")
 	if err != nil {
 		t.Fatal(err)
 	}
 
 	var got strings.Builder
-	if err := run(request, &got); err != nil {
+	if err := run(strings.NewReader(sample(t)), &got); err != nil {
 		t.Fatal(err)
 	}
 	if got.String() != string(want) {
@@ -33,10 +28,35 @@ func TestBadInputPrintsNoSheet(t *testing.T) {
 		`{} {}`:          "more input",
 		`{}`:             "bad request",
 	} {
-		var output strings.Builder
-		err := run(strings.NewReader(input), &output)
-		if err == nil || !strings.Contains(err.Error(), message) || output.Len() > 0 {
-			t.Errorf("%q gave %v and %q, want an error that mentions %q", input, err, &output, message)
-		}
+		expectRefusal(t, input, message)
 	}
+}
+
+func sample(t *testing.T) string {
+	t.Helper()
+	text, err := os.ReadFile("testdata/doha.json")
+	if err != nil {
+		t.Fatal(err)
+	}
+	return string(text)
+}
+
+func expectRefusal(t *testing.T, input, message string) {
+	t.Helper()
+	var output strings.Builder
+	err := run(strings.NewReader(input), &output)
+	if err == nil || !strings.Contains(err.Error(), message) || output.Len() > 0 {
+		t.Errorf("got %v and a sheet of %d bytes, want just an error that mentions %q", err, output.Len(), message)
+	}
+}
+
+func TestForgottenBagsAreNotTakenForNone(t *testing.T) {
+	expectRefusal(t, strings.Replace(sample(t), `"checked_bags": 4,`, "", 1), "parties[0].checked_bags")
+}
+
+func TestSecondListOfPartiesIsRefused(t *testing.T) {
+	// Omar isn't marked as able to enter, though the first traveler of the first list is.
+	more := `"parties": [{"id": "Nasser", "destination": "NBO", "checked_bags": 1, "travelers": [{"name": "Omar"}],
+		"arrival": {"airport": "DOH", "terminal": "", "time": "2027-01-08T01:10:00+03:00"}}],`
+	expectRefusal(t, strings.Replace(sample(t), `"flights":`, more+`"flights":`, 1), "parties")
 }
