@@ -12,12 +12,8 @@ func TestWorkSheet(t *testing.T) {
 		t.Fatal(err)
 	}
 
-	var got strings.Builder
-	if err := run(strings.NewReader(sample(t)), &got); err != nil {
-		t.Fatal(err)
-	}
-	if got.String() != string(want) {
-		t.Errorf("got\n%s\nwant\n%s", &got, want)
+	if got := sheetFor(t, sample(t)); got != string(want) {
+		t.Errorf("got\n%s\nwant\n%s", got, want)
 	}
 }
 
@@ -39,6 +35,15 @@ func sample(t *testing.T) string {
 		t.Fatal(err)
 	}
 	return string(text)
+}
+
+func sheetFor(t *testing.T, input string) string {
+	t.Helper()
+	var output strings.Builder
+	if err := run(strings.NewReader(input), &output); err != nil {
+		t.Fatal(err)
+	}
+	return output.String()
 }
 
 func expectRefusal(t *testing.T, input, message string) {
