@@ -19,7 +19,7 @@ Haddad (3) to NBO: the earliest route that they can make
 ```
 
 ## Call it from Go
-There's one function, `recovery.Plan`. This program runs from any new folder in hosts/go/. To use the package elsewhere, copy hosts/go/recovery/ into your own module once it's built.
+Call `recovery.Plan`, or `recovery.PlanJSON` if the request is in JSON. This program runs from any new folder in hosts/go/. To use the package elsewhere, copy hosts/go/recovery/ into your own module once it's built.
 ```go
 package main
 

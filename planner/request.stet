@@ -15,7 +15,7 @@ pub type Minutes = u32
 pub type SomeMinutes = Int where 1 <= it <= 0xFFFF_FFFF
 
 // Where and when a flight leaves or lands. An airport with one terminal can leave its name blank.
-pub data Stop { airport: Airport, terminal: Text, time: Moment }
+pub data Stop { airport: Airport, terminal: Text = "", time: Moment }
 
 pub data Flight { id: Id, departure: Stop, arrival: Stop, spare_seats: Size }
   where departure.time < arrival.time, "must arrive after it departs"
@@ -45,8 +45,8 @@ pub data Party {
 // The least time from landing at one terminal to leaving from another, or from the same one.
 pub data ConnectionTime {
   airport: Airport,
-  from_terminal: Text,
-  to_terminal: Text,
+  from_terminal: Text = "",
+  to_terminal: Text = "",
   people_minutes: SomeMinutes,
   bag_minutes: SomeMinutes,
   // Whether the way leads through passport control.

@@ -2,6 +2,7 @@
 package main
 
 import (
+	"bytes"
 	"encoding/json"
 	"fmt"
 	"io"
@@ -22,8 +23,13 @@ func main() {
 }
 
 func run(input io.Reader, output io.Writer) error {
+	text, err := io.ReadAll(input)
+	if err != nil {
+		return fmt.Errorf("can't read the request: %w", err)
+	}
+
 	var request recovery.Request
-	decoder := json.NewDecoder(input)
+	decoder := json.NewDecoder(bytes.NewReader(text))
 	decoder.DisallowUnknownFields()
 	if err := decoder.Decode(&request); err != nil {
 		return fmt.Errorf("can't read the request: %w", err)
@@ -32,7 +38,8 @@ func run(input io.Reader, output io.Writer) error {
 		return fmt.Errorf("there's more input after the request")
 	}
 
-	proposals, err := recovery.Plan(request)
+	// Go lets a missing or repeated field pass, so the plan is made from the text itself.
+	proposals, err := recovery.PlanJSON(text)
 	if err != nil {
 		return err
 	}

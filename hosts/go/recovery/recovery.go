@@ -35,7 +35,13 @@ func Plan(request Request) ([]Proposal, error) {
 	if err != nil {
 		return nil, fmt.Errorf("%w: %w", ErrBadRequest, err)
 	}
-	answer, err := planJSON(question)
+	return PlanJSON(question)
+}
+
+// PlanJSON is Plan for a request that's in JSON, with the names in Request's tags. It refuses a
+// field that's missing or repeated, which json.Unmarshal would take for zero or merge.
+func PlanJSON(request []byte) ([]Proposal, error) {
+	answer, err := callLibrary(request)
 	if err != nil {
 		return nil, err
 	}
@@ -46,7 +52,7 @@ func Plan(request Request) ([]Proposal, error) {
 	return proposals, nil
 }
 
-func planJSON(question []byte) ([]byte, error) {
+func callLibrary(question []byte) ([]byte, error) {
 	// The reason that a call stopped is kept for each thread.
 	runtime.LockOSThread()
 	defer runtime.UnlockOSThread()
