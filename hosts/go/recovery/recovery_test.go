@@ -214,3 +214,21 @@ func TestCallsAtTheSameTime(t *testing.T) {
 	}
 	desks.Wait()
 }
+
+func TestIDInLatin1(t *testing.T) {
+	request := sample()
+	request.Parties[0].ID = "M\xfcller"
+	if proposals, err := Plan(request); !errors.Is(err, ErrBadRequest) {
+		t.Errorf("got %+v and %v, want a bad request", proposals, err)
+	}
+}
+
+func TestTerminalsInLatin1AreNotMixedUp(t *testing.T) {
+	// Nothing says how long it takes to get from the one to the other.
+	request := sample()
+	request.Parties[0].Arrival.Terminal, request.Flights[1].Departure.Terminal = "\xc4", "\xd6"
+	request.ConnectionTimes[0].FromTerminal, request.ConnectionTimes[0].ToTerminal = "\xc4", "\xc4"
+	if proposals, err := Plan(request); !errors.Is(err, ErrBadRequest) {
+		t.Errorf("got %+v and %v, want a bad request", proposals, err)
+	}
+}
