@@ -232,3 +232,47 @@ func TestTerminalsInLatin1AreNotMixedUp(t *testing.T) {
 		t.Errorf("got %+v and %v, want a bad request", proposals, err)
 	}
 }
+
+// textsIn returns every string inside a value, so a field that's added later is tried too.
+func textsIn(value reflect.Value) (texts []reflect.Value) {
+	switch value.Kind() {
+	case reflect.String:
+		return []reflect.Value{value}
+	case reflect.Slice:
+		for index := range value.Len() {
+			texts = append(texts, textsIn(value.Index(index))...)
+		}
+	case reflect.Struct:
+		for index := range value.NumField() {
+			texts = append(texts, textsIn(value.Field(index))...)
+		}
+	}
+	return texts
+}
+
+func TestTextIsNeverChanged(t *testing.T) {
+	var request Request
+	texts := func() []reflect.Value {
+		request = sample()
+		return textsIn(reflect.ValueOf(&request).Elem())
+	}
+
+	for index := range texts() {
+		for _, bad := range []string{"\xfc", "\xe2\x82", "\xed\xa0\x80", "\xc0\x80"} {
+			text := texts()[index]
+			text.SetString(text.String() + bad)
+			if _, err := Plan(request); !errors.Is(err, ErrBadRequest) || !strings.Contains(err.Error(), "UTF-8") {
+				t.Errorf("%q gave %v, want a bad request that mentions UTF-8", text.String(), err)
+			}
+		}
+	}
+
+	for _, odd := range []string{"Müller", "\ufffd", `\ufffd`, "\x00\n\"<&\u2028", " 😀 "} {
+		request = sample()
+		party, flight := &request.Parties[0], &request.Flights[1]
+		party.ID, party.Travelers[0], flight.ID, flight.Arrival.Terminal = odd, Traveler{Name: odd}, odd, odd
+		proposal := mustPlan(t, request)[0]
+		leg, barred := proposal.Legs[0], proposal.Waits[0].Shelter.CannotEnter
+		expectEqual(t, []string{proposal.Party, barred[0], leg.Flight, leg.Arrival.Terminal}, []string{odd, odd, odd, odd})
+	}
+}
