@@ -29,6 +29,6 @@
 - A flight is still to leave if it departs at or after the time that the connection starts.
 - A route that's passed over blames the first connection that the party can't make, or else the first flight that it doesn't fit on. For one connection, a missing connection time is named first, then the time for people, the time for bags and passport control.
 - A bag transfer's time to spare is rounded down to a whole minute.
-- One bad entry refuses the whole request. That includes a party with no travelers or already at its destination, a flight that doesn't arrive after it departs, and a repeated party, flight or connection time.
+- One bad entry refuses the whole request. That includes a party with no travelers or already at its destination, a flight that doesn't arrive after it departs, text that isn't UTF-8, and a repeated party, flight or connection time.
 - A request in JSON may leave out a terminal's name, `extra_minutes`, `priority`, `needs_entry` and any list but `travelers`. Any other missing field refuses it, and so does one that's null or repeated. In a Go struct, a forgotten `CheckedBags` or `SpareSeats` can't be told from 0.
 - Go's JSON stops at the year 9999, so a plan with a later time is an error.

@@ -14,7 +14,9 @@ import (
 	"encoding/json"
 	"errors"
 	"fmt"
+	"reflect"
 	"runtime"
+	"unicode/utf8"
 	"unsafe"
 )
 
@@ -31,11 +33,32 @@ var ErrBadRequest = errors.New("recovery: bad request")
 // It keeps nothing between calls, so any number of goroutines may call it. For the same reason,
 // parties that compete for the same seats belong in one request.
 func Plan(request Request) ([]Proposal, error) {
+	if text, found := findInvalidText(reflect.ValueOf(request)); found {
+		return nil, fmt.Errorf("%w: %q isn't UTF-8", ErrBadRequest, text)
+	}
 	question, err := json.Marshal(request)
 	if err != nil {
 		return nil, fmt.Errorf("%w: %w", ErrBadRequest, err)
 	}
 	return PlanJSON(question)
+}
+
+// findInvalidText looks through a value for a string that isn't UTF-8. Go's JSON would replace its
+// bad bytes without a word, which changes an ID and can make two terminals one.
+func findInvalidText(value reflect.Value) (text string, found bool) {
+	switch value.Kind() {
+	case reflect.String:
+		return value.String(), !utf8.ValidString(value.String())
+	case reflect.Slice:
+		for index := 0; index < value.Len() && !found; index++ {
+			text, found = findInvalidText(value.Index(index))
+		}
+	case reflect.Struct:
+		for index := 0; index < value.NumField() && !found; index++ {
+			text, found = findInvalidText(value.Field(index))
+		}
+	}
+	return text, found
 }
 
 // PlanJSON is Plan for a request that's in JSON, with the names in Request's tags. It refuses a
