@@ -171,6 +171,13 @@ test "a try at choosing first builds on the earlier tries that helped" {
     == ["Rao: stranded", "Ali: QR1", "Ito: QR1", "Kim: stranded", "Roy: QR67", "Lee: QR67"]
 }
 
+test "a party that's stranded by another's try gets a try too" {
+  // Ito's try puts Rao on QR3, where Ali was. With Ali first, one more person travels.
+  parties = [party("Rao", 5), party("Ali", 4), party("Ito", 3), party("Kim", 2), party("Lee", 2)]
+  expect routes_for(parties, two_flights(6, 5))
+    == ["Rao: stranded", "Ali: QR1", "Ito: QR3", "Kim: QR1", "Lee: QR3"]
+}
+
 test "a flight that left after the party landed, but before now, is gone" {
   given = request_with([party("Rao", 1)], [flight("QR1", "DOH", 90, "LHR", 510)])
 
