@@ -47,6 +47,11 @@ fn people_flying(given: Request, order: [Party]) -> Int {
   order.filter(next => chosen.has(next.id)).sum(next => next.travelers.size)
 }
 
+fn stranded(given: Request, order: [Party]) -> List<Party> {
+  chosen = choose(given, order)
+  order.filter(next => not chosen.has(next.id))
+}
+
 // Returns how many tries helped.
 fn check_plan(given: Request) -> Int {
   var settled = List<Party>(), helped = 0
@@ -55,14 +60,18 @@ fn check_plan(given: Request) -> Int {
       .filter(next => next.priority == priority)
       .sorted_by(next => -next.travelers.size)
 
-    var order = copy equals
-    for hopeful in equals {
-      if choose(given, settled + order).has(hopeful.id) { continue }
+    // A try can strand a party that was passed by, so go round until none is left without one.
+    var order = copy equals, tried = Set<Text>()
+    while stranded(given, settled + order)
+        .any(next => equals.has(next) and not tried.has(next.id)) {
+      for hopeful in equals {
+        if choose(given, settled + order).has(hopeful.id) or not tried.add(hopeful.id) { continue }
 
-      other_order = [hopeful] + order.filter(next => next.id != hopeful.id)
-      if people_flying(given, settled + other_order) > people_flying(given, settled + order) {
-        order = other_order
-        helped += 1
+        other_order = [hopeful] + order.filter(next => next.id != hopeful.id)
+        if people_flying(given, settled + other_order) > people_flying(given, settled + order) {
+          order = other_order
+          helped += 1
+        }
       }
     }
 
