@@ -109,14 +109,18 @@ fn seat_equals(network: Network, parties: [Party], before: Seating, equals: [Int
   proved require before.is_sound(network, parties) and before.is_ready_for(parties, equals)
   claim result.is_sound(network, parties) and result.has_seated(before, network, parties, equals)
 
-  var order = copy equals
+  var order = copy equals, untried = copy equals
   var best = seat_in_order(network, parties, before, order)
-  for hopeful in equals {
+  while untried.find_where(party => best.routes[party].is_empty()) is some(at) {
+    decreases untried.size
+    invariant every party in untried { equals.has(party) }
     invariant order.all_distinct(turn => turn)
     invariant every party in 0..parties.size { order.has(party) == equals.has(party) }
     invariant every turn in order { 0 <= turn < parties.size }
 
-    if not best.routes[hopeful].is_empty() { continue }
+    // Those that have seats go to the back, since this try or a later one may strand them.
+    hopeful = untried[at]
+    untried = untried[at + 1..] + untried[..at]
     if before.route_for(network, parties[hopeful]) is none { continue }
 
     new_order = [hopeful] + order.filter(other => other != hopeful)
