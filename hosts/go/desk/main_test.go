@@ -65,3 +65,12 @@ func TestSecondListOfPartiesIsRefused(t *testing.T) {
 		"arrival": {"airport": "DOH", "terminal": "", "time": "2027-01-08T01:10:00+03:00"}}],`
 	expectRefusal(t, strings.Replace(sample(t), `"flights":`, more+`"flights":`, 1), "parties")
 }
+
+func TestStrandedPartyIsNotToldThatNoFlightsExist(t *testing.T) {
+	// Flights go to London, but a day later they have all left.
+	sheet := sheetFor(t, strings.Replace(sample(t), "08T00:55", "09T00:55", 1))
+	want := "Rao (4) to LHR: STRANDED, as no route is still to leave, within the policy's limit on flights\n"
+	if !strings.Contains(sheet, want) {
+		t.Errorf("got\n%s\nwant the line\n%s", sheet, want)
+	}
+}
