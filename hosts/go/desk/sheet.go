@@ -13,7 +13,7 @@ var reasons = map[recovery.Reason]string{
 	recovery.EarlierRoutesFull: "earlier routes haven't room for the whole party",
 	recovery.NoRoom:            "STRANDED, as no route has room for the whole party",
 	recovery.NoWorkableRoute:   "STRANDED, as they can't make the connections",
-	recovery.NoFlights:         "STRANDED, as no flights go there",
+	recovery.NoFlights:         "STRANDED, as no route is still to leave, within the policy's limit on flights",
 }
 
 var obstacles = map[recovery.Obstacle]string{
