@@ -95,3 +95,25 @@ func TestRealSizes(t *testing.T) {
 		})
 	}
 }
+
+// Comparing two plans takes the speed of the machine out of the test.
+func TestTriesDoNotSearchForEveryoneAgain(t *testing.T) {
+	request := busyHub(600, 1, 2)
+	timePlan := func() time.Duration {
+		started := time.Now()
+		mustPlan(t, request)
+		return time.Since(started)
+	}
+	withTries := timePlan()
+
+	// A party that's alone in its priority has nobody to choose before.
+	for index := range request.Parties {
+		request.Parties[index].Priority = -index
+	}
+	without := timePlan()
+
+	t.Logf("took %v with tries, and %v without", withTries, without)
+	if withTries > 40*without {
+		t.Error("the tries took over 40 times as long as the rest")
+	}
+}
