@@ -96,9 +96,20 @@ func TestRealSizes(t *testing.T) {
 	}
 }
 
-// Comparing two plans takes the speed of the machine out of the test.
 func TestTriesDoNotSearchForEveryoneAgain(t *testing.T) {
-	request := busyHub(600, 1, 2)
+	t.Run("alone", func(t *testing.T) { expectCheapTries(t, busyHub(600, 1, 2)) })
+	t.Run("families", func(t *testing.T) { expectCheapTries(t, busyHub(1000, 4, 4)) })
+	t.Run("all bound for one place", func(t *testing.T) {
+		request := busyHub(600, 2, 9)
+		for index := range request.Parties {
+			request.Parties[index].Destination = "A1"
+		}
+		expectCheapTries(t, request)
+	})
+}
+
+// Comparing two plans takes the speed of the machine out of the test.
+func expectCheapTries(t *testing.T, request Request) {
 	timePlan := func() time.Duration {
 		started := time.Now()
 		mustPlan(t, request)
