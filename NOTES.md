@@ -17,7 +17,7 @@
 - A connection starts when the party lands, or at the request's `now` if that's later. Exactly the connection time is enough.
 - People and bags move at the same time, so the slower sets the connection. A party's extra minutes apply to its people, and the time for bags doesn't apply to a party with none checked.
 - A connection time is for one direction between two terminals, whose names are compared exactly.
-- Of routes that arrive together, the one with the fewest flights wins. Comfort plays no part, so the long wait may fall at an airport where the party can't enter.
+- Of routes that arrive together, the one with the fewest flights wins. If they tie on that too, it may be any of them, though the same request always gets the same plan. Comfort plays no part, so the long wait may fall at an airport where the party can't enter.
 - Of parties with the same priority and size, the one listed first chooses first.
 - A party may be moved to a later route, or even lose its only one, if more people of the same priority then travel. It never gives way to a lower priority.
 - Every traveler takes one seat and gets the same care, so leave out an infant who travels on a lap. There are no cabins, and no limit on bags, hotel rooms or terminal places.

@@ -2,6 +2,7 @@
 
 part proofs/seating
 
+import ./choice { Choice }
 import ./request { Party }
 import ./search { Network, Route }
 
@@ -81,11 +82,13 @@ pub fn seat(network: Network, parties: [Party]) -> Seating {
     seats_left: network.timetable.flights.map(flight => Int(flight.spare_seats)),
   }
 
+  var choices = parties.map(party => Choice(network, party))
+
   // Every index is in range, but a proof can't tell which ones `chunks_by` asks about.
   groups = order.chunks_by(index => parties.get(index)?.priority)
   proof grouped_by_priority(parties, order)
   for at, equals in groups {
-    invariant seating.is_sound(network, parties)
+    invariant seating.is_sound(network, parties) and are_for(choices, network, parties)
     invariant every done in groups[..at] {
       every party in done { seating.is_fair_to(network, parties, party) }
     }
@@ -94,7 +97,7 @@ pub fn seat(network: Network, parties: [Party]) -> Seating {
       route.size == 0 or any done in groups[..at] { done.has(party) }
     }
 
-    seating = seat_equals(network, parties, seating, equals)
+    seating = seat_equals(network, parties, edit choices, seating, equals)
   }
 
   seating
@@ -105,15 +108,24 @@ fn rank(party: Party) -> (Int, Int) { (party.priority, party.travelers.size) }
 // Seats parties that have the same priority. One may take the seats that were another's only hope,
 // when it had other choices itself. So each stranded party gets a try at choosing first, and that
 // order is kept if it strands fewer people.
-fn seat_equals(network: Network, parties: [Party], before: Seating, equals: [Int]) -> Seating {
+fn seat_equals(
+  network: Network,
+  parties: [Party],
+  edit choices: [Choice],
+  before: Seating,
+  equals: [Int],
+) -> Seating {
   proved require before.is_sound(network, parties) and before.is_ready_for(parties, equals)
+  proved require are_for(choices, network, parties)
+  claim are_for(choices, network, parties)
   claim result.is_sound(network, parties) and result.has_seated(before, network, parties, equals)
 
   var order = copy equals, untried = copy equals
-  var best = seat_in_order(network, parties, before, order)
+  var best = seat_in_order(network, parties, edit choices, before, order)
   while untried.find_where(party => best.routes[party].is_empty()) is some(at) {
     decreases untried.size
     invariant every party in untried { equals.has(party) }
+    invariant are_for(choices, network, parties)
     invariant order.all_distinct(turn => turn)
     invariant every party in 0..parties.size { order.has(party) == equals.has(party) }
     invariant every turn in order { 0 <= turn < parties.size }
@@ -124,7 +136,7 @@ fn seat_equals(network: Network, parties: [Party], before: Seating, equals: [Int
     if before.route_for(network, parties[hopeful]) is none { continue }
 
     new_order = [hopeful] + order.filter(other => other != hopeful)
-    attempt = seat_in_order(network, parties, before, new_order)
+    attempt = seat_in_order(network, parties, edit choices, before, new_order)
     if attempt.people_seated(parties) > best.people_seated(parties) {
       best = attempt
       order = new_order
@@ -135,27 +147,43 @@ fn seat_equals(network: Network, parties: [Party], before: Seating, equals: [Int
 }
 
 // Gives each party in turn the earliest route that still has room for all of it.
-fn seat_in_order(network: Network, parties: [Party], before: Seating, order: [Int]) -> Seating {
+fn seat_in_order(
+  network: Network,
+  parties: [Party],
+  edit choices: [Choice],
+  before: Seating,
+  order: [Int],
+) -> Seating {
   proved require before.is_sound(network, parties) and before.is_ready_for(parties, order)
+  proved require are_for(choices, network, parties)
+  claim are_for(choices, network, parties)
   claim result.is_sound(network, parties) and result.has_seated(before, network, parties, order)
 
   var seating = copy before
   for at, turn in order {
-    invariant seating.is_sound(network, parties)
+    invariant seating.is_sound(network, parties) and are_for(choices, network, parties)
     invariant seating.has_seated(before, network, parties, order[..at])
 
-    seating.take_turn(network, parties, turn)
+    seating.take_turn(network, parties, edit choices[turn], turn)
   }
 
   seating
 }
 
-fn Seating.take_turn(edit self, network: Network, parties: [Party], party: Int) {
+fn Seating.take_turn(
+  edit self,
+  network: Network,
+  parties: [Party],
+  edit choice: Choice,
+  party: Int,
+) {
   proved require @is_sound(network, parties) and @is_ready_for(parties, [party])
+  proved require choice.is_for(network, parties[party])
+  claim choice.is_for(network, parties[party])
   claim @is_sound(network, parties) and @has_seated(old self, network, parties, [party])
 
   proof all_are_ahead(self, parties, party)
-  if @route_for(network, parties[party]) is some(route) {
+  if choice.route_for(network, parties[party], @seats_left) is some(route) {
     proof no_flight_twice(network, parties[party], route)
     @board(parties, party, route)
     proof stays_fair(old self, self, network, parties, party)

@@ -32,6 +32,11 @@ spec fn Seating.has_seated(
   }
 }
 
+spec fn are_for(choices: [Choice], network: Network, parties: [Party]) -> Bool {
+  choices.size == parties.size
+    and every party, choice in choices { choice.is_for(network, parties[party]) }
+}
+
 proof fn all_are_ahead(seating: Seating, parties: [Party], party: Int) {
   require seating.is_ready_for(parties, [party])
   claim every flight: Int {
