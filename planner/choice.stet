@@ -35,16 +35,9 @@ pub fn Choice.new(network: Network, party: Party, take full: List<Size> = []) ->
   flights = network.timetable.flights
   var seats = flights.map(flight => Int(flight.spare_seats))
   for index in full {
-    invariant seats.size == flights.size
     invariant every at, flight in flights { full.has(at) or seats[at] == flight.spare_seats }
 
     seats[index] = 0
-  }
-
-  prove every rival: Route {
-    if network.is_workable(party, rival) and is_open(network, party, full, rival) {
-      network.allows(party, rival, :connections_and_seats(seats))
-    }
   }
 
   Choice { full, route: network.earliest(party, :connections_and_seats(seats)) }

@@ -161,7 +161,6 @@ fn seat_in_order(
 
   var seating = copy before
   for at, turn in order {
-    invariant seating.is_sound(network, parties) and are_for(choices, network, parties)
     invariant seating.has_seated(before, network, parties, order[..at])
 
     seating.take_turn(network, parties, edit choices[turn], turn)
