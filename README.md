@@ -74,7 +74,7 @@ func main() {
 [request.go](hosts/go/recovery/request.go) and [proposal.go](hosts/go/recovery/proposal.go) describe each field. A malformed or ambiguous request gives an error that wraps `ErrBadRequest`. Nothing is kept between calls, so parties that compete for the same seats belong in one request.
 
 ## How it chooses
-Parties choose by priority, and then the largest first. Each takes the route that arrives soonest among those with room for all of it. Then each stranded party gets a try at choosing first among its own priority, and that order is kept if it strands fewer people. This doesn't always find the seating that strands the fewest. [NOTES.md](NOTES.md) has the finer rules.
+Parties choose by priority, and then the largest first. Each takes the route that arrives soonest among those with room for all of it. Then each stranded party gets a try at choosing first among its own priority, and that order is kept if it strands fewer people of that priority. This doesn't always find the seating that strands the fewest. [NOTES.md](NOTES.md) has the finer rules.
 
 With 3,000 flights, a plan for 200 people took 0.07 s, or 1.3 s when they all traveled alone and nearly half were stranded. The tries take longer as more parties are stranded, so 2,000 people of whom a third to a half were stranded took 10 to 20 s.
 

@@ -32,7 +32,8 @@ type Flight struct {
 	SpareSeats int    `json:"spare_seats"`
 }
 
-// Traveler is one person, who needs one seat.
+// Traveler is one person, who needs one seat. An infant on a lap is left out, so its parent's
+// MayEnterAt should have only the airports where both may enter.
 type Traveler struct {
 	Name string `json:"name"`
 	// MayEnterAt lists the airports that this person may leave through passport control.
