@@ -10,7 +10,7 @@ import ./planner/request { Duplicate, Party, Request }
 import ./planner/rules {
   all_may_enter, could_take, has_every_wait, has_true_reason, is_back_in_time, is_cared_for,
   is_sheltered_between, is_stranded_wait, is_treated_fairly, is_unambiguous, is_workable,
-  moves_every_bag, seats_ahead, seats_on, works_on_paper,
+  moves_every_bag, seats_ahead, seats_for, seats_on, works_on_paper,
 }
 import ./planner/search { Network }
 import ./planner/seating { Seating, seat, sooner_routes_are_full }
@@ -28,7 +28,7 @@ pub fn plan(request: Request) -> List<Proposal> fails Duplicate {
   claim if succeeds {
     result.size == request.parties.size and every index, party in request.parties {
       result[index].party == party.id
-        and result[index].seats == party.travelers.size
+        and result[index].seats == seats_for(party)
         and is_workable(request, party, result[index].legs)
     }
   }

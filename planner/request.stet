@@ -24,6 +24,8 @@ pub data Traveler {
   name: Id,
   // The airports that this person may leave through passport control.
   may_enter_at: List<Airport> = [],
+  // An infant on a lap has no seat, meal or bed of its own, but has to be able to enter.
+  on_lap: Bool = false,
 }
 
 // People who travel together.

@@ -32,7 +32,8 @@ test "a bad value is refused, and named" {
   expect refusal("T16:00", "T09:00").contains("must arrive after it departs")
   expect refusal(`"destination":"LHR"`, `"destination":"DOH"`)
     .contains("already at its destination")
-  expect refusal(`{"name":"Rao 1","may_enter_at":["DOH"]}`, "").contains("must have a traveler")
+  expect refusal(`{"name":"Rao 1","may_enter_at":["DOH"],"on_lap":false}`, "")
+    .contains("must have a traveler")
   expect refusal("may_enter_at", "may_enter").contains("may_enter")
 }
 

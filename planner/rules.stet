@@ -25,6 +25,12 @@ pub spec fn is_row_for(row: ConnectionTime, landing: Stop, departure: Stop) -> B
     and row.to_terminal == departure.terminal
 }
 
+// Each traveler needs a seat, except an infant on a lap.
+pub spec fn seats_for(party: Party) -> Int {
+  party.travelers.count(traveler => not traveler.on_lap)
+}
+
+// This includes any infants.
 pub spec fn all_may_enter(party: Party, airport: Str) -> Bool {
   every traveler in party.travelers {
     any allowed in traveler.may_enter_at { allowed == airport }
@@ -34,7 +40,7 @@ pub spec fn all_may_enter(party: Party, airport: Str) -> Bool {
 // Whether the wait has the meals and the place to rest that the policy gives for its length.
 pub spec fn is_cared_for(policy: Policy, party: Party, wait: Wait) -> Bool {
   minutes = (wait.until.micros() - wait.from.micros()) / in_micros(1)
-  people = party.travelers.size
+  people = seats_for(party)
   meals_each = if minutes < policy.first_meal_minutes {
     0
   } else {
@@ -232,8 +238,7 @@ pub spec fn is_treated_fairly(request: Request, proposals: [Proposal], party: In
   0 <= party < min(request.parties.size, proposals.size) and every route: List<Size> {
     is_open = could_take(request, request.parties[party], route) and every index in route {
       flight = request.flights[index]
-      seats_ahead(request.parties, proposals, party, flight.id)
-          + request.parties[party].travelers.size
+      seats_ahead(request.parties, proposals, party, flight.id) + seats_for(request.parties[party])
         <= flight.spare_seats
     }
 

@@ -32,6 +32,15 @@ pub fn party(id: Id, size: Size, destination: Airport = "LHR") -> Party {
   }
 }
 
+// The infants may enter at DOH too.
+pub fn with_infants(take family: Party, infants: Size) -> Party {
+  on_laps = List.filled_by(infants, i => {
+    Traveler { name: "infant {i + 1}", may_enter_at: ["DOH"], on_lap: true }
+  })
+
+  Party { ..family, travelers: family.travelers + on_laps }
+}
+
 pub fn connection(
   airport: Airport,
   people: SomeMinutes = 45,

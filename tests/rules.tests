@@ -108,7 +108,14 @@ fn some_party(edit rng: random.Rng, number: Int) -> Party {
       name: "T{seat}",
       may_enter_at: airports.filter(_ => rng.below(6) > 0),
     })
+
+    if rng.below(5) == 0 {
+      may_enter_at = airports.filter(_ => rng.below(3) > 0)
+      travelers.push(Traveler { name: "I{seat}", may_enter_at, on_lap: true })
+    }
   }
+
+  rng.shuffle(edit travelers)
 
   Party {
     id: "P{number}",
@@ -120,6 +127,8 @@ fn some_party(edit rng: random.Rng, number: Int) -> Party {
     priority: rng.below(4) / 3,
   }
 }
+
+fn seats_of(party: Party) -> Int { party.travelers.filter(traveler => not traveler.on_lap).size }
 
 fn all_may_enter(party: Party, airport: Airport) -> Bool {
   party.travelers.count(traveler => traveler.may_enter_at.has(airport)) == party.travelers.size
@@ -184,7 +193,7 @@ fn people_on(
 ) -> Int {
   var people = 0
   for index, party in given.parties {
-    if counts(party) and is_on(proposals[index], flight) { people += party.travelers.size }
+    if counts(party) and is_on(proposals[index], flight) { people += seats_of(party) }
   }
 
   people
@@ -208,7 +217,7 @@ fn check_route(given: Request, proposals: [Proposal], party: Party, proposal: Pr
         flight,
         other => other.id != party.id and other.priority >= party.priority,
       )
-      others + party.travelers.size <= flight.spare_seats
+      others + seats_of(party) <= flight.spare_seats
     })
 
     if is_open {
@@ -247,7 +256,7 @@ fn blame(given: Request, proposals: [Proposal], party: Party, route: [Flight]) -
 
   full = route.first_where(flight => {
     others = people_on(given, proposals, flight, other => other.id != party.id)
-    others + party.travelers.size > flight.spare_seats
+    others + seats_of(party) > flight.spare_seats
   }) else panic("{flights} was open")
 
   PassedOver { flights, blocked_flight: full.id, obstacle: :too_few_seats }
@@ -299,7 +308,7 @@ fn row_for(given: Request, from: Stop, to: Stop) -> read ConnectionTime {
 // `free_until` is when the party has to set off for its gate, or when a stranded one's care ends.
 fn check_wait(given: Request, party: Party, wait: Wait, free_until: Moment) {
   care = given.policy
-  size = party.travelers.size
+  size = seats_of(party)
   var meals = 0, mealtime = wait.from + care.first_meal_minutes * 1m
   while mealtime <= wait.until {
     meals += size
@@ -377,7 +386,7 @@ fn checked_plan(given: Request) -> List<Proposal> {
   expect proposals.size == given.parties.size
   for index, party in given.parties {
     proposal = proposals[index]
-    expect proposal.party == party.id and proposal.seats == party.travelers.size
+    expect proposal.party == party.id and proposal.seats == seats_of(party)
     check_route(given, proposals, party, proposal)
     check_reasons(given, proposals, party, proposal)
     check_waits(given, party, proposal)

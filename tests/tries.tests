@@ -4,7 +4,7 @@
 import random
 import ../recovery { plan }
 import ../planner/request { Airport, Party, Request }
-import ../planner/samples { flight, party, request_with }
+import ../planner/samples { flight, party, request_with, with_infants }
 
 const destinations: List<Airport> = ["FRA", "IST", "LHR"]
 
@@ -19,18 +19,21 @@ fn world(seed: u32) -> Request {
   for number in 0..rng.below(21) {
     // Lone travelers fill every gap, so with many of them a try would seldom help.
     size = if rng.below(12) == 0 { 1 } else { 2 + rng.below(3) }
-    travelers = party("P{number}", size, destinations[rng.below(3)])
+    infants = if rng.below(3) == 0 { 1 + rng.below(size) } else { 0 }
+    travelers = with_infants(party("P{number}", size, destinations[rng.below(3)]), infants)
     given.parties.push(Party { ..travelers, priority: rng.below(8) / 7 })
   }
 
   given
 }
 
+fn seats_of(next: Party) -> Int { next.travelers.filter(traveler => not traveler.on_lap).size }
+
 // Returns the flight of each party that gets one, by their ids, if they choose in this order.
 fn choose(given: Request, order: [Party]) -> Map<Text, Text> {
   var flights = copy given.flights, chosen = Map<Text, Text>()
   for next in order {
-    size = next.travelers.size
+    size = seats_of(next)
     index = flights.find_where(flight => {
       flight.arrival.airport == next.destination and flight.spare_seats >= size
     }) else continue
@@ -44,7 +47,7 @@ fn choose(given: Request, order: [Party]) -> Map<Text, Text> {
 
 fn people_flying(given: Request, order: [Party]) -> Int {
   chosen = choose(given, order)
-  order.filter(next => chosen.has(next.id)).sum(next => next.travelers.size)
+  order.filter(next => chosen.has(next.id)).sum(next => seats_of(next))
 }
 
 fn stranded(given: Request, order: [Party]) -> List<Party> {
@@ -56,9 +59,8 @@ fn stranded(given: Request, order: [Party]) -> List<Party> {
 fn check_plan(given: Request) -> Int {
   var settled = List<Party>(), helped = 0
   for priority in [1, 0] {
-    equals = given.parties
-      .filter(next => next.priority == priority)
-      .sorted_by(next => -next.travelers.size)
+    equals =
+      given.parties.filter(next => next.priority == priority).sorted_by(next => -seats_of(next))
 
     // A try can strand a party that was passed by, so go round until none is left without one.
     var order = copy equals, tried = Set<Text>()
