@@ -1,7 +1,6 @@
 # Notes
 
 ## Open questions
-- **Should a party be able to list an infant on a lap?** Every traveler takes a seat, so such an infant is left out, and then nothing checks that it may enter. A parent can be given a hotel that the child can't reach. For now the caller has to take that airport off the parent's list. A traveler with no seat would close the gap.
 - **Should a tie between routes go to the kinder one?** We only compare arrival and the number of flights. So a family can be flown out at once to spend 14 hours inside an airport that it can't enter, when a later flight would give it a hotel at the hub and the same arrival. A party can also take the seat that a lower priority needed, when another route was just as good for it.
 - **May a route return to an airport?** We allow it. With three flights, a party that has no way to another terminal can be flown DOH to BAH and back to reach it.
 - **Must the fewest people be stranded?** We don't search every seating. With 9 seats and parties of 4, 4, 3, 3 and 3, we fly 8 where 9 could go.
@@ -12,9 +11,9 @@
 
 ## Rules that must always hold
 1. A party is never split. It gets one answer, and either all of it travels on the same flights or none of it does.
-2. No flight receives more people than it has room for.
+2. No flight receives more people than it has room for. An infant on a lap takes no room.
 3. Every route leads from where the party is to where it's going, and every connection allows enough time for both people and bags.
-4. A hotel outside the airport is proposed only when everyone in the party is marked as able to enter there.
+4. Nobody gets a hotel outside the airport, or a connection through passport control, unless everyone in the party is marked as able to enter there, infants included.
 5. Nobody is stranded, or sent on a later route, while seats that would have served them are left empty or go to a lower priority.
 6. Everyone gets the meals and the place to rest that the care policy gives them, even if they have no route.
 
@@ -24,8 +23,10 @@
 - A connection time is for one direction between two terminals, whose names are compared exactly.
 - Of routes that arrive together, the one with the fewest flights wins. If they tie on that too, it may be any of them, though the same request always gets the same plan. Comfort plays no part, so the long wait may fall at an airport where the party can't enter.
 - Of parties with the same priority and size, the one listed first chooses first.
-- A party may be moved to a later route, or even lose its only one, if more people of the same priority then travel. It never gives way to a lower priority.
-- Every traveler takes one seat and gets the same care, so leave out an infant who travels on a lap, and mark its parent as able to enter only where both can. There are no cabins, and no limit on bags, hotel rooms or terminal places.
+- A party may be moved to a later route, or even lose its only one, if more people of the same priority then have seats. It never gives way to a lower priority.
+- A traveler who's marked `on_lap` is an infant, who takes no seat, and gets no meal, hotel bed or terminal place of its own. Flights have no limit on infants. An infant counts like anyone else for entry, and is named among those who can't enter.
+- A party's size, for the order of choosing and for the tries, is its seats.
+- Every other traveler takes one seat and gets the same care. There are no cabins, and no limit on bags, hotel rooms or terminal places.
 - Meals and the right to rest count from landing, for each wait by itself. Planning again counts the same meals again.
 - A hotel stay runs from one trip after the connection starts until one trip before the people have to set off for their gate. If that's under the policy's shortest stay, the party gets places in the terminal.
 - Parties don't share rooms, and bags stay checked through during a hotel stay.
@@ -34,6 +35,6 @@
 - A flight is still to leave if it departs at or after the time that the connection starts.
 - A route that's passed over blames the first connection that the party can't make, or else the first flight that it doesn't fit on once everyone is seated. That flight's seats may have gone to a lower priority, if a later one is full too. For one connection, a missing connection time is named first, then the time for people, the time for bags and passport control.
 - A bag transfer's time to spare is rounded down to a whole minute.
-- One bad entry refuses the whole request. That includes a party with no travelers or already at its destination, a flight that doesn't arrive after it departs, text that isn't UTF-8, and a repeated party, flight or connection time.
-- A request in JSON may leave out a terminal's name, `extra_minutes`, `priority`, `needs_entry` and any list but `travelers`. Any other missing field refuses it, and so does one that's null or repeated. In a Go struct, a forgotten `CheckedBags` or `SpareSeats` can't be told from 0.
+- One bad entry refuses the whole request. That includes a party with no travelers, with more infants than seated travelers or already at its destination, a flight that doesn't arrive after it departs, text that isn't UTF-8, and a repeated party, flight or connection time.
+- A request in JSON may leave out a terminal's name, `extra_minutes`, `priority`, `needs_entry`, `on_lap` and any list but `travelers`. Any other missing field refuses it, and so does one that's null or repeated. In a Go struct, a forgotten `CheckedBags` or `SpareSeats` can't be told from 0.
 - Go's JSON stops at the year 9999, so a plan with a later time is an error.

@@ -29,11 +29,12 @@ pub fn plan(request: Request) -> List<Proposal> fails Duplicate {
     result.size == request.parties.size and every index, party in request.parties {
       result[index].party == party.id
         and result[index].seats == seats_for(party)
+        and result[index].seats + result[index].infants == party.travelers.size
         and is_workable(request, party, result[index].legs)
     }
   }
 
-  // No flight receives more people than it has room for.
+  // No flight receives more people than it has room for. Infants on laps take no room.
   claim if succeeds {
     every flight in request.flights {
       result.sum(proposal => seats_on(proposal, flight.id)) <= flight.spare_seats

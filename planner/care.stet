@@ -76,12 +76,12 @@ pub fn care_for(
 pub fn meals_for(policy: Policy, party: Party, minutes: Int) -> Size {
   if minutes < policy.first_meal_minutes { return 0 }
   meals_each = 1 + (minutes - policy.first_meal_minutes) / policy.meal_interval_minutes
-  meals_each * party.travelers.size
+  meals_each * party.seats()
 }
 
 // If one traveler has to stay inside, the whole party does.
 fn place_to_rest(policy: Policy, party: Party, airport: Str, free: FreeTime) -> Shelter {
-  places = party.travelers.size
+  places = party.seats()
   if not party.can_enter(airport) {
     barred = party.travelers.filter(traveler => not traveler.can_enter(airport))
     cannot_enter = barred.map(traveler => Text(traveler.name))

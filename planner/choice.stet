@@ -13,7 +13,7 @@ spec fn is_open(network: Network, party: Party, full: [Size], route: [Size]) -> 
   every index in route {
     not full.has(index)
       and network.timetable.flights.get(index) is some(flight)
-      and flight.spare_seats >= party.travelers.size
+      and flight.spare_seats >= party.seats()
   }
 }
 
@@ -64,8 +64,7 @@ pub fn Choice.route_for(edit self, network: Network, party: Party, seats_left: [
     // One search learns one more reason why the party can't do better. Learning them all at once
     // could take hundreds, which would be wasted if there were few tries.
     suspects = @full + (@route else [])
-    self =
-      Choice(network, party, suspects.filter(index => seats_left[index] < party.travelers.size))
+    self = Choice(network, party, suspects.filter(index => seats_left[index] < party.seats()))
   }
 
   if @holds(party, seats_left) { return @route }
@@ -73,7 +72,7 @@ pub fn Choice.route_for(edit self, network: Network, party: Party, seats_left: [
 }
 
 fn Choice.holds(self, party: Party, seats_left: [Int]) -> Bool {
-  size = party.travelers.size
+  size = party.seats()
   @full.all(index => seats_left[index] < size)
     and (@route is not some(route) or route.all(index => seats_left[index] >= size))
 }

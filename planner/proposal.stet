@@ -25,8 +25,10 @@ pub data BagTransfer {
 
 pub data Proposal {
   party: Text,
-  // The seats to book on each leg, which is one for each traveler.
+  // The seats to book on each leg, which is one for each traveler who isn't on a lap.
   seats: Size,
+  // The infants on laps, who have to be booked too.
+  infants: Size,
   // This is empty if the party is stranded.
   legs: List<Leg>,
   // The wait before each leg. A stranded party has one, which lasts as long as the policy says.
@@ -51,7 +53,8 @@ pub fn propose(
   spec times = network.timetable.connection_times
   spec now = network.timetable.now
   claim never panics except [meals_for]
-  claim result.party == party.id and result.seats == party.travelers.size
+  claim result.party == party.id and result.seats == party.seats()
+  claim result.seats + result.infants == party.travelers.size
   claim result.reason == why.reason
   claim result.legs.size == route.size and every step, leg in result.legs {
     flight = network.timetable.flights[route[step]]
@@ -91,7 +94,8 @@ pub fn propose(
 
   Proposal {
     party: party.id,
-    seats: party.travelers.size,
+    seats: party.seats(),
+    infants: party.travelers.count(traveler => traveler.on_lap),
     legs,
     waits,
     bag_transfers: bag_transfers(timetable, party, legs),

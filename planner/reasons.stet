@@ -84,9 +84,7 @@ fn passed_over(
   proved require seats_left.size == network.timetable.flights.size
   proved require every index in route { index < seats_left.size }
   proved require if network.allows(party, route, :connections) {
-    any index in route {
-      seats_left[index] < party.travelers.size and not given.has(index)
-    }
+    any index in route { seats_left[index] < party.seats() and not given.has(index) }
   }
 
   claim never panics
@@ -102,8 +100,7 @@ fn passed_over(
     }
   }
 
-  full = route.find_where(
-    index => seats_left[index] < party.travelers.size and not given.has(index)
-  ) else panic("an earlier route had room")
+  full = route.find_where(index => seats_left[index] < party.seats() and not given.has(index))
+    else panic("an earlier route had room")
   PassedOver { flights, blocked_flight: flights[full], obstacle: :too_few_seats }
 }

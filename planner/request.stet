@@ -1,7 +1,7 @@
 // What the transfer desk passes in.
 
 import json { Json }
-import ./rules { is_unambiguous }
+import ./rules { is_unambiguous, seats_for }
 
 pub type Id = Text where not it.is_empty(), "can't be blank"
 
@@ -42,6 +42,9 @@ pub data Party {
   priority: Int = 0,
 }
   where not travelers.is_empty(), "must have a traveler",
+    travelers.count(traveler => traveler.on_lap)
+      <= travelers.count(traveler => not traveler.on_lap),
+    "has more infants than seated travelers, and each infant needs a lap of its own",
     arrival.airport != destination, "is already at its destination"
 
 // The least time from landing at one terminal to leaving from another, or from the same one.
@@ -99,6 +102,13 @@ pub Duplicate is Shown {
 
 fn is_airport_code(code: Str) -> Bool {
   not code.is_empty() and code.bytes.all(byte => byte is 'A'..='Z' | '0'..='9')
+}
+
+// This is the party's size for everything but entry.
+pub fn Party.seats(self) -> Size {
+  claim result == seats_for(self) and result >= 1
+
+  @travelers.count(traveler => not traveler.on_lap)
 }
 
 pub fn Party.can_enter(self, airport: Str) -> Bool {

@@ -132,7 +132,7 @@ pub spec fn Network.may_take(
     :on_paper => flight.departure.time.micros() >= start_of(landing, @timetable.now)
     :connections => connects
     :connections_and_seats(seats_left) =>
-      connects and seats_left.get(index) is some(left) and left >= party.travelers.size
+      connects and seats_left.get(index) is some(left) and left >= party.seats()
   }
 }
 
@@ -168,9 +168,7 @@ pub spec fn Network.has_no_sooner_room(
       given.size == 0 or @landing_after(party, route).time < @landing_after(party, given).time
     if @is_workable(party, route) and arrives_first {
       any index in route {
-        index < seats_left.size
-          and seats_left[index] < party.travelers.size
-          and not given.has(index)
+        index < seats_left.size and seats_left[index] < party.seats() and not given.has(index)
       }
     }
   }
@@ -200,7 +198,7 @@ fn Network.can_take(self, party: Party, landing: Stop, index: Size, limits: Limi
   claim result == @may_take(party, landing, index, limits)
 
   if limits is :on_paper { return @leaves_after(landing, index) }
-  if limits is :connections_and_seats(seats_left) and seats_left[index] < party.travelers.size {
+  if limits is :connections_and_seats(seats_left) and seats_left[index] < party.seats() {
     return false
   }
 

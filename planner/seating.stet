@@ -17,7 +17,7 @@ pub data Seating {
 pub spec fn Seating.seats_taken(self, parties: [Party], party: Int, flight: Int) -> Int {
   is_aboard = 0 <= party < min(parties.size, @routes.size)
     and any index in @routes[party] { index == flight }
-  if is_aboard { parties[party].travelers.size } else { 0 }
+  if is_aboard { parties[party].seats() } else { 0 }
 }
 
 pub spec fn Seating.people_on(self, parties: [Party], flight: Int) -> Int {
@@ -45,7 +45,7 @@ pub spec fn is_ahead(parties: [Party], other: Int, party: Int) -> Bool {
     and parties[other].priority >= parties[party].priority
 }
 
-// The people on a flight who belong to other parties, and whose priority is no lower.
+// The people seated on a flight who belong to other parties, and whose priority is no lower.
 pub spec fn Seating.people_ahead(self, parties: [Party], party: Int, flight: Int) -> Int {
   range_list(0, parties.size).sum(other => {
     if is_ahead(parties, other, party) { @seats_taken(parties, other, flight) } else { 0 }
@@ -57,7 +57,7 @@ pub spec fn Seating.is_fair_to(self, network: Network, parties: [Party], party: 
   opaque
   0 <= party < min(parties.size, @routes.size) and every rival: Route {
     is_open = network.is_workable(parties[party], rival) and every index in rival {
-      @people_ahead(parties, party, index) + parties[party].travelers.size
+      @people_ahead(parties, party, index) + parties[party].seats()
         <= network.timetable.flights[index].spare_seats
     }
 
@@ -103,11 +103,11 @@ pub fn seat(network: Network, parties: [Party]) -> Seating {
   seating
 }
 
-fn rank(party: Party) -> (Int, Int) { (party.priority, party.travelers.size) }
+fn rank(party: Party) -> (Int, Int) { (party.priority, party.seats()) }
 
 // Seats parties that have the same priority. One may take the seats that were another's only hope,
 // when it had other choices itself. So each stranded party gets a try at choosing first, and that
-// order is kept if it strands fewer people.
+// order is kept if it seats more people, not counting infants.
 fn seat_equals(
   network: Network,
   parties: [Party],
@@ -191,7 +191,7 @@ fn Seating.take_turn(
   prove @is_fair_to(network, parties, party) by {
     prove every rival: Route {
       if network.is_workable(parties[party], rival) and every index in rival {
-        @people_ahead(parties, party, index) + parties[party].travelers.size
+        @people_ahead(parties, party, index) + parties[party].seats()
           <= network.timetable.flights[index].spare_seats
       } {
         network.allows(parties[party], rival, :connections_and_seats(old @seats_left))
@@ -203,7 +203,7 @@ fn Seating.take_turn(
 fn Seating.board(edit self, parties: [Party], party: Int, take route: Route) {
   proved require @routes.size == parties.size and 0 <= party < parties.size
   proved require every index in route {
-    index < @seats_left.size and @seats_left[index] >= parties[party].travelers.size
+    index < @seats_left.size and @seats_left[index] >= parties[party].seats()
   }
 
   proved require @routes[party].size == 0 and route.all_distinct(index => index)
@@ -213,17 +213,13 @@ fn Seating.board(edit self, parties: [Party], party: Int, take route: Route) {
   }
 
   claim every flight, left in @seats_left {
-    taken = if any index in old route { index == flight } {
-      parties[party].travelers.size
-    } else {
-      0
-    }
+    taken = if any index in old route { index == flight } { parties[party].seats() } else { 0 }
 
     left == (old @seats_left)[flight] - taken
       and @people_on(parties, flight) == (old self).people_on(parties, flight) + taken
   }
 
-  size = parties[party].travelers.size
+  size = parties[party].seats()
   for step, index in route {
     invariant every flight, left in @seats_left {
       left
@@ -257,7 +253,7 @@ fn Seating.route_for(self, network: Network, party: Party) -> Route? {
 pub fn Seating.people_seated(self, parties: [Party]) -> Int {
   var people = 0
   for index, route in @routes {
-    if not route.is_empty() { people += parties[index].travelers.size }
+    if not route.is_empty() { people += parties[index].seats() }
   }
 
   people

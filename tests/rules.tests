@@ -387,6 +387,7 @@ fn checked_plan(given: Request) -> List<Proposal> {
   for index, party in given.parties {
     proposal = proposals[index]
     expect proposal.party == party.id and proposal.seats == seats_of(party)
+    expect proposal.infants == party.travelers.size - seats_of(party)
     check_route(given, proposals, party, proposal)
     check_reasons(given, proposals, party, proposal)
     check_waits(given, party, proposal)
