@@ -71,7 +71,7 @@ func main() {
 	}
 }
 ```
-[request.go](hosts/go/recovery/request.go) and [proposal.go](hosts/go/recovery/proposal.go) describe each field. A malformed or ambiguous request gives an error that wraps `ErrBadRequest`. Nothing is kept between calls, so parties that compete for the same seats belong in one request.
+[request.go](hosts/go/recovery/request.go) and [proposal.go](hosts/go/recovery/proposal.go) describe each field. List an infant on a lap as a traveler with `OnLap`, and book the proposal's `Infants` as well as its `Seats`. A malformed or ambiguous request gives an error that wraps `ErrBadRequest`. Nothing is kept between calls, so parties that compete for the same seats belong in one request.
 
 ## How it chooses
 Parties choose by priority, and then those that need the most seats first. Each takes the route that arrives soonest among those with room for all of it. Then each stranded party gets a try at choosing first among its own priority, and that order is kept if it gives seats to more people of that priority. This doesn't always find the seating that strands the fewest. [NOTES.md](NOTES.md) has the finer rules.

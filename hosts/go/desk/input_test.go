@@ -12,7 +12,7 @@ import (
 var defaults = map[string]any{
 	"parties": []any{}, "flights": []any{}, "connection_times": []any{}, "may_enter_at": []any{},
 	"terminal": "", "from_terminal": "", "to_terminal": "",
-	"extra_minutes": 0, "priority": 0, "needs_entry": false,
+	"extra_minutes": 0, "priority": 0, "needs_entry": false, "on_lap": false,
 }
 
 // eachField runs a test on every field of the sample, at any depth. The test may change the field's

@@ -46,11 +46,15 @@ func workSheet(request recovery.Request, proposals []recovery.Proposal) string {
 }
 
 func (s *sheet) addParty(party recovery.Party, proposal recovery.Proposal) {
-	fmt.Fprintf(s, "\n%s (%d) to %s: %s\n", party.ID, proposal.Seats, party.Destination, reasons[proposal.Reason])
+	size := fmt.Sprint(proposal.Seats)
+	if proposal.Infants > 0 {
+		size += " + " + count(proposal.Infants, "infant")
+	}
+	fmt.Fprintf(s, "\n%s (%s) to %s: %s\n", party.ID, size, party.Destination, reasons[proposal.Reason])
 	if len(proposal.Legs) == 0 {
-		s.stranded += proposal.Seats
+		s.stranded += proposal.Seats + proposal.Infants
 	} else {
-		s.routed += proposal.Seats
+		s.routed += proposal.Seats + proposal.Infants
 	}
 
 	for step, wait := range proposal.Waits {

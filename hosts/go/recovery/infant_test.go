@@ -1,6 +1,10 @@
 package recovery
 
-import "testing"
+import (
+	"errors"
+	"strings"
+	"testing"
+)
 
 func TestInfantWhoCannotEnterKeepsItsParentsInside(t *testing.T) {
 	proposals, err := PlanJSON([]byte(`{
@@ -25,7 +29,24 @@ func TestInfantWhoCannotEnterKeepsItsParentsInside(t *testing.T) {
 	proposal := proposals[0]
 	expectEqual(t, proposal.Reason, Earliest)
 	expectEqual(t, proposal.Seats, 2)
+	expectEqual(t, proposal.Infants, 1)
 	expectEqual(t, proposal.Waits[0].Meals, 6)
 	expectEqual(t, proposal.Waits[0].Shelter,
 		Shelter{Kind: Terminal, Places: 2, WhyNoHotel: CannotEnter, CannotEnter: []string{"Mira"}})
+}
+
+func TestEachInfantNeedsALap(t *testing.T) {
+	adult, infant := Traveler{Name: "adult"}, Traveler{Name: "infant", OnLap: true}
+	request := sample()
+	request.Parties[0].Travelers = []Traveler{infant, adult, infant, adult}
+	proposal := mustPlan(t, request)[0]
+	expectEqual(t, []int{proposal.Seats, proposal.Infants}, []int{2, 2})
+
+	for _, travelers := range [][]Traveler{{adult, infant, infant}, {infant}} {
+		request.Parties[0].Travelers = travelers
+		_, err := Plan(request)
+		if !errors.Is(err, ErrBadRequest) || !strings.Contains(err.Error(), "a lap of its own") {
+			t.Errorf("got %v, want a bad request that mentions laps", err)
+		}
+	}
 }

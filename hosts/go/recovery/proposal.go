@@ -5,8 +5,10 @@ import "time"
 // Proposal is the plan for one party. Its times are in UTC.
 type Proposal struct {
 	Party string `json:"party"`
-	// Seats is how many to book on each leg, which is one for each traveler.
+	// Seats is how many to book on each leg, which is one for each traveler who isn't on a lap.
 	Seats int `json:"seats"`
+	// Infants is how many travel on laps, who have to be booked on each leg too.
+	Infants int `json:"infants"`
 	// Legs is empty if the party is stranded.
 	Legs []Leg `json:"legs"`
 	// Waits has the wait before each leg. A stranded party has one, as long as the policy says.

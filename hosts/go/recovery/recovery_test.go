@@ -20,7 +20,7 @@ func sample() Request {
 		Now: landing,
 		Parties: []Party{{
 			ID:          "Rao",
-			Travelers:   []Traveler{{"Asha", []string{"DOH"}}, {"ديف", []string{"DOH"}}},
+			Travelers:   []Traveler{{"Asha", []string{"DOH"}, false}, {"ديف", []string{"DOH"}, false}},
 			Arrival:     Stop{"DOH", "", landing},
 			Destination: "LHR",
 			CheckedBags: 3,

@@ -32,12 +32,14 @@ type Flight struct {
 	SpareSeats int    `json:"spare_seats"`
 }
 
-// Traveler is one person, who needs one seat. An infant on a lap is left out, so its parent's
-// MayEnterAt should have only the airports where both may enter.
+// Traveler is one person. List infants too, so that nobody is sent where a child can't go.
 type Traveler struct {
 	Name string `json:"name"`
 	// MayEnterAt lists the airports that this person may leave through passport control.
 	MayEnterAt []string `json:"may_enter_at,omitempty"`
+	// OnLap marks an infant, who has no seat, meal or bed of its own. Each needs a lap of its own,
+	// so a party can't have more infants than seated travelers.
+	OnLap bool `json:"on_lap"`
 }
 
 // Party is people who travel together.

@@ -48,7 +48,7 @@ func busyHub(people, largestParty, mostSeats int) Request {
 			CheckedBags: random.Intn(size + 1),
 		}
 		for range size {
-			party.Travelers = append(party.Travelers, Traveler{"Traveler", []string{airport(0)}})
+			party.Travelers = append(party.Travelers, Traveler{"Traveler", []string{airport(0)}, false})
 		}
 		request.Parties = append(request.Parties, party)
 	}

@@ -9,7 +9,7 @@
      "travelers": [{"name": "Soo-jin", "may_enter_at": ["DOH"]}]},
     {"id": "Silva", "destination": "LHR", "checked_bags": 2,
      "arrival": {"airport": "DOH", "terminal": "", "time": "2027-01-08T01:10:00+03:00"},
-     "travelers": [{"name": "Ana", "may_enter_at": ["DOH"]}, {"name": "Rui", "may_enter_at": ["DOH"]}]},
+     "travelers": [{"name": "Ana", "may_enter_at": ["DOH"]}, {"name": "Rui", "may_enter_at": ["DOH"]}, {"name": "Bia", "may_enter_at": ["DOH"], "on_lap": true}]},
     {"id": "Okafor", "destination": "LHR", "checked_bags": 1, "extra_minutes": 30, "priority": 1,
      "arrival": {"airport": "DOH", "terminal": "", "time": "2027-01-08T01:10:00+03:00"},
      "travelers": [{"name": "Grace", "may_enter_at": ["DOH"]}]},
@@ -18,7 +18,7 @@
      "travelers": [{"name": "Layla", "may_enter_at": ["DOH"]}, {"name": "Omar", "may_enter_at": []}, {"name": "Sami", "may_enter_at": ["DOH"]}]},
     {"id": "Berg", "destination": "ARN", "checked_bags": 2,
      "arrival": {"airport": "DOH", "terminal": "", "time": "2027-01-08T01:10:00+03:00"},
-     "travelers": [{"name": "Elin", "may_enter_at": ["DOH"]}, {"name": "Nils", "may_enter_at": ["DOH"]}]}
+     "travelers": [{"name": "Elin", "may_enter_at": ["DOH"]}, {"name": "Nils", "may_enter_at": ["DOH"]}, {"name": "Alva", "may_enter_at": ["DOH"], "on_lap": true}, {"name": "Ebba", "may_enter_at": ["DOH"], "on_lap": true}]}
   ],
   "flights": [
     {"id": "QR9", "spare_seats": 5,

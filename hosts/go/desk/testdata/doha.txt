@@ -12,7 +12,7 @@ Rao (4) to LHR: earlier routes haven't room for the whole party
 Kim (1) to LHR: the earliest route that they can make
   fly    QR9 from DOH Jan 8 02:05 to LHR Jan 8 09:25
 
-Silva (2) to LHR: earlier routes haven't room for the whole party
+Silva (2 + 1 infant) to LHR: earlier routes haven't room for the whole party
   meals  2 at DOH
   bags   2 onto QR7 at DOH, with 340 min to spare
   fly    QR7 from DOH Jan 8 07:50 to LHR Jan 8 15:10
@@ -32,10 +32,10 @@ Haddad (3) to NBO: the earliest route that they can make
   bags   3 onto QR1341 at DOH, with 970 min to spare
   fly    QR1341 from DOH Jan 8 18:20 to NBO Jan 8 23:40
 
-Berg (2) to ARN: STRANDED, as no route has room for the whole party
+Berg (2 + 2 infants) to ARN: STRANDED, as no route has room for the whole party
   meals  10 at DOH
   hotel  1 room at DOH, from Jan 8 02:10 to Jan 9 00:10
   not    QR167, as QR167 has too few seats
 
-People: 11 routed, 2 stranded
+People: 12 routed, 4 stranded
 To arrange: 36 meals, 3 hotel rooms, 3 terminal places, 11 bag moves
