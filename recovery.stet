@@ -41,8 +41,8 @@ pub fn plan(request: Request) -> List<Proposal> fails Duplicate {
     }
   }
 
-  // Nobody is stranded or delayed while seats that would serve them are empty or go to a lower
-  // priority.
+  // Nobody is stranded, delayed or kept inside for longer, while seats that would serve them are
+  // empty or go to a lower priority.
   claim if succeeds {
     every party in 0..request.parties.size { is_treated_fairly(request, result, party) }
   }

@@ -2,7 +2,7 @@
 
 import ./care { Wait }
 import ./proposal { BagTransfer, Leg, Proposal }
-import ./request { ConnectionTime, Party, Policy, Request, Stop }
+import ./request { ConnectionTime, Flight, Party, Policy, Request, Stop }
 
 pub spec fn in_micros(minutes: Int) -> Int { minutes * 60_000_000 }
 
@@ -232,8 +232,60 @@ pub spec fn seats_ahead(parties: [Party], proposals: [Proposal], party: Int, fli
   })
 }
 
+// The length of a wait in microseconds, if it's spent in places inside the terminal.
+pub spec fn time_inside_during(wait: Wait) -> Int {
+  if wait.shelter is :terminal(_) { wait.until.micros() - wait.from.micros() } else { 0 }
+}
+
+// The same for the wait that the party would have between these stops.
+pub spec fn time_inside_between(
+  times: [ConnectionTime],
+  now: Moment,
+  policy: Policy,
+  party: Party,
+  landing: Stop,
+  departure: Stop,
+) -> Int {
+  length = departure.time.micros() - landing.time.micros()
+  gets_a_hotel = all_may_enter(party, landing.airport) and any row in times {
+    set_off = departure.time.micros() - in_micros(row.people_minutes + party.extra_minutes)
+    is_row_for(row, landing, departure)
+      and set_off - start_of(landing, now)
+        >= in_micros(2 * policy.hotel_trip_minutes + policy.shortest_stay_minutes)
+  }
+
+  if length >= in_micros(policy.rest_after_minutes) and not gets_a_hotel { length } else { 0 }
+}
+
+// The total of those, if the party took the flights at these positions after this landing.
+pub spec fn time_inside_on(
+  flights: [Flight],
+  times: [ConnectionTime],
+  now: Moment,
+  policy: Policy,
+  party: Party,
+  landing: Stop,
+  route: [Size],
+) -> Int {
+  claim result >= 0
+
+  if route.size == 0 or route[0] >= flights.size { return 0 }
+  flight = flights[route[0]]
+  time_inside_between(times, now, policy, party, landing, flight.departure)
+    + time_inside_on(flights, times, now, policy, party, flight.arrival, route[1..])
+}
+
+// Whether the proposal has no more time inside than the party would have on this route.
+pub spec fn is_as_kind(request: Request, party: Party, proposal: Proposal, route: [Size]) -> Bool {
+  proposal.waits.sum(wait => time_inside_during(wait)) <= time_inside_on(
+    request.flights, request.connection_times, request.now, request.policy, party, party.arrival,
+    route,
+  )
+}
+
 // Whether the party travels if any route has seats for it that are empty or went to a lower
-// priority. No such route may arrive sooner than its own, or as soon on fewer flights.
+// priority. No such route may arrive sooner than its own, or as soon on fewer flights, or tie on
+// both with less time inside.
 pub spec fn is_treated_fairly(request: Request, proposals: [Proposal], party: Int) -> Bool {
   0 <= party < min(request.parties.size, proposals.size) and every route: List<Size> {
     is_open = could_take(request, request.parties[party], route) and every index in route {
@@ -247,7 +299,10 @@ pub spec fn is_treated_fairly(request: Request, proposals: [Proposal], party: In
       legs.size > 0 and {
         time = legs[legs.size - 1].arrival.time
         other_time = request.flights[route[route.size - 1]].arrival.time
-        time < other_time or (time == other_time and legs.size <= route.size)
+        (time < other_time or (time == other_time and legs.size <= route.size))
+          and if time == other_time and legs.size == route.size {
+            is_as_kind(request, request.parties[party], proposals[party], route)
+          }
       }
     }
   }

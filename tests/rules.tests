@@ -90,6 +90,26 @@ fn rough_world(seed: u32) -> Request {
   given
 }
 
+// Returns a world in which many routes tie, since they all end on one of a few late flights.
+fn tied_world(seed: u32) -> Request {
+  var given = rough_world(seed), rng = random.new(seed ^ 1)
+  given.flights.retain(flight => flight.arrival.airport != "LHR" and is_short_hop(flight))
+  for number in 0..=rng.below(3) {
+    given.flights.push(Flight {
+      id: "L{number}",
+      departure: some_stop(edit rng, airports[1 + rng.below(2)], 30 * (30 + rng.below(10))),
+      arrival: some_stop(edit rng, "LHR", 1200 + 30 * rng.below(2)),
+      spare_seats: 4 + rng.below(9),
+    })
+  }
+
+  for edit party in given.parties {
+    if party.arrival.airport != "LHR" { party.destination = "LHR" }
+  }
+
+  given
+}
+
 // With only these, it takes three flights to get from DOH to LHR.
 fn is_short_hop(flight: Flight) -> Bool {
   not ["DOH-IST", "DOH-LHR", "FRA-LHR"].has("{flight.departure.airport}-{flight.arrival.airport}")
@@ -180,6 +200,27 @@ fn paper_routes(given: Request, party: Party) -> List<List<Flight>> {
 
 fn arrival_of(route: [Flight]) -> Moment { route[route.size - 1].arrival.time }
 
+// Returns the total length of the waits for which the party would get places in the terminal.
+fn time_inside(given: Request, party: Party, route: [Flight]) -> Duration {
+  care = given.policy
+  var total = 0s, from = party.arrival
+  for flight in route {
+    to = flight.departure
+    to_gate = row_for(given, from, to).people_minutes + party.extra_minutes
+    check_in = max(from.time, given.now) + care.hotel_trip_minutes * 1m
+    check_out = to.time - to_gate * 1m - care.hotel_trip_minutes * 1m
+    has_hotel =
+      all_may_enter(party, from.airport) and check_in + care.shortest_stay_minutes * 1m <= check_out
+    if from.time + care.rest_after_minutes * 1m <= to.time and not has_hotel {
+      total += to.time - from.time
+    }
+
+    from = flight.arrival
+  }
+
+  total
+}
+
 fn is_on(proposal: Proposal, flight: Flight) -> Bool {
   proposal.legs.any(leg => leg.flight == flight.id)
 }
@@ -209,6 +250,11 @@ fn check_route(given: Request, proposals: [Proposal], party: Party, proposal: Pr
 
   // Seats that are empty, or that went to a lower priority, were this party's for the asking.
   landing = proposal.legs.last()?.arrival.time else at(1_000_000)
+  var inside = 0s
+  for wait in proposal.waits {
+    if wait.shelter is :terminal(_) { inside += wait.until - wait.from }
+  }
+
   for route in routes {
     is_open = route.all(flight => {
       others = people_on(
@@ -221,7 +267,8 @@ fn check_route(given: Request, proposals: [Proposal], party: Party, proposal: Pr
     })
 
     if is_open {
-      expect (landing, taken.size) <= (arrival_of(route), route.size)
+      expect (landing, taken.size, inside)
+        <= (arrival_of(route), route.size, time_inside(given, party, route))
     }
   }
 }
@@ -404,11 +451,28 @@ fn checked_plan(given: Request) -> List<Proposal> {
 test "any plan keeps the rules" (seed: u32) {
   _ = checked_plan(world(seed))
   _ = checked_plan(rough_world(seed))
+  _ = checked_plan(tied_world(seed))
 }
 
 test "2,000 plans keep the rules, and between them reach every outcome" { check_worlds(world) }
 
 test "so do 2,000 with odd times and policies" { check_worlds(rough_world) }
+
+test "so do 2,000 in which routes of two and of three flights often differ just in time inside" {
+  var ties = Map<Int, Int>()
+  for seed in 0..2_000 {
+    given = tied_world(u32(seed))
+    _ = checked_plan(given)
+    for party in given.parties {
+      best = best_of(workable_routes(given, party))
+      if Set.of(best.map(route => time_inside(given, party, route))).size > 1 {
+        ties.increment(best[0].size)
+      }
+    }
+  }
+
+  expect ties[2] >= 100 and ties[3] >= 100
+}
 
 fn check_worlds(world_for: fn(u32) -> Request) {
   var seen = Set<Text>()
