@@ -1,7 +1,7 @@
 # Notes
 
 ## Open questions
-- **Should a tie between routes go to the kinder one?** We only compare arrival and the number of flights. So a family can be flown out at once to spend 14 hours inside an airport that it can't enter, when a later flight would give it a hotel at the hub and the same arrival. A party can also take the seat that a lower priority needed, when another route was just as good for it.
+- **Should a tie between routes suit other parties?** A party can take the seat that a lower priority needed, when another route was just as good for it.
 - **May a route return to an airport?** We allow it. With three flights, a party that has no way to another terminal can be flown DOH to BAH and back to reach it.
 - **Must the fewest people be stranded?** We don't search every seating. With 9 seats and parties of 4, 4, 3, 3 and 3, we fly 8 where 9 could go.
 - **Should meals that are already past be counted?** We count from landing, so a plan made a day later lists that day's meals again. Nothing limits a wait either, so a flight that's dated a year late earns thousands.
@@ -15,13 +15,14 @@
 3. Every route leads from where the party is to where it's going, and every connection allows enough time for both people and bags.
 4. Nobody gets a hotel outside the airport, or a connection through passport control, unless everyone in the party is marked as able to enter there, infants included.
 5. Nobody is stranded, or sent on a later route, while seats that would have served them are left empty or go to a lower priority.
-6. Everyone gets the meals and the place to rest that the care policy gives them, even if they have no route.
+6. Nobody has more time inside than they would on a route with the same arrival and number of flights, whose seats are empty, their own or given to a lower priority.
+7. Everyone gets the meals and the place to rest that the care policy gives them, even if they have no route.
 
 ## Other rules
 - A connection starts when the party lands, or at the request's `now` if that's later. Exactly the connection time is enough.
 - People and bags move at the same time, so the slower sets the connection. A party's extra minutes apply to its people, and the time for bags doesn't apply to a party with none checked.
 - A connection time is for one direction between two terminals, whose names are compared exactly.
-- Of routes that arrive together, the one with the fewest flights wins. If they tie on that too, it may be any of them, though the same request always gets the same plan. Comfort plays no part, so the long wait may fall at an airport where the party can't enter.
+- Of routes that arrive together, the one with the fewest flights wins. If they tie on that too, the one with the least time inside wins. That's the total length, from landing to departure, of the waits for which the party would get places in the terminal, for either reason. If they still tie, it may be any of them, though the same request always gets the same plan.
 - Of parties with the same priority and size, the one listed first chooses first.
 - A party may be moved to a later route, or even lose its only one, if more people of the same priority then have seats. It never gives way to a lower priority.
 - A traveler who's marked `on_lap` is an infant, who takes no seat, and gets no meal, hotel bed or terminal place of its own. Flights have no limit on infants. An infant counts like anyone else for entry, and is named among those who can't enter.
@@ -31,7 +32,7 @@
 - A hotel stay runs from one trip after the connection starts until one trip before the people have to set off for their gate. If that's under the policy's shortest stay, the party gets places in the terminal.
 - Parties don't share rooms, and bags stay checked through during a hotel stay.
 - A stranded party's care runs for the policy's time from when its connection would start. It gets no bag transfers.
-- `passed_over` isn't every earlier route. It has the nonstops that are still to leave, the earliest route that the party could make if there were seats, and the earliest if connections took no time.
+- `passed_over` isn't every earlier route. It has the nonstops that are still to leave, the earliest route that the party could make if there were seats, and the earliest if connections took no time. A route that ties with the party's own on arrival is never listed.
 - A flight is still to leave if it departs at or after the time that the connection starts.
 - A route that's passed over blames the first connection that the party can't make, or else the first flight that it doesn't fit on once everyone is seated. That flight's seats may have gone to a lower priority, if a later one is full too. For one connection, a missing connection time is named first, then the time for people, the time for bags and passport control.
 - A bag transfer's time to spare is rounded down to a whole minute.

@@ -74,7 +74,7 @@ func main() {
 [request.go](hosts/go/recovery/request.go) and [proposal.go](hosts/go/recovery/proposal.go) describe each field. List an infant on a lap as a traveler with `OnLap`, and book the proposal's `Infants` as well as its `Seats`. A malformed or ambiguous request gives an error that wraps `ErrBadRequest`. Nothing is kept between calls, so parties that compete for the same seats belong in one request.
 
 ## How it chooses
-Parties choose by priority, and then those that need the most seats first. Each takes the route that arrives soonest among those with room for all of it. Then each stranded party gets a try at choosing first among its own priority, and that order is kept if it gives seats to more people of that priority. This doesn't always find the seating that strands the fewest. [NOTES.md](NOTES.md) has the finer rules.
+Parties choose by priority, and then those that need the most seats first. Each takes the route that arrives soonest among those with room for all of it. A tie goes to the fewest flights, and then to the least time inside, which is the length of the waits for which it would get places in the terminal. Then each stranded party gets a try at choosing first among its own priority, and that order is kept if it gives seats to more people of that priority. This doesn't always find the seating that strands the fewest. [NOTES.md](NOTES.md) has the finer rules.
 
 With 3,000 flights, a plan for 200 people took 0.07 s, or 1.3 s when they all traveled alone and nearly half were stranded. The tries take longer as more parties are stranded, so 2,000 people of whom a third to a half were stranded took 10 to 20 s.
 
@@ -84,7 +84,7 @@ The claims are on `plan` in recovery.stet, in terms that planner/rules.stet defi
 - Each party gets one proposal, with one route or none. It has a seat for each traveler who isn't on a lap, and counts the rest as infants.
 - No flight is asked for more seats than it has to spare.
 - A route uses the given flights, no more of them than the policy allows, and leads from where the party lands to its destination. Each connection allows the given time for the people and for any checked bags, and passes passport control only if everyone may enter, infants included.
-- A party travels if any such route has seats for it that are empty or went to a lower priority. None of those routes arrives sooner than its own, or as soon on fewer flights.
+- A party travels if any such route has seats for it that are empty or went to a lower priority. None of those routes arrives sooner than its own, or as soon on fewer flights, or ties on both with less time inside.
 - Each proposal's `Reason` is true.
 - Each wait has the meals that the policy gives, and a long one has just enough rooms or terminal places. Infants get none of their own. A stranded party's wait lasts as long as the policy says.
 - A party that's due a rest gets a hotel if, and only if, everyone in it, infants included, is marked as able to enter there and there's time for the shortest stay. If it leaves at check-out, it has time for the trip back and for its connection.

@@ -3,14 +3,16 @@
 part proofs/recovery
 
 import json
-import ./planner/care { meals_for }
+import ./planner/care { Wait, meals_for }
+import ./planner/comfort { inside_after }
 import ./planner/proposal { Proposal, propose }
 import ./planner/reasons { explain, is_true_reason }
-import ./planner/request { Duplicate, Party, Request }
+import ./planner/request { Duplicate, Party, Request, Stop }
 import ./planner/rules {
   all_may_enter, could_take, has_every_wait, has_true_reason, is_back_in_time, is_cared_for,
   is_sheltered_between, is_stranded_wait, is_treated_fairly, is_unambiguous, is_workable,
-  moves_every_bag, seats_ahead, seats_for, seats_on, works_on_paper,
+  moves_every_bag, seats_ahead, seats_for, seats_on, time_inside_between, time_inside_during,
+  works_on_paper,
 }
 import ./planner/search { Network }
 import ./planner/seating { Seating, seat, sooner_routes_are_full }
@@ -146,6 +148,13 @@ pub fn plan(request: Request) -> List<Proposal> fails Duplicate {
   }
 
   prove every party in 0..request.parties.size { is_treated_fairly(request, proposals, party) } by {
+    waits_add_up(
+      network,
+      request.parties[party],
+      request.parties[party].arrival,
+      seating.routes[party],
+      proposals[party].waits,
+    )
     fair_seating_is_fair_plan(request, network, seating, proposals, party)
   }
 

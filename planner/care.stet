@@ -59,18 +59,31 @@ pub fn care_for(
       and free.until.micros() >= hotel.check_out.micros() + in_micros(policy.hotel_trip_minutes)
   }
 
-  minutes = (until - landing.time) / 1m
   Wait {
     airport: landing.airport,
     from: landing.time,
     until,
-    meals: meals_for(policy, party, minutes),
-    shelter: if minutes < policy.rest_after_minutes {
-      :not_needed
-    } else {
+    meals: meals_for(policy, party, (until - landing.time) / 1m),
+    shelter: if earns_rest(policy, until - landing.time) {
       place_to_rest(policy, party, landing.airport, free)
+    } else {
+      :not_needed
     },
   }
+}
+
+// Returns the length of the wait if the party would get places in the terminal, or else zero.
+pub fn time_inside(
+  policy: Policy,
+  party: Party,
+  landing: Stop,
+  until: Moment,
+  free: FreeTime,
+) -> Duration {
+  length = until - landing.time
+  is_inside =
+    earns_rest(policy, length) and why_no_hotel(policy, party, landing.airport, free) is not none
+  if is_inside { length } else { 0s }
 }
 
 pub fn meals_for(policy: Policy, party: Party, minutes: Int) -> Size {
@@ -79,18 +92,22 @@ pub fn meals_for(policy: Policy, party: Party, minutes: Int) -> Size {
   meals_each * party.seats()
 }
 
+pub fn earns_rest(policy: Policy, wait: Duration) -> Bool { wait >= policy.rest_after_minutes * 1m }
+
 // If one traveler has to stay inside, the whole party does.
-fn place_to_rest(policy: Policy, party: Party, airport: Str, free: FreeTime) -> Shelter {
-  places = party.seats()
-  if not party.can_enter(airport) {
-    barred = party.travelers.filter(traveler => not traveler.can_enter(airport))
-    cannot_enter = barred.map(traveler => Text(traveler.name))
-    return :terminal(TerminalPlace { places, why_no_hotel: :cannot_enter, cannot_enter })
-  }
+fn why_no_hotel(policy: Policy, party: Party, airport: Str, free: FreeTime) -> WhyNoHotel? {
+  if not party.can_enter(airport) { return :cannot_enter }
 
   stay_minutes = (free.until - free.from) / 1m - 2 * policy.hotel_trip_minutes
-  if stay_minutes < policy.shortest_stay_minutes {
-    return :terminal(TerminalPlace { places, why_no_hotel: :too_little_time, cannot_enter: [] })
+  if stay_minutes < policy.shortest_stay_minutes { :too_little_time } else { none }
+}
+
+fn place_to_rest(policy: Policy, party: Party, airport: Str, free: FreeTime) -> Shelter {
+  places = party.seats()
+  if why_no_hotel(policy, party, airport, free) is some(why) {
+    barred = party.travelers.filter(traveler => not traveler.can_enter(airport))
+    cannot_enter = barred.map(traveler => Text(traveler.name))
+    return :terminal(TerminalPlace { places, why_no_hotel: why, cannot_enter })
   }
 
   trip = policy.hotel_trip_minutes * 1m

@@ -1,10 +1,11 @@
-// Remembers a party's earliest route. Each try seats every party again, and leaves most of them
+// Remembers a party's best route. Each try seats every party again, and leaves most of them
 // where they were, so searching again for all would take minutes when thousands are short of seats.
 
+import ./comfort { best_route, is_as_good }
 import ./request { Party }
 import ./search { Limits, Network, Route }
 
-// The earliest route if just the flights in `full` have filled up. So it's the one to take whenever
+// The best route if just the flights in `full` have filled up. So it's the one to take whenever
 // those are full and it has room, whatever has happened on other flights.
 pub type Choice { full: List<Size>, route: Route? }
 
@@ -23,7 +24,7 @@ pub spec fn Choice.is_for(self, network: Network, party: Party) -> Bool {
     and (every index in @full { index < network.timetable.flights.size })
     and every rival: Route {
       if network.is_workable(party, rival) and is_open(network, party, @full, rival) {
-        @route is some(route) and network.is_as_good(party, route, rival)
+        @route is some(route) and is_as_good(network, party, route, rival)
       }
     }
 }
@@ -40,10 +41,10 @@ pub fn Choice.new(network: Network, party: Party, take full: List<Size> = []) ->
     seats[index] = 0
   }
 
-  Choice { full, route: network.earliest(party, :connections_and_seats(seats)) }
+  Choice { full, route: best_route(network, party, seats) }
 }
 
-// Returns the earliest route that has room for the whole party.
+// Returns the best route that has room for the whole party.
 pub fn Choice.route_for(edit self, network: Network, party: Party, seats_left: [Int]) -> Route? {
   spec flights = network.timetable.flights
   spec limits = Limits.connections_and_seats(seats_left)
@@ -56,7 +57,7 @@ pub fn Choice.route_for(edit self, network: Network, party: Party, seats_left: [
 
   claim every rival: Route {
     if network.reaches(party, rival) and network.allows(party, rival, limits) {
-      result is some(route) and network.is_as_good(party, route, rival)
+      result is some(route) and is_as_good(network, party, route, rival)
     }
   }
 
@@ -68,7 +69,7 @@ pub fn Choice.route_for(edit self, network: Network, party: Party, seats_left: [
   }
 
   if @holds(party, seats_left) { return @route }
-  network.earliest(party, :connections_and_seats(seats_left))
+  best_route(network, party, seats_left)
 }
 
 fn Choice.holds(self, party: Party, seats_left: [Int]) -> Bool {

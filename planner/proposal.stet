@@ -3,13 +3,13 @@
 import json { Json }
 import ./care { FreeTime, Wait, care_for, meals_for }
 import ./reasons { Explanation, PassedOver, Reason }
-import ./request { ConnectionTime, Party, Policy, Stop }
+import ./request { Party, Policy, Stop }
 import ./rules {
   can_connect, has_every_wait, is_back_in_time, is_cared_for, is_stranded_wait,
-  is_sheltered_between, moves_every_bag,
+  is_sheltered_between, moves_every_bag, time_inside_between, time_inside_during,
 }
 import ./search { Network }
-import ./timetable { Timetable, time_for_people }
+import ./timetable { Timetable }
 
 pub data Leg { flight: Text, departure: Stop, arrival: Stop }
 
@@ -65,6 +65,12 @@ pub fn propose(
   claim has_every_wait(party, result)
     and every wait in result.waits { is_cared_for(policy, party, wait) }
 
+  claim every step, leg in result.legs {
+    landing = if step == 0 { party.arrival } else { result.legs[step - 1].arrival }
+    time_inside_during(result.waits[step])
+      == time_inside_between(times, now, policy, party, landing, leg.departure)
+  }
+
   claim if route.size == 0 { is_stranded_wait(now, policy, party, result.waits[0]) }
   claim every step, leg in result.legs {
     landing = if step == 0 { party.arrival } else { result.legs[step - 1].arrival }
@@ -108,14 +114,6 @@ fn landing_before(party: Party, legs: [Leg], step: Size) -> read Stop {
   if step == 0 { party.arrival } else { legs[step - 1].arrival }
 }
 
-fn connection_on_route(
-  timetable: Timetable,
-  landing: Stop,
-  departure: Stop,
-) -> read ConnectionTime {
-  timetable.connection_time(landing, departure) else panic("a route has a connection with no time")
-}
-
 fn wait_between(
   timetable: Timetable,
   policy: Policy,
@@ -127,10 +125,10 @@ fn wait_between(
   proved require can_connect(times, timetable.now, party, landing, departure)
   claim is_back_in_time(times, policy, party, result, landing, departure)
   claim is_sheltered_between(times, timetable.now, policy, party, result, landing, departure)
+  claim time_inside_during(result)
+    == time_inside_between(times, timetable.now, policy, party, landing, departure)
 
-  to_gate = time_for_people(party, connection_on_route(timetable, landing, departure))
-  free = FreeTime { from: timetable.ready_at(landing), until: departure.time - to_gate }
-  care_for(policy, party, landing, departure.time, free)
+  care_for(policy, party, landing, departure.time, timetable.free_time(party, landing, departure))
 }
 
 fn stranded_wait(timetable: Timetable, policy: Policy, party: Party) -> Wait {
@@ -155,7 +153,7 @@ fn bag_transfers(timetable: Timetable, party: Party, legs: [Leg]) -> List<BagTra
     from = landing_before(party, legs, step)
     to = legs[step].departure
     minutes = (to.time - timetable.ready_at(from)) / 1m
-    spare_minutes = minutes - connection_on_route(timetable, from, to).bag_minutes
+    spare_minutes = minutes - timetable.connection_on_route(from, to).bag_minutes
     BagTransfer { bags: party.checked_bags, to_flight: legs[step].flight, from, to, spare_minutes }
   })
 }

@@ -2,7 +2,7 @@
 
 part proofs/search
 
-import ./request { Party, Request, Stop }
+import ./request { Party, Policy, Request, Stop }
 import ./rules { can_connect, has_no_way_twice, start_of }
 import ./timetable { Timetable }
 
@@ -20,7 +20,7 @@ pub type Limits =
 
 pub type Network {
   pub readonly timetable: Timetable,
-  pub readonly max_flights: Int where it >= 1,
+  pub readonly policy: Policy,
   // The flights that leave each airport.
   departures: Map<Text, List<Size>>,
   // For each flight, a number for the terminal at which it lands.
@@ -77,7 +77,7 @@ pub fn Network.new(request: Request) -> Network {
 
   Network {
     timetable: Timetable(request),
-    max_flights: request.policy.max_flights,
+    policy: request.policy,
     departures,
     landing_terminals,
     terminal_count: numbers.size,
@@ -85,7 +85,7 @@ pub fn Network.new(request: Request) -> Network {
 }
 
 pub spec fn Network.is_for(self, request: Request) -> Bool {
-  @max_flights == request.policy.max_flights
+  @policy == request.policy
     and @timetable.now == request.now
     and @timetable.flights == request.flights
     and @timetable.connection_times == request.connection_times
@@ -107,13 +107,13 @@ pub spec fn Network.landing_after(self, party: Party, route: [Size]) -> Stop {
 }
 
 // Whether the route arrives before its rival, or with it and on no more flights.
-pub spec fn Network.is_as_good(self, party: Party, route: [Size], rival: [Size]) -> Bool {
+pub spec fn Network.is_as_quick(self, party: Party, route: [Size], rival: [Size]) -> Bool {
   time = @landing_after(party, route).time
   rival_time = @landing_after(party, rival).time
   time < rival_time or (time == rival_time and route.size <= rival.size)
 }
 
-spec fn Network.has_count_for_each(self, limits: Limits) -> Bool {
+pub spec fn Network.has_count_for_each(self, limits: Limits) -> Bool {
   if limits is :connections_and_seats(seats_left) { seats_left.size == @timetable.flights.size }
 }
 
@@ -146,7 +146,7 @@ pub spec fn Network.allows(self, party: Party, route: [Size], limits: Limits) ->
 
 // Whether the route ends at the party's destination, within the policy's number of flights.
 pub spec fn Network.reaches(self, party: Party, route: [Size]) -> Bool {
-  0 < route.size <= @max_flights
+  0 < route.size <= @policy.max_flights
     and route[route.size - 1] < @timetable.flights.size
     and @timetable.flights[route[route.size - 1]].arrival.airport == party.destination
 }
@@ -192,7 +192,7 @@ fn Network.leaves_after(self, landing: Stop, index: Size) -> Bool {
   @timetable.flights[index].departure.time >= @timetable.ready_at(landing)
 }
 
-fn Network.can_take(self, party: Party, landing: Stop, index: Size, limits: Limits) -> Bool {
+pub fn Network.can_take(self, party: Party, landing: Stop, index: Size, limits: Limits) -> Bool {
   proved require index < @timetable.flights.size and @has_count_for_each(limits)
   proved require @timetable.flights[index].departure.airport == landing.airport
   claim result == @may_take(party, landing, index, limits)
@@ -224,12 +224,12 @@ pub fn Network.earliest(self, party: Party, limits: Limits) -> Route? {
   claim if result is some(route) { @reaches(party, route) and @allows(party, route, limits) }
   claim every rival: Route {
     if @reaches(party, rival) and @allows(party, rival, limits) {
-      result is some(route) and @is_as_good(party, route, rival)
+      result is some(route) and @is_as_quick(party, route, rival)
     }
   }
 
   var progress = Progress { first_landings: List<Moment?>.filled(@terminal_count, none) }
-  var routes: List<Route> = [[]], flights_left = @max_flights
+  var routes: List<Route> = [[]], flights_left = @policy.max_flights
 
   while flights_left > 0 and not routes.is_empty() {
     // Shorter routes have all been weighed, and longer ones can be found by going on from `routes`.
@@ -263,7 +263,7 @@ fn Network.next_round(
   limits: Limits,
 ) -> List<Route> {
   proved require progress.is_valid(self, party, flights_left, limits)
-  proved require 0 <= flights_left < @max_flights and @has_count_for_each(limits)
+  proved require 0 <= flights_left < @policy.max_flights and @has_count_for_each(limits)
   proved require progress.has_the_best(self, party, flights_left + 1, limits)
   proved require progress.misses_nothing(self, party, routes, flights_left + 1, limits)
   proved require every route in routes { @is_begun(party, route, flights_left + 1, limits) }

@@ -3,6 +3,7 @@
 part proofs/seating
 
 import ./choice { Choice }
+import ./comfort { is_as_good }
 import ./request { Party }
 import ./search { Network, Route }
 
@@ -62,7 +63,7 @@ pub spec fn Seating.is_fair_to(self, network: Network, parties: [Party], party: 
     }
 
     if is_open {
-      @routes[party].size > 0 and network.is_as_good(parties[party], @routes[party], rival)
+      @routes[party].size > 0 and is_as_good(network, parties[party], @routes[party], rival)
     }
   }
 }
@@ -146,7 +147,7 @@ fn seat_equals(
   best
 }
 
-// Gives each party in turn the earliest route that still has room for all of it.
+// Gives each party in turn the best route that still has room for all of it.
 fn seat_in_order(
   network: Network,
   parties: [Party],

@@ -1,5 +1,6 @@
 // The flights and connection times of a request, and the rule for changing between flights.
 
+import ./care { FreeTime }
 import ./request { ConnectionTime, Flight, Party, Request, Stop }
 import ./rules { can_connect, has_no_way_twice, is_row_for }
 
@@ -70,6 +71,22 @@ pub fn Timetable.obstacle(self, party: Party, landing: Stop, departure: Stop) ->
   none
 }
 
-pub fn time_for_people(party: Party, row: ConnectionTime) -> Duration {
+pub fn Timetable.connection_on_route(self, landing: Stop, departure: Stop) -> read ConnectionTime {
+  proved require any row in @connection_times { is_row_for(row, landing, departure) }
+  claim never panics
+
+  @connection_time(landing, departure) else panic("a route has a connection with no time")
+}
+
+// Returns when the party is free during a connection that it can make.
+pub fn Timetable.free_time(self, party: Party, landing: Stop, departure: Stop) -> FreeTime {
+  proved require can_connect(@connection_times, @now, party, landing, departure)
+  claim never panics
+
+  to_gate = time_for_people(party, @connection_on_route(landing, departure))
+  FreeTime { from: @ready_at(landing), until: departure.time - to_gate }
+}
+
+fn time_for_people(party: Party, row: ConnectionTime) -> Duration {
   (row.people_minutes + party.extra_minutes) * 1m
 }

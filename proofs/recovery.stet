@@ -9,6 +9,35 @@ proof fn same_routes(request: Request, network: Network, party: Party, route: [S
     == (network.reaches(party, route) and network.allows(party, route, :on_paper))
 }
 
+// The waits before a route's flights have the time inside that the search counted for it.
+proof fn waits_add_up(network: Network, party: Party, start: Stop, route: [Size], waits: [Wait]) {
+  spec flights = network.timetable.flights
+  spec times = network.timetable.connection_times
+
+  require waits.size >= route.size and every index in route { index < flights.size }
+  require every step, index in route {
+    landing = if step == 0 { start } else { flights[route[step - 1]].arrival }
+    time_inside_during(waits[step]) == time_inside_between(
+      times,
+      network.timetable.now,
+      network.policy,
+      party,
+      landing,
+      flights[index].departure,
+    )
+  }
+
+  decreases route.size
+
+  claim if waits.size == route.size {
+    waits.sum(wait => time_inside_during(wait)) == inside_after(network, party, start, route)
+  }
+
+  if route.size > 0 {
+    waits_add_up(network, party, flights[route[0]].arrival, route[1..], waits[1..])
+  }
+}
+
 proof fn fair_seating_is_fair_plan(
   request: Request,
   network: Network,
@@ -29,6 +58,11 @@ proof fn fair_seating_is_fair_plan(
   require proposals[party].legs.size == seating.routes[party].size
   require every step, leg in proposals[party].legs {
     leg.arrival == request.flights[seating.routes[party][step]].arrival
+  }
+
+  require if seating.routes[party].size > 0 {
+    proposals[party].waits.sum(wait => time_inside_during(wait))
+      == inside_after(network, parties[party], parties[party].arrival, seating.routes[party])
   }
 
   claim is_treated_fairly(request, proposals, party)

@@ -97,7 +97,11 @@ fn tied_world(seed: u32) -> Request {
   for number in 0..=rng.below(3) {
     given.flights.push(Flight {
       id: "L{number}",
-      departure: some_stop(edit rng, airports[1 + rng.below(2)], 30 * (30 + rng.below(10))),
+      departure: some_stop(
+        edit rng,
+        if rng.below(4) == 0 { "FRA" } else { "IST" },
+        30 * (30 + rng.below(10)),
+      ),
       arrival: some_stop(edit rng, "LHR", 1200 + 30 * rng.below(2)),
       spare_seats: 4 + rng.below(9),
     })

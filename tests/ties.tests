@@ -49,3 +49,23 @@ test "a family that may enter nowhere gets the shorter wait inside" {
 test "a kinder route that hasn't room isn't taken, or listed as passed over" {
   expect journey(to_stockholm(["DOH"], later_seats: 3)) == [("QR1", :not_needed), ("LH5", barred())]
 }
+
+test "a wait with too little time for a hotel counts as inside, from landing" {
+  // DOH's wait is 13 hours, though just 3 are left. That's more than the 12 hours at FRA after QR1.
+  var given = Request { ..to_stockholm(["DOH"]), now: at(600) }
+  given.flights[0] = flight("QR1", "DOH", 660, "FRA", 720)
+  given.flights[2] = flight("LH5", "FRA", 1440, "ARN", 1560)
+  given.policy.rest_after_minutes = 720
+  expect journey(given) == [("QR1", :not_needed), ("LH5", barred())]
+}
+
+test "less time inside doesn't make up for a later arrival, or for another flight" {
+  var given = to_stockholm(["DOH"], later_seats: 0)
+  given.policy.max_flights = 3
+  given.flights.extend([
+    flight("later", "DOH", 900, "ARN", 1411),
+    flight("out", "DOH", 600, "IST", 840),
+    flight("across", "IST", 960, "FRA", 1140),
+  ])
+  expect journey(given) == [("QR1", :not_needed), ("LH5", barred())]
+}

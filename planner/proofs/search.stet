@@ -35,7 +35,7 @@ spec fn Network.is_begun(
   flights_left: Int,
   limits: Limits,
 ) -> Bool {
-  route.size + flights_left <= @max_flights and @allows(party, route, limits)
+  route.size + flights_left <= @policy.max_flights and @allows(party, route, limits)
 }
 
 spec fn is_by(so_far: Moment?, time: Moment) -> Bool { so_far is some(other) and other <= time }
@@ -124,7 +124,7 @@ spec fn Progress.improves_on(self, before: Progress, network: Network, party: Pa
   })
     and (if before.best_arrival is some(time) { is_by(@best_arrival, time) } else { true })
     and if before.best is some(earlier) {
-      @best is some(route) and network.is_as_good(party, route, earlier)
+      @best is some(route) and network.is_as_quick(party, route, earlier)
     }
 }
 
@@ -138,7 +138,7 @@ spec fn Progress.has_the_best(
 ) -> Bool {
   every rival: Route {
     if network.reaches(party, rival) and network.is_begun(party, rival, flights_left, limits) {
-      @best is some(route) and network.is_as_good(party, route, rival)
+      @best is some(route) and network.is_as_quick(party, route, rival)
     }
   }
 }
@@ -183,7 +183,7 @@ proof fn after_round(
   flights_left: Int,
   limits: Limits,
 ) {
-  require 0 <= flights_left < network.max_flights
+  require 0 <= flights_left < network.policy.max_flights
   require before.misses_nothing(network, party, routes, flights_left + 1, limits)
   require before.has_the_best(network, party, flights_left + 1, limits)
   require after.is_valid(network, party, flights_left, limits)
@@ -231,7 +231,7 @@ proof fn nothing_left(
   flights_left: Int,
   limits: Limits,
 ) {
-  require flights_left <= network.max_flights
+  require flights_left <= network.policy.max_flights
   require progress.misses_nothing(network, party, [], flights_left, limits)
   require network.allows(party, rival, limits)
   decreases rival.size
