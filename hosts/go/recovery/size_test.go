@@ -108,23 +108,55 @@ func TestTriesDoNotSearchForEveryoneAgain(t *testing.T) {
 	})
 }
 
+func timePlan(t *testing.T, request Request) time.Duration {
+	started := time.Now()
+	mustPlan(t, request)
+	return time.Since(started)
+}
+
 // Comparing two plans takes the speed of the machine out of the test.
 func expectCheapTries(t *testing.T, request Request) {
-	timePlan := func() time.Duration {
-		started := time.Now()
-		mustPlan(t, request)
-		return time.Since(started)
-	}
-	withTries := timePlan()
+	withTries := timePlan(t, request)
 
 	// A party that's alone in its priority has nobody to choose before.
 	for index := range request.Parties {
 		request.Parties[index].Priority = -index
 	}
-	without := timePlan()
+	without := timePlan(t, request)
 
 	t.Logf("took %v with tries, and %v without", withTries, without)
 	if withTries > 40*without {
 		t.Error("the tries took over 40 times as long as the rest")
+	}
+}
+
+func TestManyTiesAreCheap(t *testing.T) {
+	// With only ten airports, and one flight to A1, thousands of routes tie for each party.
+	request := busyHub(200, 4, 9)
+	random := rand.New(rand.NewSource(1))
+	for index := range request.Flights {
+		flight := &request.Flights[index]
+		if index < 600 {
+			flight.Arrival.Airport = fmt.Sprint("A", 2+random.Intn(4))
+		} else {
+			flight.Departure.Airport = fmt.Sprint("A", 2+random.Intn(8))
+			flight.Arrival.Airport = fmt.Sprint("A", 2+random.Intn(8))
+		}
+	}
+	request.Flights = append(request.Flights,
+		Flight{"last", Stop{"A9", "1", at(2800)}, Stop{"A1", "1", at(2900)}, 200})
+	for index := range request.Parties {
+		request.Parties[index].Destination = "A1"
+		request.Parties[index].Travelers[0].MayEnterAt = nil
+	}
+	withTies := timePlan(t, request)
+
+	// If no wait earns a rest, no route is kinder than another.
+	request.Policy.RestAfterMinutes = 10_000
+	without := timePlan(t, request)
+
+	t.Logf("took %v with time inside, and %v without", withTies, without)
+	if withTies > 20*without {
+		t.Error("the ties took over 20 times as long as the rest")
 	}
 }
