@@ -143,6 +143,23 @@ test "a flight that the party itself filled isn't blamed" {
     == ["earlier_routes_full", "out+small: small too_few_seats"]
 }
 
+test "a flight whose seats went to a lower priority isn't blamed" {
+  flights = [
+    flight("QR1", "DOH", 120, "FRA", 480, 1),
+    flight("LH5", "FRA", 600, "ARN", 720, 0),
+    flight("QR9", "DOH", 420, "ARN", 840, 5),
+  ]
+  gold = Party { ..party("Gold", 1, "ARN"), checked_bags: 0, priority: 1 }
+  low = Party { ..party("Low", 1, "FRA"), checked_bags: 0 }
+
+  expect routes_for([gold, low], flights) == ["Gold: QR9", "Low: QR1"]
+  expect reasons_for([gold, low], flights) == ["earlier_routes_full", "QR1+LH5: LH5 too_few_seats"]
+
+  // An equal's seat isn't Gold's for the asking.
+  expect reasons_for([gold, Party { ..low, priority: 1 }], flights)
+    == ["earlier_routes_full", "QR1+LH5: QR1 too_few_seats"]
+}
+
 test "a party with another way to go makes room for one with none, unless it has priority" {
   flights = [
     flight("out", "DOH", 60, "FRA", 400, 3),
