@@ -9,10 +9,10 @@ import ./planner/proposal { Proposal, propose }
 import ./planner/reasons { explain, is_true_reason }
 import ./planner/request { Duplicate, Party, Request, Stop }
 import ./planner/rules {
-  all_may_enter, could_take, has_every_wait, has_true_reason, is_back_in_time, is_cared_for,
-  is_sheltered_between, is_stranded_wait, is_treated_fairly, is_unambiguous, is_workable,
-  moves_every_bag, seats_ahead, seats_for, seats_on, time_inside_between, time_inside_during,
-  works_on_paper,
+  all_may_enter, blames_only_full_flights, could_take, has_every_wait, has_true_reason,
+  is_back_in_time, is_cared_for, is_sheltered_between, is_stranded_wait, is_treated_fairly,
+  is_unambiguous, is_workable, moves_every_bag, seats_ahead, seats_for, seats_on,
+  time_inside_between, time_inside_during, works_on_paper,
 }
 import ./planner/search { Network }
 import ./planner/seating { Seating, seat, sooner_routes_are_full }
@@ -53,6 +53,11 @@ pub fn plan(request: Request) -> List<Proposal> fails Duplicate {
   claim if succeeds {
     result.size == request.parties.size
       and every index, party in request.parties { has_true_reason(request, party, result[index]) }
+  }
+
+  // The desk is never led to take someone off a flight that already has room for the party.
+  claim if succeeds {
+    every party in 0..request.parties.size { blames_only_full_flights(request, result, party) }
   }
 
   // Every wait has the care that it's due, and nobody is sent where they may not go.

@@ -308,6 +308,22 @@ pub spec fn is_treated_fairly(request: Request, proposals: [Proposal], party: In
   }
 }
 
+// Whether each flight that's blamed for too few seats would still have too few for the party, with
+// the seats that are empty, its own or given to a lower priority.
+pub spec fn blames_only_full_flights(request: Request, proposals: [Proposal], party: Int) -> Bool {
+  0 <= party < min(request.parties.size, proposals.size)
+    and every route in proposals[party].passed_over {
+      if route.obstacle is :too_few_seats {
+        route.flights.has(route.blocked_flight) and any flight in request.flights {
+          flight.id == route.blocked_flight
+            and seats_ahead(request.parties, proposals, party, flight.id)
+                + seats_for(request.parties[party])
+              > flight.spare_seats
+        }
+      }
+    }
+}
+
 // Whether the party could take the route, if there were seats and connections took no time.
 pub spec fn works_on_paper(request: Request, party: Party, route: [Size]) -> Bool {
   leads_there(request, party, route, (landing, departure) => {

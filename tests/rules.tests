@@ -244,6 +244,15 @@ fn people_on(
   people
 }
 
+// Seats that are empty, its own or given to a lower priority were the party's for the asking.
+fn is_open_to(given: Request, proposals: [Proposal], party: Party, flight: Flight) -> Bool {
+  others = people_on(given, proposals, flight, other => {
+    other.id != party.id and other.priority >= party.priority
+  })
+
+  others + seats_of(party) <= flight.spare_seats
+}
+
 fn check_route(given: Request, proposals: [Proposal], party: Party, proposal: Proposal) {
   routes = workable_routes(given, party)
   taken = proposal.legs.map(leg => (leg.flight, leg.departure, leg.arrival))
@@ -252,7 +261,6 @@ fn check_route(given: Request, proposals: [Proposal], party: Party, proposal: Pr
       route => route.map(flight => (Text(flight.id), flight.departure, flight.arrival)) == taken
     )
 
-  // Seats that are empty, or that went to a lower priority, were this party's for the asking.
   landing = proposal.legs.last()?.arrival.time else at(1_000_000)
   var inside = 0s
   for wait in proposal.waits {
@@ -260,17 +268,7 @@ fn check_route(given: Request, proposals: [Proposal], party: Party, proposal: Pr
   }
 
   for route in routes {
-    is_open = route.all(flight => {
-      others = people_on(
-        given,
-        proposals,
-        flight,
-        other => other.id != party.id and other.priority >= party.priority,
-      )
-      others + seats_of(party) <= flight.spare_seats
-    })
-
-    if is_open {
+    if route.all(flight => is_open_to(given, proposals, party, flight)) {
       expect (landing, taken.size, inside)
         <= (arrival_of(route), route.size, time_inside(given, party, route))
     }
@@ -293,7 +291,7 @@ fn obstacle_to(given: Request, party: Party, from: Stop, to: Stop) -> Obstacle? 
   }
 }
 
-// Names the first change that the party can't make, or else the first flight that it can't fit on.
+// Names the first change that the party can't make, or else the first flight that isn't open.
 fn blame(given: Request, proposals: [Proposal], party: Party, route: [Flight]) -> PassedOver {
   flights = route.map(flight => Text(flight.id))
   var from = party.arrival
@@ -305,10 +303,8 @@ fn blame(given: Request, proposals: [Proposal], party: Party, route: [Flight]) -
     from = flight.arrival
   }
 
-  full = route.first_where(flight => {
-    others = people_on(given, proposals, flight, other => other.id != party.id)
-    others + seats_of(party) > flight.spare_seats
-  }) else panic("{flights} was open")
+  full = route.first_where(flight => { not is_open_to(given, proposals, party, flight) })
+    else panic("{flights} was open")
 
   PassedOver { flights, blocked_flight: full.id, obstacle: :too_few_seats }
 }
