@@ -34,7 +34,7 @@
 - A stranded party's care runs for the policy's time from when its connection would start. It gets no bag transfers.
 - `passed_over` isn't every earlier route. It has the nonstops that are still to leave, the earliest route that the party could make if there were seats, and the earliest if connections took no time. A route that ties with the party's own on arrival is never listed.
 - A flight is still to leave if it departs at or after the time that the connection starts.
-- A route that's passed over blames the first connection that the party can't make, or else the first flight that it doesn't fit on once everyone is seated. That flight's seats may have gone to a lower priority, if a later one is full too. For one connection, a missing connection time is named first, then the time for people, the time for bags and passport control.
+- A route that's passed over blames the first connection that the party can't make, or else the first flight on which it wouldn't fit even with the seats that are empty, its own or given to a lower priority. For one connection, a missing connection time is named first, then the time for people, the time for bags and passport control.
 - A bag transfer's time to spare is rounded down to a whole minute.
 - One bad entry refuses the whole request. That includes a party with no travelers, with more infants than seated travelers or already at its destination, a flight that doesn't arrive after it departs, text that isn't UTF-8, and a repeated party, flight or connection time.
 - A request in JSON may leave out a terminal's name, `extra_minutes`, `priority`, `needs_entry`, `on_lap` and any list but `travelers`. Any other missing field refuses it, and so does one that's null or repeated. In a Go struct, a forgotten `CheckedBags` or `SpareSeats` can't be told from 0.

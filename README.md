@@ -85,7 +85,7 @@ The claims are on `plan` in recovery.stet, in terms that planner/rules.stet defi
 - No flight is asked for more seats than it has to spare.
 - A route uses the given flights, no more of them than the policy allows, and leads from where the party lands to its destination. Each connection allows the given time for the people and for any checked bags, and passes passport control only if everyone may enter, infants included.
 - A party travels if any such route has seats for it that are empty or went to a lower priority. None of those routes arrives sooner than its own, or as soon on fewer flights, or ties on both with less time inside.
-- Each proposal's `Reason` is true.
+- Each proposal's `Reason` is true. A flight that's blamed for too few seats would have too few even with those that are empty, the party's own or given to a lower priority.
 - Each wait has the meals that the policy gives, and a long one has just enough rooms or terminal places. Infants get none of their own. A stranded party's wait lasts as long as the policy says.
 - A party that's due a rest gets a hotel if, and only if, everyone in it, infants included, is marked as able to enter there and there's time for the shortest stay. If it leaves at check-out, it has time for the trip back and for its connection.
 - All of a party's checked bags are moved before each leg, from where they landed, and the time to spare is right to the whole minute.
@@ -94,5 +94,5 @@ The proofs stop at `plan`, so they don't cover the JSON on either side of it. Th
 
 ## What's only tested
 - Who gets the seats among parties of the same priority: the order in which they choose, and the tries for stranded ones. These are compared with a model in thousands of small cases with nonstop flights, and a few examples have connections.
-- Which routes are listed as passed over, the flight and the obstacle that each blames, and the names of the travelers who can't enter. These are compared with a model that lists every route, in thousands of small cases, which also checks the rules above again.
+- Which routes are listed as passed over, which obstacle each names and that it blames the first flight with that obstacle, and the names of the travelers who can't enter. These are compared with a model that lists every route, in thousands of small cases, which also checks the rules above again.
 - That a malformed request is refused and the words for a refusal, the JSON between Stet and Go, and all of the Go code.

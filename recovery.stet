@@ -6,7 +6,7 @@ import json
 import ./planner/care { Wait, meals_for }
 import ./planner/comfort { inside_after }
 import ./planner/proposal { Proposal, propose }
-import ./planner/reasons { explain, is_true_reason }
+import ./planner/reasons { Explanation, PassedOver, explain, is_blamed_rightly, is_true_reason }
 import ./planner/request { Duplicate, Party, Request, Stop }
 import ./planner/rules {
   all_may_enter, blames_only_full_flights, could_take, has_every_wait, has_true_reason,
@@ -127,22 +127,10 @@ pub fn plan(request: Request) -> List<Proposal> fails Duplicate {
 
   network = Network(request)
   seating = seat(network, request.parties)
-  prove every index, party in request.parties {
-    network.has_no_sooner_room(party, seating.routes[index], seating.seats_left)
-  } by {
-    sooner_routes_are_full(seating, network, request.parties, index)
-  }
 
   proposals = List.filled_by(request.parties.size, index => {
-    party = request.parties[index]
-    route = seating.routes[index]
-    propose(
-      network,
-      request.policy,
-      party,
-      route,
-      explain(network, party, route, seating.seats_left),
-    )
+    why = explain_seating(network, request.parties, seating, index)
+    propose(network, request.policy, request.parties[index], seating.routes[index], why)
   })
 
   // Ids are unique, so counting a flight's seats by its id is the same as by its position.
@@ -163,6 +151,12 @@ pub fn plan(request: Request) -> List<Proposal> fails Duplicate {
     fair_seating_is_fair_plan(request, network, seating, proposals, party)
   }
 
+  prove every party in 0..request.parties.size {
+    blames_only_full_flights(request, proposals, party)
+  } by {
+    blame_stays_right(request, network, seating, proposals, party)
+  }
+
   prove every index, party in request.parties {
     has_true_reason(request, party, proposals[index])
   } by {
@@ -170,6 +164,23 @@ pub fn plan(request: Request) -> List<Proposal> fails Duplicate {
   }
 
   proposals
+}
+
+fn explain_seating(
+  network: Network,
+  parties: [Party],
+  seating: Seating,
+  party: Int,
+) -> Explanation {
+  proved require seating.is_sound(network, parties) and seating.is_fair_to(network, parties, party)
+  proved require 0 <= party < parties.size
+  claim is_true_reason(network, parties[party], seating.routes[party], result.reason)
+  claim blames_rightly(network, parties, seating, party, result.passed_over)
+  claim never panics
+
+  seats_open = seating.seats_open_to(network, parties, party)
+  proof sooner_routes_are_full(seating, network, parties, party, seats_open)
+  explain(network, parties[party], seating.routes[party], seats_open)
 }
 
 // What's wrong with a request, in words for the caller.

@@ -55,7 +55,7 @@ pub fn propose(
   claim never panics except [meals_for]
   claim result.party == party.id and result.seats == party.seats()
   claim result.seats + result.infants == party.travelers.size
-  claim result.reason == why.reason
+  claim result.reason == why.reason and result.passed_over == why.passed_over
   claim result.legs.size == route.size and every step, leg in result.legs {
     flight = network.timetable.flights[route[step]]
     leg.flight == flight.id and leg.departure == flight.departure and leg.arrival == flight.arrival

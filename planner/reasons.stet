@@ -35,13 +35,34 @@ pub spec fn is_true_reason(network: Network, party: Party, given: [Size], reason
   reason == reason_for(given.size > 0, could_do_better, has_flights)
 }
 
-// Explains the route that was given, which is empty for a stranded party. `seats_left` is what
-// remains on each flight once everyone is seated.
-pub fn explain(network: Network, party: Party, given: [Size], seats_left: [Int]) -> Explanation {
+// Whether a flight that's blamed for too few seats is on the route, and `is_full` by its position.
+pub spec fn is_blamed_rightly(
+  network: Network,
+  route: PassedOver,
+  is_full: fn(Int) -> Bool,
+) -> Bool {
+  if route.obstacle is :too_few_seats {
+    route.flights.has(route.blocked_flight) and any index, flight in network.timetable.flights {
+      flight.id == route.blocked_flight and is_full(index)
+    }
+  }
+}
+
+spec fn is_short(seats_open: [Int], party: Party, index: Int) -> Bool {
+  seats_open.get(index) is some(seats) and seats < party.seats()
+}
+
+// Explains the route that was given, which is empty for a stranded party. `seats_open` has the
+// seats on each flight that are empty, the party's own or given to a lower priority.
+pub fn explain(network: Network, party: Party, given: [Size], seats_open: [Int]) -> Explanation {
   proved require every index in given { index < network.timetable.flights.size }
-  proved require seats_left.size == network.timetable.flights.size
-  proved require network.has_no_sooner_room(party, given, seats_left)
+  proved require seats_open.size == network.timetable.flights.size
+  proved require network.has_no_sooner_room(party, given, seats_open)
   claim is_true_reason(network, party, given, result.reason)
+  claim every other in result.passed_over {
+    is_blamed_rightly(network, other, index => is_short(seats_open, party, index))
+  }
+
   claim never panics
 
   workable = network.earliest(party, :connections)
@@ -57,7 +78,7 @@ pub fn explain(network: Network, party: Party, given: [Size], seats_left: [Int])
   lacked_room = workable is some(route) and is_better(network, party, route, given)
   Explanation {
     reason: reason_for(not given.is_empty(), lacked_room, on_paper is not none),
-    passed_over: others.map(route => passed_over(network, party, route, given, seats_left)),
+    passed_over: others.map(route => passed_over(network, party, route, seats_open)),
   }
 }
 
@@ -74,19 +95,14 @@ fn is_better(network: Network, party: Party, route: [Size], given: [Size]) -> Bo
 }
 
 // A connection that can't be made is named before a lack of seats, since more seats wouldn't help.
-fn passed_over(
-  network: Network,
-  party: Party,
-  route: [Size],
-  given: [Size],
-  seats_left: [Int],
-) -> PassedOver {
-  proved require seats_left.size == network.timetable.flights.size
-  proved require every index in route { index < seats_left.size }
+fn passed_over(network: Network, party: Party, route: [Size], seats_open: [Int]) -> PassedOver {
+  proved require seats_open.size == network.timetable.flights.size
+  proved require every index in route { index < seats_open.size }
   proved require if network.allows(party, route, :connections) {
-    any index in route { seats_left[index] < party.seats() and not given.has(index) }
+    any index in route { seats_open[index] < party.seats() }
   }
 
+  claim is_blamed_rightly(network, result, index => is_short(seats_open, party, index))
   claim never panics
 
   timetable = network.timetable
@@ -100,7 +116,7 @@ fn passed_over(
     }
   }
 
-  full = route.find_where(index => seats_left[index] < party.seats() and not given.has(index))
+  full = route.find_where(index => seats_open[index] < party.seats())
     else panic("an earlier route had room")
   PassedOver { flights, blocked_flight: flights[full], obstacle: :too_few_seats }
 }

@@ -155,20 +155,20 @@ pub spec fn Network.is_workable(self, party: Party, route: [Size]) -> Bool {
   @reaches(party, route) and @allows(party, route, :connections)
 }
 
-// Whether each workable route that arrives before the given one needs another flight, which hasn't
-// enough seats left. A stranded party is given no route.
+// Whether each workable route that arrives before the given one has a flight with too few seats
+// open to the party. A stranded party is given no route.
 pub spec fn Network.has_no_sooner_room(
   self,
   party: Party,
   given: [Size],
-  seats_left: [Int],
+  seats_open: [Int],
 ) -> Bool {
   every route: Route {
     arrives_first =
       given.size == 0 or @landing_after(party, route).time < @landing_after(party, given).time
     if @is_workable(party, route) and arrives_first {
       any index in route {
-        index < seats_left.size and seats_left[index] < party.seats() and not given.has(index)
+        index < seats_open.size and seats_open[index] < party.seats()
       }
     }
   }

@@ -46,11 +46,33 @@ pub spec fn is_ahead(parties: [Party], other: Int, party: Int) -> Bool {
     and parties[other].priority >= parties[party].priority
 }
 
+// The seats that another party takes on a flight, if it's ahead of this one.
+pub spec fn Seating.seats_ahead(
+  self,
+  parties: [Party],
+  other: Int,
+  party: Int,
+  flight: Int,
+) -> Int {
+  if is_ahead(parties, other, party) { @seats_taken(parties, other, flight) } else { 0 }
+}
+
 // The people seated on a flight who belong to other parties, and whose priority is no lower.
 pub spec fn Seating.people_ahead(self, parties: [Party], party: Int, flight: Int) -> Int {
-  range_list(0, parties.size).sum(other => {
-    if is_ahead(parties, other, party) { @seats_taken(parties, other, flight) } else { 0 }
-  })
+  range_list(0, parties.size).sum(other => { @seats_ahead(parties, other, party, flight) })
+}
+
+pub spec fn Seating.are_open_to(
+  self,
+  network: Network,
+  parties: [Party],
+  party: Int,
+  seats: [Int],
+) -> Bool {
+  seats.size == network.timetable.flights.size
+    and every index, flight in network.timetable.flights {
+      seats[index] == flight.spare_seats - @people_ahead(parties, party, index)
+    }
 }
 
 // Whether the party's route is as good as any whose seats are empty or went to a lower priority.
@@ -220,17 +242,7 @@ fn Seating.board(edit self, parties: [Party], party: Int, take route: Route) {
       and @people_on(parties, flight) == (old self).people_on(parties, flight) + taken
   }
 
-  size = parties[party].seats()
-  for step, index in route {
-    invariant every flight, left in @seats_left {
-      left
-        == (old @seats_left)[flight]
-          - if any done in route[..step] { done == flight } { size } else { 0 }
-    }
-
-    @seats_left[index] -= size
-  }
-
+  take_seats(edit @seats_left, route, parties[party].seats())
   @routes[party] = route
   prove every flight in 0..@seats_left.size {
     @people_on(parties, flight) - @seats_taken(parties, party, flight)
@@ -243,6 +255,51 @@ fn Seating.board(edit self, parties: [Party], party: Int, take route: Route) {
       other => (old self).seats_taken(parties, other, flight),
     )
   }
+}
+
+fn take_seats(edit seats: [Int], route: [Size], size: Size) {
+  proved require route.all_distinct(index => index)
+  proved require every index in route { index < seats.size and seats[index] >= size }
+  claim every flight, left in seats {
+    left == (old seats)[flight] - if any index in route { index == flight } { size } else { 0 }
+  }
+
+  for step, index in route {
+    invariant every flight, left in seats {
+      left
+        == (old seats)[flight] - if any done in route[..step] { done == flight } { size } else { 0 }
+    }
+
+    seats[index] -= size
+  }
+}
+
+// Returns the seats on each flight that are empty, the party's own or given to a lower priority.
+pub fn Seating.seats_open_to(self, network: Network, parties: [Party], party: Int) -> List<Int> {
+  proved require @is_sound(network, parties) and 0 <= party < parties.size
+  claim @are_open_to(network, parties, party, result)
+  claim never panics
+
+  flights = network.timetable.flights
+  var seats = flights.map(flight => Int(flight.spare_seats))
+  for other, route in @routes {
+    invariant seats.size == flights.size and every index, flight in flights {
+      seats[index]
+        == flight.spare_seats
+          - range_list(0, other).sum(done => @seats_ahead(parties, done, party, index))
+    }
+
+    if other == party or parties[other].priority < parties[party].priority { continue }
+
+    proof no_flight_twice(network, parties[other], route)
+    prove every index in route { seats[index] >= parties[other].seats() } by {
+      there_was_room(self, parties, party, other, index)
+    }
+
+    take_seats(edit seats, route, parties[other].seats())
+  }
+
+  seats
 }
 
 fn Seating.route_for(self, network: Network, party: Party) -> Route? {

@@ -78,6 +78,47 @@ proof fn fair_seating_is_fair_plan(
   }
 }
 
+spec fn blames_rightly(
+  network: Network,
+  parties: [Party],
+  seating: Seating,
+  party: Int,
+  routes: [PassedOver],
+) -> Bool {
+  opaque
+  0 <= party < parties.size and every route in routes {
+    is_blamed_rightly(network, route, index => {
+      network.timetable.flights.get(index) is some(flight)
+        and seating.people_ahead(parties, party, index) + parties[party].seats()
+          > flight.spare_seats
+    })
+  }
+}
+
+proof fn blame_stays_right(
+  request: Request,
+  network: Network,
+  seating: Seating,
+  proposals: [Proposal],
+  party: Int,
+) {
+  spec parties = request.parties
+
+  require network.is_for(request) and proposals.size == parties.size and 0 <= party < parties.size
+  require blames_rightly(network, parties, seating, party, proposals[party].passed_over)
+  require every at, flight in request.flights {
+    every index, proposal in proposals {
+      seats_on(proposal, flight.id) == seating.seats_taken(parties, index, at)
+    }
+  }
+
+  claim blames_only_full_flights(request, proposals, party)
+
+  prove every at, flight in request.flights {
+    seats_ahead(parties, proposals, party, flight.id) == seating.people_ahead(parties, party, at)
+  }
+}
+
 proof fn reason_stays_true(
   request: Request,
   network: Network,

@@ -115,35 +115,26 @@ proof fn grouped_by_priority(parties: [Party], order: [Int]) {
   if order.size > 0 { grouped_by_priority(parties, order[groups[0].size..]) }
 }
 
-// A sooner route was closed to the party by those ahead of it, on a flight that it didn't take.
+// Those ahead of a party, up to any one of them, are among the people on the flight.
+proof fn there_was_room(seating: Seating, parties: [Party], party: Int, other: Int, flight: Int) {
+  require 0 <= other < parties.size
+  claim range_list(0, other + 1).sum(done => seating.seats_ahead(parties, done, party, flight))
+    <= seating.people_on(parties, flight)
+
+  prove range_list(0, other + 1).sum(done => seating.seats_ahead(parties, done, party, flight))
+    <= seating.people_ahead(parties, party, flight)
+  prove seating.people_ahead(parties, party, flight) <= seating.people_on(parties, flight)
+}
+
+// A sooner route was closed to the party by those ahead of it.
 pub proof fn sooner_routes_are_full(
   seating: Seating,
   network: Network,
   parties: [Party],
   party: Int,
+  seats_open: [Int],
 ) {
   require seating.is_sound(network, parties) and seating.is_fair_to(network, parties, party)
-  claim network.has_no_sooner_room(parties[party], seating.routes[party], seating.seats_left)
-
-  prove every flight: Int {
-    seating.people_ahead(parties, party, flight) + seating.seats_taken(parties, party, flight)
-      <= seating.people_on(parties, flight)
-  } by {
-    spec all = range_list(0, parties.size)
-    sum_differs_at(
-      all,
-      party,
-      other => seating.seats_taken(parties, other, flight),
-      other => if other == party { 0 } else { seating.seats_taken(parties, other, flight) },
-    )
-    sum_le(
-      all,
-      other => if is_ahead(parties, other, party) {
-        seating.seats_taken(parties, other, flight)
-      } else {
-        0
-      },
-      other => if other == party { 0 } else { seating.seats_taken(parties, other, flight) },
-    )
-  }
+  require seating.are_open_to(network, parties, party, seats_open)
+  claim network.has_no_sooner_room(parties[party], seating.routes[party], seats_open)
 }
