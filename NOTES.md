@@ -1,13 +1,7 @@
 # Notes
 
 ## Open questions
-- **Should a tie between routes suit other parties?** A party can take the seat that a lower priority needed, when another route was just as good for it.
-- **May a route return to an airport?** We allow it. With three flights, a party that has no way to another terminal can be flown DOH to BAH and back to reach it.
-- **Must the fewest people be stranded?** We don't search every seating. With 9 seats and parties of 4, 4, 3, 3 and 3, we fly 8 where 9 could go.
-- **Should meals that are already past be counted?** We count from landing, so a plan made a day later lists that day's meals again. Nothing limits a wait either, so a flight that's dated a year late earns thousands.
-- **Who is passed in?** The spec doesn't mention the original bookings. We take every party in a request to need new seats, so the caller leaves out those who keep their booked flights.
-- **Who goes first when seats are short?** The spec doesn't say. We take the caller's priority first, and then larger parties, since they're harder to fit.
-- **When is a hotel due?** We go by the length of the wait alone. A policy that depends on the local night would need each airport's time zone.
+None.
 
 ## Rules that must always hold
 1. A party is never split. It gets one answer, and either all of it travels on the same flights or none of it does.
@@ -19,16 +13,21 @@
 7. Everyone gets the meals and the place to rest that the care policy gives them, even if they have no route.
 
 ## Other rules
+- Every party that's passed in needs new seats, so the caller leaves out those who keep their booked flights.
 - A connection starts when the party lands, or at the request's `now` if that's later. Exactly the connection time is enough.
 - People and bags move at the same time, so the slower sets the connection. A party's extra minutes apply to its people, and the time for bags doesn't apply to a party with none checked.
 - A connection time is for one direction between two terminals, whose names are compared exactly.
+- A route may return to an airport. With three flights, a party that has no way to another terminal can be flown DOH to BAH and back to reach it.
 - Of routes that arrive together, the one with the fewest flights wins. If they tie on that too, the one with the least time inside wins. That's the total length, from landing to departure, of the waits for which the party would get places in the terminal, for either reason. If they still tie, it may be any of them, though the same request always gets the same plan.
-- Of parties with the same priority and size, the one listed first chooses first.
+- A tie between routes needn't go the way that suits another party. So a party can take the seat that another needed, when a second route was just as good for it.
+- The seating needn't strand the fewest. With 9 seats and parties of 4, 4, 3, 3 and 3, 8 fly where 9 could.
+- When seats are short, priority goes first, and then size. Of parties with the same priority and size, the one listed first chooses first.
 - A party may be moved to a later route, or even lose its only one, if more people of the same priority then have seats. It never gives way to a lower priority.
-- A traveler who's marked `on_lap` is an infant, who takes no seat, and gets no meal, hotel bed or terminal place of its own. Flights have no limit on infants. An infant counts like anyone else for entry, and is named among those who can't enter.
+- A traveler who's marked `on_lap` is an infant, who takes no seat, and gets no meal, hotel bed or terminal place of its own. Any seated traveler counts as a lap, and flights have no limit on infants. An infant counts like anyone else for entry, and is named among those who can't enter.
 - A party's size, for the order of choosing and for the tries, is its seats.
 - Every other traveler takes one seat and gets the same care. There are no cabins, and no limit on bags, hotel rooms or terminal places.
-- Meals and the right to rest count from landing, for each wait by itself. Planning again counts the same meals again.
+- Meals and the right to rest count from landing, for each wait by itself. Planning again counts the same meals again, even those that are past. A wait has no limit, so a flight that's dated a year late earns thousands.
+- A hotel goes by the length of the wait, and not by the local night.
 - A hotel stay runs from one trip after the connection starts until one trip before the people have to set off for their gate. If that's under the policy's shortest stay, the party gets places in the terminal.
 - Parties don't share rooms, and bags stay checked through during a hotel stay.
 - A stranded party's care runs for the policy's time from when its connection would start. It gets no bag transfers.

@@ -74,7 +74,11 @@ func main() {
 [request.go](hosts/go/recovery/request.go) and [proposal.go](hosts/go/recovery/proposal.go) describe each field. List an infant on a lap as a traveler with `OnLap`, and book the proposal's `Infants` as well as its `Seats`. A malformed or ambiguous request gives an error that wraps `ErrBadRequest`. Nothing is kept between calls, so parties that compete for the same seats belong in one request.
 
 ## How it chooses
-Parties choose by priority, and then those that need the most seats first. Each takes the route that arrives soonest among those with room for all of it. A tie goes to the fewest flights, and then to the least time inside, which is the length of the waits for which it would get places in the terminal. Then each stranded party gets a try at choosing first among its own priority, and that order is kept if it gives seats to more people of that priority. This doesn't always find the seating that strands the fewest. [NOTES.md](NOTES.md) has the finer rules.
+Parties choose by priority, and then those that need the most seats first. Each takes the route that arrives soonest among those with room for all of it. A tie goes to the fewest flights, and then to the least time inside, which is the length of the waits for which it would get places in the terminal. Then each stranded party gets a try at choosing first among its own priority, and that order is kept if it gives seats to more people of that priority. [NOTES.md](NOTES.md) has the finer rules.
+
+This has two limits:
+- It doesn't always find the seating that strands the fewest.
+- A tie between routes needn't go the way that suits another party. One can take the seat that another needed, when a second route was just as good for it.
 
 With 3,000 flights, a plan for 200 people took 0.07 s, or 1.3 s when they all traveled alone and nearly half were stranded. The tries take longer as more parties are stranded, so 2,000 people of whom a third to a half were stranded took 10 to 20 s.
 
