@@ -15,7 +15,7 @@ import ./planner/rules {
   time_inside_between, time_inside_during, works_on_paper,
 }
 import ./planner/search { Network }
-import ./planner/seating { Seating, seat, sooner_routes_are_full }
+import ./planner/seating { Seating, seat }
 
 // Returns a proposal for each party, in the order that they were given.
 pub fn plan(request: Request) -> List<Proposal> fails Duplicate {
@@ -166,6 +166,7 @@ pub fn plan(request: Request) -> List<Proposal> fails Duplicate {
   proposals
 }
 
+// Explains a party's route by the seats that it had a right to, whoever has them now.
 fn explain_seating(
   network: Network,
   parties: [Party],
@@ -179,7 +180,6 @@ fn explain_seating(
   claim never panics
 
   seats_open = seating.seats_open_to(network, parties, party)
-  proof sooner_routes_are_full(seating, network, parties, party, seats_open)
   explain(network, parties[party], seating.routes[party], seats_open)
 }
 

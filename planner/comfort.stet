@@ -8,7 +8,7 @@ part proofs/comfort
 
 import ./care { earns_rest }
 import ./request { Party, Stop }
-import ./rules { can_connect, time_inside_between, time_inside_on }
+import ./rules { time_inside_between, time_inside_on }
 import ./search { Limits, Network, Route }
 
 // The time inside in microseconds, if the party took these flights after this landing.
@@ -76,7 +76,6 @@ fn time_inside(network: Network, party: Party, route: [Size]) -> Duration {
     invariant total.micros() + inside_after(network, party, landed, route[step..]) == whole
     invariant 0 <= total.micros() <= landed.time.micros() - party.arrival.time.micros()
 
-    prove network.may_take(party, landed, index, :connections)
     total += time_inside_before(network, party, network.end_of(party, route[..step]), index)
   }
 
@@ -118,6 +117,7 @@ fn Search.kindest(self, size: Size) -> Ending? {
 
   var onward = @last_flights()
   for taken in 1..size {
+    // Every flight that's this many from the end of a kinder route is listed.
     invariant @has_all(onward, taken, taken == size)
 
     onward = @flights_before(onward, taken, is_first: taken + 1 == size)
@@ -132,7 +132,10 @@ fn Search.last_flights(self) -> List<Onward> {
 
   var last = List<Onward>()
   for index, flight in @network.timetable.flights {
+    // Just the flights that end a route on time are listed.
     invariant every next in last { @is_sound(next, 1) }
+
+    // None of them has been missed.
     invariant every done in 0..index { @covers(last, done, 1) }
 
     if flight.arrival.time == @arrives and flight.arrival.airport == @party.destination {

@@ -59,7 +59,7 @@ pub spec fn Seating.seats_ahead(
 
 // The people seated on a flight who belong to other parties, and whose priority is no lower.
 pub spec fn Seating.people_ahead(self, parties: [Party], party: Int, flight: Int) -> Int {
-  range_list(0, parties.size).sum(other => { @seats_ahead(parties, other, party, flight) })
+  range_list(0, parties.size).sum(other => @seats_ahead(parties, other, party, flight))
 }
 
 pub spec fn Seating.are_open_to(

@@ -113,10 +113,6 @@ proof fn blame_stays_right(
   }
 
   claim blames_only_full_flights(request, proposals, party)
-
-  prove every at, flight in request.flights {
-    seats_ahead(parties, proposals, party, flight.id) == seating.people_ahead(parties, party, at)
-  }
 }
 
 proof fn reason_stays_true(

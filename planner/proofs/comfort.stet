@@ -100,7 +100,6 @@ spec fn Search.is_no_kinder(self, next: Onward, landing: Stop, least: Duration) 
   }
 }
 
-// A rival's first flight is listed, with an ending that's as kind as the rest of the rival.
 proof fn none_is_kinder(
   search: Search,
   onward: [Onward],
@@ -114,8 +113,10 @@ proof fn none_is_kinder(
   require search.is_rival(rival, landing, size)
   claim least.micros() <= inside_after(search.network, search.party, landing, rival)
 
-  prove search.is_useful(rival[0], false)
+  // The rival's first flight is listed,
   prove search.covers(onward, rival[0], size)
+
+  // with an ending that's as kind as the rest of the rival.
   prove search.is_rival(rival[1..], search.network.timetable.flights[rival[0]].arrival, size - 1)
 }
 

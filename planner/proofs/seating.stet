@@ -121,20 +121,5 @@ proof fn there_was_room(seating: Seating, parties: [Party], party: Int, other: I
   claim range_list(0, other + 1).sum(done => seating.seats_ahead(parties, done, party, flight))
     <= seating.people_on(parties, flight)
 
-  prove range_list(0, other + 1).sum(done => seating.seats_ahead(parties, done, party, flight))
-    <= seating.people_ahead(parties, party, flight)
   prove seating.people_ahead(parties, party, flight) <= seating.people_on(parties, flight)
-}
-
-// A sooner route was closed to the party by those ahead of it.
-pub proof fn sooner_routes_are_full(
-  seating: Seating,
-  network: Network,
-  parties: [Party],
-  party: Int,
-  seats_open: [Int],
-) {
-  require seating.is_sound(network, parties) and seating.is_fair_to(network, parties, party)
-  require seating.are_open_to(network, parties, party, seats_open)
-  claim network.has_no_sooner_room(parties[party], seating.routes[party], seats_open)
 }
