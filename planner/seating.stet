@@ -46,20 +46,11 @@ pub spec fn is_ahead(parties: [Party], other: Int, party: Int) -> Bool {
     and parties[other].priority >= parties[party].priority
 }
 
-// The seats that another party takes on a flight, if it's ahead of this one.
-pub spec fn Seating.seats_ahead(
-  self,
-  parties: [Party],
-  other: Int,
-  party: Int,
-  flight: Int,
-) -> Int {
-  if is_ahead(parties, other, party) { @seats_taken(parties, other, flight) } else { 0 }
-}
-
 // The people seated on a flight who belong to other parties, and whose priority is no lower.
 pub spec fn Seating.people_ahead(self, parties: [Party], party: Int, flight: Int) -> Int {
-  range_list(0, parties.size).sum(other => @seats_ahead(parties, other, party, flight))
+  range_list(0, parties.size).sum(other => {
+    if is_ahead(parties, other, party) { @seats_taken(parties, other, flight) } else { 0 }
+  })
 }
 
 pub spec fn Seating.are_open_to(
@@ -242,7 +233,17 @@ fn Seating.board(edit self, parties: [Party], party: Int, take route: Route) {
       and @people_on(parties, flight) == (old self).people_on(parties, flight) + taken
   }
 
-  take_seats(edit @seats_left, route, parties[party].seats())
+  size = parties[party].seats()
+  for step, index in route {
+    invariant every flight, left in @seats_left {
+      left
+        == (old @seats_left)[flight]
+          - if any done in route[..step] { done == flight } { size } else { 0 }
+    }
+
+    @seats_left[index] -= size
+  }
+
   @routes[party] = route
   prove every flight in 0..@seats_left.size {
     @people_on(parties, flight) - @seats_taken(parties, party, flight)
@@ -257,48 +258,34 @@ fn Seating.board(edit self, parties: [Party], party: Int, take route: Route) {
   }
 }
 
-fn take_seats(edit seats: [Int], route: [Size], size: Size) {
-  proved require route.all_distinct(index => index)
-  proved require every index in route { index < seats.size and seats[index] >= size }
-  claim every flight, left in seats {
-    left == (old seats)[flight] - if any index in route { index == flight } { size } else { 0 }
-  }
-
-  for step, index in route {
-    invariant every flight, left in seats {
-      left
-        == (old seats)[flight] - if any done in route[..step] { done == flight } { size } else { 0 }
-    }
-
-    seats[index] -= size
-  }
-}
-
 // Returns the seats on each flight that are empty, the party's own or given to a lower priority.
 pub fn Seating.seats_open_to(self, network: Network, parties: [Party], party: Int) -> List<Int> {
   proved require @is_sound(network, parties) and 0 <= party < parties.size
   claim @are_open_to(network, parties, party, result)
   claim never panics
 
-  flights = network.timetable.flights
-  var seats = flights.map(flight => Int(flight.spare_seats))
+  var seats = copy @seats_left
   for other, route in @routes {
-    invariant seats.size == flights.size and every index, flight in flights {
-      seats[index]
-        == flight.spare_seats
-          - range_list(0, other).sum(done => @seats_ahead(parties, done, party, index))
+    invariant seats.size == @seats_left.size and every flight, open in seats {
+      open == @seats_left[flight] + @people_behind(parties, party, flight, other)
     }
 
-    if other == party or parties[other].priority < parties[party].priority { continue }
+    if other != party and parties[other].priority >= parties[party].priority { continue }
 
     proof no_flight_twice(network, parties[other], route)
-    prove every index in route { seats[index] >= parties[other].seats() } by {
-      there_was_room(self, parties, party, other, index)
-    }
+    proof ahead_or_behind(self, parties, party, other + 1)
+    size = parties[other].seats()
+    spec before = seats
+    for step, index in route {
+      invariant seats.size == before.size and every flight, open in seats {
+        open == before[flight] + if any done in route[..step] { done == flight } { size } else { 0 }
+      }
 
-    take_seats(edit seats, route, parties[other].seats())
+      seats[index] += size
+    }
   }
 
+  proof ahead_or_behind(self, parties, party, parties.size)
   seats
 }
 

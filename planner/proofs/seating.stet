@@ -115,11 +115,23 @@ proof fn grouped_by_priority(parties: [Party], order: [Int]) {
   if order.size > 0 { grouped_by_priority(parties, order[groups[0].size..]) }
 }
 
-// Those ahead of a party, up to any one of them, are among the people on the flight.
-proof fn there_was_room(seating: Seating, parties: [Party], party: Int, other: Int, flight: Int) {
-  require 0 <= other < parties.size
-  claim range_list(0, other + 1).sum(done => seating.seats_ahead(parties, done, party, flight))
-    <= seating.people_on(parties, flight)
+// The people on a flight who aren't ahead of the party, from the first `count` parties.
+spec fn Seating.people_behind(self, parties: [Party], party: Int, flight: Int, count: Int) -> Int {
+  range_list(0, count).sum(other => {
+    if is_ahead(parties, other, party) { 0 } else { @seats_taken(parties, other, flight) }
+  })
+}
 
-  prove seating.people_ahead(parties, party, flight) <= seating.people_on(parties, flight)
+// Everyone on a flight is either ahead of the party or not.
+proof fn ahead_or_behind(seating: Seating, parties: [Party], party: Int, count: Int) {
+  require 0 <= count <= parties.size
+  claim every flight: Int {
+    seating.people_ahead(parties, party, flight)
+        + seating.people_behind(parties, party, flight, parties.size)
+      == seating.people_on(parties, flight)
+  }
+
+  claim every flight: Int {
+    seating.people_behind(parties, party, flight, count) <= seating.people_on(parties, flight)
+  }
 }
