@@ -18,14 +18,14 @@ None.
 - People and bags move at the same time, so the slower sets the connection. A party's extra minutes apply to its people, and the time for bags doesn't apply to a party with none checked.
 - A connection time is for one direction between two terminals, whose names are compared exactly.
 - A route may return to an airport. With three flights, a party that has no way to another terminal can be flown DOH to BAH and back to reach it.
-- Of routes that arrive together, the one with the fewest flights wins. If they tie on that too, the one with the least time inside wins. That's the total length, from landing to departure, of the waits for which the party would get places in the terminal, for either reason. If they still tie, it may be any of them, though the same request always gets the same plan.
+- Of routes that arrive together, the one with the fewest flights wins. If they tie on that too, the one with the least time inside wins. That's the total length, from landing to departure, of the waits for which the party would get places in the terminal, for either reason. A wait with a hotel, or one that's too short to earn a rest, counts as nothing. If they still tie, it may be any of them, though the same request always gets the same plan.
 - A tie between routes needn't go the way that suits another party. So a party can take the seat that another needed, when a second route was just as good for it.
 - The seating needn't strand the fewest. With 9 seats and parties of 4, 4, 3, 3 and 3, 8 fly where 9 could.
 - When seats are short, priority goes first, and then size. Of parties with the same priority and size, the one listed first chooses first.
 - A party may be moved to a later route, or even lose its only one, if more people of the same priority then have seats. It never gives way to a lower priority.
 - A traveler who's marked `on_lap` is an infant, who takes no seat, and gets no meal, hotel bed or terminal place of its own. Any seated traveler counts as a lap, and flights have no limit on infants. An infant counts like anyone else for entry, and is named among those who can't enter.
-- A party's size, for the order of choosing and for the tries, is its seats.
 - Every other traveler takes one seat and gets the same care. There are no cabins, and no limit on bags, hotel rooms or terminal places.
+- A party's size, for the order of choosing and for the tries, is its seats.
 - Meals and the right to rest count from landing, for each wait by itself. Planning again counts the same meals again, even those that are past. A wait has no limit, so a flight that's dated a year late earns thousands.
 - A hotel goes by the length of the wait, and not by the local night.
 - A hotel stay runs from one trip after the connection starts until one trip before the people have to set off for their gate. If that's under the policy's shortest stay, the party gets places in the terminal.

@@ -80,7 +80,7 @@ This has two limits:
 - It doesn't always find the seating that strands the fewest.
 - A tie between routes needn't go the way that suits another party. One can take the seat that another needed, when a second route was just as good for it.
 
-With 3,000 flights, a plan for 200 people took 0.07 s, or 1.3 s when they all traveled alone and nearly half were stranded. The tries take longer as more parties are stranded, so 2,000 people of whom a third to a half were stranded took 10 to 20 s.
+With 3,000 flights, a plan for 200 people took 0.07 s, or 1.3 s when they all traveled alone and nearly half were stranded. The tries take longer as more parties are stranded, so 2,000 people of whom a third to a half were stranded took 10 to 20 s. Weighing time inside costs more as more routes tie. With the 3,000 flights among just ten airports, and thousands of ties for each party, 200 people took 0.12 s.
 
 ## What's proved
 The claims are on `plan` in recovery.stet, in terms that planner/rules.stet defines. They hold for every request that has been read.
@@ -98,5 +98,5 @@ The proofs stop at `plan`, so they don't cover the JSON on either side of it. Th
 
 ## What's only tested
 - Who gets the seats among parties of the same priority: the order in which they choose, and the tries for stranded ones. These are compared with a model in thousands of small cases with nonstop flights, and a few examples have connections.
-- Which routes are listed as passed over, which obstacle each names and that it blames the first flight with that obstacle, and the names of the travelers who can't enter. These are compared with a model that lists every route, in thousands of small cases, which also checks the rules above again.
-- That a malformed request is refused and the words for a refusal, the JSON between Stet and Go, and all of the Go code.
+- Which routes are listed as passed over, the obstacle that each names, that it blames the first flight that it could, and the names of the travelers who can't enter. These are compared with a model that lists every route, in thousands of small cases, which also checks the rules above again.
+- That a malformed request is refused, as one with too few laps is, and the words for a refusal, the JSON between Stet and Go, and all of the Go code.
