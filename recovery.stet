@@ -43,6 +43,15 @@ pub fn plan(request: Request) -> List<Proposal> fails Duplicate {
     }
   }
 
+  // Nobody is routed on a cancelled flight.
+  claim if succeeds {
+    every flight in request.flights {
+      every proposal in result {
+        every leg in proposal.legs { not (flight.cancelled and leg.flight == flight.id) }
+      }
+    }
+  }
+
   // Nobody is stranded, delayed or kept inside for longer, while seats that would serve them are
   // empty or go to a lower priority.
   claim if succeeds {

@@ -127,6 +127,14 @@ test "seats that went to another party are a lack of room" {
     == ["no_room", "QR1: QR1 too_few_seats", "QR3: QR3 too_few_seats"]
 }
 
+test "a cancelled flight isn't taken, or listed as passed over" {
+  var flights = two_flights(9, 9)
+  flights[0].cancelled = true
+  expect routes_for([party("Rao", 1)], flights) == ["Rao: QR3"]
+  expect reasons_for([party("Rao", 1)], flights) == ["earliest"]
+  expect reasons_for([party("Rao", 1)], flights[..1]) == ["no_flights"]
+}
+
 test "a missing connection time further on is named" {
   flights = [flight("out", "DOH", 60, "CDG", 400), flight("on", "CDG", 600, "LHR", 660)]
   expect reasons_for([party("Rao", 1)], flights)

@@ -17,8 +17,13 @@ pub type SomeMinutes = Int where 1 <= it <= 0xFFFF_FFFF
 // Where and when a flight leaves or lands. An airport with one terminal can leave its name blank.
 pub data Stop { airport: Airport, terminal: Text = "", time: Moment }
 
-pub data Flight { id: Id, departure: Stop, arrival: Stop, spare_seats: Size }
-  where departure.time < arrival.time, "must arrive after it departs"
+pub data Flight {
+  id: Id,
+  departure: Stop,
+  arrival: Stop,
+  spare_seats: Size,
+  cancelled: Bool = false,
+} where departure.time < arrival.time, "must arrive after it departs"
 
 pub data Traveler {
   name: Id,

@@ -197,7 +197,7 @@ pub spec fn moves_every_bag(
 }
 
 // Whether the flights at these positions of the request lead to the party's destination, within the
-// policy's limit, and each `connects` with the landing before it.
+// policy's limit. None is cancelled, and each `connects` with the landing before it.
 pub spec fn leads_there(
   request: Request,
   party: Party,
@@ -206,7 +206,7 @@ pub spec fn leads_there(
 ) -> Bool {
   flights = request.flights
   0 < route.size <= request.policy.max_flights
-    and (every index in route { index < flights.size })
+    and (every index in route { index < flights.size and not flights[index].cancelled })
     and flights[route[route.size - 1]].arrival.airport == party.destination
     and every step, index in route {
       landing = if step == 0 { party.arrival } else { flights[route[step - 1]].arrival }

@@ -117,7 +117,7 @@ pub spec fn Network.has_count_for_each(self, limits: Limits) -> Bool {
   if limits is :connections_and_seats(seats_left) { seats_left.size == @timetable.flights.size }
 }
 
-// Whether the flight exists, and the party can take it after this landing.
+// Whether the flight exists and isn't cancelled, and the party can take it after this landing.
 pub spec fn Network.may_take(
   self,
   party: Party,
@@ -128,7 +128,7 @@ pub spec fn Network.may_take(
   flight = @timetable.flights.get(index) else return false
   connects =
     can_connect(@timetable.connection_times, @timetable.now, party, landing, flight.departure)
-  flight.departure.airport == landing.airport and match limits {
+  not flight.cancelled and flight.departure.airport == landing.airport and match limits {
     :on_paper => flight.departure.time.micros() >= start_of(landing, @timetable.now)
     :connections => connects
     :connections_and_seats(seats_left) =>
@@ -177,12 +177,13 @@ pub spec fn Network.has_no_sooner_room(
 // Returns a route for each flight that's still to leave and goes straight to the destination.
 pub fn Network.nonstops(self, party: Party) -> List<Route> {
   claim every route in result { route.size == 1 and @reaches(party, route) }
+  claim every route in result { not @timetable.flights[route[0]].cancelled }
 
   onward = @departures.get(party.arrival.airport) else return []
   var routes = List<Route>()
   for index in onward {
     goes_there = @timetable.flights[index].arrival.airport == party.destination
-    if goes_there and @leaves_after(party.arrival, index) { routes.push([index]) }
+    if goes_there and @can_take(party, party.arrival, index, :on_paper) { routes.push([index]) }
   }
 
   routes
@@ -197,6 +198,7 @@ pub fn Network.can_take(self, party: Party, landing: Stop, index: Size, limits: 
   proved require @timetable.flights[index].departure.airport == landing.airport
   claim result == @may_take(party, landing, index, limits)
 
+  if @timetable.flights[index].cancelled { return false }
   if limits is :on_paper { return @leaves_after(landing, index) }
   if limits is :connections_and_seats(seats_left) and seats_left[index] < party.seats() {
     return false

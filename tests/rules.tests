@@ -114,6 +114,12 @@ fn tied_world(seed: u32) -> Request {
   given
 }
 
+fn with_cancellations(take given: Request, seed: u32) -> Request {
+  var rng = random.new(seed ^ 2)
+  for edit flight in given.flights { flight.cancelled = rng.below(6) == 0 }
+  given
+}
+
 // With only these, it takes three flights to get from DOH to LHR.
 fn is_short_hop(flight: Flight) -> Bool {
   not ["DOH-IST", "DOH-LHR", "FRA-LHR"].has("{flight.departure.airport}-{flight.arrival.airport}")
@@ -183,7 +189,8 @@ fn every_route(
   if from.airport == party.destination { return [[]] }
   if flights_left == 0 { return [] }
 
-  given.flights.filter(flight => connects(from, flight.departure)).flat_map(flight => {
+  onward = given.flights.filter(flight => not flight.cancelled and connects(from, flight.departure))
+  onward.flat_map(flight => {
     every_route(given, party, flight.arrival, flights_left - 1, connects)
       .map(rest => [flight] + rest)
   })
@@ -472,6 +479,16 @@ test "so do 2,000 in which routes of two and of three flights often differ just 
   }
 
   expect ties[2] >= 100 and ties[3] >= 100
+}
+
+test "in 1,500 plans, a cancelled flight is as good as unlisted" {
+  for seed in 0..500 {
+    for drawn in [world(u32(seed)), rough_world(u32(seed)), tied_world(u32(seed))] {
+      given = with_cancellations(drawn, u32(seed))
+      flights = given.flights.filter(flight => not flight.cancelled)
+      expect checked_plan(given) == plan(Request { ..given, flights })
+    }
+  }
 }
 
 fn check_worlds(world_for: fn(u32) -> Request) {

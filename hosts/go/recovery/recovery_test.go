@@ -26,8 +26,8 @@ func sample() Request {
 			CheckedBags: 3,
 		}},
 		Flights: []Flight{
-			{"QR1", Stop{"DOH", "", at(90)}, Stop{"LHR", "4", at(510)}, 1},
-			{"QR3", Stop{"DOH", "", at(600)}, Stop{"LHR", "4", at(1020)}, 2},
+			{"QR1", Stop{"DOH", "", at(90)}, Stop{"LHR", "4", at(510)}, 1, false},
+			{"QR3", Stop{"DOH", "", at(600)}, Stop{"LHR", "4", at(1020)}, 2, false},
 		},
 		ConnectionTimes: []ConnectionTime{{Airport: "DOH", PeopleMinutes: 45, BagMinutes: 60}},
 		Policy: Policy{
@@ -111,6 +111,12 @@ func TestReasons(t *testing.T) {
 	}
 }
 
+func TestCancelledFlight(t *testing.T) {
+	request := sample()
+	request.Flights[1].Cancelled = true
+	expectEqual(t, mustPlan(t, request)[0].Reason, NoRoom)
+}
+
 func TestPriority(t *testing.T) {
 	request := sample()
 	request.Parties = append(request.Parties, sample().Parties[0])
@@ -123,8 +129,8 @@ func TestPriority(t *testing.T) {
 func TestChangeOfTerminal(t *testing.T) {
 	request := sample()
 	request.Flights = []Flight{
-		{"out", Stop{"DOH", "", at(60)}, Stop{"FRA", "1", at(400)}, 2},
-		{"on", Stop{"FRA", "2", at(500)}, Stop{"LHR", "4", at(600)}, 2},
+		{"out", Stop{"DOH", "", at(60)}, Stop{"FRA", "1", at(400)}, 2, false},
+		{"on", Stop{"FRA", "2", at(500)}, Stop{"LHR", "4", at(600)}, 2, false},
 	}
 	request.ConnectionTimes = append(request.ConnectionTimes,
 		ConnectionTime{Airport: "FRA", FromTerminal: "1", ToTerminal: "2", PeopleMinutes: 50, BagMinutes: 90})

@@ -30,6 +30,8 @@ type Flight struct {
 	Departure  Stop   `json:"departure"`
 	Arrival    Stop   `json:"arrival"`
 	SpareSeats int    `json:"spare_seats"`
+	// Nobody is routed on a flight that's Cancelled.
+	Cancelled bool `json:"cancelled"`
 }
 
 // Traveler is one person. List infants too, so that nobody is sent where a child can't go.

@@ -144,7 +144,7 @@ func TestManyTiesAreCheap(t *testing.T) {
 		}
 	}
 	request.Flights = append(request.Flights,
-		Flight{"last", Stop{"A9", "1", at(2800)}, Stop{"A1", "1", at(2900)}, 200})
+		Flight{"last", Stop{"A9", "1", at(2800)}, Stop{"A1", "1", at(2900)}, 200, false})
 	for index := range request.Parties {
 		request.Parties[index].Destination = "A1"
 		request.Parties[index].Travelers[0].MayEnterAt = nil
