@@ -3,24 +3,27 @@
 part proofs/recovery
 
 import json
+import ./planner/booking { BadBooking, read_bookings }
 import ./planner/care { Wait, meals_for }
 import ./planner/comfort { inside_after }
 import ./planner/proposal { Proposal, propose }
 import ./planner/reasons { Explanation, PassedOver, explain, is_blamed_rightly, is_true_reason }
 import ./planner/request { Duplicate, Party, Request, Stop }
 import ./planner/rules {
-  all_may_enter, blames_only_full_flights, could_take, has_every_wait, has_true_reason,
-  is_back_in_time, is_cared_for, is_sheltered_between, is_stranded_wait, is_treated_fairly,
-  is_unambiguous, is_workable, moves_every_bag, seats_ahead, seats_for, seats_on,
+  all_may_enter, blames_only_full_flights, could_take, has_every_wait, has_good_booking,
+  has_true_reason, is_back_in_time, is_cared_for, is_sheltered_between, is_stranded_wait,
+  is_treated_fairly, is_unambiguous, is_workable, moves_every_bag, seats_ahead, seats_for, seats_on,
   time_inside_between, time_inside_during, works_on_paper,
 }
 import ./planner/search { Network }
 import ./planner/seating { Seating, seat }
 
 // Returns a proposal for each party, in the order that they were given.
-pub fn plan(request: Request) -> List<Proposal> fails Duplicate {
-  // A request is only refused if it lists something twice.
-  claim succeeds == is_unambiguous(request)
+pub fn plan(request: Request) -> List<Proposal> fails Duplicate | BadBooking {
+  // A request is only refused if it lists something twice, or has a booking that can't be followed.
+  claim succeeds
+    == (is_unambiguous(request)
+      and every party in request.parties { has_good_booking(request, party) })
 
   // Every call ends with a plan or a refusal, unless a count of meals or people overflows.
   claim never panics except [meals_for, Seating.people_seated]
@@ -133,6 +136,7 @@ pub fn plan(request: Request) -> List<Proposal> fails Duplicate {
   }
 
   request.refuse_duplicates()
+  _ = read_bookings(request)
 
   network = Network(request)
   seating = seat(network, request.parties)

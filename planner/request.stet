@@ -45,6 +45,8 @@ pub data Party {
   extra_minutes: Minutes = 0,
   // Parties with a higher priority choose first.
   priority: Int = 0,
+  // The ids of the onward flights on which it holds its seats, in order. Those seats aren't spare.
+  booked: List<Text> = [],
 }
   where not travelers.is_empty(), "must have a traveler",
     travelers.count(traveler => traveler.on_lap)

@@ -17,6 +17,37 @@ pub spec fn has_no_way_twice(times: [ConnectionTime]) -> Bool {
   times.all_distinct(row => (row.airport, row.from_terminal, row.to_terminal))
 }
 
+// Where the request lists the flight with this id.
+pub spec fn position_of(request: Request, id: Str) -> Size? {
+  request.flights.find_where(flight => flight.id == id)
+}
+
+// The flight at this step of the party's booking, if there's such a step and the flight is listed.
+pub spec fn booked_flight(request: Request, party: Party, step: Int) -> Flight? {
+  request.flights.get(try position_of(request, try party.booked.get(step)))
+}
+
+// Where and when the party would land before this step of its booking.
+pub spec fn booked_landing(request: Request, party: Party, step: Int) -> Stop {
+  if booked_flight(request, party, step - 1) is some(flight) {
+    flight.arrival
+  } else {
+    party.arrival
+  }
+}
+
+// Whether the party has no booking, or one of listed flights that leads from where it lands to its
+// destination, with none twice.
+pub spec fn has_good_booking(request: Request, party: Party) -> Bool {
+  size = party.booked.size
+  party.booked.all_distinct(id => id)
+    and (size == 0 or booked_landing(request, party, size).airport == party.destination)
+    and every step in 0..size {
+      booked_flight(request, party, step) is some(flight)
+        and flight.departure.airport == booked_landing(request, party, step).airport
+    }
+}
+
 // Whether this is the connection time from one stop to the other.
 pub spec fn is_row_for(row: ConnectionTime, landing: Stop, departure: Stop) -> Bool {
   row.airport == landing.airport
