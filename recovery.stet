@@ -3,17 +3,18 @@
 part proofs/recovery
 
 import json
-import ./planner/booking { BadBooking, read_bookings }
+import ./planner/booking { BadBooking, Booking, read_bookings }
 import ./planner/care { Wait, meals_for }
 import ./planner/comfort { inside_after }
 import ./planner/proposal { Proposal, propose }
 import ./planner/reasons { Explanation, PassedOver, explain, is_blamed_rightly, is_true_reason }
 import ./planner/request { Duplicate, Party, Request, Stop }
 import ./planner/rules {
-  all_may_enter, blames_only_full_flights, could_take, has_every_wait, has_good_booking,
-  has_true_reason, is_back_in_time, is_cared_for, is_sheltered_between, is_stranded_wait,
-  is_treated_fairly, is_unambiguous, is_workable, moves_every_bag, seats_ahead, seats_for, seats_on,
-  time_inside_between, time_inside_during, works_on_paper,
+  all_may_enter, blames_only_full_flights, booking_stands, is_missed_rightly, now_for,
+  settles_booking, could_take, has_every_wait, has_good_booking, has_true_reason, is_back_in_time,
+  is_cared_for, is_sheltered_between, is_stranded_wait, is_treated_fairly, is_unambiguous,
+  is_workable, moves_every_bag, seats_ahead, seats_for, seats_on, time_inside_between,
+  time_inside_during, works_on_paper,
 }
 import ./planner/search { Network }
 import ./planner/seating { Seating, seat }
@@ -46,6 +47,25 @@ pub fn plan(request: Request) -> List<Proposal> fails Duplicate | BadBooking {
     }
   }
 
+  // A party whose booking stands keeps exactly those flights.
+  claim if succeeds {
+    result.size == request.parties.size and every index, party in request.parties {
+      if booking_stands(request, party) {
+        result[index].legs.size == party.booked.size
+          and (every step, leg in result[index].legs { leg.flight == party.booked[step] })
+          and result[index].passed_over.is_empty()
+      }
+    }
+  }
+
+  // The desk is told which flight each party missed, which to book and which to release.
+  claim if succeeds {
+    result.size == request.parties.size and every index, party in request.parties {
+      is_missed_rightly(request, party, result[index].missed)
+        and settles_booking(party, result[index])
+    }
+  }
+
   // Nobody is routed on a cancelled flight.
   claim if succeeds {
     every flight in request.flights {
@@ -56,9 +76,11 @@ pub fn plan(request: Request) -> List<Proposal> fails Duplicate | BadBooking {
   }
 
   // Nobody is stranded, delayed or kept inside for longer, while seats that would serve them are
-  // empty or go to a lower priority.
+  // empty or go to a lower priority, unless they keep a booking.
   claim if succeeds {
-    every party in 0..request.parties.size { is_treated_fairly(request, result, party) }
+    every index, party in request.parties {
+      booking_stands(request, party) or is_treated_fairly(request, result, index)
+    }
   }
 
   // The desk is told why each party got its route and not an earlier one, or why it got none.
@@ -92,7 +114,7 @@ pub fn plan(request: Request) -> List<Proposal> fails Duplicate | BadBooking {
         } else {
           is_sheltered_between(
             request.connection_times,
-            request.now,
+            now_for(request, party),
             request.policy,
             party,
             wait,
@@ -127,7 +149,7 @@ pub fn plan(request: Request) -> List<Proposal> fails Duplicate | BadBooking {
       legs = result[index].legs
       moves_every_bag(
         request.connection_times,
-        request.now,
+        now_for(request, party),
         party,
         legs,
         result[index].bag_transfers,
@@ -136,14 +158,21 @@ pub fn plan(request: Request) -> List<Proposal> fails Duplicate | BadBooking {
   }
 
   request.refuse_duplicates()
-  _ = read_bookings(request)
 
   network = Network(request)
-  seating = seat(network, request.parties)
+  bookings = read_bookings(request, network.timetable)
+  seating = seat(network, request.parties, bookings)
 
   proposals = List.filled_by(request.parties.size, index => {
+    party = request.parties[index]
+    booking = bookings[index]
+    if booking.stands() {
+      why = Explanation { reason: :keeps_booking, passed_over: [] }
+      return propose(network, request.policy, party, booking, booking.flights, why)
+    }
+
     why = explain_seating(network, request.parties, seating, index)
-    propose(network, request.policy, request.parties[index], seating.routes[index], why)
+    propose(network, request.policy, party, booking, seating.routes[index], why)
   })
 
   // Ids are unique, so counting a flight's seats by its id is the same as by its position.

@@ -1,8 +1,17 @@
 // The seats that parties already hold.
 
-import ./request { Party, Request }
+import ./request { Flight, Party, Request, Stop }
 import ./rules { has_good_booking, position_of }
 import ./search { Route }
+import ./timetable { Obstacle, Timetable }
+
+// The first flight of a booking that the party can't take.
+pub data Missed { flight: Text, obstacle: Obstacle }
+
+// A party that has no booking has no flights here.
+pub data Booking { flights: Route, missed: Missed? }
+
+pub fn Booking.stands(self) -> Bool { not @flights.is_empty() and @missed is none }
 
 // A booking that can't be followed, so that a plan around it would be a guess.
 pub data BadBooking { party: Text, flaw: Flaw }
@@ -25,15 +34,18 @@ pub BadBooking is Shown {
   }
 }
 
-// Returns each party's booked flights.
-pub fn read_bookings(request: Request) -> List<Route> fails BadBooking {
+// Returns each party's booking.
+pub fn read_bookings(request: Request, timetable: Timetable) -> List<Booking> fails BadBooking {
   proved require request.flights.all_distinct(flight => flight.id)
   claim succeeds == every party in request.parties { has_good_booking(request, party) }
 
   var positions = Map<Text, Size>()
   for index, flight in request.flights { positions[flight.id] = index }
 
-  request.parties.map(party => booked_route(request, positions, party))
+  request.parties.map(party => {
+    flights = booked_route(request, positions, party)
+    Booking { flights, missed: first_missed(timetable, party, flights) }
+  })
 }
 
 fn booked_route(request: Request, positions: Map<Text, Size>, party: Party) -> Route
@@ -59,4 +71,30 @@ fn booked_route(request: Request, positions: Map<Text, Size>, party: Party) -> R
   }
 
   route
+}
+
+fn first_missed(timetable: Timetable, party: Party, route: [Size]) -> Missed? {
+  for step, index in route {
+    flight = timetable.flights[index]
+    landing = if step == 0 { party.arrival } else { timetable.flights[route[step - 1]].arrival }
+    if obstacle_to_booked(timetable, party, landing, flight) is some(obstacle) {
+      return Missed { flight: flight.id, obstacle }
+    }
+  }
+
+  none
+}
+
+fn obstacle_to_booked(
+  timetable: Timetable,
+  party: Party,
+  landing: Stop,
+  flight: Flight,
+) -> Obstacle? {
+  if flight.cancelled { return :cancelled }
+
+  // People and bags have been moving since they landed, but that's no help once a flight has left.
+  has_left = flight.departure.time < timetable.now
+  planned = if has_left { timetable.now } else { party.arrival.time }
+  timetable.obstacle_as_of(planned, party, landing, flight.departure)
 }

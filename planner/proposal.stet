@@ -1,17 +1,24 @@
 // What the transfer desk gets back for each party.
 
 import json { Json }
+import ./booking { Booking, Missed }
 import ./care { FreeTime, Wait, care_for, meals_for }
 import ./reasons { Explanation, PassedOver, Reason }
 import ./request { Party, Policy, Stop }
 import ./rules {
   can_connect, has_every_wait, is_back_in_time, is_cared_for, is_stranded_wait,
-  is_sheltered_between, moves_every_bag, time_inside_between, time_inside_during,
+  is_sheltered_between, moves_every_bag, settles_booking, time_inside_between, time_inside_during,
 }
 import ./search { Network }
-import ./timetable { Timetable }
+import ./timetable { Timetable, ready_at }
 
-pub data Leg { flight: Text, departure: Stop, arrival: Stop }
+pub data Leg {
+  flight: Text,
+  departure: Stop,
+  arrival: Stop,
+  // Whether it's in the party's booking, and needn't be booked again.
+  held: Bool,
+}
 
 // A party's checked bags, to be moved from the flight that they came on to the next.
 pub data BagTransfer {
@@ -38,6 +45,10 @@ pub data Proposal {
   reason: Reason,
   // Routes that would have arrived sooner, earliest first.
   passed_over: List<PassedOver>,
+  // Only a broken booking has this.
+  missed: Missed?,
+  // The booked flights that aren't on the route, in booked order.
+  release: List<Text>,
 }
 
 pub Proposal is Json
@@ -46,18 +57,26 @@ pub fn propose(
   network: Network,
   policy: Policy,
   party: Party,
+  booking: Booking,
   route: [Size],
   why: Explanation,
 ) -> Proposal {
-  proved require route.size == 0 or network.is_workable(party, route)
+  spec flights = network.timetable.flights
   spec times = network.timetable.connection_times
-  spec now = network.timetable.now
+  spec now = if booking.stands() { party.arrival.time } else { network.timetable.now }
+  proved require every index in route { index < flights.size }
+  proved require every step, index in route {
+    landing = if step == 0 { party.arrival } else { flights[route[step - 1]].arrival }
+    can_connect(times, now, party, landing, flights[index].departure)
+  }
+
   claim never panics except [meals_for]
   claim result.party == party.id and result.seats == party.seats()
   claim result.seats + result.infants == party.travelers.size
   claim result.reason == why.reason and result.passed_over == why.passed_over
+  claim result.missed == booking.missed and settles_booking(party, result)
   claim result.legs.size == route.size and every step, leg in result.legs {
-    flight = network.timetable.flights[route[step]]
+    flight = flights[route[step]]
     leg.flight == flight.id and leg.departure == flight.departure and leg.arrival == flight.arrival
   }
 
@@ -78,18 +97,22 @@ pub fn propose(
       and is_back_in_time(times, policy, party, result.waits[step], landing, leg.departure)
   }
 
+  // A party that keeps its booking hasn't had to wait for this plan.
   timetable = network.timetable
+  planned = if booking.stands() { party.arrival.time } else { timetable.now }
   legs = route.map(index => {
     flight = timetable.flights[index]
-    Leg { flight: flight.id, departure: flight.departure, arrival: flight.arrival }
+    held = party.booked.has(flight.id)
+    Leg { flight: flight.id, departure: flight.departure, arrival: flight.arrival, held }
   })
 
   waits = if legs.is_empty() {
-    [stranded_wait(timetable, policy, party)]
+    [stranded_wait(planned, policy, party)]
   } else {
     List.filled_by(legs.size, step => {
       wait_between(
         timetable,
+        planned,
         policy,
         party,
         landing_before(party, legs, step),
@@ -104,9 +127,11 @@ pub fn propose(
     infants: party.travelers.count(traveler => traveler.on_lap),
     legs,
     waits,
-    bag_transfers: bag_transfers(timetable, party, legs),
+    bag_transfers: bag_transfers(timetable, planned, party, legs),
     reason: why.reason,
     passed_over: why.passed_over,
+    missed: booking.missed,
+    release: party.booked.filter(id => not legs.any(leg => leg.flight == id)),
   }
 }
 
@@ -116,35 +141,47 @@ fn landing_before(party: Party, legs: [Leg], step: Size) -> read Stop {
 
 fn wait_between(
   timetable: Timetable,
+  planned: Moment,
   policy: Policy,
   party: Party,
   landing: Stop,
   departure: Stop,
 ) -> Wait {
   spec times = timetable.connection_times
-  proved require can_connect(times, timetable.now, party, landing, departure)
+  proved require can_connect(times, planned, party, landing, departure)
   claim is_back_in_time(times, policy, party, result, landing, departure)
-  claim is_sheltered_between(times, timetable.now, policy, party, result, landing, departure)
+  claim is_sheltered_between(times, planned, policy, party, result, landing, departure)
   claim time_inside_during(result)
-    == time_inside_between(times, timetable.now, policy, party, landing, departure)
+    == time_inside_between(times, planned, policy, party, landing, departure)
 
-  care_for(policy, party, landing, departure.time, timetable.free_time(party, landing, departure))
+  care_for(
+    policy,
+    party,
+    landing,
+    departure.time,
+    timetable.free_time(planned, party, landing, departure),
+  )
 }
 
-fn stranded_wait(timetable: Timetable, policy: Policy, party: Party) -> Wait {
-  from = timetable.ready_at(party.arrival)
+fn stranded_wait(planned: Moment, policy: Policy, party: Party) -> Wait {
+  from = ready_at(party.arrival, planned)
   until = from + policy.stranded_care_minutes * 1m
   care_for(policy, party, party.arrival, until, FreeTime { from, until })
 }
 
-fn bag_transfers(timetable: Timetable, party: Party, legs: [Leg]) -> List<BagTransfer> {
+fn bag_transfers(
+  timetable: Timetable,
+  planned: Moment,
+  party: Party,
+  legs: [Leg],
+) -> List<BagTransfer> {
   spec times = timetable.connection_times
   proved require every step, leg in legs {
     landing = if step == 0 { party.arrival } else { legs[step - 1].arrival }
-    can_connect(times, timetable.now, party, landing, leg.departure)
+    can_connect(times, planned, party, landing, leg.departure)
   }
 
-  claim moves_every_bag(times, timetable.now, party, legs, result)
+  claim moves_every_bag(times, planned, party, legs, result)
   claim never panics
 
   if party.checked_bags == 0 { return [] }
@@ -152,7 +189,7 @@ fn bag_transfers(timetable: Timetable, party: Party, legs: [Leg]) -> List<BagTra
   List.filled_by(legs.size, step => {
     from = landing_before(party, legs, step)
     to = legs[step].departure
-    minutes = (to.time - timetable.ready_at(from)) / 1m
+    minutes = (to.time - ready_at(from, planned)) / 1m
     spare_minutes = minutes - timetable.connection_on_route(from, to).bag_minutes
     BagTransfer { bags: party.checked_bags, to_flight: legs[step].flight, from, to, spare_minutes }
   })

@@ -5,6 +5,8 @@ import ./search { Network, Route }
 import ./timetable { Obstacle }
 
 pub type Reason =
+  // Its booking stands, so no other route was looked for.
+  | keeps_booking
   // No route that the party could make arrives sooner.
   | earliest
   // One does, but hasn't room for the whole party.

@@ -1,5 +1,6 @@
 // The terms for stating the rules in NOTES.md as claims. They share no logic with the planner.
 
+import ./booking { Missed }
 import ./care { Wait }
 import ./proposal { BagTransfer, Leg, Proposal }
 import ./request { ConnectionTime, Flight, Party, Policy, Request, Stop }
@@ -46,6 +47,43 @@ pub spec fn has_good_booking(request: Request, party: Party) -> Bool {
       booked_flight(request, party, step) is some(flight)
         and flight.departure.airport == booked_landing(request, party, step).airport
     }
+}
+
+// Whether the flight at this step of the party's booking is still to leave, and the party can make
+// it, counting from when it lands.
+pub spec fn makes_booked(request: Request, party: Party, step: Int) -> Bool {
+  landing = booked_landing(request, party, step)
+  booked_flight(request, party, step) is some(flight)
+    and not flight.cancelled
+    and flight.departure.time >= request.now
+    and can_connect(request.connection_times, party.arrival.time, party, landing, flight.departure)
+}
+
+pub spec fn booking_stands(request: Request, party: Party) -> Bool {
+  party.booked.size > 0
+    and every step in 0..party.booked.size { makes_booked(request, party, step) }
+}
+
+// No connection of the party's starts before this.
+pub spec fn now_for(request: Request, party: Party) -> Moment {
+  if booking_stands(request, party) { party.arrival.time } else { request.now }
+}
+
+// Whether just a broken booking has a missed flight, and it's the first that the party can't make.
+pub spec fn is_missed_rightly(request: Request, party: Party, missed: Missed?) -> Bool {
+  some(first) = missed else return party.booked.size == 0 or booking_stands(request, party)
+  any step, id in party.booked {
+    first.flight == id
+      and not makes_booked(request, party, step)
+      and every earlier in 0..step { makes_booked(request, party, earlier) }
+  }
+}
+
+// Whether the legs that are booked are held, and the other booked flights are released in order.
+pub spec fn settles_booking(party: Party, proposal: Proposal) -> Bool {
+  (every leg in proposal.legs { leg.held == party.booked.has(leg.flight) })
+    and proposal.release
+      == party.booked.filter(id => not proposal.legs.any(leg => leg.flight == id))
 }
 
 // Whether this is the connection time from one stop to the other.
@@ -151,14 +189,14 @@ pub spec fn can_connect(
   }
 }
 
-// Whether the legs are flights of the request that take the party all the way, within the policy's
-// limit, or there are none.
+// Whether the legs are flights of the request that take the party all the way, or there are none.
+// Only a booking that stands may pass the policy's limit.
 pub spec fn is_workable(request: Request, party: Party, legs: [Leg]) -> Bool {
-  legs.size <= request.policy.max_flights
+  (legs.size <= request.policy.max_flights or booking_stands(request, party))
     and (legs.size == 0 or legs[legs.size - 1].arrival.airport == party.destination)
     and every step, leg in legs {
       landing = if step == 0 { party.arrival } else { legs[step - 1].arrival }
-      can_connect(request.connection_times, request.now, party, landing, leg.departure)
+      can_connect(request.connection_times, now_for(request, party), party, landing, leg.departure)
         and any flight in request.flights {
           flight.id == leg.flight
             and flight.departure == leg.departure
@@ -373,7 +411,9 @@ pub spec fn has_true_reason(request: Request, party: Party, proposal: Proposal) 
         or request.flights[route[route.size - 1]].arrival.time < legs[legs.size - 1].arrival.time)
   }
 
+  if booking_stands(request, party) { return proposal.reason == :keeps_booking }
   match proposal.reason {
+    :keeps_booking => false
     :earliest => legs.size > 0 and not could_do_better
     :earlier_routes_full => legs.size > 0 and could_do_better
     :no_room => legs.size == 0 and could_do_better

@@ -4,7 +4,7 @@ part proofs/search
 
 import ./request { Party, Policy, Request, Stop }
 import ./rules { can_connect, has_no_way_twice, start_of }
-import ./timetable { Timetable }
+import ./timetable { Timetable, ready_at }
 
 // The flights to take, by their positions in the timetable.
 pub type Route = List<Size>
@@ -190,7 +190,7 @@ pub fn Network.nonstops(self, party: Party) -> List<Route> {
 }
 
 fn Network.leaves_after(self, landing: Stop, index: Size) -> Bool {
-  @timetable.flights[index].departure.time >= @timetable.ready_at(landing)
+  @timetable.flights[index].departure.time >= ready_at(landing, @timetable.now)
 }
 
 pub fn Network.can_take(self, party: Party, landing: Stop, index: Size, limits: Limits) -> Bool {

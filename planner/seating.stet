@@ -2,13 +2,14 @@
 
 part proofs/seating
 
+import ./booking { Booking }
 import ./choice { Choice }
 import ./comfort { is_as_good }
 import ./request { Party }
 import ./search { Network, Route }
 
 pub data Seating {
-  // The route for each party, which is empty if the party is stranded.
+  // The new route for each party, which is empty if the party is stranded or keeps its booking.
   routes: List<Route>,
   // What remains on each flight.
   seats_left: List<Int>,
@@ -82,13 +83,22 @@ pub spec fn Seating.is_fair_to(self, network: Network, parties: [Party], party: 
 }
 
 // Each priority is settled before the next, so nobody is delayed for a party with a lower one.
-pub fn seat(network: Network, parties: [Party]) -> Seating {
+pub fn seat(network: Network, parties: [Party], bookings: [Booking]) -> Seating {
+  proved require bookings.size == parties.size
   claim result.is_sound(network, parties)
-  claim every party in 0..parties.size { result.is_fair_to(network, parties, party) }
+  claim every party, booking in bookings {
+    if booking.stands() {
+      result.routes[party].size == 0
+    } else {
+      result.is_fair_to(network, parties, party)
+    }
+  }
+
   claim never panics except [Seating.people_seated]
 
   // Large parties go before small ones, which can fill the gaps that they leave.
   var order = List.filled_by(parties.size, index => index)
+  order.retain(index => not bookings[index].stands())
   order.sort_with((a, b) => rank(parties[a]) > rank(parties[b]))
 
   var seating = Seating {

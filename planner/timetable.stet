@@ -6,6 +6,8 @@ import ./rules { can_connect, has_no_way_twice, is_row_for }
 
 // Why a party can't take a flight.
 pub type Obstacle =
+  // This is only said of a booked flight.
+  | cancelled
   | no_connection_time
   | needs_entry
   | too_soon_for_people
@@ -56,14 +58,27 @@ pub fn Timetable.connection_time(self, landing: Stop, departure: Stop) -> read C
 }
 
 // A party that has already landed can't set off, or have its bags retagged, until it has a plan.
-pub fn Timetable.ready_at(self, landing: Stop) -> Moment { max(landing.time, @now) }
+pub fn ready_at(landing: Stop, planned: Moment) -> Moment { max(landing.time, planned) }
 
 // Returns what stops a party that lands at one stop from leaving at another, seats aside.
 pub fn Timetable.obstacle(self, party: Party, landing: Stop, departure: Stop) -> Obstacle? {
   claim (result is none) == can_connect(@connection_times, @now, party, landing, departure)
 
+  @obstacle_as_of(@now, party, landing, departure)
+}
+
+// The same for a connection that was planned at some other time than now.
+pub fn Timetable.obstacle_as_of(
+  self,
+  planned: Moment,
+  party: Party,
+  landing: Stop,
+  departure: Stop,
+) -> Obstacle? {
+  claim (result is none) == can_connect(@connection_times, planned, party, landing, departure)
+
   row = @connection_time(landing, departure) else return :no_connection_time
-  available = departure.time - @ready_at(landing)
+  available = departure.time - ready_at(landing, planned)
 
   if available < time_for_people(party, row) { return :too_soon_for_people }
   if party.checked_bags > 0 and available < row.bag_minutes * 1m { return :too_soon_for_bags }
@@ -79,12 +94,18 @@ pub fn Timetable.connection_on_route(self, landing: Stop, departure: Stop) -> re
 }
 
 // Returns when the party is free during a connection that it can make.
-pub fn Timetable.free_time(self, party: Party, landing: Stop, departure: Stop) -> FreeTime {
-  proved require can_connect(@connection_times, @now, party, landing, departure)
+pub fn Timetable.free_time(
+  self,
+  planned: Moment,
+  party: Party,
+  landing: Stop,
+  departure: Stop,
+) -> FreeTime {
+  proved require can_connect(@connection_times, planned, party, landing, departure)
   claim never panics
 
   to_gate = time_for_people(party, @connection_on_route(landing, departure))
-  FreeTime { from: @ready_at(landing), until: departure.time - to_gate }
+  FreeTime { from: ready_at(landing, planned), until: departure.time - to_gate }
 }
 
 fn time_for_people(party: Party, row: ConnectionTime) -> Duration {

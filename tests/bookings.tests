@@ -2,11 +2,20 @@
 
 import json
 import ../recovery { Refusal, plan, plan_json }
-import ../planner/request { Flight, Party, Policy, Request }
-import ../planner/samples { flight, party, policy, request_with }
+import ../planner/booking { Missed }
+import ../planner/care { Hotel }
+import ../planner/proposal { Proposal }
+import ../planner/request { Airport, Flight, Party, Policy, Request }
+import ../planner/samples { at, flight, party, policy, request_with }
 
 fn night(parties: [Party], flights: [Flight]) -> Request {
   Request { ..request_with(parties, flights), policy: Policy { ..policy(), max_flights: 2 } }
+}
+
+fn raos(booked: [Text]) -> Party { Party { ..party("Rao", 2), booked } }
+
+fn gold(destination: Airport) -> Party {
+  Party { ..party("Gold", 1, destination), checked_bags: 0, priority: 1 }
 }
 
 fn nassers(booked: [Text]) -> Party {
@@ -14,8 +23,26 @@ fn nassers(booked: [Text]) -> Party {
 }
 
 fn qr1(seats: Size = 0) -> Flight { flight("QR1", "DOH", 30, "FRA", 390, seats) }
+fn qr3() -> Flight { flight("QR3", "DOH", 50, "LHR", 470, 0) }
+fn qr7() -> Flight { flight("QR7", "DOH", 180, "LHR", 600, 0) }
+fn qr15() -> Flight { flight("QR15", "DOH", 720, "LHR", 1140) }
 fn qr9(seats: Size = 0) -> Flight { flight("QR9", "DOH", 120, "FRA", 480, seats) }
 fn lh5(seats: Size = 0) -> Flight { flight("LH5", "FRA", 600, "ARN", 720, seats) }
+fn lh7() -> Flight { flight("LH7", "FRA", 840, "ARN", 960, 4) }
+
+// Returns a line such as "earliest, missed QR1 cancelled, release QR1, fly QR9, hold LH5".
+fn summary(proposal: Proposal) -> Text {
+  var parts: List<Text> = [proposal.reason.name]
+  if proposal.missed is some(missed) { parts.push("missed {missed.flight} {missed.obstacle.name}") }
+  for id in proposal.release { parts.push("release {id}") }
+  for leg in proposal.legs {
+    parts.push("{if leg.held { "hold" } else { "fly" }} {leg.flight}")
+  }
+
+  parts.join(", ")
+}
+
+fn summaries(given: Request) -> List<Text> { plan(given).map(summary) }
 
 fn expect_refusal(booked: [Text], words: Str) {
   back = flight("QR2", "FRA", 500, "DOH", 900)
@@ -34,4 +61,55 @@ test "a booking that can't be followed refuses the request, and names the party"
     "has flight QR9, which doesn't leave from FRA, where they land",
   )
   expect_refusal(["QR9", "QR2", "QR9", "LH5"], "has flight QR9 twice")
+}
+
+test "a booking that stands is kept, whoever wants its seats and whatever else has room" {
+  parties = [raos(["QR7"]), gold("LHR")]
+  expect summaries(night(parties, [qr7()])) == ["keeps_booking, hold QR7", "no_room"]
+  kept = plan(night(parties, [qr7()]))[0]
+  expect kept.waits[0].meals == 2 and kept.bag_transfers[0].spare_minutes == 120
+
+  with_sooner = night(parties, [qr7(), flight("QR5", "DOH", 90, "LHR", 510)])
+  expect summaries(with_sooner) == ["keeps_booking, hold QR7", "earliest, fly QR5"]
+  expect plan(with_sooner)[0] == kept and kept.passed_over.is_empty()
+}
+
+test "a booking stands until its first flight has left" {
+  given = night([raos(["QR7"])], [qr7(), qr15()])
+  expect plan(Request { ..given, now: at(180) }) == plan(given)
+  expect plan(Request { ..given, now: at(180) + 1us })[0].missed is not none
+
+  moved = plan(Request { ..given, now: at(181) })[0]
+  expect summary(moved) == "earliest, missed QR7 too_soon_for_people, release QR7, fly QR15"
+  expect moved.waits[0].meals == 6
+  expect moved.waits[0].shelter == :hotel(Hotel { rooms: 1, check_in: at(241), check_out: at(615) })
+}
+
+test "a party that keeps its booking has its care and its bags counted from landing" {
+  kept = plan(Request { ..night([raos(["QR15"])], [qr7(), qr15()]), now: at(420) })[0]
+  expect summary(kept) == "keeps_booking, hold QR15"
+  expect kept.waits[0].meals == 6 and kept.bag_transfers[0].spare_minutes == 660
+  expect kept.waits[0].shelter == :hotel(Hotel { rooms: 1, check_in: at(60), check_out: at(615) })
+}
+
+test "a booking may pass the policy's limit on flights, but not passport control" {
+  var given = night([nassers(["QR9", "LH5"])], [qr9(), lh5(), lh7()])
+  given.policy.max_flights = each(1, 2)
+  expect summaries(given) == ["keeps_booking, hold QR9, hold LH5"]
+
+  given.policy.max_flights = 2
+  given.connection_times[1].needs_entry = true
+  expect summaries(given) == ["no_workable_route, missed LH5 needs_entry, release QR9, release LH5"]
+}
+
+test "a missed flight is named for being cancelled, and then for the usual obstacles in order" {
+  // QR3 has left, and was too soon for their bags anyway.
+  var given = Request { ..night([raos(["QR3"])], [qr3()]), now: at(51) }
+  expect plan(given)[0].missed == Missed { flight: "QR3", obstacle: :too_soon_for_people }
+
+  given.connection_times = []
+  expect plan(given)[0].missed == Missed { flight: "QR3", obstacle: :no_connection_time }
+
+  given.flights[0].cancelled = true
+  expect plan(given)[0].missed == Missed { flight: "QR3", obstacle: :cancelled }
 }
