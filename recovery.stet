@@ -3,7 +3,7 @@
 part proofs/recovery
 
 import json
-import ./planner/booking { BadBooking, Booking, read_bookings }
+import ./planner/booking { BadBooking, Bookings, with_held }
 import ./planner/care { Wait, meals_for }
 import ./planner/comfort { inside_after }
 import ./planner/proposal { Proposal, propose }
@@ -13,8 +13,8 @@ import ./planner/rules {
   all_may_enter, blames_only_full_flights, booking_stands, is_missed_rightly, now_for,
   settles_booking, could_take, has_every_wait, has_good_booking, has_true_reason, is_back_in_time,
   is_cared_for, is_sheltered_between, is_stranded_wait, is_treated_fairly, is_unambiguous,
-  is_workable, moves_every_bag, seats_ahead, seats_for, seats_on, time_inside_between,
-  time_inside_during, works_on_paper,
+  is_workable, moves_every_bag, seats_ahead, seats_for, new_seats_on, seats_to_give, has_room_for,
+  time_inside_between, time_inside_during, works_on_paper,
 }
 import ./planner/search { Network }
 import ./planner/seating { Seating, seat }
@@ -40,10 +40,11 @@ pub fn plan(request: Request) -> List<Proposal> fails Duplicate | BadBooking {
     }
   }
 
-  // No flight receives more people than it has room for. Infants on laps take no room.
+  // No flight gives out more new seats than it has spare or given up. Infants on laps take none.
   claim if succeeds {
     every flight in request.flights {
-      result.sum(proposal => seats_on(proposal, flight.id)) <= flight.spare_seats
+      range_list(0, result.size).sum(party => new_seats_on(request, result, party, flight.id))
+        <= seats_to_give(request, flight)
     }
   }
 
@@ -160,25 +161,26 @@ pub fn plan(request: Request) -> List<Proposal> fails Duplicate | BadBooking {
   request.refuse_duplicates()
 
   network = Network(request)
-  bookings = read_bookings(request, network.timetable)
+  bookings = Bookings(request, network.timetable)
   seating = seat(network, request.parties, bookings)
 
   proposals = List.filled_by(request.parties.size, index => {
     party = request.parties[index]
-    booking = bookings[index]
+    booking = bookings.by_party[index]
     if booking.stands() {
       why = Explanation { reason: :keeps_booking, passed_over: [] }
       return propose(network, request.policy, party, booking, booking.flights, why)
     }
 
-    why = explain_seating(network, request.parties, seating, index)
+    why = explain_seating(network, request.parties, bookings, seating, index)
     propose(network, request.policy, party, booking, seating.routes[index], why)
   })
 
   // Ids are unique, so counting a flight's seats by its id is the same as by its position.
   prove every at, flight in request.flights {
-    every index, proposal in proposals {
-      seats_on(proposal, flight.id) == seating.seats_taken(request.parties, index, at)
+    every index in 0..proposals.size {
+      new_seats_on(request, proposals, index, flight.id)
+        == seating.seats_taken(request.parties, bookings, index, at)
     }
   }
 
@@ -190,13 +192,13 @@ pub fn plan(request: Request) -> List<Proposal> fails Duplicate | BadBooking {
       seating.routes[party],
       proposals[party].waits,
     )
-    fair_seating_is_fair_plan(request, network, seating, proposals, party)
+    fair_seating_is_fair_plan(request, network, bookings, seating, proposals, party)
   }
 
   prove every party in 0..request.parties.size {
     blames_only_full_flights(request, proposals, party)
   } by {
-    blame_stays_right(request, network, seating, proposals, party)
+    blame_stays_right(request, network, bookings, seating, proposals, party)
   }
 
   prove every index, party in request.parties {
@@ -212,16 +214,19 @@ pub fn plan(request: Request) -> List<Proposal> fails Duplicate | BadBooking {
 fn explain_seating(
   network: Network,
   parties: [Party],
+  bookings: Bookings,
   seating: Seating,
   party: Int,
 ) -> Explanation {
-  proved require seating.is_sound(network, parties) and seating.is_fair_to(network, parties, party)
+  proved require seating.is_sound(network, parties, bookings)
+    and seating.is_fair_to(network, parties, bookings, party)
   proved require 0 <= party < parties.size
   claim is_true_reason(network, parties[party], seating.routes[party], result.reason)
-  claim blames_rightly(network, parties, seating, party, result.passed_over)
+  claim blames_rightly(network, parties, bookings, seating, party, result.passed_over)
   claim never panics
 
-  seats_open = seating.seats_open_to(network, parties, party)
+  spare = seating.seats_open_to(network, parties, bookings, party)
+  seats_open = with_held(spare, parties[party], bookings.by_party[party].held)
   explain(network, parties[party], seating.routes[party], seats_open)
 }
 

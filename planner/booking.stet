@@ -9,9 +9,47 @@ import ./timetable { Obstacle, Timetable }
 pub data Missed { flight: Text, obstacle: Obstacle }
 
 // A party that has no booking has no flights here.
-pub data Booking { flights: Route, missed: Missed? }
+pub data Booking {
+  flights: Route,
+  missed: Missed?,
+  // The flights on which the seats stay the party's own. That's all but a first one that it missed.
+  held: List<Size>,
+}
+
+pub data Bookings {
+  by_party: List<Booking>,
+  // The seats that each flight can give out, with those that are given up.
+  spare_seats: List<Int>,
+}
 
 pub fn Booking.stands(self) -> Bool { not @flights.is_empty() and @missed is none }
+
+// Whether these are bookings for the parties, on a timetable with this many flights.
+pub spec fn Bookings.fit(self, parties: [Party], flights: Int) -> Bool {
+  @by_party.size == parties.size
+    and @spare_seats.size == flights
+    and (every spare in @spare_seats { spare >= 0 })
+    and every booking in @by_party {
+      every index in booking.held { index < flights }
+    }
+}
+
+pub spec fn Bookings.holds(self, party: Int, flight: Int) -> Bool {
+  @by_party.get(party) is some(booking) and any index in booking.held { index == flight }
+}
+
+// Returns the seats on each flight as one party sees them, with room for it wherever it holds its
+// own.
+pub fn with_held(seats: [Int], party: Party, held: [Size]) -> List<Int> {
+  proved require every index in held { index < seats.size }
+  claim result.size == seats.size and every index, open in result {
+    open == if held.has(index) { party.seats() } else { seats[index] }
+  }
+
+  var seen = copy seats
+  for index in held { seen[index] = party.seats() }
+  seen
+}
 
 // A booking that can't be followed, so that a plan around it would be a guess.
 pub data BadBooking { party: Text, flaw: Flaw }
@@ -34,18 +72,24 @@ pub BadBooking is Shown {
   }
 }
 
-// Returns each party's booking.
-pub fn read_bookings(request: Request, timetable: Timetable) -> List<Booking> fails BadBooking {
+pub fn Bookings.new(request: Request, timetable: Timetable) -> Bookings fails BadBooking {
   proved require request.flights.all_distinct(flight => flight.id)
   claim succeeds == every party in request.parties { has_good_booking(request, party) }
 
   var positions = Map<Text, Size>()
   for index, flight in request.flights { positions[flight.id] = index }
 
-  request.parties.map(party => {
+  var by_party = List<Booking>()
+  var spare_seats = request.flights.map(flight => Int(flight.spare_seats))
+  for party in request.parties {
     flights = booked_route(request, positions, party)
-    Booking { flights, missed: first_missed(timetable, party, flights) }
-  })
+    missed = first_missed(timetable, party, flights)
+    gives_up = missed is some(first) and first.flight == party.booked[0]
+    if gives_up { spare_seats[flights[0]] += party.seats() }
+    by_party.push(Booking { flights, missed, held: if gives_up { flights[1..] } else { flights } })
+  }
+
+  Bookings { by_party, spare_seats }
 }
 
 fn booked_route(request: Request, positions: Map<Text, Size>, party: Party) -> Route

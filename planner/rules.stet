@@ -69,6 +69,23 @@ pub spec fn now_for(request: Request, party: Party) -> Moment {
   if booking_stands(request, party) { party.arrival.time } else { request.now }
 }
 
+// Whether this is the first flight of the party's booking, and the party can't make it.
+pub spec fn gives_up(request: Request, party: Party, flight: Str) -> Bool {
+  party.booked.size > 0 and party.booked[0] == flight and not makes_booked(request, party, 0)
+}
+
+// Whether the party's seats on the flight with this id are its own.
+pub spec fn holds(request: Request, party: Party, flight: Str) -> Bool {
+  (any id in party.booked { id == flight }) and not gives_up(request, party, flight)
+}
+
+// The seats that a flight has spare or given up.
+pub spec fn seats_to_give(request: Request, flight: Flight) -> Int {
+  flight.spare_seats + request.parties.sum(party => {
+    if gives_up(request, party, flight.id) { seats_for(party) } else { 0 }
+  })
+}
+
 // Whether just a broken booking has a missed flight, and it's the first that the party can't make.
 pub spec fn is_missed_rightly(request: Request, party: Party, missed: Missed?) -> Bool {
   some(first) = missed else return party.booked.size == 0 or booking_stands(request, party)
@@ -221,6 +238,13 @@ pub spec fn seats_on(proposal: Proposal, flight: Str) -> Int {
   if any leg in proposal.legs { leg.flight == flight } { proposal.seats } else { 0 }
 }
 
+// The same for the party at this position, but for seats that it already holds.
+pub spec fn new_seats_on(request: Request, proposals: [Proposal], party: Int, flight: Str) -> Int {
+  is_new = 0 <= party < min(request.parties.size, proposals.size)
+    and not holds(request, request.parties[party], flight)
+  if is_new { seats_on(proposals[party], flight) } else { 0 }
+}
+
 // Whether a party that leaves its hotel on time can get back to the airport and to its gate.
 pub spec fn is_back_in_time(
   times: [ConnectionTime],
@@ -290,15 +314,30 @@ pub spec fn could_take(request: Request, party: Party, route: [Size]) -> Bool {
   })
 }
 
-// The seats on a flight that went to other parties, whose priority is no lower than this one's.
-pub spec fn seats_ahead(parties: [Party], proposals: [Proposal], party: Int, flight: Str) -> Int {
+// The new seats on a flight that went to other parties, whose priority is no lower than this one's.
+pub spec fn seats_ahead(request: Request, proposals: [Proposal], party: Int, flight: Str) -> Int {
+  parties = request.parties
   range_list(0, parties.size).sum(other => {
     counts = 0 <= other < min(parties.size, proposals.size)
       and 0 <= party < parties.size
       and other != party
       and parties[other].priority >= parties[party].priority
-    if counts { seats_on(proposals[other], flight) } else { 0 }
+    if counts { new_seats_on(request, proposals, other, flight) } else { 0 }
   })
+}
+
+// Whether the party fits on the flight, in seats that are its own, empty or went to a lower
+// priority. Seats that another party holds are none of those.
+pub spec fn has_room_for(
+  request: Request,
+  proposals: [Proposal],
+  party: Int,
+  flight: Flight,
+) -> Bool {
+  request.parties.get(party) is some(asking)
+    and (holds(request, asking, flight.id)
+      or seats_ahead(request, proposals, party, flight.id) + seats_for(asking)
+        <= seats_to_give(request, flight))
 }
 
 // The length of a wait in microseconds, if it's spent in places inside the terminal.
@@ -352,15 +391,12 @@ pub spec fn is_as_kind(request: Request, party: Party, proposal: Proposal, route
   )
 }
 
-// Whether the party travels if any route has seats for it that are empty or went to a lower
-// priority. No such route may arrive sooner than its own, or as soon on fewer flights, or tie on
-// both with less time inside.
+// Whether the party travels if any route has such room for it. No such route may arrive sooner than
+// its own, or as soon on fewer flights, or tie on both with less time inside.
 pub spec fn is_treated_fairly(request: Request, proposals: [Proposal], party: Int) -> Bool {
   0 <= party < min(request.parties.size, proposals.size) and every route: List<Size> {
     is_open = could_take(request, request.parties[party], route) and every index in route {
-      flight = request.flights[index]
-      seats_ahead(request.parties, proposals, party, flight.id) + seats_for(request.parties[party])
-        <= flight.spare_seats
+      has_room_for(request, proposals, party, request.flights[index])
     }
 
     legs = proposals[party].legs
@@ -384,10 +420,7 @@ pub spec fn blames_only_full_flights(request: Request, proposals: [Proposal], pa
     and every route in proposals[party].passed_over {
       if route.obstacle is :too_few_seats {
         route.flights.has(route.blocked_flight) and any flight in request.flights {
-          flight.id == route.blocked_flight
-            and seats_ahead(request.parties, proposals, party, flight.id)
-                + seats_for(request.parties[party])
-              > flight.spare_seats
+          flight.id == route.blocked_flight and not has_room_for(request, proposals, party, flight)
         }
       }
     }

@@ -2,8 +2,8 @@
 
 part proofs/seating
 
-import ./booking { Booking }
-import ./choice { Choice }
+import ./booking { Bookings, with_held }
+import ./choice { Choice, fits }
 import ./comfort { is_as_good }
 import ./request { Party }
 import ./search { Network, Route }
@@ -15,28 +15,34 @@ pub data Seating {
   seats_left: List<Int>,
 }
 
-// The seats that one party takes on one flight.
-pub spec fn Seating.seats_taken(self, parties: [Party], party: Int, flight: Int) -> Int {
+// The spare seats that one party takes on one flight.
+pub spec fn Seating.seats_taken(
+  self,
+  parties: [Party],
+  bookings: Bookings,
+  party: Int,
+  flight: Int,
+) -> Int {
   is_aboard = 0 <= party < min(parties.size, @routes.size)
     and any index in @routes[party] { index == flight }
-  if is_aboard { parties[party].seats() } else { 0 }
+  if is_aboard and not bookings.holds(party, flight) { parties[party].seats() } else { 0 }
 }
 
-pub spec fn Seating.people_on(self, parties: [Party], flight: Int) -> Int {
-  range_list(0, parties.size).sum(party => @seats_taken(parties, party, flight))
+pub spec fn Seating.people_on(self, parties: [Party], bookings: Bookings, flight: Int) -> Int {
+  range_list(0, parties.size).sum(party => @seats_taken(parties, bookings, party, flight))
 }
 
 // Whether every route is workable, no flight is overfull, and the seats left are the free ones.
-pub spec fn Seating.is_sound(self, network: Network, parties: [Party]) -> Bool {
+pub spec fn Seating.is_sound(self, network: Network, parties: [Party], bookings: Bookings) -> Bool {
   flights = network.timetable.flights
   @routes.size == parties.size
     and @seats_left.size == flights.size
+    and bookings.fit(parties, flights.size)
     and (every index, route in @routes {
       route.size == 0 or network.is_workable(parties[index], route)
     })
-    and every index, flight in flights {
-      @seats_left[index] >= 0
-        and @people_on(parties, index) + @seats_left[index] == flight.spare_seats
+    and every index, spare in bookings.spare_seats {
+      @seats_left[index] >= 0 and @people_on(parties, bookings, index) + @seats_left[index] == spare
     }
 }
 
@@ -47,34 +53,59 @@ pub spec fn is_ahead(parties: [Party], other: Int, party: Int) -> Bool {
     and parties[other].priority >= parties[party].priority
 }
 
-// The people seated on a flight who belong to other parties, and whose priority is no lower.
-pub spec fn Seating.people_ahead(self, parties: [Party], party: Int, flight: Int) -> Int {
+// The people in spare seats on a flight who belong to other parties, and whose priority is no
+// lower.
+pub spec fn Seating.people_ahead(
+  self,
+  parties: [Party],
+  bookings: Bookings,
+  party: Int,
+  flight: Int,
+) -> Int {
   range_list(0, parties.size).sum(other => {
-    if is_ahead(parties, other, party) { @seats_taken(parties, other, flight) } else { 0 }
+    if is_ahead(parties, other, party) { @seats_taken(parties, bookings, other, flight) } else { 0 }
   })
 }
 
 pub spec fn Seating.are_open_to(
   self,
-  network: Network,
   parties: [Party],
+  bookings: Bookings,
   party: Int,
   seats: [Int],
 ) -> Bool {
-  seats.size == network.timetable.flights.size
-    and every index, flight in network.timetable.flights {
-      seats[index] == flight.spare_seats - @people_ahead(parties, party, index)
-    }
+  seats.size == bookings.spare_seats.size and every index, spare in bookings.spare_seats {
+    seats[index] == spare - @people_ahead(parties, bookings, party, index)
+  }
 }
 
-// Whether the party's route is as good as any whose seats are empty or went to a lower priority.
-pub spec fn Seating.is_fair_to(self, network: Network, parties: [Party], party: Int) -> Bool {
+// Whether the party fits on the flight, in seats that are its own, empty or went to a lower
+// priority.
+pub spec fn Seating.has_room_for(
+  self,
+  parties: [Party],
+  bookings: Bookings,
+  party: Int,
+  flight: Int,
+) -> Bool {
+  bookings.holds(party, flight)
+    or (0 <= party < parties.size
+      and bookings.spare_seats.get(flight) is some(spare)
+      and @people_ahead(parties, bookings, party, flight) + parties[party].seats() <= spare)
+}
+
+// Whether the party's route is as good as any that has such room for it.
+pub spec fn Seating.is_fair_to(
+  self,
+  network: Network,
+  parties: [Party],
+  bookings: Bookings,
+  party: Int,
+) -> Bool {
   opaque
   0 <= party < min(parties.size, @routes.size) and every rival: Route {
-    is_open = network.is_workable(parties[party], rival) and every index in rival {
-      @people_ahead(parties, party, index) + parties[party].seats()
-        <= network.timetable.flights[index].spare_seats
-    }
+    is_open = network.is_workable(parties[party], rival)
+      and every index in rival { @has_room_for(parties, bookings, party, index) }
 
     if is_open {
       @routes[party].size > 0 and is_as_good(network, parties[party], @routes[party], rival)
@@ -83,14 +114,14 @@ pub spec fn Seating.is_fair_to(self, network: Network, parties: [Party], party: 
 }
 
 // Each priority is settled before the next, so nobody is delayed for a party with a lower one.
-pub fn seat(network: Network, parties: [Party], bookings: [Booking]) -> Seating {
-  proved require bookings.size == parties.size
-  claim result.is_sound(network, parties)
-  claim every party, booking in bookings {
+pub fn seat(network: Network, parties: [Party], bookings: Bookings) -> Seating {
+  proved require bookings.fit(parties, network.timetable.flights.size)
+  claim result.is_sound(network, parties, bookings)
+  claim every party, booking in bookings.by_party {
     if booking.stands() {
       result.routes[party].size == 0
     } else {
-      result.is_fair_to(network, parties, party)
+      result.is_fair_to(network, parties, bookings, party)
     }
   }
 
@@ -98,30 +129,33 @@ pub fn seat(network: Network, parties: [Party], bookings: [Booking]) -> Seating 
 
   // Large parties go before small ones, which can fill the gaps that they leave.
   var order = List.filled_by(parties.size, index => index)
-  order.retain(index => not bookings[index].stands())
+  order.retain(index => not bookings.by_party[index].stands())
   order.sort_with((a, b) => rank(parties[a]) > rank(parties[b]))
 
   var seating = Seating {
     routes: List<Route>.filled(parties.size, []),
-    seats_left: network.timetable.flights.map(flight => Int(flight.spare_seats)),
+    seats_left: bookings.spare_seats,
   }
 
-  var choices = parties.map(party => Choice(network, party))
+  var choices = List.filled_by(parties.size, index => {
+    Choice(network, parties[index], bookings.by_party[index].held, bookings.spare_seats)
+  })
 
   // Every index is in range, but a proof can't tell which ones `chunks_by` asks about.
   groups = order.chunks_by(index => parties.get(index)?.priority)
   proof grouped_by_priority(parties, order)
   for at, equals in groups {
-    invariant seating.is_sound(network, parties) and are_for(choices, network, parties)
+    invariant seating.is_sound(network, parties, bookings)
+      and are_for(choices, network, parties, bookings)
     invariant every done in groups[..at] {
-      every party in done { seating.is_fair_to(network, parties, party) }
+      every party in done { seating.is_fair_to(network, parties, bookings, party) }
     }
 
     invariant every party, route in seating.routes {
       route.size == 0 or any done in groups[..at] { done.has(party) }
     }
 
-    seating = seat_equals(network, parties, edit choices, seating, equals)
+    seating = seat_equals(network, parties, bookings, edit choices, seating, equals)
   }
 
   seating
@@ -135,21 +169,24 @@ fn rank(party: Party) -> (Int, Int) { (party.priority, party.seats()) }
 fn seat_equals(
   network: Network,
   parties: [Party],
+  bookings: Bookings,
   edit choices: [Choice],
   before: Seating,
   equals: [Int],
 ) -> Seating {
-  proved require before.is_sound(network, parties) and before.is_ready_for(parties, equals)
-  proved require are_for(choices, network, parties)
-  claim are_for(choices, network, parties)
-  claim result.is_sound(network, parties) and result.has_seated(before, network, parties, equals)
+  proved require before.is_sound(network, parties, bookings)
+    and before.is_ready_for(parties, equals)
+  proved require are_for(choices, network, parties, bookings)
+  claim are_for(choices, network, parties, bookings)
+  claim result.is_sound(network, parties, bookings)
+    and result.has_seated(before, network, parties, bookings, equals)
 
   var order = copy equals, untried = copy equals
-  var best = seat_in_order(network, parties, edit choices, before, order)
+  var best = seat_in_order(network, parties, bookings, edit choices, before, order)
   while untried.find_where(party => best.routes[party].is_empty()) is some(at) {
     decreases untried.size
     invariant every party in untried { equals.has(party) }
-    invariant are_for(choices, network, parties)
+    invariant are_for(choices, network, parties, bookings)
     invariant order.all_distinct(turn => turn)
     invariant every party in 0..parties.size { order.has(party) == equals.has(party) }
     invariant every turn in order { 0 <= turn < parties.size }
@@ -157,10 +194,11 @@ fn seat_equals(
     // Those that have seats go to the back, since this try or a later one may strand them.
     hopeful = untried[at]
     untried = untried[at + 1..] + untried[..at]
-    if before.route_for(network, parties[hopeful]) is none { continue }
+    held = bookings.by_party[hopeful].held
+    if before.route_for(network, parties[hopeful], held) is none { continue }
 
     new_order = [hopeful] + order.filter(other => other != hopeful)
-    attempt = seat_in_order(network, parties, edit choices, before, new_order)
+    attempt = seat_in_order(network, parties, bookings, edit choices, before, new_order)
     if attempt.people_seated(parties) > best.people_seated(parties) {
       best = attempt
       order = new_order
@@ -174,20 +212,22 @@ fn seat_equals(
 fn seat_in_order(
   network: Network,
   parties: [Party],
+  bookings: Bookings,
   edit choices: [Choice],
   before: Seating,
   order: [Int],
 ) -> Seating {
-  proved require before.is_sound(network, parties) and before.is_ready_for(parties, order)
-  proved require are_for(choices, network, parties)
-  claim are_for(choices, network, parties)
-  claim result.is_sound(network, parties) and result.has_seated(before, network, parties, order)
+  proved require before.is_sound(network, parties, bookings) and before.is_ready_for(parties, order)
+  proved require are_for(choices, network, parties, bookings)
+  claim are_for(choices, network, parties, bookings)
+  claim result.is_sound(network, parties, bookings)
+    and result.has_seated(before, network, parties, bookings, order)
 
   var seating = copy before
   for at, turn in order {
-    invariant seating.has_seated(before, network, parties, order[..at])
+    invariant seating.has_seated(before, network, parties, bookings, order[..at])
 
-    seating.take_turn(network, parties, edit choices[turn], turn)
+    seating.take_turn(network, parties, bookings, edit choices[turn], turn)
   }
 
   seating
@@ -197,39 +237,43 @@ fn Seating.take_turn(
   edit self,
   network: Network,
   parties: [Party],
+  bookings: Bookings,
   edit choice: Choice,
   party: Int,
 ) {
-  proved require @is_sound(network, parties) and @is_ready_for(parties, [party])
-  proved require choice.is_for(network, parties[party])
-  claim choice.is_for(network, parties[party])
-  claim @is_sound(network, parties) and @has_seated(old self, network, parties, [party])
+  proved require @is_sound(network, parties, bookings) and @is_ready_for(parties, [party])
+  proved require choice.is_for(
+    network,
+    parties[party],
+    bookings.by_party[party].held,
+    bookings.spare_seats,
+  )
+  claim choice.is_for(network, parties[party], bookings.by_party[party].held, bookings.spare_seats)
+  claim @is_sound(network, parties, bookings)
+    and @has_seated(old self, network, parties, bookings, [party])
 
-  proof all_are_ahead(self, parties, party)
-  if choice.route_for(network, parties[party], @seats_left) is some(route) {
+  proof all_are_ahead(self, parties, bookings, party)
+  held = bookings.by_party[party].held
+  if choice.route_for(network, parties[party], held, bookings.spare_seats, @seats_left)
+      is some(route) {
     proof no_flight_twice(network, parties[party], route)
-    @board(parties, party, route)
-    proof stays_fair(old self, self, network, parties, party)
+    @board(parties, bookings, party, route)
+    proof stays_fair(old self, self, network, parties, bookings, party)
   }
 
-  prove @is_fair_to(network, parties, party) by {
+  prove @is_fair_to(network, parties, bookings, party) by {
     prove every rival: Route {
-      if network.is_workable(parties[party], rival) and every index in rival {
-        @people_ahead(parties, party, index) + parties[party].seats()
-          <= network.timetable.flights[index].spare_seats
-      } {
-        network.allows(parties[party], rival, :connections_and_seats(old @seats_left))
+      if every index in rival { @has_room_for(parties, bookings, party, index) } {
+        fits(parties[party], held, old @seats_left, rival)
       }
     }
   }
 }
 
-fn Seating.board(edit self, parties: [Party], party: Int, take route: Route) {
+fn Seating.board(edit self, parties: [Party], bookings: Bookings, party: Int, take route: Route) {
   proved require @routes.size == parties.size and 0 <= party < parties.size
-  proved require every index in route {
-    index < @seats_left.size and @seats_left[index] >= parties[party].seats()
-  }
-
+  proved require bookings.by_party.size == parties.size
+  proved require every index in route { index < @seats_left.size }
   proved require @routes[party].size == 0 and route.all_distinct(index => index)
   claim @routes.size == parties.size and @seats_left.size == (old @seats_left).size
   claim every index, now in @routes {
@@ -237,72 +281,85 @@ fn Seating.board(edit self, parties: [Party], party: Int, take route: Route) {
   }
 
   claim every flight, left in @seats_left {
-    taken = if any index in old route { index == flight } { parties[party].seats() } else { 0 }
+    taken = @seats_taken(parties, bookings, party, flight)
 
     left == (old @seats_left)[flight] - taken
-      and @people_on(parties, flight) == (old self).people_on(parties, flight) + taken
+      and @people_on(parties, bookings, flight)
+        == (old self).people_on(parties, bookings, flight) + taken
   }
 
   size = parties[party].seats()
+  held = bookings.by_party[party].held
   for step, index in route {
     invariant every flight, left in @seats_left {
       left
         == (old @seats_left)[flight]
-          - if any done in route[..step] { done == flight } { size } else { 0 }
+          - if route[..step].has(flight) and not held.has(flight) { size } else { 0 }
     }
 
-    @seats_left[index] -= size
+    if not held.has(index) { @seats_left[index] -= size }
   }
 
   @routes[party] = route
   prove every flight in 0..@seats_left.size {
-    @people_on(parties, flight) - @seats_taken(parties, party, flight)
-      == (old self).people_on(parties, flight) - (old self).seats_taken(parties, party, flight)
+    @people_on(parties, bookings, flight) - @seats_taken(parties, bookings, party, flight)
+      == (old self).people_on(parties, bookings, flight)
+        - (old self).seats_taken(parties, bookings, party, flight)
   } by {
     sum_differs_at(
       range_list(0, parties.size),
       party,
-      other => @seats_taken(parties, other, flight),
-      other => (old self).seats_taken(parties, other, flight),
+      other => @seats_taken(parties, bookings, other, flight),
+      other => (old self).seats_taken(parties, bookings, other, flight),
     )
   }
 }
 
-// Returns the seats on each flight that are empty, the party's own or given to a lower priority.
-pub fn Seating.seats_open_to(self, network: Network, parties: [Party], party: Int) -> List<Int> {
-  proved require @is_sound(network, parties) and 0 <= party < parties.size
-  claim @are_open_to(network, parties, party, result)
+// Returns the spare seats on each flight that are empty, or went to the party or a lower priority.
+pub fn Seating.seats_open_to(
+  self,
+  network: Network,
+  parties: [Party],
+  bookings: Bookings,
+  party: Int,
+) -> List<Int> {
+  proved require @is_sound(network, parties, bookings) and 0 <= party < parties.size
+  claim @are_open_to(parties, bookings, party, result)
   claim never panics
 
   var seats = copy @seats_left
   for other, route in @routes {
     invariant seats.size == @seats_left.size and every flight, open in seats {
-      open == @seats_left[flight] + @people_behind(parties, party, flight, other)
+      open == @seats_left[flight] + @people_behind(parties, bookings, party, flight, other)
     }
 
     if other != party and parties[other].priority >= parties[party].priority { continue }
 
     proof no_flight_twice(network, parties[other], route)
-    proof ahead_or_behind(self, parties, party, other + 1)
+    proof ahead_or_behind(self, parties, bookings, party, other + 1)
     size = parties[other].seats()
+    held = bookings.by_party[other].held
     spec before = seats
     for step, index in route {
       invariant seats.size == before.size and every flight, open in seats {
-        open == before[flight] + if any done in route[..step] { done == flight } { size } else { 0 }
+        open
+          == before[flight]
+            + if route[..step].has(flight) and not held.has(flight) { size } else { 0 }
       }
 
-      seats[index] += size
+      if not held.has(index) { seats[index] += size }
     }
   }
 
-  proof ahead_or_behind(self, parties, party, parties.size)
+  proof ahead_or_behind(self, parties, bookings, party, parties.size)
   seats
 }
 
-fn Seating.route_for(self, network: Network, party: Party) -> Route? {
+fn Seating.route_for(self, network: Network, party: Party, held: [Size]) -> Route? {
   proved require @seats_left.size == network.timetable.flights.size
+  proved require every index in held { index < @seats_left.size }
 
-  network.earliest(party, :connections_and_seats(@seats_left))
+  network.earliest(party, :connections_and_seats(with_held(@seats_left, party, held)))
 }
 
 pub fn Seating.people_seated(self, parties: [Party]) -> Int {

@@ -41,17 +41,19 @@ proof fn waits_add_up(network: Network, party: Party, start: Stop, route: [Size]
 proof fn fair_seating_is_fair_plan(
   request: Request,
   network: Network,
+  bookings: Bookings,
   seating: Seating,
   proposals: [Proposal],
   party: Int,
 ) {
   spec parties = request.parties
 
-  require network.is_for(request) and seating.is_sound(network, parties)
-  require proposals.size == parties.size and seating.is_fair_to(network, parties, party)
+  require network.is_for(request) and seating.is_sound(network, parties, bookings)
+  require proposals.size == parties.size and seating.is_fair_to(network, parties, bookings, party)
   require every at, flight in request.flights {
-    every index, proposal in proposals {
-      seats_on(proposal, flight.id) == seating.seats_taken(parties, index, at)
+    every index in 0..proposals.size {
+      new_seats_on(request, proposals, index, flight.id)
+        == seating.seats_taken(parties, bookings, index, at)
     }
   }
 
@@ -68,7 +70,8 @@ proof fn fair_seating_is_fair_plan(
   claim is_treated_fairly(request, proposals, party)
 
   prove every at, flight in request.flights {
-    seats_ahead(parties, proposals, party, flight.id) == seating.people_ahead(parties, party, at)
+    seats_ahead(request, proposals, party, flight.id)
+      == seating.people_ahead(parties, bookings, party, at)
   }
 
   prove every route: List<Size> {
@@ -81,6 +84,7 @@ proof fn fair_seating_is_fair_plan(
 spec fn blames_rightly(
   network: Network,
   parties: [Party],
+  bookings: Bookings,
   seating: Seating,
   party: Int,
   routes: [PassedOver],
@@ -88,9 +92,7 @@ spec fn blames_rightly(
   opaque
   0 <= party < parties.size and every route in routes {
     is_blamed_rightly(network, route, index => {
-      network.timetable.flights.get(index) is some(flight)
-        and seating.people_ahead(parties, party, index) + parties[party].seats()
-          > flight.spare_seats
+      not seating.has_room_for(parties, bookings, party, index)
     })
   }
 }
@@ -98,6 +100,7 @@ spec fn blames_rightly(
 proof fn blame_stays_right(
   request: Request,
   network: Network,
+  bookings: Bookings,
   seating: Seating,
   proposals: [Proposal],
   party: Int,
@@ -105,10 +108,11 @@ proof fn blame_stays_right(
   spec parties = request.parties
 
   require network.is_for(request) and proposals.size == parties.size and 0 <= party < parties.size
-  require blames_rightly(network, parties, seating, party, proposals[party].passed_over)
+  require blames_rightly(network, parties, bookings, seating, party, proposals[party].passed_over)
   require every at, flight in request.flights {
-    every index, proposal in proposals {
-      seats_on(proposal, flight.id) == seating.seats_taken(parties, index, at)
+    every index in 0..proposals.size {
+      new_seats_on(request, proposals, index, flight.id)
+        == seating.seats_taken(parties, bookings, index, at)
     }
   }
 

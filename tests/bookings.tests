@@ -5,8 +5,9 @@ import ../recovery { Refusal, plan, plan_json }
 import ../planner/booking { Missed }
 import ../planner/care { Hotel }
 import ../planner/proposal { Proposal }
-import ../planner/request { Airport, Flight, Party, Policy, Request }
-import ../planner/samples { at, flight, party, policy, request_with }
+import ../planner/reasons { PassedOver }
+import ../planner/request { Airport, ConnectionTime, Flight, Party, Policy, Request }
+import ../planner/samples { at, connection, flight, party, policy, request_with, with_infants }
 
 fn night(parties: [Party], flights: [Flight]) -> Request {
   Request { ..request_with(parties, flights), policy: Policy { ..policy(), max_flights: 2 } }
@@ -112,4 +113,86 @@ test "a missed flight is named for being cancelled, and then for the usual obsta
 
   given.flights[0].cancelled = true
   expect plan(given)[0].missed == Missed { flight: "QR3", obstacle: :cancelled }
+}
+
+test "seats on a first flight that's missed go to others in the same plan" {
+  kims = Party { ..party("Kim", 2), checked_bags: 0 }
+  moved = "earliest, missed QR3 too_soon_for_bags, release QR3, fly QR15"
+  expect summaries(night([raos(["QR3"]), kims], [qr3(), qr15()])) == [moved, "earliest, fly QR3"]
+
+  // An infant has no seat to give up.
+  with_infant = with_infants(Party { ..party("Rao", 1), checked_bags: 2, booked: ["QR3"] }, 1)
+  expect summaries(night([with_infant, kims], [qr3(), qr15()]))
+    == [moved, "earlier_routes_full, fly QR15"]
+}
+
+test "a party's other booked seats stay its own, and a higher priority can't have them" {
+  given = night([nassers(["QR1", "LH5"]), gold("ARN")], [qr1(), lh5(), qr9(5)])
+  expect summaries(given)
+    == ["earliest, missed QR1 too_soon_for_people, release QR1, fly QR9, hold LH5", "no_room"]
+  expect plan(given)[1].passed_over
+    .has(PassedOver { flights: ["QR9", "LH5"], blocked_flight: "LH5", obstacle: :too_few_seats })
+}
+
+test "held seats that go unused are only free once they're released" {
+  expect summaries(night([nassers(["QR1", "LH5"]), gold("ARN")], [qr1(), lh5(), qr9(3)]))
+    == ["no_room, missed QR1 too_soon_for_people, release QR1, release LH5", "no_room"]
+  expect summaries(night([nassers([]), gold("ARN")], [qr1(4), lh5(4), qr9(3)]))
+    == ["no_room", "earliest, fly QR9, fly LH5"]
+}
+
+test "a party whose later flight is cancelled still holds its first" {
+  family = nassers(["QR9", "LH5"])
+  flights = [qr9(), Flight { ..lh5(), cancelled: true }, lh7()]
+  moved = plan(night([family], flights))[0]
+  expect summary(moved) == "earliest, missed LH5 cancelled, release LH5, hold QR9, fly LH7"
+  expect moved.passed_over.is_empty()
+
+  expect summaries(night([family], flights[..2]))
+    == ["no_flights, missed LH5 cancelled, release QR9, release LH5"]
+}
+
+test "a later flight that's missed isn't given up, and can be reached another way" {
+  flights = [flight("late", "DOH", 200, "FRA", 590, 0), lh5(), qr9(5)]
+  expect summaries(night([nassers(["late", "LH5"]), gold("ARN")], flights))
+    == ["earliest, missed LH5 too_soon_for_people, release late, fly QR9, hold LH5", "no_room"]
+}
+
+test "a party that comes back round to the flight that it gave up needs spare seats there" {
+  // They land at a terminal from which there's no way to QR15's, but by way of IST.
+  var family = raos(["QR15"])
+  family.arrival.terminal = "B"
+  var flights = [
+    flight("out", "DOH", 60, "IST", 200),
+    flight("back", "IST", 300, "DOH", 500),
+    Flight { ..qr15(), spare_seats: 0 },
+  ]
+  flights[0].departure.terminal = "B"
+  var given = request_with([family], flights)
+  given.connection_times.push(ConnectionTime {
+    ..connection("DOH"),
+    from_terminal: "B",
+    to_terminal: "B",
+  })
+
+  missed = "missed QR15 no_connection_time"
+  expect summaries(given) == ["earliest, {missed}, fly out, fly back, hold QR15"]
+
+  given.parties.push(gold("LHR"))
+  expect summaries(given) == ["no_room, {missed}, release QR15", "earliest, fly QR15"]
+}
+
+test "a stranded party's try counts the seats that it holds" {
+  // The Alis take QR9 at first, though they could wait for the later flight to FRA.
+  parties = [party("Ali", 5, "FRA"), nassers(["QR1", "LH5"])]
+  flights = [qr1(), lh5(), qr9(5), flight("later", "DOH", 600, "FRA", 960)]
+  expect summaries(night(parties, flights)) == [
+    "earlier_routes_full, fly later",
+    "earliest, missed QR1 too_soon_for_people, release QR1, fly QR9, hold LH5",
+  ]
+}
+
+test "seats can be given up on a flight that has as many spare as a request can say" {
+  flights = [Flight { ..qr3(), spare_seats: 1 << 56 }]
+  expect summaries(night([raos(["QR3"]), gold("LHR")], flights))[1] == "earliest, fly QR3"
 }

@@ -20,27 +20,33 @@ spec fn Seating.has_seated(
   before: Seating,
   network: Network,
   parties: [Party],
+  bookings: Bookings,
   turns: [Int],
 ) -> Bool {
   @routes.size == before.routes.size and every party, route in @routes {
     if turns.has(party) {
-      @is_fair_to(network, parties, party)
+      @is_fair_to(network, parties, bookings, party)
     } else {
       route == before.routes[party]
-        and (not before.is_fair_to(network, parties, party) or @is_fair_to(network, parties, party))
+        and (not before.is_fair_to(network, parties, bookings, party)
+          or @is_fair_to(network, parties, bookings, party))
     }
   }
 }
 
-spec fn are_for(choices: [Choice], network: Network, parties: [Party]) -> Bool {
+spec fn are_for(choices: [Choice], network: Network, parties: [Party], bookings: Bookings) -> Bool {
   choices.size == parties.size
-    and every party, choice in choices { choice.is_for(network, parties[party]) }
+    and bookings.by_party.size == parties.size
+    and every party, choice in choices {
+      choice.is_for(network, parties[party], bookings.by_party[party].held, bookings.spare_seats)
+    }
 }
 
-proof fn all_are_ahead(seating: Seating, parties: [Party], party: Int) {
+proof fn all_are_ahead(seating: Seating, parties: [Party], bookings: Bookings, party: Int) {
   require seating.is_ready_for(parties, [party])
   claim every flight: Int {
-    seating.people_ahead(parties, party, flight) == seating.people_on(parties, flight)
+    seating.people_ahead(parties, bookings, party, flight)
+      == seating.people_on(parties, bookings, flight)
   }
 }
 
@@ -62,22 +68,25 @@ proof fn stays_fair(
   after: Seating,
   network: Network,
   parties: [Party],
+  bookings: Bookings,
   boarded: Int,
 ) {
   require before.routes.size == parties.size and after.routes.size == parties.size
   require 0 <= boarded < parties.size and before.routes[boarded].size == 0
   require every party, route in after.routes { party == boarded or route == before.routes[party] }
   claim every flight: Int {
-    after.people_ahead(parties, boarded, flight) == before.people_ahead(parties, boarded, flight)
+    after.people_ahead(parties, bookings, boarded, flight)
+      == before.people_ahead(parties, bookings, boarded, flight)
   }
 
   claim every party in 0..parties.size {
-    if party != boarded and before.is_fair_to(network, parties, party) {
-      after.is_fair_to(network, parties, party)
+    if party != boarded and before.is_fair_to(network, parties, bookings, party) {
+      after.is_fair_to(network, parties, bookings, party)
     }
   } by {
     prove every flight: Int {
-      after.people_ahead(parties, party, flight) >= before.people_ahead(parties, party, flight)
+      after.people_ahead(parties, bookings, party, flight)
+        >= before.people_ahead(parties, bookings, party, flight)
     }
   }
 }
@@ -116,22 +125,36 @@ proof fn grouped_by_priority(parties: [Party], order: [Int]) {
 }
 
 // The people on a flight who aren't ahead of the party, from the first `count` parties.
-spec fn Seating.people_behind(self, parties: [Party], party: Int, flight: Int, count: Int) -> Int {
+spec fn Seating.people_behind(
+  self,
+  parties: [Party],
+  bookings: Bookings,
+  party: Int,
+  flight: Int,
+  count: Int,
+) -> Int {
   range_list(0, count).sum(other => {
-    if is_ahead(parties, other, party) { 0 } else { @seats_taken(parties, other, flight) }
+    if is_ahead(parties, other, party) { 0 } else { @seats_taken(parties, bookings, other, flight) }
   })
 }
 
 // Everyone on a flight is either ahead of the party or not.
-proof fn ahead_or_behind(seating: Seating, parties: [Party], party: Int, count: Int) {
+proof fn ahead_or_behind(
+  seating: Seating,
+  parties: [Party],
+  bookings: Bookings,
+  party: Int,
+  count: Int,
+) {
   require 0 <= count <= parties.size
   claim every flight: Int {
-    seating.people_ahead(parties, party, flight)
-        + seating.people_behind(parties, party, flight, parties.size)
-      == seating.people_on(parties, flight)
+    seating.people_ahead(parties, bookings, party, flight)
+        + seating.people_behind(parties, bookings, party, flight, parties.size)
+      == seating.people_on(parties, bookings, flight)
   }
 
   claim every flight: Int {
-    seating.people_behind(parties, party, flight, count) <= seating.people_on(parties, flight)
+    seating.people_behind(parties, bookings, party, flight, count)
+      <= seating.people_on(parties, bookings, flight)
   }
 }
