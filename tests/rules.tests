@@ -4,8 +4,9 @@
 import json
 import random
 import ../recovery { plan, plan_json }
+import ../planner/booking { Missed }
 import ../planner/care { Wait }
-import ../planner/proposal { BagTransfer, Proposal }
+import ../planner/proposal { BagTransfer, Leg, Proposal }
 import ../planner/reasons { PassedOver, Reason }
 import ../planner/request {
   Airport, ConnectionTime, Flight, Party, Policy, Request, Stop, Traveler,
@@ -118,6 +119,38 @@ fn with_cancellations(take given: Request, seed: u32) -> Request {
   var rng = random.new(seed ^ 2)
   for edit flight in given.flights { flight.cancelled = rng.below(6) == 0 }
   given
+}
+
+// Returns one of those worlds some time after most of its parties were booked, with few seats
+// spare.
+fn booked_world(seed: u32) -> Request {
+  var given = [world(seed), rough_world(seed), tied_world(seed)][Int(seed) % 3]
+  var rng = random.new(seed ^ 3)
+  for index in 0..given.parties.size {
+    party = given.parties[index]
+    routes = match rng.below(4) {
+      0 => List<List<Flight>>()
+      1 => workable_routes(given, party)
+      2 => paper_routes(given, party)
+      else => every_route(given, party, party.arrival, 2, (from, to) => from.airport == to.airport)
+    }
+
+    if rng.choice(routes) is some(route) { given.parties[index].booked = ids_of(route) }
+  }
+
+  for edit flight in given.flights {
+    if rng.below(4) == 0 { flight.spare_seats = 0 }
+  }
+
+  if rng.below(2) == 0 { given.now += 30m * rng.below(12) }
+  if rng.below(4) == 0 { given.policy.max_flights = 1 + rng.below(2) }
+  if rng.below(2) == 0 { with_cancellations(given, seed) } else { given }
+}
+
+fn ids_of(route: [Flight]) -> List<Text> { route.map(flight => Text(flight.id)) }
+
+fn flights_with(given: Request, ids: [Text]) -> List<Flight> {
+  ids.flat_map(id => given.flights.filter(flight => flight.id == id))
 }
 
 // With only these, it takes three flights to get from DOH to LHR.
@@ -236,7 +269,46 @@ fn is_on(proposal: Proposal, flight: Flight) -> Bool {
   proposal.legs.any(leg => leg.flight == flight.id)
 }
 
-// Returns how many people the proposals put on a flight, from the parties that `counts` accepts.
+// Returns the request as it was when the party landed.
+fn at_landing(given: Request, party: Party) -> Request {
+  Request { ..given, now: party.arrival.time }
+}
+
+fn missed_by(given: Request, party: Party) -> Missed? {
+  var from = party.arrival
+  for step, flight in flights_with(given, party.booked) {
+    if flight.cancelled { return Missed { flight: flight.id, obstacle: :cancelled } }
+
+    as_of = if step == 0 { at_landing(given, party) } else { given }
+    var obstacle = obstacle_to(as_of, party, from, flight.departure)
+    if step == 0 and flight.departure.time < given.now and obstacle != :no_connection_time {
+      obstacle = :too_soon_for_people
+    }
+
+    if obstacle is some(found) { return Missed { flight: flight.id, obstacle: found } }
+    from = flight.arrival
+  }
+
+  none
+}
+
+fn keeps(given: Request, party: Party) -> Bool {
+  not party.booked.is_empty() and missed_by(given, party) is none
+}
+
+fn gives_up(given: Request, party: Party, flight: Flight) -> Bool {
+  party.booked.find(flight.id) == 0 and missed_by(given, party)?.flight == flight.id
+}
+
+fn holds(given: Request, party: Party, flight: Flight) -> Bool {
+  party.booked.has(flight.id) and not gives_up(given, party, flight)
+}
+
+fn seats_to_give(given: Request, flight: Flight) -> Int {
+  flight.spare_seats + given.parties.filter(party => gives_up(given, party, flight)).sum(seats_of)
+}
+
+// Returns how many people get new seats on a flight, from the parties that `counts` accepts.
 fn people_on(
   given: Request,
   proposals: [Proposal],
@@ -245,7 +317,8 @@ fn people_on(
 ) -> Int {
   var people = 0
   for index, party in given.parties {
-    if counts(party) and is_on(proposals[index], flight) { people += seats_of(party) }
+    is_new = is_on(proposals[index], flight) and not holds(given, party, flight)
+    if counts(party) and is_new { people += seats_of(party) }
   }
 
   people
@@ -257,7 +330,7 @@ fn is_open_to(given: Request, proposals: [Proposal], party: Party, flight: Fligh
     other.id != party.id and other.priority >= party.priority
   })
 
-  others + seats_of(party) <= flight.spare_seats
+  holds(given, party, flight) or others + seats_of(party) <= seats_to_give(given, flight)
 }
 
 fn check_route(given: Request, proposals: [Proposal], party: Party, proposal: Proposal) {
@@ -300,7 +373,7 @@ fn obstacle_to(given: Request, party: Party, from: Stop, to: Stop) -> Obstacle? 
 
 // Names the first change that the party can't make, or else the first flight that isn't open.
 fn blame(given: Request, proposals: [Proposal], party: Party, route: [Flight]) -> PassedOver {
-  flights = route.map(flight => Text(flight.id))
+  flights = ids_of(route)
   var from = party.arrival
   for flight in route {
     if obstacle_to(given, party, from, flight.departure) is some(obstacle) {
@@ -337,9 +410,7 @@ fn check_reasons(given: Request, proposals: [Proposal], party: Party, proposal: 
 
   expect proposal.reason == reason
 
-  listed = proposal.passed_over.map(other => {
-    other.flights.flat_map(id => given.flights.filter(flight => flight.id == id))
-  })
+  listed = proposal.passed_over.map(other => flights_with(given, other.flights))
 
   expect proposal.passed_over == listed.map(route => blame(given, proposals, party, route))
   expect listed.map(arrival_of).is_sorted()
@@ -435,6 +506,19 @@ fn check_bags(given: Request, party: Party, proposal: Proposal) {
   expect proposal.bag_transfers == transfers
 }
 
+fn check_booking(given: Request, party: Party, proposal: Proposal) {
+  flown = proposal.legs.map(leg => leg.flight)
+  expect proposal.missed == missed_by(given, party)
+  expect proposal.release == party.booked.filter(id => not flown.has(id))
+  expect proposal.legs.all(leg => leg.held == party.booked.has(leg.flight))
+  if keeps(given, party) {
+    expect proposal.reason == :keeps_booking and proposal.passed_over.is_empty()
+    expect proposal.legs.map(leg => (leg.flight, leg.departure, leg.arrival))
+      == flights_with(given, party.booked)
+        .map(flight => (Text(flight.id), flight.departure, flight.arrival))
+  }
+}
+
 fn checked_plan(given: Request) -> List<Proposal> {
   proposals = plan(given)
   expect proposals.size == given.parties.size
@@ -442,14 +526,20 @@ fn checked_plan(given: Request) -> List<Proposal> {
     proposal = proposals[index]
     expect proposal.party == party.id and proposal.seats == seats_of(party)
     expect proposal.infants == party.travelers.size - seats_of(party)
-    check_route(given, proposals, party, proposal)
-    check_reasons(given, proposals, party, proposal)
-    check_waits(given, party, proposal)
-    check_bags(given, party, proposal)
+    check_booking(given, party, proposal)
+    if keeps(given, party) {
+      check_waits(at_landing(given, party), party, proposal)
+      check_bags(at_landing(given, party), party, proposal)
+    } else {
+      check_route(given, proposals, party, proposal)
+      check_reasons(given, proposals, party, proposal)
+      check_waits(given, party, proposal)
+      check_bags(given, party, proposal)
+    }
   }
 
   for flight in given.flights {
-    expect people_on(given, proposals, flight, _ => true) <= flight.spare_seats
+    expect people_on(given, proposals, flight, _ => true) <= seats_to_give(given, flight)
   }
 
   proposals
@@ -459,6 +549,7 @@ test "any plan keeps the rules" (seed: u32) {
   _ = checked_plan(world(seed))
   _ = checked_plan(rough_world(seed))
   _ = checked_plan(tied_world(seed))
+  _ = checked_plan(booked_world(seed))
 }
 
 test "2,000 plans keep the rules, and between them reach every outcome" { check_worlds(world) }
@@ -491,6 +582,60 @@ test "in 1,500 plans, a cancelled flight is as good as unlisted" {
   }
 }
 
+test "3,000 plans around bookings keep the rules, and between them reach every outcome" {
+  var seen = Set<Text>()
+  for seed in 0..3_000 {
+    given = booked_world(u32(seed))
+    for proposal in checked_plan(given) {
+      if proposal.legs.size > given.policy.max_flights { seen.add("over the limit") }
+      missed = proposal.missed else continue
+      seen.extend([missed.obstacle.name, proposal.reason.name])
+      for leg in proposal.legs {
+        if leg.held {
+          seen.add(if leg.flight == missed.flight { "caught up" } else { "held" })
+        }
+      }
+    }
+  }
+
+  // That's 5 obstacles and 5 reasons for a broken booking, and the 3 above.
+  expect seen.size == 13
+}
+
+// Returns the request once the desk has booked the legs that aren't held, and made the releases.
+fn after_booking(take given: Request, proposals: [Proposal]) -> Request {
+  for edit flight in given.flights {
+    var spare = Int(flight.spare_seats)
+    for proposal in proposals {
+      if proposal.release.has(flight.id) { spare += proposal.seats }
+      if proposal.legs.any(leg => leg.flight == flight.id and not leg.held) {
+        spare -= proposal.seats
+      }
+    }
+
+    expect spare >= 0
+    flight.spare_seats = spare
+  }
+
+  for index, proposal in proposals {
+    given.parties[index].booked = proposal.legs.map(leg => leg.flight)
+  }
+
+  given
+}
+
+test "3,000 plans can be booked as they say, and then asking again moves nobody" {
+  for seed in 0..3_000 {
+    given = booked_world(u32(seed))
+    first = plan(given)
+    for index, again in plan(after_booking(given, first)) {
+      if first[index].legs.is_empty() { continue }
+      expect again.reason == :keeps_booking and again.release.is_empty()
+      expect again.legs == first[index].legs.map(leg => Leg { ..leg, held: true })
+    }
+  }
+}
+
 fn check_worlds(world_for: fn(u32) -> Request) {
   var seen = Set<Text>()
   for seed in 0..2_000 {
@@ -512,6 +657,7 @@ fn check_worlds(world_for: fn(u32) -> Request) {
 }
 
 test "the call in JSON gives the same plan" (seed: u32) {
-  given = rough_world(seed)
-  expect json.decode_strict<List<Proposal>>(plan_json(json.encode(given))) == plan(given)
+  for given in [rough_world(seed), booked_world(seed)] {
+    expect json.decode_strict<List<Proposal>>(plan_json(json.encode(given))) == plan(given)
+  }
 }

@@ -98,3 +98,12 @@ test "so do those of 5,000 worlds, in some of which several tries help" {
 
   expect with_several >= 10
 }
+
+test "parties that keep their bookings change nothing for the others" (seed: u32) {
+  given = world(seed)
+  keepers = given.flights.map(booked => {
+    Party { ..party("on {booked.id}", 3, booked.arrival.airport), booked: [booked.id] }
+  })
+
+  expect plan(Request { ..given, parties: keepers + given.parties })[keepers.size..] == plan(given)
+}
