@@ -32,7 +32,7 @@ pub data BagTransfer {
 
 pub data Proposal {
   party: Text,
-  // The seats to book on each leg, which is one for each traveler who isn't on a lap.
+  // The seats that it needs on each leg, which is one for each traveler who isn't on a lap.
   seats: Size,
   // The infants on laps, who have to be booked too.
   infants: Size,

@@ -83,7 +83,7 @@ pub data Policy {
 }
 
 pub data Request {
-  // No connection is counted as starting before this.
+  // No connection is counted as starting before this, but for those of a booking.
   now: Moment,
   parties: List<Party> = [],
   flights: List<Flight> = [],

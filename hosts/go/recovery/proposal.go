@@ -5,7 +5,7 @@ import "time"
 // Proposal is the plan for one party. Its times are in UTC.
 type Proposal struct {
 	Party string `json:"party"`
-	// Seats is how many to book on each leg, which is one for each traveler who isn't on a lap.
+	// Seats is how many they need on each leg, which is one for each traveler who isn't on a lap.
 	Seats int `json:"seats"`
 	// Infants is how many travel on laps, who have to be booked on each leg too.
 	Infants int `json:"infants"`
@@ -18,6 +18,17 @@ type Proposal struct {
 	Reason       Reason        `json:"reason"`
 	// PassedOver has routes that would have arrived sooner, earliest first.
 	PassedOver []PassedOver `json:"passed_over"`
+	// Missed is nil unless the party has a booking that's broken.
+	Missed *Missed `json:"missed,omitempty"`
+	// Release has the booked flights that aren't on the route, in booked order. Release them before
+	// booking anyone, since new bookings may need those seats.
+	Release []string `json:"release"`
+}
+
+// Missed is the first flight of a booking that the party can't take.
+type Missed struct {
+	Flight   string   `json:"flight"`
+	Obstacle Obstacle `json:"obstacle"`
 }
 
 // Leg is one flight of a route.
@@ -25,6 +36,8 @@ type Leg struct {
 	Flight    string `json:"flight"`
 	Departure Stop   `json:"departure"`
 	Arrival   Stop   `json:"arrival"`
+	// Held means that it's in the party's booking, and needn't be booked again.
+	Held bool `json:"held"`
 }
 
 // BagTransfer is a party's checked bags, to be moved from the flight that they came on to the next.
@@ -83,6 +96,8 @@ const (
 type Reason string
 
 const (
+	// KeepsBooking means that the party's booking stands, so no other route was looked for.
+	KeepsBooking Reason = "keeps_booking"
 	// Earliest means that no route that the party could make arrives sooner.
 	Earliest Reason = "earliest"
 	// EarlierRoutesFull means that one does, but hasn't room for the whole party.
@@ -106,6 +121,9 @@ type PassedOver struct {
 type Obstacle string
 
 const (
+	// Cancelled is only said of a booked flight.
+	Cancelled Obstacle = "cancelled"
+
 	NoConnectionTime Obstacle = "no_connection_time"
 	NeedsEntry       Obstacle = "needs_entry"
 	TooSoonForPeople Obstacle = "too_soon_for_people"

@@ -63,7 +63,7 @@ func TestRoute(t *testing.T) {
 	proposal := mustPlan(t, sample())[0]
 	expectEqual(t, proposal.Party, "Rao")
 	expectEqual(t, proposal.Seats, 2)
-	expectEqual(t, proposal.Legs, []Leg{{"QR3", Stop{"DOH", "", at(600)}, Stop{"LHR", "4", at(1020)}}})
+	expectEqual(t, proposal.Legs, []Leg{{"QR3", Stop{"DOH", "", at(600)}, Stop{"LHR", "4", at(1020)}, false}})
 	expectEqual(t, proposal.BagTransfers, []BagTransfer{
 		{3, "QR3", Stop{"DOH", "", at(0)}, Stop{"DOH", "", at(600)}, 540},
 	})
@@ -260,6 +260,7 @@ func TestTextIsNeverChanged(t *testing.T) {
 	var request Request
 	texts := func() []reflect.Value {
 		request = sample()
+		request.Parties[0].Booked = []string{"QR3"}
 		return textsIn(reflect.ValueOf(&request).Elem())
 	}
 

@@ -7,7 +7,7 @@ import "time"
 
 // Request is everything that one plan is made from.
 type Request struct {
-	// No connection is counted as starting before Now.
+	// No connection is counted as starting before Now, but for those of a booking.
 	Now             time.Time        `json:"now,omitzero"`
 	Parties         []Party          `json:"parties,omitempty"`
 	Flights         []Flight         `json:"flights,omitempty"`
@@ -30,7 +30,7 @@ type Flight struct {
 	Departure  Stop   `json:"departure"`
 	Arrival    Stop   `json:"arrival"`
 	SpareSeats int    `json:"spare_seats"`
-	// Nobody is routed on a flight that's Cancelled.
+	// Nobody is routed on a flight that's Cancelled. Keep it listed while a party is booked on it.
 	Cancelled bool `json:"cancelled"`
 }
 
@@ -56,6 +56,9 @@ type Party struct {
 	ExtraMinutes int `json:"extra_minutes"`
 	// Parties with a higher Priority choose first.
 	Priority int `json:"priority"`
+	// Booked has the IDs of the onward flights on which they hold their seats, in order. Those seats
+	// aren't among a flight's SpareSeats. If it's empty, they need new seats.
+	Booked []string `json:"booked,omitempty"`
 }
 
 // ConnectionTime is the least time from landing at one terminal to leaving from another, or from

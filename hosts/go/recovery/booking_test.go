@@ -1,0 +1,38 @@
+package recovery
+
+import (
+	"errors"
+	"strings"
+	"testing"
+)
+
+func TestBookingThatStands(t *testing.T) {
+	request := sample()
+	request.Parties[0].Booked = []string{"QR3"}
+	request.Flights[0].SpareSeats, request.Flights[1].SpareSeats = 9, 0
+	proposal := mustPlan(t, request)[0]
+	expectEqual(t, proposal.Reason, KeepsBooking)
+	expectEqual(t, proposal.Legs, []Leg{{"QR3", Stop{"DOH", "", at(600)}, Stop{"LHR", "4", at(1020)}, true}})
+	expectEqual(t, proposal.Missed, nil)
+	expectEqual(t, proposal.Release, []string{})
+}
+
+func TestBookingOnCancelledFlight(t *testing.T) {
+	request := sample()
+	request.Parties[0].Booked = []string{"QR1"}
+	request.Flights[0].Cancelled = true
+	proposal := mustPlan(t, request)[0]
+	expectEqual(t, proposal.Reason, Earliest)
+	expectEqual(t, proposal.Legs, mustPlan(t, sample())[0].Legs)
+	expectEqual(t, proposal.Missed, &Missed{"QR1", Cancelled})
+	expectEqual(t, proposal.Release, []string{"QR1"})
+}
+
+func TestBadBooking(t *testing.T) {
+	request := sample()
+	request.Parties[0].Booked = []string{"QR99"}
+	_, err := Plan(request)
+	if !errors.Is(err, ErrBadRequest) || !strings.Contains(err.Error(), "party Rao has flight QR99") {
+		t.Errorf("got %v, want a bad request that names the party and the flight", err)
+	}
+}
