@@ -13,15 +13,13 @@ var defaults = map[string]any{
 	"parties": []any{}, "flights": []any{}, "connection_times": []any{}, "may_enter_at": []any{},
 	"terminal": "", "from_terminal": "", "to_terminal": "",
 	"extra_minutes": 0, "priority": 0, "needs_entry": false, "on_lap": false,
+	"booked": []any{}, "cancelled": false,
 }
 
-// eachField runs a test on every field of the sample, at any depth. The test may change the field's
+// eachField runs a test on every field of the samples, at any depth. The test may change the field's
 // object, and `input` returns the whole request as it then stands.
 func eachField(t *testing.T, test func(t *testing.T, object map[string]any, name string, input func() string)) {
 	var request any
-	if err := json.Unmarshal([]byte(sample(t)), &request); err != nil {
-		t.Fatal(err)
-	}
 	input := func() string {
 		text, _ := json.Marshal(request)
 		return string(text)
@@ -44,7 +42,12 @@ func eachField(t *testing.T, test func(t *testing.T, object map[string]any, name
 			}
 		}
 	}
-	visit(request)
+	for _, name := range samples {
+		if err := json.Unmarshal([]byte(testData(t, name+".json")), &request); err != nil {
+			t.Fatal(err)
+		}
+		visit(request)
+	}
 }
 
 func TestNoFieldIsGuessed(t *testing.T) {
@@ -60,6 +63,11 @@ func TestNoFieldIsGuessed(t *testing.T) {
 		}
 
 		object[name] = meaning
+		if name == "flights" && strings.Contains(without, `"booked"`) {
+			expectRefusal(t, without, "isn't listed")
+			expectRefusal(t, input(), "isn't listed")
+			return
+		}
 		if got, want := sheetFor(t, without), sheetFor(t, input()); got != want {
 			t.Errorf("got\n%s\nwant\n%s", got, want)
 		}

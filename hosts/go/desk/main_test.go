@@ -6,14 +6,14 @@ import (
 	"testing"
 )
 
-func TestWorkSheet(t *testing.T) {
-	want, err := os.ReadFile("testdata/doha.txt")
-	if err != nil {
-		t.Fatal(err)
-	}
+// Nobody has a booking in the first, and most do in the second.
+var samples = []string{"doha", "booked"}
 
-	if got := sheetFor(t, sample(t)); got != string(want) {
-		t.Errorf("got\n%s\nwant\n%s", got, want)
+func TestWorkSheet(t *testing.T) {
+	for _, name := range samples {
+		if got, want := sheetFor(t, testData(t, name+".json")), testData(t, name+".txt"); got != want {
+			t.Errorf("got\n%s\nwant\n%s", got, want)
+		}
 	}
 }
 
@@ -28,9 +28,11 @@ func TestBadInputPrintsNoSheet(t *testing.T) {
 	}
 }
 
-func sample(t *testing.T) string {
+func sample(t *testing.T) string { return testData(t, "doha.json") }
+
+func testData(t *testing.T, name string) string {
 	t.Helper()
-	text, err := os.ReadFile("testdata/doha.json")
+	text, err := os.ReadFile("testdata/" + name)
 	if err != nil {
 		t.Fatal(err)
 	}

@@ -9,6 +9,7 @@ import (
 )
 
 var reasons = map[recovery.Reason]string{
+	recovery.KeepsBooking:      "they keep their booking",
 	recovery.Earliest:          "the earliest route that they can make",
 	recovery.EarlierRoutesFull: "earlier routes haven't room for the whole party",
 	recovery.NoRoom:            "STRANDED, as no route has room for the whole party",
@@ -17,6 +18,7 @@ var reasons = map[recovery.Reason]string{
 }
 
 var obstacles = map[recovery.Obstacle]string{
+	recovery.Cancelled:        "is cancelled",
 	recovery.NoConnectionTime: "has no known connection time",
 	recovery.NeedsEntry:       "is beyond passport control",
 	recovery.TooSoonForPeople: "leaves too soon to reach",
@@ -24,11 +26,22 @@ var obstacles = map[recovery.Obstacle]string{
 	recovery.TooFewSeats:      "has too few seats",
 }
 
+// totals counts people, with their care and bags.
+type totals struct {
+	routed, stranded, meals, rooms, places, bags int
+}
+
+func (t totals) work() string {
+	return fmt.Sprintf("%s, %s, %s, %s", count(t.meals, "meal"), count(t.rooms, "hotel room"),
+		count(t.places, "terminal place"), count(t.bags, "bag move"))
+}
+
 // sheet is a work sheet that's being written, with its running totals.
 type sheet struct {
 	strings.Builder
-	zone                                         *time.Location
-	routed, stranded, meals, rooms, places, bags int
+	zone *time.Location
+	// Those who keep a booking are counted apart, as their care and bags may be arranged already.
+	keeping, others totals
 }
 
 // workSheet shows every time on the desk's own clock, which is that of the request's Now.
@@ -36,38 +49,61 @@ func workSheet(request recovery.Request, proposals []recovery.Proposal) string {
 	_, offset := request.Now.Zone()
 	s := &sheet{zone: time.FixedZone("", offset)}
 	fmt.Fprintf(s, "All times are UTC%s.\n", request.Now.Format("-07:00"))
+	s.addReleases(proposals)
 	for index, proposal := range proposals {
 		s.addParty(request.Parties[index], proposal)
 	}
-	fmt.Fprintf(s, "\nPeople: %d routed, %d stranded\n", s.routed, s.stranded)
-	fmt.Fprintf(s, "To arrange: %s, %s, %s, %s\n", count(s.meals, "meal"), count(s.rooms, "hotel room"),
-		count(s.places, "terminal place"), count(s.bags, "bag move"))
+	fmt.Fprintf(s, "\nPeople: %d routed, %d stranded\n", s.others.routed, s.others.stranded)
+	fmt.Fprintf(s, "To arrange: %s\n", s.others.work())
+	if s.keeping.routed > 0 {
+		fmt.Fprintf(s, "\nOther people, who keep a booking: %d\n", s.keeping.routed)
+		fmt.Fprintf(s, "May be arranged already: %s\n", s.keeping.work())
+	}
 	return s.String()
 }
 
-func (s *sheet) addParty(party recovery.Party, proposal recovery.Proposal) {
-	size := fmt.Sprint(proposal.Seats)
-	if proposal.Infants > 0 {
-		size += " + " + count(proposal.Infants, "infant")
+func (s *sheet) addReleases(proposals []recovery.Proposal) {
+	heading := "\nRelease these first, since new bookings may need the seats:\n"
+	for _, proposal := range proposals {
+		for _, flight := range proposal.Release {
+			s.WriteString(heading)
+			heading = ""
+			s.line(flight, "%s (%s)", proposal.Party, size(proposal))
+		}
 	}
-	fmt.Fprintf(s, "\n%s (%s) to %s: %s\n", party.ID, size, party.Destination, reasons[proposal.Reason])
+}
+
+func size(proposal recovery.Proposal) string {
+	if proposal.Infants > 0 {
+		return fmt.Sprintf("%d + %s", proposal.Seats, count(proposal.Infants, "infant"))
+	}
+	return fmt.Sprint(proposal.Seats)
+}
+
+func (s *sheet) addParty(party recovery.Party, proposal recovery.Proposal) {
+	total := &s.others
+	if proposal.Reason == recovery.KeepsBooking {
+		total = &s.keeping
+	}
+	fmt.Fprintf(s, "\n%s (%s) to %s: %s\n", party.ID, size(proposal), party.Destination, reasons[proposal.Reason])
 	if len(proposal.Legs) == 0 {
-		s.stranded += proposal.Seats + proposal.Infants
+		total.stranded += proposal.Seats + proposal.Infants
 	} else {
-		s.routed += proposal.Seats + proposal.Infants
+		total.routed += proposal.Seats + proposal.Infants
 	}
 
+	if missed := proposal.Missed; missed != nil {
+		s.line("missed", "%s, which %s", missed.Flight, obstacles[missed.Obstacle])
+	}
 	for step, wait := range proposal.Waits {
-		s.addCare(wait)
+		s.addCare(wait, total)
 		if step < len(proposal.BagTransfers) {
 			move := proposal.BagTransfers[step]
-			s.bags += move.Bags
+			total.bags += move.Bags
 			s.line("bags", "%d onto %s at %s, with %d min to spare", move.Bags, move.ToFlight, move.To.Airport, move.SpareMinutes)
 		}
 		if step < len(proposal.Legs) {
-			leg := proposal.Legs[step]
-			s.line("fly", "%s from %s %s to %s %s", leg.Flight,
-				leg.Departure.Airport, s.clock(leg.Departure.Time), leg.Arrival.Airport, s.clock(leg.Arrival.Time))
+			s.addLeg(proposal.Legs[step])
 		}
 	}
 	for _, other := range proposal.PassedOver {
@@ -75,11 +111,20 @@ func (s *sheet) addParty(party recovery.Party, proposal recovery.Proposal) {
 	}
 }
 
-func (s *sheet) addCare(wait recovery.Wait) {
+func (s *sheet) addLeg(leg recovery.Leg) {
+	held := ""
+	if leg.Held {
+		held = ", already held"
+	}
+	s.line("fly", "%s from %s %s to %s %s%s", leg.Flight,
+		leg.Departure.Airport, s.clock(leg.Departure.Time), leg.Arrival.Airport, s.clock(leg.Arrival.Time), held)
+}
+
+func (s *sheet) addCare(wait recovery.Wait, total *totals) {
 	shelter := wait.Shelter
-	s.meals += wait.Meals
-	s.rooms += shelter.Rooms
-	s.places += shelter.Places
+	total.meals += wait.Meals
+	total.rooms += shelter.Rooms
+	total.places += shelter.Places
 
 	if wait.Meals > 0 {
 		s.line("meals", "%d at %s", wait.Meals, wait.Airport)
