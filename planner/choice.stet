@@ -8,7 +8,10 @@ import ./search { Network, Route }
 
 // The best route if just the flights in `full` have filled up. So it's the one to take whenever
 // those are full and it has room, whatever has happened on other flights.
-pub type Choice { full: List<Size>, route: Route? }
+pub type Choice { is_made: Bool, full: List<Size>, route: Route? }
+
+// The first search waits for the party's turn, which never comes if it keeps its booking.
+pub fn Choice.unmade() -> Choice { Choice { is_made: false, full: [], route: none } }
 
 // Whether the party holds its seats on each flight of the route, or fits in those that are there.
 pub spec fn fits(party: Party, held: [Size], seats: [Int], route: [Size]) -> Bool {
@@ -26,6 +29,7 @@ pub spec fn Choice.is_for(
   held: [Size],
   spare: [Int],
 ) -> Bool {
+  if not @is_made { return true }
   (if @route is some(route) { network.is_workable(party, route) } else { true })
     and (every index in @full {
       index < network.timetable.flights.size and not held.has(index)
@@ -48,7 +52,7 @@ pub fn Choice.new(
   proved require spare.size == network.timetable.flights.size
   proved require every index in held { index < spare.size }
   proved require every index in full { index < spare.size and not held.has(index) }
-  claim result.is_for(network, party, held, spare)
+  claim result.is_made and result.is_for(network, party, held, spare)
 
   var seats = with_held(spare, party, held)
   spec before = seats
@@ -59,7 +63,7 @@ pub fn Choice.new(
     seats[index] = 0
   }
 
-  Choice { full, route: best_route(network, party, seats) }
+  Choice { is_made: true, full, route: best_route(network, party, seats) }
 }
 
 // Returns the best route that has room for the whole party.
@@ -86,6 +90,7 @@ pub fn Choice.route_for(
     }
   }
 
+  if not @is_made { self = Choice(network, party, held, spare) }
   if not @still_applies(party, held, seats_left) {
     // One search learns one more reason why the party can't do better. Learning them all at once
     // could take hundreds, which would be wasted if there were few tries.

@@ -137,9 +137,7 @@ pub fn seat(network: Network, parties: [Party], bookings: Bookings) -> Seating {
     seats_left: bookings.spare_seats,
   }
 
-  var choices = List.filled_by(parties.size, index => {
-    Choice(network, parties[index], bookings.by_party[index].held, bookings.spare_seats)
-  })
+  var choices = parties.map(_ => Choice.unmade())
 
   // Every index is in range, but a proof can't tell which ones `chunks_by` asks about.
   groups = order.chunks_by(index => parties.get(index)?.priority)

@@ -3,6 +3,7 @@ package recovery
 import (
 	"fmt"
 	"math/rand"
+	"slices"
 	"testing"
 	"time"
 )
@@ -158,5 +159,67 @@ func TestManyTiesAreCheap(t *testing.T) {
 	t.Logf("took %v with time inside, and %v without", withTies, without)
 	if withTies > 20*without {
 		t.Error("the ties took over 20 times as long as the rest")
+	}
+}
+
+// book does what the proposals say, and returns the request that the desk would then make.
+func book(request Request, proposals []Proposal) Request {
+	request.Parties, request.Flights = slices.Clone(request.Parties), slices.Clone(request.Flights)
+	taken := map[string]int{}
+	for index, proposal := range proposals {
+		request.Parties[index].Booked = nil
+		for _, flight := range proposal.Release {
+			taken[flight] -= proposal.Seats
+		}
+		for _, leg := range proposal.Legs {
+			request.Parties[index].Booked = append(request.Parties[index].Booked, leg.Flight)
+			if !leg.Held {
+				taken[leg.Flight] += proposal.Seats
+			}
+		}
+	}
+	for index, flight := range request.Flights {
+		request.Flights[index].SpareSeats -= taken[flight.ID]
+	}
+	return request
+}
+
+func TestCancellingFlightsMovesJustTheirPeople(t *testing.T) {
+	request := busyHub(600, 5, 6)
+	request = book(request, mustPlan(t, request))
+	cancelled := map[string]bool{}
+	for index := 0; index < len(request.Flights); index += 10 {
+		request.Flights[index].Cancelled = true
+		cancelled[request.Flights[index].ID] = true
+	}
+
+	proposals, moved := mustPlan(t, request), 0
+	for index, party := range request.Parties {
+		if slices.ContainsFunc(party.Booked, func(flight string) bool { return cancelled[flight] }) {
+			expectEqual(t, proposals[index].Missed.Obstacle, Cancelled)
+			moved++
+		} else if len(party.Booked) > 0 {
+			expectEqual(t, proposals[index].Reason, KeepsBooking)
+		}
+	}
+	if moved == 0 {
+		t.Error("nobody was on a cancelled flight")
+	}
+
+	// This would be refused if a flight were left with fewer than no seats.
+	mustPlan(t, book(request, proposals))
+}
+
+func TestNoRouteIsSoughtForThoseWhoKeepABooking(t *testing.T) {
+	request := busyHub(3000, 1, 100_000)
+	started := time.Now()
+	proposals := mustPlan(t, request)
+	without := time.Since(started)
+	booked := book(request, proposals)
+	withBookings := min(timePlan(t, booked), timePlan(t, booked), timePlan(t, booked))
+
+	t.Logf("took %v with bookings, and %v without", withBookings, without)
+	if withBookings > without/4 {
+		t.Error("keeping the bookings took over a quarter as long as finding them")
 	}
 }
