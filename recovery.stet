@@ -3,18 +3,19 @@
 part proofs/recovery
 
 import json
-import ./planner/booking { BadBooking, Bookings, with_held }
+import ./planner/booking { BadBooking, Bookings, add_people, can_be_kept, with_held }
 import ./planner/care { Wait, meals_for }
 import ./planner/comfort { inside_after }
 import ./planner/proposal { Proposal, propose }
 import ./planner/reasons { Explanation, PassedOver, explain, is_blamed_rightly, is_true_reason }
 import ./planner/request { Duplicate, Party, Request, Stop }
 import ./planner/rules {
-  all_may_enter, blames_only_full_flights, booking_stands, is_missed_rightly, now_for,
-  settles_booking, could_take, has_every_wait, has_good_booking, has_true_reason, is_back_in_time,
-  is_cared_for, is_sheltered_between, is_stranded_wait, is_treated_fairly, is_unambiguous,
-  is_workable, moves_every_bag, seats_ahead, seats_for, new_seats_on, seats_to_give, has_room_for,
-  time_inside_between, time_inside_during, works_on_paper,
+  all_may_enter, are_still_to_leave, blames_only_full_flights, booking_stands, could_take,
+  has_every_wait, has_good_booking, has_room_for, has_true_reason, holds, is_back_in_time,
+  is_cared_for, is_missed_rightly, is_sheltered_between, is_stranded_wait, is_treated_fairly,
+  is_unambiguous, is_workable, keeps_booking, moves_every_bag, new_seats_on, now_for, seats_ahead,
+  seats_for, seats_to_give, settles_booking, time_inside_between, time_inside_during,
+  works_on_paper,
 }
 import ./planner/search { Network }
 import ./planner/seating { Seating, seat }
@@ -27,7 +28,7 @@ pub fn plan(request: Request) -> List<Proposal> fails Duplicate | BadBooking {
       and every party in request.parties { has_good_booking(request, party) })
 
   // Every call ends with a plan or a refusal, unless a count of meals or people overflows.
-  claim never panics except [meals_for, Seating.people_seated]
+  claim never panics except [meals_for, add_people, Seating.people_seated]
   claim terminates
 
   // Each party gets one answer, for all of its travelers, with a route that they can really take.
@@ -51,11 +52,7 @@ pub fn plan(request: Request) -> List<Proposal> fails Duplicate | BadBooking {
   // A party whose booking stands keeps exactly those flights.
   claim if succeeds {
     result.size == request.parties.size and every index, party in request.parties {
-      if booking_stands(request, party) {
-        result[index].legs.size == party.booked.size
-          and (every step, leg in result[index].legs { leg.flight == party.booked[step] })
-          and result[index].passed_over.is_empty()
-      }
+      if booking_stands(request, party) { keeps_booking(party, result[index]) }
     }
   }
 
@@ -67,13 +64,9 @@ pub fn plan(request: Request) -> List<Proposal> fails Duplicate | BadBooking {
     }
   }
 
-  // Nobody is routed on a cancelled flight.
+  // Nobody is routed on a cancelled flight, or on one that has left.
   claim if succeeds {
-    every flight in request.flights {
-      every proposal in result {
-        every leg in proposal.legs { not (flight.cancelled and leg.flight == flight.id) }
-      }
-    }
+    every proposal in result { are_still_to_leave(request, proposal.legs) }
   }
 
   // Nobody is stranded, delayed or kept inside for longer, while seats that would serve them are
@@ -165,34 +158,14 @@ pub fn plan(request: Request) -> List<Proposal> fails Duplicate | BadBooking {
   seating = seat(network, request.parties, bookings)
 
   proposals = List.filled_by(request.parties.size, index => {
-    party = request.parties[index]
-    booking = bookings.by_party[index]
-    if booking.stands() {
-      why = Explanation { reason: :keeps_booking, passed_over: [] }
-      return propose(network, request.policy, party, booking, booking.flights, why)
-    }
-
-    why = explain_seating(network, request.parties, bookings, seating, index)
-    propose(network, request.policy, party, booking, seating.routes[index], why)
+    proposal_for(request, network, bookings, seating, index)
   })
 
-  // Ids are unique, so counting a flight's seats by its id is the same as by its position.
-  prove every at, flight in request.flights {
-    every index in 0..proposals.size {
-      new_seats_on(request, proposals, index, flight.id)
-        == seating.seats_taken(request.parties, bookings, index, at)
-    }
-  }
-
-  prove every party in 0..request.parties.size { is_treated_fairly(request, proposals, party) } by {
-    waits_add_up(
-      network,
-      request.parties[party],
-      request.parties[party].arrival,
-      seating.routes[party],
-      proposals[party].waits,
-    )
-    fair_seating_is_fair_plan(request, network, bookings, seating, proposals, party)
+  proof same_seats(request, network, bookings, seating, proposals)
+  prove every index, party in request.parties {
+    if not booking_stands(request, party) { is_treated_fairly(request, proposals, index) }
+  } by {
+    fair_seating_is_fair_plan(request, network, bookings, seating, proposals, index)
   }
 
   prove every party in 0..request.parties.size {
@@ -201,13 +174,36 @@ pub fn plan(request: Request) -> List<Proposal> fails Duplicate | BadBooking {
     blame_stays_right(request, network, bookings, seating, proposals, party)
   }
 
-  prove every index, party in request.parties {
-    has_true_reason(request, party, proposals[index])
-  } by {
-    reason_stays_true(request, network, party, seating.routes[index], proposals[index])
+  proposals
+}
+
+fn proposal_for(
+  request: Request,
+  network: Network,
+  bookings: Bookings,
+  seating: Seating,
+  index: Int,
+) -> Proposal {
+  proved require 0 <= index < request.parties.size
+    and is_seated(request, network, bookings, seating)
+  claim is_right_for(request, request.parties[index], result)
+  claim follows_seating(request, network, bookings, seating, index, result)
+  claim never panics except [meals_for]
+
+  party = request.parties[index]
+  booking = bookings.by_party[index]
+  proof can_be_kept(request, party, booking)
+  if booking.stands() {
+    why = Explanation { reason: :keeps_booking, passed_over: [] }
+    return propose(network, request.policy, party, booking, booking.flights, why)
   }
 
-  proposals
+  route = seating.routes[index]
+  why = explain_seating(network, request.parties, bookings, seating, index)
+  proposal = propose(network, request.policy, party, booking, route, why)
+  proof waits_add_up(network, party, party.arrival, route, proposal.waits)
+  proof reason_stays_true(request, network, party, route, proposal)
+  proposal
 }
 
 // Explains a party's route by the seats that it had a right to, whoever has them now.

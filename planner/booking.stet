@@ -1,7 +1,12 @@
 // The seats that parties already hold.
 
+part proofs/booking
+
 import ./request { Flight, Party, Request, Stop }
-import ./rules { has_good_booking, position_of }
+import ./rules {
+  booked_flight, booked_landing, booking_stands, can_connect, gives_up, has_good_booking, holds,
+  is_missed_rightly, makes_booked, position_of, seats_given_up, seats_to_give,
+}
 import ./search { Route }
 import ./timetable { Obstacle, Timetable }
 
@@ -74,31 +79,68 @@ pub BadBooking is Shown {
 
 pub fn Bookings.new(request: Request, timetable: Timetable) -> Bookings fails BadBooking {
   proved require request.flights.all_distinct(flight => flight.id)
+  proved require is_timetable_of(timetable, request)
   claim succeeds == every party in request.parties { has_good_booking(request, party) }
+  claim if succeeds { result.are_for(request) }
+  claim never panics except [add_people]
 
   var positions = Map<Text, Size>()
-  for index, flight in request.flights { positions[flight.id] = index }
+  for index, flight in request.flights {
+    invariant every id: Text {
+      positions.get(id) == request.flights[..index].find_where(done => done.id == id)
+    }
+
+    positions[flight.id] = index
+  }
 
   var by_party = List<Booking>()
   var spare_seats = request.flights.map(flight => Int(flight.spare_seats))
-  for party in request.parties {
-    flights = booked_route(request, positions, party)
-    missed = first_missed(timetable, party, flights)
-    gives_up = missed is some(first) and first.flight == party.booked[0]
-    if gives_up { spare_seats[flights[0]] += party.seats() }
-    by_party.push(Booking { flights, missed, held: if gives_up { flights[1..] } else { flights } })
+  for at, party in request.parties {
+    spec done = request.parties[..at]
+
+    invariant every earlier in done { has_good_booking(request, earlier) }
+    invariant Bookings { by_party, spare_seats }.fit(done, request.flights.size)
+    invariant every index, booking in by_party { booking.is_for(request, request.parties[index]) }
+    invariant every index, flight in request.flights {
+      spare_seats[index]
+        == flight.spare_seats + done.sum(earlier => seats_given_up(request, earlier, flight.id))
+    }
+
+    booking = Booking(request, timetable, party, booked_route(request, positions, party))
+    gives_up_first = booking.held.size < booking.flights.size
+    if gives_up_first { add_people(edit spare_seats[booking.flights[0]], party) }
+
+    by_party.push(booking)
   }
 
   Bookings { by_party, spare_seats }
 }
 
+// This has a name so that claims can say where a count might overflow. That would take more
+// travelers than fit in memory.
+pub fn add_people(edit count: Int, party: Party) { count += party.seats() }
+
+// Returns the party's booked flights by their positions.
 fn booked_route(request: Request, positions: Map<Text, Size>, party: Party) -> Route
     fails BadBooking {
   proved require every id: Text { positions.get(id) == position_of(request, id) }
   claim succeeds == has_good_booking(request, party)
+  claim if succeeds {
+    result.size == party.booked.size and is_as_booked(request, party, result)
+  }
+
+  claim never panics
 
   var route = Route(), airport = copy party.arrival.airport
-  for id in party.booked {
+  for step, id in party.booked {
+    invariant route.size == step and is_as_booked(request, party, route)
+    invariant every done, index in route { position_of(request, party.booked[done]) == index }
+    invariant party.booked[..step].all_distinct(done => done)
+    invariant airport == booked_landing(request, party, step).airport
+    invariant every done, index in route {
+      request.flights[index].departure.airport == booked_landing(request, party, done).airport
+    }
+
     index = positions.get(id) else fail BadBooking { party: party.id, flaw: :unlisted(id) }
     flight = request.flights[index]
     if route.has(index) { fail BadBooking { party: party.id, flaw: :repeated(id) } }
@@ -117,16 +159,33 @@ fn booked_route(request: Request, positions: Map<Text, Size>, party: Party) -> R
   route
 }
 
-fn first_missed(timetable: Timetable, party: Party, route: [Size]) -> Missed? {
-  for step, index in route {
+// Follows the booked flights as far as the first that the party can't take.
+fn Booking.new(request: Request, timetable: Timetable, party: Party, flights: [Size]) -> Booking {
+  proved require request.flights.all_distinct(flight => flight.id)
+  proved require is_timetable_of(timetable, request) and has_good_booking(request, party)
+  proved require flights.size == party.booked.size and is_as_booked(request, party, flights)
+  claim result.is_for(request, party) and result.flights == flights
+  claim every index in result.held { index < request.flights.size }
+  claim every index, flight in request.flights {
+    gives_up(request, party, flight.id) == (result.held.size < flights.size and flights[0] == index)
+  }
+
+  claim never panics
+
+  for step, index in flights {
+    invariant every done in 0..step { makes_booked(request, party, done) }
+
     flight = timetable.flights[index]
-    landing = if step == 0 { party.arrival } else { timetable.flights[route[step - 1]].arrival }
+    landing = if step == 0 { party.arrival } else { timetable.flights[flights[step - 1]].arrival }
+    prove landing == booked_landing(request, party, step)
     if obstacle_to_booked(timetable, party, landing, flight) is some(obstacle) {
-      return Missed { flight: flight.id, obstacle }
+      prove not makes_booked(request, party, step)
+      missed = Missed { flight: flight.id, obstacle }
+      return Booking { flights, missed, held: if step == 0 { flights[1..] } else { flights } }
     }
   }
 
-  none
+  Booking { flights, missed: none, held: flights }
 }
 
 fn obstacle_to_booked(
@@ -135,6 +194,14 @@ fn obstacle_to_booked(
   landing: Stop,
   flight: Flight,
 ) -> Obstacle? {
+  claim (result == :cancelled) == flight.cancelled
+  claim (result is none)
+    == (not flight.cancelled
+      and flight.departure.time >= timetable.now
+      and can_connect(
+        timetable.connection_times, party.arrival.time, party, landing, flight.departure,
+      ))
+
   if flight.cancelled { return :cancelled }
 
   // People and bags have been moving since they landed, but that's no help once a flight has left.

@@ -99,7 +99,10 @@ fn is_better(network: Network, party: Party, route: [Size], given: [Size]) -> Bo
 // A connection that can't be made is named before a lack of seats, since more seats wouldn't help.
 fn passed_over(network: Network, party: Party, route: [Size], seats_open: [Int]) -> PassedOver {
   proved require seats_open.size == network.timetable.flights.size
-  proved require every index in route { index < seats_open.size }
+  proved require every index in route {
+    index < seats_open.size and not network.timetable.flights[index].cancelled
+  }
+
   proved require if network.allows(party, route, :connections) {
     any index in route { seats_open[index] < party.seats() }
   }

@@ -64,6 +64,13 @@ pub spec fn booking_stands(request: Request, party: Party) -> Bool {
     and every step in 0..party.booked.size { makes_booked(request, party, step) }
 }
 
+// Whether the proposal has exactly the party's booked flights, and passes nothing over.
+pub spec fn keeps_booking(party: Party, proposal: Proposal) -> Bool {
+  proposal.passed_over.size == 0
+    and proposal.legs.size == party.booked.size
+    and every step, leg in proposal.legs { leg.flight == party.booked[step] }
+}
+
 // No connection of the party's starts before this.
 pub spec fn now_for(request: Request, party: Party) -> Moment {
   if booking_stands(request, party) { party.arrival.time } else { request.now }
@@ -79,19 +86,23 @@ pub spec fn holds(request: Request, party: Party, flight: Str) -> Bool {
   (any id in party.booked { id == flight }) and not gives_up(request, party, flight)
 }
 
+pub spec fn seats_given_up(request: Request, party: Party, flight: Str) -> Int {
+  if gives_up(request, party, flight) { seats_for(party) } else { 0 }
+}
+
 // The seats that a flight has spare or given up.
 pub spec fn seats_to_give(request: Request, flight: Flight) -> Int {
-  flight.spare_seats + request.parties.sum(party => {
-    if gives_up(request, party, flight.id) { seats_for(party) } else { 0 }
-  })
+  flight.spare_seats + request.parties.sum(party => seats_given_up(request, party, flight.id))
 }
 
 // Whether just a broken booking has a missed flight, and it's the first that the party can't make.
+// It's said to be cancelled just if it is.
 pub spec fn is_missed_rightly(request: Request, party: Party, missed: Missed?) -> Bool {
   some(first) = missed else return party.booked.size == 0 or booking_stands(request, party)
   any step, id in party.booked {
     first.flight == id
       and not makes_booked(request, party, step)
+      and booked_flight(request, party, step)?.cancelled == (first.obstacle is :cancelled)
       and every earlier in 0..step { makes_booked(request, party, earlier) }
   }
 }
@@ -220,6 +231,14 @@ pub spec fn is_workable(request: Request, party: Party, legs: [Leg]) -> Bool {
             and flight.arrival == leg.arrival
         }
     }
+}
+
+// Whether none of the legs is on a flight that's cancelled or has left.
+pub spec fn are_still_to_leave(request: Request, legs: [Leg]) -> Bool {
+  every leg in legs {
+    leg.departure.time >= request.now
+      and every flight in request.flights { not (flight.cancelled and flight.id == leg.flight) }
+  }
 }
 
 // Whether there's a wait from each landing to the next departure, or one for a stranded party.

@@ -38,6 +38,146 @@ proof fn waits_add_up(network: Network, party: Party, start: Stop, route: [Size]
   }
 }
 
+// Whether these are the network, the bookings and the seating for the request.
+spec fn is_seated(
+  request: Request,
+  network: Network,
+  bookings: Bookings,
+  seating: Seating,
+) -> Bool {
+  network.is_for(request)
+    and request.flights.all_distinct(flight => flight.id)
+    and bookings.are_for(request)
+    and seating.is_sound(network, request.parties, bookings)
+    and every party, booking in bookings.by_party {
+      if booking.stands() {
+        seating.routes[party].size == 0
+      } else {
+        seating.is_fair_to(network, request.parties, bookings, party)
+      }
+    }
+}
+
+// What `plan` claims of each proposal by itself.
+spec fn is_right_for(request: Request, party: Party, proposal: Proposal) -> Bool {
+  times = request.connection_times
+  now = now_for(request, party)
+  legs = proposal.legs
+  proposal.party == party.id
+    and proposal.seats == seats_for(party)
+    and proposal.seats + proposal.infants == party.travelers.size
+    and is_workable(request, party, legs)
+    and (if booking_stands(request, party) { keeps_booking(party, proposal) } else { true })
+    and is_missed_rightly(request, party, proposal.missed)
+    and settles_booking(party, proposal)
+    and are_still_to_leave(request, legs)
+    and has_true_reason(request, party, proposal)
+    and has_every_wait(party, proposal)
+    and moves_every_bag(times, now, party, legs, proposal.bag_transfers)
+    and (every wait in proposal.waits {
+      is_cared_for(request.policy, party, wait)
+        and (wait.shelter is not :hotel(_) or all_may_enter(party, wait.airport))
+    })
+    and (legs.size > 0 or is_stranded_wait(request.now, request.policy, party, proposal.waits[0]))
+    and every step, leg in legs {
+      landing = if step == 0 { party.arrival } else { legs[step - 1].arrival }
+      wait = proposal.waits[step]
+      is_sheltered_between(times, now, request.policy, party, wait, landing, leg.departure)
+        and is_back_in_time(times, request.policy, party, wait, landing, leg.departure)
+    }
+}
+
+// Whether the proposal has the route, the time inside and the blame that the seating gives it.
+spec fn follows_seating(
+  request: Request,
+  network: Network,
+  bookings: Bookings,
+  seating: Seating,
+  index: Int,
+  proposal: Proposal,
+) -> Bool {
+  opaque
+  party = request.parties.get(index) else return false
+  route = seating.routes.get(index) else return false
+  if booking_stands(request, party) { return route.size == 0 and keeps_booking(party, proposal) }
+
+  proposal.seats == seats_for(party)
+    and proposal.legs.size == route.size
+    and (every step, leg in proposal.legs {
+      request.flights.get(route[step]) is some(flight)
+        and leg.flight == flight.id
+        and leg.arrival == flight.arrival
+    })
+    and blames_rightly(network, request.parties, bookings, seating, index, proposal.passed_over)
+    and seating.is_fair_to(network, request.parties, bookings, index)
+    and if route.size > 0 {
+      proposal.waits.sum(wait => time_inside_during(wait))
+        == inside_after(network, party, party.arrival, route)
+    }
+}
+
+spec fn has_same_room(
+  request: Request,
+  bookings: Bookings,
+  seating: Seating,
+  proposals: [Proposal],
+  party: Int,
+) -> Bool {
+  every at, flight in request.flights {
+    has_room_for(request, proposals, party, flight)
+      == seating.has_room_for(request.parties, bookings, party, at)
+  }
+}
+
+// Ids are unique, so counting a flight's seats by its id is the same as by its position.
+proof fn same_seats(
+  request: Request,
+  network: Network,
+  bookings: Bookings,
+  seating: Seating,
+  proposals: [Proposal],
+) {
+  spec parties = request.parties
+
+  require is_seated(request, network, bookings, seating) and proposals.size == parties.size
+  require every index, proposal in proposals {
+    follows_seating(request, network, bookings, seating, index, proposal)
+  }
+
+  claim every party in 0..parties.size {
+    has_same_room(request, bookings, seating, proposals, party)
+  }
+
+  claim every flight in request.flights {
+    range_list(0, proposals.size).sum(party => new_seats_on(request, proposals, party, flight.id))
+      <= seats_to_give(request, flight)
+  }
+
+  prove every at, flight in request.flights {
+    every index, party in parties {
+      bookings.holds(index, at) == holds(request, party, flight.id)
+    }
+  } by {
+    prove bookings.by_party[index].is_for(request, party)
+  }
+
+  prove every at, flight in request.flights {
+    every index in 0..parties.size {
+      new_seats_on(request, proposals, index, flight.id)
+        == seating.seats_taken(parties, bookings, index, at)
+    }
+  } by {
+    prove follows_seating(request, network, bookings, seating, index, proposals[index])
+  }
+
+  prove every at, flight in request.flights {
+    every party in 0..parties.size {
+      seats_ahead(request, proposals, party, flight.id)
+        == seating.people_ahead(parties, bookings, party, at)
+    }
+  }
+}
+
 proof fn fair_seating_is_fair_plan(
   request: Request,
   network: Network,
@@ -48,31 +188,12 @@ proof fn fair_seating_is_fair_plan(
 ) {
   spec parties = request.parties
 
-  require network.is_for(request) and seating.is_sound(network, parties, bookings)
-  require proposals.size == parties.size and seating.is_fair_to(network, parties, bookings, party)
-  require every at, flight in request.flights {
-    every index in 0..proposals.size {
-      new_seats_on(request, proposals, index, flight.id)
-        == seating.seats_taken(parties, bookings, index, at)
-    }
-  }
-
-  require proposals[party].legs.size == seating.routes[party].size
-  require every step, leg in proposals[party].legs {
-    leg.arrival == request.flights[seating.routes[party][step]].arrival
-  }
-
-  require if seating.routes[party].size > 0 {
-    proposals[party].waits.sum(wait => time_inside_during(wait))
-      == inside_after(network, parties[party], parties[party].arrival, seating.routes[party])
-  }
+  require network.is_for(request) and proposals.size == parties.size and 0 <= party < parties.size
+  require not booking_stands(request, parties[party])
+  require follows_seating(request, network, bookings, seating, party, proposals[party])
+  require has_same_room(request, bookings, seating, proposals, party)
 
   claim is_treated_fairly(request, proposals, party)
-
-  prove every at, flight in request.flights {
-    seats_ahead(request, proposals, party, flight.id)
-      == seating.people_ahead(parties, bookings, party, at)
-  }
 
   prove every route: List<Size> {
     could_take(request, parties[party], route) == network.is_workable(parties[party], route)
@@ -108,13 +229,8 @@ proof fn blame_stays_right(
   spec parties = request.parties
 
   require network.is_for(request) and proposals.size == parties.size and 0 <= party < parties.size
-  require blames_rightly(network, parties, bookings, seating, party, proposals[party].passed_over)
-  require every at, flight in request.flights {
-    every index in 0..proposals.size {
-      new_seats_on(request, proposals, index, flight.id)
-        == seating.seats_taken(parties, bookings, index, at)
-    }
-  }
+  require follows_seating(request, network, bookings, seating, party, proposals[party])
+  require has_same_room(request, bookings, seating, proposals, party)
 
   claim blames_only_full_flights(request, proposals, party)
 }
@@ -127,7 +243,7 @@ proof fn reason_stays_true(
   proposal: Proposal,
 ) {
   require network.is_for(request) and is_true_reason(network, party, given, proposal.reason)
-  require proposal.legs.size == given.size
+  require proposal.legs.size == given.size and not booking_stands(request, party)
   require every step, leg in proposal.legs {
     given[step] < request.flights.size and leg.arrival == request.flights[given[step]].arrival
   }
