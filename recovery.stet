@@ -8,14 +8,14 @@ import ./planner/care { Wait, meals_for }
 import ./planner/comfort { inside_after }
 import ./planner/proposal { Proposal, propose }
 import ./planner/reasons { Explanation, PassedOver, explain, is_blamed_rightly, is_true_reason }
-import ./planner/request { Duplicate, Party, Request, Stop }
+import ./planner/request { Duplicate, Flight, Party, Request, Stop }
 import ./planner/rules {
-  all_may_enter, are_still_to_leave, blames_only_full_flights, booking_stands, could_take,
-  has_every_wait, has_good_booking, has_room_for, has_true_reason, holds, is_back_in_time,
-  is_cared_for, is_missed_rightly, is_sheltered_between, is_stranded_wait, is_treated_fairly,
-  is_unambiguous, is_workable, keeps_booking, moves_every_bag, new_seats_on, now_for, seats_ahead,
-  seats_for, seats_to_give, settles_booking, time_inside_between, time_inside_during,
-  works_on_paper,
+  all_may_enter, are_still_to_leave, blames_only_full_flights, booked_flight, booked_landing,
+  booking_stands, could_take, has_every_wait, has_good_booking, has_room_for, has_true_reason,
+  holds, is_back_in_time, is_cared_for, is_missed_rightly, is_sheltered_between, is_stranded_wait,
+  is_treated_fairly, is_unambiguous, is_workable, keeps_booking, moves_every_bag, new_seats_on,
+  now_for, seats_ahead, seats_for, seats_to_give, settles_booking, time_inside_between,
+  time_inside_during, works_on_paper,
 }
 import ./planner/search { Network }
 import ./planner/seating { Seating, seat }

@@ -256,3 +256,78 @@ proof fn reason_stays_true(
         == (network.reaches(party, route) and network.allows(party, route, :on_paper))
   }
 }
+
+// Whether `again` is the request once the proposals are booked. Any seats may then be spare.
+spec fn is_booked(request: Request, proposals: [Proposal], again: Request) -> Bool {
+  again.now == request.now
+    and again.connection_times == request.connection_times
+    and again.flights.size == request.flights.size
+    and again.parties.size == request.parties.size
+    and proposals.size == request.parties.size
+    and (every index, flight in again.flights {
+      flight == Flight { ..request.flights[index], spare_seats: flight.spare_seats }
+    })
+    and every index, party in again.parties {
+      legs = proposals[index].legs
+      party == Party { ..request.parties[index], booked: party.booked }
+        and party.booked.size == legs.size
+        and every step, leg in legs { party.booked[step] == leg.flight }
+    }
+}
+
+// Nothing calls this. It's here for its claim, which is about two plans.
+pub fn moves_nobody(request: Request, again: Request) -> ProofOnly<Bool> {
+  // If a plan is booked, and asked for again with nothing else changed, nobody who had a route is
+  // moved.
+  claim if succeeds { result }
+
+  first = plan(request)
+  second = plan(again)
+  prove every index, proposal in first {
+    if is_booked(request, first, again) and proposal.legs.size > 0 {
+      booking_stands(again, again.parties[index])
+    }
+  } by {
+    booked_route_stands(request, first, again, index)
+  }
+
+  proof_only(
+    if is_booked(request, first, again) {
+      every index, proposal in first {
+        legs = second[index].legs
+        proposal.legs.size == 0
+          or (legs.size == proposal.legs.size
+            and every step, leg in legs { leg.flight == proposal.legs[step].flight and leg.held })
+      }
+    } else {
+      true
+    }
+  )
+}
+
+// A route that can be made from now can be made from landing.
+proof fn booked_route_stands(request: Request, proposals: [Proposal], again: Request, index: Int) {
+  require is_unambiguous(request)
+    and is_booked(request, proposals, again)
+    and 0 <= index < proposals.size
+
+  spec legs = proposals[index].legs
+  spec party = again.parties[index]
+
+  require legs.size > 0
+    and is_workable(request, request.parties[index], legs)
+    and are_still_to_leave(request, legs)
+
+  claim booking_stands(again, party)
+
+  prove every step, leg in legs {
+    booked_flight(again, party, step) is some(flight)
+      and flight.departure == leg.departure
+      and flight.arrival == leg.arrival
+      and not flight.cancelled
+  }
+
+  prove every step in 0..legs.size {
+    party.arrival.time <= booked_landing(again, party, step).time
+  }
+}
