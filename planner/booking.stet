@@ -98,6 +98,7 @@ pub fn Bookings.new(request: Request, timetable: Timetable) -> Bookings fails Ba
   for at, party in request.parties {
     spec done = request.parties[..at]
 
+    // A bad booking would have ended the call.
     invariant every earlier in done { has_good_booking(request, earlier) }
     invariant Bookings { by_party, spare_seats }.fit(done, request.flights.size)
     invariant every index, booking in by_party { booking.is_for(request, request.parties[index]) }
@@ -177,7 +178,6 @@ fn Booking.new(request: Request, timetable: Timetable, party: Party, flights: [S
 
     flight = timetable.flights[index]
     landing = if step == 0 { party.arrival } else { timetable.flights[flights[step - 1]].arrival }
-    prove landing == booked_landing(request, party, step)
     if obstacle_to_booked(timetable, party, landing, flight) is some(obstacle) {
       prove not makes_booked(request, party, step)
       missed = Missed { flight: flight.id, obstacle }

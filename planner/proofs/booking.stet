@@ -65,8 +65,4 @@ pub proof fn can_be_kept(request: Request, party: Party, booking: Booking) {
           )
       }
   }
-
-  prove every step in 1..=route.size {
-    booked_landing(request, party, step) == flights[route[step - 1]].arrival
-  }
 }
