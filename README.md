@@ -1,5 +1,5 @@
 # Missed connection recovery
-A library for a transfer desk's Go program. When a late flight reaches the hub, it finds an onward route for each traveling party, and itemizes the meals, the hotel or place inside the terminal, and the bag transfers that the route needs. It returns proposals and reasons. Bookings and announcements stay with the caller.
+A library for a transfer desk's Go program. When a late flight reaches the hub, it finds an onward route for each traveling party, and itemizes the meals, the hotel or place inside the terminal, and the bag transfers that the route needs. It plans around the bookings that parties already hold, and returns proposals and reasons. Booking and announcing stay with the caller.
 
 ## Build it and try it
 You need Stet, Go 1.24 or later, and a C compiler.
@@ -17,6 +17,8 @@ Haddad (3) to NBO: the earliest route that they can make
   bags   3 onto QR1341 at DOH, with 970 min to spare
   fly    QR1341 from DOH Jan 8 18:20 to NBO Jan 8 23:40
 ```
+
+desk/testdata/booked.json is a second sample, in which most parties have a booking.
 
 ## Call it from Go
 Call `recovery.Plan`, or `recovery.PlanJSON` if the request is in JSON. This program runs from any new folder in hosts/go/. To use the package elsewhere, copy hosts/go/recovery/ into your own module once it's built.
@@ -73,22 +75,36 @@ func main() {
 ```
 [request.go](hosts/go/recovery/request.go) and [proposal.go](hosts/go/recovery/proposal.go) describe each field. List an infant on a lap as a traveler with `OnLap`, and book the proposal's `Infants` as well as its `Seats`. A malformed or ambiguous request gives an error that wraps `ErrBadRequest`. Nothing is kept between calls, so parties that compete for the same seats belong in one request.
 
-## How it chooses
-Parties choose by priority, and then those that need the most seats first. Each takes the route that arrives soonest among those with room for all of it. A tie goes to the fewest flights, and then to the least time inside, which is the length of the waits for which it would get places in the terminal. Then each stranded party gets a try at choosing first among its own priority, and that order is kept if it gives seats to more people of that priority. [NOTES.md](NOTES.md) has the finer rules.
+## Bookings
+Pass in everyone whenever things change. Give each party's onward flights in `Booked`, and leave those seats out of `SpareSeats`. Keep a cancelled flight listed, and mark it `Cancelled`.
+- A booking stands if none of its flights is cancelled, the first hasn't left, and the party can make every connection, counting from when it lands. The party keeps it, with the reason `keeps_booking`.
+- Otherwise the proposal's `Missed` names the first flight that fails, and why, and the party is planned from `Now` like any other. If that's its first flight, its seats there are spare in this same plan. Its other booked seats stay its own.
+- Make every proposal's `Release` first, since new bookings may need those seats. Then book the legs that aren't `Held`.
 
-This has two limits:
+Nobody else gets a party's own seats in this plan, even if it doesn't use them. So someone can be stranded for want of seats that are about to be released. **Plan again once they're released.**
+
+A request can't say that a party has boarded, so one whose first flight has left is taken to have missed it. Leave that party out, or give that flight's landing as its `Arrival` and the rest as its booking.
+
+## How it chooses
+Parties that don't keep a booking choose by priority, and then those that need the most seats first. Each takes the route that arrives soonest among those with room for all of it. A tie goes to the fewest flights, and then to the least time inside, which is the length of the waits for which it would get places in the terminal. Then each stranded party gets a try at choosing first among its own priority, and that order is kept if it gives seats to more people of that priority. [NOTES.md](NOTES.md) has the finer rules.
+
+This has two more limits:
 - It doesn't always find the seating that strands the fewest.
 - A tie between routes needn't go the way that suits another party. One can take the seat that another needed, when a second route was just as good for it.
 
-With 3,000 flights, a plan for 200 people took 0.07 s, or 1.3 s when they all traveled alone and nearly half were stranded. The tries take longer as more parties are stranded, so 2,000 people of whom a third to a half were stranded took 10 to 20 s. Weighing time inside costs more as more routes tie. With the 3,000 flights among just ten airports, and thousands of ties for each party, 200 people took 0.12 s.
+With 3,000 flights, a plan for 200 people took 0.07 s, or 1.3 s when they all traveled alone and nearly half were stranded. The tries take longer as more parties are stranded, so 2,000 people of whom a third to a half were stranded took 10 to 20 s. Weighing time inside costs more as more routes tie. With the 3,000 flights among just ten airports, and thousands of ties for each party, 200 people took 0.12 s. No route is sought for those who keep a booking, and 20,000 of them took 0.7 s.
 
 ## What's proved
 The claims are on `plan` in recovery.stet, in terms that planner/rules.stet defines. They hold for every request that has been read.
-- It gets a plan, unless it lists a party, a flight or a connection time twice.
+- It gets a plan, unless it lists a party, a flight or a connection time twice, or has a booking with an unlisted or repeated flight, or one that doesn't lead from where the party lands to its destination.
 - Each party gets one proposal, with one route or none. It has a seat for each traveler who isn't on a lap, and counts the rest as infants.
-- No flight is asked for more seats than it has to spare.
-- A route uses the given flights, no more of them than the policy allows, and leads from where the party lands to its destination. Each connection allows the given time for the people and for any checked bags, and passes passport control only if everyone may enter, infants included.
-- A party travels if any such route has seats for it that are empty or went to a lower priority. None of those routes arrives sooner than its own, or as soon on fewer flights, or ties on both with less time inside.
+- A party whose booking stands keeps exactly those flights, with nothing passed over. Just a broken booking has a missed flight, which is the first that fails the test, and is said to be cancelled just if it is.
+- If a plan is booked, and a second is made with only the bookings and spare seats changed, everyone who had a route has the same flights, all held. This claim is on `moves_nobody` in proofs/recovery.stet.
+- A leg is held just if it's in the party's booking, and the other booked flights are released, in order.
+- No flight gives out more new seats than it has spare or given up.
+- Nobody is routed on a flight that's cancelled or has left.
+- A route uses the given flights, no more of them than the policy allows unless it's a booking that stands, and leads from where the party lands to its destination. Each connection allows the given time for the people and for any checked bags, and passes passport control only if everyone may enter, infants included. For a booking that stands, that time counts from landing, as do the hotel stay and the time to spare below.
+- A party that doesn't keep a booking travels if any such route has seats for it that are its own, are empty or went to a lower priority. Seats that another party holds are none of those. None of those routes arrives sooner than its own, or as soon on fewer flights, or ties on both with less time inside.
 - Each proposal's `Reason` is true. A flight that's blamed for too few seats would have too few even with those that are empty, the party's own or given to a lower priority.
 - Each wait has the meals that the policy gives, and a long one has just enough rooms or terminal places. Infants get none of their own. A stranded party's wait lasts as long as the policy says.
 - A party that's due a rest gets a hotel if, and only if, everyone in it, infants included, is marked as able to enter there and there's time for the shortest stay. If it leaves at check-out, it has time for the trip back and for its connection.
@@ -99,4 +115,5 @@ The proofs stop at `plan`, so they don't cover the JSON on either side of it. Th
 ## What's only tested
 - Who gets the seats among parties of the same priority: the order in which they choose, and the tries for stranded ones. These are compared with a model in thousands of small cases with nonstop flights, and a few examples have connections.
 - Which routes are listed as passed over, the obstacle that each names, that it blames the first flight that it could, and the names of the travelers who can't enter. These are compared with a model that lists every route, in thousands of small cases, which also checks the rules above again.
+- Which of the usual obstacles is named for a missed flight, and that the request after booking a plan is accepted. These are tried in thousands of small cases with bookings.
 - That a malformed request is refused, as one with too few laps is, and the words for a refusal, the JSON between Stet and Go, and all of the Go code.
