@@ -1,8 +1,9 @@
 # Notes
 
 ## Open questions
-- A party that has boarded its first booked flight looks just like one that missed it, once `now` is past its departure. So it's planned again from the hub, and its onward seats may be released. Should a request be able to say that a party has boarded? For now the caller has to leave it out, or give that flight's landing as its arrival and the rest as its booking.
-- A booked flight may have left and also have no connection time. Which should `missed` name? For now it's `no_connection_time`, as in the usual order.
+- A delay can make someone else on the flight miss a later connection, which rule 8 forbids if their booking stands. Should a flight ever wait at that cost? For now it waits for the most that's asked that breaks no such booking, which may be nothing, however many people ask.
+- A party can get the delay that it asks for and still lose its booking, because its second flight waits for someone else and it misses a third. If nobody's route then calls for the first delay, asking again would take it back and move people, against rule 8. Should the flight wait anyway? For now that ask is dropped.
+- Of two parties that ask, the longer delay can cost the other its onward connection. Should the shorter one win? For now the longer does, since neither booking stood.
 
 ## Rules that must always hold
 1. A party is never split. It gets one answer, and either all of it travels on the same flights or none of it does.
@@ -12,19 +13,23 @@
 5. Unless they keep a booking, nobody is stranded, or sent on a later route, while seats that would have served them are their own, are left empty or go to a lower priority.
 6. Unless they keep a booking, nobody has more time inside than they would on a route with the same arrival and number of flights, whose seats are empty, their own or given to a lower priority.
 7. Everyone gets the meals and the place to rest that the care policy gives them, even if they have no route.
-8. A party whose booking stands keeps exactly those flights. So if a plan is booked, and asked for again with nothing else changed, nobody who had a route is moved.
+8. A party whose booking stands, at the listed times or the new ones, keeps exactly those flights. If a plan is booked, and asked for again with nothing else changed, nobody who had a route is moved, whether or not its delayed flights are now listed at their new times.
 9. Nobody is routed on a cancelled flight.
+10. No flight is delayed past its limit, or by more than some party asks for.
+11. Everyone on a flight is given the same times for it.
 
 In 5 and 6, and for blame, seats that another party holds are neither empty nor given to a lower priority.
 
 ## Other rules
 - Routes, reasons and routes passed over treat a cancelled flight as unlisted. A booking may name it, and its id still has to be unique.
 - A booking stands if none of its flights is cancelled, the first leaves at or after `now`, and the party can make every connection. It's kept even if a better route has room, or it has more flights than the policy's limit, and nothing is passed over.
-- A broken booking's `missed` is the first booked flight that fails that test. `cancelled` is named before the usual obstacles, and a flight that has left is too soon for people.
+- A broken booking's `missed` is the first booked flight that fails that test. `cancelled` is named before the usual obstacles, and a flight that has left is too soon for people, unless it has no connection time.
 - If the missed flight is the booking's first, the party's seats there are given up, and are spare in the same plan. All its other booked seats stay its own, even on a later flight that it missed. It needs no spare seats to use them, and nobody else gets them in this plan.
 - Otherwise a party with a broken booking is planned like any other. A tie between routes needn't go to the flights that it holds.
 - A leg is `held` if it's in the party's booking, and `release` has the booked flights that aren't on its route, in booked order.
 - A route that returns to the airport can reach the first flight that the party missed. The party then needs spare seats there like anyone else, since it gave up its own. If it gets them, the leg is `held` and isn't released.
+- A party asks for a delay if its booking is broken, its first booked flight is listed to leave at or after `now`, and the booking would stand if that flight alone left and landed later, within its `max_delay_minutes`. It asks for the fewest whole minutes that would do. Nobody else asks.
+- A flight is delayed by the most that any party asks for, but for the two cases above in which rule 8 comes first. Flights are judged together, so a delay breaks no connection if the next flight waits long enough too. Every other rule goes by the new times.
 - A connection starts when the party lands, or at the request's `now` if that's later. Exactly the connection time is enough.
 - A booking's first connection starts at landing, even if `now` is later. So a party that keeps one has its hotel stay and its bags' time to spare counted from landing, and its check-in may be in the past.
 - People and bags move at the same time, so the slower sets the connection. A party's extra minutes apply to its people, and the time for bags doesn't apply to a party with none checked.
@@ -47,7 +52,7 @@ In 5 and 6, and for blame, seats that another party holds are neither empty nor 
 - A flight is still to leave if it departs at or after the time that the connection starts.
 - A route that's passed over blames the first connection that the party can't make, or else the first flight on which it wouldn't fit even with the seats that are empty, its own or given to a lower priority. For one connection, a missing connection time is named first, then the time for people, the time for bags and passport control.
 - A bag transfer's time to spare is rounded down to a whole minute.
-- One bad entry refuses the whole request. That includes a party with no travelers, with more infants than seated travelers or already at its destination, a flight that doesn't arrive after it departs, text that isn't UTF-8, and a repeated party, flight or connection time. So does a booking that has an unlisted flight, repeats one, or doesn't lead, airport to airport, from where the party lands to its destination.
-- A request in JSON may leave out a terminal's name, `extra_minutes`, `priority`, `needs_entry`, `on_lap`, `cancelled` and any list but `travelers`. Any other missing field refuses it, and so does one that's null or repeated. In a Go struct, a forgotten `CheckedBags` or `SpareSeats` can't be told from 0.
-- The work sheet lists all releases first. It totals those who keep a booking, with their care and bags, apart from the rest. It has neither part if there's nobody to put in it.
-- Go's JSON stops at the year 9999, so a plan with a later time is an error.
+- One bad entry refuses the whole request. That includes a party with no travelers, with more infants than seated travelers or already at its destination, a flight that doesn't arrive after it departs or has a negative `max_delay_minutes`, text that isn't UTF-8, and a repeated party, flight or connection time. So does a booking that has an unlisted flight, repeats one, or doesn't lead, airport to airport, from where the party lands to its destination.
+- A request in JSON may leave out a terminal's name, `extra_minutes`, `priority`, `needs_entry`, `on_lap`, `cancelled`, `max_delay_minutes` and any list but `travelers`. Any other missing field refuses it, and so does one that's null or repeated. In a Go struct, a forgotten `CheckedBags` or `SpareSeats` can't be told from 0.
+- The work sheet lists all releases first, and then each delayed flight once, in the order that they now leave. It totals those who keep a booking, with their care and bags, apart from the rest. It leaves out any of those parts that would be empty.
+- Go's JSON stops at the year 9999, so a plan with a later time is an error. Nobody asks for a delay that would land a flight after the last time that the library can hold, some 18,000 years from now.
