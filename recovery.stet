@@ -3,7 +3,7 @@
 part proofs/recovery
 
 import json
-import ./planner/booking { BadBooking, Bookings, add_people, can_be_kept, with_held }
+import ./planner/booking { BadBooking, Bookings, can_be_kept, with_held }
 import ./planner/care { Wait, meals_for }
 import ./planner/comfort { inside_after }
 import ./planner/proposal { Proposal, propose }
@@ -28,7 +28,7 @@ pub fn plan(request: Request) -> List<Proposal> fails Duplicate | BadBooking {
       and every party in request.parties { has_good_booking(request, party) })
 
   // Every call ends with a plan or a refusal, unless a count of meals or people overflows.
-  claim never panics except [meals_for, add_people, Seating.people_seated]
+  claim never panics except [meals_for, Seating.people_seated]
   claim terminates
 
   // Each party gets one answer, for all of its travelers, with a route that they can really take.

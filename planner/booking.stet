@@ -2,7 +2,7 @@
 
 part proofs/booking
 
-import ./request { Flight, Party, Request, Stop }
+import ./request { Flight, Party, Request, SeatCount, Stop }
 import ./rules {
   booked_flight, booked_landing, booking_stands, can_connect, gives_up, has_good_booking, holds,
   is_missed_rightly, makes_booked, position_of, seats_given_up, seats_to_give,
@@ -24,7 +24,7 @@ pub data Booking {
 pub data Bookings {
   by_party: List<Booking>,
   // The seats that each flight can give out, with those that are given up.
-  spare_seats: List<Int>,
+  spare_seats: List<SeatCount>,
 }
 
 pub fn Booking.stands(self) -> Bool { not @flights.is_empty() and @missed is none }
@@ -45,7 +45,7 @@ pub spec fn Bookings.holds(self, party: Int, flight: Int) -> Bool {
 
 // Returns the seats on each flight as one party sees them, with room for it wherever it holds its
 // own.
-pub fn with_held(seats: [Int], party: Party, held: [Size]) -> List<Int> {
+pub fn with_held(seats: [SeatCount], party: Party, held: [Size]) -> List<SeatCount> {
   proved require every index in held { index < seats.size }
   claim result.size == seats.size and every index, open in result {
     open == if held.has(index) { party.seats() } else { seats[index] }
@@ -82,7 +82,7 @@ pub fn Bookings.new(request: Request, timetable: Timetable) -> Bookings fails Ba
   proved require is_timetable_of(timetable, request)
   claim succeeds == every party in request.parties { has_good_booking(request, party) }
   claim if succeeds { result.are_for(request) }
-  claim never panics except [add_people]
+  claim never panics
 
   var positions = Map<Text, Size>()
   for index, flight in request.flights {
@@ -94,7 +94,7 @@ pub fn Bookings.new(request: Request, timetable: Timetable) -> Bookings fails Ba
   }
 
   var by_party = List<Booking>()
-  var spare_seats = request.flights.map(flight => Int(flight.spare_seats))
+  var spare_seats = request.flights.map(flight => SeatCount(flight.spare_seats))
   for at, party in request.parties {
     spec done = request.parties[..at]
 
@@ -107,19 +107,18 @@ pub fn Bookings.new(request: Request, timetable: Timetable) -> Bookings fails Ba
         == flight.spare_seats + done.sum(earlier => seats_given_up(request, earlier, flight.id))
     }
 
+    // Each party adds at most a Size, so no count can overflow.
+    invariant every spare in spare_seats { spare <= (at + 1) * (1 << 56) }
+
     booking = Booking(request, timetable, party, booked_route(request, positions, party))
     gives_up_first = booking.held.size < booking.flights.size
-    if gives_up_first { add_people(edit spare_seats[booking.flights[0]], party) }
+    if gives_up_first { spare_seats[booking.flights[0]] += party.seats() }
 
     by_party.push(booking)
   }
 
   Bookings { by_party, spare_seats }
 }
-
-// This has a name so that claims can say where a count might overflow. That would take more
-// travelers than fit in memory.
-pub fn add_people(edit count: Int, party: Party) { count += party.seats() }
 
 // Returns the party's booked flights by their positions.
 fn booked_route(request: Request, positions: Map<Text, Size>, party: Party) -> Route

@@ -3,7 +3,7 @@
 
 import ./booking { with_held }
 import ./comfort { best_route, is_as_good }
-import ./request { Party }
+import ./request { Party, SeatCount }
 import ./search { Network, Route }
 
 // The best route if just the flights in `full` have filled up. So it's the one to take whenever
@@ -14,7 +14,7 @@ pub type Choice { is_made: Bool, full: List<Size>, route: Route? }
 pub fn Choice.unmade() -> Choice { Choice { is_made: false, full: [], route: none } }
 
 // Whether the party holds its seats on each flight of the route, or fits in those that are there.
-pub spec fn fits(party: Party, held: [Size], seats: [Int], route: [Size]) -> Bool {
+pub spec fn fits(party: Party, held: [Size], seats: [SeatCount], route: [Size]) -> Bool {
   every index in route {
     held.has(index) or (seats.get(index) is some(left) and left >= party.seats())
   }
@@ -27,7 +27,7 @@ pub spec fn Choice.is_for(
   network: Network,
   party: Party,
   held: [Size],
-  spare: [Int],
+  spare: [SeatCount],
 ) -> Bool {
   if not @is_made { return true }
   (if @route is some(route) { network.is_workable(party, route) } else { true })
@@ -46,7 +46,7 @@ pub fn Choice.new(
   network: Network,
   party: Party,
   held: [Size],
-  spare: [Int],
+  spare: [SeatCount],
   take full: List<Size> = [],
 ) -> Choice {
   proved require spare.size == network.timetable.flights.size
@@ -72,8 +72,8 @@ pub fn Choice.route_for(
   network: Network,
   party: Party,
   held: [Size],
-  spare: [Int],
-  seats_left: [Int],
+  spare: [SeatCount],
+  seats_left: [SeatCount],
 ) -> Route? {
   proved require @is_for(network, party, held, spare)
   proved require spare.size == network.timetable.flights.size and seats_left.size == spare.size
@@ -103,7 +103,7 @@ pub fn Choice.route_for(
   best_route(network, party, with_held(seats_left, party, held))
 }
 
-fn Choice.still_applies(self, party: Party, held: [Size], seats_left: [Int]) -> Bool {
+fn Choice.still_applies(self, party: Party, held: [Size], seats_left: [SeatCount]) -> Bool {
   size = party.seats()
   @full.all(index => seats_left[index] < size)
     and (@route is not some(route)

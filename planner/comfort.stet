@@ -7,7 +7,7 @@
 part proofs/comfort
 
 import ./care { earns_rest }
-import ./request { Party, Stop }
+import ./request { Party, SeatCount, Stop }
 import ./rules { time_inside_between, time_inside_on }
 import ./search { Limits, Network, Route }
 
@@ -31,7 +31,7 @@ pub spec fn is_as_good(network: Network, party: Party, route: [Size], rival: [Si
 
 // Returns the route that arrives first, then has the fewest flights, and then the least time
 // inside.
-pub fn best_route(network: Network, party: Party, seats_left: [Int]) -> Route? {
+pub fn best_route(network: Network, party: Party, seats_left: [SeatCount]) -> Route? {
   spec limits = Limits.connections_and_seats(seats_left)
   proved require seats_left.size == network.timetable.flights.size
   claim if result is some(route) {
@@ -99,7 +99,7 @@ fn time_inside_before(network: Network, party: Party, landing: Stop, index: Size
 type Search {
   network: read Network,
   party: read Party,
-  seats_left: [Int],
+  seats_left: [SeatCount],
   arrives: Moment,
   to_beat: Duration,
 }

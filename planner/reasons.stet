@@ -1,6 +1,6 @@
 // Explains why a party got its route and not an earlier one, or why it got none.
 
-import ./request { Party }
+import ./request { Party, SeatCount }
 import ./search { Network, Route }
 import ./timetable { Obstacle }
 
@@ -50,13 +50,18 @@ pub spec fn is_blamed_rightly(
   }
 }
 
-spec fn is_short(seats_open: [Int], party: Party, index: Int) -> Bool {
+spec fn is_short(seats_open: [SeatCount], party: Party, index: Int) -> Bool {
   seats_open.get(index) is some(seats) and seats < party.seats()
 }
 
 // Explains the route that was given, which is empty for a stranded party. `seats_open` has the
 // seats on each flight that are empty, the party's own or given to a lower priority.
-pub fn explain(network: Network, party: Party, given: [Size], seats_open: [Int]) -> Explanation {
+pub fn explain(
+  network: Network,
+  party: Party,
+  given: [Size],
+  seats_open: [SeatCount],
+) -> Explanation {
   proved require every index in given { index < network.timetable.flights.size }
   proved require seats_open.size == network.timetable.flights.size
   proved require network.has_no_sooner_room(party, given, seats_open)
@@ -97,7 +102,12 @@ fn is_better(network: Network, party: Party, route: [Size], given: [Size]) -> Bo
 }
 
 // A connection that can't be made is named before a lack of seats, since more seats wouldn't help.
-fn passed_over(network: Network, party: Party, route: [Size], seats_open: [Int]) -> PassedOver {
+fn passed_over(
+  network: Network,
+  party: Party,
+  route: [Size],
+  seats_open: [SeatCount],
+) -> PassedOver {
   proved require seats_open.size == network.timetable.flights.size
   proved require every index in route {
     index < seats_open.size and not network.timetable.flights[index].cancelled

@@ -14,6 +14,9 @@ pub type Minutes = u32
 // time.
 pub type SomeMinutes = Int where 1 <= it <= 0xFFFF_FFFF
 
+// The seats that a flight has to give. It's wide enough for every party to give up its own there.
+pub type SeatCount = i128
+
 // Where and when a flight leaves or lands. An airport with one terminal can leave its name blank.
 pub data Stop { airport: Airport, terminal: Text = "", time: Moment }
 

@@ -2,7 +2,7 @@
 
 part proofs/search
 
-import ./request { Party, Policy, Request, Stop }
+import ./request { Party, Policy, Request, SeatCount, Stop }
 import ./rules { can_connect, has_no_way_twice, start_of }
 import ./timetable { Timetable, ready_at }
 
@@ -16,7 +16,7 @@ pub type Limits =
   // The party has to make each connection.
   | connections
   // It also has to fit in the seats that are left on each flight.
-  | connections_and_seats([Int])
+  | connections_and_seats([SeatCount])
 
 pub type Network {
   pub readonly timetable: Timetable,
@@ -161,7 +161,7 @@ pub spec fn Network.has_no_sooner_room(
   self,
   party: Party,
   given: [Size],
-  seats_open: [Int],
+  seats_open: [SeatCount],
 ) -> Bool {
   every route: Route {
     arrives_first =

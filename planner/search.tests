@@ -3,7 +3,7 @@ import ./samples { connection, flight, party, policy, request_with, stop }
 
 // Returns the ids of the flights that the request's first party would take.
 fn found(given: Request) -> Text {
-  seats = given.flights.map(flight => Int(flight.spare_seats))
+  seats = given.flights.map(flight => SeatCount(flight.spare_seats))
   route = Network(given).earliest(given.parties[0], :connections_and_seats(seats))
 
   (route else return "none").map(index => given.flights[index].id).join(" ")

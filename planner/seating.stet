@@ -5,14 +5,14 @@ part proofs/seating
 import ./booking { Bookings, with_held }
 import ./choice { Choice, fits }
 import ./comfort { is_as_good }
-import ./request { Party }
+import ./request { Party, SeatCount }
 import ./search { Network, Route }
 
 pub data Seating {
   // The new route for each party, which is empty if the party is stranded or keeps its booking.
   routes: List<Route>,
   // What remains on each flight.
-  seats_left: List<Int>,
+  seats_left: List<SeatCount>,
 }
 
 // The spare seats that one party takes on one flight.
@@ -72,7 +72,7 @@ pub spec fn Seating.are_open_to(
   parties: [Party],
   bookings: Bookings,
   party: Int,
-  seats: [Int],
+  seats: [SeatCount],
 ) -> Bool {
   seats.size == bookings.spare_seats.size and every index, spare in bookings.spare_seats {
     seats[index] == spare - @people_ahead(parties, bookings, party, index)
@@ -320,7 +320,7 @@ pub fn Seating.seats_open_to(
   parties: [Party],
   bookings: Bookings,
   party: Int,
-) -> List<Int> {
+) -> List<SeatCount> {
   proved require @is_sound(network, parties, bookings) and 0 <= party < parties.size
   claim @are_open_to(parties, bookings, party, result)
   claim never panics
