@@ -6,6 +6,7 @@ import json
 import ./planner/booking { BadBooking, Bookings, can_be_kept, with_held }
 import ./planner/care { Wait, meals_for }
 import ./planner/comfort { inside_after }
+import ./planner/delay { Delays }
 import ./planner/proposal { Proposal, propose }
 import ./planner/reasons { Explanation, PassedOver, explain, is_blamed_rightly, is_true_reason }
 import ./planner/request { Duplicate, Flight, Party, Request, Stop }
@@ -19,6 +20,7 @@ import ./planner/rules {
 }
 import ./planner/search { Network }
 import ./planner/seating { Seating, seat }
+import ./planner/timetable { Timetable }
 
 // Returns a proposal for each party, in the order that they were given.
 pub fn plan(request: Request) -> List<Proposal> fails Duplicate | BadBooking {
@@ -153,12 +155,19 @@ pub fn plan(request: Request) -> List<Proposal> fails Duplicate | BadBooking {
 
   request.refuse_duplicates()
 
+  timetable = Timetable(request)
+  delays = Delays(request, timetable, Bookings(request, timetable))
+  plan_after(delays.minutes, delays.applied_to(request))
+}
+
+// Plans a request that lists each flight at the times that it has after these delays.
+fn plan_after(delays: [Size], request: Request) -> List<Proposal> fails BadBooking {
   network = Network(request)
   bookings = Bookings(request, network.timetable)
   seating = seat(network, request.parties, bookings)
 
   proposals = List.filled_by(request.parties.size, index => {
-    proposal_for(request, network, bookings, seating, index)
+    proposal_for(request, network, delays, bookings, seating, index)
   })
 
   proof same_seats(request, network, bookings, seating, proposals)
@@ -180,6 +189,7 @@ pub fn plan(request: Request) -> List<Proposal> fails Duplicate | BadBooking {
 fn proposal_for(
   request: Request,
   network: Network,
+  delays: [Size],
   bookings: Bookings,
   seating: Seating,
   index: Int,
@@ -195,12 +205,12 @@ fn proposal_for(
   proof can_be_kept(request, party, booking)
   if booking.stands() {
     why = Explanation { reason: :keeps_booking, passed_over: [] }
-    return propose(network, request.policy, party, booking, booking.flights, why)
+    return propose(network, delays, request.policy, party, booking, booking.flights, why)
   }
 
   route = seating.routes[index]
   why = explain_seating(network, request.parties, bookings, seating, index)
-  proposal = propose(network, request.policy, party, booking, route, why)
+  proposal = propose(network, delays, request.policy, party, booking, route, why)
   proof waits_add_up(network, party, party.arrival, route, proposal.waits)
   proof reason_stays_true(request, network, party, route, proposal)
   proposal

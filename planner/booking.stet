@@ -187,7 +187,7 @@ fn Booking.new(request: Request, timetable: Timetable, party: Party, flights: [S
   Booking { flights, missed: none, held: flights }
 }
 
-fn obstacle_to_booked(
+pub fn obstacle_to_booked(
   timetable: Timetable,
   party: Party,
   landing: Stop,

@@ -18,6 +18,8 @@ pub data Leg {
   arrival: Stop,
   // Whether it's in the party's booking, and needn't be booked again.
   held: Bool,
+  // How much later these times are than the request listed them.
+  delay_minutes: Size,
 }
 
 // A party's checked bags, to be moved from the flight that they came on to the next.
@@ -55,6 +57,7 @@ pub Proposal is Json
 
 pub fn propose(
   network: Network,
+  delays: [Size],
   policy: Policy,
   party: Party,
   booking: Booking,
@@ -103,7 +106,13 @@ pub fn propose(
   legs = route.map(index => {
     flight = timetable.flights[index]
     held = party.booked.has(flight.id)
-    Leg { flight: flight.id, departure: flight.departure, arrival: flight.arrival, held }
+    Leg {
+      flight: flight.id,
+      departure: flight.departure,
+      arrival: flight.arrival,
+      held,
+      delay_minutes: delays[index],
+    }
   })
 
   waits = if legs.is_empty() {

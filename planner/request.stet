@@ -14,6 +14,8 @@ pub type Minutes = u32
 // time.
 pub type SomeMinutes = Int where 1 <= it <= 0xFFFF_FFFF
 
+pub type DelayLimit = Int where it >= 0
+
 // The seats that a flight has to give. It's wide enough for every party to give up its own there.
 pub type SeatCount = i128
 
@@ -26,6 +28,8 @@ pub data Flight {
   arrival: Stop,
   spare_seats: Size,
   cancelled: Bool = false,
+  // The longest that it may wait for a party that's booked on it.
+  max_delay_minutes: DelayLimit = 0,
 } where departure.time < arrival.time, "must arrive after it departs"
 
 pub data Traveler {
@@ -113,6 +117,25 @@ pub Duplicate is Shown {
 fn is_airport_code(code: Str) -> Bool {
   not code.is_empty() and code.bytes.all(byte => byte is 'A'..='Z' | '0'..='9')
 }
+
+// Whether the delay is within the flight's limit, and it would land at a time that a Moment can
+// hold.
+pub fn Flight.can_wait(self, minutes: Int) -> Bool {
+  0 <= minutes <= @max_delay_minutes
+    and @arrival.later(minutes).time - @arrival.time == minutes * 1m
+}
+
+// Returns the flight at its new times, with what's left of its limit.
+pub fn Flight.delayed_by(self, minutes: Int) -> Flight {
+  Flight {
+    ..self,
+    departure: @departure.later(minutes),
+    arrival: @arrival.later(minutes),
+    max_delay_minutes: @max_delay_minutes - minutes,
+  }
+}
+
+pub fn Stop.later(self, minutes: Int) -> Stop { Stop { ..self, time: @time + minutes * 1m } }
 
 // This is the party's size for everything but entry.
 pub fn Party.seats(self) -> Size {

@@ -108,6 +108,13 @@ pub fn Timetable.free_time(
   FreeTime { from: ready_at(landing, planned), until: departure.time - to_gate }
 }
 
+// Returns the whole minutes that the party and its bags need beyond the time that's available.
+pub fn minutes_short(party: Party, row: ConnectionTime, available: Duration) -> Int {
+  for_people = time_for_people(party, row) / 1m
+  needed = if party.checked_bags > 0 { max(for_people, row.bag_minutes) } else { for_people }
+  needed - available.micros().floor_div(1m.micros())
+}
+
 fn time_for_people(party: Party, row: ConnectionTime) -> Duration {
   (row.people_minutes + party.extra_minutes) * 1m
 }

@@ -9,41 +9,42 @@ import ../planner/reasons { PassedOver }
 import ../planner/request { Airport, ConnectionTime, Flight, Party, Policy, Request }
 import ../planner/samples { at, connection, flight, party, policy, request_with, with_infants }
 
-fn night(parties: [Party], flights: [Flight]) -> Request {
+pub fn night(parties: [Party], flights: [Flight]) -> Request {
   Request { ..request_with(parties, flights), policy: Policy { ..policy(), max_flights: 2 } }
 }
 
-fn raos(booked: [Text]) -> Party { Party { ..party("Rao", 2), booked } }
+pub fn raos(booked: [Text]) -> Party { Party { ..party("Rao", 2), booked } }
 
 fn gold(destination: Airport) -> Party {
   Party { ..party("Gold", 1, destination), checked_bags: 0, priority: 1 }
 }
 
-fn nassers(booked: [Text]) -> Party {
+pub fn nassers(booked: [Text]) -> Party {
   Party { ..party("Nasser", 4, "ARN"), checked_bags: 0, booked }
 }
 
-fn qr1(seats: Size = 0) -> Flight { flight("QR1", "DOH", 30, "FRA", 390, seats) }
-fn qr3() -> Flight { flight("QR3", "DOH", 50, "LHR", 470, 0) }
+pub fn qr1(seats: Size = 0) -> Flight { flight("QR1", "DOH", 30, "FRA", 390, seats) }
+pub fn qr3() -> Flight { flight("QR3", "DOH", 50, "LHR", 470, 0) }
 fn qr7() -> Flight { flight("QR7", "DOH", 180, "LHR", 600, 0) }
-fn qr15() -> Flight { flight("QR15", "DOH", 720, "LHR", 1140) }
+pub fn qr15() -> Flight { flight("QR15", "DOH", 720, "LHR", 1140) }
 fn qr9(seats: Size = 0) -> Flight { flight("QR9", "DOH", 120, "FRA", 480, seats) }
-fn lh5(seats: Size = 0) -> Flight { flight("LH5", "FRA", 600, "ARN", 720, seats) }
+pub fn lh5(seats: Size = 0) -> Flight { flight("LH5", "FRA", 600, "ARN", 720, seats) }
 fn lh7() -> Flight { flight("LH7", "FRA", 840, "ARN", 960, 4) }
 
-// Returns a line such as "earliest, missed QR1 cancelled, release QR1, fly QR9, hold LH5".
+// Returns a line such as "earliest, missed QR1 cancelled, release QR1, fly QR9 5 late, hold LH5".
 fn summary(proposal: Proposal) -> Text {
   var parts: List<Text> = [proposal.reason.name]
   if proposal.missed is some(missed) { parts.push("missed {missed.flight} {missed.obstacle.name}") }
   for id in proposal.release { parts.push("release {id}") }
   for leg in proposal.legs {
-    parts.push("{if leg.held { "hold" } else { "fly" }} {leg.flight}")
+    late = if leg.delay_minutes > 0 { " {leg.delay_minutes} late" } else { "" }
+    parts.push("{if leg.held { "hold" } else { "fly" }} {leg.flight}{late}")
   }
 
   parts.join(", ")
 }
 
-fn summaries(given: Request) -> List<Text> { plan(given).map(summary) }
+pub fn summaries(given: Request) -> List<Text> { plan(given).map(summary) }
 
 fn expect_refusal(booked: [Text], words: Str) {
   back = flight("QR2", "FRA", 500, "DOH", 900)

@@ -1,0 +1,123 @@
+// Flights that wait for their booked passengers. Everyone lands at DOH at minute 0, unless a test
+// says otherwise, and may enter only there.
+
+import json
+import ../recovery { plan, plan_json }
+import ../planner/proposal { Leg }
+import ../planner/request { Flight, Id, Minutes, Party, Request, Stop }
+import ../planner/samples { at, flight, party, stop }
+import ./bookings { lh5, nassers, night, qr1, qr15, qr3, raos, summaries }
+
+fn limited(listed: Flight, max_delay_minutes: Int = 20) -> Flight {
+  Flight { ..listed, max_delay_minutes }
+}
+
+fn to_london(parties: [Party], limit: Int = 20) -> Request {
+  night(parties, [limited(qr3(), limit), qr15()])
+}
+
+fn alone(id: Id, booked: [Text], extra_minutes: Minutes = 0) -> Party {
+  Party { ..party(id, 1), checked_bags: 0, booked, extra_minutes }
+}
+
+fn on_qr3(delay_minutes: Size, held: Bool = true) -> List<Leg> {
+  departure = stop("DOH", 50 + delay_minutes)
+  [Leg { flight: "QR3", departure, arrival: stop("LHR", 470 + delay_minutes), held, delay_minutes }]
+}
+
+test "a flight waits for a party's bags, if that's within its limit" {
+  given = to_london([raos(["QR3"])], limit: each(10, 20, Int.max_value()))
+  expect summaries(given) == ["keeps_booking, hold QR3 10 late"]
+  expect plan(given)[0].legs == on_qr3(10)
+  expect plan(given)[0].bag_transfers[0].spare_minutes == 0
+}
+
+test "a flight that can't wait long enough doesn't wait at all" {
+  expect summaries(to_london([raos(["QR3"])], limit: each(0, 9)))
+    == ["earliest, missed QR3 too_soon_for_bags, release QR3, fly QR15"]
+}
+
+test "a limit that's left out is 0, and one that's negative or not whole is refused" {
+  text = json.encode(to_london([raos(["QR3"])]))
+  expect plan_json(text.replace(`,"max_delay_minutes":20`, ""))
+    == json.encode(plan(to_london([raos(["QR3"])], limit: 0)))
+
+  bad = text.replace(`"max_delay_minutes":20`, `"max_delay_minutes":` + each("-1", "1.5"))
+  answer = plan_json(bad) catch e { e.message }
+  expect answer.contains("flights[0].max_delay_minutes")
+}
+
+test "a flight waits for the most that's asked, and one who needs too much doesn't ask" {
+  both = to_london([raos(["QR3"]), alone("Kim", ["QR3"], extra_minutes: 20)])
+  expect plan(both).all(kept => kept.reason == :keeps_booking and kept.legs == on_qr3(15))
+  expect plan(both)[0].bag_transfers[0].spare_minutes == 5
+
+  expect summaries(to_london([raos(["QR3"]), alone("Kim", ["QR3"], extra_minutes: 30)])) == [
+    "keeps_booking, hold QR3 10 late",
+    "earliest, missed QR3 too_soon_for_people, release QR3, fly QR15",
+  ]
+}
+
+test "others may take a delayed flight's spare seats, but it doesn't wait for them" {
+  var given = to_london([party("Gold", 1), raos(["QR3"])])
+  given.flights[0].spare_seats = 1
+  expect summaries(given) == ["earliest, fly QR3 10 late", "keeps_booking, hold QR3 10 late"]
+  expect plan(given)[0].legs == on_qr3(10, held: false)
+
+  given.parties.truncate(1)
+  expect summaries(given) == ["earliest, fly QR15"]
+}
+
+test "a flight that has left or is cancelled doesn't wait" {
+  var given = to_london([raos(["QR3"])])
+  expect plan(Request { ..given, now: at(50) }) == plan(given)
+  expect summaries(Request { ..given, now: at(50) + each(1us, 1m) })
+    == ["earliest, missed QR3 too_soon_for_people, release QR3, fly QR15"]
+
+  given.flights[0].cancelled = true
+  expect summaries(given) == ["earliest, missed QR3 cancelled, release QR3, fly QR15"]
+}
+
+test "a party that didn't ask is given the new times too" {
+  with_raos = plan(to_london([alone("Silva", ["QR3"]), raos(["QR3"])]))[0]
+  expect with_raos.reason == :keeps_booking and with_raos.legs == on_qr3(10)
+
+  without = plan(to_london([alone("Silva", ["QR3"])]))[0]
+  expect without.reason == :keeps_booking and without.legs == on_qr3(0)
+}
+
+test "the wait after a delayed flight starts when it now lands" {
+  given = night([nassers(["QR1", "LH5"])], [limited(qr1()), lh5()])
+  expect summaries(given) == ["keeps_booking, hold QR1 15 late, hold LH5"]
+
+  kept = plan(given)[0]
+  expect (kept.legs[0].departure.time, kept.legs[0].arrival.time) == (at(45), at(405))
+  expect (kept.waits[1].from, kept.waits[1].until, kept.waits[1].meals) == (at(405), at(600), 4)
+}
+
+test "a part of a minute is asked for as a whole one" {
+  for (late_by, minutes) in [(-1m, 9), (-1us, 10), (1us, 11), (1m, 11), (55m + 1s, 66)] {
+    var family = raos(["QR3"])
+    family.arrival.time += late_by
+    expect plan(to_london([family], limit: 90))[0].legs == on_qr3(minutes)
+  }
+}
+
+test "a party doesn't ask for a delay that would cost it its next flight" {
+  given = night([nassers(["QR1", "tight"])], [limited(qr1()), tight(to_spare: 14)])
+  expect summaries(given)
+    == ["no_workable_route, missed QR1 too_soon_for_people, release QR1, release tight"]
+}
+
+// People who come in on QR1 at its listed time have this many minutes to spare.
+fn tight(to_spare: Int) -> Flight { flight("tight", "FRA", 435 + to_spare, "ARN", 570, 0) }
+
+test "a flight isn't delayed beyond the last time that there is" {
+  last = Moment.checked_from_micros(1 << 59) else panic("that's in range")
+  var given = to_london([raos(["QR3"])])
+  given.flights[0].arrival.time = last - 10m
+  expect plan(given)[0].legs[0].arrival.time == last
+
+  given.flights[0].arrival.time += 1us
+  expect summaries(given) == ["earliest, missed QR3 too_soon_for_bags, release QR3, fly QR15"]
+}
