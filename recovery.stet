@@ -156,7 +156,9 @@ pub fn plan(request: Request) -> List<Proposal> fails Duplicate | BadBooking {
   request.refuse_duplicates()
 
   timetable = Timetable(request)
-  delays = Delays(request, timetable, Bookings(request, timetable))
+  bookings = Bookings(request, timetable)
+  var delays = Delays(request, timetable, bookings)
+  delays.protect(timetable, request.parties, bookings)
   plan_after(delays.minutes, delays.applied_to(request))
 }
 

@@ -8,8 +8,9 @@ import ./timetable { Timetable, minutes_short }
 data Ask { flight: Size, minutes: Size }
 
 pub type Delays {
+  // Those that haven't been turned down.
   asks: List<Ask>,
-  // The most that's asked of each flight.
+  // The most that they ask of each flight.
   pub readonly minutes: List<Size>,
 }
 
@@ -45,6 +46,47 @@ fn longest(asks: [Ask], flights: Size) -> List<Size> {
   var minutes = List<Size>.filled(flights, 0)
   for ask in asks { minutes[ask.flight] = max(minutes[ask.flight], ask.minutes) }
   minutes
+}
+
+// Shortens the delays until they break no booking that stands. A flight that then waits less can
+// break the connection from the one before it, so this can take several rounds.
+pub fn Delays.protect(edit self, timetable: Timetable, parties: [Party], bookings: Bookings) {
+  loop {
+    var too_late = Set<Size>()
+    for index, booking in bookings.by_party {
+      if not booking.stands() { continue }
+      if @first_too_late(timetable, parties[index], booking.flights) is some(flight) {
+        too_late.add(flight)
+      }
+    }
+
+    if not @shorten(flight => too_late.has(flight)) { return }
+  }
+}
+
+// Returns the first booked flight that now lands too late for the party's next.
+fn Delays.first_too_late(self, timetable: Timetable, party: Party, booked: [Size]) -> Size? {
+  for step in 1..booked.size {
+    (from, to) = (booked[step - 1], booked[step])
+    if @minutes[from] == 0 { continue }
+
+    landing = timetable.flights[from].arrival.later(@minutes[from])
+    departure = timetable.flights[to].departure.later(@minutes[to])
+    if timetable.obstacle_as_of(party.arrival.time, party, landing, departure) is not none {
+      return from
+    }
+  }
+
+  none
+}
+
+// Turns down the longest ask of each flight that waits too long. Returns whether there was any.
+pub fn Delays.shorten(edit self, waits_too_long: pure fn(Size) -> Bool) -> Bool {
+  asks = @asks.filter(ask => ask.minutes < @minutes[ask.flight] or not waits_too_long(ask.flight))
+  if asks.size == @asks.size { return false }
+
+  self = Delays { minutes: longest(asks, @minutes.size), asks }
+  true
 }
 
 // Returns the request with each flight listed at its new times.

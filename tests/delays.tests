@@ -5,7 +5,7 @@ import json
 import ../recovery { plan, plan_json }
 import ../planner/proposal { Leg }
 import ../planner/request { Flight, Id, Minutes, Party, Request, Stop }
-import ../planner/samples { at, flight, party, stop }
+import ../planner/samples { at, connection, flight, party, stop }
 import ./bookings { lh5, nassers, night, qr1, qr15, qr3, raos, summaries }
 
 fn limited(listed: Flight, max_delay_minutes: Int = 20) -> Flight {
@@ -120,4 +120,61 @@ test "a flight isn't delayed beyond the last time that there is" {
 
   given.flights[0].arrival.time += 1us
   expect summaries(given) == ["earliest, missed QR3 too_soon_for_bags, release QR3, fly QR15"]
+}
+
+// The Nassers ask QR1 for 15 minutes and Kim for 20. Berg landed early, and goes on from FRA.
+fn with_onward(onward: Flight) -> Request {
+  askers = [nassers(["QR1"]), alone("Kim", ["QR1"], extra_minutes: 5)]
+  berg = Party {
+    ..alone("Berg", ["QR1", onward.id]),
+    arrival: stop("DOH", -60),
+    destination: "ARN",
+  }
+
+  night([berg] + askers.map(asker => Party { ..asker, destination: "FRA" }), [
+    limited(qr1()),
+    onward,
+  ])
+}
+
+// Lund lands so late that the flight would have to wait this long.
+fn asking(wanted: Flight, minutes: Int) -> Party {
+  arrival = Stop { ..wanted.departure, time: wanted.departure.time - 45m + minutes * 1m }
+  Party { ..alone("Lund", [wanted.id]), arrival, destination: wanted.arrival.airport }
+}
+
+test "a flight waits for the most that's asked that breaks no booking that stands" {
+  missed = "no_workable_route, missed QR1 too_soon_for_people, release QR1"
+  expect summaries(with_onward(tight(to_spare: 20))) == [
+    "keeps_booking, hold QR1 20 late, hold tight",
+    "keeps_booking, hold QR1 20 late",
+    "keeps_booking, hold QR1 20 late",
+  ]
+  expect summaries(with_onward(tight(to_spare: each(15, 19))))
+    == ["keeps_booking, hold QR1 15 late, hold tight", "keeps_booking, hold QR1 15 late", missed]
+  expect summaries(with_onward(tight(to_spare: 14)))
+    == ["keeps_booking, hold QR1, hold tight", missed, missed]
+}
+
+test "a delay breaks no connection if the next flight waits too, as long as that one may" {
+  var given = with_onward(limited(tight(to_spare: 10)))
+  given.parties.push(asking(given.flights[1], 10))
+  expect summaries(given)[0] == "keeps_booking, hold QR1 20 late, hold tight 10 late"
+
+  // Ek has no time to spare at ARN, so neither flight can wait.
+  given.flights.push(flight("last", "ARN", 615, "LHR", 700))
+  given.connection_times.push(connection("ARN"))
+  given.parties.push(Party { ..alone("Ek", ["tight", "last"]), arrival: stop("FRA", 0) })
+  expect summaries(given)[0] == "keeps_booking, hold QR1, hold tight"
+  expect summaries(given)[4] == "keeps_booking, hold tight, hold last"
+}
+
+test "a longer ask wins, even if it costs another party that asked its next flight" {
+  var given = with_onward(tight(to_spare: 15))
+  given.parties[0].arrival.time = at(0)
+  expect summaries(given) == [
+    "no_workable_route, missed tight too_soon_for_people, release QR1, release tight",
+    "keeps_booking, hold QR1 20 late",
+    "keeps_booking, hold QR1 20 late",
+  ]
 }
