@@ -158,8 +158,29 @@ pub fn plan(request: Request) -> List<Proposal> fails Duplicate | BadBooking {
   timetable = Timetable(request)
   bookings = Bookings(request, timetable)
   var delays = Delays(request, timetable, bookings)
-  delays.protect(timetable, request.parties, bookings)
-  plan_after(delays.minutes, delays.applied_to(request))
+  loop {
+    decreases delays.asks.size
+
+    delays.protect(timetable, request.parties, bookings)
+    proposals = plan_after(delays.minutes, delays.applied_to(request))
+    if delays.asks.is_empty() { return proposals }
+
+    // A party can get its delay and still lose its booking to another one. If nobody would then ask
+    // for it again, the next plan would take it back, and move those who had counted on it.
+    booked = once_booked(request, proposals)
+    asked_again = Delays(booked, timetable, Bookings(booked, timetable)).minutes
+    is_unwanted = List.filled_by(asked_again.size, at => asked_again[at] < delays.minutes[at])
+    if not delays.shorten(is_unwanted) { return proposals }
+  }
+}
+
+// Returns the request with each party booked on its route. Spare seats don't affect who asks.
+fn once_booked(request: Request, proposals: [Proposal]) -> Request {
+  parties = List.filled_by(proposals.size, index => {
+    Party { ..request.parties[index], booked: proposals[index].legs.map(leg => leg.flight) }
+  })
+
+  Request { ..request, parties }
 }
 
 // Plans a request that lists each flight at the times that it has after these delays.

@@ -5,11 +5,11 @@ import ./request { Party, Request }
 import ./timetable { Timetable, minutes_short }
 
 // One party's booking would stand if the flight at this position waited this long.
-data Ask { flight: Size, minutes: Size }
+pub data Ask { flight: Size, minutes: Size }
 
 pub type Delays {
   // Those that haven't been turned down.
-  asks: List<Ask>,
+  pub readonly asks: List<Ask>,
   // The most that they ask of each flight.
   pub readonly minutes: List<Size>,
 }
@@ -52,15 +52,15 @@ fn longest(asks: [Ask], flights: Size) -> List<Size> {
 // break the connection from the one before it, so this can take several rounds.
 pub fn Delays.protect(edit self, timetable: Timetable, parties: [Party], bookings: Bookings) {
   loop {
-    var too_late = Set<Size>()
+    var is_too_late = List.filled(@minutes.size, false)
     for index, booking in bookings.by_party {
       if not booking.stands() { continue }
       if @first_too_late(timetable, parties[index], booking.flights) is some(flight) {
-        too_late.add(flight)
+        is_too_late[flight] = true
       }
     }
 
-    if not @shorten(flight => too_late.has(flight)) { return }
+    if not @shorten(is_too_late) { return }
   }
 }
 
@@ -81,8 +81,8 @@ fn Delays.first_too_late(self, timetable: Timetable, party: Party, booked: [Size
 }
 
 // Turns down the longest ask of each flight that waits too long. Returns whether there was any.
-pub fn Delays.shorten(edit self, waits_too_long: pure fn(Size) -> Bool) -> Bool {
-  asks = @asks.filter(ask => ask.minutes < @minutes[ask.flight] or not waits_too_long(ask.flight))
+pub fn Delays.shorten(edit self, waits_too_long: [Bool]) -> Bool {
+  asks = @asks.filter(ask => ask.minutes < @minutes[ask.flight] or not waits_too_long[ask.flight])
   if asks.size == @asks.size { return false }
 
   self = Delays { minutes: longest(asks, @minutes.size), asks }

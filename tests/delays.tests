@@ -5,7 +5,7 @@ import json
 import ../recovery { plan, plan_json }
 import ../planner/proposal { Leg }
 import ../planner/request { Flight, Id, Minutes, Party, Request, Stop }
-import ../planner/samples { at, connection, flight, party, stop }
+import ../planner/samples { at, connection, flight, party, request_with, stop }
 import ./bookings { lh5, nassers, night, qr1, qr15, qr3, raos, summaries }
 
 fn limited(listed: Flight, max_delay_minutes: Int = 20) -> Flight {
@@ -176,5 +176,34 @@ test "a longer ask wins, even if it costs another party that asked its next flig
     "no_workable_route, missed tight too_soon_for_people, release QR1, release tight",
     "keeps_booking, hold QR1 20 late",
     "keeps_booking, hold QR1 20 late",
+  ]
+}
+
+test "a flight doesn't wait if nobody would ask it to once the plan is booked" {
+  // The Nassers ask QR1 to wait, but miss their third flight since their second waits for Lund.
+  second = Flight { ..limited(tight(to_spare: 15)), spare_seats: 1 }
+  family = Party { ..nassers(["QR1", "tight", "last"]), destination: "LHR" }
+
+  // Gold needs both delays, and so could never ask for them, or keep such a booking.
+  gold = Party { ..party("Gold", 1, "ARN"), arrival: stop("DOH", -15) }
+  var given = request_with(
+    [family, asking(second, 15), gold],
+    [limited(qr1(1)), second, flight("last", "ARN", 615, "LHR", 700)],
+  )
+  given.now = gold.arrival.time
+  given.connection_times.push(connection("ARN"))
+  expect summaries(given) == [
+    "no_workable_route, missed QR1 too_soon_for_people, release QR1, release tight, release last",
+    "keeps_booking, hold tight 15 late",
+    "no_workable_route",
+  ]
+
+  // With another way on from ARN, the Nassers still need their delay.
+  given.flights.push(flight("next", "ARN", 700, "LHR", 800))
+  expect summaries(given) == [
+    "earliest, missed last too_soon_for_people, release last, hold QR1 15 late, "
+      + "hold tight 15 late, fly next",
+    "keeps_booking, hold tight 15 late",
+    "earliest, fly QR1 15 late, fly tight 15 late",
   ]
 }
