@@ -123,7 +123,7 @@ fn with_cancellations(take given: Request, seed: u32) -> Request {
 
 // Returns one of those worlds some time after most of its parties were booked, with few seats
 // spare.
-fn booked_world(seed: u32) -> Request {
+pub fn booked_world(seed: u32) -> Request {
   var given = [world(seed), rough_world(seed), tied_world(seed)][Int(seed) % 3]
   var rng = random.new(seed ^ 3)
   for index in 0..given.parties.size {
@@ -149,7 +149,7 @@ fn booked_world(seed: u32) -> Request {
 
 fn ids_of(route: [Flight]) -> List<Text> { route.map(flight => Text(flight.id)) }
 
-fn flights_with(given: Request, ids: [Text]) -> List<Flight> {
+pub fn flights_with(given: Request, ids: [Text]) -> List<Flight> {
   ids.flat_map(id => given.flights.filter(flight => flight.id == id))
 }
 
@@ -158,7 +158,7 @@ fn is_short_hop(flight: Flight) -> Bool {
   not ["DOH-IST", "DOH-LHR", "FRA-LHR"].has("{flight.departure.airport}-{flight.arrival.airport}")
 }
 
-fn nudge(edit rng: random.Rng) -> Duration { [0s, 0s, 0s, 1us, -1us, 31s][rng.below(6)] }
+pub fn nudge(edit rng: random.Rng) -> Duration { [0s, 0s, 0s, 1us, -1us, 31s][rng.below(6)] }
 
 fn some_stop(edit rng: random.Rng, airport: Airport, minute: Int) -> Stop {
   Stop { airport, terminal: terminals[rng.below(2)], time: at(minute) }
@@ -292,7 +292,7 @@ fn missed_by(given: Request, party: Party) -> Missed? {
   none
 }
 
-fn keeps(given: Request, party: Party) -> Bool {
+pub fn keeps(given: Request, party: Party) -> Bool {
   not party.booked.is_empty() and missed_by(given, party) is none
 }
 
@@ -519,7 +519,7 @@ fn check_booking(given: Request, party: Party, proposal: Proposal) {
   }
 }
 
-fn checked_plan(given: Request) -> List<Proposal> {
+pub fn checked_plan(given: Request) -> List<Proposal> {
   proposals = plan(given)
   expect proposals.size == given.parties.size
   for index, party in given.parties {
@@ -603,7 +603,7 @@ test "3,000 plans around bookings keep the rules, and between them reach every o
 }
 
 // Returns the request once the desk has booked the legs that aren't held, and made the releases.
-fn after_booking(take given: Request, proposals: [Proposal]) -> Request {
+pub fn after_booking(take given: Request, proposals: [Proposal]) -> Request {
   for edit flight in given.flights {
     var spare = Int(flight.spare_seats)
     for proposal in proposals {
