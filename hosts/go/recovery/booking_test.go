@@ -12,7 +12,7 @@ func TestBookingThatStands(t *testing.T) {
 	request.Flights[0].SpareSeats, request.Flights[1].SpareSeats = 9, 0
 	proposal := mustPlan(t, request)[0]
 	expectEqual(t, proposal.Reason, KeepsBooking)
-	expectEqual(t, proposal.Legs, []Leg{{"QR3", Stop{"DOH", "", at(600)}, Stop{"LHR", "4", at(1020)}, true}})
+	expectEqual(t, proposal.Legs, []Leg{{"QR3", Stop{"DOH", "", at(600)}, Stop{"LHR", "4", at(1020)}, true, 0}})
 	expectEqual(t, proposal.Missed, nil)
 	expectEqual(t, proposal.Release, []string{})
 }

@@ -38,6 +38,8 @@ type Leg struct {
 	Arrival   Stop   `json:"arrival"`
 	// Held means that it's in the party's booking, and needn't be booked again.
 	Held bool `json:"held"`
+	// DelayMinutes is how much later Departure and Arrival are than the request listed them.
+	DelayMinutes int `json:"delay_minutes"`
 }
 
 // BagTransfer is a party's checked bags, to be moved from the flight that they came on to the next.

@@ -26,8 +26,8 @@ func sample() Request {
 			CheckedBags: 3,
 		}},
 		Flights: []Flight{
-			{"QR1", Stop{"DOH", "", at(90)}, Stop{"LHR", "4", at(510)}, 1, false},
-			{"QR3", Stop{"DOH", "", at(600)}, Stop{"LHR", "4", at(1020)}, 2, false},
+			{"QR1", Stop{"DOH", "", at(90)}, Stop{"LHR", "4", at(510)}, 1, false, 0},
+			{"QR3", Stop{"DOH", "", at(600)}, Stop{"LHR", "4", at(1020)}, 2, false, 0},
 		},
 		ConnectionTimes: []ConnectionTime{{Airport: "DOH", PeopleMinutes: 45, BagMinutes: 60}},
 		Policy: Policy{
@@ -63,7 +63,7 @@ func TestRoute(t *testing.T) {
 	proposal := mustPlan(t, sample())[0]
 	expectEqual(t, proposal.Party, "Rao")
 	expectEqual(t, proposal.Seats, 2)
-	expectEqual(t, proposal.Legs, []Leg{{"QR3", Stop{"DOH", "", at(600)}, Stop{"LHR", "4", at(1020)}, false}})
+	expectEqual(t, proposal.Legs, []Leg{{"QR3", Stop{"DOH", "", at(600)}, Stop{"LHR", "4", at(1020)}, false, 0}})
 	expectEqual(t, proposal.BagTransfers, []BagTransfer{
 		{3, "QR3", Stop{"DOH", "", at(0)}, Stop{"DOH", "", at(600)}, 540},
 	})
@@ -129,8 +129,8 @@ func TestPriority(t *testing.T) {
 func TestChangeOfTerminal(t *testing.T) {
 	request := sample()
 	request.Flights = []Flight{
-		{"out", Stop{"DOH", "", at(60)}, Stop{"FRA", "1", at(400)}, 2, false},
-		{"on", Stop{"FRA", "2", at(500)}, Stop{"LHR", "4", at(600)}, 2, false},
+		{"out", Stop{"DOH", "", at(60)}, Stop{"FRA", "1", at(400)}, 2, false, 0},
+		{"on", Stop{"FRA", "2", at(500)}, Stop{"LHR", "4", at(600)}, 2, false, 0},
 	}
 	request.ConnectionTimes = append(request.ConnectionTimes,
 		ConnectionTime{Airport: "FRA", FromTerminal: "1", ToTerminal: "2", PeopleMinutes: 50, BagMinutes: 90})

@@ -32,6 +32,9 @@ type Flight struct {
 	SpareSeats int    `json:"spare_seats"`
 	// Nobody is routed on a flight that's Cancelled. Keep it listed while a party is booked on it.
 	Cancelled bool `json:"cancelled"`
+	// MaxDelayMinutes is the longest that it may wait for a party that's booked on it. Once a delay is
+	// agreed, list the flight at its new times, with what's left of this.
+	MaxDelayMinutes int `json:"max_delay_minutes"`
 }
 
 // Traveler is one person. List infants too, so that nobody is sent where a child can't go.

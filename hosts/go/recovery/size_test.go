@@ -145,7 +145,7 @@ func TestManyTiesAreCheap(t *testing.T) {
 		}
 	}
 	request.Flights = append(request.Flights,
-		Flight{"last", Stop{"A9", "1", at(2800)}, Stop{"A1", "1", at(2900)}, 200, false})
+		Flight{"last", Stop{"A9", "1", at(2800)}, Stop{"A1", "1", at(2900)}, 200, false, 0})
 	for index := range request.Parties {
 		request.Parties[index].Destination = "A1"
 		request.Parties[index].Travelers[0].MayEnterAt = nil

@@ -1,0 +1,32 @@
+package recovery
+
+import (
+	"errors"
+	"math"
+	"strings"
+	"testing"
+)
+
+func TestFlightWaitsForBags(t *testing.T) {
+	request := sample()
+	request.Parties[0].Booked = []string{"QR1"}
+	request.Parties[0].Arrival.Time = at(40)
+	for _, limit := range []int{10, math.MaxInt} {
+		request.Flights[0].MaxDelayMinutes = limit
+		proposal := mustPlan(t, request)[0]
+		expectEqual(t, proposal.Reason, KeepsBooking)
+		expectEqual(t, proposal.Legs, []Leg{{"QR1", Stop{"DOH", "", at(100)}, Stop{"LHR", "4", at(520)}, true, 10}})
+	}
+
+	request.Flights[0].MaxDelayMinutes = 9
+	expectEqual(t, mustPlan(t, request)[0].Missed, &Missed{"QR1", TooSoonForBags})
+}
+
+func TestNegativeLimit(t *testing.T) {
+	request := sample()
+	request.Flights[1].MaxDelayMinutes = -1
+	_, err := Plan(request)
+	if !errors.Is(err, ErrBadRequest) || !strings.Contains(err.Error(), "flights[1].max_delay_minutes") {
+		t.Errorf("got %v, want a bad request that names the limit", err)
+	}
+}
