@@ -13,7 +13,7 @@ var defaults = map[string]any{
 	"parties": []any{}, "flights": []any{}, "connection_times": []any{}, "may_enter_at": []any{},
 	"terminal": "", "from_terminal": "", "to_terminal": "",
 	"extra_minutes": 0, "priority": 0, "needs_entry": false, "on_lap": false,
-	"booked": []any{}, "cancelled": false,
+	"booked": []any{}, "cancelled": false, "max_delay_minutes": 0,
 }
 
 // eachField runs a test on every field of the samples, at any depth. The test may change the field's

@@ -6,8 +6,8 @@ import (
 	"testing"
 )
 
-// Nobody has a booking in the first, and most do in the second.
-var samples = []string{"doha", "booked"}
+// Nobody has a booking in the first, and most do in the second. In the third, flights wait.
+var samples = []string{"doha", "booked", "delayed"}
 
 func TestWorkSheet(t *testing.T) {
 	for _, name := range samples {

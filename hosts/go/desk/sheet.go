@@ -2,6 +2,7 @@ package main
 
 import (
 	"fmt"
+	"slices"
 	"strings"
 	"time"
 
@@ -50,6 +51,7 @@ func workSheet(request recovery.Request, proposals []recovery.Proposal) string {
 	s := &sheet{zone: time.FixedZone("", offset)}
 	fmt.Fprintf(s, "All times are UTC%s.\n", request.Now.Format("-07:00"))
 	s.addReleases(proposals)
+	s.addDelays(proposals)
 	for index, proposal := range proposals {
 		s.addParty(request.Parties[index], proposal)
 	}
@@ -70,6 +72,29 @@ func (s *sheet) addReleases(proposals []recovery.Proposal) {
 			heading = ""
 			s.line(flight, "%s (%s)", proposal.Party, size(proposal))
 		}
+	}
+}
+
+// addDelays misses no flight, since one only waits if it's on somebody's route.
+func (s *sheet) addDelays(proposals []recovery.Proposal) {
+	var delayed []recovery.Leg
+	seen := map[string]bool{}
+	for _, proposal := range proposals {
+		for _, leg := range proposal.Legs {
+			if leg.DelayMinutes > 0 && !seen[leg.Flight] {
+				seen[leg.Flight] = true
+				delayed = append(delayed, leg)
+			}
+		}
+	}
+	if len(delayed) == 0 {
+		return
+	}
+
+	slices.SortStableFunc(delayed, func(a, b recovery.Leg) int { return a.Departure.Time.Compare(b.Departure.Time) })
+	s.WriteString("\nAsk operations to delay these, since the plan counts on it:\n")
+	for _, leg := range delayed {
+		s.line(leg.Flight, "delayed by %d min, to leave %s %s", leg.DelayMinutes, leg.Departure.Airport, s.clock(leg.Departure.Time))
 	}
 }
 
