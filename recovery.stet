@@ -1,22 +1,27 @@
 // Finds onward journeys for the passengers of a late flight.
 
-part proofs/recovery
+part proofs/recovery, proofs/delays
 
 import json
-import ./planner/booking { BadBooking, Bookings, can_be_kept, with_held }
+import ./planner/booking { BadBooking, Bookings, can_be_kept, is_timetable_of, with_held }
 import ./planner/care { Wait, meals_for }
 import ./planner/comfort { inside_after }
-import ./planner/delay { Delays }
+import ./planner/delay {
+  Delays, all_are_asked, asks_no_more, is_delayed, same_ids, stands_when_flown,
+}
 import ./planner/proposal { Proposal, propose }
 import ./planner/reasons { Explanation, PassedOver, explain, is_blamed_rightly, is_true_reason }
 import ./planner/request { Duplicate, Flight, Party, Request, Stop }
 import ./planner/rules {
-  all_may_enter, are_still_to_leave, blames_only_full_flights, booked_flight, booked_landing,
-  booking_stands, could_take, has_every_wait, has_good_booking, has_room_for, has_true_reason,
-  holds, is_back_in_time, is_cared_for, is_missed_rightly, is_sheltered_between, is_stranded_wait,
-  is_treated_fairly, is_unambiguous, is_workable, keeps_booking, moves_every_bag, new_seats_on,
-  now_for, seats_ahead, seats_for, seats_to_give, settles_booking, time_inside_between,
-  time_inside_during, works_on_paper,
+  after_delay, agree_on_times, are_asked, are_asked_again, are_harmless, are_most_asked, as_flown,
+  asks_for, booked_delay, booked_on, break_no_booking, delay_in, delays_in, has_new_times,
+  makes_booked, stands_with, would_make, would_stand, all_may_enter, are_still_to_leave,
+  blames_only_full_flights, booked_flight, booked_landing, booking_stands, could_take,
+  has_every_wait, has_good_booking, has_room_for, has_true_reason, holds, is_back_in_time,
+  is_cared_for, is_missed_rightly, is_sheltered_between, is_stranded_wait, is_treated_fairly,
+  is_unambiguous, is_workable, keeps_booking, moves_every_bag, new_seats_on, now_for, seats_ahead,
+  seats_for, seats_to_give, settles_booking, time_inside_between, time_inside_during,
+  works_on_paper,
 }
 import ./planner/search { Network }
 import ./planner/seating { Seating, seat }
@@ -33,61 +38,89 @@ pub fn plan(request: Request) -> List<Proposal> fails Duplicate | BadBooking {
   claim never panics except [meals_for, Seating.people_seated]
   claim terminates
 
+  // No flight is delayed past its limit, or by more than some party asks for.
+  claim if succeeds { are_asked(request, delays_in(request, result)) }
+
+  // Each is delayed by the most that's asked, whenever those delays would do no harm.
+  claim if succeeds {
+    every most: List<Size> {
+      if are_most_asked(request, most) and are_harmless(request, most) {
+        delays_in(request, result) == most
+      }
+    }
+  }
+
+  // No flight waits for nobody.
+  claim if succeeds { are_asked_again(request, delays_in(request, result), result) }
+
+  // Everyone on a flight is given the same times for it, which are the listed ones plus its delay.
+  claim if succeeds {
+    every proposal in result {
+      has_new_times(request, delays_in(request, result), proposal)
+        and every other in result { agree_on_times(proposal, other) }
+    }
+  }
+
+  // The rest of the plan goes by those times.
+  spec flown = as_flown(request, result)
+
   // Each party gets one answer, for all of its travelers, with a route that they can really take.
   claim if succeeds {
     result.size == request.parties.size and every index, party in request.parties {
       result[index].party == party.id
         and result[index].seats == seats_for(party)
         and result[index].seats + result[index].infants == party.travelers.size
-        and is_workable(request, party, result[index].legs)
+        and is_workable(flown, party, result[index].legs)
     }
   }
 
   // No flight gives out more new seats than it has spare or given up. Infants on laps take none.
   claim if succeeds {
-    every flight in request.flights {
-      range_list(0, result.size).sum(party => new_seats_on(request, result, party, flight.id))
-        <= seats_to_give(request, flight)
+    every flight in flown.flights {
+      range_list(0, result.size).sum(party => new_seats_on(flown, result, party, flight.id))
+        <= seats_to_give(flown, flight)
     }
   }
 
-  // A party whose booking stands keeps exactly those flights.
+  // A party whose booking stands, before the delays or after them, keeps exactly those flights.
   claim if succeeds {
     result.size == request.parties.size and every index, party in request.parties {
-      if booking_stands(request, party) { keeps_booking(party, result[index]) }
+      if booking_stands(request, party) or booking_stands(flown, party) {
+        keeps_booking(party, result[index])
+      }
     }
   }
 
   // The desk is told which flight each party missed, which to book and which to release.
   claim if succeeds {
     result.size == request.parties.size and every index, party in request.parties {
-      is_missed_rightly(request, party, result[index].missed)
+      is_missed_rightly(flown, party, result[index].missed)
         and settles_booking(party, result[index])
     }
   }
 
   // Nobody is routed on a cancelled flight, or on one that has left.
   claim if succeeds {
-    every proposal in result { are_still_to_leave(request, proposal.legs) }
+    every proposal in result { are_still_to_leave(flown, proposal.legs) }
   }
 
   // Nobody is stranded, delayed or kept inside for longer, while seats that would serve them are
   // empty or go to a lower priority, unless they keep a booking.
   claim if succeeds {
     every index, party in request.parties {
-      booking_stands(request, party) or is_treated_fairly(request, result, index)
+      booking_stands(flown, party) or is_treated_fairly(flown, result, index)
     }
   }
 
   // The desk is told why each party got its route and not an earlier one, or why it got none.
   claim if succeeds {
     result.size == request.parties.size
-      and every index, party in request.parties { has_true_reason(request, party, result[index]) }
+      and every index, party in request.parties { has_true_reason(flown, party, result[index]) }
   }
 
   // The desk is never led to take someone off a flight that already has room for the party.
   claim if succeeds {
-    every party in 0..request.parties.size { blames_only_full_flights(request, result, party) }
+    every party in 0..request.parties.size { blames_only_full_flights(flown, result, party) }
   }
 
   // Every wait has the care that it's due, and nobody is sent where they may not go.
@@ -110,7 +143,7 @@ pub fn plan(request: Request) -> List<Proposal> fails Duplicate | BadBooking {
         } else {
           is_sheltered_between(
             request.connection_times,
-            now_for(request, party),
+            now_for(flown, party),
             request.policy,
             party,
             wait,
@@ -145,7 +178,7 @@ pub fn plan(request: Request) -> List<Proposal> fails Duplicate | BadBooking {
       legs = result[index].legs
       moves_every_bag(
         request.connection_times,
-        now_for(request, party),
+        now_for(flown, party),
         party,
         legs,
         result[index].bag_transfers,
@@ -154,37 +187,85 @@ pub fn plan(request: Request) -> List<Proposal> fails Duplicate | BadBooking {
   }
 
   request.refuse_duplicates()
+  plan_with_delays(request)
+}
+
+fn plan_with_delays(request: Request) -> List<Proposal> fails BadBooking {
+  proved require is_unambiguous(request)
+  claim succeeds == every party in request.parties { has_good_booking(request, party) }
+  claim if succeeds {
+    has_right_delays(request, result) and is_right_plan(as_flown(request, result), result)
+  }
 
   timetable = Timetable(request)
   bookings = Bookings(request, timetable)
   var delays = Delays(request, timetable, bookings)
+  spec most = delays.minutes
   loop {
     decreases delays.asks.size
+    invariant delays.are_for(request)
+    invariant if are_harmless(request, most) { delays.minutes == most }
 
-    delays.protect(timetable, request.parties, bookings)
-    proposals = plan_after(delays.minutes, delays.applied_to(request))
-    if delays.asks.is_empty() { return proposals }
-
-    // A party can get its delay and still lose its booking to another one. If nobody would then ask
-    // for it again, the next plan would take it back, and move those who had counted on it.
-    booked = once_booked(request, proposals)
-    asked_again = Delays(booked, timetable, Bookings(booked, timetable)).minutes
-    is_unwanted = List.filled_by(asked_again.size, at => asked_again[at] < delays.minutes[at])
-    if not delays.shorten(is_unwanted) { return proposals }
+    delays.protect(request, timetable, bookings)
+    proof all_are_asked(request, delays)
+    flown = delays.applied_to(request)
+    proof stays_acceptable(request, delays.minutes, flown)
+    proposals = plan_after(delays.minutes, flown)
+    proof can_be_booked(request, delays.minutes, flown, proposals)
+    proof harmless_are_asked_again(request, delays.minutes, flown, proposals)
+    if delays.asks.is_empty()
+        or not delays.shorten(unwanted(request, timetable, delays.minutes, proposals)) {
+      proof delays_are_right(request, most, delays.minutes, flown, proposals)
+      return proposals
+    }
   }
 }
 
-// Returns the request with each party booked on its route. Spare seats don't affect who asks.
-fn once_booked(request: Request, proposals: [Proposal]) -> Request {
+// Returns whether each flight waits longer than anyone would ask once the plan is booked. That
+// happens if a party gets its delay, and still loses its booking to another one. The next plan
+// would take such a delay back, and move those who had counted on it.
+fn unwanted(
+  request: Request,
+  timetable: Timetable,
+  delays: [Size],
+  proposals: [Proposal],
+) -> List<Bool> fails BadBooking {
+  proved require is_unambiguous(request) and is_timetable_of(timetable, request)
+  proved require delays.size == request.flights.size and are_bookable(request, delays, proposals)
+  claim succeeds
+    and result.size == delays.size
+    and are_asked_again(request, delays, proposals)
+      == every at, minutes in delays { minutes == 0 or not result[at] }
+  claim never panics
+
   parties = List.filled_by(proposals.size, index => {
     Party { ..request.parties[index], booked: proposals[index].legs.map(leg => leg.flight) }
   })
 
-  Request { ..request, parties }
+  // Spare seats don't affect who asks.
+  booked = Request { ..request, parties }
+  prove every index, party in booked.parties {
+    party == booked_on(request.parties[index], proposals[index])
+  }
+
+  prove every party in booked.parties { has_good_booking(booked, party) } by {
+    same_asks(request, booked, party, delays)
+  }
+
+  asked = Delays(booked, timetable, Bookings(booked, timetable)).minutes
+  proof asked_again(request, delays, proposals, booked, asked)
+  List.filled_by(delays.size, at => asked[at] < delays[at])
 }
 
 // Plans a request that lists each flight at the times that it has after these delays.
 fn plan_after(delays: [Size], request: Request) -> List<Proposal> fails BadBooking {
+  proved require is_unambiguous(request) and delays.size == request.flights.size
+  claim succeeds == every party in request.parties { has_good_booking(request, party) }
+  claim if succeeds {
+    is_right_plan(request, result)
+      and every proposal in result { shows_delays(request, delays, proposal) }
+  }
+
   network = Network(request)
   bookings = Bookings(request, network.timetable)
   seating = seat(network, request.parties, bookings)
@@ -219,7 +300,9 @@ fn proposal_for(
 ) -> Proposal {
   proved require 0 <= index < request.parties.size
     and is_seated(request, network, bookings, seating)
+  proved require delays.size == request.flights.size
   claim is_right_for(request, request.parties[index], result)
+  claim shows_delays(request, delays, result)
   claim follows_seating(request, network, bookings, seating, index, result)
   claim never panics except [meals_for]
 

@@ -67,7 +67,7 @@ pub fn propose(
   spec flights = network.timetable.flights
   spec times = network.timetable.connection_times
   spec now = if booking.stands() { party.arrival.time } else { network.timetable.now }
-  proved require every index in route { index < flights.size }
+  proved require delays.size == flights.size and every index in route { index < flights.size }
   proved require every step, index in route {
     landing = if step == 0 { party.arrival } else { flights[route[step - 1]].arrival }
     can_connect(times, now, party, landing, flights[index].departure)
@@ -80,7 +80,10 @@ pub fn propose(
   claim result.missed == booking.missed and settles_booking(party, result)
   claim result.legs.size == route.size and every step, leg in result.legs {
     flight = flights[route[step]]
-    leg.flight == flight.id and leg.departure == flight.departure and leg.arrival == flight.arrival
+    leg.flight == flight.id
+      and leg.departure == flight.departure
+      and leg.arrival == flight.arrival
+      and leg.delay_minutes == delays[route[step]]
   }
 
   claim moves_every_bag(times, now, party, result.legs, result.bag_transfers)

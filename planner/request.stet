@@ -1,7 +1,7 @@
 // What the transfer desk passes in.
 
 import json { Json }
-import ./rules { is_unambiguous, seats_for }
+import ./rules { after_delay, is_unambiguous, may_wait, seats_for }
 
 pub type Id = Text where not it.is_empty(), "can't be blank"
 
@@ -120,13 +120,18 @@ fn is_airport_code(code: Str) -> Bool {
 
 // Whether the delay is within the flight's limit, and it would land at a time that a Moment can
 // hold.
-pub fn Flight.can_wait(self, minutes: Int) -> Bool {
-  0 <= minutes <= @max_delay_minutes
-    and @arrival.later(minutes).time - @arrival.time == minutes * 1m
+pub fn Flight.can_wait(self, minutes: Size) -> Bool {
+  claim result == may_wait(self, minutes)
+
+  minutes <= @max_delay_minutes and @arrival.later(minutes).time - @arrival.time == minutes * 1m
 }
 
 // Returns the flight at its new times, with what's left of its limit.
-pub fn Flight.delayed_by(self, minutes: Int) -> Flight {
+pub fn Flight.delayed_by(self, minutes: Size) -> Flight {
+  proved require may_wait(self, minutes)
+  claim result == after_delay(self, minutes)
+  claim never panics
+
   Flight {
     ..self,
     departure: @departure.later(minutes),
@@ -135,7 +140,7 @@ pub fn Flight.delayed_by(self, minutes: Int) -> Flight {
   }
 }
 
-pub fn Stop.later(self, minutes: Int) -> Stop { Stop { ..self, time: @time + minutes * 1m } }
+pub fn Stop.later(self, minutes: Size) -> Stop { Stop { ..self, time: @time + minutes * 1m } }
 
 // This is the party's size for everything but entry.
 pub fn Party.seats(self) -> Size {

@@ -87,6 +87,23 @@ spec fn is_right_for(request: Request, party: Party, proposal: Proposal) -> Bool
     }
 }
 
+// What `plan` claims of a request that lists its flights at their new times.
+spec fn is_right_plan(request: Request, proposals: [Proposal]) -> Bool {
+  opaque
+  proposals.size == request.parties.size
+    and (every index, party in request.parties { is_right_for(request, party, proposals[index]) })
+    and (every index, party in request.parties {
+      booking_stands(request, party) or is_treated_fairly(request, proposals, index)
+    })
+    and (every party in 0..request.parties.size {
+      blames_only_full_flights(request, proposals, party)
+    })
+    and every flight in request.flights {
+      range_list(0, proposals.size).sum(party => new_seats_on(request, proposals, party, flight.id))
+        <= seats_to_give(request, flight)
+    }
+}
+
 // Whether the proposal has the route, the time inside and the blame that the seating gives it.
 spec fn follows_seating(
   request: Request,
@@ -259,40 +276,60 @@ proof fn reason_stays_true(
 
 // Whether `again` is the request once the proposals are booked. Any seats may then be spare.
 spec fn is_booked(request: Request, proposals: [Proposal], again: Request) -> Bool {
+  has_same_timetable(request, again)
+    and again.parties.size == request.parties.size
+    and proposals.size == request.parties.size
+    and every index, party in again.parties {
+      party == booked_on(request.parties[index], proposals[index])
+    }
+}
+
+spec fn has_same_timetable(request: Request, again: Request) -> Bool {
   again.now == request.now
     and again.connection_times == request.connection_times
     and again.flights.size == request.flights.size
-    and again.parties.size == request.parties.size
-    and proposals.size == request.parties.size
-    and (every index, flight in again.flights {
+    and every index, flight in again.flights {
       flight == Flight { ..request.flights[index], spare_seats: flight.spare_seats }
-    })
-    and every index, party in again.parties {
-      legs = proposals[index].legs
-      party == Party { ..request.parties[index], booked: party.booked }
-        and party.booked.size == legs.size
-        and every step, leg in legs { party.booked[step] == leg.flight }
     }
 }
 
 // Nothing calls this. It's here for its claim, which is about two plans.
 pub fn moves_nobody(request: Request, again: Request) -> ProofOnly<Bool> {
   // If a plan is booked, and asked for again with nothing else changed, nobody who had a route is
-  // moved.
+  // moved. The delayed flights may all be listed at their old times, or all at their new ones.
   claim if succeeds { result }
 
   first = plan(request)
   second = plan(again)
+  spec flown = as_flown(request, first)
+  prove if is_booked(request, first, again) {
+    has_same_timetable(flown, as_flown(again, second))
+  } by {
+    same_delays_again(request, first, again)
+  }
+
   prove every index, proposal in first {
     if is_booked(request, first, again) and proposal.legs.size > 0 {
+      booking_stands(as_flown(again, second), again.parties[index])
+    }
+  } by {
+    same_ids(request, flown)
+    booked_route_stands(flown, request.parties[index], proposal)
+    same_asks(flown, as_flown(again, second), again.parties[index], [])
+  }
+
+  prove every index, proposal in first {
+    if is_booked(flown, first, again) and proposal.legs.size > 0 {
       booking_stands(again, again.parties[index])
     }
   } by {
-    booked_route_stands(request, first, again, index)
+    same_ids(request, flown)
+    booked_route_stands(flown, request.parties[index], proposal)
+    same_asks(flown, again, again.parties[index], [])
   }
 
   proof_only(
-    if is_booked(request, first, again) {
+    if is_booked(request, first, again) or is_booked(flown, first, again) {
       every index, proposal in first {
         legs = second[index].legs
         proposal.legs.size == 0
@@ -306,28 +343,31 @@ pub fn moves_nobody(request: Request, again: Request) -> ProofOnly<Bool> {
 }
 
 // A route that can be made from now can be made from landing.
-proof fn booked_route_stands(request: Request, proposals: [Proposal], again: Request, index: Int) {
-  require is_unambiguous(request)
-    and is_booked(request, proposals, again)
-    and 0 <= index < proposals.size
+proof fn booked_route_stands(request: Request, unbooked: Party, proposal: Proposal) {
+  spec legs = proposal.legs
+  spec party = booked_on(unbooked, proposal)
 
-  spec legs = proposals[index].legs
-  spec party = again.parties[index]
+  require request.flights.all_distinct(flight => flight.id)
+  require is_workable(request, unbooked, legs) and are_still_to_leave(request, legs)
 
-  require legs.size > 0
-    and is_workable(request, request.parties[index], legs)
-    and are_still_to_leave(request, legs)
-
-  claim booking_stands(again, party)
+  claim legs.size == 0 or booking_stands(request, party)
+  claim has_good_booking(request, party)
 
   prove every step, leg in legs {
-    booked_flight(again, party, step) is some(flight)
+    booked_flight(request, party, step) is some(flight)
       and flight.departure == leg.departure
       and flight.arrival == leg.arrival
       and not flight.cancelled
   }
 
   prove every step in 0..legs.size {
-    party.arrival.time <= booked_landing(again, party, step).time
+    party.arrival.time <= booked_landing(request, party, step).time
+  }
+
+  prove every step in 1..legs.size { legs[step - 1].arrival.time < legs[step].arrival.time }
+
+  // No flight comes twice, since each lands later than those before it.
+  prove every step in 0..legs.size {
+    every earlier in 0..step { legs[earlier].arrival.time < legs[step].arrival.time }
   }
 }

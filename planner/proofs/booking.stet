@@ -31,7 +31,7 @@ pub spec fn Bookings.are_for(self, request: Request) -> Bool {
     }
 }
 
-spec fn is_timetable_of(timetable: Timetable, request: Request) -> Bool {
+pub spec fn is_timetable_of(timetable: Timetable, request: Request) -> Bool {
   timetable.now == request.now
     and timetable.flights == request.flights
     and timetable.connection_times == request.connection_times
