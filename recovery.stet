@@ -6,22 +6,19 @@ import json
 import ./planner/booking { BadBooking, Bookings, can_be_kept, is_timetable_of, with_held }
 import ./planner/care { Wait, meals_for }
 import ./planner/comfort { inside_after }
-import ./planner/delay {
-  Delays, all_are_asked, asks_no_more, is_delayed, same_ids, stands_when_flown,
-}
+import ./planner/delay { Delays, asks_no_more, is_delayed, same_ids, stands_when_flown }
 import ./planner/proposal { Proposal, propose }
 import ./planner/reasons { Explanation, PassedOver, explain, is_blamed_rightly, is_true_reason }
 import ./planner/request { Duplicate, Flight, Party, Request, Stop }
 import ./planner/rules {
-  after_delay, agree_on_times, are_asked, are_asked_again, are_harmless, are_most_asked, as_flown,
-  asks_for, booked_delay, booked_on, break_no_booking, delay_in, delays_in, has_new_times,
-  makes_booked, stands_with, would_make, would_stand, all_may_enter, are_still_to_leave,
-  blames_only_full_flights, booked_flight, booked_landing, booking_stands, could_take,
-  has_every_wait, has_good_booking, has_room_for, has_true_reason, holds, is_back_in_time,
-  is_cared_for, is_missed_rightly, is_sheltered_between, is_stranded_wait, is_treated_fairly,
-  is_unambiguous, is_workable, keeps_booking, moves_every_bag, new_seats_on, now_for, seats_ahead,
-  seats_for, seats_to_give, settles_booking, time_inside_between, time_inside_during,
-  works_on_paper,
+  after_delay, agree_on_times, all_may_enter, are_asked, are_asked_again, are_harmless,
+  are_most_asked, are_still_to_leave, as_flown, asks_for, blames_only_full_flights, booked_delay,
+  booked_flight, booked_landing, booked_on, booking_stands, break_no_booking, could_take, delay_in,
+  delays_in, has_every_wait, has_good_booking, has_new_times, has_room_for, has_true_reason, holds,
+  is_back_in_time, is_cared_for, is_missed_rightly, is_sheltered_between, is_stranded_wait,
+  is_treated_fairly, is_unambiguous, is_workable, keeps_booking, makes_booked, moves_every_bag,
+  new_seats_on, now_for, seats_ahead, seats_for, seats_to_give, settles_booking, stands_with,
+  time_inside_between, time_inside_during, works_on_paper, would_make, would_stand,
 }
 import ./planner/search { Network }
 import ./planner/seating { Seating, seat }
@@ -50,7 +47,7 @@ pub fn plan(request: Request) -> List<Proposal> fails Duplicate | BadBooking {
     }
   }
 
-  // No flight waits for nobody.
+  // A flight only waits as long as somebody's route calls for.
   claim if succeeds { are_asked_again(request, delays_in(request, result), result) }
 
   // Everyone on a flight is given the same times for it, which are the listed ones plus its delay.
@@ -190,6 +187,7 @@ pub fn plan(request: Request) -> List<Proposal> fails Duplicate | BadBooking {
   plan_with_delays(request)
 }
 
+// Settles the delays and plans around them. It only plans again if one turns out to be unwanted.
 fn plan_with_delays(request: Request) -> List<Proposal> fails BadBooking {
   proved require is_unambiguous(request)
   claim succeeds == every party in request.parties { has_good_booking(request, party) }
@@ -203,11 +201,11 @@ fn plan_with_delays(request: Request) -> List<Proposal> fails BadBooking {
   spec most = delays.minutes
   loop {
     decreases delays.asks.size
-    invariant delays.are_for(request)
+
+    // Nothing is turned down unless it would do harm.
     invariant if are_harmless(request, most) { delays.minutes == most }
 
     delays.protect(request, timetable, bookings)
-    proof all_are_asked(request, delays)
     flown = delays.applied_to(request)
     proof stays_acceptable(request, delays.minutes, flown)
     proposals = plan_after(delays.minutes, flown)
@@ -244,14 +242,6 @@ fn unwanted(
 
   // Spare seats don't affect who asks.
   booked = Request { ..request, parties }
-  prove every index, party in booked.parties {
-    party == booked_on(request.parties[index], proposals[index])
-  }
-
-  prove every party in booked.parties { has_good_booking(booked, party) } by {
-    same_asks(request, booked, party, delays)
-  }
-
   asked = Delays(booked, timetable, Bookings(booked, timetable)).minutes
   proof asked_again(request, delays, proposals, booked, asked)
   List.filled_by(delays.size, at => asked[at] < delays[at])

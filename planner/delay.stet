@@ -6,7 +6,7 @@ import ./booking { Bookings, is_as_booked, is_timetable_of, obstacle_to_booked }
 import ./request { Flight, Party, Request }
 import ./rules {
   after_delay, are_asked, are_most_asked, asks_for, booked_delay, booked_flight, booked_landing,
-  booking_stands, break_no_booking, has_good_booking, makes_booked, may_wait, later_by, position_of,
+  booking_stands, break_no_booking, has_good_booking, later_by, makes_booked, may_wait, position_of,
   stands_with, would_make, would_stand,
 }
 import ./timetable { Timetable, minutes_short }
@@ -30,7 +30,6 @@ pub fn Delays.new(request: Request, timetable: Timetable, bookings: Bookings) ->
 
   var asks = List<Ask>()
   for index, party in request.parties {
-    invariant every ask in asks { ask.is_in(request) }
     invariant every done in request.parties[..index] {
       every at, flight in request.flights {
         every minutes: Size {
@@ -41,7 +40,6 @@ pub fn Delays.new(request: Request, timetable: Timetable, bookings: Bookings) ->
       }
     }
 
-    prove bookings.by_party[index].is_for(request, party)
     if ask_of(request, timetable, party, bookings.by_party[index].flights) is some(ask) {
       asks.push(ask)
     }
@@ -97,25 +95,12 @@ fn ask_of(request: Request, timetable: Timetable, party: Party, booked: [Size]) 
   for step, index in booked {
     invariant landing
       == later_by(booked_landing(request, party, step), if step == 1 { minutes } else { 0 })
-    invariant every done in 0..step {
-      would_make(
-        request,
-        party,
-        done,
-        if done == 1 { minutes } else { 0 },
-        if done == 0 { minutes } else { 0 },
-      )
-    }
+    invariant every done in 0..step { makes_after(request, party, minutes, done) }
 
     flight = timetable.flights[index].delayed_by(if step == 0 { minutes } else { 0 })
-    prove (obstacle_to_booked(timetable, party, landing, flight) is none) == would_make(
-      request,
-      party,
-      step,
-      if step == 1 { minutes } else { 0 },
-      if step == 0 { minutes } else { 0 },
-    )
-    if obstacle_to_booked(timetable, party, landing, flight) is not none { return none }
+    makes_it = obstacle_to_booked(timetable, party, landing, flight) is none
+    prove makes_it == makes_after(request, party, minutes, step)
+    if not makes_it { return none }
     landing = flight.arrival
   }
 
@@ -127,12 +112,7 @@ fn longest(asks: [Ask], flights: Size) -> List<Size> {
   claim result.size == flights and is_longest(asks, result)
 
   var minutes = List<Size>.filled(flights, 0)
-  for at, ask in asks {
-    invariant minutes.size == flights and is_longest(asks[..at], minutes)
-
-    minutes[ask.flight] = max(minutes[ask.flight], ask.minutes)
-  }
-
+  for ask in asks { minutes[ask.flight] = max(minutes[ask.flight], ask.minutes) }
   minutes
 }
 
@@ -155,7 +135,6 @@ pub fn Delays.protect(edit self, request: Request, timetable: Timetable, booking
 
     var is_too_late = List.filled(@minutes.size, false)
     for index, booking in bookings.by_party {
-      invariant is_too_late.size == @minutes.size
       invariant every at, late in is_too_late {
         if late { @minutes[at] > 0 }
       }
@@ -192,10 +171,6 @@ fn Delays.first_too_late(
   claim if result is some(flight) { flight < @minutes.size and @minutes[flight] > 0 }
   claim never panics
 
-  prove every step, index in booked {
-    booked_delay(request, party, @minutes, step) == @minutes[index]
-  }
-
   prove every step, index in booked { would_make(request, party, step, 0, @minutes[index]) } by {
     prove makes_booked(request, party, step)
   }
@@ -211,7 +186,6 @@ fn Delays.first_too_late(
     landing = timetable.flights[from].arrival.later(@minutes[from])
     departure = timetable.flights[to].departure.later(@minutes[to])
     if timetable.obstacle_as_of(party.arrival.time, party, landing, departure) is not none {
-      prove not would_make(request, party, step, @minutes[from], @minutes[to])
       return from
     }
   }

@@ -49,8 +49,6 @@ proof fn stays_acceptable(request: Request, delays: [Size], flown: Request) {
   claim every party in flown.parties { has_good_booking(flown, party) } by {
     stands_when_flown(request, delays, flown, party)
   }
-
-  same_ids(request, flown)
 }
 
 proof fn can_be_booked(request: Request, delays: [Size], flown: Request, proposals: [Proposal]) {
@@ -82,13 +80,10 @@ proof fn harmless_are_asked_again(
   require is_delayed(request, delays, flown) and is_right_plan(flown, proposals)
   claim if are_harmless(request, delays) { are_asked_again(request, delays, proposals) }
 
-  prove proposals.size == request.parties.size
   prove every index, party in request.parties {
     if stands_with(request, party, delays) { booked_on(party, proposals[index]) == party }
   } by {
     stands_when_flown(request, delays, flown, party)
-    prove keeps_booking(party, proposals[index])
-    prove proposals[index].legs.map(leg => leg.flight) == party.booked
   }
 }
 
@@ -199,13 +194,6 @@ proof fn asked_again(
     == every at, minutes in delays { most[at] >= minutes }
 
   asks_once_booked(request, delays, proposals, again)
-  prove every at, minutes in delays { most[at] <= minutes }
-  prove every at, minutes in delays {
-    (most[at] >= minutes)
-      == (minutes == 0 or any index, party in request.parties {
-        asks_for(request, booked_on(party, proposals[index]), request.flights[at], minutes)
-      })
-  }
 }
 
 // Once a plan is booked, its delays are the most that's asked, and they do no harm.
@@ -222,7 +210,6 @@ proof fn same_delays_again(request: Request, proposals: [Proposal], again: Reque
 
   claim are_most_asked(again, delays) and are_harmless(again, delays)
 
-  same_ids(request, flown)
   can_be_booked(request, delays, flown, proposals)
   asks_once_booked(request, delays, proposals, again)
   prove every party in again.parties {
@@ -253,7 +240,6 @@ proof fn legs_show_all(request: Request, delays: [Size], flown: Request, proposa
   }
 
   prove every at, flight in request.flights { delay_in(proposals, flight.id) == delays[at] }
-  prove as_flown(request, proposals).flights == flown.flights
 }
 
 proof fn delays_are_right(
@@ -273,8 +259,6 @@ proof fn delays_are_right(
   legs_show_all(request, delays, flown, proposals)
   prove every other: List<Size> {
     if are_most_asked(request, other) { other == most }
-  } by {
-    prove every at in 0..most.size { other[at] == most[at] }
   }
 
   prove every party in request.parties {

@@ -323,7 +323,6 @@ pub fn moves_nobody(request: Request, again: Request) -> ProofOnly<Bool> {
       booking_stands(again, again.parties[index])
     }
   } by {
-    same_ids(request, flown)
     booked_route_stands(flown, request.parties[index], proposal)
     same_asks(flown, again, again.parties[index], [])
   }
@@ -363,8 +362,6 @@ proof fn booked_route_stands(request: Request, unbooked: Party, proposal: Propos
   prove every step in 0..legs.size {
     party.arrival.time <= booked_landing(request, party, step).time
   }
-
-  prove every step in 1..legs.size { legs[step - 1].arrival.time < legs[step].arrival.time }
 
   // No flight comes twice, since each lands later than those before it.
   prove every step in 0..legs.size {

@@ -21,9 +21,10 @@ pub spec fn Delays.are_for(self, request: Request) -> Bool {
   @minutes.size == request.flights.size and every ask in @asks { ask.is_in(request) }
 }
 
-pub proof fn all_are_asked(request: Request, delays: Delays) {
-  require delays.are_for(request)
-  claim are_asked(request, delays.minutes)
+// Whether the party would make this step of its booking, if just its first flight waited this long.
+spec fn makes_after(request: Request, party: Party, minutes: Size, step: Int) -> Bool {
+  lands = if step == 1 { minutes } else { 0 }
+  would_make(request, party, step, lands, if step == 0 { minutes } else { 0 })
 }
 
 // Whether `flown` is the request with its flights listed at their times after these delays.
@@ -49,7 +50,6 @@ pub proof fn stands_when_flown(request: Request, delays: [Size], flown: Request,
   claim booking_stands(flown, party) == stands_with(request, party, delays)
   claim has_good_booking(flown, party) == has_good_booking(request, party)
 
-  same_ids(request, flown)
   prove every step in -1..party.booked.size {
     minutes = booked_delay(request, party, delays, step)
     if booked_flight(request, party, step) is some(flight) {
@@ -65,12 +65,6 @@ pub proof fn stands_when_flown(request: Request, delays: [Size], flown: Request,
       booked_landing(request, party, step),
       booked_delay(request, party, delays, step - 1),
     )
-  }
-
-  prove every step in 0..party.booked.size {
-    lands = booked_delay(request, party, delays, step - 1)
-    makes_booked(flown, party, step)
-      == would_make(request, party, step, lands, booked_delay(request, party, delays, step))
   }
 }
 
