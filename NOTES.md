@@ -29,7 +29,7 @@ In 5 and 6, and for blame, seats that another party holds are neither empty nor 
 - A leg is `held` if it's in the party's booking, and `release` has the booked flights that aren't on its route, in booked order.
 - A route that returns to the airport can reach the first flight that the party missed. The party then needs spare seats there like anyone else, since it gave up its own. If it gets them, the leg is `held` and isn't released.
 - A party asks for a delay if its booking is broken, its first booked flight is listed to leave at or after `now`, and the booking would stand if that flight alone left and landed later, within its `max_delay_minutes`. It asks for the fewest whole minutes that would do. Nobody else asks.
-- A flight is delayed by the most that any party asks for, but for the two cases above in which rule 8 comes first. Flights are judged together, so a delay breaks no connection if the next flight waits long enough too. Every other rule goes by the new times.
+- A flight is delayed by the most that any party asks for, but for the two cases above in which rule 8 comes first. Flights are judged together, so a delay breaks no connection if the next flight waits long enough too. A party whose ask is turned down misses its flight like any other, and its proposal doesn't say that it asked. Every other rule goes by the new times.
 - A connection starts when the party lands, or at the request's `now` if that's later. Exactly the connection time is enough.
 - A booking's first connection starts at landing, even if `now` is later. So a party that keeps one has its hotel stay and its bags' time to spare counted from landing, and its check-in may be in the past.
 - People and bags move at the same time, so the slower sets the connection. A party's extra minutes apply to its people, and the time for bags doesn't apply to a party with none checked.

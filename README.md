@@ -1,5 +1,5 @@
 # Missed connection recovery
-A library for a transfer desk's Go program. When a late flight reaches the hub, it finds an onward route for each traveling party, and itemizes the meals, the hotel or place inside the terminal, and the bag transfers that the route needs. It plans around the bookings that parties already hold, and returns proposals and reasons. Booking and announcing stay with the caller.
+A library for a transfer desk's Go program. When a late flight reaches the hub, it finds an onward route for each traveling party, and itemizes the meals, the hotel or place inside the terminal, and the bag transfers that the route needs. It plans around the bookings that parties already hold, lets a flight wait a few minutes for them, and returns proposals and reasons. Booking and announcing stay with the caller.
 
 ## Build it and try it
 You need Stet, Go 1.24 or later, and a C compiler.
@@ -18,7 +18,7 @@ Haddad (3) to NBO: the earliest route that they can make
   fly    QR1341 from DOH Jan 8 18:20 to NBO Jan 8 23:40
 ```
 
-desk/testdata/booked.json is a second sample, in which most parties have a booking.
+desk/testdata/booked.json is a second sample, in which most parties have a booking. In delayed.json beside it, two flights wait.
 
 ## Call it from Go
 Call `recovery.Plan`, or `recovery.PlanJSON` if the request is in JSON. This program runs from any new folder in hosts/go/. To use the package elsewhere, copy hosts/go/recovery/ into your own module once it's built.
@@ -85,6 +85,18 @@ Nobody else gets a party's own seats in this plan, even if it doesn't use them. 
 
 A request can't say that a party has boarded, so one whose first flight has left is taken to have missed it. Leave that party out, or give that flight's landing as its `Arrival` and the rest as its booking.
 
+## Letting a flight wait
+Give a flight a `MaxDelayMinutes` if operations might let it wait for its booked passengers.
+- A party asks for a delay if its booking is broken, its first booked flight is listed to leave at or after `Now`, and the booking would stand if that flight alone left and landed later, within its limit. It asks for the fewest whole minutes that would do.
+- The flight is delayed by the most that any party asks for, and the whole plan uses the new times. Others may take its spare seats.
+- Each leg has the new times, and its `DelayMinutes`. The work sheet lists each delayed flight once, after any releases.
+
+**Once operations agree, list the flight at its new times, with what's left of its limit.** Otherwise it's taken to have left when `Now` passes its old departure. If they refuse, set its limit to 0 and plan again before you book.
+
+Nobody whose booking stands is moved for a delay, so two kinds of ask are turned down. The flight then waits for the next longest, if there is one.
+- One that would make a party whose booking stands miss a later flight.
+- One that nobody would make again once the plan is booked, since the next plan would take the delay back. That's rare. It takes a party that gets its delay and still misses a third flight, because its second waits for someone else.
+
 ## How it chooses
 Parties that don't keep a booking choose by priority, and then those that need the most seats first. Each takes the route that arrives soonest among those with room for all of it. A tie goes to the fewest flights, and then to the least time inside, which is the length of the waits for which it would get places in the terminal. Then each stranded party gets a try at choosing first among its own priority, and that order is kept if it gives seats to more people of that priority. [NOTES.md](NOTES.md) has the finer rules.
 
@@ -92,14 +104,17 @@ This has two more limits:
 - It doesn't always find the seating that strands the fewest.
 - A tie between routes needn't go the way that suits another party. One can take the seat that another needed, when a second route was just as good for it.
 
-With 3,000 flights, a plan for 200 people took 0.07 s, or 1.3 s when they all traveled alone and nearly half were stranded. The tries take longer as more parties are stranded, so 2,000 people of whom a third to a half were stranded took 10 to 20 s. Weighing time inside costs more as more routes tie. With the 3,000 flights among just ten airports, and thousands of ties for each party, 200 people took 0.12 s. No route is sought for those who keep a booking, and 20,000 of them took 0.7 s.
+With 3,000 flights, a plan for 200 people took 0.07 s, or 1.3 s when they all traveled alone and nearly half were stranded. The tries take longer as more parties are stranded, so 2,000 people of whom a third to a half were stranded took 10 to 20 s. Weighing time inside costs more as more routes tie. With the 3,000 flights among just ten airports, and thousands of ties for each party, 200 people took 0.12 s. No route is sought for those who keep a booking, and 20,000 of them took 0.7 s. It was the same when a tenth of them were late, and over 300 flights waited. Each round of that rare kind of ask costs one more whole plan.
 
 ## What's proved
-The claims are on `plan` in recovery.stet, in terms that planner/rules.stet defines. They hold for every request that has been read.
+The claims are on `plan` in recovery.stet, in terms that planner/rules.stet defines. They hold for every request that has been read. After the first four lines, all times are the new ones, unless a line says otherwise.
 - It gets a plan, unless it lists a party, a flight or a connection time twice, or has a booking with an unlisted or repeated flight, or one that doesn't lead from where the party lands to its destination.
+- A flight's delay is 0, or is within its limit and just what some party asks for. A delayed flight is on somebody's route.
+- Every flight is delayed by the most that's asked, provided that those delays together break no booking that stands, and each saves the booking of a party that asked for that much.
+- Everyone on a flight is given the same delay and the same times, which are the listed ones plus that delay.
 - Each party gets one proposal, with one route or none. It has a seat for each traveler who isn't on a lap, and counts the rest as infants.
-- A party whose booking stands keeps exactly those flights, with nothing passed over. Just a broken booking has a missed flight, which is the first that fails the test, and is said to be cancelled just if it is.
-- If a plan is booked, and a second is made with only the bookings and spare seats changed, everyone who had a route has the same flights, all held. This claim is on `moves_nobody` in proofs/recovery.stet.
+- A party whose booking stands, at the listed times or the new ones, keeps exactly those flights, with nothing passed over. Just a broken booking has a missed flight, which is the first that fails the test, and is said to be cancelled just if it is.
+- If a plan is booked, and a second is made with only the bookings and spare seats changed, everyone who had a route has the same flights, all held. That's also so if all the delayed flights are then listed at their new times, with what's left of their limits. This claim is on `moves_nobody` in proofs/recovery.stet.
 - A leg is held just if it's in the party's booking, and the other booked flights are released, in order.
 - No flight gives out more new seats than it has spare or given up.
 - Nobody is routed on a flight that's cancelled or has left.
@@ -110,10 +125,11 @@ The claims are on `plan` in recovery.stet, in terms that planner/rules.stet defi
 - A party that's due a rest gets a hotel if, and only if, everyone in it, infants included, is marked as able to enter there and there's time for the shortest stay. If it leaves at check-out, it has time for the trip back and for its connection.
 - All of a party's checked bags are moved before each leg, from where they landed, and the time to spare is right to the whole minute.
 
-The proofs stop at `plan`, so they don't cover the JSON on either side of it. They take it on trust that Stet's own library works as documented. A call could still fail by running out of memory, or if a count of meals or people overflowed, which takes millions of travelers and is checked at run time. They say that a call ends, but not how soon.
+The proofs stop at `plan`, so they don't cover the JSON on either side of it. They take it on trust that Stet's own library works as documented. A call could still fail by running out of memory, or if a count of meals or of the people seated overflowed, which takes millions of travelers and is checked at run time. They say that a call ends, but not how soon.
 
 ## What's only tested
 - Who gets the seats among parties of the same priority: the order in which they choose, and the tries for stranded ones. These are compared with a model in thousands of small cases with nonstop flights, and a few examples have connections.
 - Which routes are listed as passed over, the obstacle that each names, that it blames the first flight that it could, and the names of the travelers who can't enter. These are compared with a model that lists every route, in thousands of small cases, which also checks the rules above again.
 - Which of the usual obstacles is named for a missed flight, and that the request after booking a plan is accepted. These are tried in thousands of small cases with bookings.
-- That a malformed request is refused, as one with too few laps is, and the words for a refusal, the JSON between Stet and Go, and all of the Go code.
+- That when some ask is turned down, every flight still waits for the longest that's left. This is compared with a model that tries every way of granting the asks, in thousands of small cases, of which over a hundred turn one down.
+- That a malformed request is refused, as one with too few laps or a negative limit is, and the words for a refusal, the JSON between Stet and Go, and all of the Go code.
