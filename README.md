@@ -107,23 +107,37 @@ This has two more limits:
 With 3,000 flights, a plan for 200 people took 0.07 s, or 1.3 s when they all traveled alone and nearly half were stranded. The tries take longer as more parties are stranded, so 2,000 people of whom a third to a half were stranded took 10 to 20 s. Weighing time inside costs more as more routes tie. With the 3,000 flights among just ten airports, and thousands of ties for each party, 200 people took 0.12 s. No route is sought for those who keep a booking, and 20,000 of them took 0.7 s. It was the same when a tenth of them were late, and over 300 flights waited. Each round of that rare kind of ask costs one more whole plan.
 
 ## What's proved
-The claims are on `plan` in recovery.stet, in terms that planner/rules.stet defines. They hold for every request that has been read. After the first four lines, all times are the new ones, unless a line says otherwise.
-- It gets a plan, unless it lists a party, a flight or a connection time twice, or has a booking with an unlisted or repeated flight, or one that doesn't lead from where the party lands to its destination.
-- A flight's delay is 0, or is within its limit and just what some party asks for. A delayed flight is on somebody's route.
-- Every flight is delayed by the most that's asked, provided that those delays together break no booking that stands, and each saves the booking of a party that asked for that much.
-- Everyone on a flight is given the same delay and the same times, which are the listed ones plus that delay.
+These hold for every request that has been read. The claims are on `plan` in recovery.stet, in terms that planner/rules.stet defines.
+
+**Requests**
+- A request gets a plan, unless it lists a party, a flight or a connection time twice, or has a bad booking. A booking is bad if it has an unlisted or repeated flight, or doesn't lead from where the party lands to its destination.
 - Each party gets one proposal, with one route or none. It has a seat for each traveler who isn't on a lap, and counts the rest as infants.
-- A party whose booking stands, at the listed times or the new ones, keeps exactly those flights, with nothing passed over. Just a broken booking has a missed flight, which is the first that fails the test, and is said to be cancelled just if it is.
-- If a plan is booked, and a second is made with only the bookings and spare seats changed, everyone who had a route has the same flights, all held. That's also so if all the delayed flights are then listed at their new times, with what's left of their limits. This claim is on `moves_nobody` in proofs/recovery.stet.
-- A leg is held just if it's in the party's booking, and the other booked flights are released, in order.
+
+**Delays**
+- A flight's delay is 0, or is within its limit and exactly what some party asks for. A delayed flight is on somebody's route.
+- Everyone on a flight is given the same delay and the same times, which are the listed ones plus that delay. The rules under the next three headings go by these new times.
+- Every flight is delayed by the most that's asked, if those delays together break no booking that stands, and each saves the booking of a party that asked for that much. If even one of them fails that test, it isn't proved that any flight in the request waits as long as it should.
+
+**Bookings**
+- A party whose booking stands, at the listed times or the new ones, keeps exactly those flights, with nothing passed over.
+- A proposal names a missed flight if, and only if, the booking is broken. It's the first booked flight that the party can't take, and `cancelled` is given as the obstacle exactly when that flight is cancelled.
+- The legs that are in the party's booking are marked as held, and no others are. Its other booked flights are released, in order.
+- If you book a plan and ask again, with only the bookings and spare seats changed, everyone who had a route keeps the same flights, all held. The delayed flights must be listed all at their old times, or all at their new ones with what's left of their limits. **If only some are at their new times, a party can lose its flights** (bug 1 in [REVIEWS.md](REVIEWS.md)). This claim is on `moves_nobody` in proofs/recovery.stet.
+
+**Routes and seats**
 - No flight gives out more new seats than it has spare or given up.
 - Nobody is routed on a flight that's cancelled or has left.
-- A route uses the given flights, no more of them than the policy allows unless it's a booking that stands, and leads from where the party lands to its destination. Each connection allows the given time for the people and for any checked bags, and passes passport control only if everyone may enter, infants included. For a booking that stands, that time counts from landing, as do the hotel stay and the time to spare below.
-- A party that doesn't keep a booking travels if any such route has seats for it that are its own, are empty or went to a lower priority. Seats that another party holds are none of those. None of those routes arrives sooner than its own, or as soon on fewer flights, or ties on both with less time inside.
-- Each proposal's `Reason` is true. A flight that's blamed for too few seats would have too few even with those that are empty, the party's own or given to a lower priority.
+- A route leads from where the party lands to its destination, on the given flights. It has no more of them than the policy allows, unless it's a booking that stands.
+- Each connection allows the given time for the people and for any checked bags. It passes passport control only if everyone may enter, infants included.
+- A party that doesn't keep a booking gets the best route that has seats open to it, and is stranded only if there's none. The best arrives soonest, then has the fewest flights, and then the least time inside. Seats are open to a party if they're its own, are empty or went to a lower priority. Another party's booked seats aren't open, except on a first flight that it missed.
+- Each proposal's `Reason` is true. A flight that's blamed for too few seats has too few that are open to the party.
+
+**Care and bags**
 - Each wait has the meals that the policy gives, and a long one has just enough rooms or terminal places. Infants get none of their own. A stranded party's wait lasts as long as the policy says.
 - A party that's due a rest gets a hotel if, and only if, everyone in it, infants included, is marked as able to enter there and there's time for the shortest stay. If it leaves at check-out, it has time for the trip back and for its connection.
 - All of a party's checked bags are moved before each leg, from where they landed, and the time to spare is right to the whole minute.
+
+Connections, hotel stays and the bags' time to spare count from landing, or from `Now` if that's later. For a booking that stands they always count from landing, so its hotel stay may already be over.
 
 The proofs stop at `plan`, so they don't cover the JSON on either side of it. They take it on trust that Stet's own library works as documented. A call could still fail by running out of memory, or if a count of meals or of the people seated overflowed, which takes millions of travelers and is checked at run time. They say that a call ends, but not how soon.
 
@@ -131,5 +145,5 @@ The proofs stop at `plan`, so they don't cover the JSON on either side of it. Th
 - Who gets the seats among parties of the same priority: the order in which they choose, and the tries for stranded ones. These are compared with a model in thousands of small cases with nonstop flights, and a few examples have connections.
 - Which routes are listed as passed over, the obstacle that each names, that it blames the first flight that it could, and the names of the travelers who can't enter. These are compared with a model that lists every route, in thousands of small cases, which also checks the rules above again.
 - Which of the usual obstacles is named for a missed flight, and that the request after booking a plan is accepted. These are tried in thousands of small cases with bookings.
-- That when some ask is turned down, every flight still waits for the longest that's left. This is compared with a model that tries every way of granting the asks, in thousands of small cases, of which over a hundred turn one down.
+- How long each flight waits when some ask is turned down. This is compared with a model in thousands of small cases, of which over a hundred turn one down. The model shares a fault with the planner: on rare occasions, both turn down an ask that would do no harm (bug 2 in [REVIEWS.md](REVIEWS.md)).
 - That a malformed request is refused, as one with too few laps or a negative limit is, and the words for a refusal, the JSON between Stet and Go, and all of the Go code.
