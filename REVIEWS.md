@@ -56,3 +56,53 @@ All of it went through Go, against a release build.
 - About 60 odd requests in JSON: time zones, impossible dates, the largest numbers, null, repeated and misspelled fields, odd text, and input that's cut short or doubled. Each was read rightly or gave an error. The sheet prints a line break in a party's id as it is.
 - 80,000 plans from 200 goroutines at once gave the same answers as single calls, and memory didn't grow. README.md's Go example prints what it says.
 - With 3,000 flights, 20,000 booked people of whom 4,000 had their flight cancelled took 3 s. The slowest of 25 large requests took 14 s, for 5,000 people with no bookings, nearly half of them stranded.
+
+## 2027-01-07, a second review, of commit 0b196b2
+One new bug, in speed, and no new wrong answer. The code hasn't changed since the review above, so its two bugs are still open. The numbers go on from it.
+
+### Bug 3. A plan for 2,000 people takes minutes when the flights are among few airports
+Start from `busyHub` in hosts/go/recovery/size_test.go, and fold its 150 other airports into 30. That leaves 2,906 flights in two days, of which 600 leave the hub.
+```go
+request := busyHub(2000, 1, 5)
+fold := func(airport *string) {
+	if number, _ := strconv.Atoi((*airport)[1:]); number > 0 {
+		*airport = fmt.Sprint("A", 1+(number-1)%30)
+	}
+}
+for index := range request.Flights {
+	fold(&request.Flights[index].Departure.Airport)
+	fold(&request.Flights[index].Arrival.Airport)
+}
+request.Flights = slices.DeleteFunc(request.Flights, func(flight Flight) bool {
+	return flight.Departure.Airport == flight.Arrival.Airport
+})
+```
+
+**Right answer:** a plan in seconds. README.md gives 10 to 20 s for 3,000 flights and 2,000 people of whom a third to a half are stranded, and a third are stranded here. It also says to pass in everyone whenever things change. A connection with no time to spare is lost if its plan comes minutes after `now`, and Go can't stop a call.
+
+**What it did:** these are the times of `Plan` in a release build, with nothing else running. The last column is the same request with a different priority for each party, set so that they choose in the same order.
+
+| Request | Parties | Time | People seated | With a priority each |
+|-|-|-|-|-|
+| `busyHub(2000, 1, 5)` | 2,000 | 156 s | 1,331 | 0.9 s, and 1,330 seated |
+| `busyHub(2000, 4, 5)` | 817 | 43 s | 1,327 | 0.4 s, and 1,322 seated |
+| `busyHub(5000, 4, 9)` | 2,006 | 232 s | 2,493 | 0.6 s, and 2,490 seated |
+
+It takes a night on which thousands need new seats. The slowest request for 200 people took 3 s.
+
+### For the owner to decide
+Each of these follows README.md or NOTES.md, so they aren't counted as bugs. Each was tried, and could hurt a passenger. The setting is that of the review above, with 60 minutes for bags. QR1 has no limit unless it's given, and LH5 flies from FRA at 10:00 to ARN at 12:00.
+
+7. **A forgotten terminal gives a family's seats away.** The four Nassers hold QR9, which leaves from terminal 1. DOH's only connection time is from 1 to 1, and their arrival's terminal is left blank. The request isn't refused. They're stranded, as QR9 "has no known connection time", and their seats go to another party in the same plan.
+8. **Planning again hides a rush for bags, and takes away a place to rest.** The two Raos landed at 00:00 with 2 bags. At 11:00 they're put on a flight at 12:00, with 0 minutes to spare for the bags and 2 places in the terminal. Book that and ask again at once, and the bags have 660 minutes to spare. The places have become a hotel stay that ended at 10:15, as in 6.
+9. **A released seat skips the higher priority.** Berg holds QR9 and a cancelled LH5, and releases both. Kim, alone with priority 1 and bound for FRA, is given the last seat at 14:00 and a hotel, as QR9 "has too few seats". Release, book and plan again, and Berg's seat at 02:00 goes to a party with priority 0. Kim still flies 12 hours later. README.md doesn't say to plan again before booking.
+10. **A booking that's longer than the policy allows can't be mended.** With `max_flights` of 2, the Nassers hold QR1, LH5 and a flight from ARN at 13:00 to HEL. They miss QR1. QR9 has 4 spare seats and meets LH5, but they're stranded with `no_flights`, and release all three.
+11. **A party doesn't ask, though the two delays together would save it.** The Nassers hold QR1 and a flight from FRA at 07:15, each with a limit of 20. The second waits 15 minutes for Lund, who lands at FRA at 06:45. If QR1 waited 15 too, they'd make both. It doesn't, and they're stranded and release both.
+
+### What else was tried, and held
+All of it went through Go, against a release build.
+- **Whole nights.** Nearly 10,000 drawn nights had six rounds each, in which `now` moved on, parties arrived or boarded, landings slipped, flights were cancelled, and operations agreed to delays or refused one. The seats always added up, no flight's delays together passed its limit, and the passing of time moved nobody. Listing all the delays before booking gave the same routes.
+- **The work sheet.** In 14,000 of those rounds, its releases, delays, flights and totals for care and bags matched the proposals.
+- **Who gets the seats.** The order of choosing and the tries matched a new model in 143,000 requests with up to three flights, held seats and two priorities. A try was kept in 832 of them. Requests with tied routes were left out.
+- **The library in another program.** The package built when copied into another module, as README.md says. Go's own signals, recovery from a nil pointer, profiler and race detector still worked. Memory held steady over 15,000 short-lived threads and 120,000 refusals. JSON with millions of unclosed brackets was refused.
+- **A closed hub.** With 150 other airports and 20,000 booked people, cancelling the hub's flights for 6, 12 or 24 hours took 10 to 42 s.
