@@ -153,6 +153,25 @@ test "a party whose later flight is cancelled still holds its first" {
     == ["no_flights, missed LH5 cancelled, release QR9, release LH5"]
 }
 
+// The Nassers can make QR9, but their flight on from FRA is cancelled.
+fn at_the_gate(now: Moment) -> Request {
+  family = Party { ..nassers(["QR9", "LH5"]), checked_bags: 4 }
+  others = [flight("SK2", "FRA", 660, "ARN", 780, 4), flight("QR7", "DOH", 120, "ARN", 540, 4)]
+  Request { ..request_with([family], [qr9(), Flight { ..lh5(), cancelled: true }] + others), now }
+}
+
+test "a new route may begin with the first booked flight until it leaves" {
+  moved = plan(at_the_gate(at(each(80, 120))))[0]
+  expect summary(moved) == "earliest, missed LH5 cancelled, release LH5, hold QR9, fly SK2"
+  expect moved.bag_transfers.map(transfer => transfer.spare_minutes) == [60, 120]
+  expect moved.waits.map(wait => wait.meals) == [4, 4]
+  expect moved.passed_over
+    == [PassedOver { flights: ["QR7"], blocked_flight: "QR7", obstacle: :too_soon_for_people }]
+
+  expect summaries(at_the_gate(at(120) + each(1us, 1m)))
+    == ["no_flights, missed QR9 too_soon_for_people, release QR9, release LH5"]
+}
+
 test "a later flight that's missed isn't given up, and can be reached another way" {
   flights = [flight("late", "DOH", 200, "FRA", 590, 0), lh5(), qr9(5)]
   expect summaries(night([nassers(["late", "LH5"]), gold("ARN")], flights))
