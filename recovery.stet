@@ -16,9 +16,9 @@ import ./planner/rules {
   booked_flight, booked_landing, booked_on, booking_stands, break_no_booking, could_take, delay_in,
   delays_in, has_every_wait, has_good_booking, has_new_times, has_room_for, has_true_reason, holds,
   is_back_in_time, is_cared_for, is_missed_rightly, is_sheltered_between, is_stranded_wait,
-  is_treated_fairly, is_unambiguous, is_workable, keeps_booking, makes_booked, moves_every_bag,
-  new_seats_on, now_for, seats_ahead, seats_for, seats_to_give, settles_booking, stands_with,
-  time_inside_between, time_inside_during, works_on_paper, would_make, would_stand,
+  is_treated_fairly, is_unambiguous, is_workable, keeps_booking, legs_counted_from, makes_booked,
+  moves_every_bag, new_seats_on, now_for, seats_ahead, seats_for, seats_to_give, settles_booking,
+  stands_with, time_inside_between, time_inside_during, works_on_paper, would_make, would_stand,
 }
 import ./planner/search { Network }
 import ./planner/seating { Seating, seat }
@@ -175,7 +175,7 @@ pub fn plan(request: Request) -> List<Proposal> fails Duplicate | BadBooking {
       legs = result[index].legs
       moves_every_bag(
         request.connection_times,
-        now_for(flown, party),
+        legs_counted_from(flown, party, legs),
         party,
         legs,
         result[index].bag_transfers,

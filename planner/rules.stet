@@ -71,9 +71,20 @@ pub spec fn keeps_booking(party: Party, proposal: Proposal) -> Bool {
     and every step, leg in proposal.legs { leg.flight == party.booked[step] }
 }
 
-// No connection of the party's starts before this.
+// The party isn't free to go to a hotel before this.
 pub spec fn now_for(request: Request, party: Party) -> Moment {
   if booking_stands(request, party) { party.arrival.time } else { request.now }
+}
+
+// No connection starts before this, on a route that begins with the flight with this id.
+pub spec fn counted_from(request: Request, party: Party, first: Str) -> Moment {
+  is_as_booked =
+    party.booked.size > 0 and party.booked[0] == first and makes_booked(request, party, 0)
+  if is_as_booked { party.arrival.time } else { request.now }
+}
+
+pub spec fn legs_counted_from(request: Request, party: Party, legs: [Leg]) -> Moment {
+  if legs.size > 0 { counted_from(request, party, legs[0].flight) } else { request.now }
 }
 
 // Whether this is the first flight of the party's booking, and the party can't make it.
@@ -224,7 +235,8 @@ pub spec fn is_workable(request: Request, party: Party, legs: [Leg]) -> Bool {
     and (legs.size == 0 or legs[legs.size - 1].arrival.airport == party.destination)
     and every step, leg in legs {
       landing = if step == 0 { party.arrival } else { legs[step - 1].arrival }
-      can_connect(request.connection_times, now_for(request, party), party, landing, leg.departure)
+      start = legs_counted_from(request, party, legs)
+      can_connect(request.connection_times, start, party, landing, leg.departure)
         and any flight in request.flights {
           flight.id == leg.flight
             and flight.departure == leg.departure
@@ -328,8 +340,10 @@ pub spec fn leads_there(
 
 // Whether the party could take the route, if there were seats.
 pub spec fn could_take(request: Request, party: Party, route: [Size]) -> Bool {
+  if route.size == 0 or route[0] >= request.flights.size { return false }
+  start = counted_from(request, party, request.flights[route[0]].id)
   leads_there(request, party, route, (landing, departure) => {
-    can_connect(request.connection_times, request.now, party, landing, departure)
+    can_connect(request.connection_times, start, party, landing, departure)
   })
 }
 

@@ -73,7 +73,13 @@ spec fn is_right_for(request: Request, party: Party, proposal: Proposal) -> Bool
     and are_still_to_leave(request, legs)
     and has_true_reason(request, party, proposal)
     and has_every_wait(party, proposal)
-    and moves_every_bag(times, now, party, legs, proposal.bag_transfers)
+    and moves_every_bag(
+      times,
+      legs_counted_from(request, party, legs),
+      party,
+      legs,
+      proposal.bag_transfers,
+    )
     and (every wait in proposal.waits {
       is_cared_for(request.policy, party, wait)
         and (wait.shelter is not :hotel(_) or all_may_enter(party, wait.airport))

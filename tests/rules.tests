@@ -132,7 +132,9 @@ pub fn booked_world(seed: u32) -> Request {
       0 => List<List<Flight>>()
       1 => workable_routes(given, party)
       2 => paper_routes(given, party)
-      else => every_route(given, party, party.arrival, 2, (from, to) => from.airport == to.airport)
+      else => every_route(given, party, party.arrival, 2, (from, flight) => {
+        from.airport == flight.departure.airport
+      })
     }
 
     if rng.choice(routes) is some(route) { given.parties[index].booked = ids_of(route) }
@@ -217,12 +219,12 @@ fn every_route(
   party: Party,
   from: Stop,
   flights_left: Int,
-  connects: fn(Stop, Stop) -> Bool,
+  connects: fn(Stop, Flight) -> Bool,
 ) -> List<List<Flight>> {
   if from.airport == party.destination { return [[]] }
   if flights_left == 0 { return [] }
 
-  onward = given.flights.filter(flight => not flight.cancelled and connects(from, flight.departure))
+  onward = given.flights.filter(flight => not flight.cancelled and connects(from, flight))
   onward.flat_map(flight => {
     every_route(given, party, flight.arrival, flights_left - 1, connects)
       .map(rest => [flight] + rest)
@@ -230,14 +232,15 @@ fn every_route(
 }
 
 fn workable_routes(given: Request, party: Party) -> List<List<Flight>> {
-  every_route(given, party, party.arrival, given.policy.max_flights, (from, to) => {
-    can_change(given, party, from, to)
+  every_route(given, party, party.arrival, given.policy.max_flights, (from, flight) => {
+    is_as_booked(given, party, from, flight.id) or can_change(given, party, from, flight.departure)
   })
 }
 
 // These would work if connections took no time.
 fn paper_routes(given: Request, party: Party) -> List<List<Flight>> {
-  every_route(given, party, party.arrival, given.policy.max_flights, (from, to) => {
+  every_route(given, party, party.arrival, given.policy.max_flights, (from, flight) => {
+    to = flight.departure
     from.airport == to.airport and from.time <= to.time and given.now <= to.time
   })
 }
@@ -272,6 +275,13 @@ fn is_on(proposal: Proposal, flight: Flight) -> Bool {
 // Returns the request as it was when the party landed.
 fn at_landing(given: Request, party: Party) -> Request {
   Request { ..given, now: party.arrival.time }
+}
+
+// Whether this is the change from the party's arrival to a first booked flight that it didn't miss.
+fn is_as_booked(given: Request, party: Party, from: Stop, flight: Str) -> Bool {
+  from == party.arrival
+    and party.booked.first() == flight
+    and missed_by(given, party)?.flight != flight
 }
 
 fn missed_by(given: Request, party: Party) -> Missed? {
@@ -376,7 +386,8 @@ fn blame(given: Request, proposals: [Proposal], party: Party, route: [Flight]) -
   flights = ids_of(route)
   var from = party.arrival
   for flight in route {
-    if obstacle_to(given, party, from, flight.departure) is some(obstacle) {
+    if not is_as_booked(given, party, from, flight.id)
+        and obstacle_to(given, party, from, flight.departure) is some(obstacle) {
       return PassedOver { flights, blocked_flight: flight.id, obstacle }
     }
 
@@ -491,7 +502,9 @@ fn check_bags(given: Request, party: Party, proposal: Proposal) {
   var transfers = List<BagTransfer>(), from = party.arrival
   for leg in proposal.legs {
     to = leg.departure
-    loaded = max(from.time, given.now) + row_for(given, from, to).bag_minutes * 1m
+    is_moving = is_as_booked(given, party, from, leg.flight)
+    start = if is_moving { from.time } else { max(from.time, given.now) }
+    loaded = start + row_for(given, from, to).bag_minutes * 1m
     var spare_minutes = 0
     while loaded + (spare_minutes + 1) * 1m <= to.time { spare_minutes += 1 }
 
@@ -600,6 +613,25 @@ test "3,000 plans around bookings keep the rules, and between them reach every o
 
   // That's 5 obstacles and 5 reasons for a broken booking, and the 3 above.
   expect seen.size == 13
+}
+
+test "in 1,000 worlds, a party that can begin as booked has as good a route until that flight leaves" {
+  var rerouted = 0
+  for seed in 0..1_000 {
+    drawn = booked_world(u32(seed))
+    for party in drawn.parties {
+      alone = Request { ..at_landing(drawn, party), parties: [party] }
+      early = plan(alone)[0]
+      first = early.legs.first() else continue
+      if early.missed is none or party.booked[0] != first.flight { continue }
+
+      late = checked_plan(Request { ..alone, now: first.departure.time })[0]
+      expect late.legs.last()?.arrival.time == early.legs.last()?.arrival.time
+      rerouted += 1
+    }
+  }
+
+  expect rerouted >= 50
 }
 
 // Returns the request once the desk has booked the legs that aren't held, and made the releases.
