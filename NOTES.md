@@ -17,6 +17,7 @@
 9. Nobody is routed on a cancelled flight.
 10. No flight is delayed past its limit, or by more than some party asks for.
 11. Everyone on a flight is given the same times for it.
+12. Until it leaves, a party can begin a route with its first booked flight, unless that's the one it missed.
 
 In 5 and 6, and for blame, seats that another party holds are neither empty nor given to a lower priority.
 
@@ -32,6 +33,7 @@ In 5 and 6, and for blame, seats that another party holds are neither empty nor 
 - A flight is delayed by the most that any party asks for, but for the two cases above in which rule 8 comes first. Flights are judged together, so a delay breaks no connection if the next flight waits long enough too. A party whose ask is turned down misses its flight like any other, and its proposal doesn't say that it asked. Every other rule goes by the new times.
 - A connection starts when the party lands, or at the request's `now` if that's later. Exactly the connection time is enough.
 - A booking's first connection starts at landing, even if `now` is later. So a party that keeps one has its hotel stay and its bags' time to spare counted from landing, and its check-in may be in the past.
+- A new route that begins with the first booked flight has that connection, and its bags' time to spare, counted from landing too, unless the party missed that flight. So do reasons and routes passed over. Its hotel stay and its time inside go by `now`, like any new route's.
 - People and bags move at the same time, so the slower sets the connection. A party's extra minutes apply to its people, and the time for bags doesn't apply to a party with none checked.
 - A connection time is for one direction between two terminals, whose names are compared exactly.
 - A route may return to an airport. With three flights, a party that has no way to another terminal can be flown DOH to BAH and back to reach it.

@@ -79,6 +79,7 @@ func main() {
 Pass in everyone whenever things change. Give each party's onward flights in `Booked`, and leave those seats out of `SpareSeats`. Keep a cancelled flight listed, and mark it `Cancelled`.
 - A booking stands if none of its flights is cancelled, the first hasn't left, and the party can make every connection, counting from when it lands. The party keeps it, with the reason `keeps_booking`.
 - Otherwise the proposal's `Missed` names the first flight that fails, and why, and the party is planned from `Now` like any other. If that's its first flight, its seats there are spare in this same plan. Its other booked seats stay its own.
+- If it missed a later flight, its new route may begin with its first booked flight until that leaves. That connection counts from landing, and any other first flight counts from `Now`.
 - Make every proposal's `Release` first, since new bookings may need those seats. Then book the legs that aren't `Held`.
 
 Nobody else gets a party's own seats in this plan, even if it doesn't use them. So someone can be stranded for want of seats that are about to be released. **Plan again once they're released.**
@@ -137,7 +138,7 @@ These hold for every request that has been read. The claims are on `plan` in rec
 - A party that's due a rest gets a hotel if, and only if, everyone in it, infants included, is marked as able to enter there and there's time for the shortest stay. If it leaves at check-out, it has time for the trip back and for its connection.
 - All of a party's checked bags are moved before each leg, from where they landed, and the time to spare is right to the whole minute.
 
-Connections, hotel stays and the bags' time to spare count from landing, or from `Now` if that's later. For a booking that stands they always count from landing, so its hotel stay may already be over.
+Connections, hotel stays and the bags' time to spare count from landing, or from `Now` if that's later. For a booking that stands they always count from landing, so its hotel stay may already be over. On a new route that begins with a first booked flight that the party didn't miss, the connection and the bags count from landing, and the hotel stay doesn't. The best route and the reasons take such routes into account.
 
 The proofs stop at `plan`, so they don't cover the JSON on either side of it. They take it on trust that Stet's own library works as documented. A call could still fail by running out of memory, or if a count of meals or of the people seated overflowed, which takes millions of travelers and is checked at run time. They say that a call ends, but not how soon.
 

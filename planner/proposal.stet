@@ -6,7 +6,7 @@ import ./care { FreeTime, Wait, care_for, meals_for }
 import ./reasons { Explanation, PassedOver, Reason }
 import ./request { Party, Policy, Stop }
 import ./rules {
-  can_connect, has_every_wait, is_back_in_time, is_cared_for, is_stranded_wait,
+  can_connect, has_every_wait, has_time_for, is_back_in_time, is_cared_for, is_stranded_wait,
   is_sheltered_between, moves_every_bag, settles_booking, time_inside_between, time_inside_during,
 }
 import ./search { Network }
@@ -68,9 +68,10 @@ pub fn propose(
   spec times = network.timetable.connection_times
   spec now = if booking.stands() { party.arrival.time } else { network.timetable.now }
   proved require delays.size == flights.size and every index in route { index < flights.size }
+  spec start = network.start_for(party, route)
   proved require every step, index in route {
     landing = if step == 0 { party.arrival } else { flights[route[step - 1]].arrival }
-    can_connect(times, now, party, landing, flights[index].departure)
+    can_connect(times, start, party, landing, flights[index].departure)
   }
 
   claim never panics except [meals_for]
@@ -86,7 +87,7 @@ pub fn propose(
       and leg.delay_minutes == delays[route[step]]
   }
 
-  claim moves_every_bag(times, now, party, result.legs, result.bag_transfers)
+  claim moves_every_bag(times, start, party, result.legs, result.bag_transfers)
   claim has_every_wait(party, result)
     and every wait in result.waits { is_cared_for(policy, party, wait) }
 
@@ -139,7 +140,7 @@ pub fn propose(
     infants: party.travelers.count(traveler => traveler.on_lap),
     legs,
     waits,
-    bag_transfers: bag_transfers(timetable, planned, party, legs),
+    bag_transfers: bag_transfers(timetable, network.start_for(party, route), party, legs),
     reason: why.reason,
     passed_over: why.passed_over,
     missed: booking.missed,
@@ -160,7 +161,7 @@ fn wait_between(
   departure: Stop,
 ) -> Wait {
   spec times = timetable.connection_times
-  proved require can_connect(times, planned, party, landing, departure)
+  proved require has_time_for(times, landing, departure)
   claim is_back_in_time(times, policy, party, result, landing, departure)
   claim is_sheltered_between(times, planned, policy, party, result, landing, departure)
   claim time_inside_during(result)

@@ -126,7 +126,7 @@ fn passed_over(
     invariant network.allows(party, route[..step], :connections)
 
     landing = network.end_of(party, route[..step])
-    if timetable.obstacle(party, landing, timetable.flights[index].departure) is some(obstacle) {
+    if timetable.obstacle_to(party, landing, timetable.flights[index]) is some(obstacle) {
       return PassedOver { flights, blocked_flight: flights[step], obstacle }
     }
   }

@@ -133,6 +133,10 @@ pub spec fn is_row_for(row: ConnectionTime, landing: Stop, departure: Stop) -> B
     and row.to_terminal == departure.terminal
 }
 
+pub spec fn has_time_for(times: [ConnectionTime], landing: Stop, departure: Stop) -> Bool {
+  any row in times { is_row_for(row, landing, departure) }
+}
+
 // Each traveler needs a seat, except an infant on a lap.
 pub spec fn seats_for(party: Party) -> Int {
   party.travelers.count(traveler => not traveler.on_lap)

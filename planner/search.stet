@@ -3,7 +3,7 @@
 part proofs/search
 
 import ./request { Party, Policy, Request, SeatCount, Stop }
-import ./rules { can_connect, has_no_way_twice, start_of }
+import ./rules { has_no_way_twice, start_of }
 import ./timetable { Timetable, ready_at }
 
 // The flights to take, by their positions in the timetable.
@@ -106,6 +106,13 @@ pub spec fn Network.landing_after(self, party: Party, route: [Size]) -> Stop {
   }
 }
 
+// Returns the time that the route's connections count from.
+pub fn Network.start_for(self, party: Party, route: [Size]) -> Moment {
+  is_as_booked =
+    route.first() is some(first) and party.booked.first() == @timetable.flights[first].id
+  if is_as_booked { party.arrival.time } else { @timetable.now }
+}
+
 // Whether the route arrives before its rival, or with it and on no more flights.
 pub spec fn Network.is_as_quick(self, party: Party, route: [Size], rival: [Size]) -> Bool {
   time = @landing_after(party, route).time
@@ -126,8 +133,7 @@ pub spec fn Network.may_take(
   limits: Limits,
 ) -> Bool {
   flight = @timetable.flights.get(index) else return false
-  connects =
-    can_connect(@timetable.connection_times, @timetable.now, party, landing, flight.departure)
+  connects = @timetable.connects(party, landing, flight)
   not flight.cancelled and flight.departure.airport == landing.airport and match limits {
     :on_paper => flight.departure.time.micros() >= start_of(landing, @timetable.now)
     :connections => connects
@@ -204,7 +210,7 @@ pub fn Network.can_take(self, party: Party, landing: Stop, index: Size, limits: 
     return false
   }
 
-  @timetable.obstacle(party, landing, @timetable.flights[index].departure) is none
+  @timetable.obstacle_to(party, landing, @timetable.flights[index]) is none
 }
 
 // What a search has found so far.

@@ -2,7 +2,7 @@
 
 import ./care { FreeTime }
 import ./request { ConnectionTime, Flight, Party, Request, Stop }
-import ./rules { can_connect, has_no_way_twice, is_row_for }
+import ./rules { can_connect, has_no_way_twice, has_time_for, is_row_for }
 
 // Why a party can't take a flight.
 pub type Obstacle =
@@ -86,14 +86,32 @@ pub fn Timetable.obstacle_as_of(
   none
 }
 
+// Returns what stops a party from taking a flight on a new route, seats aside. It has been on its
+// way to its first booked flight since it landed, so it needs no plan to make that one.
+pub fn Timetable.obstacle_to(self, party: Party, landing: Stop, flight: Flight) -> Obstacle? {
+  claim (result is none) == @connects(party, landing, flight)
+
+  is_as_booked = party.booked.first() == flight.id
+    and flight.departure.time >= @now
+    and @obstacle_as_of(landing.time, party, landing, flight.departure) is none
+  if is_as_booked { none } else { @obstacle(party, landing, flight.departure) }
+}
+
+pub spec fn Timetable.connects(self, party: Party, landing: Stop, flight: Flight) -> Bool {
+  is_on_its_way = party.booked.first() == flight.id and flight.departure.time >= @now
+  start = if is_on_its_way { landing.time } else { @now }
+  can_connect(@connection_times, start, party, landing, flight.departure)
+}
+
 pub fn Timetable.connection_on_route(self, landing: Stop, departure: Stop) -> read ConnectionTime {
-  proved require any row in @connection_times { is_row_for(row, landing, departure) }
+  proved require has_time_for(@connection_times, landing, departure)
   claim never panics
 
   @connection_time(landing, departure) else panic("a route has a connection with no time")
 }
 
-// Returns when the party is free during a connection that it can make.
+// Returns when the party is free during a connection. If it's already on its way to its gate, that
+// ends before it begins.
 pub fn Timetable.free_time(
   self,
   planned: Moment,
@@ -101,7 +119,7 @@ pub fn Timetable.free_time(
   landing: Stop,
   departure: Stop,
 ) -> FreeTime {
-  proved require can_connect(@connection_times, planned, party, landing, departure)
+  proved require has_time_for(@connection_times, landing, departure)
   claim never panics
 
   to_gate = time_for_people(party, @connection_on_route(landing, departure))

@@ -172,6 +172,20 @@ test "a new route may begin with the first booked flight until it leaves" {
     == ["no_flights, missed QR9 too_soon_for_people, release QR9, release LH5"]
 }
 
+test "reasons go by that too, but a hotel stay still counts from now" {
+  var given = at_the_gate(at(80))
+  given.flights[2].spare_seats = 3
+  expect summaries(given) == ["no_room, missed LH5 cancelled, release QR9, release LH5"]
+  expect plan(given)[0].passed_over
+    .has(PassedOver { flights: ["QR9", "SK2"], blocked_flight: "SK2", obstacle: :too_few_seats })
+
+  given = at_the_gate(at(80))
+  given.parties[0].arrival.time = at(-600)
+  expect plan(given)[0].waits[0].shelter is :terminal(place)
+    and place.why_no_hotel == :too_little_time
+  expect plan(given)[0].bag_transfers[0].spare_minutes == 660
+}
+
 test "a later flight that's missed isn't given up, and can be reached another way" {
   flights = [flight("late", "DOH", 200, "FRA", 590, 0), lh5(), qr9(5)]
   expect summaries(night([nassers(["late", "LH5"]), gold("ARN")], flights))

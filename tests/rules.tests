@@ -615,12 +615,14 @@ test "3,000 plans around bookings keep the rules, and between them reach every o
   expect seen.size == 13
 }
 
-test "in 1,000 worlds, a party that can begin as booked has as good a route until that flight leaves" {
+test "in 3,000 worlds, a route that begins as booked is just as good until that flight leaves" {
   var rerouted = 0
-  for seed in 0..1_000 {
+  for seed in 0..3_000 {
     drawn = booked_world(u32(seed))
     for party in drawn.parties {
-      alone = Request { ..at_landing(drawn, party), parties: [party] }
+      var alone = Request { ..at_landing(drawn, party), parties: [party] }
+      for edit flight in alone.flights { flight.cancelled = party.booked.last() == flight.id }
+
       early = plan(alone)[0]
       first = early.legs.first() else continue
       if early.missed is none or party.booked[0] != first.flight { continue }
