@@ -65,6 +65,36 @@ test "a booking that can't be followed refuses the request, and names the party"
   expect_refusal(["QR9", "QR2", "QR9", "LH5"], "has flight QR9 twice")
 }
 
+// The only connection time is at DOH, from terminal 1 to 1, which is where the Silvas land.
+fn landing_at(terminal: Str) -> Request {
+  family = Party { ..nassers(["QR9"]), destination: "FRA" }
+  var given = request_with([family, Party { ..family, id: "Silva", booked: [] }], [qr9()])
+  given.parties[0].arrival.terminal = terminal
+  given.parties[1].arrival.terminal = "1"
+  given.flights[0].departure.terminal = "1"
+  given.connection_times = [
+    ConnectionTime { ..connection("DOH"), from_terminal: "1", to_terminal: "1" },
+  ]
+  given
+}
+
+test "a booked connection that has no time refuses the request, and a blank terminal shows" {
+  answer = plan_json(json.encode(landing_at(""))) catch e { e.message }
+  expect answer
+    == `the booking of party Nasser has no connection time at DOH from terminal "" to "1"`
+  expect summaries(landing_at("1")) == ["keeps_booking, hold QR9", "no_room"]
+}
+
+test "a missing time is just an obstacle to a new route, and a cancelled flight needs none" {
+  var given = landing_at("")
+  given.parties[0].booked = []
+  expect summaries(given) == ["no_workable_route", "no_room"]
+
+  given = landing_at("")
+  given.flights[0].cancelled = true
+  expect summaries(given)[0] == "no_flights, missed QR9 cancelled, release QR9"
+}
+
 test "a booking that stands is kept, whoever wants its seats and whatever else has room" {
   parties = [raos(["QR7"]), gold("LHR")]
   expect summaries(night(parties, [qr7()])) == ["keeps_booking, hold QR7", "no_room"]
