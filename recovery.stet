@@ -96,6 +96,11 @@ pub fn plan(request: Request) -> List<Proposal> fails Duplicate | BadBooking {
     }
   }
 
+  // No booking is lost for want of a connection time.
+  claim if succeeds {
+    every proposal in result { proposal.missed?.obstacle != :no_connection_time }
+  }
+
   // Nobody is routed on a cancelled flight, or on one that has left.
   claim if succeeds {
     every proposal in result { are_still_to_leave(flown, proposal.legs) }

@@ -223,7 +223,7 @@ test "a later flight that's missed isn't given up, and can be reached another wa
 }
 
 test "a party that comes back round to the flight that it gave up needs spare seats there" {
-  // They land at a terminal from which there's no way to QR15's, but by way of IST.
+  // They land at a terminal from which it takes too long to reach QR15's, but by way of IST.
   var family = raos(["QR15"])
   family.arrival.terminal = "B"
   var flights = [
@@ -239,7 +239,8 @@ test "a party that comes back round to the flight that it gave up needs spare se
     to_terminal: "B",
   })
 
-  missed = "missed QR15 no_connection_time"
+  given.connection_times.push(ConnectionTime { ..connection("DOH", 721), from_terminal: "B" })
+  missed = "missed QR15 too_soon_for_people"
   expect summaries(given) == ["earliest, {missed}, fly out, fly back, hold QR15"]
 
   given.parties.push(gold("LHR"))

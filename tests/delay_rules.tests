@@ -6,7 +6,9 @@ import ../recovery { plan }
 import ../planner/proposal { Leg, Proposal }
 import ../planner/request { Airport, Flight, Party, Request, Stop }
 import ../planner/samples { request_with, stop }
-import ./rules { after_booking, booked_world, checked_plan, flights_with, keeps, nudge }
+import ./rules {
+  after_booking, booked_world, checked_plan, flights_with, keeps, nudge, with_booked_times,
+}
 
 // Returns a world in which flights have limits, and some parties land just too late for part of
 // another's booking.
@@ -28,7 +30,7 @@ fn late_world(seed: u32) -> Request {
     }
   }
 
-  given
+  with_booked_times(given)
 }
 
 // Returns a world whose flights go along one line of airports, with little time between them, so

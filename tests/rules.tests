@@ -11,7 +11,7 @@ import ../planner/reasons { PassedOver, Reason }
 import ../planner/request {
   Airport, ConnectionTime, Flight, Party, Policy, Request, Stop, Traveler,
 }
-import ../planner/samples { at, policy }
+import ../planner/samples { at, connection, policy }
 import ../planner/timetable { Obstacle }
 
 const airports: List<Airport> = ["DOH", "FRA", "IST", "LHR"]
@@ -123,7 +123,10 @@ fn with_cancellations(take given: Request, seed: u32) -> Request {
 
 // Returns one of those worlds some time after most of its parties were booked, with few seats
 // spare.
-pub fn booked_world(seed: u32) -> Request {
+pub fn booked_world(seed: u32) -> Request { with_booked_times(carelessly_booked_world(seed)) }
+
+// The same, but a booked connection may have no connection time.
+fn carelessly_booked_world(seed: u32) -> Request {
   var given = [world(seed), rough_world(seed), tied_world(seed)][Int(seed) % 3]
   var rng = random.new(seed ^ 3)
   for index in 0..given.parties.size {
@@ -147,6 +150,32 @@ pub fn booked_world(seed: u32) -> Request {
   if rng.below(2) == 0 { given.now += 30m * rng.below(12) }
   if rng.below(4) == 0 { given.policy.max_flights = 1 + rng.below(2) }
   if rng.below(2) == 0 { with_cancellations(given, seed) } else { given }
+}
+
+// Returns the two ends of each booked connection that needs a connection time, and has none.
+fn untimed(given: Request, party: Party) -> List<(Stop, Stop)> {
+  var changes = List<(Stop, Stop)>(), landing: Stop? = party.arrival
+  for flight in flights_with(given, party.booked) {
+    if landing is some(from) and not flight.cancelled { changes.push((from, flight.departure)) }
+    landing = if flight.cancelled { none } else { flight.arrival }
+  }
+
+  changes.filter(((from, to)) => not given.connection_times.any(row => is_row_for(row, from, to)))
+}
+
+// Gives each of those a time that's too long for anyone.
+pub fn with_booked_times(take given: Request) -> Request {
+  for party in copy given.parties {
+    while untimed(given, party) is [(from, to), ..] {
+      given.connection_times.push(ConnectionTime {
+        ..connection(from.airport, people: 2_000),
+        from_terminal: from.terminal,
+        to_terminal: to.terminal,
+      })
+    }
+  }
+
+  given
 }
 
 fn ids_of(route: [Flight]) -> List<Text> { route.map(flight => Text(flight.id)) }
@@ -611,8 +640,28 @@ test "3,000 plans around bookings keep the rules, and between them reach every o
     }
   }
 
-  // That's 5 obstacles and 5 reasons for a broken booking, and the 3 above.
-  expect seen.size == 13
+  // That's 4 obstacles and 5 reasons for a broken booking, and the 3 above.
+  expect seen.size == 12 and not seen.has("no_connection_time")
+}
+
+test "of 2,000 requests, just those in which a booking lacks a connection time are refused" {
+  var refused = 0
+  for seed in 0..2_000 {
+    given = carelessly_booked_world(u32(seed))
+    party = given.parties.first_where(party => not untimed(given, party).is_empty()) else {
+      expect plan(given).all(proposal => proposal.missed?.obstacle != :no_connection_time)
+      continue
+    }
+
+    (from, to) = untimed(given, party)[0]
+    answer = plan_json(json.encode(given)) catch e { e.message }
+    expect answer
+      == "the booking of party {party.id} has no connection time at {from.airport} "
+        + "from terminal \"{from.terminal}\" to \"{to.terminal}\""
+    refused += 1
+  }
+
+  expect 200 <= refused <= 1_800
 }
 
 test "in 3,000 worlds, a route that begins as booked is just as good until that flight leaves" {
