@@ -18,13 +18,14 @@
 10. No flight is delayed past its limit, or by more than some party asks for.
 11. Everyone on a flight is given the same times for it.
 12. Until it leaves, a party can begin a route with its first booked flight, unless that's the one it missed.
+13. No booking is lost for want of a connection time.
 
 In 5 and 6, and for blame, seats that another party holds are neither empty nor given to a lower priority.
 
 ## Other rules
 - Routes, reasons and routes passed over treat a cancelled flight as unlisted. A booking may name it, and its id still has to be unique.
 - A booking stands if none of its flights is cancelled, the first leaves at or after `now`, and the party can make every connection. It's kept even if a better route has room, or it has more flights than the policy's limit, and nothing is passed over.
-- A broken booking's `missed` is the first booked flight that fails that test. `cancelled` is named before the usual obstacles, and a flight that has left is too soon for people, unless it has no connection time.
+- A broken booking's `missed` is the first booked flight that fails that test. `cancelled` is named before the usual obstacles, and a flight that has left is too soon for people.
 - If the missed flight is the booking's first, the party's seats there are given up, and are spare in the same plan. All its other booked seats stay its own, even on a later flight that it missed. It needs no spare seats to use them, and nobody else gets them in this plan.
 - Otherwise a party with a broken booking is planned like any other. A tie between routes needn't go to the flights that it holds.
 - A leg is `held` if it's in the party's booking, and `release` has the booked flights that aren't on its route, in booked order.
@@ -54,7 +55,7 @@ In 5 and 6, and for blame, seats that another party holds are neither empty nor 
 - A flight is still to leave if it departs at or after the time that the connection starts.
 - A route that's passed over blames the first connection that the party can't make, or else the first flight on which it wouldn't fit even with the seats that are empty, its own or given to a lower priority. For one connection, a missing connection time is named first, then the time for people, the time for bags and passport control.
 - A bag transfer's time to spare is rounded down to a whole minute.
-- One bad entry refuses the whole request. That includes a party with no travelers, with more infants than seated travelers or already at its destination, a flight that doesn't arrive after it departs or has a negative `max_delay_minutes`, text that isn't UTF-8, and a repeated party, flight or connection time. So does a booking that has an unlisted flight, repeats one, or doesn't lead, airport to airport, from where the party lands to its destination.
+- One bad entry refuses the whole request. That includes a party with no travelers, with more infants than seated travelers or already at its destination, a flight that doesn't arrive after it departs or has a negative `max_delay_minutes`, text that isn't UTF-8, and a repeated party, flight or connection time. So does a booking that has an unlisted flight, repeats one, or doesn't lead, airport to airport, from where the party lands to its destination, or that has no connection time for one of its connections, unless that's to or from a cancelled flight. That goes even for a flight that has left, or that comes after the one that's missed.
 - A request in JSON may leave out a terminal's name, `extra_minutes`, `priority`, `needs_entry`, `on_lap`, `cancelled`, `max_delay_minutes` and any list but `travelers`. Any other missing field refuses it, and so does one that's null or repeated. In a Go struct, a forgotten `CheckedBags` or `SpareSeats` can't be told from 0.
 - The work sheet lists all releases first, and then each delayed flight once, in the order that they now leave. It totals those who keep a booking, with their care and bags, apart from the rest. It leaves out any of those parts that would be empty.
 - Go's JSON stops at the year 9999, so a plan with a later time is an error. Nobody asks for a delay that would land a flight after the last time that the library can hold, some 18,000 years from now.

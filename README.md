@@ -76,7 +76,7 @@ func main() {
 [request.go](hosts/go/recovery/request.go) and [proposal.go](hosts/go/recovery/proposal.go) describe each field. List an infant on a lap as a traveler with `OnLap`, and book the proposal's `Infants` as well as its `Seats`. A malformed or ambiguous request gives an error that wraps `ErrBadRequest`. Nothing is kept between calls, so parties that compete for the same seats belong in one request.
 
 ## Bookings
-Pass in everyone whenever things change. Give each party's onward flights in `Booked`, and leave those seats out of `SpareSeats`. Keep a cancelled flight listed, and mark it `Cancelled`.
+Pass in everyone whenever things change. Give each party's onward flights in `Booked`, and leave those seats out of `SpareSeats`. Keep a cancelled flight listed, and mark it `Cancelled`. Each connection in a booking needs a connection time, unless it's to or from a cancelled flight. If one has none, the request is refused, and the error names the party, the airport and both terminals.
 - A booking stands if none of its flights is cancelled, the first hasn't left, and the party can make every connection, counting from when it lands. The party keeps it, with the reason `keeps_booking`.
 - Otherwise the proposal's `Missed` names the first flight that fails, and why, and the party is planned from `Now` like any other. If that's its first flight, its seats there are spare in this same plan. Its other booked seats stay its own.
 - If it missed a later flight, its new route may begin with its first booked flight until that leaves. That connection counts from landing, and any other first flight counts from `Now`.
@@ -111,7 +111,7 @@ With 3,000 flights, a plan for 200 people took 0.07 s, or 1.3 s when they all tr
 These hold for every request that has been read. The claims are on `plan` in recovery.stet, in terms that planner/rules.stet defines.
 
 **Requests**
-- A request gets a plan, unless it lists a party, a flight or a connection time twice, or has a bad booking. A booking is bad if it has an unlisted or repeated flight, or doesn't lead from where the party lands to its destination.
+- A request gets a plan, unless it lists a party, a flight or a connection time twice, or has a bad booking. A booking is bad if it has an unlisted or repeated flight, doesn't lead from where the party lands to its destination, or has no time for a connection that's neither to nor from a cancelled flight.
 - Each party gets one proposal, with one route or none. It has a seat for each traveler who isn't on a lap, and counts the rest as infants.
 
 **Delays**
@@ -121,7 +121,7 @@ These hold for every request that has been read. The claims are on `plan` in rec
 
 **Bookings**
 - A party whose booking stands, at the listed times or the new ones, keeps exactly those flights, with nothing passed over.
-- A proposal names a missed flight if, and only if, the booking is broken. It's the first booked flight that the party can't take, and `cancelled` is given as the obstacle exactly when that flight is cancelled.
+- A proposal names a missed flight if, and only if, the booking is broken. It's the first booked flight that the party can't take, and `cancelled` is given as the obstacle exactly when that flight is cancelled. The obstacle is never a missing connection time.
 - The legs that are in the party's booking are marked as held, and no others are. Its other booked flights are released, in order.
 - If you book a plan and ask again, with only the bookings and spare seats changed, everyone who had a route keeps the same flights, all held. The delayed flights must be listed all at their old times, or all at their new ones with what's left of their limits. **If only some are at their new times, a party can lose its flights** (bug 1 in [REVIEWS.md](REVIEWS.md)). This claim is on `moves_nobody` in proofs/recovery.stet.
 

@@ -5,7 +5,8 @@ part proofs/booking
 import ./request { Flight, Party, Request, SeatCount, Stop }
 import ./rules {
   booked_flight, booked_landing, booking_stands, can_connect, gives_up, has_good_booking, holds,
-  is_missed_rightly, makes_booked, position_of, seats_given_up, seats_to_give,
+  is_booked_through, is_missed_rightly, lacks_a_time, makes_booked, position_of, seats_given_up,
+  seats_to_give,
 }
 import ./search { Route }
 import ./timetable { Obstacle, Timetable }
@@ -65,6 +66,7 @@ pub type Flaw =
   // The flight doesn't leave from the airport that the party has reached.
   | gap(flight: Text, airport: Text)
   | ends_at(Text)
+  | no_connection_time(landing: Stop, departure: Stop)
 
 pub BadBooking is Shown {
   fn text(self) -> Text {
@@ -73,6 +75,8 @@ pub BadBooking is Shown {
       :repeated(id) => "has flight {id} twice"
       :gap(id, airport) => "has flight {id}, which doesn't leave from {airport}, where they land"
       :ends_at(airport) => "ends at {airport}, which isn't their destination"
+      :no_connection_time(landing, departure) => "has no connection time at {landing.airport} "
+        + "from terminal \"{landing.terminal}\" to \"{departure.terminal}\""
     }
   }
 }
@@ -110,7 +114,9 @@ pub fn Bookings.new(request: Request, timetable: Timetable) -> Bookings fails Ba
     // Each party adds at most a Size, so no count can overflow.
     invariant every spare in spare_seats { spare <= (at + 1) * (1 << 56) }
 
-    booking = Booking(request, timetable, party, booked_route(request, positions, party))
+    route = booked_route(request, positions, party)
+    refuse_missing_times(request, timetable, party, route)
+    booking = Booking(request, timetable, party, route)
     gives_up_first = booking.held.size < booking.flights.size
     if gives_up_first { spare_seats[booking.flights[0]] += party.seats() }
 
@@ -124,7 +130,7 @@ pub fn Bookings.new(request: Request, timetable: Timetable) -> Bookings fails Ba
 fn booked_route(request: Request, positions: Map<Text, Size>, party: Party) -> Route
     fails BadBooking {
   proved require every id: Text { positions.get(id) == position_of(request, id) }
-  claim succeeds == has_good_booking(request, party)
+  claim succeeds == is_booked_through(request, party)
   claim if succeeds {
     result.size == party.booked.size and is_as_booked(request, party, result)
   }
@@ -157,6 +163,28 @@ fn booked_route(request: Request, positions: Map<Text, Size>, party: Party) -> R
   }
 
   route
+}
+
+// A booked connection with no time is likelier a slip in the request than a way that can't be
+// taken.
+fn refuse_missing_times(request: Request, timetable: Timetable, party: Party, booked: [Size])
+    fails BadBooking {
+  proved require is_timetable_of(timetable, request)
+  proved require booked.size == party.booked.size and is_as_booked(request, party, booked)
+  claim succeeds == every step in 0..booked.size { not lacks_a_time(request, party, step) }
+  claim never panics
+
+  for step, index in booked {
+    invariant every done in 0..step { not lacks_a_time(request, party, done) }
+
+    flight = request.flights[index]
+    if flight.cancelled or (step > 0 and request.flights[booked[step - 1]].cancelled) { continue }
+
+    landing = if step == 0 { party.arrival } else { request.flights[booked[step - 1]].arrival }
+    if timetable.connection_time(landing, flight.departure) is none {
+      fail BadBooking { party: party.id, flaw: :no_connection_time(landing, flight.departure) }
+    }
+  }
 }
 
 // Follows the booked flights as far as the first that the party can't take.

@@ -2,7 +2,7 @@
 
 import json
 import ../recovery { Refusal, plan, plan_json }
-import ../planner/booking { Missed }
+import ../planner/booking { BadBooking, Missed }
 import ../planner/care { Hotel }
 import ../planner/proposal { Proposal }
 import ../planner/reasons { PassedOver }
@@ -140,7 +140,7 @@ test "a missed flight is named for being cancelled, and then for the usual obsta
   expect plan(given)[0].missed == Missed { flight: "QR3", obstacle: :too_soon_for_people }
 
   given.connection_times = []
-  expect plan(given)[0].missed == Missed { flight: "QR3", obstacle: :no_connection_time }
+  expect plan(given) fails BadBooking { party: "Rao", .. }
 
   given.flights[0].cancelled = true
   expect plan(given)[0].missed == Missed { flight: "QR3", obstacle: :cancelled }

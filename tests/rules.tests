@@ -672,6 +672,7 @@ test "in 3,000 worlds, a route that begins as booked is just as good until that 
       var alone = Request { ..at_landing(drawn, party), parties: [party] }
       for edit flight in alone.flights { flight.cancelled = party.booked.last() == flight.id }
 
+      alone = with_booked_times(alone)
       early = plan(alone)[0]
       first = early.legs.first() else continue
       if early.missed is none or party.booked[0] != first.flight { continue }

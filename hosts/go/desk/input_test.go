@@ -16,6 +16,9 @@ var defaults = map[string]any{
 	"booked": []any{}, "cancelled": false, "max_delay_minutes": 0,
 }
 
+// The lists that can't be empty if anyone has a booking, with the words for that.
+var neededByBookings = map[string]string{"flights": "isn't listed", "connection_times": "has no connection time"}
+
 // eachField runs a test on every field of the samples, at any depth. The test may change the field's
 // object, and `input` returns the whole request as it then stands.
 func eachField(t *testing.T, test func(t *testing.T, object map[string]any, name string, input func() string)) {
@@ -63,9 +66,9 @@ func TestNoFieldIsGuessed(t *testing.T) {
 		}
 
 		object[name] = meaning
-		if name == "flights" && strings.Contains(without, `"booked"`) {
-			expectRefusal(t, without, "isn't listed")
-			expectRefusal(t, input(), "isn't listed")
+		if words, isNeeded := neededByBookings[name]; isNeeded && strings.Contains(without, `"booked"`) {
+			expectRefusal(t, without, words)
+			expectRefusal(t, input(), words)
 			return
 		}
 		if got, want := sheetFor(t, without), sheetFor(t, input()); got != want {
