@@ -4,7 +4,7 @@
 import json
 import ../recovery { plan, plan_json }
 import ../planner/proposal { Leg }
-import ../planner/request { Flight, Id, Minutes, Party, Request, Stop }
+import ../planner/request { Airport, Flight, Id, Minutes, Party, Request, Stop }
 import ../planner/samples { at, connection, flight, party, request_with, stop }
 import ./bookings { lh5, nassers, night, qr1, qr15, qr3, raos, summaries }
 
@@ -206,4 +206,71 @@ test "a flight doesn't wait if nobody would ask it to once the plan is booked" {
     "keeps_booking, hold tight 15 late",
     "earliest, fly QR1 15 late, fly tight 15 late",
   ]
+}
+
+fn a() -> Flight { limited(flight("A", "DOH", 30, "FRA", 390, 0)) }
+fn b() -> Flight { limited(flight("B", "FRA", 450, "ARN", 570, 0)) }
+fn c() -> Flight { limited(flight("C", "ARN", 615, "HEL", 675, 0)) }
+
+fn joining(id: Id, arrival: Stop, booked: [Text], destination: Airport) -> Party {
+  Party { ..alone(id, booked), arrival, destination }
+}
+
+// The Nassers are booked on A, B and C.
+fn northbound(others: [Party], flights: [Flight]) -> Request {
+  family = Party { ..nassers(["A", "B", "C"]), destination: "HEL" }
+  var given = request_with([family] + others, flights)
+  given.connection_times.extend([connection("ARN"), connection("OSL")])
+  given
+}
+
+test "it doesn't matter which delays operations have agreed to so far" {
+  others = [
+    joining("Lund", stop("FRA", 420), ["B"], "ARN"),
+    joining("Ek", stop("ARN", 585), ["C"], "HEL"),
+  ]
+  var given = northbound(others, [a(), b(), c()])
+  expect summaries(given) == [
+    "keeps_booking, hold A 15 late, hold B 15 late, hold C 15 late",
+    "keeps_booking, hold B 15 late",
+    "keeps_booking, hold C 15 late",
+  ]
+
+  var expected = plan(given)
+  for edit listed in given.flights {
+    if each(false, true) { continue }
+
+    listed = listed.delayed_by(15)
+    for edit proposal in expected {
+      for edit leg in proposal.legs {
+        if leg.flight == listed.id { leg.delay_minutes = 0 }
+      }
+    }
+  }
+
+  expect plan(given) == expected
+}
+
+test "a party isn't stranded for the sake of a delay that isn't granted" {
+  others = [
+    joining("Lund", stop("FRA", 420), ["B", "D", "E"], "TOS"),
+    joining("Ek", stop("ARN", 600), ["D"], "OSL"),
+  ]
+  beyond = [limited(flight("D", "ARN", 630, "OSL", 690, 0)), flight("E", "OSL", 735, "TOS", 840, 0)]
+  expect summaries(northbound(others, [a(), b(), limited(c(), 0)] + beyond)) == [
+    "keeps_booking, hold A 15 late, hold B, hold C",
+    "no_workable_route, missed B too_soon_for_people, release B, release D, release E",
+    "keeps_booking, hold D 15 late",
+  ]
+}
+
+test "a party asks if its next flight waits long enough for someone else" {
+  onward = limited(flight("B", "FRA", 435, "ARN", 555, 0))
+  var given = request_with([nassers(["A", "B"]), asking(onward, 15)], [a(), onward])
+  expect summaries(given)
+    == ["keeps_booking, hold A 15 late, hold B 15 late", "keeps_booking, hold B 15 late"]
+
+  given.parties.truncate(1)
+  expect summaries(given)
+    == ["no_workable_route, missed A too_soon_for_people, release A, release B"]
 }
