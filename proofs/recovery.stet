@@ -299,10 +299,19 @@ spec fn has_same_timetable(request: Request, again: Request) -> Bool {
     }
 }
 
+// Whether `listed` is the request with any of its flights at the times at which they're flown.
+spec fn is_partly_agreed(request: Request, flown: Request, listed: Request) -> Bool {
+  listed == Request { ..request, flights: listed.flights }
+    and listed.flights.size == request.flights.size
+    and every at, flight in listed.flights {
+      flight == request.flights[at] or flown.flights.get(at) == flight
+    }
+}
+
 // Nothing calls this. It's here for its claim, which is about two plans.
-pub fn moves_nobody(request: Request, again: Request) -> ProofOnly<Bool> {
+pub fn moves_nobody(request: Request, listed: Request, again: Request) -> ProofOnly<Bool> {
   // If a plan is booked, and asked for again with nothing else changed, nobody who had a route is
-  // moved. The delayed flights may all be listed at their old times, or all at their new ones.
+  // moved, whichever of its delayed flights are now listed at their new times.
   claim if succeeds { result }
 
   first = plan(request)
@@ -334,7 +343,7 @@ pub fn moves_nobody(request: Request, again: Request) -> ProofOnly<Bool> {
   }
 
   proof_only(
-    if is_booked(request, first, again) or is_booked(flown, first, again) {
+    if is_partly_agreed(request, flown, listed) and is_booked(listed, first, again) {
       every index, proposal in first {
         legs = second[index].legs
         proposal.legs.size == 0

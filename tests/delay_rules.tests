@@ -1,5 +1,5 @@
 // Checks the delays in small worlds against NOTES.md. The model here tries every minute for each
-// party, and every way of granting what's asked.
+// party, with the other flights at the times that the plan gives them.
 
 import random
 import ../recovery { plan }
@@ -79,43 +79,48 @@ fn relisted(take given: Request, delays: [Int]) -> Request {
   given
 }
 
-fn ask_of(given: Request, party: Party, flight: Flight) -> Int? {
+fn with_one(delays: [Int], index: Int, minutes: Int) -> List<Int> {
+  List.filled_by(delays.size, at => if at == index { minutes } else { delays[at] })
+}
+
+fn keeps_with(given: Request, party: Party, delays: [Int]) -> Bool {
+  var own = Request { ..given, parties: [], flights: [] }, own_delays = List<Int>()
+  for index, flight in given.flights {
+    if not party.booked.has(flight.id) { continue }
+    own.flights.push(flight)
+    own_delays.push(delays[index])
+  }
+
+  keeps(relisted(own, own_delays), party)
+}
+
+fn ask_of(given: Request, delays: [Int], party: Party, index: Int) -> Int? {
+  flight = given.flights[index]
   if party.booked.find(flight.id) != 0 or flight.departure.time < given.now { return none }
   if keeps(given, party) { return none }
 
-  own = Request { ..given, parties: [], flights: flights_with(given, party.booked) }
-  for minutes in 1..=flight.max_delay_minutes {
-    if keeps(relisted(own, [minutes]), party) { return minutes }
+  for minutes in 0..=flight.max_delay_minutes {
+    if keeps_with(given, party, with_one(delays, index, minutes)) { return minutes }
   }
 
   none
 }
 
-// Returns 0 and each delay that's asked, for each flight, in rising order.
-fn choices_in(given: Request) -> List<List<Int>> {
-  given.flights.map(flight => {
-    Set.of([0] + given.parties.filter_map(party => ask_of(given, party, flight))).keys().sorted()
-  })
+fn delays_in(given: Request, proposals: [Proposal]) -> List<Int> {
+  legs = proposals.flat_map(proposal => proposal.legs)
+  given.flights.map(
+    flight => Int(legs.first_where(leg => leg.flight == flight.id)?.delay_minutes else 0)
+  )
 }
 
-fn most_of(choices: [List<Int>]) -> List<Int> { choices.map(asked => asked[asked.size - 1]) }
-
-fn every_pick(choices: [List<Int>]) -> List<List<Int>> {
-  var picks: List<List<Int>> = [[]]
-  for asked in choices {
-    picks = picks.flat_map(pick => asked.map(minutes => pick + [minutes]))
+// Returns every way for operations to have agreed to some of the delays.
+fn every_part_of(delays: [Int]) -> List<List<Int>> {
+  var parts: List<List<Int>> = [[]]
+  for minutes in delays {
+    parts = parts.flat_map(agreed => Set.of([0, minutes]).map(next => agreed + [next]))
   }
 
-  picks
-}
-
-fn longest_harmless(given: Request, choices: [List<Int>]) -> List<Int> {
-  standing = given.parties.filter(party => keeps(given, party))
-  longest_first = every_pick(choices).sorted_by(pick => -pick.sum())
-  longest_first.first_where(pick => {
-    flown = relisted(given, pick)
-    standing.all(party => keeps(flown, party))
-  }) else panic("no delay at all is harmless")
+  parts
 }
 
 // Plans the flights at their new times with no limits, which the other model checks.
@@ -134,53 +139,68 @@ fn plan_with(given: Request, delays: [Int]) -> List<Proposal> {
   proposals
 }
 
-// Returns the last rule that had a say in the delays.
-fn check_delays(given: Request) -> Text {
-  var choices = choices_in(given)
-  var rule = if most_of(choices).sum() == 0 { "nobody asks" } else { "the most that's asked" }
-  loop {
-    delays = longest_harmless(given, choices)
-    if delays != most_of(choices) { rule = "a booking stands" }
+// Returns the rules that had a say in the delays.
+fn check_delays(given: Request) -> Set<Text> {
+  proposals = plan(given)
+  delays = delays_in(given, proposals)
+  expect proposals == plan_with(given, delays)
+  for agreed in every_part_of(delays) { expect_nobody_moves(given, proposals, agreed) }
 
-    expected = plan_with(given, delays)
-    again = most_of(choices_in(after_booking(given, expected)))
-    if again == delays {
-      expect plan(given) == expected
-      expect_nobody_moves(given, expected, leg => Leg { ..leg, held: true })
-      expect_nobody_moves(relisted(given, delays), expected, leg => {
-        Leg { ..leg, held: true, delay_minutes: 0 }
-      })
+  standing = given.parties.filter(party => keeps(given, party))
+  as_listed = delays.map(_ => 0)
+  var rules = Set<Text>()
+  for index, minutes in delays {
+    asks = given.parties.filter_map(party => ask_of(given, delays, party, index))
+    harmless = asks.filter(asked => {
+      standing.all(party => keeps_with(given, party, with_one(delays, index, asked)))
+    })
 
-      return rule
+    expect minutes == (harmless.max() else 0)
+
+    most = asks.max() else 0
+    by_itself =
+      given.parties.filter_map(party => ask_of(given, as_listed, party, index)).max() else 0
+    if most > 0 {
+      rules.add(if minutes == most { "the most that's asked" } else { "a booking stands" })
     }
 
-    rule = "nobody would ask again"
-    for index, minutes in delays {
-      if again[index] != minutes { choices[index].retain(asked => asked < minutes) }
-    }
+    if most > by_itself { rules.add("a later delay allows an ask") }
+    if most < by_itself { rules.add("a later delay ends an ask") }
   }
+
+  if rules.is_empty() { rules.add("nobody asks") }
+  rules
 }
 
-fn expect_nobody_moves(given: Request, first: [Proposal], as_booked: fn(Leg) -> Leg) {
-  for index, again in plan(after_booking(given, first)) {
+fn expect_nobody_moves(given: Request, first: [Proposal], agreed: [Int]) {
+  for index, again in plan(after_booking(relisted(given, agreed), first)) {
     if first[index].legs.is_empty() { continue }
-    expect again.reason == :keeps_booking and again.legs == first[index].legs.map(as_booked)
+
+    as_booked = first[index].legs.map(leg => {
+      at = given.flights.find_where(flight => flight.id == leg.flight) else panic("unlisted")
+      Leg { ..leg, held: true, delay_minutes: leg.delay_minutes - agreed[at] }
+    })
+
+    expect again.reason == :keeps_booking and again.legs == as_booked
   }
 }
 
-test "any plan has the model's delays, and booking it moves nobody" (seed: u32) {
+test "any plan has the right delays, and booking it moves nobody, whichever are agreed" (
+  seed: u32,
+) {
   _ = check_delays(late_world(seed))
   _ = check_delays(tight_world(seed))
 }
 
-test "so do 3,000, in which each rule often has the last word" {
+test "so do 3,000, in which each rule often has a say" {
   set_time_limit(120s)
 
   var seen = Map<Text, Int>()
   for seed in 0..1_500 {
-    seen.increment(check_delays(late_world(u32(seed))))
-    seen.increment(check_delays(tight_world(u32(seed))))
+    for given in [late_world(u32(seed)), tight_world(u32(seed))] {
+      for rule in check_delays(given) { seen.increment(rule) }
+    }
   }
 
-  expect seen.size == 4 and seen.values().all(times => times >= 30)
+  expect seen.size == 5 and seen.values().all(times => times >= 30)
 }
