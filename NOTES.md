@@ -1,9 +1,7 @@
 # Notes
 
 ## Open questions
-- A delay can make someone else on the flight miss a later connection, which rule 8 forbids if their booking stands. Should a flight ever wait at that cost? For now it waits for the most that's asked that breaks no such booking, which may be nothing, however many people ask.
-- A party can get the delay that it asks for and still lose its booking, because its second flight waits for someone else and it misses a third. If nobody's route then calls for the first delay, asking again would take it back and move people, against rule 8. Should the flight wait anyway? For now that ask is dropped.
-- Of two parties that ask, the longer delay can cost the other its onward connection. Should the shorter one win? For now the longer does, since neither booking stood.
+None.
 
 ## Rules that must always hold
 1. A party is never split. It gets one answer, and either all of it travels on the same flights or none of it does.
@@ -13,7 +11,7 @@
 5. Unless they keep a booking, nobody is stranded, or sent on a later route, while seats that would have served them are their own, are left empty or go to a lower priority.
 6. Unless they keep a booking, nobody has more time inside than they would on a route with the same arrival and number of flights, whose seats are empty, their own or given to a lower priority.
 7. Everyone gets the meals and the place to rest that the care policy gives them, even if they have no route.
-8. A party whose booking stands, at the listed times or the new ones, keeps exactly those flights. If a plan is booked, and asked for again with nothing else changed, nobody who had a route is moved, whether or not its delayed flights are now listed at their new times.
+8. A party whose booking stands, at the listed times or the new ones, keeps exactly those flights. If a plan is booked, and asked for again with nothing else changed, nobody who had a route is moved, whichever of its delayed flights are now listed at their new times.
 9. Nobody is routed on a cancelled flight.
 10. No flight is delayed past its limit, or by more than some party asks for.
 11. Everyone on a flight is given the same times for it.
@@ -30,8 +28,8 @@ In 5 and 6, and for blame, seats that another party holds are neither empty nor 
 - Otherwise a party with a broken booking is planned like any other. A tie between routes needn't go to the flights that it holds.
 - A leg is `held` if it's in the party's booking, and `release` has the booked flights that aren't on its route, in booked order.
 - A route that returns to the airport can reach the first flight that the party missed. The party then needs spare seats there like anyone else, since it gave up its own. If it gets them, the leg is `held` and isn't released.
-- A party asks for a delay if its booking is broken, its first booked flight is listed to leave at or after `now`, and the booking would stand if that flight alone left and landed later, within its `max_delay_minutes`. It asks for the fewest whole minutes that would do. Nobody else asks.
-- A flight is delayed by the most that any party asks for, but for the two cases above in which rule 8 comes first. Flights are judged together, so a delay breaks no connection if the next flight waits long enough too. A party whose ask is turned down misses its flight like any other, and its proposal doesn't say that it asked. Every other rule goes by the new times.
+- A party asks for a delay if its booking is broken, its first booked flight is listed to leave at or after `now`, and the booking would stand with that flight delayed within its `max_delay_minutes`, and its later flights at the times that the plan gives them. It asks that flight alone, for the fewest whole minutes that would do. Nobody else asks, even if a delay would open a new route.
+- A flight is delayed by the most that's asked that breaks no booking that stands at the listed times, which may be nothing, however many people ask. Of two asks the longer wins, even if the other party then misses its next flight. Flights are judged together, so a delay breaks no connection if the next flight waits long enough too. A party whose ask is turned down misses its flight like any other, and its proposal doesn't say that it asked. Every other rule goes by the new times.
 - A connection starts when the party lands, or at the request's `now` if that's later. Exactly the connection time is enough.
 - A booking's first connection starts at landing, even if `now` is later. So a party that keeps one has its hotel stay and its bags' time to spare counted from landing, and its check-in may be in the past.
 - A new route that begins with the first booked flight has that connection, and its bags' time to spare, counted from landing too, unless the party missed that flight. So do reasons and routes passed over. Its hotel stay and its time inside go by `now`, like any new route's.

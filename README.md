@@ -88,15 +88,11 @@ A request can't say that a party has boarded, so one whose first flight has left
 
 ## Letting a flight wait
 Give a flight a `MaxDelayMinutes` if operations might let it wait for its booked passengers.
-- A party asks for a delay if its booking is broken, its first booked flight is listed to leave at or after `Now`, and the booking would stand if that flight alone left and landed later, within its limit. It asks for the fewest whole minutes that would do.
-- The flight is delayed by the most that any party asks for, and the whole plan uses the new times. Others may take its spare seats.
+- A party asks for a delay if its booking is broken, its first booked flight is listed to leave at or after `Now`, and the booking would stand with that flight delayed within its limit, and its later flights at the times that this plan gives them. It asks only its first flight, for the fewest whole minutes that would do.
+- The flight is delayed by the most that's asked that breaks no booking that stands, and the whole plan uses the new times. Others may take its spare seats.
 - Each leg has the new times, and its `DelayMinutes`. The work sheet lists each delayed flight once, after any releases.
 
 **Once operations agree, list the flight at its new times, with what's left of its limit.** Otherwise it's taken to have left when `Now` passes its old departure. If they refuse, set its limit to 0 and plan again before you book.
-
-Nobody whose booking stands is moved for a delay, so two kinds of ask are turned down. The flight then waits for the next longest, if there is one.
-- One that would make a party whose booking stands miss a later flight.
-- One that nobody would make again once the plan is booked, since the next plan would take the delay back. That's rare. It takes a party that gets its delay and still misses a third flight, because its second waits for someone else.
 
 ## How it chooses
 Parties that don't keep a booking choose by priority, and then those that need the most seats first. Each takes the route that arrives soonest among those with room for all of it. A tie goes to the fewest flights, and then to the least time inside, which is the length of the waits for which it would get places in the terminal. Then each stranded party gets a try at choosing first among its own priority, and that order is kept if it gives seats to more people of that priority. [NOTES.md](NOTES.md) has the finer rules.
@@ -105,7 +101,7 @@ This has two more limits:
 - It doesn't always find the seating that strands the fewest.
 - A tie between routes needn't go the way that suits another party. One can take the seat that another needed, when a second route was just as good for it.
 
-With 3,000 flights, a plan for 200 people took 0.07 s, or 1.3 s when they all traveled alone and nearly half were stranded. The tries take longer as more parties are stranded, so 2,000 people of whom a third to a half were stranded took 10 to 20 s. Weighing time inside costs more as more routes tie. With the 3,000 flights among just ten airports, and thousands of ties for each party, 200 people took 0.12 s. No route is sought for those who keep a booking, and 20,000 of them took 0.7 s. It was the same when a tenth of them were late, and over 300 flights waited. Each round of that rare kind of ask costs one more whole plan.
+With 3,000 flights, a plan for 200 people took 0.07 s, or 1.3 s when they all traveled alone and nearly half were stranded. The tries take longer as more parties are stranded, so 2,000 people of whom a third to a half were stranded took 10 to 20 s. Weighing time inside costs more as more routes tie. With the 3,000 flights among just ten airports, and thousands of ties for each party, 200 people took 0.12 s. No route is sought for those who keep a booking, and 20,000 of them took 0.7 s. It was the same when a tenth of them were late, and over 300 flights waited.
 
 ## What's proved
 These hold for every request that has been read. The claims are on `plan` in recovery.stet, in terms that planner/rules.stet defines.
@@ -117,13 +113,13 @@ These hold for every request that has been read. The claims are on `plan` in rec
 **Delays**
 - A flight's delay is 0, or is within its limit and exactly what some party asks for. A delayed flight is on somebody's route.
 - Everyone on a flight is given the same delay and the same times, which are the listed ones plus that delay. The rules under the next three headings go by these new times.
-- Every flight is delayed by the most that's asked, if those delays together break no booking that stands, and each saves the booking of a party that asked for that much. If even one of them fails that test, it isn't proved that any flight in the request waits as long as it should.
+- No flight waits less than a party asks, unless waiting that long would break a booking that stands at the listed times.
 
 **Bookings**
 - A party whose booking stands, at the listed times or the new ones, keeps exactly those flights, with nothing passed over.
 - A proposal names a missed flight if, and only if, the booking is broken. It's the first booked flight that the party can't take, and `cancelled` is given as the obstacle exactly when that flight is cancelled. The obstacle is never a missing connection time.
 - The legs that are in the party's booking are marked as held, and no others are. Its other booked flights are released, in order.
-- If you book a plan and ask again, with only the bookings and spare seats changed, everyone who had a route keeps the same flights, all held. The delayed flights must be listed all at their old times, or all at their new ones with what's left of their limits. **If only some are at their new times, a party can lose its flights** (bug 1 in [REVIEWS.md](REVIEWS.md)). This claim is on `moves_nobody` in proofs/recovery.stet.
+- If you book a plan and ask again, with only the bookings and spare seats changed, everyone who had a route keeps the same flights, all held. Any of the delayed flights may be listed at their new times, with what's left of their limits. This claim is on `moves_nobody` in proofs/recovery.stet.
 
 **Routes and seats**
 - No flight gives out more new seats than it has spare or given up.
@@ -146,5 +142,4 @@ The proofs stop at `plan`, so they don't cover the JSON on either side of it. Th
 - Who gets the seats among parties of the same priority: the order in which they choose, and the tries for stranded ones. These are compared with a model in thousands of small cases with nonstop flights, and a few examples have connections.
 - Which routes are listed as passed over, the obstacle that each names, that it blames the first flight that it could, and the names of the travelers who can't enter. These are compared with a model that lists every route, in thousands of small cases, which also checks the rules above again.
 - Which of the usual obstacles is named for a missed flight, and that the request after booking a plan is accepted. These are tried in thousands of small cases with bookings.
-- How long each flight waits when some ask is turned down. This is compared with a model in thousands of small cases, of which over a hundred turn one down. The model shares a fault with the planner: on rare occasions, both turn down an ask that would do no harm (bug 2 in [REVIEWS.md](REVIEWS.md)).
 - That a malformed request is refused, as one with too few laps or a negative limit is, and the words for a refusal, the JSON between Stet and Go, and all of the Go code.

@@ -6,19 +6,19 @@ import json
 import ./planner/booking { BadBooking, Bookings, can_be_kept, is_timetable_of, with_held }
 import ./planner/care { Wait, meals_for }
 import ./planner/comfort { inside_after }
-import ./planner/delay { Delays, asks_no_more, is_delayed, same_ids, stands_when_flown }
+import ./planner/delay { delays_for, is_delayed, same_ids, stands_when_flown, with_delays }
 import ./planner/proposal { Proposal, propose }
 import ./planner/reasons { Explanation, PassedOver, explain, is_blamed_rightly, is_true_reason }
 import ./planner/request { Duplicate, Flight, Party, Request, Stop }
 import ./planner/rules {
-  after_delay, agree_on_times, all_may_enter, are_asked, are_asked_again, are_harmless,
-  are_most_asked, are_still_to_leave, as_flown, asks_for, blames_only_full_flights, booked_delay,
-  booked_flight, booked_landing, booked_on, booking_stands, break_no_booking, could_take, delay_in,
-  delays_in, has_every_wait, has_good_booking, has_new_times, has_room_for, has_true_reason, holds,
-  is_back_in_time, is_cared_for, is_missed_rightly, is_sheltered_between, is_stranded_wait,
-  is_treated_fairly, is_unambiguous, is_workable, keeps_booking, legs_counted_from, makes_booked,
-  moves_every_bag, new_seats_on, now_for, seats_ahead, seats_for, seats_to_give, settles_booking,
-  stands_with, time_inside_between, time_inside_during, works_on_paper, would_make, would_stand,
+  after_delay, agree_on_times, all_may_enter, are_asked, are_most_asked, are_still_to_leave,
+  as_flown, asks_for, blames_only_full_flights, booked_delay, booked_flight, booked_landing,
+  booked_on, booking_stands, break_no_booking, could_take, delay_in, delays_in, has_every_wait,
+  has_good_booking, has_new_times, has_room_for, has_true_reason, holds, is_back_in_time,
+  is_cared_for, is_missed_rightly, is_sheltered_between, is_stranded_wait, is_treated_fairly,
+  is_unambiguous, is_workable, keeps_booking, legs_counted_from, makes_booked, moves_every_bag,
+  new_seats_on, now_for, seats_ahead, seats_for, seats_to_give, settles_booking, stands_with,
+  time_inside_between, time_inside_during, works_on_paper, would_make,
 }
 import ./planner/search { Network }
 import ./planner/seating { Seating, seat }
@@ -38,17 +38,8 @@ pub fn plan(request: Request) -> List<Proposal> fails Duplicate | BadBooking {
   // No flight is delayed past its limit, or by more than some party asks for.
   claim if succeeds { are_asked(request, delays_in(request, result)) }
 
-  // Each is delayed by the most that's asked, whenever those delays would do no harm.
-  claim if succeeds {
-    every most: List<Size> {
-      if are_most_asked(request, most) and are_harmless(request, most) {
-        delays_in(request, result) == most
-      }
-    }
-  }
-
-  // A flight only waits as long as somebody's route calls for.
-  claim if succeeds { are_asked_again(request, delays_in(request, result), result) }
+  // Each is delayed by the most that's asked that breaks no booking that stands.
+  claim if succeeds { are_most_asked(request, delays_in(request, result)) }
 
   // Everyone on a flight is given the same times for it, which are the listed ones plus its delay.
   claim if succeeds {
@@ -192,7 +183,7 @@ pub fn plan(request: Request) -> List<Proposal> fails Duplicate | BadBooking {
   plan_with_delays(request)
 }
 
-// Settles the delays and plans around them. It only plans again if one turns out to be unwanted.
+// Settles the delays and plans around them.
 fn plan_with_delays(request: Request) -> List<Proposal> fails BadBooking {
   proved require is_unambiguous(request)
   claim succeeds == every party in request.parties { has_good_booking(request, party) }
@@ -201,55 +192,10 @@ fn plan_with_delays(request: Request) -> List<Proposal> fails BadBooking {
   }
 
   timetable = Timetable(request)
-  bookings = Bookings(request, timetable)
-  var delays = Delays(request, timetable, bookings)
-  spec most = delays.minutes
-  loop {
-    decreases delays.asks.size
-
-    // Nothing is turned down unless it would do harm.
-    invariant if are_harmless(request, most) { delays.minutes == most }
-
-    delays.protect(request, timetable, bookings)
-    flown = delays.applied_to(request)
-    proof stays_acceptable(request, delays.minutes, flown)
-    proposals = plan_after(delays.minutes, flown)
-    proof can_be_booked(request, delays.minutes, flown, proposals)
-    proof harmless_are_asked_again(request, delays.minutes, flown, proposals)
-    if delays.asks.is_empty()
-        or not delays.shorten(unwanted(request, timetable, delays.minutes, proposals)) {
-      proof delays_are_right(request, most, delays.minutes, flown, proposals)
-      return proposals
-    }
-  }
-}
-
-// Returns whether each flight waits longer than anyone would ask once the plan is booked. That
-// happens if a party gets its delay, and still loses its booking to another one. The next plan
-// would take such a delay back, and move those who had counted on it.
-fn unwanted(
-  request: Request,
-  timetable: Timetable,
-  delays: [Size],
-  proposals: [Proposal],
-) -> List<Bool> fails BadBooking {
-  proved require is_unambiguous(request) and is_timetable_of(timetable, request)
-  proved require delays.size == request.flights.size and are_bookable(request, delays, proposals)
-  claim succeeds
-    and result.size == delays.size
-    and are_asked_again(request, delays, proposals)
-      == every at, minutes in delays { minutes == 0 or not result[at] }
-  claim never panics
-
-  parties = List.filled_by(proposals.size, index => {
-    Party { ..request.parties[index], booked: proposals[index].legs.map(leg => leg.flight) }
-  })
-
-  // Spare seats don't affect who asks.
-  booked = Request { ..request, parties }
-  asked = Delays(booked, timetable, Bookings(booked, timetable)).minutes
-  proof asked_again(request, delays, proposals, booked, asked)
-  List.filled_by(delays.size, at => asked[at] < delays[at])
+  delays = delays_for(request, timetable, Bookings(request, timetable))
+  flown = with_delays(request, delays)
+  proof stays_acceptable(request, delays, flown)
+  plan_after(delays, flown)
 }
 
 // Plans a request that lists each flight at the times that it has after these delays.

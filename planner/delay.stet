@@ -3,219 +3,120 @@
 part proofs/delay
 
 import ./booking { Bookings, is_as_booked, is_timetable_of, obstacle_to_booked }
-import ./request { Flight, Party, Request }
+import ./request { Party, Request }
 import ./rules {
   after_delay, are_asked, are_most_asked, asks_for, booked_delay, booked_flight, booked_landing,
   booking_stands, break_no_booking, has_good_booking, later_by, makes_booked, may_wait, position_of,
-  stands_with, would_make, would_stand,
+  stands_with, would_make,
 }
 import ./timetable { Timetable, minutes_short }
 
-// One party's booking would stand if the flight at this position waited this long.
-pub data Ask { flight: Size, minutes: Size } where minutes > 0
+// A party would just make the flight at this position if it waited this long, until `leaves`.
+data Need { flight: Size, minutes: Size, leaves: Moment }
 
-pub type Delays {
-  // Those that haven't been turned down.
-  pub readonly asks: List<Ask>,
-  // The most that they ask of each flight.
-  pub readonly minutes: List<Size>,
-}
-  claim is_longest(@asks, @minutes)
-
-pub fn Delays.new(request: Request, timetable: Timetable, bookings: Bookings) -> Delays {
+// Returns the minutes by which each flight is delayed.
+pub fn delays_for(request: Request, timetable: Timetable, bookings: Bookings) -> List<Size> {
   proved require request.flights.all_distinct(flight => flight.id)
   proved require is_timetable_of(timetable, request) and bookings.are_for(request)
-  claim result.are_for(request) and are_most_asked(request, result.minutes)
+  claim are_asked(request, result) and are_most_asked(request, result)
+  claim break_no_booking(request, result)
   claim never panics
 
-  var asks = List<Ask>()
-  for index, party in request.parties {
-    invariant every done in request.parties[..index] {
-      every at, flight in request.flights {
-        every minutes: Size {
-          if asks_for(request, done, flight, minutes) {
-            any ask in asks { ask.flight == at and ask.minutes == minutes }
-          }
-        }
-      }
-    }
+  needs = List.filled_by(request.parties.size, index => {
+    need_of(request, timetable, request.parties[index], bookings.by_party[index].flights)
+  })
 
-    if ask_of(request, timetable, party, bookings.by_party[index].flights) is some(ask) {
-      asks.push(ask)
+  // Whether a need is met depends just on the flights that leave after it, so those go first.
+  passengers = parties_by_flight(request, bookings)
+  var delays = List<Size>.filled(request.flights.size, 0)
+  for need in latest_first(needs) {
+    if delays[need.flight] > 0 { continue }
+
+    delays[need.flight] = need.minutes
+    if not is_granted(request, timetable, bookings, needs, passengers[need.flight], need, delays) {
+      delays[need.flight] = 0
     }
   }
 
-  Delays { minutes: longest(asks, request.flights.size), asks }
+  delays
 }
 
-fn ask_of(request: Request, timetable: Timetable, party: Party, booked: [Size]) -> Ask? {
-  proved require request.flights.all_distinct(flight => flight.id)
-  proved require is_timetable_of(timetable, request)
-  proved require booked.size == party.booked.size and is_as_booked(request, party, booked)
-  claim if result is some(ask) {
-    request.flights.get(ask.flight) is some(flight)
-      and may_wait(flight, ask.minutes)
-      and asks_for(request, party, flight, ask.minutes)
-  }
-
-  claim every at, flight in request.flights {
-    every asked: Size {
-      if asks_for(request, party, flight, asked) {
-        result is some(ask) and ask.flight == at and ask.minutes == asked
-      }
-    }
-  }
-
-  claim never panics
-
-  first = timetable.flights[try booked.first()]
+// Returns the delay that a party needs to make its first booked flight, if that may wait so long.
+fn need_of(request: Request, timetable: Timetable, party: Party, booked: [Size]) -> Need? {
+  first = request.flights[try booked.first()]
   row = try timetable.connection_time(party.arrival, first.departure)
   minutes = minutes_short(party, row, first.departure.time - party.arrival.time)
-  prove every step in 0..booked.size {
-    makes_booked(request, party, step) == would_make(request, party, step, 0, 0)
-  }
-
-  prove booking_stands(request, party) == would_stand(request, party, 0)
-  prove every enough: Size {
-    if would_stand(request, party, enough) and first.departure.time >= request.now {
-      enough >= minutes and would_stand(request, party, max(minutes, 0))
-    }
-  }
-
-  prove every asked: Size {
-    if asks_for(request, party, first, asked) { asked == minutes and minutes > 0 }
-  }
-
   if minutes <= 0 or first.departure.time < timetable.now or not first.can_wait(minutes) {
     return none
   }
 
-  // No less would do for the first connection, and more would only take time from the second.
-  var landing = copy party.arrival
-  for step, index in booked {
-    invariant landing
-      == later_by(booked_landing(request, party, step), if step == 1 { minutes } else { 0 })
-    invariant every done in 0..step { makes_after(request, party, minutes, done) }
+  Need { flight: booked[0], minutes, leaves: first.departure.later(minutes).time }
+}
 
-    flight = timetable.flights[index].delayed_by(if step == 0 { minutes } else { 0 })
-    makes_it = obstacle_to_booked(timetable, party, landing, flight) is none
-    prove makes_it == makes_after(request, party, minutes, step)
-    if not makes_it { return none }
-    landing = flight.arrival
+// Lists each need once, however many parties have it.
+fn latest_first(needs: [Need?]) -> List<Need> {
+  var distinct = Set.of(needs.filter_map(need => need)).keys()
+  distinct.sort_with((a, b) => a.leaves > b.leaves)
+  distinct
+}
+
+// Returns the positions of the parties that are booked on each flight.
+fn parties_by_flight(request: Request, bookings: Bookings) -> List<List<Size>> {
+  var parties = List<List<Size>>.filled(request.flights.size, [])
+  for party, booking in bookings.by_party {
+    for flight in booking.flights { parties[flight].push(party) }
   }
 
-  Ask { flight: booked[0], minutes }
+  parties
 }
 
-fn longest(asks: [Ask], flights: Size) -> List<Size> {
-  proved require every ask in asks { ask.flight < flights }
-  claim result.size == flights and is_longest(asks, result)
-
-  var minutes = List<Size>.filled(flights, 0)
-  for ask in asks { minutes[ask.flight] = max(minutes[ask.flight], ask.minutes) }
-  minutes
-}
-
-// Shortens the delays until they break no booking that stands. A flight that then waits less can
-// break the connection from the one before it, so this can take several rounds.
-pub fn Delays.protect(edit self, request: Request, timetable: Timetable, bookings: Bookings) {
-  proved require request.flights.all_distinct(flight => flight.id)
-  proved require is_timetable_of(timetable, request)
-    and bookings.are_for(request)
-    and @are_for(request)
-  claim @are_for(request) and break_no_booking(request, @minutes)
-  claim if break_no_booking(request, old @minutes) { @minutes == old @minutes }
-  claim @asks.size <= (old @asks).size
-  claim never panics
-
-  loop {
-    decreases @asks.size
-    invariant @are_for(request) and @asks.size <= (old @asks).size
-    invariant if break_no_booking(request, old @minutes) { @minutes == old @minutes }
-
-    var is_too_late = List.filled(@minutes.size, false)
-    for index, booking in bookings.by_party {
-      invariant every at, late in is_too_late {
-        if late { @minutes[at] > 0 }
-      }
-
-      invariant is_too_late.has(true) == any done in request.parties[..index] {
-        booking_stands(request, done) and not stands_with(request, done, @minutes)
-      }
-
-      party = request.parties[index]
-      prove booking.is_for(request, party)
-      if not booking.stands() { continue }
-      if @first_too_late(request, timetable, party, booking.flights) is some(flight) {
-        is_too_late[flight] = true
-      }
-    }
-
-    if not @shorten(is_too_late) { return }
+// Whether `delays`, which meet the need, save the booking of a party that has it, and break none
+// that stands. `passengers` are the parties that are booked on its flight.
+fn is_granted(
+  request: Request,
+  timetable: Timetable,
+  bookings: Bookings,
+  needs: [Need?],
+  passengers: [Size],
+  need: Need,
+  delays: [Size],
+) -> Bool {
+  var is_asked = false
+  for index in passengers {
+    booking = bookings.by_party[index]
+    stands = stands_after(request, timetable, request.parties[index], booking.flights, delays)
+    if booking.stands() and not stands { return false }
+    if stands and needs[index] == need { is_asked = true }
   }
+
+  is_asked
 }
 
-// Returns the first booked flight that now lands too late for the party's next.
-fn Delays.first_too_late(
-  self,
+fn stands_after(
   request: Request,
   timetable: Timetable,
   party: Party,
   booked: [Size],
-) -> Size? {
-  proved require request.flights.all_distinct(flight => flight.id)
-  proved require is_timetable_of(timetable, request) and @minutes.size == request.flights.size
-  proved require booked.size == party.booked.size and is_as_booked(request, party, booked)
-  proved require booking_stands(request, party)
-  claim (result is none) == stands_with(request, party, @minutes)
-  claim if result is some(flight) { flight < @minutes.size and @minutes[flight] > 0 }
-  claim never panics
-
-  prove every step, index in booked { would_make(request, party, step, 0, @minutes[index]) } by {
-    prove makes_booked(request, party, step)
+  delays: [Size],
+) -> Bool {
+  var landing = copy party.arrival
+  for index in booked {
+    flight = request.flights[index].delayed_by(delays[index])
+    if obstacle_to_booked(timetable, party, landing, flight) is not none { return false }
+    landing = flight.arrival
   }
 
-  for step in 1..booked.size {
-    invariant every done in 1..step {
-      would_make(request, party, done, @minutes[booked[done - 1]], @minutes[booked[done]])
-    }
-
-    (from, to) = (booked[step - 1], booked[step])
-    if @minutes[from] == 0 { continue }
-
-    landing = timetable.flights[from].arrival.later(@minutes[from])
-    departure = timetable.flights[to].departure.later(@minutes[to])
-    if timetable.obstacle_as_of(party.arrival.time, party, landing, departure) is not none {
-      return from
-    }
-  }
-
-  none
-}
-
-// Turns down the longest ask of each flight that waits too long. Returns whether there was any.
-pub fn Delays.shorten(edit self, waits_too_long: [Bool]) -> Bool {
-  proved require waits_too_long.size == @minutes.size
-  claim result == any at, minutes in old @minutes { minutes > 0 and waits_too_long[at] }
-  claim if result { @asks.size < (old @asks).size } else { identical(self, old self) }
-  claim @minutes.size == (old @minutes).size and every ask in @asks { (old @asks).has(ask) }
-  claim never panics
-
-  asks = @asks.filter(ask => ask.minutes < @minutes[ask.flight] or not waits_too_long[ask.flight])
-  if asks.size == @asks.size { return false }
-
-  self = Delays { minutes: longest(asks, @minutes.size), asks }
-  true
+  not booked.is_empty()
 }
 
 // Returns the request with each flight listed at its new times.
-pub fn Delays.applied_to(self, request: Request) -> Request {
-  proved require are_asked(request, @minutes)
-  claim is_delayed(request, @minutes, result)
+pub fn with_delays(request: Request, delays: [Size]) -> Request {
+  proved require are_asked(request, delays)
+  claim is_delayed(request, delays, result)
   claim never panics
 
   flights = List.filled_by(request.flights.size, index => {
-    request.flights[index].delayed_by(@minutes[index])
+    request.flights[index].delayed_by(delays[index])
   })
 
   Request { ..request, flights }

@@ -544,45 +544,6 @@ pub spec fn would_make(
     and can_connect(request.connection_times, party.arrival.time, party, landing, departure)
 }
 
-// Whether the party's booking would stand if its first flight alone left and landed this much
-// later.
-pub spec fn would_stand(request: Request, party: Party, minutes: Size) -> Bool {
-  would_make(request, party, 0, 0, minutes) and every step in 1..party.booked.size {
-    would_make(request, party, step, if step == 1 { minutes } else { 0 }, 0)
-  }
-}
-
-// Whether the party asks this flight to wait just this long.
-pub spec fn asks_for(request: Request, party: Party, flight: Flight, minutes: Size) -> Bool {
-  opaque
-  booked_flight(request, party, 0) == flight
-    and not booking_stands(request, party)
-    and flight.departure.time >= request.now
-    and may_wait(flight, minutes)
-    and would_stand(request, party, minutes)
-    and every fewer: Size { fewer >= minutes or not would_stand(request, party, fewer) }
-}
-
-// Whether each flight's delay is the most that any party asks for, or 0 if none asks.
-pub spec fn are_most_asked(request: Request, delays: [Size]) -> Bool {
-  are_asked(request, delays) and every at, flight in request.flights {
-    every party in request.parties {
-      every minutes: Size {
-        if asks_for(request, party, flight, minutes) { minutes <= delays[at] }
-      }
-    }
-  }
-}
-
-// Whether each flight's delay is 0, or within its limit and just what some party asks for.
-pub spec fn are_asked(request: Request, delays: [Size]) -> Bool {
-  delays.size == request.flights.size and every at, flight in request.flights {
-    may_wait(flight, delays[at])
-      and (delays[at] == 0
-        or any party in request.parties { asks_for(request, party, flight, delays[at]) })
-  }
-}
-
 // The delay of the flight at this step of the party's booking, or 0 if there's none.
 pub spec fn booked_delay(request: Request, party: Party, delays: [Size], step: Int) -> Size {
   id = party.booked.get(step) else return 0
@@ -605,15 +566,48 @@ pub spec fn break_no_booking(request: Request, delays: [Size]) -> Bool {
   }
 }
 
-// Whether the delays break no booking that stands, and each saves that of a party that asks for it.
-pub spec fn are_harmless(request: Request, delays: [Size]) -> Bool {
-  break_no_booking(request, delays)
-    and delays.size == request.flights.size
-    and every at, flight in request.flights {
-      delays[at] == 0 or any party in request.parties {
-        asks_for(request, party, flight, delays[at]) and stands_with(request, party, delays)
+// Whether the party asks the flight at this position to wait just this long, when the other flights
+// have these delays.
+pub spec fn asks_for(
+  request: Request,
+  delays: [Size],
+  party: Party,
+  at: Int,
+  minutes: Size,
+) -> Bool {
+  opaque
+  flight = request.flights.get(at) else return false
+  at < delays.size
+    and booked_flight(request, party, 0) == flight
+    and not booking_stands(request, party)
+    and flight.departure.time >= request.now
+    and may_wait(flight, minutes)
+    and stands_with(request, party, delays.with_item_at(at, minutes))
+    and every fewer: Size {
+      fewer >= minutes or not stands_with(request, party, delays.with_item_at(at, fewer))
+    }
+}
+
+// Whether each flight's delay is 0, or within its limit and just what some party asks for.
+pub spec fn are_asked(request: Request, delays: [Size]) -> Bool {
+  delays.size == request.flights.size and every at, flight in request.flights {
+    may_wait(flight, delays[at])
+      and (delays[at] == 0
+        or any party in request.parties { asks_for(request, delays, party, at, delays[at]) })
+  }
+}
+
+// Whether any longer delay that a party asks for would break a booking that stands.
+pub spec fn are_most_asked(request: Request, delays: [Size]) -> Bool {
+  every at, granted in delays {
+    every party in request.parties {
+      every minutes: Size {
+        if minutes > granted and asks_for(request, delays, party, at, minutes) {
+          not break_no_booking(request, delays.with_item_at(at, minutes))
+        }
       }
     }
+  }
 }
 
 // The delay on the first leg that has the flight with this id, or 0 if nobody takes it.
@@ -655,15 +649,4 @@ pub spec fn agree_on_times(one: Proposal, other: Proposal) -> Bool {
 
 pub spec fn booked_on(party: Party, proposal: Proposal) -> Party {
   Party { ..party, booked: proposal.legs.map(leg => leg.flight) }
-}
-
-// Whether some party would ask for each delay once it's booked on its route.
-pub spec fn are_asked_again(request: Request, delays: [Size], proposals: [Proposal]) -> Bool {
-  delays.size == request.flights.size
-    and proposals.size == request.parties.size
-    and every at, flight in request.flights {
-      delays[at] == 0 or any index, party in request.parties {
-        asks_for(request, booked_on(party, proposals[index]), flight, delays[at])
-      }
-    }
 }

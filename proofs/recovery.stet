@@ -317,31 +317,6 @@ pub fn moves_nobody(request: Request, listed: Request, again: Request) -> ProofO
   first = plan(request)
   second = plan(again)
   spec flown = as_flown(request, first)
-  prove if is_booked(request, first, again) {
-    has_same_timetable(flown, as_flown(again, second))
-  } by {
-    same_delays_again(request, first, again)
-  }
-
-  prove every index, proposal in first {
-    if is_booked(request, first, again) and proposal.legs.size > 0 {
-      booking_stands(as_flown(again, second), again.parties[index])
-    }
-  } by {
-    same_ids(request, flown)
-    booked_route_stands(flown, request.parties[index], proposal)
-    same_asks(flown, as_flown(again, second), again.parties[index], [])
-  }
-
-  prove every index, proposal in first {
-    if is_booked(flown, first, again) and proposal.legs.size > 0 {
-      booking_stands(again, again.parties[index])
-    }
-  } by {
-    booked_route_stands(flown, request.parties[index], proposal)
-    same_asks(flown, again, again.parties[index], [])
-  }
-
   proof_only(
     if is_partly_agreed(request, flown, listed) and is_booked(listed, first, again) {
       every index, proposal in first {

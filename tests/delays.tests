@@ -179,12 +179,12 @@ test "a longer ask wins, even if it costs another party that asked its next flig
   ]
 }
 
-test "a flight doesn't wait if nobody would ask it to once the plan is booked" {
-  // The Nassers ask QR1 to wait, but miss their third flight since their second waits for Lund.
+test "a party doesn't ask if another delay would cost it its booking anyway" {
+  // The Nassers would miss their third flight, since their second waits for Lund.
   second = Flight { ..limited(tight(to_spare: 15)), spare_seats: 1 }
   family = Party { ..nassers(["QR1", "tight", "last"]), destination: "LHR" }
 
-  // Gold needs both delays, and so could never ask for them, or keep such a booking.
+  // Gold could use both delays, but has no booking.
   gold = Party { ..party("Gold", 1, "ARN"), arrival: stop("DOH", -15) }
   var given = request_with(
     [family, asking(second, 15), gold],
@@ -198,14 +198,10 @@ test "a flight doesn't wait if nobody would ask it to once the plan is booked" {
     "no_workable_route",
   ]
 
-  // With another way on from ARN, the Nassers still need their delay.
+  // It's their booking that has to stand, so another way on from ARN changes nothing.
+  before = summaries(given)
   given.flights.push(flight("next", "ARN", 700, "LHR", 800))
-  expect summaries(given) == [
-    "earliest, missed last too_soon_for_people, release last, hold QR1 15 late, "
-      + "hold tight 15 late, fly next",
-    "keeps_booking, hold tight 15 late",
-    "earliest, fly QR1 15 late, fly tight 15 late",
-  ]
+  expect summaries(given) == before
 }
 
 fn a() -> Flight { limited(flight("A", "DOH", 30, "FRA", 390, 0)) }

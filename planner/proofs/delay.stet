@@ -2,31 +2,6 @@
 
 part of delay
 
-spec fn is_longest(asks: [Ask], minutes: [Size]) -> Bool {
-  (every ask in asks {
-    ask.flight < minutes.size and ask.minutes <= minutes[ask.flight]
-  })
-    and every at, most in minutes {
-      most == 0 or any ask in asks { ask.flight == at and ask.minutes == most }
-    }
-}
-
-spec fn Ask.is_in(self, request: Request) -> Bool {
-  request.flights.get(@flight) is some(flight)
-    and may_wait(flight, @minutes)
-    and any party in request.parties { asks_for(request, party, flight, @minutes) }
-}
-
-pub spec fn Delays.are_for(self, request: Request) -> Bool {
-  @minutes.size == request.flights.size and every ask in @asks { ask.is_in(request) }
-}
-
-// Whether the party would make this step of its booking, if just its first flight waited this long.
-spec fn makes_after(request: Request, party: Party, minutes: Size, step: Int) -> Bool {
-  lands = if step == 1 { minutes } else { 0 }
-  would_make(request, party, step, lands, if step == 0 { minutes } else { 0 })
-}
-
 // Whether `flown` is the request with its flights listed at their times after these delays.
 pub spec fn is_delayed(request: Request, delays: [Size], flown: Request) -> Bool {
   flown == Request { ..request, flights: flown.flights }
@@ -66,18 +41,4 @@ pub proof fn stands_when_flown(request: Request, delays: [Size], flown: Request,
       booked_delay(request, party, delays, step - 1),
     )
   }
-}
-
-// A party asks for no more than any delay with which it would make its first flight.
-pub proof fn asks_no_more(
-  request: Request,
-  party: Party,
-  flight: Flight,
-  minutes: Size,
-  enough: Size,
-) {
-  require asks_for(request, party, flight, minutes) and would_make(request, party, 0, 0, enough)
-  claim minutes <= enough
-
-  prove if enough < minutes { would_stand(request, party, enough) }
 }
