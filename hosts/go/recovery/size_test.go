@@ -4,6 +4,7 @@ import (
 	"fmt"
 	"math/rand"
 	"slices"
+	"strconv"
 	"testing"
 	"time"
 )
@@ -107,6 +108,51 @@ func TestTriesDoNotSearchForEveryoneAgain(t *testing.T) {
 		}
 		expectCheapTries(t, request)
 	})
+}
+
+// among folds busyHub's other airports into this many, so that far more routes compete.
+func among(airports int, request Request) Request {
+	fold := func(airport *string) {
+		if number, _ := strconv.Atoi((*airport)[1:]); number > 0 {
+			*airport = fmt.Sprint("A", 1+(number-1)%airports)
+		}
+	}
+	for index := range request.Flights {
+		fold(&request.Flights[index].Departure.Airport)
+		fold(&request.Flights[index].Arrival.Airport)
+	}
+	request.Flights = slices.DeleteFunc(request.Flights, func(flight Flight) bool {
+		return flight.Departure.Airport == flight.Arrival.Airport
+	})
+	return request
+}
+
+func TestThousandsArePlannedInSeconds(t *testing.T) {
+	for _, c := range []struct {
+		name                                    string
+		people, largestParty, mostSeats, toSeat int
+	}{
+		{"2,000 alone", 2000, 1, 5, 1330},
+		{"2,000 in families", 2000, 4, 5, 1322},
+		{"5,000 in families", 5000, 4, 9, 2490},
+	} {
+		t.Run(c.name, func(t *testing.T) {
+			request := among(30, busyHub(c.people, c.largestParty, c.mostSeats))
+			started := time.Now()
+			proposals := mustPlan(t, request)
+			took, seated := time.Since(started), 0
+			for _, proposal := range proposals {
+				if len(proposal.Legs) > 0 {
+					seated += proposal.Seats
+				}
+			}
+
+			t.Logf("seated %d people in %v", seated, took)
+			if seated < c.toSeat || took >= 10*time.Second {
+				t.Errorf("want at least %d in under 10s", c.toSeat)
+			}
+		})
+	}
 }
 
 func timePlan(t *testing.T, request Request) time.Duration {
