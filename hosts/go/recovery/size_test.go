@@ -155,6 +155,19 @@ func TestThousandsArePlannedInSeconds(t *testing.T) {
 	}
 }
 
+func TestTriesAreCheapInAnyLargeRequest(t *testing.T) {
+	random := rand.New(rand.NewSource(1))
+	for range 5 {
+		airports, people, priorities := 20+random.Intn(40), 1000+random.Intn(2000), 1+random.Intn(4)
+		request := among(airports, busyHub(people, 1+random.Intn(3), 2+random.Intn(3)))
+		for index := range request.Parties {
+			request.Parties[index].Priority = index % priorities
+		}
+		name := fmt.Sprintf("%d people, %d priorities, %d airports", people, priorities, airports)
+		t.Run(name, func(t *testing.T) { expectCheapTries(t, request) })
+	}
+}
+
 func timePlan(t *testing.T, request Request) time.Duration {
 	started := time.Now()
 	mustPlan(t, request)
