@@ -41,6 +41,7 @@ In 5 and 6, and for blame, seats that another party holds are neither empty nor 
 - The seating needn't strand the fewest. With 9 seats and parties of 4, 4, 3, 3 and 3, 8 fly where 9 could.
 - When seats are short, priority goes first, and then size. Of parties with the same priority and size, the one listed first chooses first.
 - A party may be moved to a later route, or even lose its only one, if more people of the same priority then have seats. It never gives way to a lower priority.
+- The 600 people beyond which the tries are cut short include those who keep a booking, but not infants on laps. The number of tries is rounded down. They go to stranded parties in the order of choosing, and one that would have no route even if it chose first doesn't use one up.
 - A traveler who's marked `on_lap` is an infant, who takes no seat, and gets no meal, hotel bed or terminal place of its own. Any seated traveler counts as a lap, and flights have no limit on infants. An infant counts like anyone else for entry, and is named among those who can't enter.
 - Every other traveler takes one seat and gets the same care. There are no cabins, and no limit on bags, hotel rooms or terminal places.
 - A party's size, for the order of choosing and for the tries, is its seats.

@@ -97,11 +97,13 @@ Give a flight a `MaxDelayMinutes` if operations might let it wait for its booked
 ## How it chooses
 Parties that don't keep a booking choose by priority, and then those that need the most seats first. Each takes the route that arrives soonest among those with room for all of it. A tie goes to the fewest flights, and then to the least time inside, which is the length of the waits for which it would get places in the terminal. Then each stranded party gets a try at choosing first among its own priority, and that order is kept if it gives seats to more people of that priority. [NOTES.md](NOTES.md) has the finer rules.
 
+**In a request for more than 600 people, each priority's tries stop at 20,000 divided by the number of parties that need a route.** So 2,000 such parties have 10 tries, and 141 or fewer have all of theirs, however many others keep a booking. No clock is involved, so the same request always gets the same plan.
+
 This has two more limits:
 - It doesn't always find the seating that strands the fewest.
 - A tie between routes needn't go the way that suits another party. One can take the seat that another needed, when a second route was just as good for it.
 
-With 3,000 flights, a plan for 200 people took 0.07 s, or 1.3 s when they all traveled alone and nearly half were stranded. The tries take longer as more parties are stranded, so 2,000 people of whom a third to a half were stranded took 10 to 20 s. Weighing time inside costs more as more routes tie. With the 3,000 flights among just ten airports, and thousands of ties for each party, 200 people took 0.12 s. No route is sought for those who keep a booking, and 20,000 of them took 0.7 s. It was the same when a tenth of them were late, and over 300 flights waited.
+With 3,000 flights, a plan for 200 people took 0.07 s, or 1.3 s when they all traveled alone and nearly half were stranded. The tries take longer as more parties are stranded, and as more routes compete. With the flights among a hub and just 30 other airports, 600 people who traveled alone took 6 s, or 20 s when over half were stranded. With their tries cut short, 2,000 or 5,000 people took 3 s there, and at most 5 fewer were seated than with every try. Weighing time inside costs more as more routes tie. With the 3,000 flights among just ten airports, and thousands of ties for each party, 200 people took 0.12 s. No route is sought for those who keep a booking, and 20,000 of them took 0.7 s. It was the same when a tenth of them were late, and over 300 flights waited.
 
 ## What's proved
 These hold for every request that has been read. The claims are on `plan` in recovery.stet, in terms that planner/rules.stet defines.

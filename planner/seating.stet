@@ -138,6 +138,7 @@ pub fn seat(network: Network, parties: [Party], bookings: Bookings) -> Seating {
   }
 
   var choices = parties.map(_ => Choice.unmade())
+  tries = most_tries(parties, order.size)
 
   // Every index is in range, but a proof can't tell which ones `chunks_by` asks about.
   groups = order.chunks_by(index => parties.get(index)?.priority)
@@ -153,7 +154,7 @@ pub fn seat(network: Network, parties: [Party], bookings: Bookings) -> Seating {
       route.size == 0 or any done in groups[..at] { done.has(party) }
     }
 
-    seating = seat_equals(network, parties, bookings, edit choices, seating, equals)
+    seating = seat_equals(network, parties, bookings, edit choices, seating, equals, tries)
   }
 
   seating
@@ -161,9 +162,28 @@ pub fn seat(network: Network, parties: [Party], bookings: Bookings) -> Seating {
 
 fn rank(party: Party) -> (Int, Int) { (party.priority, party.seats()) }
 
+const people_in_a_small_request = 600
+const turns_for_tries = 20_000
+
+// Returns how many tries each priority may have, when this many parties need a route. A try gives
+// each party of that priority another turn, and thousands of tries would take minutes.
+fn most_tries(parties: [Party], choosing: Size) -> Size {
+  claim never panics
+
+  var people = 0
+  for party in parties {
+    invariant 0 <= people <= people_in_a_small_request
+
+    people += party.seats()
+    if people > people_in_a_small_request { return turns_for_tries / max(choosing, 1) }
+  }
+
+  choosing
+}
+
 // Seats parties that have the same priority. One may take the seats that were another's only hope,
 // when it had other choices itself. So each stranded party gets a try at choosing first, and that
-// order is kept if it seats more people, not counting infants.
+// order is kept if it seats more people, not counting infants. It stops after `tries` of them.
 fn seat_equals(
   network: Network,
   parties: [Party],
@@ -171,6 +191,7 @@ fn seat_equals(
   edit choices: [Choice],
   before: Seating,
   equals: [Int],
+  tries: Size,
 ) -> Seating {
   proved require before.is_sound(network, parties, bookings)
     and before.is_ready_for(parties, equals)
@@ -179,9 +200,9 @@ fn seat_equals(
   claim result.is_sound(network, parties, bookings)
     and result.has_seated(before, network, parties, bookings, equals)
 
-  var order = copy equals, untried = copy equals
+  var order = copy equals, untried = copy equals, tries_left = tries
   var best = seat_in_order(network, parties, bookings, edit choices, before, order)
-  while untried.find_where(party => best.routes[party].is_empty()) is some(at) {
+  while tries_left > 0 and untried.find_where(party => best.routes[party].is_empty()) is some(at) {
     decreases untried.size
     invariant every party in untried { equals.has(party) }
     invariant are_for(choices, network, parties, bookings)
@@ -195,6 +216,7 @@ fn seat_equals(
     held = bookings.by_party[hopeful].held
     if before.route_for(network, parties[hopeful], held) is none { continue }
 
+    tries_left -= 1
     new_order = [hopeful] + order.filter(other => other != hopeful)
     attempt = seat_in_order(network, parties, bookings, edit choices, before, new_order)
     if attempt.people_seated(parties) > best.people_seated(parties) {

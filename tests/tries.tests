@@ -107,3 +107,45 @@ test "parties that keep their bookings change nothing for the others" (seed: u32
 
   expect plan(Request { ..given, parties: keepers + given.parties })[keepers.size..] == plan(given)
 }
+
+// Each of 60 flights has 4 seats for parties of 3, 2 and 2, so each try seats one more. The rest of
+// the people travel alone, to a place that has no flights.
+fn crowd(people: Int) -> Request {
+  var given = request_with([], [])
+  for number in 0..60 {
+    to: Airport = "A{number}"
+    given.flights.push(flight("F{number}", "DOH", 60, to, 400, 4))
+    for index, size in [3, 2, 2] { given.parties.push(party("{to}-{index}", size, to)) }
+  }
+
+  for number in 420..people { given.parties.push(party("P{number}", 1)) }
+  given
+}
+
+fn tries_that_helped(given: Request) -> Int {
+  plan(given).count(proposal => proposal.seats == 3 and proposal.reason == :no_room)
+}
+
+test "600 people have all of their tries, and more have 20,000 divided by the parties" {
+  expect tries_that_helped(crowd(600)) == 60
+  expect tries_that_helped(crowd(601)) == 20_000 / 361
+  expect tries_that_helped(crowd(2_240)) == 10
+
+  var given = crowd(600)
+  given.parties[0] = with_infants(given.parties[0], 1)
+  expect tries_that_helped(given) == 60
+}
+
+test "each priority has that many, and a party that couldn't fly anyway uses none" {
+  var given = crowd(2_240)
+  for edit next in given.parties[..90] { next.priority = 1 }
+  for edit next in given.parties[180..200] { next = party(next.id, 4) }
+  expect tries_that_helped(given) == 20
+}
+
+test "a crowd that keeps its bookings leaves a few others all of their tries" {
+  var given = crowd(2_240)
+  given.flights.push(flight("kept", "DOH", 60, "LHR", 400, 0))
+  for edit next in given.parties[180..] { next.booked = ["kept"] }
+  expect tries_that_helped(given) == 60
+}
