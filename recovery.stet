@@ -13,12 +13,12 @@ import ./planner/request { Duplicate, Flight, Party, Request, Stop }
 import ./planner/rules {
   after_delay, agree_on_times, all_may_enter, are_asked, are_most_asked, are_still_to_leave,
   as_flown, asks_for, blames_only_full_flights, booked_delay, booked_flight, booked_landing,
-  booked_on, booking_stands, break_no_booking, could_take, delay_in, delays_in, has_every_wait,
-  has_good_booking, has_new_times, has_room_for, has_true_reason, holds, is_back_in_time,
-  is_cared_for, is_missed_rightly, is_sheltered_between, is_stranded_wait, is_treated_fairly,
-  is_unambiguous, is_workable, keeps_booking, legs_counted_from, makes_booked, moves_every_bag,
-  new_seats_on, now_for, seats_ahead, seats_for, seats_to_give, settles_booking, stands_with,
-  time_inside_between, time_inside_during, works_on_paper, would_make,
+  booked_on, booking_stands, break_no_booking, can_connect, could_take, counted_from, delay_in,
+  delays_in, has_every_wait, has_good_booking, has_new_times, has_room_for, has_true_reason, holds,
+  is_back_in_time, is_cared_for, is_missed_rightly, is_sheltered_between, is_stranded_wait,
+  is_treated_fairly, is_unambiguous, is_workable, keeps_booking, legs_counted_from, makes_booked,
+  moves_every_bag, new_seats_on, now_for, seats_ahead, seats_for, seats_to_give, settles_booking,
+  stands_with, time_inside_between, time_inside_during, works_on_paper, would_make,
 }
 import ./planner/search { Network }
 import ./planner/seating { Seating, seat }
@@ -258,6 +258,7 @@ fn proposal_for(
   route = seating.routes[index]
   why = explain_seating(network, request.parties, bookings, seating, index)
   proposal = propose(network, delays, request.policy, party, booking, route, why)
+  proof same_connections(request, network, party, route)
   proof waits_add_up(network, party, party.arrival, route, proposal.waits)
   proof reason_stays_true(request, network, party, route, proposal)
   proposal

@@ -122,13 +122,14 @@ pub spec fn seats_to_give(request: Request, flight: Flight) -> Int {
 }
 
 // Whether just a broken booking has a missed flight, and it's the first that the party can't make.
-// It's said to be cancelled just if it is.
+// It's said to be cancelled just if it is, and never to lack a connection time.
 pub spec fn is_missed_rightly(request: Request, party: Party, missed: Missed?) -> Bool {
   some(first) = missed else return party.booked.size == 0 or booking_stands(request, party)
   any step, id in party.booked {
     first.flight == id
       and not makes_booked(request, party, step)
       and booked_flight(request, party, step)?.cancelled == (first.obstacle is :cancelled)
+      and first.obstacle != :no_connection_time
       and every earlier in 0..step { makes_booked(request, party, earlier) }
   }
 }

@@ -108,6 +108,8 @@ pub spec fn Network.landing_after(self, party: Party, route: [Size]) -> Stop {
 
 // Returns the time that the route's connections count from.
 pub fn Network.start_for(self, party: Party, route: [Size]) -> Moment {
+  proved require every index in route { index < @timetable.flights.size }
+
   is_as_booked =
     route.first() is some(first) and party.booked.first() == @timetable.flights[first].id
   if is_as_booked { party.arrival.time } else { @timetable.now }

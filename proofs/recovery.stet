@@ -2,11 +2,52 @@
 
 part of recovery
 
+// The search takes one connection at a time, where the rules count a whole route from one time.
+// They agree, since only the first connection can start before now.
+proof fn same_connections(request: Request, network: Network, party: Party, route: [Size]) {
+  spec flights = request.flights
+
+  require network.is_for(request) and flights.all_distinct(flight => flight.id)
+  require every index in route { index < flights.size }
+  decreases route.size
+
+  spec start = if route.size > 0 {
+    counted_from(request, party, flights[route[0]].id)
+  } else {
+    request.now
+  }
+
+  spec is_allowed = network.allows(party, route, :connections)
+
+  claim is_allowed == every step, index in route {
+    landing = if step == 0 { party.arrival } else { flights[route[step - 1]].arrival }
+    not flights[index].cancelled
+      and can_connect(request.connection_times, start, party, landing, flights[index].departure)
+  }
+
+  claim if is_allowed { start == network.start_for(party, route) }
+  claim if is_allowed and route.size > 0 {
+    flights[route[route.size - 1]].arrival.time >= max(request.now, party.arrival.time)
+  }
+
+  prove if route.size > 0 and party.booked.first() == flights[route[0]].id {
+    booked_flight(request, party, 0) == flights[route[0]]
+  }
+
+  if route.size > 1 {
+    same_connections(request, network, party, route[..route.size - 1])
+  }
+}
+
 proof fn same_routes(request: Request, network: Network, party: Party, route: [Size]) {
-  require network.is_for(request)
+  require network.is_for(request) and request.flights.all_distinct(flight => flight.id)
   claim could_take(request, party, route) == network.is_workable(party, route)
   claim works_on_paper(request, party, route)
     == (network.reaches(party, route) and network.allows(party, route, :on_paper))
+
+  if every index in route { index < request.flights.size } {
+    same_connections(request, network, party, route)
+  }
 }
 
 // The waits before a route's flights have the time inside that the search counted for it.
@@ -212,6 +253,7 @@ proof fn fair_seating_is_fair_plan(
   spec parties = request.parties
 
   require network.is_for(request) and proposals.size == parties.size and 0 <= party < parties.size
+  require request.flights.all_distinct(flight => flight.id)
   require not booking_stands(request, parties[party])
   require follows_seating(request, network, bookings, seating, party, proposals[party])
   require has_same_room(request, bookings, seating, proposals, party)
@@ -266,6 +308,7 @@ proof fn reason_stays_true(
   proposal: Proposal,
 ) {
   require network.is_for(request) and is_true_reason(network, party, given, proposal.reason)
+  require request.flights.all_distinct(flight => flight.id)
   require proposal.legs.size == given.size and not booking_stands(request, party)
   require every step, leg in proposal.legs {
     given[step] < request.flights.size and leg.arrival == request.flights[given[step]].arrival
@@ -277,6 +320,8 @@ proof fn reason_stays_true(
     could_take(request, party, route) == network.is_workable(party, route)
       and works_on_paper(request, party, route)
         == (network.reaches(party, route) and network.allows(party, route, :on_paper))
+  } by {
+    same_routes(request, network, party, route)
   }
 }
 
