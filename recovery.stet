@@ -6,7 +6,10 @@ import json
 import ./planner/booking { BadBooking, Bookings, can_be_kept, is_timetable_of, with_held }
 import ./planner/care { Wait, meals_for }
 import ./planner/comfort { inside_after }
-import ./planner/delay { delays_for, is_delayed, same_ids, stands_when_flown, with_delays }
+import ./planner/delay {
+  are_allowed, asks_what_it_needs, delays_for, get_what_suits, is_delayed, is_saved, needs_just,
+  same_ids, stands_when_flown, suit_everyone, with_delays,
+}
 import ./planner/proposal { Proposal, propose }
 import ./planner/reasons { Explanation, PassedOver, explain, is_blamed_rightly, is_true_reason }
 import ./planner/request { Duplicate, Flight, Party, Request, Stop }
@@ -16,9 +19,9 @@ import ./planner/rules {
   booked_on, booking_stands, break_no_booking, can_connect, could_take, counted_from, delay_in,
   delays_in, has_every_wait, has_good_booking, has_new_times, has_room_for, has_true_reason, holds,
   is_back_in_time, is_cared_for, is_missed_rightly, is_sheltered_between, is_stranded_wait,
-  is_treated_fairly, is_unambiguous, is_workable, keeps_booking, legs_counted_from, makes_booked,
-  moves_every_bag, new_seats_on, now_for, seats_ahead, seats_for, seats_to_give, settles_booking,
-  stands_with, time_inside_between, time_inside_during, works_on_paper, would_make,
+  is_treated_fairly, is_unambiguous, is_workable, keeps_booking, later_by, legs_counted_from,
+  makes_booked, moves_every_bag, new_seats_on, now_for, seats_ahead, seats_for, seats_to_give,
+  settles_booking, stands_with, time_inside_between, time_inside_during, works_on_paper, would_make,
 }
 import ./planner/search { Network }
 import ./planner/seating { Seating, seat }
@@ -51,6 +54,13 @@ pub fn plan(request: Request) -> List<Proposal> fails Duplicate | BadBooking {
 
   // The rest of the plan goes by those times.
   spec flown = as_flown(request, result)
+
+  // No flight waits at the cost of a booking that stands.
+  claim if succeeds {
+    every party in request.parties {
+      if booking_stands(request, party) { booking_stands(flown, party) }
+    }
+  }
 
   // Each party gets one answer, for all of its travelers, with a route that they can really take.
   claim if succeeds {
@@ -195,7 +205,9 @@ fn plan_with_delays(request: Request) -> List<Proposal> fails BadBooking {
   delays = delays_for(request, timetable, Bookings(request, timetable))
   flown = with_delays(request, delays)
   proof stays_acceptable(request, delays, flown)
-  plan_after(delays, flown)
+  proposals = plan_after(delays, flown)
+  proof delays_are_right(request, delays, flown, proposals)
+  proposals
 }
 
 // Plans a request that lists each flight at the times that it has after these delays.

@@ -362,6 +362,20 @@ pub fn moves_nobody(request: Request, listed: Request, again: Request) -> ProofO
   first = plan(request)
   second = plan(again)
   spec flown = as_flown(request, first)
+  spec delays = delays_in(request, first)
+  spec to_agree = range_list(0, delays.size).map(at => {
+    if listed.flights.get(at) == request.flights.get(at) { delays.get(at) else 0 } else { 0 }
+  })
+
+  prove if is_partly_agreed(request, flown, listed) and is_booked(listed, first, again) {
+    every party in again.parties {
+      party.booked.size == 0 or booking_stands(as_flown(again, second), party)
+    }
+  } by {
+    suit_once_booked(request, delays, flown, first, again, to_agree)
+    all_stand(again, to_agree, second)
+  }
+
   proof_only(
     if is_partly_agreed(request, flown, listed) and is_booked(listed, first, again) {
       every index, proposal in first {

@@ -1,6 +1,365 @@
-// What the delays are in the request's terms.
+// Why one pass settles the delays.
+//
+// The flights of a booking that stands leave in order. So whether a delay can be granted depends
+// just on the flights that leave after it, and granting one can't change the answer for a later
+// one.
 
 part of delay
+
+pub spec fn are_allowed(request: Request, delays: [Size]) -> Bool {
+  delays.size == request.flights.size
+    and every at, flight in request.flights { may_wait(flight, delays[at]) }
+}
+
+// When the flight at this position leaves, in microseconds.
+spec fn leaves_at(request: Request, delays: [Size], at: Int) -> Int {
+  flight = request.flights.get(at) else return 0
+  flight.departure.time.micros() + in_micros(delays.get(at) else 0)
+}
+
+// The position of the flight at this step of the party's booking, or -1 if there's none.
+spec fn booked_at(request: Request, party: Party, step: Int) -> Int {
+  id = party.booked.get(step) else return -1
+  at = position_of(request, id) else return -1
+  at
+}
+
+spec fn makes_with(request: Request, party: Party, delays: [Size], step: Int) -> Bool {
+  lands = booked_delay(request, party, delays, step - 1)
+  would_make(request, party, step, lands, booked_delay(request, party, delays, step))
+}
+
+// Whether this is the least delay with which the party makes its first flight, at this position.
+pub spec fn needs_just(request: Request, party: Party, at: Int, minutes: Size) -> Bool {
+  opaque
+  flight = request.flights.get(at) else return false
+  booked_at(request, party, 0) == at
+    and minutes > 0
+    and flight.departure.time >= request.now
+    and may_wait(flight, minutes)
+    and would_make(request, party, 0, 0, minutes)
+    and not would_make(request, party, 0, 0, minutes - 1)
+}
+
+spec fn is_need_of(request: Request, party: Party, found: Need?) -> Bool {
+  opaque
+  (every at in 0..request.flights.size {
+    every minutes: Size {
+      needs_just(request, party, at, minutes)
+        == (found is some(need)
+          and need.flight == at
+          and need.minutes == minutes
+          and would_make(request, party, 0, 0, minutes))
+    }
+  }) and if found is some(need) { booked_at(request, party, 0) == need.flight }
+}
+
+spec fn Need.is_in(self, request: Request) -> Bool {
+  request.flights.get(@flight) is some(flight)
+    and @minutes > 0
+    and may_wait(flight, @minutes)
+    and @leaves.micros() == flight.departure.time.micros() + in_micros(@minutes)
+}
+
+spec fn is_latest_first(needs: [Need]) -> Bool {
+  every at, need in needs {
+    every earlier in needs[..at] { earlier.leaves >= need.leaves }
+  }
+}
+
+// Whether these parties include all that are booked on the flight.
+spec fn are_all_on(bookings: [Booking], flight: Int, parties: [Size]) -> Bool {
+  (every party in parties { party < bookings.size }) and every party, booking in bookings {
+    if any index in booking.flights { index == flight } { parties.has(party) }
+  }
+}
+
+// Whether the party needs all of this flight's delay, and its booking then stands.
+pub spec fn is_saved(request: Request, delays: [Size], party: Party, at: Int) -> Bool {
+  delays.get(at) is some(minutes)
+    and needs_just(request, party, at, minutes)
+    and stands_with(request, party, delays)
+}
+
+spec fn can_be_granted(request: Request, delays: [Size], at: Int) -> Bool {
+  opaque
+  break_no_booking(request, delays)
+    and any party in request.parties { is_saved(request, delays, party, at) }
+}
+
+// Whether each delay meets one of these needs, and none that's longer can be granted.
+spec fn has_weighed(request: Request, delays: [Size], done: [Need]) -> Bool {
+  are_allowed(request, delays)
+    and break_no_booking(request, delays)
+    and (every at, minutes in delays {
+      minutes == 0
+        or (can_be_granted(request, delays, at)
+          and any need in done { need.flight == at and need.minutes == minutes })
+    })
+    and every need in done {
+      need.flight < delays.size
+        and if need.minutes > delays[need.flight] {
+          not can_be_granted(request, delays.with_item_at(need.flight, need.minutes), need.flight)
+        }
+    }
+}
+
+pub proof fn asks_what_it_needs(
+  request: Request,
+  delays: [Size],
+  party: Party,
+  at: Int,
+  minutes: Size,
+) {
+  require request.flights.all_distinct(flight => flight.id)
+  require are_allowed(request, delays) and 0 <= at < delays.size and minutes > 0
+
+  spec granted = delays.with_item_at(at, minutes)
+  spec shorter = delays.with_item_at(at, minutes - 1)
+
+  claim asks_for(request, delays, party, at, minutes) == is_saved(request, granted, party, at)
+
+  prove (booked_flight(request, party, 0) == request.flights[at])
+    == (booked_at(request, party, 0) == at)
+  if booked_at(request, party, 0) == at
+      and may_wait(request.flights[at], minutes)
+      and stands_with(request, party, granted) {
+    prove makes_with(request, party, granted, 0)
+    prove would_make(request, party, 0, 0, minutes)
+    if would_make(request, party, 0, 0, minutes - 1) {
+      leave_in_order(request, granted, party)
+      prove every step in 0..party.booked.size { makes_with(request, party, shorter, step) } by {
+        prove makes_with(request, party, granted, step)
+      }
+
+      prove stands_with(request, party, shorter)
+    } else {
+      prove not makes_booked(request, party, 0)
+      prove every fewer: Size {
+        if fewer < minutes {
+          not stands_with(request, party, delays.with_item_at(at, fewer))
+        }
+      } by {
+        prove not makes_with(request, party, delays.with_item_at(at, fewer), 0)
+      }
+    }
+  }
+}
+
+proof fn is_unaffected(request: Request, party: Party, booked: [Size], delays: [Size], at: Size) {
+  require request.flights.all_distinct(flight => flight.id)
+  require booked.size == party.booked.size and is_as_booked(request, party, booked)
+  require at < delays.size and not booked.has(at)
+  claim stands_with(request, party, delays)
+    == stands_with(request, party, delays.with_item_at(at, 0))
+  claim not needs_just(request, party, at, delays[at])
+
+  prove every step in -1..party.booked.size {
+    booked_delay(request, party, delays, step)
+      == booked_delay(request, party, delays.with_item_at(at, 0), step)
+  }
+}
+
+proof fn leave_in_order(request: Request, delays: [Size], party: Party) {
+  require are_allowed(request, delays) and stands_with(request, party, delays)
+  claim every step in 0..party.booked.size {
+    every earlier in 0..step {
+      leaves_at(request, delays, booked_at(request, party, earlier))
+        < leaves_at(request, delays, booked_at(request, party, step))
+    }
+  }
+
+  spec times = range_list(0, party.booked.size)
+    .map(step => leaves_at(request, delays, booked_at(request, party, step)))
+  prove every step in 1..times.size { times[step - 1] < times[step] } by {
+    prove makes_with(request, party, delays, step - 1) and makes_with(request, party, delays, step)
+  }
+
+  prove every step in 0..times.size {
+    every earlier in 0..step { times[earlier] < times[step] }
+  }
+}
+
+// Whether `one` has the same delays as `other`, for this flight and those that leave after it.
+spec fn agree_from(request: Request, one: [Size], other: [Size], at: Int) -> Bool {
+  one.size == other.size and every next, minutes in other {
+    if next == at or leaves_at(request, other, next) > leaves_at(request, other, at) {
+      one[next] == minutes
+    }
+  }
+}
+
+// From this flight on, a booking works as it does with `other`. Before it, it works as it did.
+proof fn stands_alike(request: Request, delays: [Size], other: [Size], party: Party, at: Int) {
+  require are_allowed(request, delays) and are_allowed(request, other) and 0 <= at < delays.size
+
+  spec granted = delays.with_item_at(at, other[at])
+
+  require delays[at] <= other[at] and agree_from(request, granted, other, at)
+
+  claim if stands_with(request, party, other)
+      and (booked_at(request, party, 0) == at or stands_with(request, party, delays)) {
+    stands_with(request, party, granted)
+  }
+
+  if stands_with(request, party, other) {
+    leave_in_order(request, other, party)
+    if booked_at(request, party, 0) == at {
+      prove every step in -1..party.booked.size {
+        booked_delay(request, party, granted, step) == booked_delay(request, party, other, step)
+      }
+    } else if stands_with(request, party, delays) {
+      prove every step in 0..party.booked.size { makes_with(request, party, granted, step) } by {
+        prove makes_with(request, party, delays, step) and makes_with(request, party, other, step)
+        if booked_at(request, party, step - 1) == at {
+          prove booked_delay(request, party, granted, step)
+            == booked_delay(request, party, other, step)
+          prove booked_delay(request, party, granted, step - 1)
+            == booked_delay(request, party, other, step - 1)
+        } else {
+          prove booked_delay(request, party, granted, step)
+            >= booked_delay(request, party, delays, step)
+          prove booked_delay(request, party, granted, step - 1)
+            == booked_delay(request, party, delays, step - 1)
+        }
+      }
+    }
+  }
+}
+
+// A delay that can be granted among some others can be among any that agree on the later flights.
+proof fn granted_alike(request: Request, delays: [Size], other: [Size], at: Int) {
+  require are_allowed(request, delays) and are_allowed(request, other) and 0 <= at < delays.size
+
+  spec granted = delays.with_item_at(at, other[at])
+
+  require delays[at] <= other[at] and agree_from(request, granted, other, at)
+  require break_no_booking(request, delays)
+
+  claim if can_be_granted(request, other, at) { can_be_granted(request, granted, at) }
+
+  prove every party in request.parties {
+    if stands_with(request, party, other)
+        and (needs_just(request, party, at, other[at]) or stands_with(request, party, delays)) {
+      stands_with(request, party, granted)
+    }
+  } by {
+    stands_alike(request, delays, other, party, at)
+  }
+}
+
+proof fn weighs_one_more(request: Request, delays: [Size], needs: [Need], at: Size) {
+  require at < needs.size and is_latest_first(needs) and every need in needs { need.is_in(request) }
+  require has_weighed(request, delays, needs[..at])
+
+  spec next = needs[at]
+  spec granted = delays.with_item_at(next.flight, next.minutes)
+  spec is_met = delays[next.flight] == 0 and can_be_granted(request, granted, next.flight)
+
+  claim if is_met {
+    has_weighed(request, granted, needs[..at + 1])
+  } else {
+    has_weighed(request, delays, needs[..at + 1])
+  }
+
+  if is_met {
+    prove are_allowed(request, granted) and break_no_booking(request, granted)
+
+    // The delays that were granted still can be,
+    prove every flight, minutes in delays {
+      if minutes > 0 { can_be_granted(request, granted, flight) }
+    } by {
+      prove leaves_at(request, delays, flight) >= next.leaves.micros()
+      prove granted.with_item_at(flight, minutes) == granted
+      granted_alike(request, granted, delays, flight)
+    }
+
+    // and those that were turned down still can't.
+    prove every need in needs[..at] {
+      if need.minutes > granted[need.flight] {
+        not can_be_granted(request, granted.with_item_at(need.flight, need.minutes), need.flight)
+      }
+    } by {
+      granted_alike(request, delays, granted.with_item_at(need.flight, need.minutes), need.flight)
+    }
+  }
+}
+
+proof fn all_are_weighed(request: Request, delays: [Size], needs: [Need]) {
+  require request.flights.all_distinct(flight => flight.id) and has_weighed(request, delays, needs)
+  require every party in request.parties {
+    every at in 0..delays.size {
+      every minutes: Size {
+        if needs_just(request, party, at, minutes) {
+          any need in needs { need.flight == at and need.minutes == minutes }
+        }
+      }
+    }
+  }
+
+  claim are_asked(request, delays) and are_most_asked(request, delays)
+
+  asks_are_needs(request, delays)
+}
+
+proof fn asks_are_needs(request: Request, delays: [Size]) {
+  require request.flights.all_distinct(flight => flight.id) and are_allowed(request, delays)
+  claim every at in 0..delays.size {
+    every party in request.parties {
+      every minutes: Size {
+        if minutes > 0 {
+          asks_for(request, delays, party, at, minutes)
+            == is_saved(request, delays.with_item_at(at, minutes), party, at)
+        }
+      }
+    }
+  } by {
+    asks_what_it_needs(request, delays, party, at, minutes)
+  }
+
+  claim every at, minutes in delays { delays.with_item_at(at, minutes) == delays }
+}
+
+// Whether every booking stands with these delays, and each of them is needed in full.
+pub spec fn suit_everyone(request: Request, delays: [Size]) -> Bool {
+  are_allowed(request, delays)
+    and (every party in request.parties {
+      party.booked.size == 0 or stands_with(request, party, delays)
+    })
+    and every at, minutes in delays {
+      minutes == 0 or any party in request.parties { is_saved(request, delays, party, at) }
+    }
+}
+
+// Nobody asks for more than such delays, and each is granted if those after it are.
+pub proof fn get_what_suits(request: Request, suiting: [Size], delays: [Size], at: Int) {
+  require request.flights.all_distinct(flight => flight.id) and suit_everyone(request, suiting)
+  require are_asked(request, delays) and are_most_asked(request, delays)
+  require break_no_booking(request, delays) and 0 <= at < delays.size
+  decreases (1 << 59) - leaves_at(request, suiting, at)
+  claim delays[at] == suiting[at]
+
+  asks_are_needs(request, delays)
+  prove every party in request.parties {
+    if needs_just(request, party, at, delays[at]) { delays[at] <= suiting[at] }
+  } by {
+    prove party.booked.size > 0 and booked_delay(request, party, suiting, 0) == suiting[at]
+    prove makes_with(request, party, suiting, 0)
+    prove would_make(request, party, 0, 0, suiting[at])
+  }
+
+  prove delays[at] <= suiting[at]
+  prove every next, minutes in suiting {
+    if leaves_at(request, suiting, next) > leaves_at(request, suiting, at) {
+      delays[next] == minutes
+    }
+  } by {
+    get_what_suits(request, suiting, delays, next)
+  }
+
+  granted_alike(request, delays, suiting, at)
+  if suiting[at] > 0 { prove can_be_granted(request, suiting, at) }
+}
 
 // Whether `flown` is the request with its flights listed at their times after these delays.
 pub spec fn is_delayed(request: Request, delays: [Size], flown: Request) -> Bool {
