@@ -268,9 +268,9 @@ fn proposal_for(
   }
 
   route = seating.routes[index]
+  proof same_connections(request, network, party, route)
   why = explain_seating(network, request.parties, bookings, seating, index)
   proposal = propose(network, delays, request.policy, party, booking, route, why)
-  proof same_connections(request, network, party, route)
   proof waits_add_up(network, party, party.arrival, route, proposal.waits)
   proof reason_stays_true(request, network, party, route, proposal)
   proposal

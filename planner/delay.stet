@@ -26,9 +26,10 @@ pub fn delays_for(request: Request, timetable: Timetable, bookings: Bookings) ->
     need_of(request, timetable, request.parties[index], bookings.by_party[index].flights)
   })
 
-  // Whether a need is met depends just on the flights that leave after it, so those go first.
   passengers = parties_by_flight(request, bookings)
   var delays = List<Size>.filled(request.flights.size, 0)
+
+  // Whether a need is met depends just on the flights that leave after it, so those go first.
   in_order = latest_first(needs)
   for at, need in in_order {
     invariant has_weighed(request, delays, in_order[..at])
@@ -52,7 +53,6 @@ fn need_of(request: Request, timetable: Timetable, party: Party, booked: [Size])
   proved require is_timetable_of(timetable, request)
   proved require booked.size == party.booked.size and is_as_booked(request, party, booked)
   claim is_need_of(request, party, result)
-  claim if result is some(need) { need.is_in(request) }
   claim never panics
 
   first = request.flights[try booked.first()]
@@ -88,12 +88,10 @@ fn parties_by_flight(request: Request, bookings: Bookings) -> List<List<Size>> {
 
   var parties = List<List<Size>>.filled(request.flights.size, [])
   for party, booking in bookings.by_party {
-    invariant parties.size == request.flights.size
     invariant every flight, aboard in parties {
       are_all_on(bookings.by_party[..party], flight, aboard)
     }
 
-    prove booking.is_for(request, request.parties[party])
     spec before = parties
     for step, flight in booking.flights {
       invariant parties.size == before.size and every at, aboard in parties {
@@ -125,10 +123,6 @@ fn is_granted(
   proved require is_timetable_of(timetable, request) and bookings.are_for(request)
   proved require needs.size == request.parties.size
     and every index, party in request.parties { is_need_of(request, party, needs[index]) }
-  proved require every wanted in needs {
-    if wanted is some(other) { other.is_in(request) }
-  }
-
   proved require are_all_on(bookings.by_party, need.flight, passengers) and need.is_in(request)
   proved require are_allowed(request, delays) and delays[need.flight] == need.minutes
   proved require break_no_booking(request, delays.with_item_at(need.flight, 0))
@@ -141,7 +135,6 @@ fn is_granted(
         and if booking_stands(request, party) { stands_with(request, party, delays) }
     }
   } by {
-    prove bookings.by_party[index].is_for(request, party)
     is_unaffected(request, party, bookings.by_party[index].flights, delays, need.flight)
   }
 
@@ -189,9 +182,7 @@ fn stands_after(
     invariant every done in 0..step { makes_with(request, party, delays, done) }
 
     flight = request.flights[index].delayed_by(delays[index])
-    makes_it = obstacle_to_booked(timetable, party, landing, flight) is none
-    prove makes_it == makes_with(request, party, delays, step)
-    if not makes_it { return false }
+    if obstacle_to_booked(timetable, party, landing, flight) is not none { return false }
     landing = flight.arrival
   }
 

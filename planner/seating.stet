@@ -172,8 +172,6 @@ fn most_tries(parties: [Party], choosing: Size) -> Size {
 
   var people = 0
   for party in parties {
-    invariant 0 <= people <= people_in_a_small_request
-
     people += party.seats()
     if people > people_in_a_small_request { return turns_for_tries / max(choosing, 1) }
   }

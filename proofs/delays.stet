@@ -61,8 +61,6 @@ proof fn legs_show_all(request: Request, delays: [Size], flown: Request, proposa
         proposals[index].legs.size > 0 and proposals[index].legs[0].flight == flight.id
       }
     }
-  } by {
-    prove delays.with_item_at(at, delays[at]) == delays
   }
 
   prove every at, flight in request.flights { delay_in(proposals, flight.id) == delays[at] }
@@ -134,14 +132,6 @@ proof fn same_when_relisted(
       booked_flight(again, party, step) is none and was == 0 and left == 0
     }
   }
-
-  prove every step in 0..party.booked.size {
-    later_by(booked_landing(again, party, step), booked_delay(again, party, to_agree, step - 1))
-      == later_by(
-        booked_landing(request, party, step),
-        booked_delay(request, party, delays, step - 1),
-      )
-  }
 }
 
 // Once a plan is booked, every booking stands with its delays, and those who asked still need them.
@@ -167,8 +157,6 @@ proof fn suit_once_booked(
 
   claim suit_everyone(again, to_agree)
 
-  same_ids(request, flown)
-  prove are_allowed(again, to_agree)
   prove every index, party in again.parties {
     party.booked.size == 0 or stands_with(again, party, to_agree)
   } by {
@@ -209,6 +197,4 @@ proof fn all_stand(request: Request, suiting: [Size], proposals: [Proposal]) {
   prove every at, minutes in delays { minutes == suiting[at] } by {
     get_what_suits(request, suiting, delays, at)
   }
-
-  prove delays == suiting
 }

@@ -25,13 +25,9 @@ proof fn same_connections(request: Request, network: Network, party: Party, rout
       and can_connect(request.connection_times, start, party, landing, flights[index].departure)
   }
 
-  claim if is_allowed { start == network.start_for(party, route) }
   claim if is_allowed and route.size > 0 {
     flights[route[route.size - 1]].arrival.time >= max(request.now, party.arrival.time)
-  }
-
-  prove if route.size > 0 and party.booked.first() == flights[route[0]].id {
-    booked_flight(request, party, 0) == flights[route[0]]
+      and if party.booked.first() == flights[route[0]].id { makes_booked(request, party, 0) }
   }
 
   if route.size > 1 {

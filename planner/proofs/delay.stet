@@ -51,7 +51,10 @@ spec fn is_need_of(request: Request, party: Party, found: Need?) -> Bool {
           and need.minutes == minutes
           and would_make(request, party, 0, 0, minutes))
     }
-  }) and if found is some(need) { booked_at(request, party, 0) == need.flight }
+  })
+    and if found is some(need) {
+      booked_at(request, party, 0) == need.flight and need.is_in(request)
+    }
 }
 
 spec fn Need.is_in(self, request: Request) -> Bool {
@@ -104,6 +107,7 @@ spec fn has_weighed(request: Request, delays: [Size], done: [Need]) -> Bool {
     }
 }
 
+// No less would do for the first connection, and more would only take time from the second.
 pub proof fn asks_what_it_needs(
   request: Request,
   delays: [Size],
@@ -125,7 +129,6 @@ pub proof fn asks_what_it_needs(
       and may_wait(request.flights[at], minutes)
       and stands_with(request, party, granted) {
     prove makes_with(request, party, granted, 0)
-    prove would_make(request, party, 0, 0, minutes)
     if would_make(request, party, 0, 0, minutes - 1) {
       leave_in_order(request, granted, party)
       prove every step in 0..party.booked.size { makes_with(request, party, shorter, step) } by {
@@ -133,15 +136,6 @@ pub proof fn asks_what_it_needs(
       }
 
       prove stands_with(request, party, shorter)
-    } else {
-      prove not makes_booked(request, party, 0)
-      prove every fewer: Size {
-        if fewer < minutes {
-          not stands_with(request, party, delays.with_item_at(at, fewer))
-        }
-      } by {
-        prove not makes_with(request, party, delays.with_item_at(at, fewer), 0)
-      }
     }
   }
 }
@@ -153,11 +147,6 @@ proof fn is_unaffected(request: Request, party: Party, booked: [Size], delays: [
   claim stands_with(request, party, delays)
     == stands_with(request, party, delays.with_item_at(at, 0))
   claim not needs_just(request, party, at, delays[at])
-
-  prove every step in -1..party.booked.size {
-    booked_delay(request, party, delays, step)
-      == booked_delay(request, party, delays.with_item_at(at, 0), step)
-  }
 }
 
 proof fn leave_in_order(request: Request, delays: [Size], party: Party) {
@@ -171,13 +160,7 @@ proof fn leave_in_order(request: Request, delays: [Size], party: Party) {
 
   spec times = range_list(0, party.booked.size)
     .map(step => leaves_at(request, delays, booked_at(request, party, step)))
-  prove every step in 1..times.size { times[step - 1] < times[step] } by {
-    prove makes_with(request, party, delays, step - 1) and makes_with(request, party, delays, step)
-  }
-
-  prove every step in 0..times.size {
-    every earlier in 0..step { times[earlier] < times[step] }
-  }
+  prove every step in 1..times.size { times[step - 1] < times[step] }
 }
 
 // Whether `one` has the same delays as `other`, for this flight and those that leave after it.
@@ -204,24 +187,9 @@ proof fn stands_alike(request: Request, delays: [Size], other: [Size], party: Pa
 
   if stands_with(request, party, other) {
     leave_in_order(request, other, party)
-    if booked_at(request, party, 0) == at {
-      prove every step in -1..party.booked.size {
-        booked_delay(request, party, granted, step) == booked_delay(request, party, other, step)
-      }
-    } else if stands_with(request, party, delays) {
+    if booked_at(request, party, 0) != at and stands_with(request, party, delays) {
       prove every step in 0..party.booked.size { makes_with(request, party, granted, step) } by {
         prove makes_with(request, party, delays, step) and makes_with(request, party, other, step)
-        if booked_at(request, party, step - 1) == at {
-          prove booked_delay(request, party, granted, step)
-            == booked_delay(request, party, other, step)
-          prove booked_delay(request, party, granted, step - 1)
-            == booked_delay(request, party, other, step - 1)
-        } else {
-          prove booked_delay(request, party, granted, step)
-            >= booked_delay(request, party, delays, step)
-          prove booked_delay(request, party, granted, step - 1)
-            == booked_delay(request, party, delays, step - 1)
-        }
       }
     }
   }
@@ -263,14 +231,10 @@ proof fn weighs_one_more(request: Request, delays: [Size], needs: [Need], at: Si
   }
 
   if is_met {
-    prove are_allowed(request, granted) and break_no_booking(request, granted)
-
     // The delays that were granted still can be,
     prove every flight, minutes in delays {
       if minutes > 0 { can_be_granted(request, granted, flight) }
     } by {
-      prove leaves_at(request, delays, flight) >= next.leaves.micros()
-      prove granted.with_item_at(flight, minutes) == granted
       granted_alike(request, granted, delays, flight)
     }
 
@@ -280,6 +244,7 @@ proof fn weighs_one_more(request: Request, delays: [Size], needs: [Need], at: Si
         not can_be_granted(request, granted.with_item_at(need.flight, need.minutes), need.flight)
       }
     } by {
+      // If one could be now, it could have been before.
       granted_alike(request, delays, granted.with_item_at(need.flight, need.minutes), need.flight)
     }
   }
@@ -343,12 +308,9 @@ pub proof fn get_what_suits(request: Request, suiting: [Size], delays: [Size], a
   prove every party in request.parties {
     if needs_just(request, party, at, delays[at]) { delays[at] <= suiting[at] }
   } by {
-    prove party.booked.size > 0 and booked_delay(request, party, suiting, 0) == suiting[at]
     prove makes_with(request, party, suiting, 0)
-    prove would_make(request, party, 0, 0, suiting[at])
   }
 
-  prove delays[at] <= suiting[at]
   prove every next, minutes in suiting {
     if leaves_at(request, suiting, next) > leaves_at(request, suiting, at) {
       delays[next] == minutes
@@ -358,7 +320,6 @@ pub proof fn get_what_suits(request: Request, suiting: [Size], delays: [Size], a
   }
 
   granted_alike(request, delays, suiting, at)
-  if suiting[at] > 0 { prove can_be_granted(request, suiting, at) }
 }
 
 // Whether `flown` is the request with its flights listed at their times after these delays.
