@@ -84,6 +84,10 @@ Pass in everyone whenever things change. Give each party's onward flights in `Bo
 
 Nobody else gets a party's own seats in this plan, even if it doesn't use them. So someone can be stranded for want of seats that are about to be released. **Plan again once they're released.**
 
+Planning again has two limits:
+- Once a last-minute route is booked, the next plan overstates its bags' time to spare, and may show a hotel stay that's past. **Go by the first plan** for that party's bags and care.
+- A seat that's released can go to a lower priority in the next plan, while a higher one keeps its later booking.
+
 A request can't say that a party has boarded, so one whose first flight has left is taken to have missed it. Leave that party out, or give that flight's landing as its `Arrival` and the rest as its booking.
 
 ## Letting a flight wait
@@ -93,6 +97,10 @@ Give a flight a `MaxDelayMinutes` if operations might let it wait for its booked
 - Each leg has the new times, and its `DelayMinutes`. The work sheet lists each delayed flight once, after any releases.
 
 **Once operations agree, list the flight at its new times, with what's left of its limit.** Otherwise it's taken to have left when `Now` passes its old departure. If they refuse, set its limit to 0 and plan again before you book.
+
+This has two limits:
+- No flight waits at the cost of a booking that stands. It waits for the next longest ask, if there is one, so one tight connection can block a delay for many.
+- The longer of two asks wins, which can cost the other party its onward flight.
 
 ## How it chooses
 Parties that don't keep a booking choose by priority, and then those that need the most seats first. Each takes the route that arrives soonest among those with room for all of it. A tie goes to the fewest flights, and then to the least time inside, which is the length of the waits for which it would get places in the terminal. Then each stranded party gets a try at choosing first among its own priority, and that order is kept if it gives seats to more people of that priority. [NOTES.md](NOTES.md) has the finer rules.
@@ -109,13 +117,13 @@ With 3,000 flights, a plan for 200 people took 0.07 s, or 1.3 s when they all tr
 These hold for every request that has been read. The claims are on `plan` in recovery.stet, in terms that planner/rules.stet defines.
 
 **Requests**
-- A request gets a plan, unless it lists a party, a flight or a connection time twice, or has a bad booking. A booking is bad if it has an unlisted or repeated flight, doesn't lead from where the party lands to its destination, or has no time for a connection that's neither to nor from a cancelled flight.
+- A request gets a plan, unless it lists a party, a flight or a connection time twice, or has a bad booking. A booking is bad if it has an unlisted or repeated flight, doesn't lead from where the party lands to its destination, or has no connection time for a change that's neither to nor from a cancelled flight.
 - Each party gets one proposal, with one route or none. It has a seat for each traveler who isn't on a lap, and counts the rest as infants.
 
 **Delays**
 - A flight's delay is 0, or is within its limit and exactly what some party asks for. A delayed flight is on somebody's route.
 - Everyone on a flight is given the same delay and the same times, which are the listed ones plus that delay. The rules under the next three headings go by these new times.
-- No flight waits less than a party asks, unless waiting that long would break a booking that stands at the listed times.
+- No flight waits less than a party asks, unless waiting that long would break a booking that stands at the listed times. No delay breaks such a booking.
 
 **Bookings**
 - A party whose booking stands, at the listed times or the new ones, keeps exactly those flights, with nothing passed over.
@@ -141,7 +149,7 @@ Connections, hotel stays and the bags' time to spare count from landing, or from
 The proofs stop at `plan`, so they don't cover the JSON on either side of it. They take it on trust that Stet's own library works as documented. A call could still fail by running out of memory, or if a count of meals or of the people seated overflowed, which takes millions of travelers and is checked at run time. They say that a call ends, but not how soon.
 
 ## What's only tested
-- Who gets the seats among parties of the same priority: the order in which they choose, and the tries for stranded ones. These are compared with a model in thousands of small cases with nonstop flights, and a few examples have connections.
+- Who gets the seats among parties of the same priority: the order in which they choose, and the tries for stranded ones. These are compared with a model in thousands of small cases with nonstop flights, and a few examples have connections. Where the tries are cut short is tested by examples, and so is how long a plan takes.
 - Which routes are listed as passed over, the obstacle that each names, that it blames the first flight that it could, and the names of the travelers who can't enter. These are compared with a model that lists every route, in thousands of small cases, which also checks the rules above again.
 - Which of the usual obstacles is named for a missed flight, and that the request after booking a plan is accepted. These are tried in thousands of small cases with bookings.
 - That a malformed request is refused, as one with too few laps or a negative limit is, and the words for a refusal, the JSON between Stet and Go, and all of the Go code.

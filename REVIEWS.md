@@ -1,4 +1,5 @@
 # Reviews
+Bugs 1 to 3 and cases 3, 7 and 11 below have since been fixed. The owner has left the other cases as they are.
 
 ## 2027-01-07, of commit 6c340be
 Two bugs, both in delays. Each needs a booking of three flights, and parties that land beyond the hub, so both are rare.

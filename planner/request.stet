@@ -90,7 +90,7 @@ pub data Policy {
 }
 
 pub data Request {
-  // No connection is counted as starting before this, but for those of a booking.
+  // No connection is counted as starting before this, but for one to a party's first booked flight.
   now: Moment,
   parties: List<Party> = [],
   flights: List<Flight> = [],

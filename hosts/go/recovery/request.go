@@ -7,7 +7,7 @@ import "time"
 
 // Request is everything that one plan is made from.
 type Request struct {
-	// No connection is counted as starting before Now, but for those of a booking.
+	// No connection is counted as starting before Now, but for one to a party's first booked flight.
 	Now             time.Time        `json:"now,omitzero"`
 	Parties         []Party          `json:"parties,omitempty"`
 	Flights         []Flight         `json:"flights,omitempty"`
@@ -65,7 +65,8 @@ type Party struct {
 }
 
 // ConnectionTime is the least time from landing at one terminal to leaving from another, or from
-// the same one. No connection is proposed without one.
+// the same one. No connection is proposed without one. If a booking lacks one, the request is
+// refused, unless that connection is to or from a cancelled flight.
 type ConnectionTime struct {
 	Airport       string `json:"airport"`
 	FromTerminal  string `json:"from_terminal"`
