@@ -2,9 +2,9 @@
 
 import json
 import ../recovery { plan, plan_json }
-import ../planner/proposal { Leg, Proposal }
+import ../planner/proposal { Proposal }
 import ../planner/request { Request }
-import ./support/checks { after_booking, checked_plan }
+import ./support/checks { checked_plan, expect_nobody_moves }
 import ./support/model { at_landing, best_of, time_inside, untimed, workable_routes }
 import ./support/worlds {
   booked_world, carelessly_booked_world, rough_world, tied_world, with_booked_times,
@@ -133,12 +133,7 @@ test "in 3,000 worlds, a route that begins as booked is just as good until that 
 test "3,000 plans can be booked as they say, and then asking again moves nobody" {
   for seed in 0..3_000 {
     given = booked_world(u32(seed))
-    first = plan(given)
-    for index, again in plan(after_booking(given, first)) {
-      if first[index].legs.is_empty() { continue }
-      expect again.reason == :keeps_booking and again.release.is_empty()
-      expect again.legs == first[index].legs.map(leg => Leg { ..leg, held: true })
-    }
+    expect_nobody_moves(given, plan(given), agreed: given.flights.map(_ => 0))
   }
 }
 

@@ -5,6 +5,7 @@ import random
 import ../recovery { plan }
 import ../planner/request { Airport, Party, Request }
 import ../planner/samples { flight, party, request_with, with_infants }
+import ./support/model { seats_of }
 
 const destinations: List<Airport> = ["FRA", "IST", "LHR"]
 
@@ -26,8 +27,6 @@ fn world(seed: u32) -> Request {
 
   given
 }
-
-fn seats_of(next: Party) -> Int { next.travelers.filter(traveler => not traveler.on_lap).size }
 
 // Returns the flight of each party that gets one, by their ids, if they choose in this order.
 fn choose(given: Request, order: [Party]) -> Map<Text, Text> {

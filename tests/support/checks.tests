@@ -193,12 +193,13 @@ pub fn expect_nobody_moves(given: Request, first: [Proposal], agreed: [Int]) {
       Leg { ..leg, held: true, delay_minutes: leg.delay_minutes - agreed[listed] }
     })
 
-    expect again.reason == :keeps_booking and again.legs == as_booked
+    expect again.reason == :keeps_booking and again.release.is_empty()
+    expect again.legs == as_booked
   }
 }
 
 // Returns the request once the desk has booked the legs that aren't held, and made the releases.
-pub fn after_booking(take given: Request, proposals: [Proposal]) -> Request {
+fn after_booking(take given: Request, proposals: [Proposal]) -> Request {
   for edit flight in given.flights {
     var spare = Int(flight.spare_seats)
     for proposal in proposals {
