@@ -4,51 +4,16 @@ import json
 import ../recovery { Refusal, plan, plan_json }
 import ../planner/booking { BadBooking, Missed }
 import ../planner/care { Hotel }
-import ../planner/proposal { Proposal }
 import ../planner/reasons { PassedOver }
-import ../planner/request { Airport, ConnectionTime, Flight, Party, Policy, Request }
-import ../planner/samples { at, connection, flight, party, policy, request_with, with_infants }
-
-pub fn night(parties: [Party], flights: [Flight]) -> Request {
-  Request { ..request_with(parties, flights), policy: Policy { ..policy(), max_flights: 2 } }
+import ../planner/request { ConnectionTime, Flight, Party, Request }
+import ../planner/samples { at, connection, flight, party, request_with, with_infants }
+import ./support/examples {
+  alone, lh5, lh7, nassers, qr1, qr15, qr3, qr7, qr9, raos, summaries, summary,
 }
-
-pub fn raos(booked: [Text]) -> Party { Party { ..party("Rao", 2), booked } }
-
-fn gold(destination: Airport) -> Party {
-  Party { ..party("Gold", 1, destination), checked_bags: 0, priority: 1 }
-}
-
-pub fn nassers(booked: [Text]) -> Party {
-  Party { ..party("Nasser", 4, "ARN"), checked_bags: 0, booked }
-}
-
-pub fn qr1(seats: Size = 0) -> Flight { flight("QR1", "DOH", 30, "FRA", 390, seats) }
-pub fn qr3() -> Flight { flight("QR3", "DOH", 50, "LHR", 470, 0) }
-fn qr7() -> Flight { flight("QR7", "DOH", 180, "LHR", 600, 0) }
-pub fn qr15() -> Flight { flight("QR15", "DOH", 720, "LHR", 1140) }
-fn qr9(seats: Size = 0) -> Flight { flight("QR9", "DOH", 120, "FRA", 480, seats) }
-pub fn lh5(seats: Size = 0) -> Flight { flight("LH5", "FRA", 600, "ARN", 720, seats) }
-fn lh7() -> Flight { flight("LH7", "FRA", 840, "ARN", 960, 4) }
-
-// Returns a line such as "earliest, missed QR1 cancelled, release QR1, fly QR9 5 late, hold LH5".
-fn summary(proposal: Proposal) -> Text {
-  var parts: List<Text> = [proposal.reason.name]
-  if proposal.missed is some(missed) { parts.push("missed {missed.flight} {missed.obstacle.name}") }
-  for id in proposal.release { parts.push("release {id}") }
-  for leg in proposal.legs {
-    late = if leg.delay_minutes > 0 { " {leg.delay_minutes} late" } else { "" }
-    parts.push("{if leg.held { "hold" } else { "fly" }} {leg.flight}{late}")
-  }
-
-  parts.join(", ")
-}
-
-pub fn summaries(given: Request) -> List<Text> { plan(given).map(summary) }
 
 fn expect_refusal(booked: [Text], words: Str) {
   back = flight("QR2", "FRA", 500, "DOH", 900)
-  given = night([party("Kim", 1), nassers(booked)], [qr1(), lh5(), qr9(5), back])
+  given = request_with([party("Kim", 1), nassers(booked)], [qr1(), lh5(), qr9(5), back])
   answer = plan_json(json.encode(given)) catch e { e.message }
   expect answer == "the booking of party Nasser {words}"
 }
@@ -96,18 +61,18 @@ test "a missing time is just an obstacle to a new route, and a cancelled flight 
 }
 
 test "a booking that stands is kept, whoever wants its seats and whatever else has room" {
-  parties = [raos(["QR7"]), gold("LHR")]
-  expect summaries(night(parties, [qr7()])) == ["keeps_booking, hold QR7", "no_room"]
-  kept = plan(night(parties, [qr7()]))[0]
+  parties = [raos(["QR7"]), alone("Gold", "LHR", priority: 1)]
+  expect summaries(request_with(parties, [qr7()])) == ["keeps_booking, hold QR7", "no_room"]
+  kept = plan(request_with(parties, [qr7()]))[0]
   expect kept.waits[0].meals == 2 and kept.bag_transfers[0].spare_minutes == 120
 
-  with_sooner = night(parties, [qr7(), flight("QR5", "DOH", 90, "LHR", 510)])
+  with_sooner = request_with(parties, [qr7(), flight("QR5", "DOH", 90, "LHR", 510)])
   expect summaries(with_sooner) == ["keeps_booking, hold QR7", "earliest, fly QR5"]
   expect plan(with_sooner)[0] == kept and kept.passed_over.is_empty()
 }
 
 test "a booking stands until its first flight has left" {
-  given = night([raos(["QR7"])], [qr7(), qr15()])
+  given = request_with([raos(["QR7"])], [qr7(), qr15()])
   expect plan(Request { ..given, now: at(180) }) == plan(given)
   expect plan(Request { ..given, now: at(180) + 1us })[0].missed is not none
 
@@ -118,14 +83,14 @@ test "a booking stands until its first flight has left" {
 }
 
 test "a party that keeps its booking has its care and its bags counted from landing" {
-  kept = plan(Request { ..night([raos(["QR15"])], [qr7(), qr15()]), now: at(420) })[0]
+  kept = plan(Request { ..request_with([raos(["QR15"])], [qr7(), qr15()]), now: at(420) })[0]
   expect summary(kept) == "keeps_booking, hold QR15"
   expect kept.waits[0].meals == 6 and kept.bag_transfers[0].spare_minutes == 660
   expect kept.waits[0].shelter == :hotel(Hotel { rooms: 1, check_in: at(60), check_out: at(615) })
 }
 
 test "a booking may pass the policy's limit on flights, but not passport control" {
-  var given = night([nassers(["QR9", "LH5"])], [qr9(), lh5(), lh7()])
+  var given = request_with([nassers(["QR9", "LH5"])], [qr9(), lh5(), lh7()])
   given.policy.max_flights = each(1, 2)
   expect summaries(given) == ["keeps_booking, hold QR9, hold LH5"]
 
@@ -136,7 +101,7 @@ test "a booking may pass the policy's limit on flights, but not passport control
 
 test "a missed flight is named for being cancelled, and then for the usual obstacles in order" {
   // QR3 has left, and was too soon for their bags anyway.
-  var given = Request { ..night([raos(["QR3"])], [qr3()]), now: at(51) }
+  var given = Request { ..request_with([raos(["QR3"])], [qr3()]), now: at(51) }
   expect plan(given)[0].missed == Missed { flight: "QR3", obstacle: :too_soon_for_people }
 
   given.connection_times = []
@@ -149,16 +114,20 @@ test "a missed flight is named for being cancelled, and then for the usual obsta
 test "seats on a first flight that's missed go to others in the same plan" {
   kims = Party { ..party("Kim", 2), checked_bags: 0 }
   moved = "earliest, missed QR3 too_soon_for_bags, release QR3, fly QR15"
-  expect summaries(night([raos(["QR3"]), kims], [qr3(), qr15()])) == [moved, "earliest, fly QR3"]
+  expect summaries(request_with([raos(["QR3"]), kims], [qr3(), qr15()]))
+    == [moved, "earliest, fly QR3"]
 
   // An infant has no seat to give up.
   with_infant = with_infants(Party { ..party("Rao", 1), checked_bags: 2, booked: ["QR3"] }, 1)
-  expect summaries(night([with_infant, kims], [qr3(), qr15()]))
+  expect summaries(request_with([with_infant, kims], [qr3(), qr15()]))
     == [moved, "earlier_routes_full, fly QR15"]
 }
 
 test "a party's other booked seats stay its own, and a higher priority can't have them" {
-  given = night([nassers(["QR1", "LH5"]), gold("ARN")], [qr1(), lh5(), qr9(5)])
+  given = request_with(
+    [nassers(["QR1", "LH5"]), alone("Gold", "ARN", priority: 1)],
+    [qr1(), lh5(), qr9(5)],
+  )
   expect summaries(given)
     == ["earliest, missed QR1 too_soon_for_people, release QR1, fly QR9, hold LH5", "no_room"]
   expect plan(given)[1].passed_over
@@ -166,20 +135,25 @@ test "a party's other booked seats stay its own, and a higher priority can't hav
 }
 
 test "held seats that go unused are only free once they're released" {
-  expect summaries(night([nassers(["QR1", "LH5"]), gold("ARN")], [qr1(), lh5(), qr9(3)]))
-    == ["no_room, missed QR1 too_soon_for_people, release QR1, release LH5", "no_room"]
-  expect summaries(night([nassers([]), gold("ARN")], [qr1(4), lh5(4), qr9(3)]))
-    == ["no_room", "earliest, fly QR9, fly LH5"]
+  expect summaries(
+    request_with(
+      [nassers(["QR1", "LH5"]), alone("Gold", "ARN", priority: 1)],
+      [qr1(), lh5(), qr9(3)],
+    )
+  ) == ["no_room, missed QR1 too_soon_for_people, release QR1, release LH5", "no_room"]
+  expect summaries(
+    request_with([nassers([]), alone("Gold", "ARN", priority: 1)], [qr1(4), lh5(4), qr9(3)])
+  ) == ["no_room", "earliest, fly QR9, fly LH5"]
 }
 
 test "a party whose later flight is cancelled still holds its first" {
   family = nassers(["QR9", "LH5"])
   flights = [qr9(), Flight { ..lh5(), cancelled: true }, lh7()]
-  moved = plan(night([family], flights))[0]
+  moved = plan(request_with([family], flights))[0]
   expect summary(moved) == "earliest, missed LH5 cancelled, release LH5, hold QR9, fly LH7"
   expect moved.passed_over.is_empty()
 
-  expect summaries(night([family], flights[..2]))
+  expect summaries(request_with([family], flights[..2]))
     == ["no_flights, missed LH5 cancelled, release QR9, release LH5"]
 }
 
@@ -218,8 +192,9 @@ test "reasons go by that too, but a hotel stay still counts from now" {
 
 test "a later flight that's missed isn't given up, and can be reached another way" {
   flights = [flight("late", "DOH", 200, "FRA", 590, 0), lh5(), qr9(5)]
-  expect summaries(night([nassers(["late", "LH5"]), gold("ARN")], flights))
-    == ["earliest, missed LH5 too_soon_for_people, release late, fly QR9, hold LH5", "no_room"]
+  expect summaries(
+    request_with([nassers(["late", "LH5"]), alone("Gold", "ARN", priority: 1)], flights)
+  ) == ["earliest, missed LH5 too_soon_for_people, release late, fly QR9, hold LH5", "no_room"]
 }
 
 test "a party that comes back round to the flight that it gave up needs spare seats there" {
@@ -243,7 +218,7 @@ test "a party that comes back round to the flight that it gave up needs spare se
   missed = "missed QR15 too_soon_for_people"
   expect summaries(given) == ["earliest, {missed}, fly out, fly back, hold QR15"]
 
-  given.parties.push(gold("LHR"))
+  given.parties.push(alone("Gold", "LHR", priority: 1))
   expect summaries(given) == ["no_room, {missed}, release QR15", "earliest, fly QR15"]
 }
 
@@ -251,7 +226,7 @@ test "a stranded party's try counts the seats that it holds" {
   // The Alis take QR9 at first, though they could wait for the later flight to FRA.
   parties = [party("Ali", 5, "FRA"), nassers(["QR1", "LH5"])]
   flights = [qr1(), lh5(), qr9(5), flight("later", "DOH", 600, "FRA", 960)]
-  expect summaries(night(parties, flights)) == [
+  expect summaries(request_with(parties, flights)) == [
     "earlier_routes_full, fly later",
     "earliest, missed QR1 too_soon_for_people, release QR1, fly QR9, hold LH5",
   ]
@@ -259,5 +234,6 @@ test "a stranded party's try counts the seats that it holds" {
 
 test "seats can be given up on a flight that has as many spare as a request can say" {
   flights = [Flight { ..qr3(), spare_seats: 1 << 56 }]
-  expect summaries(night([raos(["QR3"]), gold("LHR")], flights))[1] == "earliest, fly QR3"
+  expect summaries(request_with([raos(["QR3"]), alone("Gold", "LHR", priority: 1)], flights))[1]
+    == "earliest, fly QR3"
 }

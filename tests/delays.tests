@@ -4,20 +4,12 @@
 import json
 import ../recovery { plan, plan_json }
 import ../planner/proposal { Leg }
-import ../planner/request { Airport, Flight, Id, Minutes, Party, Request, Stop }
+import ../planner/request { Flight, Party, Request, Stop }
 import ../planner/samples { at, connection, flight, party, request_with, stop }
-import ./bookings { lh5, nassers, night, qr1, qr15, qr3, raos, summaries }
-
-fn limited(listed: Flight, max_delay_minutes: Int = 20) -> Flight {
-  Flight { ..listed, max_delay_minutes }
-}
+import ./support/examples { alone, lh5, limited, nassers, qr1, qr15, qr3, raos, summaries }
 
 fn to_london(parties: [Party], limit: Int = 20) -> Request {
-  night(parties, [limited(qr3(), limit), qr15()])
-}
-
-fn alone(id: Id, booked: [Text], extra_minutes: Minutes = 0) -> Party {
-  Party { ..party(id, 1), checked_bags: 0, booked, extra_minutes }
+  request_with(parties, [limited(qr3(), limit), qr15()])
 }
 
 fn on_qr3(delay_minutes: Size, held: Bool = true) -> List<Leg> {
@@ -48,11 +40,11 @@ test "a limit that's left out is 0, and one that's negative or not whole is refu
 }
 
 test "a flight waits for the most that's asked, and one who needs too much doesn't ask" {
-  both = to_london([raos(["QR3"]), alone("Kim", ["QR3"], extra_minutes: 20)])
+  both = to_london([raos(["QR3"]), alone("Kim", "LHR", ["QR3"], extra_minutes: 20)])
   expect plan(both).all(kept => kept.reason == :keeps_booking and kept.legs == on_qr3(15))
   expect plan(both)[0].bag_transfers[0].spare_minutes == 5
 
-  expect summaries(to_london([raos(["QR3"]), alone("Kim", ["QR3"], extra_minutes: 30)])) == [
+  expect summaries(to_london([raos(["QR3"]), alone("Kim", "LHR", ["QR3"], extra_minutes: 30)])) == [
     "keeps_booking, hold QR3 10 late",
     "earliest, missed QR3 too_soon_for_people, release QR3, fly QR15",
   ]
@@ -79,15 +71,15 @@ test "a flight that has left or is cancelled doesn't wait" {
 }
 
 test "a party that didn't ask is given the new times too" {
-  with_raos = plan(to_london([alone("Silva", ["QR3"]), raos(["QR3"])]))[0]
+  with_raos = plan(to_london([alone("Silva", "LHR", ["QR3"]), raos(["QR3"])]))[0]
   expect with_raos.reason == :keeps_booking and with_raos.legs == on_qr3(10)
 
-  without = plan(to_london([alone("Silva", ["QR3"])]))[0]
+  without = plan(to_london([alone("Silva", "LHR", ["QR3"])]))[0]
   expect without.reason == :keeps_booking and without.legs == on_qr3(0)
 }
 
 test "the wait after a delayed flight starts when it now lands" {
-  given = night([nassers(["QR1", "LH5"])], [limited(qr1()), lh5()])
+  given = request_with([nassers(["QR1", "LH5"])], [limited(qr1()), lh5()])
   expect summaries(given) == ["keeps_booking, hold QR1 15 late, hold LH5"]
 
   kept = plan(given)[0]
@@ -104,7 +96,7 @@ test "a part of a minute is asked for as a whole one" {
 }
 
 test "a party doesn't ask for a delay that would cost it its next flight" {
-  given = night([nassers(["QR1", "tight"])], [limited(qr1()), tight(to_spare: 14)])
+  given = request_with([nassers(["QR1", "tight"])], [limited(qr1()), tight(to_spare: 14)])
   expect summaries(given)
     == ["no_workable_route, missed QR1 too_soon_for_people, release QR1, release tight"]
 }
@@ -124,23 +116,18 @@ test "a flight isn't delayed beyond the last time that there is" {
 
 // The Nassers ask QR1 for 15 minutes and Kim for 20. Berg landed early, and goes on from FRA.
 fn with_onward(onward: Flight) -> Request {
-  askers = [nassers(["QR1"]), alone("Kim", ["QR1"], extra_minutes: 5)]
-  berg = Party {
-    ..alone("Berg", ["QR1", onward.id]),
-    arrival: stop("DOH", -60),
-    destination: "ARN",
-  }
-
-  night([berg] + askers.map(asker => Party { ..asker, destination: "FRA" }), [
-    limited(qr1()),
-    onward,
-  ])
+  parties = [
+    alone("Berg", "ARN", ["QR1", onward.id], arrival: stop("DOH", -60)),
+    Party { ..nassers(["QR1"]), destination: "FRA" },
+    alone("Kim", "FRA", ["QR1"], extra_minutes: 5),
+  ]
+  request_with(parties, [limited(qr1()), onward])
 }
 
 // Lund lands so late that the flight would have to wait this long.
 fn asking(wanted: Flight, minutes: Int) -> Party {
   arrival = Stop { ..wanted.departure, time: wanted.departure.time - 45m + minutes * 1m }
-  Party { ..alone("Lund", [wanted.id]), arrival, destination: wanted.arrival.airport }
+  alone("Lund", wanted.arrival.airport, [wanted.id], arrival)
 }
 
 test "a flight waits for the most that's asked that breaks no booking that stands" {
@@ -164,7 +151,7 @@ test "a delay breaks no connection if the next flight waits too, as long as that
   // Ek has no time to spare at ARN, so neither flight can wait.
   given.flights.push(flight("last", "ARN", 615, "LHR", 700))
   given.connection_times.push(connection("ARN"))
-  given.parties.push(Party { ..alone("Ek", ["tight", "last"]), arrival: stop("FRA", 0) })
+  given.parties.push(alone("Ek", "LHR", ["tight", "last"], arrival: stop("FRA", 0)))
   expect summaries(given)[0] == "keeps_booking, hold QR1, hold tight"
   expect summaries(given)[4] == "keeps_booking, hold tight, hold last"
 }
@@ -208,10 +195,6 @@ fn a() -> Flight { limited(flight("A", "DOH", 30, "FRA", 390, 0)) }
 fn b() -> Flight { limited(flight("B", "FRA", 450, "ARN", 570, 0)) }
 fn c() -> Flight { limited(flight("C", "ARN", 615, "HEL", 675, 0)) }
 
-fn joining(id: Id, arrival: Stop, booked: [Text], destination: Airport) -> Party {
-  Party { ..alone(id, booked), arrival, destination }
-}
-
 // The Nassers are booked on A, B and C.
 fn northbound(others: [Party], flights: [Flight]) -> Request {
   family = Party { ..nassers(["A", "B", "C"]), destination: "HEL" }
@@ -222,8 +205,8 @@ fn northbound(others: [Party], flights: [Flight]) -> Request {
 
 test "it doesn't matter which delays operations have agreed to so far" {
   others = [
-    joining("Lund", stop("FRA", 420), ["B"], "ARN"),
-    joining("Ek", stop("ARN", 585), ["C"], "HEL"),
+    alone("Lund", "ARN", ["B"], arrival: stop("FRA", 420)),
+    alone("Ek", "HEL", ["C"], arrival: stop("ARN", 585)),
   ]
   var given = northbound(others, [a(), b(), c()])
   expect summaries(given) == [
@@ -249,8 +232,8 @@ test "it doesn't matter which delays operations have agreed to so far" {
 
 test "a party isn't stranded for the sake of a delay that isn't granted" {
   others = [
-    joining("Lund", stop("FRA", 420), ["B", "D", "E"], "TOS"),
-    joining("Ek", stop("ARN", 600), ["D"], "OSL"),
+    alone("Lund", "TOS", ["B", "D", "E"], arrival: stop("FRA", 420)),
+    alone("Ek", "OSL", ["D"], arrival: stop("ARN", 600)),
   ]
   beyond = [limited(flight("D", "ARN", 630, "OSL", 690, 0)), flight("E", "OSL", 735, "TOS", 840, 0)]
   expect summaries(northbound(others, [a(), b(), limited(c(), 0)] + beyond)) == [
