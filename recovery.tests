@@ -2,37 +2,13 @@ import ./planner/care { Hotel, TerminalPlace, Wait }
 import ./planner/proposal { BagTransfer }
 import ./planner/request { Flight, Party }
 import ./planner/samples { at, flight, party, request_with, stop }
-
-// Returns each party's flights, as in "Rao: QR1 BA2".
-fn routes_for(parties: [Party], flights: [Flight]) -> List<Text> {
-  plan(request_with(parties, flights)).map(proposal => {
-    ids = proposal.legs.map(leg => leg.flight).join(" ")
-    "{proposal.party}: {if ids.is_empty() { "stranded" } else { ids }}"
-  })
-}
-
-fn two_flights(first_seats: Size, second_seats: Size) -> List<Flight> {
-  [
-    flight("QR1", "DOH", 60, "LHR", 480, first_seats),
-    flight("QR3", "DOH", 300, "LHR", 720, second_seats),
-  ]
-}
+import ./tests/support/examples { alone, routes_for, two_flights }
 
 test "no parties get no proposals" { expect routes_for([], two_flights(1, 1)).is_empty() }
 
 test "a family waits for a flight that takes all of it" {
   expect routes_for([party("Rao", 4)], two_flights(3, 4)) == ["Rao: QR3"]
   expect routes_for([party("Rao", 4)], two_flights(3, 3)) == ["Rao: stranded"]
-}
-
-test "larger parties choose first, and smaller ones fill the gaps" {
-  parties = [party("Kim", 1), party("Ali", 2), party("Rao", 3)]
-  expect routes_for(parties, two_flights(4, 2)) == ["Kim: QR1", "Ali: QR3", "Rao: QR1"]
-}
-
-test "priority comes before size, and a tie goes to the party listed first" {
-  parties = [party("Rao", 2), party("Ali", 2), Party { ..party("Kim", 1), priority: 1 }]
-  expect routes_for(parties, two_flights(2, 2)) == ["Rao: QR3", "Ali: stranded", "Kim: QR1"]
 }
 
 test "every leg needs room, and a stranded party holds no seats" {
@@ -75,7 +51,7 @@ test "a stranded party is cared for too, and the time it has already waited coun
 
 test "checked bags are moved before each leg" {
   flights = [flight("out", "DOH", 90, "FRA", 400), flight("on", "FRA", 460, "LHR", 560)]
-  parties = [party("Rao", 3), Party { ..party("Kim", 1), checked_bags: 0 }, party("Ito", 1, "NRT")]
+  parties = [party("Rao", 3), alone("Kim", "LHR"), party("Ito", 1, "NRT")]
   proposals = plan(Request { ..request_with(parties, flights), now: at(10) })
 
   expect proposals[0].bag_transfers == [
@@ -157,8 +133,8 @@ test "a flight whose seats went to a lower priority isn't blamed" {
     flight("LH5", "FRA", 600, "ARN", 720, 0),
     flight("QR9", "DOH", 420, "ARN", 840, 5),
   ]
-  gold = Party { ..party("Gold", 1, "ARN"), checked_bags: 0, priority: 1 }
-  low = Party { ..party("Low", 1, "FRA"), checked_bags: 0 }
+  gold = alone("Gold", "ARN", priority: 1)
+  low = alone("Low", "FRA")
 
   expect routes_for([gold, low], flights) == ["Gold: QR9", "Low: QR1"]
   expect reasons_for([gold, low], flights) == ["earlier_routes_full", "QR1+LH5: LH5 too_few_seats"]
@@ -166,41 +142,6 @@ test "a flight whose seats went to a lower priority isn't blamed" {
   // An equal's seat isn't Gold's for the asking.
   expect reasons_for([gold, Party { ..low, priority: 1 }], flights)
     == ["earlier_routes_full", "QR1+LH5: QR1 too_few_seats"]
-}
-
-test "a party with another way to go makes room for one with none, unless it has priority" {
-  flights = [
-    flight("out", "DOH", 60, "FRA", 400, 3),
-    flight("on", "FRA", 460, "LHR", 560, 3),
-    flight("direct", "DOH", 300, "LHR", 720, 3),
-  ]
-  ito = party("Ito", 2, "FRA")
-
-  expect routes_for([party("Rao", 3), ito], flights) == ["Rao: direct", "Ito: out"]
-  expect routes_for([Party { ..party("Rao", 3), priority: 1 }, ito], flights)
-    == ["Rao: out on", "Ito: stranded"]
-}
-
-test "a party gives up its only route just if more people then travel" {
-  parties = [party("Rao", 3), party("Ali", 2), party("Ito", 2)]
-  expect routes_for(parties, two_flights(4, 0)) == ["Rao: stranded", "Ali: QR1", "Ito: QR1"]
-  expect routes_for(parties + [party("Kim", 1)], two_flights(4, 0))
-    == ["Rao: QR1", "Ali: stranded", "Ito: stranded", "Kim: QR1"]
-}
-
-test "a try at choosing first builds on the earlier tries that helped" {
-  flights = [flight("QR1", "DOH", 60, "LHR", 480, 4), flight("QR67", "DOH", 60, "FRA", 400, 4)]
-  to_london = [party("Rao", 3), party("Ali", 2), party("Ito", 2)]
-  to_frankfurt = [party("Kim", 3, "FRA"), party("Roy", 2, "FRA"), party("Lee", 2, "FRA")]
-  expect routes_for(to_london[..] + to_frankfurt, flights)
-    == ["Rao: stranded", "Ali: QR1", "Ito: QR1", "Kim: stranded", "Roy: QR67", "Lee: QR67"]
-}
-
-test "a party that's stranded by another's try gets a try too" {
-  // Ito's try puts Rao on QR3, where Ali was. With Ali first, one more person travels.
-  parties = [party("Rao", 5), party("Ali", 4), party("Ito", 3), party("Kim", 2), party("Lee", 2)]
-  expect routes_for(parties, two_flights(6, 5))
-    == ["Rao: stranded", "Ali: QR1", "Ito: QR3", "Kim: QR1", "Lee: QR3"]
 }
 
 test "a flight that left after the party landed, but before now, is gone" {

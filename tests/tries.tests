@@ -1,85 +1,65 @@
-// Checks the order in which parties choose, and the tries for stranded ones, against a model of
-// README.md's "How it chooses". Flights are nonstop and never tie, so there's just one right plan.
+// The order in which parties choose, and the tries for stranded ones.
 
-import random
 import ../recovery { plan }
 import ../planner/request { Airport, Party, Request }
 import ../planner/samples { flight, party, request_with, with_infants }
-import ./support/model { seats_of }
+import ./support/examples { routes_for, two_flights }
+import ./support/tries_model { choose, order_after_tries }
+import ./support/worlds { nonstop_world }
 
-const destinations: List<Airport> = ["FRA", "IST", "LHR"]
+// Examples
 
-// The flights are listed in order of arrival, and every party is in time for all of them.
-fn world(seed: u32) -> Request {
-  var rng = random.new(seed), given = request_with([], [])
-  for number in 0..rng.below(7) {
-    to = destinations[rng.below(3)]
-    given.flights.push(flight("F{number}", "DOH", 60, to, 400 + number, 3 + rng.below(6)))
-  }
-
-  for number in 0..rng.below(21) {
-    // Lone travelers fill every gap, so with many of them a try would seldom help.
-    size = if rng.below(12) == 0 { 1 } else { 2 + rng.below(3) }
-    infants = if rng.below(3) == 0 { 1 + rng.below(size) } else { 0 }
-    travelers = with_infants(party("P{number}", size, destinations[rng.below(3)]), infants)
-    given.parties.push(Party { ..travelers, priority: rng.below(8) / 7 })
-  }
-
-  given
+test "larger parties choose first, and smaller ones fill the gaps" {
+  parties = [party("Kim", 1), party("Ali", 2), party("Rao", 3)]
+  expect routes_for(parties, two_flights(4, 2)) == ["Kim: QR1", "Ali: QR3", "Rao: QR1"]
 }
 
-// Returns the flight of each party that gets one, by their ids, if they choose in this order.
-fn choose(given: Request, order: [Party]) -> Map<Text, Text> {
-  var flights = copy given.flights, chosen = Map<Text, Text>()
-  for next in order {
-    size = seats_of(next)
-    index = flights.find_where(flight => {
-      flight.arrival.airport == next.destination and flight.spare_seats >= size
-    }) else continue
-
-    flights[index].spare_seats -= size
-    chosen[next.id] = flights[index].id
-  }
-
-  chosen
+test "priority comes before size, and a tie goes to the party listed first" {
+  parties = [party("Rao", 2), party("Ali", 2), Party { ..party("Kim", 1), priority: 1 }]
+  expect routes_for(parties, two_flights(2, 2)) == ["Rao: QR3", "Ali: stranded", "Kim: QR1"]
 }
 
-fn people_flying(given: Request, order: [Party]) -> Int {
-  chosen = choose(given, order)
-  order.filter(next => chosen.has(next.id)).sum(next => seats_of(next))
+test "a party with another way to go makes room for one with none, unless it has priority" {
+  flights = [
+    flight("out", "DOH", 60, "FRA", 400, 3),
+    flight("on", "FRA", 460, "LHR", 560, 3),
+    flight("direct", "DOH", 300, "LHR", 720, 3),
+  ]
+  ito = party("Ito", 2, "FRA")
+
+  expect routes_for([party("Rao", 3), ito], flights) == ["Rao: direct", "Ito: out"]
+  expect routes_for([Party { ..party("Rao", 3), priority: 1 }, ito], flights)
+    == ["Rao: out on", "Ito: stranded"]
 }
 
-fn stranded(given: Request, order: [Party]) -> List<Party> {
-  chosen = choose(given, order)
-  order.filter(next => not chosen.has(next.id))
+test "a party gives up its only route just if more people then travel" {
+  parties = [party("Rao", 3), party("Ali", 2), party("Ito", 2)]
+  expect routes_for(parties, two_flights(4, 0)) == ["Rao: stranded", "Ali: QR1", "Ito: QR1"]
+  expect routes_for(parties + [party("Kim", 1)], two_flights(4, 0))
+    == ["Rao: QR1", "Ali: stranded", "Ito: stranded", "Kim: QR1"]
 }
+
+test "a try at choosing first builds on the earlier tries that helped" {
+  flights = [flight("QR1", "DOH", 60, "LHR", 480, 4), flight("QR67", "DOH", 60, "FRA", 400, 4)]
+  to_london = [party("Rao", 3), party("Ali", 2), party("Ito", 2)]
+  to_frankfurt = [party("Kim", 3, "FRA"), party("Roy", 2, "FRA"), party("Lee", 2, "FRA")]
+  expect routes_for(to_london[..] + to_frankfurt, flights)
+    == ["Rao: stranded", "Ali: QR1", "Ito: QR1", "Kim: stranded", "Roy: QR67", "Lee: QR67"]
+}
+
+test "a party that's stranded by another's try gets a try too" {
+  // Ito's try puts Rao on QR3, where Ali was. With Ali first, one more person travels.
+  parties = [party("Rao", 5), party("Ali", 4), party("Ito", 3), party("Kim", 2), party("Lee", 2)]
+  expect routes_for(parties, two_flights(6, 5))
+    == ["Rao: stranded", "Ali: QR1", "Ito: QR3", "Kim: QR1", "Lee: QR3"]
+}
+
+// Drawn worlds
 
 // Returns how many tries helped.
 fn check_plan(given: Request) -> Int {
-  var settled = List<Party>(), helped = 0
-  for priority in [1, 0] {
-    equals =
-      given.parties.filter(next => next.priority == priority).sorted_by(next => -seats_of(next))
-
-    // A try can strand a party that was passed by, so go round until none is left without one.
-    var order = copy equals, tried = Set<Text>()
-    while stranded(given, settled + order)
-        .any(next => equals.has(next) and not tried.has(next.id)) {
-      for hopeful in equals {
-        if choose(given, settled + order).has(hopeful.id) or not tried.add(hopeful.id) { continue }
-
-        other_order = [hopeful] + order.filter(next => next.id != hopeful.id)
-        if people_flying(given, settled + other_order) > people_flying(given, settled + order) {
-          order = other_order
-          helped += 1
-        }
-      }
-    }
-
-    settled.extend(order)
-  }
-
-  chosen = choose(given, settled)
+  (order, helped) = order_after_tries(given)
+  chosen = choose(given, order)
   for proposal in plan(given) {
     expect (proposal.legs.first()?.flight else "none") == (chosen.get(proposal.party) else "none")
   }
@@ -87,25 +67,27 @@ fn check_plan(given: Request) -> Int {
   helped
 }
 
-test "any parties choose in the model's order" (seed: u32) { _ = check_plan(world(seed)) }
+test "any parties choose in the model's order" (seed: u32) { _ = check_plan(nonstop_world(seed)) }
 
 test "so do those of 5,000 worlds, in some of which several tries help" {
   var with_several = 0
   for seed in 0..5_000 {
-    if check_plan(world(u32(seed))) > 1 { with_several += 1 }
+    if check_plan(nonstop_world(u32(seed))) > 1 { with_several += 1 }
   }
 
   expect with_several >= 10
 }
 
 test "parties that keep their bookings change nothing for the others" (seed: u32) {
-  given = world(seed)
+  given = nonstop_world(seed)
   keepers = given.flights.map(booked => {
     Party { ..party("on {booked.id}", 3, booked.arrival.airport), booked: [booked.id] }
   })
 
   expect plan(Request { ..given, parties: keepers + given.parties })[keepers.size..] == plan(given)
 }
+
+// Where the tries are cut short
 
 // Each of 60 flights has 4 seats for parties of 3, 2 and 2, so each try seats one more. The rest of
 // the people travel alone, to a place that has no flights.

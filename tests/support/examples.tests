@@ -1,9 +1,9 @@
-// The parties and flights that the examples share, and a way to read their plans at a glance.
+// The parties and flights that the examples share, and ways to read their plans at a glance.
 
 import /recovery { plan }
 import /planner/proposal { Proposal }
 import /planner/request { Airport, Flight, Id, Minutes, Party, Request, Stop }
-import /planner/samples { flight, party, stop }
+import /planner/samples { flight, party, request_with, stop }
 
 pub fn raos(booked: [Text]) -> Party { Party { ..party("Rao", 2), booked } }
 
@@ -31,6 +31,13 @@ pub fn qr15() -> Flight { flight("QR15", "DOH", 720, "LHR", 1140) }
 pub fn lh5(seats: Size = 0) -> Flight { flight("LH5", "FRA", 600, "ARN", 720, seats) }
 pub fn lh7() -> Flight { flight("LH7", "FRA", 840, "ARN", 960, 4) }
 
+pub fn two_flights(first_seats: Size, second_seats: Size) -> List<Flight> {
+  [
+    flight("QR1", "DOH", 60, "LHR", 480, first_seats),
+    flight("QR3", "DOH", 300, "LHR", 720, second_seats),
+  ]
+}
+
 pub fn limited(listed: Flight, max_delay_minutes: Int = 20) -> Flight {
   Flight { ..listed, max_delay_minutes }
 }
@@ -49,3 +56,11 @@ pub fn summary(proposal: Proposal) -> Text {
 }
 
 pub fn summaries(given: Request) -> List<Text> { plan(given).map(summary) }
+
+// Returns each party's flights, as in "Rao: QR1 BA2".
+pub fn routes_for(parties: [Party], flights: [Flight]) -> List<Text> {
+  plan(request_with(parties, flights)).map(proposal => {
+    ids = proposal.legs.map(leg => leg.flight).join(" ")
+    "{proposal.party}: {if ids.is_empty() { "stranded" } else { ids }}"
+  })
+}

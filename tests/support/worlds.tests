@@ -2,7 +2,7 @@
 
 import random
 import /planner/request { Airport, ConnectionTime, Flight, Party, Policy, Request, Stop, Traveler }
-import /planner/samples { at, connection, policy, request_with, stop }
+import /planner/samples { at, connection, policy, request_with, stop, with_infants }
 import ./model { every_route, flights_with, ids_of, paper_routes, untimed, workable_routes }
 
 const airports: List<Airport> = ["DOH", "FRA", "IST", "LHR"]
@@ -190,6 +190,27 @@ pub fn tight_world(seed: u32) -> Request {
       checked_bags: rng.below(2),
       booked: List.filled_by(to - from, step => "F{from + step}{rng.below(4) / 3}"),
     })
+  }
+
+  given
+}
+
+// Returns a world whose flights are nonstop, never tie and are listed in order of arrival. Every
+// party is in time for all of them, and has a priority of 0 or 1.
+pub fn nonstop_world(seed: u32) -> Request {
+  destinations: List<Airport> = ["FRA", "IST", "LHR"]
+  var rng = random.new(seed), given = request_with([], [])
+  for number in 0..rng.below(7) {
+    to = destinations[rng.below(3)]
+    given.flights.push(samples.flight("F{number}", "DOH", 60, to, 400 + number, 3 + rng.below(6)))
+  }
+
+  for number in 0..rng.below(21) {
+    // Lone travelers fill every gap, so with many of them a try would seldom help.
+    size = if rng.below(12) == 0 { 1 } else { 2 + rng.below(3) }
+    infants = if rng.below(3) == 0 { 1 + rng.below(size) } else { 0 }
+    travelers = with_infants(samples.party("P{number}", size, destinations[rng.below(3)]), infants)
+    given.parties.push(Party { ..travelers, priority: rng.below(8) / 7 })
   }
 
   given
