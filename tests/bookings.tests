@@ -176,7 +176,7 @@ test "a new route may begin with the first booked flight until it leaves" {
     == ["no_flights, missed QR9 too_soon_for_people, release QR9, release LH5"]
 }
 
-test "reasons go by that too, but a hotel stay still counts from now" {
+test "on a route that begins as booked, reasons count from landing, but a hotel stay from now" {
   var given = at_the_gate(at(80))
   given.flights[2].spare_seats = 3
   expect summaries(given) == ["no_room, missed LH5 cancelled, release QR9, release LH5"]

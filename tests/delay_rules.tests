@@ -82,7 +82,7 @@ test "any plan has the right delays, and booking it moves nobody, whichever are 
   _ = check_delays(tight_world(seed))
 }
 
-test "so do 3,000, in which each rule often has a say" {
+test "3,000 plans have the model's delays, and each rule for delays often has a say" {
   set_time_limit(120s)
 
   var seen = Map<Text, Int>()

@@ -40,9 +40,11 @@ fn check_worlds(world_for: fn(u32) -> Request) {
 
 test "2,000 plans keep the rules, and between them reach every outcome" { check_worlds(world) }
 
-test "so do 2,000 with odd times and policies" { check_worlds(rough_world) }
+test "2,000 plans with odd times and policies keep the rules, and reach every outcome" {
+  check_worlds(rough_world)
+}
 
-test "so do 2,000 in which routes of two and of three flights often differ just in time inside" {
+test "2,000 plans keep the rules where routes often differ just in time inside" {
   var ties = Map<Int, Int>()
   for seed in 0..2_000 {
     given = tied_world(u32(seed))

@@ -69,7 +69,7 @@ fn check_plan(given: Request) -> Int {
 
 test "any parties choose in the model's order" (seed: u32) { _ = check_plan(nonstop_world(seed)) }
 
-test "so do those of 5,000 worlds, in some of which several tries help" {
+test "parties choose in the model's order in 5,000 worlds, in some of which several tries help" {
   var with_several = 0
   for seed in 0..5_000 {
     if check_plan(nonstop_world(u32(seed))) > 1 { with_several += 1 }
@@ -117,7 +117,7 @@ test "600 people have all of their tries, and more have 20,000 divided by the pa
   expect tries_that_helped(given) == 60
 }
 
-test "each priority has that many, and a party that couldn't fly anyway uses none" {
+test "each priority has its own limit on tries, and a party that couldn't fly anyway uses none" {
   var given = crowd(2_240)
   for edit next in given.parties[..90] { next.priority = 1 }
   for edit next in given.parties[180..200] { next = party(next.id, 4) }
