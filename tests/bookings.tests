@@ -4,6 +4,7 @@ import json
 import ../recovery { Refusal, plan, plan_json }
 import ../planner/booking { BadBooking, Missed }
 import ../planner/care { Hotel }
+import ../planner/proposal { Proposal }
 import ../planner/reasons { PassedOver }
 import ../planner/request { ConnectionTime, Flight, Party, Request }
 import ../planner/samples { at, connection, flight, party, request_with, with_infants }
@@ -58,6 +59,21 @@ test "a missing time is just an obstacle to a new route, and a cancelled flight 
   given = landing_at("")
   given.flights[0].cancelled = true
   expect summaries(given)[0] == "no_flights, missed QR9 cancelled, release QR9"
+}
+
+test "a booking needs no time to or from a cancelled flight, but does for the connections after" {
+  family = Party { ..nassers(["QR9", "LH5", "AY2"]), destination: "HEL" }
+  flights = [Flight { ..qr9(), cancelled: true }, lh5(), flight("AY2", "ARN", 840, "HEL", 900, 0)]
+  var given = request_with([family], flights)
+
+  given.connection_times = [connection("ARN")]
+  expect summaries(given)
+    == ["no_flights, missed QR9 cancelled, release QR9, release LH5, release AY2"]
+
+  given.connection_times = [connection("DOH"), connection("FRA")]
+  expect plan_json(json.encode(given)) fails Refusal {
+    message: `the booking of party Nasser has no connection time at ARN from terminal "" to ""`,
+  }
 }
 
 test "a booking that stands is kept, whoever wants its seats and whatever else has room" {
@@ -188,6 +204,40 @@ test "on a route that begins as booked, reasons count from landing, but a hotel 
   expect plan(given)[0].waits[0].shelter is :terminal(place)
     and place.why_no_hotel == :too_little_time
   expect plan(given)[0].bag_transfers[0].spare_minutes == 660
+}
+
+// The Nassers have waited three hours so far, and QR11 leaves in nine more.
+fn long_wait(booked: [Text], is_lh9_cancelled: Bool) -> Request {
+  flights = [
+    flight("QR11", "DOH", 720, "FRA", 1080, 4),
+    flight("SK4", "FRA", 1200, "ARN", 1320, 4),
+    Flight { ..flight("LH9", "FRA", 1170, "ARN", 1290, 0), cancelled: is_lh9_cancelled },
+  ]
+  Request { ..request_with([Party { ..nassers(booked), checked_bags: 4 }], flights), now: at(180) }
+}
+
+fn expect_stay_at_doh(proposal: Proposal, check_in: Moment, bags_to_spare: Int) {
+  expect proposal.waits[0].airport == "DOH" and proposal.waits[0].meals == 12
+  expect proposal.waits[0].shelter == :hotel(Hotel { rooms: 2, check_in, check_out: at(615) })
+  expect proposal.bag_transfers[0].spare_minutes == bags_to_spare
+}
+
+test "on a booking that stands, the hotel stay and the bags both count from landing" {
+  kept = plan(long_wait(["QR11", "LH9"], is_lh9_cancelled: false))[0]
+  expect summary(kept) == "keeps_booking, hold QR11, hold LH9"
+  expect_stay_at_doh(kept, check_in: at(60), bags_to_spare: 660)
+}
+
+test "on a new route that begins as booked, the stay counts from now and the bags from landing" {
+  moved = plan(long_wait(["QR11", "LH9"], is_lh9_cancelled: true))[0]
+  expect summary(moved) == "earliest, missed LH9 cancelled, release LH9, hold QR11, fly SK4"
+  expect_stay_at_doh(moved, check_in: at(240), bags_to_spare: 660)
+}
+
+test "with no booking, the hotel stay and the bags both count from now" {
+  routed = plan(long_wait([], is_lh9_cancelled: true))[0]
+  expect summary(routed) == "earliest, fly QR11, fly SK4"
+  expect_stay_at_doh(routed, check_in: at(240), bags_to_spare: 480)
 }
 
 test "a later flight that's missed isn't given up, and can be reached another way" {

@@ -70,12 +70,48 @@ test "a flight that has left or is cancelled doesn't wait" {
   expect summaries(given) == ["earliest, missed QR3 cancelled, release QR3, fly QR15"]
 }
 
+test "a party whose next flight is cancelled doesn't ask, but can use another's delay" {
+  family = nassers(["QR1", "LH5"])
+  flights = [
+    limited(qr1()),
+    Flight { ..lh5(), cancelled: true },
+    flight("SK2", "FRA", 660, "ARN", 780, 4),
+  ]
+  given = Request { ..request_with([family, alone("Kim", "FRA", ["QR1"])], flights), now: at(30) }
+  expect summaries(given) == [
+    "earliest, missed LH5 cancelled, release LH5, hold QR1 15 late, fly SK2",
+    "keeps_booking, hold QR1 15 late",
+  ]
+  expect summaries(Request { ..given, parties: [family] })
+    == ["no_workable_route, missed QR1 too_soon_for_people, release QR1, release LH5"]
+}
+
+test "a flight beyond passport control waits just for a party that may enter" {
+  var given = request_with([alone("Kim", "FRA", ["QR1"])], [limited(qr1())])
+  given.connection_times[0].needs_entry = true
+  expect summaries(given) == ["keeps_booking, hold QR1 15 late"]
+
+  given.parties[0].travelers[0].may_enter_at = []
+  expect summaries(given) == ["no_workable_route, missed QR1 too_soon_for_people, release QR1"]
+  wait = plan(given)[0].waits[0]
+  expect wait.meals == 5 and wait.shelter is :terminal(place) and place.places == 1
+}
+
 test "a party that didn't ask is given the new times too" {
   with_raos = plan(to_london([alone("Silva", "LHR", ["QR3"]), raos(["QR3"])]))[0]
   expect with_raos.reason == :keeps_booking and with_raos.legs == on_qr3(10)
 
   without = plan(to_london([alone("Silva", "LHR", ["QR3"])]))[0]
   expect without.reason == :keeps_booking and without.legs == on_qr3(0)
+}
+
+test "a delay for one party can earn another a meal" {
+  silva = alone("Silva", "LHR", ["QR3"])
+  late = Party { ..raos(["QR3"]), arrival: stop("DOH", 60) }
+  given = request_with([silva, late], [limited(flight("QR3", "DOH", 110, "LHR", 530, 0))])
+  expect summaries(given) == ["keeps_booking, hold QR3 10 late", "keeps_booking, hold QR3 10 late"]
+  expect plan(given).map(proposal => proposal.waits[0].meals) == [1, 0]
+  expect plan(Request { ..given, parties: [silva] })[0].waits[0].meals == 0
 }
 
 test "the wait after a delayed flight starts when it now lands" {

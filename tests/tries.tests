@@ -1,9 +1,10 @@
 // The order in which parties choose, and the tries for stranded ones.
 
 import ../recovery { plan }
+import ../planner/proposal { Proposal }
 import ../planner/request { Airport, Party, Request }
 import ../planner/samples { flight, party, request_with, with_infants }
-import ./support/examples { routes_for, two_flights }
+import ./support/examples { alone, qr9, routes_for, two_flights }
 import ./support/tries_model { choose, order_after_tries }
 import ./support/worlds { nonstop_world }
 
@@ -95,7 +96,7 @@ fn crowd(people: Int) -> Request {
   var given = request_with([], [])
   for number in 0..60 {
     to: Airport = "A{number}"
-    given.flights.push(flight("F{number}", "DOH", 60, to, 400, 4))
+    given.flights.push(flight("F{number}", "DOH", 60, to, 420, 4))
     for index, size in [3, 2, 2] { given.parties.push(party("{to}-{index}", size, to)) }
   }
 
@@ -105,6 +106,10 @@ fn crowd(people: Int) -> Request {
 
 fn tries_that_helped(given: Request) -> Int {
   plan(given).count(proposal => proposal.seats == 3 and proposal.reason == :no_room)
+}
+
+fn people_flying(proposals: [Proposal]) -> Int {
+  proposals.filter(proposal => not proposal.legs.is_empty()).sum(proposal => proposal.seats)
 }
 
 test "600 people have all of their tries, and more have 20,000 divided by the parties" {
@@ -129,4 +134,19 @@ test "a crowd that keeps its bookings leaves a few others all of their tries" {
   given.flights.push(flight("kept", "DOH", 60, "LHR", 400, 0))
   for edit next in given.parties[180..] { next.booked = ["kept"] }
   expect tries_that_helped(given) == 60
+}
+
+test "one who keeps a booking counts toward the 600, and the last in order lose their tries" {
+  var given = crowd(600)
+  given.flights.push(qr9())
+  expect people_flying(plan(given)) == 240
+
+  given.parties.push(alone("Kim", "FRA", ["QR9"]))
+  var others = plan(given)
+  expect others.pop()?.reason == :keeps_booking
+  expect people_flying(others) == 235
+  for number in 0..60 {
+    flies = others[3 * number..3 * number + 3].map(proposal => not proposal.legs.is_empty())
+    expect flies == if number < 55 { [false, true, true] } else { [true, false, false] }
+  }
 }
