@@ -264,13 +264,13 @@ fn proposal_for(
   proof can_be_kept(request, party, booking)
   if booking.stands() {
     why = Explanation { reason: :keeps_booking, passed_over: [] }
-    return propose(network, delays, request.policy, party, booking, booking.flights, why)
+    return propose(network, delays, party, booking, booking.flights, why)
   }
 
   route = seating.routes[index]
   proof same_connections(request, network, party, route)
   why = explain_seating(network, request.parties, bookings, seating, index)
-  proposal = propose(network, delays, request.policy, party, booking, route, why)
+  proposal = propose(network, delays, party, booking, route, why)
   proof waits_add_up(network, party, party.arrival, route, proposal.waits)
   proof reason_stays_true(request, network, party, route, proposal)
   proposal

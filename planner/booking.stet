@@ -205,7 +205,7 @@ fn Booking.new(request: Request, timetable: Timetable, party: Party, flights: [S
 
     flight = timetable.flights[index]
     landing = if step == 0 { party.arrival } else { timetable.flights[flights[step - 1]].arrival }
-    if obstacle_to_booked(timetable, party, landing, flight) is some(obstacle) {
+    if timetable.obstacle_to_booked(party, landing, flight) is some(obstacle) {
       prove not makes_booked(request, party, step)
       missed = Missed { flight: flight.id, obstacle }
       return Booking { flights, missed, held: if step == 0 { flights[1..] } else { flights } }
@@ -213,26 +213,4 @@ fn Booking.new(request: Request, timetable: Timetable, party: Party, flights: [S
   }
 
   Booking { flights, missed: none, held: flights }
-}
-
-pub fn obstacle_to_booked(
-  timetable: Timetable,
-  party: Party,
-  landing: Stop,
-  flight: Flight,
-) -> Obstacle? {
-  claim (result == :cancelled) == flight.cancelled
-  claim (result is none)
-    == (not flight.cancelled
-      and flight.departure.time >= timetable.now
-      and can_connect(
-        timetable.connection_times, party.arrival.time, party, landing, flight.departure,
-      ))
-
-  if flight.cancelled { return :cancelled }
-
-  // People and bags have been moving since they landed, but that's no help once a flight has left.
-  has_left = flight.departure.time < timetable.now
-  planned = if has_left { timetable.now } else { party.arrival.time }
-  timetable.obstacle_as_of(planned, party, landing, flight.departure)
 }

@@ -91,7 +91,7 @@ fn time_inside_before(network: Network, party: Party, landing: Stop, index: Size
   claim result.micros() == time_inside_between(times, now, network.policy, party, landing, leaves)
 
   departure = network.timetable.flights[index].departure
-  free = network.timetable.free_time(network.timetable.now, party, landing, departure)
+  free = network.timetable.free_time(party, landing, departure, keeps_booking: false)
   care.time_inside(network.policy, party, landing, departure.time, free)
 }
 

@@ -2,7 +2,7 @@
 
 part proofs/delay
 
-import ./booking { Booking, Bookings, is_as_booked, is_timetable_of, obstacle_to_booked }
+import ./booking { Booking, Bookings, is_as_booked, is_timetable_of }
 import ./request { Party, Request }
 import ./rules {
   after_delay, are_asked, are_most_asked, asks_for, booked_delay, booked_flight, booked_landing,
@@ -58,9 +58,7 @@ fn need_of(request: Request, timetable: Timetable, party: Party, booked: [Size])
   first = request.flights[try booked.first()]
   row = try timetable.connection_time(party.arrival, first.departure)
   minutes = minutes_short(party, row, first.departure.time - party.arrival.time)
-  if minutes <= 0 or first.departure.time < timetable.now or not first.can_wait(minutes) {
-    return none
-  }
+  if minutes <= 0 or timetable.has_left(first) or not first.can_wait(minutes) { return none }
 
   Need { flight: booked[0], minutes, leaves: first.departure.later(minutes).time }
 }
@@ -182,7 +180,7 @@ fn stands_after(
     invariant every done in 0..step { makes_with(request, party, delays, done) }
 
     flight = request.flights[index].delayed_by(delays[index])
-    if obstacle_to_booked(timetable, party, landing, flight) is not none { return false }
+    if timetable.obstacle_to_booked(party, landing, flight) is not none { return false }
     landing = flight.arrival
   }
 

@@ -4,13 +4,12 @@ import json { Json }
 import ./booking { Booking, Missed }
 import ./care { FreeTime, Wait, care_for, meals_for }
 import ./reasons { Explanation, PassedOver, Reason }
-import ./request { Party, Policy, Stop }
+import ./request { Party, Stop }
 import ./rules {
-  can_connect, has_every_wait, has_time_for, is_back_in_time, is_cared_for, is_stranded_wait,
+  can_connect, has_every_wait, is_time_listed, is_back_in_time, is_cared_for, is_stranded_wait,
   is_sheltered_between, moves_every_bag, settles_booking, time_inside_between, time_inside_during,
 }
 import ./search { Network }
-import ./timetable { Timetable, ready_at }
 
 pub data Leg {
   flight: Text,
@@ -58,20 +57,23 @@ pub Proposal is Json
 pub fn propose(
   network: Network,
   delays: [Size],
-  policy: Policy,
   party: Party,
   booking: Booking,
   route: [Size],
   why: Explanation,
 ) -> Proposal {
+  spec policy = network.policy
   spec flights = network.timetable.flights
   spec times = network.timetable.connection_times
   spec now = if booking.stands() { party.arrival.time } else { network.timetable.now }
   proved require delays.size == flights.size and every index in route { index < flights.size }
-  spec start = network.start_for(party, route)
+  spec begins_as_booked = route.size > 0 and party.booked.first() == flights[route[0]].id
+  spec start = if begins_as_booked { party.arrival.time } else { network.timetable.now }
   proved require every step, index in route {
     landing = if step == 0 { party.arrival } else { flights[route[step - 1]].arrival }
-    can_connect(times, start, party, landing, flights[index].departure)
+    not flights[index].cancelled
+      and flights[index].departure.time >= network.timetable.now
+      and can_connect(times, start, party, landing, flights[index].departure)
   }
 
   claim never panics except [meals_for]
@@ -104,11 +106,8 @@ pub fn propose(
       and is_back_in_time(times, policy, party, result.waits[step], landing, leg.departure)
   }
 
-  // A party that keeps its booking hasn't had to wait for this plan.
-  timetable = network.timetable
-  planned = if booking.stands() { party.arrival.time } else { timetable.now }
   legs = route.map(index => {
-    flight = timetable.flights[index]
+    flight = network.timetable.flights[index]
     held = party.booked.has(flight.id)
     Leg {
       flight: flight.id,
@@ -119,18 +118,12 @@ pub fn propose(
     }
   })
 
-  waits = if legs.is_empty() {
-    [stranded_wait(planned, policy, party)]
+  waits = if route.is_empty() {
+    [stranded_wait(network, party)]
   } else {
-    List.filled_by(legs.size, step => {
-      wait_between(
-        timetable,
-        planned,
-        policy,
-        party,
-        landing_before(party, legs, step),
-        legs[step].departure,
-      )
+    List.filled_by(route.size, step => {
+      landing = network.end_of(party, route[..step])
+      wait_between(network, party, landing, legs[step].departure, keeps_booking: booking.stands())
     })
   }
 
@@ -140,7 +133,7 @@ pub fn propose(
     infants: party.travelers.count(traveler => traveler.on_lap),
     legs,
     waits,
-    bag_transfers: bag_transfers(timetable, network.start_for(party, route), party, legs),
+    bag_transfers: bag_transfers(network, party, route),
     reason: why.reason,
     passed_over: why.passed_over,
     missed: booking.missed,
@@ -148,62 +141,41 @@ pub fn propose(
   }
 }
 
-fn landing_before(party: Party, legs: [Leg], step: Size) -> read Stop {
-  if step == 0 { party.arrival } else { legs[step - 1].arrival }
-}
-
 fn wait_between(
-  timetable: Timetable,
-  planned: Moment,
-  policy: Policy,
+  network: Network,
   party: Party,
   landing: Stop,
   departure: Stop,
+  keeps_booking: Bool,
 ) -> Wait {
-  spec times = timetable.connection_times
-  proved require has_time_for(times, landing, departure)
-  claim is_back_in_time(times, policy, party, result, landing, departure)
-  claim is_sheltered_between(times, planned, policy, party, result, landing, departure)
+  spec times = network.timetable.connection_times
+  spec now = if keeps_booking { landing.time } else { network.timetable.now }
+  proved require is_time_listed(times, landing, departure)
+  claim is_back_in_time(times, network.policy, party, result, landing, departure)
+  claim is_sheltered_between(times, now, network.policy, party, result, landing, departure)
   claim time_inside_during(result)
-    == time_inside_between(times, planned, policy, party, landing, departure)
+    == time_inside_between(times, now, network.policy, party, landing, departure)
 
-  care_for(
-    policy,
-    party,
-    landing,
-    departure.time,
-    timetable.free_time(planned, party, landing, departure),
-  )
+  free = network.timetable.free_time(party, landing, departure, keeps_booking)
+  care_for(network.policy, party, landing, departure.time, free)
 }
 
-fn stranded_wait(planned: Moment, policy: Policy, party: Party) -> Wait {
-  from = ready_at(party.arrival, planned)
-  until = from + policy.stranded_care_minutes * 1m
-  care_for(policy, party, party.arrival, until, FreeTime { from, until })
+fn stranded_wait(network: Network, party: Party) -> Wait {
+  from = network.timetable.ready_at(party.arrival)
+  until = from + network.policy.stranded_care_minutes * 1m
+  care_for(network.policy, party, party.arrival, until, FreeTime { from, until })
 }
 
-fn bag_transfers(
-  timetable: Timetable,
-  planned: Moment,
-  party: Party,
-  legs: [Leg],
-) -> List<BagTransfer> {
-  spec times = timetable.connection_times
-  proved require every step, leg in legs {
-    landing = if step == 0 { party.arrival } else { legs[step - 1].arrival }
-    can_connect(times, planned, party, landing, leg.departure)
-  }
-
-  claim moves_every_bag(times, planned, party, legs, result)
-  claim never panics
-
+fn bag_transfers(network: Network, party: Party, route: [Size]) -> List<BagTransfer> {
   if party.checked_bags == 0 { return [] }
 
-  List.filled_by(legs.size, step => {
-    from = landing_before(party, legs, step)
-    to = legs[step].departure
-    minutes = (to.time - ready_at(from, planned)) / 1m
+  timetable = network.timetable
+  List.filled_by(route.size, step => {
+    flight = timetable.flights[route[step]]
+    from = network.end_of(party, route[..step])
+    to = flight.departure
+    minutes = (to.time - timetable.connection_start(party, from, flight)) / 1m
     spare_minutes = minutes - timetable.connection_on_route(from, to).bag_minutes
-    BagTransfer { bags: party.checked_bags, to_flight: legs[step].flight, from, to, spare_minutes }
+    BagTransfer { bags: party.checked_bags, to_flight: flight.id, from, to, spare_minutes }
   })
 }

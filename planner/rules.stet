@@ -49,7 +49,7 @@ pub spec fn lacks_a_time(request: Request, party: Party, step: Int) -> Bool {
   booked_flight(request, party, step) is some(flight)
     and not flight.cancelled
     and booked_flight(request, party, step - 1)?.cancelled != true
-    and not has_time_for(request.connection_times, landing, flight.departure)
+    and not is_time_listed(request.connection_times, landing, flight.departure)
 }
 
 // Whether the party has no booking, or one of listed flights that leads from where it lands to its
@@ -149,7 +149,7 @@ pub spec fn is_row_for(row: ConnectionTime, landing: Stop, departure: Stop) -> B
     and row.to_terminal == departure.terminal
 }
 
-pub spec fn has_time_for(times: [ConnectionTime], landing: Stop, departure: Stop) -> Bool {
+pub spec fn is_time_listed(times: [ConnectionTime], landing: Stop, departure: Stop) -> Bool {
   any row in times { is_row_for(row, landing, departure) }
 }
 

@@ -4,7 +4,7 @@ part proofs/search
 
 import ./request { Party, Policy, Request, SeatCount, Stop }
 import ./rules { has_no_way_twice, start_of }
-import ./timetable { Timetable, ready_at }
+import ./timetable { Timetable }
 
 // The flights to take, by their positions in the timetable.
 pub type Route = List<Size>
@@ -106,15 +106,6 @@ pub spec fn Network.landing_after(self, party: Party, route: [Size]) -> Stop {
   }
 }
 
-// Returns the time that the route's connections count from.
-pub fn Network.start_for(self, party: Party, route: [Size]) -> Moment {
-  proved require every index in route { index < @timetable.flights.size }
-
-  is_as_booked =
-    route.first() is some(first) and party.booked.first() == @timetable.flights[first].id
-  if is_as_booked { party.arrival.time } else { @timetable.now }
-}
-
 // Whether the route arrives before its rival, or with it and on no more flights.
 pub spec fn Network.is_as_quick(self, party: Party, route: [Size], rival: [Size]) -> Bool {
   time = @landing_after(party, route).time
@@ -198,7 +189,7 @@ pub fn Network.nonstops(self, party: Party) -> List<Route> {
 }
 
 fn Network.leaves_after(self, landing: Stop, index: Size) -> Bool {
-  @timetable.flights[index].departure.time >= ready_at(landing, @timetable.now)
+  @timetable.flights[index].departure.time >= @timetable.ready_at(landing)
 }
 
 pub fn Network.can_take(self, party: Party, landing: Stop, index: Size, limits: Limits) -> Bool {

@@ -1,8 +1,8 @@
-// The flights and connection times of a request, and the rule for changing between flights.
+// The flights and connection times of a request, and the rules for changing between flights.
 
 import ./care { FreeTime }
 import ./request { ConnectionTime, Flight, Party, Request, Stop }
-import ./rules { can_connect, has_no_way_twice, has_time_for, is_row_for }
+import ./rules { can_connect, has_no_way_twice, is_time_listed, is_row_for }
 
 // Why a party can't take a flight.
 pub type Obstacle =
@@ -57,73 +57,100 @@ pub fn Timetable.connection_time(self, landing: Stop, departure: Stop) -> read C
   })
 }
 
-// A party that has already landed can't set off, or have its bags retagged, until it has a plan.
-pub fn ready_at(landing: Stop, planned: Moment) -> Moment { max(landing.time, planned) }
-
-// Returns what stops a party that lands at one stop from leaving at another, seats aside.
-pub fn Timetable.obstacle(self, party: Party, landing: Stop, departure: Stop) -> Obstacle? {
-  claim (result is none) == can_connect(@connection_times, @now, party, landing, departure)
-
-  @obstacle_as_of(@now, party, landing, departure)
-}
-
-// The same for a connection that was planned at some other time than now.
-pub fn Timetable.obstacle_as_of(
-  self,
-  planned: Moment,
-  party: Party,
-  landing: Stop,
-  departure: Stop,
-) -> Obstacle? {
-  claim (result is none) == can_connect(@connection_times, planned, party, landing, departure)
-
-  row = @connection_time(landing, departure) else return :no_connection_time
-  available = departure.time - ready_at(landing, planned)
-
-  if available < time_for_people(party, row) { return :too_soon_for_people }
-  if party.checked_bags > 0 and available < row.bag_minutes * 1m { return :too_soon_for_bags }
-  if row.needs_entry and not party.can_enter(landing.airport) { return :needs_entry }
-  none
-}
-
-// Returns what stops a party from taking a flight on a new route, seats aside. It has been on its
-// way to its first booked flight since it landed, so it needs no plan to make that one.
-pub fn Timetable.obstacle_to(self, party: Party, landing: Stop, flight: Flight) -> Obstacle? {
-  claim (result is none) == @connects(party, landing, flight)
-
-  is_as_booked = party.booked.first() == flight.id
-    and flight.departure.time >= @now
-    and @obstacle_as_of(landing.time, party, landing, flight.departure) is none
-  if is_as_booked { none } else { @obstacle(party, landing, flight.departure) }
-}
-
-pub spec fn Timetable.connects(self, party: Party, landing: Stop, flight: Flight) -> Bool {
-  is_on_its_way = party.booked.first() == flight.id and flight.departure.time >= @now
-  start = if is_on_its_way { landing.time } else { @now }
-  can_connect(@connection_times, start, party, landing, flight.departure)
-}
-
 pub fn Timetable.connection_on_route(self, landing: Stop, departure: Stop) -> read ConnectionTime {
-  proved require has_time_for(@connection_times, landing, departure)
+  proved require is_time_listed(@connection_times, landing, departure)
   claim never panics
 
   @connection_time(landing, departure) else panic("a route has a connection with no time")
 }
 
-// Returns when the party is free during a connection. If it's already on its way to its gate, that
-// ends before it begins.
+// When a connection starts
+
+// Returns when the party and its bags set off for a flight of a route. They've been on their way to
+// their first booked flight since they landed, unless they miss it. Any other has to wait for a
+// plan.
+pub fn Timetable.connection_start(self, party: Party, landing: Stop, flight: Flight) -> Moment {
+  is_on_its_way =
+    party.booked.first() == flight.id and @obstacle_to_booked(party, landing, flight) is none
+  if is_on_its_way { landing.time } else { @ready_at(landing) }
+}
+
+// Returns when a party can act on a new plan, which is once it has landed, and no sooner than now.
+pub fn Timetable.ready_at(self, landing: Stop) -> Moment { max(landing.time, @now) }
+
+// Returns when the party is free during a connection. Only one that keeps its booking could have
+// gone to a hotel before this plan. If it's already on its way to its gate, this ends before it
+// begins.
 pub fn Timetable.free_time(
   self,
-  planned: Moment,
   party: Party,
   landing: Stop,
   departure: Stop,
+  keeps_booking: Bool,
 ) -> FreeTime {
-  proved require has_time_for(@connection_times, landing, departure)
+  proved require is_time_listed(@connection_times, landing, departure)
   claim never panics
 
-  to_gate = time_for_people(party, @connection_on_route(landing, departure))
-  FreeTime { from: ready_at(landing, planned), until: departure.time - to_gate }
+  FreeTime {
+    from: if keeps_booking { landing.time } else { @ready_at(landing) },
+    until: departure.time - time_for_people(party, @connection_on_route(landing, departure)),
+  }
+}
+
+// Whether it can be made
+
+// Returns what stops a party from taking a flight on a new route, seats aside.
+pub fn Timetable.obstacle_to(self, party: Party, landing: Stop, flight: Flight) -> Obstacle? {
+  claim (result is none) == @connects(party, landing, flight)
+
+  @obstacle_from(@connection_start(party, landing, flight), party, landing, flight.departure)
+}
+
+pub spec fn Timetable.connects(self, party: Party, landing: Stop, flight: Flight) -> Bool {
+  is_on_its_way =
+    party.booked.first() == flight.id and not flight.cancelled and flight.departure.time >= @now
+  start = if is_on_its_way { landing.time } else { @now }
+  can_connect(@connection_times, start, party, landing, flight.departure)
+}
+
+// Returns what stops a party that heads for a flight of its booking as soon as it lands.
+pub fn Timetable.obstacle_to_booked(
+  self,
+  party: Party,
+  landing: Stop,
+  flight: Flight,
+) -> Obstacle? {
+  claim (result == :cancelled) == flight.cancelled
+  claim (result is none)
+    == (not flight.cancelled
+      and flight.departure.time >= @now
+      and can_connect(@connection_times, landing.time, party, landing, flight.departure))
+
+  if flight.cancelled { return :cancelled }
+  if @has_left(flight) { return :too_soon_for_people }
+  @obstacle_from(landing.time, party, landing, flight.departure)
+}
+
+pub fn Timetable.has_left(self, flight: Flight) -> Bool { flight.departure.time < @now }
+
+// Returns what stops a party that sets off at `start` from getting from one stop to the other.
+fn Timetable.obstacle_from(
+  self,
+  start: Moment,
+  party: Party,
+  landing: Stop,
+  departure: Stop,
+) -> Obstacle? {
+  proved require start >= landing.time
+  claim (result is none) == can_connect(@connection_times, start, party, landing, departure)
+
+  row = @connection_time(landing, departure) else return :no_connection_time
+  available = departure.time - start
+
+  if available < time_for_people(party, row) { return :too_soon_for_people }
+  if party.checked_bags > 0 and available < row.bag_minutes * 1m { return :too_soon_for_bags }
+  if row.needs_entry and not party.can_enter(landing.airport) { return :needs_entry }
+  none
 }
 
 // Returns the whole minutes that the party and its bags need beyond the time that's available.
