@@ -3,7 +3,7 @@
 part proofs/recovery, proofs/delays
 
 import json
-import ./planner/booking { BadBooking, Bookings, can_be_kept, is_timetable_of, with_held }
+import ./planner/booking { BadBooking, Bookings, can_be_kept, with_held }
 import ./planner/care { Wait, meals_for }
 import ./planner/comfort { inside_after }
 import ./planner/delay {
@@ -202,7 +202,7 @@ fn plan_with_delays(request: Request) -> List<Proposal> fails BadBooking {
   }
 
   timetable = Timetable(request)
-  delays = delays_for(request, timetable, Bookings(request, timetable))
+  delays = delays_for(request, timetable, Bookings(timetable, request.parties))
   flown = with_delays(request, delays)
   proof stays_acceptable(request, delays, flown)
   proposals = plan_after(delays, flown)
@@ -220,7 +220,7 @@ fn plan_after(delays: [Size], request: Request) -> List<Proposal> fails BadBooki
   }
 
   network = Network(request)
-  bookings = Bookings(request, network.timetable)
+  bookings = Bookings(network.timetable, request.parties)
   seating = seat(network, request.parties, bookings)
 
   proposals = List.filled_by(request.parties.size, index => {

@@ -18,7 +18,9 @@ pub data Missed { flight: Text, obstacle: Obstacle }
 pub data Booking {
   flights: Route,
   missed: Missed?,
-  // The flights on which the seats stay the party's own. That's all but a first one that it missed.
+  // The first flight, if that's the one that it missed. Its seats there become spare.
+  given_up: Size?,
+  // The other flights, on which the seats stay its own.
   held: List<Size>,
 }
 
@@ -81,54 +83,50 @@ pub BadBooking is Shown {
   }
 }
 
-pub fn Bookings.new(request: Request, timetable: Timetable) -> Bookings fails BadBooking {
-  proved require request.flights.all_distinct(flight => flight.id)
-  proved require is_timetable_of(timetable, request)
-  claim succeeds == every party in request.parties { has_good_booking(request, party) }
+pub fn Bookings.new(timetable: Timetable, parties: [Party]) -> Bookings fails BadBooking {
+  spec request = timetable.request
+  proved require parties == request.parties
+  claim succeeds == every party in parties { has_good_booking(request, party) }
   claim if succeeds { result.are_for(request) }
   claim never panics
 
+  positions = positions_by_id(timetable)
+  var by_party = List<Booking>()
+  for at, party in parties {
+    invariant by_party.size == at
+      and every index, booking in by_party { booking.is_for(request, parties[index]) }
+
+    // A bad booking would have ended the call.
+    invariant every earlier in parties[..at] { has_good_booking(request, earlier) }
+
+    booked = booked_route(timetable, positions, party)
+    refuse_missing_times(timetable, party, booked)
+    by_party.push(Booking(timetable, party, booked))
+  }
+
+  spare_seats = count_spare_seats(timetable, parties, by_party)
+  Bookings { by_party, spare_seats }
+}
+
+fn positions_by_id(timetable: Timetable) -> Map<Text, Size> {
+  claim every id: Text { result.get(id) == position_of(timetable.request, id) }
+
   var positions = Map<Text, Size>()
-  for index, flight in request.flights {
+  for index, flight in timetable.flights {
     invariant every id: Text {
-      positions.get(id) == request.flights[..index].find_where(done => done.id == id)
+      positions.get(id) == timetable.flights[..index].find_where(done => done.id == id)
     }
 
     positions[flight.id] = index
   }
 
-  var by_party = List<Booking>()
-  var spare_seats = request.flights.map(flight => SeatCount(flight.spare_seats))
-  for at, party in request.parties {
-    spec done = request.parties[..at]
-
-    // A bad booking would have ended the call.
-    invariant every earlier in done { has_good_booking(request, earlier) }
-    invariant Bookings { by_party, spare_seats }.fit(done, request.flights.size)
-    invariant every index, booking in by_party { booking.is_for(request, request.parties[index]) }
-    invariant every index, flight in request.flights {
-      spare_seats[index]
-        == flight.spare_seats + done.sum(earlier => seats_given_up(request, earlier, flight.id))
-    }
-
-    // Each party adds at most a Size, so no count can overflow.
-    invariant every spare in spare_seats { spare <= (at + 1) * (1 << 56) }
-
-    route = booked_route(request, positions, party)
-    refuse_missing_times(request, timetable, party, route)
-    booking = Booking(request, timetable, party, route)
-    gives_up_first = booking.held.size < booking.flights.size
-    if gives_up_first { spare_seats[booking.flights[0]] += party.seats() }
-
-    by_party.push(booking)
-  }
-
-  Bookings { by_party, spare_seats }
+  positions
 }
 
 // Returns the party's booked flights by their positions.
-fn booked_route(request: Request, positions: Map<Text, Size>, party: Party) -> Route
+fn booked_route(timetable: Timetable, positions: Map<Text, Size>, party: Party) -> Route
     fails BadBooking {
+  spec request = timetable.request
   proved require every id: Text { positions.get(id) == position_of(request, id) }
   claim succeeds == is_booked_through(request, party)
   claim if succeeds {
@@ -137,80 +135,122 @@ fn booked_route(request: Request, positions: Map<Text, Size>, party: Party) -> R
 
   claim never panics
 
-  var route = Route(), airport = copy party.arrival.airport
+  var route = Route()
   for step, id in party.booked {
     invariant route.size == step and is_as_booked(request, party, route)
     invariant every done, index in route { position_of(request, party.booked[done]) == index }
     invariant party.booked[..step].all_distinct(done => done)
-    invariant airport == booked_landing(request, party, step).airport
     invariant every done, index in route {
       request.flights[index].departure.airport == booked_landing(request, party, done).airport
     }
 
     index = positions.get(id) else fail BadBooking { party: party.id, flaw: :unlisted(id) }
-    flight = request.flights[index]
     if route.has(index) { fail BadBooking { party: party.id, flaw: :repeated(id) } }
-    if flight.departure.airport != airport {
-      fail BadBooking { party: party.id, flaw: :gap(id, airport) }
+
+    landing = timetable.end_of(party, route)
+    if timetable.flights[index].departure.airport != landing.airport {
+      fail BadBooking { party: party.id, flaw: :gap(id, landing.airport) }
     }
 
     route.push(index)
-    airport = flight.arrival.airport
   }
 
-  if not route.is_empty() and airport != party.destination {
-    fail BadBooking { party: party.id, flaw: :ends_at(airport) }
+  end = timetable.end_of(party, route)
+  if not route.is_empty() and end.airport != party.destination {
+    fail BadBooking { party: party.id, flaw: :ends_at(end.airport) }
   }
 
   route
 }
 
 // A booked connection with no time is likelier a slip in the request than a way that can't be
-// taken.
-fn refuse_missing_times(request: Request, timetable: Timetable, party: Party, booked: [Size])
-    fails BadBooking {
-  proved require is_timetable_of(timetable, request)
+// taken. One that's to or from a cancelled flight needs none.
+fn refuse_missing_times(timetable: Timetable, party: Party, booked: [Size]) fails BadBooking {
+  spec request = timetable.request
   proved require booked.size == party.booked.size and is_as_booked(request, party, booked)
   claim succeeds == every step in 0..booked.size { not lacks_a_time(request, party, step) }
   claim never panics
 
+  flights = timetable.flights
   for step, index in booked {
     invariant every done in 0..step { not lacks_a_time(request, party, done) }
 
-    flight = request.flights[index]
-    if flight.cancelled or (step > 0 and request.flights[booked[step - 1]].cancelled) { continue }
+    if flights[index].cancelled or (step > 0 and flights[booked[step - 1]].cancelled) { continue }
 
-    landing = if step == 0 { party.arrival } else { request.flights[booked[step - 1]].arrival }
-    if timetable.connection_time(landing, flight.departure) is none {
-      fail BadBooking { party: party.id, flaw: :no_connection_time(landing, flight.departure) }
+    landing = timetable.end_of(party, booked[..step])
+    departure = flights[index].departure
+    if timetable.connection_time(landing, departure) is none {
+      fail BadBooking { party: party.id, flaw: :no_connection_time(landing, departure) }
     }
   }
 }
 
-// Follows the booked flights as far as the first that the party can't take.
-fn Booking.new(request: Request, timetable: Timetable, party: Party, flights: [Size]) -> Booking {
-  proved require request.flights.all_distinct(flight => flight.id)
-  proved require is_timetable_of(timetable, request) and has_good_booking(request, party)
+fn Booking.new(timetable: Timetable, party: Party, take flights: Route) -> Booking {
+  spec request = timetable.request
+  proved require has_good_booking(request, party)
   proved require flights.size == party.booked.size and is_as_booked(request, party, flights)
-  claim result.is_for(request, party) and result.flights == flights
-  claim every index in result.held { index < request.flights.size }
-  claim every index, flight in request.flights {
-    gives_up(request, party, flight.id) == (result.held.size < flights.size and flights[0] == index)
+  claim result.is_for(request, party) and result.flights == old flights
+  claim never panics
+
+  missed = first_missed(timetable, party, flights)
+  if missed is some(first) and first.flight == party.booked[0] {
+    Booking { missed, given_up: flights[0], held: flights[1..], flights }
+  } else {
+    Booking { missed, given_up: none, held: flights, flights }
+  }
+}
+
+// Follows the booked flights as far as the first that the party can't take.
+pub fn first_missed(timetable: Timetable, party: Party, booked: [Size]) -> Missed? {
+  spec request = timetable.request
+  proved require has_good_booking(request, party)
+  proved require booked.size == party.booked.size and is_as_booked(request, party, booked)
+  claim is_missed_rightly(request, party, result)
+  claim never panics
+
+  for step, index in booked {
+    invariant every done in 0..step { makes_booked(request, party, done) }
+
+    landing = timetable.end_of(party, booked[..step])
+    flight = timetable.flights[index]
+    if timetable.obstacle_to_booked(party, landing, flight) is some(obstacle) {
+      prove not makes_booked(request, party, step)
+      return Missed { flight: flight.id, obstacle }
+    }
+  }
+
+  none
+}
+
+// Returns the seats that each flight has spare or given up.
+fn count_spare_seats(
+  timetable: Timetable,
+  parties: [Party],
+  by_party: [Booking],
+) -> List<SeatCount> {
+  spec request = timetable.request
+  proved require parties == request.parties and by_party.size == parties.size
+  proved require every index, booking in by_party { booking.is_for(request, parties[index]) }
+  claim result.size == request.flights.size and every index, flight in request.flights {
+    result[index] >= 0 and result[index] == seats_to_give(request, flight)
   }
 
   claim never panics
 
-  for step, index in flights {
-    invariant every done in 0..step { makes_booked(request, party, done) }
+  var spare_seats = timetable.flights.map(flight => SeatCount(flight.spare_seats))
+  for at, party in parties {
+    spec done = parties[..at]
 
-    flight = timetable.flights[index]
-    landing = if step == 0 { party.arrival } else { timetable.flights[flights[step - 1]].arrival }
-    if timetable.obstacle_to_booked(party, landing, flight) is some(obstacle) {
-      prove not makes_booked(request, party, step)
-      missed = Missed { flight: flight.id, obstacle }
-      return Booking { flights, missed, held: if step == 0 { flights[1..] } else { flights } }
+    invariant every index, flight in request.flights {
+      spare_seats[index]
+        == flight.spare_seats + done.sum(earlier => seats_given_up(request, earlier, flight.id))
     }
+
+    // Each party adds at most a Size, so no count can overflow.
+    invariant every spare in spare_seats { 0 <= spare <= (at + 1) * (1 << 56) }
+
+    if by_party[at].given_up is some(index) { spare_seats[index] += party.seats() }
   }
 
-  Booking { flights, missed: none, held: flights }
+  spare_seats
 }

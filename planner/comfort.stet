@@ -50,7 +50,7 @@ pub fn best_route(network: Network, party: Party, seats_left: [SeatCount]) -> Ro
   inside = time_inside(network, party, earliest)
   if inside == 0s { return earliest }
 
-  arrives = network.end_of(party, earliest).time
+  arrives = network.timetable.end_of(party, earliest).time
   search = Search { network, party, seats_left, arrives, to_beat: inside }
   prove every route: Route {
     search.leads_on(party.arrival, route)
@@ -76,7 +76,12 @@ fn time_inside(network: Network, party: Party, route: [Size]) -> Duration {
     invariant total.micros() + inside_after(network, party, landed, route[step..]) == whole
     invariant 0 <= total.micros() <= landed.time.micros() - party.arrival.time.micros()
 
-    total += time_inside_before(network, party, network.end_of(party, route[..step]), index)
+    total += time_inside_before(
+      network,
+      party,
+      network.timetable.end_of(party, route[..step]),
+      index,
+    )
   }
 
   total

@@ -2,7 +2,7 @@
 
 part proofs/delay
 
-import ./booking { Booking, Bookings, is_as_booked, is_timetable_of }
+import ./booking { Booking, Bookings, is_as_booked }
 import ./request { Party, Request }
 import ./rules {
   after_delay, are_asked, are_most_asked, asks_for, booked_delay, booked_flight, booked_landing,
@@ -17,7 +17,7 @@ data Need { flight: Size, minutes: Size, leaves: Moment }
 // Returns the minutes by which each flight is delayed.
 pub fn delays_for(request: Request, timetable: Timetable, bookings: Bookings) -> List<Size> {
   proved require request.flights.all_distinct(flight => flight.id)
-  proved require is_timetable_of(timetable, request) and bookings.are_for(request)
+  proved require timetable.request == request and bookings.are_for(request)
   claim are_asked(request, result) and are_most_asked(request, result)
   claim break_no_booking(request, result)
   claim never panics
@@ -50,7 +50,7 @@ pub fn delays_for(request: Request, timetable: Timetable, bookings: Bookings) ->
 // Returns the delay that a party needs to make its first booked flight, if that may wait so long.
 fn need_of(request: Request, timetable: Timetable, party: Party, booked: [Size]) -> Need? {
   proved require request.flights.all_distinct(flight => flight.id)
-  proved require is_timetable_of(timetable, request)
+  proved require timetable.request == request
   proved require booked.size == party.booked.size and is_as_booked(request, party, booked)
   claim is_need_of(request, party, result)
   claim never panics
@@ -118,7 +118,7 @@ fn is_granted(
   delays: [Size],
 ) -> Bool {
   proved require request.flights.all_distinct(flight => flight.id)
-  proved require is_timetable_of(timetable, request) and bookings.are_for(request)
+  proved require timetable.request == request and bookings.are_for(request)
   proved require needs.size == request.parties.size
     and every index, party in request.parties { is_need_of(request, party, needs[index]) }
   proved require are_all_on(bookings.by_party, need.flight, passengers) and need.is_in(request)
@@ -165,7 +165,7 @@ fn stands_after(
   delays: [Size],
 ) -> Bool {
   proved require request.flights.all_distinct(flight => flight.id)
-  proved require is_timetable_of(timetable, request) and are_allowed(request, delays)
+  proved require timetable.request == request and are_allowed(request, delays)
   proved require booked.size == party.booked.size and is_as_booked(request, party, booked)
   claim result == stands_with(request, party, delays)
   claim never panics

@@ -122,7 +122,7 @@ pub fn propose(
     [stranded_wait(network, party)]
   } else {
     List.filled_by(route.size, step => {
-      landing = network.end_of(party, route[..step])
+      landing = network.timetable.end_of(party, route[..step])
       wait_between(network, party, landing, legs[step].departure, keeps_booking: booking.stands())
     })
   }
@@ -172,7 +172,7 @@ fn bag_transfers(network: Network, party: Party, route: [Size]) -> List<BagTrans
   timetable = network.timetable
   List.filled_by(route.size, step => {
     flight = timetable.flights[route[step]]
-    from = network.end_of(party, route[..step])
+    from = timetable.end_of(party, route[..step])
     to = flight.departure
     minutes = (to.time - timetable.connection_start(party, from, flight)) / 1m
     spare_minutes = minutes - timetable.connection_on_route(from, to).bag_minutes

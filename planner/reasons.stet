@@ -80,7 +80,7 @@ pub fn explain(
   if workable is some(route) { others.push_unique(route) }
   if on_paper is some(route) { others.push_unique(route) }
   others.retain(route => is_better(network, party, route, given))
-  others.sort_by(route => network.end_of(party, route).time)
+  others.sort_by(route => network.timetable.end_of(party, route).time)
 
   lacked_room = workable is some(route) and is_better(network, party, route, given)
   Explanation {
@@ -98,7 +98,8 @@ table reason_for(has_route: Bool, lacked_room: Bool, has_flights: Bool) -> Reaso
 }
 
 fn is_better(network: Network, party: Party, route: [Size], given: [Size]) -> Bool {
-  given.is_empty() or network.end_of(party, route).time < network.end_of(party, given).time
+  given.is_empty()
+    or network.timetable.end_of(party, route).time < network.timetable.end_of(party, given).time
 }
 
 // A connection that can't be made is named before a lack of seats, since more seats wouldn't help.
@@ -125,7 +126,7 @@ fn passed_over(
   for step, index in route {
     invariant network.allows(party, route[..step], :connections)
 
-    landing = network.end_of(party, route[..step])
+    landing = timetable.end_of(party, route[..step])
     if timetable.obstacle_to(party, landing, timetable.flights[index]) is some(obstacle) {
       return PassedOver { flights, blocked_flight: flights[step], obstacle }
     }

@@ -3,7 +3,7 @@
 part proofs/search
 
 import ./request { Party, Policy, Request, SeatCount, Stop }
-import ./rules { has_no_way_twice, start_of }
+import ./rules { is_unambiguous, start_of }
 import ./timetable { Timetable }
 
 // The flights to take, by their positions in the timetable.
@@ -47,7 +47,7 @@ pub type Network {
   }
 
 pub fn Network.new(request: Request) -> Network {
-  proved require has_no_way_twice(request.connection_times)
+  proved require is_unambiguous(request)
   claim result.is_for(request)
 
   var departures = Map<Text, List<Size>>(), landing_terminals = List<Size>()
@@ -86,18 +86,13 @@ pub fn Network.new(request: Request) -> Network {
 
 pub spec fn Network.is_for(self, request: Request) -> Bool {
   @policy == request.policy
+    and @timetable.request == request
     and @timetable.now == request.now
     and @timetable.flights == request.flights
     and @timetable.connection_times == request.connection_times
 }
 
-// Returns where and when the party lands, once it has taken these flights.
-pub fn Network.end_of(self, party: Party, route: [Size]) -> read Stop {
-  last = route.last() else return party.arrival
-  @timetable.flights[last].arrival
-}
-
-// The same for claims, with an answer for any route.
+// This is `Timetable.end_of` for claims, with an answer for any route.
 pub spec fn Network.landing_after(self, party: Party, route: [Size]) -> Stop {
   if route.size > 0 and route[route.size - 1] < @timetable.flights.size {
     @timetable.flights[route[route.size - 1]].arrival
@@ -307,7 +302,7 @@ fn Network.extend(
   claim progress.improves_on(old progress, self, party)
   claim progress.has_tried(self, party, @landing_after(party, route), flights_left, limits)
 
-  landing = @end_of(party, route)
+  landing = @timetable.end_of(party, route)
   onward = @departures.get(landing.airport) else return
   for at, index in onward {
     invariant progress.is_valid(self, party, flights_left, limits)

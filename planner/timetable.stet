@@ -2,7 +2,7 @@
 
 import ./care { FreeTime }
 import ./request { ConnectionTime, Flight, Party, Request, Stop }
-import ./rules { can_connect, has_no_way_twice, is_time_listed, is_row_for }
+import ./rules { can_connect, has_no_way_twice, is_row_for, is_time_listed, is_unambiguous }
 
 // Why a party can't take a flight.
 pub type Obstacle =
@@ -19,7 +19,14 @@ pub type Timetable {
   pub readonly flights: List<Flight>,
   pub readonly connection_times: List<ConnectionTime>,
   times_by_airport: Map<Text, List<ConnectionTime>>,
+  // The request that lists all this. The rules are stated in its terms, and only claims can read
+  // it.
+  pub readonly request: ProofOnly<Request>,
 }
+  claim @now == @request.now
+    and @flights == @request.flights
+    and @connection_times == @request.connection_times
+  claim @flights.all_distinct(flight => flight.id)
   claim every airport, rows in @times_by_airport {
     every row in rows { row.airport == airport and @connection_times.has(row) }
   }
@@ -29,14 +36,22 @@ pub type Timetable {
   claim has_no_way_twice(@connection_times)
 
 pub fn Timetable.new(request: Request) -> Timetable {
-  proved require has_no_way_twice(request.connection_times)
+  proved require is_unambiguous(request)
+  claim result.request == request
 
   Timetable {
     now: request.now,
     flights: request.flights,
     connection_times: request.connection_times,
     times_by_airport: request.connection_times.group_by(row => copy row.airport),
+    request: proof_only(request),
   }
+}
+
+// Returns where and when the party lands, once it has taken these flights.
+pub fn Timetable.end_of(self, party: Party, route: [Size]) -> read Stop {
+  last = route.last() else return party.arrival
+  @flights[last].arrival
 }
 
 // Returns the connection time between two terminals of one airport, if the caller gave one.

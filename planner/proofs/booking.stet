@@ -18,8 +18,11 @@ pub spec fn Booking.is_for(self, request: Request, party: Party) -> Bool {
     and has_good_booking(request, party)
     and is_missed_rightly(request, party, @missed)
     and @stands() == booking_stands(request, party)
+    and (every index in @held { index < request.flights.size })
+    and (@given_up is not some(first) or first < request.flights.size)
     and every index, flight in request.flights {
       @held.has(index) == holds(request, party, flight.id)
+        and (@given_up == index) == gives_up(request, party, flight.id)
     }
 }
 
@@ -29,12 +32,6 @@ pub spec fn Bookings.are_for(self, request: Request) -> Bool {
     and every index, flight in request.flights {
       @spare_seats[index] == seats_to_give(request, flight)
     }
-}
-
-pub spec fn is_timetable_of(timetable: Timetable, request: Request) -> Bool {
-  timetable.now == request.now
-    and timetable.flights == request.flights
-    and timetable.connection_times == request.connection_times
 }
 
 // A booking that stands is a route that the party can take, counting from when it lands.
