@@ -7,8 +7,8 @@ import ./planner/booking { BadBooking, Bookings, can_be_kept, with_held }
 import ./planner/care { Wait, meals_for }
 import ./planner/comfort { inside_after }
 import ./planner/delay {
-  are_allowed, asks_what_it_needs, delays_for, get_what_suits, is_delayed, is_saved, needs_just,
-  same_ids, stands_when_flown, suit_everyone, with_delays,
+  all_stand_when_flown, are_allowed, asks_what_it_needs, delays_for, get_what_suits, is_delayed,
+  is_saved, needs_just, same_ids, stands_when_flown, suit_everyone, with_delays,
 }
 import ./planner/proposal { Proposal, propose }
 import ./planner/reasons { Explanation, PassedOver, explain, is_blamed_rightly, is_true_reason }
@@ -25,7 +25,6 @@ import ./planner/rules {
 }
 import ./planner/search { Network }
 import ./planner/seating { Seating, seat }
-import ./planner/timetable { Timetable }
 
 // Returns a proposal for each party, in the order that they were given.
 pub fn plan(request: Request) -> List<Proposal> fails Duplicate | BadBooking {
@@ -190,28 +189,30 @@ pub fn plan(request: Request) -> List<Proposal> fails Duplicate | BadBooking {
   }
 
   request.refuse_duplicates()
-  plan_with_delays(request)
+  settle_delays_and_plan(request)
 }
 
-// Settles the delays and plans around them.
-fn plan_with_delays(request: Request) -> List<Proposal> fails BadBooking {
+// Each of these two steps builds a timetable and bookings of its own. The delays go by which
+// bookings stand at the listed times. The plan goes by which stand at the new times, and so by
+// other missed flights and other seats that are given up.
+fn settle_delays_and_plan(request: Request) -> List<Proposal> fails BadBooking {
   proved require is_unambiguous(request)
   claim succeeds == every party in request.parties { has_good_booking(request, party) }
   claim if succeeds {
     has_right_delays(request, result) and is_right_plan(as_flown(request, result), result)
   }
 
-  timetable = Timetable(request)
-  delays = delays_for(request, timetable, Bookings(timetable, request.parties))
+  delays = delays_for(request)
   flown = with_delays(request, delays)
   proof stays_acceptable(request, delays, flown)
-  proposals = plan_after(delays, flown)
+  proposals = plan_at_new_times(flown, delays)
   proof delays_are_right(request, delays, flown, proposals)
   proposals
 }
 
-// Plans a request that lists each flight at the times that it has after these delays.
-fn plan_after(delays: [Size], request: Request) -> List<Proposal> fails BadBooking {
+// Plans a request that lists each flight at the times that it has after its delay. `delays` are
+// just for the legs to show.
+fn plan_at_new_times(request: Request, delays: [Size]) -> List<Proposal> fails BadBooking {
   proved require is_unambiguous(request) and delays.size == request.flights.size
   claim succeeds == every party in request.parties { has_good_booking(request, party) }
   claim if succeeds {

@@ -48,6 +48,16 @@ pub fn Timetable.new(request: Request) -> Timetable {
   }
 }
 
+// Lists the flight at this position anew, as at other times.
+pub fn Timetable.relist(edit self, index: Size, take flight: Flight) {
+  proved require index < @flights.size and flight.id == @flights[index].id
+  claim @flights == (old @flights).with_item_at(index, old flight)
+  claim @request == Request { ..old @request, flights: @flights }
+
+  @flights[index] = flight
+  @request = proof_only(Request { ..@request, flights: @flights })
+}
+
 // Returns where and when the party lands, once it has taken these flights.
 pub fn Timetable.end_of(self, party: Party, route: [Size]) -> read Stop {
   last = route.last() else return party.arrival

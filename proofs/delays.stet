@@ -77,15 +77,6 @@ proof fn delays_are_right(request: Request, delays: [Size], flown: Request, prop
   legs_show_all(request, delays, flown, proposals)
 }
 
-proof fn all_stand_when_flown(request: Request, delays: [Size], flown: Request) {
-  require is_delayed(request, delays, flown)
-  claim every party in request.parties {
-    booking_stands(flown, party) == stands_with(request, party, delays)
-  } by {
-    stands_when_flown(request, delays, flown, party)
-  }
-}
-
 // Whether `again` lists each flight as `request` does, with its delay still `to_agree`, or else at
 // its new times.
 spec fn is_relisted(request: Request, delays: [Size], again: Request, to_agree: [Size]) -> Bool {

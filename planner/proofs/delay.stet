@@ -149,6 +149,86 @@ proof fn is_unaffected(request: Request, party: Party, booked: [Size], delays: [
   claim not needs_just(request, party, at, delays[at])
 }
 
+// Whether each booking is a good one of the request's flights, whatever their times.
+spec fn can_be_followed(request: Request, bookings: Bookings) -> Bool {
+  bookings.by_party.size == request.parties.size and every index, party in request.parties {
+    booked = bookings.by_party[index].flights
+    has_good_booking(request, party)
+      and booked.size == party.booked.size
+      and is_as_booked(request, party, booked)
+  }
+}
+
+spec fn misses_nothing(flown: Request, index: Int) -> Bool {
+  flown.parties.get(index) is some(party)
+    and (party.booked.size == 0 or booking_stands(flown, party))
+}
+
+spec fn all_still_stand(flown: Request, bookings: Bookings, passengers: [Size]) -> Bool {
+  every index in passengers {
+    if bookings.by_party.get(index) is some(booking) and booking.stands() {
+      misses_nothing(flown, index)
+    }
+  }
+}
+
+spec fn one_asks(flown: Request, needs: [Need?], passengers: [Size], need: Need) -> Bool {
+  any index in passengers {
+    index < needs.size and needs[index] == need and misses_nothing(flown, index)
+  }
+}
+
+// To judge a need, it's enough to follow the bookings on its flight, at the times in `flown`.
+proof fn passengers_decide(
+  request: Request,
+  delays: [Size],
+  flown: Request,
+  bookings: Bookings,
+  needs: [Need?],
+  passengers: [Size],
+  need: Need,
+) {
+  require request.flights.all_distinct(flight => flight.id) and bookings.are_for(request)
+  require needs.size == request.parties.size
+    and every index, party in request.parties { is_need_of(request, party, needs[index]) }
+  require are_all_on(bookings.by_party, need.flight, passengers) and need.is_in(request)
+  require are_allowed(request, delays) and delays[need.flight] == 0
+  require break_no_booking(request, delays)
+
+  spec granted = delays.with_item_at(need.flight, need.minutes)
+
+  require is_delayed(request, granted, flown)
+
+  claim can_be_followed(flown, bookings)
+  claim can_be_granted(request, granted, need.flight)
+    == (all_still_stand(flown, bookings, passengers) and one_asks(flown, needs, passengers, need))
+
+  same_ids(request, flown)
+  all_stand_when_flown(request, granted, flown)
+  prove granted.with_item_at(need.flight, 0) == delays
+  prove every index, party in request.parties {
+    booking = bookings.by_party[index]
+    booking.stands() == booking_stands(request, party)
+      and has_good_booking(request, party)
+      and booking.flights.size == party.booked.size
+      and is_as_booked(request, party, booking.flights)
+  }
+
+  prove every index, party in request.parties {
+    if not passengers.has(index) {
+      not needs_just(request, party, need.flight, need.minutes)
+        and if booking_stands(request, party) { stands_with(request, party, granted) }
+    }
+  } by {
+    is_unaffected(request, party, bookings.by_party[index].flights, granted, need.flight)
+  }
+
+  prove every index, party in request.parties {
+    is_saved(request, granted, party, need.flight)
+      == (needs[index] == need and misses_nothing(flown, index))
+  }
+}
+
 proof fn leave_in_order(request: Request, delays: [Size], party: Party) {
   require are_allowed(request, delays) and stands_with(request, party, delays)
   claim every step in 0..party.booked.size {
@@ -360,5 +440,15 @@ pub proof fn stands_when_flown(request: Request, delays: [Size], flown: Request,
       booked_landing(request, party, step),
       booked_delay(request, party, delays, step - 1),
     )
+  }
+}
+
+pub proof fn all_stand_when_flown(request: Request, delays: [Size], flown: Request) {
+  require is_delayed(request, delays, flown)
+  claim every party in request.parties {
+    booking_stands(flown, party) == stands_with(request, party, delays)
+      and has_good_booking(flown, party) == has_good_booking(request, party)
+  } by {
+    stands_when_flown(request, delays, flown, party)
   }
 }
