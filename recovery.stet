@@ -3,7 +3,7 @@
 part proofs/recovery, proofs/delays
 
 import json
-import ./planner/booking { BadBooking, Bookings, can_be_kept, with_held }
+import ./planner/booking { BadBooking, can_be_kept }
 import ./planner/care { Wait, meals_for }
 import ./planner/comfort { inside_after }
 import ./planner/delay {
@@ -25,6 +25,7 @@ import ./planner/rules {
 }
 import ./planner/search { Network }
 import ./planner/seating { Seating, seat }
+import ./planner/situation { Situation }
 
 // Returns a proposal for each party, in the order that they were given.
 pub fn plan(request: Request) -> List<Proposal> fails Duplicate | BadBooking {
@@ -220,25 +221,24 @@ fn plan_at_new_times(request: Request, delays: [Size]) -> List<Proposal> fails B
       and every proposal in result { shows_delays(request, delays, proposal) }
   }
 
-  network = Network(request)
-  bookings = Bookings(network.timetable, request.parties)
-  seating = seat(network, request.parties, bookings)
+  situation = Situation(request)
+  seating = seat(situation)
 
   proposals = List.filled_by(request.parties.size, index => {
-    proposal_for(request, network, delays, bookings, seating, index)
+    proposal_for(request, delays, situation, seating, index)
   })
 
-  proof same_seats(request, network, bookings, seating, proposals)
+  proof same_seats(request, situation, seating, proposals)
   prove every index, party in request.parties {
     if not booking_stands(request, party) { is_treated_fairly(request, proposals, index) }
   } by {
-    fair_seating_is_fair_plan(request, network, bookings, seating, proposals, index)
+    fair_seating_is_fair_plan(request, situation, seating, proposals, index)
   }
 
   prove every party in 0..request.parties.size {
     blames_only_full_flights(request, proposals, party)
   } by {
-    blame_stays_right(request, network, bookings, seating, proposals, party)
+    blame_stays_right(request, situation, seating, proposals, party)
   }
 
   proposals
@@ -246,55 +246,51 @@ fn plan_at_new_times(request: Request, delays: [Size]) -> List<Proposal> fails B
 
 fn proposal_for(
   request: Request,
-  network: Network,
   delays: [Size],
-  bookings: Bookings,
+  situation: Situation,
   seating: Seating,
   index: Int,
 ) -> Proposal {
-  proved require 0 <= index < request.parties.size
-    and is_seated(request, network, bookings, seating)
+  proved require 0 <= index < request.parties.size and is_seated(request, situation, seating)
   proved require delays.size == request.flights.size
   claim is_right_for(request, request.parties[index], result)
   claim shows_delays(request, delays, result)
-  claim follows_seating(request, network, bookings, seating, index, result)
+  claim follows_seating(request, situation, seating, index, result)
   claim never panics except [meals_for]
 
   party = request.parties[index]
-  booking = bookings.by_party[index]
+  booking = situation.bookings.by_party[index]
   proof can_be_kept(request, party, booking)
   if booking.stands() {
     why = Explanation { reason: :keeps_booking, passed_over: [] }
-    return propose(network, delays, party, booking, booking.flights, why)
+    return propose(situation.network, delays, party, booking, booking.flights, why)
   }
 
   route = seating.routes[index]
-  proof same_connections(request, network, party, route)
-  why = explain_seating(network, request.parties, bookings, seating, index)
-  proposal = propose(network, delays, party, booking, route, why)
-  proof waits_add_up(network, party, party.arrival, route, proposal.waits)
-  proof reason_stays_true(request, network, party, route, proposal)
+  proof same_connections(request, situation.network, party, route)
+  why = explain_seating(situation, seating, index)
+  proposal = propose(situation.network, delays, party, booking, route, why)
+  proof waits_add_up(situation.network, party, party.arrival, route, proposal.waits)
+  proof reason_stays_true(request, situation.network, party, route, proposal)
   proposal
 }
 
 // Explains a party's route by the seats that it had a right to, whoever has them now.
-fn explain_seating(
-  network: Network,
-  parties: [Party],
-  bookings: Bookings,
-  seating: Seating,
-  party: Int,
-) -> Explanation {
-  proved require seating.is_sound(network, parties, bookings)
-    and seating.is_fair_to(network, parties, bookings, party)
-  proved require 0 <= party < parties.size
-  claim is_true_reason(network, parties[party], seating.routes[party], result.reason)
-  claim blames_rightly(network, parties, bookings, seating, party, result.passed_over)
+fn explain_seating(situation: Situation, seating: Seating, party: Int) -> Explanation {
+  proved require seating.is_sound(situation) and seating.is_fair_to(situation, party)
+  proved require situation.has_party(party)
+  claim is_true_reason(
+    situation.network,
+    situation.parties[party],
+    seating.routes[party],
+    result.reason,
+  )
+  claim blames_rightly(situation, seating, party, result.passed_over)
   claim never panics
 
-  spare = seating.seats_open_to(network, parties, bookings, party)
-  seats_open = with_held(spare, parties[party], bookings.by_party[party].held)
-  explain(network, parties[party], seating.routes[party], seats_open)
+  spare = seating.seats_open_to(situation, party)
+  seats_open = situation.with_held(party, spare)
+  explain(situation.network, situation.parties[party], seating.routes[party], seats_open)
 }
 
 // What's wrong with a request, in words for the caller.

@@ -42,23 +42,6 @@ pub spec fn Bookings.fit(self, parties: [Party], flights: Int) -> Bool {
     }
 }
 
-pub spec fn Bookings.holds(self, party: Int, flight: Int) -> Bool {
-  @by_party.get(party) is some(booking) and any index in booking.held { index == flight }
-}
-
-// Returns the seats on each flight as one party sees them, with room for it wherever it holds its
-// own.
-pub fn with_held(seats: [SeatCount], party: Party, held: [Size]) -> List<SeatCount> {
-  proved require every index in held { index < seats.size }
-  claim result.size == seats.size and every index, open in result {
-    open == if held.has(index) { party.seats() } else { seats[index] }
-  }
-
-  var seen = copy seats
-  for index in held { seen[index] = party.seats() }
-  seen
-}
-
 // A booking that can't be followed, so that a plan around it would be a guess.
 pub data BadBooking { party: Text, flaw: Flaw }
 

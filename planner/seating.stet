@@ -2,11 +2,11 @@
 
 part proofs/seating
 
-import ./booking { Bookings, with_held }
 import ./choice { Choice, fits }
 import ./comfort { is_as_good }
 import ./request { Party, SeatCount }
 import ./search { Network, Route }
+import ./situation { Situation }
 
 pub data Seating {
   // The new route for each party, which is empty if the party is stranded or keeps its booking.
@@ -16,33 +16,29 @@ pub data Seating {
 }
 
 // The spare seats that one party takes on one flight.
-pub spec fn Seating.seats_taken(
-  self,
-  parties: [Party],
-  bookings: Bookings,
-  party: Int,
-  flight: Int,
-) -> Int {
-  is_aboard = 0 <= party < min(parties.size, @routes.size)
+pub spec fn Seating.seats_taken(self, situation: Situation, party: Int, flight: Int) -> Int {
+  is_aboard = 0 <= party < min(situation.parties.size, @routes.size)
     and any index in @routes[party] { index == flight }
-  if is_aboard and not bookings.holds(party, flight) { parties[party].seats() } else { 0 }
+  if is_aboard and not situation.holds(party, flight) {
+    situation.parties[party].seats()
+  } else {
+    0
+  }
 }
 
-pub spec fn Seating.people_on(self, parties: [Party], bookings: Bookings, flight: Int) -> Int {
-  range_list(0, parties.size).sum(party => @seats_taken(parties, bookings, party, flight))
+pub spec fn Seating.people_on(self, situation: Situation, flight: Int) -> Int {
+  range_list(0, situation.parties.size).sum(party => @seats_taken(situation, party, flight))
 }
 
 // Whether every route is workable, no flight is overfull, and the seats left are the free ones.
-pub spec fn Seating.is_sound(self, network: Network, parties: [Party], bookings: Bookings) -> Bool {
-  flights = network.timetable.flights
-  @routes.size == parties.size
-    and @seats_left.size == flights.size
-    and bookings.fit(parties, flights.size)
+pub spec fn Seating.is_sound(self, situation: Situation) -> Bool {
+  @routes.size == situation.parties.size
+    and situation.has_counts(@seats_left)
     and (every index, route in @routes {
-      route.size == 0 or network.is_workable(parties[index], route)
+      route.size == 0 or situation.network.is_workable(situation.parties[index], route)
     })
-    and every index, spare in bookings.spare_seats {
-      @seats_left[index] >= 0 and @people_on(parties, bookings, index) + @seats_left[index] == spare
+    and every index, spare in situation.bookings.spare_seats {
+      @seats_left[index] >= 0 and @people_on(situation, index) + @seats_left[index] == spare
     }
 }
 
@@ -55,86 +51,73 @@ pub spec fn is_ahead(parties: [Party], other: Int, party: Int) -> Bool {
 
 // The people in spare seats on a flight who belong to other parties, and whose priority is no
 // lower.
-pub spec fn Seating.people_ahead(
-  self,
-  parties: [Party],
-  bookings: Bookings,
-  party: Int,
-  flight: Int,
-) -> Int {
-  range_list(0, parties.size).sum(other => {
-    if is_ahead(parties, other, party) { @seats_taken(parties, bookings, other, flight) } else { 0 }
+pub spec fn Seating.people_ahead(self, situation: Situation, party: Int, flight: Int) -> Int {
+  range_list(0, situation.parties.size).sum(other => {
+    if is_ahead(situation.parties, other, party) {
+      @seats_taken(situation, other, flight)
+    } else {
+      0
+    }
   })
 }
 
 pub spec fn Seating.are_open_to(
   self,
-  parties: [Party],
-  bookings: Bookings,
+  situation: Situation,
   party: Int,
   seats: [SeatCount],
 ) -> Bool {
-  seats.size == bookings.spare_seats.size and every index, spare in bookings.spare_seats {
-    seats[index] == spare - @people_ahead(parties, bookings, party, index)
+  situation.has_counts(seats) and every index, spare in situation.bookings.spare_seats {
+    seats[index] == spare - @people_ahead(situation, party, index)
   }
 }
 
 // Whether the party fits on the flight, in seats that are its own, empty or went to a lower
 // priority.
-pub spec fn Seating.has_room_for(
-  self,
-  parties: [Party],
-  bookings: Bookings,
-  party: Int,
-  flight: Int,
-) -> Bool {
-  bookings.holds(party, flight)
-    or (0 <= party < parties.size
-      and bookings.spare_seats.get(flight) is some(spare)
-      and @people_ahead(parties, bookings, party, flight) + parties[party].seats() <= spare)
+pub spec fn Seating.has_room_for(self, situation: Situation, party: Int, flight: Int) -> Bool {
+  situation.holds(party, flight)
+    or (situation.has_party(party)
+      and situation.bookings.spare_seats.get(flight) is some(spare)
+      and @people_ahead(situation, party, flight) + situation.parties[party].seats() <= spare)
 }
 
 // Whether the party's route is as good as any that has such room for it.
-pub spec fn Seating.is_fair_to(
-  self,
-  network: Network,
-  parties: [Party],
-  bookings: Bookings,
-  party: Int,
-) -> Bool {
+pub spec fn Seating.is_fair_to(self, situation: Situation, party: Int) -> Bool {
   opaque
-  0 <= party < min(parties.size, @routes.size) and every rival: Route {
-    is_open = network.is_workable(parties[party], rival)
-      and every index in rival { @has_room_for(parties, bookings, party, index) }
+  0 <= party < min(situation.parties.size, @routes.size) and every rival: Route {
+    is_open = situation.network.is_workable(situation.parties[party], rival)
+      and every index in rival { @has_room_for(situation, party, index) }
 
     if is_open {
-      @routes[party].size > 0 and is_as_good(network, parties[party], @routes[party], rival)
+      @routes[party].size > 0
+        and is_as_good(situation.network, situation.parties[party], @routes[party], rival)
     }
   }
 }
 
 // Each priority is settled before the next, so nobody is delayed for a party with a lower one.
-pub fn seat(network: Network, parties: [Party], bookings: Bookings) -> Seating {
-  proved require bookings.fit(parties, network.timetable.flights.size)
-  claim result.is_sound(network, parties, bookings)
-  claim every party, booking in bookings.by_party {
+pub fn seat(situation: Situation) -> Seating {
+  claim result.is_sound(situation)
+  claim every party, booking in situation.bookings.by_party {
     if booking.stands() {
       result.routes[party].size == 0
     } else {
-      result.is_fair_to(network, parties, bookings, party)
+      result.is_fair_to(situation, party)
     }
   }
 
   claim never panics except [Seating.people_seated]
 
+  parties = situation.parties
+
   // Large parties go before small ones, which can fill the gaps that they leave.
   var order = List.filled_by(parties.size, index => index)
-  order.retain(index => not bookings.by_party[index].stands())
+  order.retain(index => not situation.bookings.by_party[index].stands())
   order.sort_with((a, b) => rank(parties[a]) > rank(parties[b]))
 
   var seating = Seating {
     routes: List<Route>.filled(parties.size, []),
-    seats_left: bookings.spare_seats,
+    seats_left: situation.bookings.spare_seats,
   }
 
   var choices = parties.map(_ => Choice.unmade())
@@ -144,17 +127,16 @@ pub fn seat(network: Network, parties: [Party], bookings: Bookings) -> Seating {
   groups = order.chunks_by(index => parties.get(index)?.priority)
   proof grouped_by_priority(parties, order)
   for at, equals in groups {
-    invariant seating.is_sound(network, parties, bookings)
-      and are_for(choices, network, parties, bookings)
+    invariant seating.is_sound(situation) and are_for(choices, situation)
     invariant every done in groups[..at] {
-      every party in done { seating.is_fair_to(network, parties, bookings, party) }
+      every party in done { seating.is_fair_to(situation, party) }
     }
 
     invariant every party, route in seating.routes {
       route.size == 0 or any done in groups[..at] { done.has(party) }
     }
 
-    seating = seat_equals(network, parties, bookings, edit choices, seating, equals, tries)
+    seating = seat_equals(situation, edit choices, seating, equals, tries)
   }
 
   seating
@@ -183,41 +165,36 @@ fn most_tries(parties: [Party], choosing: Size) -> Size {
 // when it had other choices itself. So each stranded party gets a try at choosing first, and that
 // order is kept if it seats more people, not counting infants. It stops after `tries` of them.
 fn seat_equals(
-  network: Network,
-  parties: [Party],
-  bookings: Bookings,
+  situation: Situation,
   edit choices: [Choice],
   before: Seating,
   equals: [Int],
   tries: Size,
 ) -> Seating {
-  proved require before.is_sound(network, parties, bookings)
-    and before.is_ready_for(parties, equals)
-  proved require are_for(choices, network, parties, bookings)
-  claim are_for(choices, network, parties, bookings)
-  claim result.is_sound(network, parties, bookings)
-    and result.has_seated(before, network, parties, bookings, equals)
+  proved require before.is_sound(situation) and before.is_ready_for(situation.parties, equals)
+  proved require are_for(choices, situation)
+  claim are_for(choices, situation)
+  claim result.is_sound(situation) and result.has_seated(before, situation, equals)
 
   var order = copy equals, untried = copy equals, tries_left = tries
-  var best = seat_in_order(network, parties, bookings, edit choices, before, order)
+  var best = seat_in_order(situation, edit choices, before, order)
   while tries_left > 0 and untried.find_where(party => best.routes[party].is_empty()) is some(at) {
     decreases untried.size
     invariant every party in untried { equals.has(party) }
-    invariant are_for(choices, network, parties, bookings)
+    invariant are_for(choices, situation)
     invariant order.all_distinct(turn => turn)
-    invariant every party in 0..parties.size { order.has(party) == equals.has(party) }
-    invariant every turn in order { 0 <= turn < parties.size }
+    invariant every party in 0..situation.parties.size { order.has(party) == equals.has(party) }
+    invariant every turn in order { situation.has_party(turn) }
 
     // Those that have seats go to the back, since this try or a later one may strand them.
     hopeful = untried[at]
     untried = untried[at + 1..] + untried[..at]
-    held = bookings.by_party[hopeful].held
-    if before.route_for(network, parties[hopeful], held) is none { continue }
+    if not before.has_route_for(situation, hopeful) { continue }
 
     tries_left -= 1
     new_order = [hopeful] + order.filter(other => other != hopeful)
-    attempt = seat_in_order(network, parties, bookings, edit choices, before, new_order)
-    if attempt.people_seated(parties) > best.people_seated(parties) {
+    attempt = seat_in_order(situation, edit choices, before, new_order)
+    if attempt.people_seated(situation.parties) > best.people_seated(situation.parties) {
       best = attempt
       order = new_order
     }
@@ -228,86 +205,66 @@ fn seat_equals(
 
 // Gives each party in turn the best route that still has room for all of it.
 fn seat_in_order(
-  network: Network,
-  parties: [Party],
-  bookings: Bookings,
+  situation: Situation,
   edit choices: [Choice],
   before: Seating,
   order: [Int],
 ) -> Seating {
-  proved require before.is_sound(network, parties, bookings) and before.is_ready_for(parties, order)
-  proved require are_for(choices, network, parties, bookings)
-  claim are_for(choices, network, parties, bookings)
-  claim result.is_sound(network, parties, bookings)
-    and result.has_seated(before, network, parties, bookings, order)
+  proved require before.is_sound(situation) and before.is_ready_for(situation.parties, order)
+  proved require are_for(choices, situation)
+  claim are_for(choices, situation)
+  claim result.is_sound(situation) and result.has_seated(before, situation, order)
 
   var seating = copy before
   for at, turn in order {
-    invariant seating.has_seated(before, network, parties, bookings, order[..at])
+    invariant seating.has_seated(before, situation, order[..at])
 
-    seating.take_turn(network, parties, bookings, edit choices[turn], turn)
+    seating.take_turn(situation, edit choices[turn], turn)
   }
 
   seating
 }
 
-fn Seating.take_turn(
-  edit self,
-  network: Network,
-  parties: [Party],
-  bookings: Bookings,
-  edit choice: Choice,
-  party: Int,
-) {
-  proved require @is_sound(network, parties, bookings) and @is_ready_for(parties, [party])
-  proved require choice.is_for(
-    network,
-    parties[party],
-    bookings.by_party[party].held,
-    bookings.spare_seats,
-  )
-  claim choice.is_for(network, parties[party], bookings.by_party[party].held, bookings.spare_seats)
-  claim @is_sound(network, parties, bookings)
-    and @has_seated(old self, network, parties, bookings, [party])
+fn Seating.take_turn(edit self, situation: Situation, edit choice: Choice, party: Int) {
+  proved require @is_sound(situation) and @is_ready_for(situation.parties, [party])
+  proved require choice.is_for(situation, party)
+  claim choice.is_for(situation, party)
+  claim @is_sound(situation) and @has_seated(old self, situation, [party])
 
-  proof all_are_ahead(self, parties, bookings, party)
-  held = bookings.by_party[party].held
-  if choice.route_for(network, parties[party], held, bookings.spare_seats, @seats_left)
-      is some(route) {
-    proof no_flight_twice(network, parties[party], route)
-    @board(parties, bookings, party, route)
-    proof stays_fair(old self, self, network, parties, bookings, party)
+  proof all_are_ahead(self, situation, party)
+  if choice.route_for(situation, party, @seats_left) is some(route) {
+    proof no_flight_twice(situation.network, situation.parties[party], route)
+    @board(situation, party, route)
+    proof stays_fair(old self, self, situation, party)
   }
 
-  prove @is_fair_to(network, parties, bookings, party) by {
+  prove @is_fair_to(situation, party) by {
     prove every rival: Route {
-      if every index in rival { @has_room_for(parties, bookings, party, index) } {
-        fits(parties[party], held, old @seats_left, rival)
+      if every index in rival { @has_room_for(situation, party, index) } {
+        fits(situation, party, old @seats_left, rival)
       }
     }
   }
 }
 
-fn Seating.board(edit self, parties: [Party], bookings: Bookings, party: Int, take route: Route) {
-  proved require @routes.size == parties.size and 0 <= party < parties.size
-  proved require bookings.by_party.size == parties.size
+fn Seating.board(edit self, situation: Situation, party: Int, take route: Route) {
+  proved require @routes.size == situation.parties.size and situation.has_party(party)
   proved require every index in route { index < @seats_left.size }
   proved require @routes[party].size == 0 and route.all_distinct(index => index)
-  claim @routes.size == parties.size and @seats_left.size == (old @seats_left).size
+  claim @routes.size == situation.parties.size and @seats_left.size == (old @seats_left).size
   claim every index, now in @routes {
     now == if index == party { old route } else { (old @routes)[index] }
   }
 
   claim every flight, left in @seats_left {
-    taken = @seats_taken(parties, bookings, party, flight)
+    taken = @seats_taken(situation, party, flight)
 
     left == (old @seats_left)[flight] - taken
-      and @people_on(parties, bookings, flight)
-        == (old self).people_on(parties, bookings, flight) + taken
+      and @people_on(situation, flight) == (old self).people_on(situation, flight) + taken
   }
 
-  size = parties[party].seats()
-  held = bookings.by_party[party].held
+  size = situation.parties[party].seats()
+  held = situation.held_by(party)
   for step, index in route {
     invariant every flight, left in @seats_left {
       left
@@ -320,43 +277,37 @@ fn Seating.board(edit self, parties: [Party], bookings: Bookings, party: Int, ta
 
   @routes[party] = route
   prove every flight in 0..@seats_left.size {
-    @people_on(parties, bookings, flight) - @seats_taken(parties, bookings, party, flight)
-      == (old self).people_on(parties, bookings, flight)
-        - (old self).seats_taken(parties, bookings, party, flight)
+    @people_on(situation, flight) - @seats_taken(situation, party, flight)
+      == (old self).people_on(situation, flight) - (old self).seats_taken(situation, party, flight)
   } by {
     sum_differs_at(
-      range_list(0, parties.size),
+      range_list(0, situation.parties.size),
       party,
-      other => @seats_taken(parties, bookings, other, flight),
-      other => (old self).seats_taken(parties, bookings, other, flight),
+      other => @seats_taken(situation, other, flight),
+      other => (old self).seats_taken(situation, other, flight),
     )
   }
 }
 
 // Returns the spare seats on each flight that are empty, or went to the party or a lower priority.
-pub fn Seating.seats_open_to(
-  self,
-  network: Network,
-  parties: [Party],
-  bookings: Bookings,
-  party: Int,
-) -> List<SeatCount> {
-  proved require @is_sound(network, parties, bookings) and 0 <= party < parties.size
-  claim @are_open_to(parties, bookings, party, result)
+pub fn Seating.seats_open_to(self, situation: Situation, party: Int) -> List<SeatCount> {
+  proved require @is_sound(situation) and situation.has_party(party)
+  claim @are_open_to(situation, party, result)
   claim never panics
 
+  parties = situation.parties
   var seats = copy @seats_left
   for other, route in @routes {
     invariant seats.size == @seats_left.size and every flight, open in seats {
-      open == @seats_left[flight] + @people_behind(parties, bookings, party, flight, other)
+      open == @seats_left[flight] + @people_behind(situation, party, flight, other)
     }
 
     if other != party and parties[other].priority >= parties[party].priority { continue }
 
-    proof no_flight_twice(network, parties[other], route)
-    proof ahead_or_behind(self, parties, bookings, party, other + 1)
+    proof no_flight_twice(situation.network, parties[other], route)
+    proof ahead_or_behind(self, situation, party, other + 1)
     size = parties[other].seats()
-    held = bookings.by_party[other].held
+    held = situation.held_by(other)
     spec before = seats
     for step, index in route {
       invariant seats.size == before.size and every flight, open in seats {
@@ -369,15 +320,16 @@ pub fn Seating.seats_open_to(
     }
   }
 
-  proof ahead_or_behind(self, parties, bookings, party, parties.size)
+  proof ahead_or_behind(self, situation, party, parties.size)
   seats
 }
 
-fn Seating.route_for(self, network: Network, party: Party, held: [Size]) -> Route? {
-  proved require @seats_left.size == network.timetable.flights.size
-  proved require every index in held { index < @seats_left.size }
+// Whether any route has room for the party, in the seats that are left or its own.
+fn Seating.has_route_for(self, situation: Situation, party: Int) -> Bool {
+  proved require situation.has_party(party) and situation.has_counts(@seats_left)
 
-  network.earliest(party, :connections_and_seats(with_held(@seats_left, party, held)))
+  seats = situation.with_held(party, @seats_left)
+  situation.network.earliest(situation.parties[party], :connections_and_seats(seats)) is not none
 }
 
 pub fn Seating.people_seated(self, parties: [Party]) -> Int {

@@ -75,22 +75,16 @@ proof fn waits_add_up(network: Network, party: Party, start: Stop, route: [Size]
   }
 }
 
-// Whether these are the network, the bookings and the seating for the request.
-spec fn is_seated(
-  request: Request,
-  network: Network,
-  bookings: Bookings,
-  seating: Seating,
-) -> Bool {
-  network.is_for(request)
+// Whether these are the situation and the seating for the request.
+spec fn is_seated(request: Request, situation: Situation, seating: Seating) -> Bool {
+  situation.is_for(request)
     and request.flights.all_distinct(flight => flight.id)
-    and bookings.are_for(request)
-    and seating.is_sound(network, request.parties, bookings)
-    and every party, booking in bookings.by_party {
+    and seating.is_sound(situation)
+    and every party, booking in situation.bookings.by_party {
       if booking.stands() {
         seating.routes[party].size == 0
       } else {
-        seating.is_fair_to(network, request.parties, bookings, party)
+        seating.is_fair_to(situation, party)
       }
     }
 }
@@ -150,8 +144,7 @@ spec fn is_right_plan(request: Request, proposals: [Proposal]) -> Bool {
 // Whether the proposal has the route, the time inside and the blame that the seating gives it.
 spec fn follows_seating(
   request: Request,
-  network: Network,
-  bookings: Bookings,
+  situation: Situation,
   seating: Seating,
   index: Int,
   proposal: Proposal,
@@ -168,44 +161,42 @@ spec fn follows_seating(
         and leg.flight == flight.id
         and leg.arrival == flight.arrival
     })
-    and blames_rightly(network, request.parties, bookings, seating, index, proposal.passed_over)
-    and seating.is_fair_to(network, request.parties, bookings, index)
+    and blames_rightly(situation, seating, index, proposal.passed_over)
+    and seating.is_fair_to(situation, index)
     and if route.size > 0 {
       proposal.waits.sum(wait => time_inside_during(wait))
-        == inside_after(network, party, party.arrival, route)
+        == inside_after(situation.network, party, party.arrival, route)
     }
 }
 
 spec fn has_same_room(
   request: Request,
-  bookings: Bookings,
+  situation: Situation,
   seating: Seating,
   proposals: [Proposal],
   party: Int,
 ) -> Bool {
   every at, flight in request.flights {
-    has_room_for(request, proposals, party, flight)
-      == seating.has_room_for(request.parties, bookings, party, at)
+    has_room_for(request, proposals, party, flight) == seating.has_room_for(situation, party, at)
   }
 }
 
 // Ids are unique, so counting a flight's seats by its id is the same as by its position.
 proof fn same_seats(
   request: Request,
-  network: Network,
-  bookings: Bookings,
+  situation: Situation,
   seating: Seating,
   proposals: [Proposal],
 ) {
   spec parties = request.parties
 
-  require is_seated(request, network, bookings, seating) and proposals.size == parties.size
+  require is_seated(request, situation, seating) and proposals.size == parties.size
   require every index, proposal in proposals {
-    follows_seating(request, network, bookings, seating, index, proposal)
+    follows_seating(request, situation, seating, index, proposal)
   }
 
   claim every party in 0..parties.size {
-    has_same_room(request, bookings, seating, proposals, party)
+    has_same_room(request, situation, seating, proposals, party)
   }
 
   claim every flight in request.flights {
@@ -215,83 +206,79 @@ proof fn same_seats(
 
   prove every at, flight in request.flights {
     every index, party in parties {
-      bookings.holds(index, at) == holds(request, party, flight.id)
+      situation.holds(index, at) == holds(request, party, flight.id)
     }
   } by {
-    prove bookings.by_party[index].is_for(request, party)
+    prove situation.bookings.by_party[index].is_for(request, party)
   }
 
   prove every at, flight in request.flights {
     every index in 0..parties.size {
       new_seats_on(request, proposals, index, flight.id)
-        == seating.seats_taken(parties, bookings, index, at)
+        == seating.seats_taken(situation, index, at)
     }
   } by {
-    prove follows_seating(request, network, bookings, seating, index, proposals[index])
+    prove follows_seating(request, situation, seating, index, proposals[index])
   }
 
   prove every at, flight in request.flights {
     every party in 0..parties.size {
       seats_ahead(request, proposals, party, flight.id)
-        == seating.people_ahead(parties, bookings, party, at)
+        == seating.people_ahead(situation, party, at)
     }
   }
 }
 
 proof fn fair_seating_is_fair_plan(
   request: Request,
-  network: Network,
-  bookings: Bookings,
+  situation: Situation,
   seating: Seating,
   proposals: [Proposal],
   party: Int,
 ) {
   spec parties = request.parties
 
-  require network.is_for(request) and proposals.size == parties.size and 0 <= party < parties.size
-  require request.flights.all_distinct(flight => flight.id)
+  require situation.is_for(request) and proposals.size == parties.size and 0 <= party < parties.size
   require not booking_stands(request, parties[party])
-  require follows_seating(request, network, bookings, seating, party, proposals[party])
-  require has_same_room(request, bookings, seating, proposals, party)
+  require follows_seating(request, situation, seating, party, proposals[party])
+  require has_same_room(request, situation, seating, proposals, party)
 
   claim is_treated_fairly(request, proposals, party)
 
   prove every route: List<Size> {
-    could_take(request, parties[party], route) == network.is_workable(parties[party], route)
+    could_take(request, parties[party], route)
+      == situation.network.is_workable(parties[party], route)
   } by {
-    same_routes(request, network, parties[party], route)
+    same_routes(request, situation.network, parties[party], route)
   }
 }
 
 spec fn blames_rightly(
-  network: Network,
-  parties: [Party],
-  bookings: Bookings,
+  situation: Situation,
   seating: Seating,
   party: Int,
   routes: [PassedOver],
 ) -> Bool {
   opaque
-  0 <= party < parties.size and every route in routes {
-    is_blamed_rightly(network, route, index => {
-      not seating.has_room_for(parties, bookings, party, index)
+  situation.has_party(party) and every route in routes {
+    is_blamed_rightly(situation.network, route, index => {
+      not seating.has_room_for(situation, party, index)
     })
   }
 }
 
 proof fn blame_stays_right(
   request: Request,
-  network: Network,
-  bookings: Bookings,
+  situation: Situation,
   seating: Seating,
   proposals: [Proposal],
   party: Int,
 ) {
   spec parties = request.parties
 
-  require network.is_for(request) and proposals.size == parties.size and 0 <= party < parties.size
-  require follows_seating(request, network, bookings, seating, party, proposals[party])
-  require has_same_room(request, bookings, seating, proposals, party)
+  require situation.is_for(request) and proposals.size == parties.size and 0 <= party < parties.size
+  require follows_seating(request, situation, seating, party, proposals[party])
+  require has_same_room(request, situation, seating, proposals, party)
 
   claim blames_only_full_flights(request, proposals, party)
 }

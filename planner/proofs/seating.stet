@@ -15,38 +15,26 @@ spec fn Seating.is_ready_for(self, parties: [Party], turns: [Int]) -> Bool {
 }
 
 // Whether these parties have had a fair turn since `before`, at no cost to the others.
-spec fn Seating.has_seated(
-  self,
-  before: Seating,
-  network: Network,
-  parties: [Party],
-  bookings: Bookings,
-  turns: [Int],
-) -> Bool {
+spec fn Seating.has_seated(self, before: Seating, situation: Situation, turns: [Int]) -> Bool {
   @routes.size == before.routes.size and every party, route in @routes {
     if turns.has(party) {
-      @is_fair_to(network, parties, bookings, party)
+      @is_fair_to(situation, party)
     } else {
       route == before.routes[party]
-        and (not before.is_fair_to(network, parties, bookings, party)
-          or @is_fair_to(network, parties, bookings, party))
+        and (not before.is_fair_to(situation, party) or @is_fair_to(situation, party))
     }
   }
 }
 
-spec fn are_for(choices: [Choice], network: Network, parties: [Party], bookings: Bookings) -> Bool {
-  choices.size == parties.size
-    and bookings.by_party.size == parties.size
-    and every party, choice in choices {
-      choice.is_for(network, parties[party], bookings.by_party[party].held, bookings.spare_seats)
-    }
+spec fn are_for(choices: [Choice], situation: Situation) -> Bool {
+  choices.size == situation.parties.size
+    and every party, choice in choices { choice.is_for(situation, party) }
 }
 
-proof fn all_are_ahead(seating: Seating, parties: [Party], bookings: Bookings, party: Int) {
-  require seating.is_ready_for(parties, [party])
+proof fn all_are_ahead(seating: Seating, situation: Situation, party: Int) {
+  require seating.is_ready_for(situation.parties, [party])
   claim every flight: Int {
-    seating.people_ahead(parties, bookings, party, flight)
-      == seating.people_on(parties, bookings, flight)
+    seating.people_ahead(situation, party, flight) == seating.people_on(situation, flight)
   }
 }
 
@@ -63,30 +51,23 @@ proof fn no_flight_twice(network: Network, party: Party, route: Route) {
   }
 }
 
-proof fn stays_fair(
-  before: Seating,
-  after: Seating,
-  network: Network,
-  parties: [Party],
-  bookings: Bookings,
-  boarded: Int,
-) {
-  require before.routes.size == parties.size and after.routes.size == parties.size
-  require 0 <= boarded < parties.size and before.routes[boarded].size == 0
+proof fn stays_fair(before: Seating, after: Seating, situation: Situation, boarded: Int) {
+  require before.routes.size == situation.parties.size
+    and after.routes.size == situation.parties.size
+  require situation.has_party(boarded) and before.routes[boarded].size == 0
   require every party, route in after.routes { party == boarded or route == before.routes[party] }
   claim every flight: Int {
-    after.people_ahead(parties, bookings, boarded, flight)
-      == before.people_ahead(parties, bookings, boarded, flight)
+    after.people_ahead(situation, boarded, flight)
+      == before.people_ahead(situation, boarded, flight)
   }
 
-  claim every party in 0..parties.size {
-    if party != boarded and before.is_fair_to(network, parties, bookings, party) {
-      after.is_fair_to(network, parties, bookings, party)
+  claim every party in 0..situation.parties.size {
+    if party != boarded and before.is_fair_to(situation, party) {
+      after.is_fair_to(situation, party)
     }
   } by {
     prove every flight: Int {
-      after.people_ahead(parties, bookings, party, flight)
-        >= before.people_ahead(parties, bookings, party, flight)
+      after.people_ahead(situation, party, flight) >= before.people_ahead(situation, party, flight)
     }
   }
 }
@@ -127,34 +108,30 @@ proof fn grouped_by_priority(parties: [Party], order: [Int]) {
 // The people on a flight who aren't ahead of the party, from the first `count` parties.
 spec fn Seating.people_behind(
   self,
-  parties: [Party],
-  bookings: Bookings,
+  situation: Situation,
   party: Int,
   flight: Int,
   count: Int,
 ) -> Int {
   range_list(0, count).sum(other => {
-    if is_ahead(parties, other, party) { 0 } else { @seats_taken(parties, bookings, other, flight) }
+    if is_ahead(situation.parties, other, party) {
+      0
+    } else {
+      @seats_taken(situation, other, flight)
+    }
   })
 }
 
 // Everyone on a flight is either ahead of the party or not.
-proof fn ahead_or_behind(
-  seating: Seating,
-  parties: [Party],
-  bookings: Bookings,
-  party: Int,
-  count: Int,
-) {
-  require 0 <= count <= parties.size
+proof fn ahead_or_behind(seating: Seating, situation: Situation, party: Int, count: Int) {
+  require 0 <= count <= situation.parties.size
   claim every flight: Int {
-    seating.people_ahead(parties, bookings, party, flight)
-        + seating.people_behind(parties, bookings, party, flight, parties.size)
-      == seating.people_on(parties, bookings, flight)
+    seating.people_ahead(situation, party, flight)
+        + seating.people_behind(situation, party, flight, situation.parties.size)
+      == seating.people_on(situation, flight)
   }
 
   claim every flight: Int {
-    seating.people_behind(parties, bookings, party, flight, count)
-      <= seating.people_on(parties, bookings, flight)
+    seating.people_behind(situation, party, flight, count) <= seating.people_on(situation, flight)
   }
 }
