@@ -34,8 +34,8 @@ pub fn plan(request: Request) -> List<Proposal> fails Duplicate | BadBooking {
     == (is_unambiguous(request)
       and every party in request.parties { has_good_booking(request, party) })
 
-  // Every call ends with a plan or a refusal, unless a count of meals or people overflows.
-  claim never panics except [meals_for, Seating.people_seated]
+  // Every call ends with a plan or a refusal, unless a count of meals overflows.
+  claim never panics except [meals_for]
   claim terminates
 
   // No flight is delayed past its limit, or by more than some party asks for.

@@ -106,7 +106,7 @@ pub fn seat(situation: Situation) -> Seating {
     }
   }
 
-  claim never panics except [Seating.people_seated]
+  claim never panics
 
   parties = situation.parties
 
@@ -121,7 +121,7 @@ pub fn seat(situation: Situation) -> Seating {
   }
 
   var choices = parties.map(_ => Choice.unmade())
-  tries = most_tries(parties, order.size)
+  limit = limit_on_tries(parties, order.size)
 
   // Every index is in range, but a proof can't tell which ones `chunks_by` asks about.
   groups = order.chunks_by(index => parties.get(index)?.priority)
@@ -136,7 +136,7 @@ pub fn seat(situation: Situation) -> Seating {
       route.size == 0 or any done in groups[..at] { done.has(party) }
     }
 
-    seating = seat_equals(situation, edit choices, seating, equals, tries)
+    seating = seat_equals(situation, edit choices, seating, equals, limit)
   }
 
   seating
@@ -147,9 +147,10 @@ fn rank(party: Party) -> (Int, Int) { (party.priority, party.seats()) }
 const people_in_a_small_request = 600
 const turns_for_tries = 20_000
 
-// Returns how many tries each priority may have, when this many parties need a route. A try gives
-// each party of that priority another turn, and thousands of tries would take minutes.
-fn most_tries(parties: [Party], choosing: Size) -> Size {
+// Returns how many tries each priority may have when this many parties need a route, or none for a
+// small request, which has no limit. A try gives each party of that priority another turn, and
+// thousands of tries would take minutes.
+fn limit_on_tries(parties: [Party], choosing: Size) -> Size? {
   claim never panics
 
   var people = 0
@@ -158,40 +159,43 @@ fn most_tries(parties: [Party], choosing: Size) -> Size {
     if people > people_in_a_small_request { return turns_for_tries / max(choosing, 1) }
   }
 
-  choosing
+  none
 }
 
 // Seats parties that have the same priority. One may take the seats that were another's only hope,
 // when it had other choices itself. So each stranded party gets a try at choosing first, and that
-// order is kept if it seats more people, not counting infants. It stops after `tries` of them.
+// order is kept if it seats more people, not counting infants. The tries stop at any `limit`.
 fn seat_equals(
   situation: Situation,
   edit choices: [Choice],
   before: Seating,
   equals: [Int],
-  tries: Size,
+  limit: Size?,
 ) -> Seating {
   proved require before.is_sound(situation) and before.is_ready_for(situation.parties, equals)
   proved require are_for(choices, situation)
   claim are_for(choices, situation)
   claim result.is_sound(situation) and result.has_seated(before, situation, equals)
 
-  var order = copy equals, untried = copy equals, tries_left = tries
+  var order = copy equals, untried = copy equals, tries = 0
   var best = seat_in_order(situation, edit choices, before, order)
-  while tries_left > 0 and untried.find_where(party => best.routes[party].is_empty()) is some(at) {
+  while untried.find_where(party => best.routes[party].is_empty()) is some(at) {
     decreases untried.size
+    invariant 0 <= tries <= equals.size - untried.size
     invariant every party in untried { equals.has(party) }
     invariant are_for(choices, situation)
     invariant order.all_distinct(turn => turn)
     invariant every party in 0..situation.parties.size { order.has(party) == equals.has(party) }
     invariant every turn in order { situation.has_party(turn) }
 
+    if limit is some(most) and tries >= most { break }
+
     // Those that have seats go to the back, since this try or a later one may strand them.
     hopeful = untried[at]
     untried = untried[at + 1..] + untried[..at]
     if not before.has_route_for(situation, hopeful) { continue }
 
-    tries_left -= 1
+    tries += 1
     new_order = [hopeful] + order.filter(other => other != hopeful)
     attempt = seat_in_order(situation, edit choices, before, new_order)
     if attempt.people_seated(situation.parties) > best.people_seated(situation.parties) {
@@ -332,7 +336,7 @@ fn Seating.has_route_for(self, situation: Situation, party: Int) -> Bool {
   situation.network.earliest(situation.parties[party], :connections_and_seats(seats)) is not none
 }
 
-pub fn Seating.people_seated(self, parties: [Party]) -> Int {
+fn Seating.people_seated(self, parties: [Party]) -> Int {
   var people = 0
   for index, route in @routes {
     if not route.is_empty() { people += parties[index].seats() }
