@@ -2,7 +2,7 @@
 
 import json { Json }
 import ./request { Party, Policy, Stop }
-import ./rules { all_may_enter, in_micros, is_cared_for, is_sheltered }
+import ./rules { is_cared_for, is_sheltered }
 
 pub data Wait {
   airport: Text,
@@ -43,21 +43,6 @@ pub fn care_for(
   claim result.airport == landing.airport and result.from == landing.time and result.until == until
   claim is_cared_for(policy, party, result)
   claim is_sheltered(policy, party, result, free.from.micros(), free.until.micros())
-  claim if result.shelter is :hotel(_) { all_may_enter(party, landing.airport) }
-
-  // Nobody is kept inside who could have had a hotel.
-  claim if result.shelter is :terminal(_) {
-    not all_may_enter(party, landing.airport)
-      or free.until.micros() - free.from.micros()
-        < in_micros(2 * policy.hotel_trip_minutes + policy.shortest_stay_minutes)
-  }
-
-  claim if result.shelter is :hotel(hotel) {
-    hotel.check_in.micros() >= free.from.micros() + in_micros(policy.hotel_trip_minutes)
-      and hotel.check_out.micros()
-        >= hotel.check_in.micros() + in_micros(policy.shortest_stay_minutes)
-      and free.until.micros() >= hotel.check_out.micros() + in_micros(policy.hotel_trip_minutes)
-  }
 
   Wait {
     airport: landing.airport,

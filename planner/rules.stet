@@ -17,7 +17,7 @@ import ./request { ConnectionTime, Flight, Party, Policy, Request, Stop }
 pub spec fn in_micros(minutes: Int) -> Int { minutes * 60_000_000 }
 
 // The latest time that a Moment can hold, some 18,000 years from now.
-const last_micros = 1 << 59
+pub const last_micros = 1 << 59
 
 // Each traveler needs a seat, except an infant on a lap.
 pub spec fn seats_for(party: Party) -> Int {

@@ -381,7 +381,7 @@ pub proof fn get_what_suits(request: Request, suiting: [Size], delays: [Size], a
   require request.flights.all_distinct(flight => flight.id) and suit_everyone(request, suiting)
   require are_asked(request, delays) and are_most_asked(request, delays)
   require break_no_booking(request, delays) and 0 <= at < delays.size
-  decreases (1 << 59) - leaves_at(request, suiting, at)
+  decreases last_micros - leaves_at(request, suiting, at)
   claim delays[at] == suiting[at]
 
   asks_are_needs(request, delays)

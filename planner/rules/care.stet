@@ -89,9 +89,7 @@ pub spec fn is_back_in_time(
 ) -> Bool {
   :hotel(hotel) = wait.shelter else return true
   any row in times {
-    row.airport == departure.airport
-      and row.from_terminal == landing.terminal
-      and row.to_terminal == departure.terminal
+    is_row_for(row, landing, departure)
       and departure.time.micros() - hotel.check_out.micros()
         >= in_micros(policy.hotel_trip_minutes + row.people_minutes + party.extra_minutes)
   }
