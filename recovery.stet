@@ -1,14 +1,14 @@
 // Finds onward journeys for the passengers of a late flight.
 
-part proofs/recovery, proofs/delays
+part moves_nobody, proofs/recovery, proofs/delays, proofs/moves_nobody
 
 import json
 import ./planner/booking { BadBooking, can_be_kept }
 import ./planner/care { Wait, meals_for }
 import ./planner/comfort { inside_after }
 import ./planner/delay {
-  all_stand_when_flown, are_allowed, asks_what_it_needs, delays_for, get_what_suits, is_delayed,
-  is_saved, needs_just, same_ids, stands_when_flown, suit_everyone, with_delays,
+  all_stand_when_flown, are_allowed, asks_are_needs, asks_what_it_needs, delays_for, granted_alike,
+  is_delayed, is_saved, leaves_at, makes_with, needs_just, same_ids, stands_when_flown, with_delays,
 }
 import ./planner/proposal { Proposal, propose }
 import ./planner/reasons { Explanation, PassedOver, explain, is_blamed_rightly, is_true_reason }
@@ -16,18 +16,20 @@ import ./planner/request { Duplicate, Flight, Party, Request, Stop }
 import ./planner/rules {
   after_delay, agree_on_times, all_may_enter, are_asked, are_most_asked, are_still_to_leave,
   as_flown, asks_for, blames_only_full_flights, booked_delay, booked_flight, booked_landing,
-  booked_on, booking_stands, break_no_booking, can_connect, could_take, counted_from, delay_in,
-  delays_in, has_every_wait, has_good_booking, has_new_times, has_room_for, has_true_reason, holds,
+  booking_stands, break_no_booking, can_connect, could_take, counted_from, delay_in, delays_in,
+  has_every_wait, has_good_booking, has_new_times, has_room_for, has_true_reason, holds,
   is_back_in_time, is_cared_for, is_missed_rightly, is_sheltered_between, is_stranded_wait,
-  is_treated_fairly, is_unambiguous, is_workable, keeps_booking, later_by, legs_counted_from,
-  makes_booked, moves_every_bag, new_seats_on, now_for, seats_ahead, seats_for, seats_to_give,
-  settles_booking, stands_with, time_inside_between, time_inside_during, works_on_paper, would_make,
+  is_treated_fairly, is_unambiguous, is_workable, keeps_booking, last_micros, later_by,
+  legs_counted_from, makes_booked, moves_every_bag, new_seats_on, now_for, seats_ahead, seats_for,
+  seats_to_give, settles_booking, stands_with, time_inside_between, time_inside_during,
+  works_on_paper, would_make,
 }
 import ./planner/search { Network }
 import ./planner/seating { Seating, seat }
 import ./planner/situation { Situation }
 
-// Returns a proposal for each party, in the order that they were given.
+// Returns a proposal for each party, in the order that they were given. The claims here are the
+// rules for one plan, and moves_nobody.stet has the rule for planning again.
 pub fn plan(request: Request) -> List<Proposal> fails Duplicate | BadBooking {
   // A request is only refused if it lists something twice, or has a booking that can't be followed.
   claim succeeds

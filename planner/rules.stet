@@ -30,7 +30,3 @@ pub spec fn all_may_enter(party: Party, airport: Str) -> Bool {
     any allowed in traveler.may_enter_at { allowed == airport }
   }
 }
-
-pub spec fn booked_on(party: Party, proposal: Proposal) -> Party {
-  Party { ..party, booked: proposal.legs.map(leg => leg.flight) }
-}

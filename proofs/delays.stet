@@ -1,4 +1,4 @@
-// Why the delays that the legs show are right, and why booking a plan doesn't change them.
+// Why the delays that the legs show are right.
 
 part of recovery
 
@@ -75,117 +75,4 @@ proof fn delays_are_right(request: Request, delays: [Size], flown: Request, prop
 
   all_stand_when_flown(request, delays, flown)
   legs_show_all(request, delays, flown, proposals)
-}
-
-// Whether `again` lists each flight as `request` does, with its delay still `to_agree`, or else at
-// its new times.
-spec fn is_relisted(request: Request, delays: [Size], again: Request, to_agree: [Size]) -> Bool {
-  again.now == request.now
-    and again.connection_times == request.connection_times
-    and are_allowed(request, delays)
-    and again.flights.size == delays.size
-    and to_agree.size == delays.size
-    and every at, flight in again.flights {
-      (to_agree[at] == 0 or to_agree[at] == delays[at])
-        and flight == Flight {
-          ..after_delay(request.flights[at], delays[at] - to_agree[at]),
-          spare_seats: flight.spare_seats,
-        }
-    }
-}
-
-// Either way, a party has the same flights at the same times.
-proof fn same_when_relisted(
-  request: Request,
-  delays: [Size],
-  again: Request,
-  to_agree: [Size],
-  party: Party,
-) {
-  require is_relisted(request, delays, again, to_agree)
-  claim stands_with(again, party, to_agree) == stands_with(request, party, delays)
-  claim every at, minutes in to_agree {
-    if minutes > 0 and needs_just(request, party, at, minutes) {
-      needs_just(again, party, at, minutes)
-    }
-  }
-
-  same_ids(request, again)
-  prove every step in -1..party.booked.size {
-    was = booked_delay(request, party, delays, step)
-    left = booked_delay(again, party, to_agree, step)
-    if booked_flight(request, party, step) is some(flight) {
-      booked_flight(again, party, step) is some(listed)
-        and listed.cancelled == flight.cancelled
-        and later_by(listed.departure, left) == later_by(flight.departure, was)
-        and later_by(listed.arrival, left) == later_by(flight.arrival, was)
-    } else {
-      booked_flight(again, party, step) is none and was == 0 and left == 0
-    }
-  }
-}
-
-// Once a plan is booked, every booking stands with its delays, and those who asked still need them.
-proof fn suit_once_booked(
-  request: Request,
-  delays: [Size],
-  flown: Request,
-  proposals: [Proposal],
-  again: Request,
-  to_agree: [Size],
-) {
-  require is_unambiguous(request)
-    and is_delayed(request, delays, flown)
-    and are_asked(request, delays)
-  require is_relisted(request, delays, again, to_agree)
-  require proposals.size == request.parties.size and again.parties.size == proposals.size
-  require every index, party in request.parties {
-    again.parties[index] == booked_on(party, proposals[index])
-      and is_workable(flown, party, proposals[index].legs)
-      and are_still_to_leave(flown, proposals[index].legs)
-      and if booking_stands(flown, party) { keeps_booking(party, proposals[index]) }
-  }
-
-  claim suit_everyone(again, to_agree)
-
-  prove every index, party in again.parties {
-    party.booked.size == 0 or stands_with(again, party, to_agree)
-  } by {
-    booked_route_stands(flown, request.parties[index], proposals[index])
-    stands_when_flown(request, delays, flown, party)
-    same_when_relisted(request, delays, again, to_agree, party)
-  }
-
-  prove every at, minutes in to_agree {
-    every index, party in request.parties {
-      if minutes > 0 and asks_for(request, delays, party, at, delays[at]) {
-        is_saved(again, to_agree, again.parties[index], at)
-      }
-    }
-  } by {
-    prove delays.with_item_at(at, minutes) == delays
-    asks_what_it_needs(request, delays, party, at, minutes)
-    stands_when_flown(request, delays, flown, party)
-    prove again.parties[index] == party
-    same_when_relisted(request, delays, again, to_agree, party)
-  }
-}
-
-// If some delays suit everyone, a plan has those, and so every booking stands.
-proof fn all_stand(request: Request, suiting: [Size], proposals: [Proposal]) {
-  spec delays = delays_in(request, proposals)
-  spec flown = as_flown(request, proposals)
-
-  require is_unambiguous(request) and suit_everyone(request, suiting)
-  require are_asked(request, delays) and are_most_asked(request, delays)
-  require every party in request.parties {
-    if booking_stands(request, party) { booking_stands(flown, party) }
-  }
-
-  claim every party in request.parties { party.booked.size == 0 or booking_stands(flown, party) }
-
-  all_stand_when_flown(request, delays, flown)
-  prove every at, minutes in delays { minutes == suiting[at] } by {
-    get_what_suits(request, suiting, delays, at)
-  }
 }

@@ -307,96 +307,3 @@ proof fn reason_stays_true(
     same_routes(request, network, party, route)
   }
 }
-
-// Whether `again` is the request once the proposals are booked. Any seats may then be spare.
-spec fn is_booked(request: Request, proposals: [Proposal], again: Request) -> Bool {
-  has_same_timetable(request, again)
-    and again.parties.size == request.parties.size
-    and proposals.size == request.parties.size
-    and every index, party in again.parties {
-      party == booked_on(request.parties[index], proposals[index])
-    }
-}
-
-spec fn has_same_timetable(request: Request, again: Request) -> Bool {
-  again.now == request.now
-    and again.connection_times == request.connection_times
-    and again.flights.size == request.flights.size
-    and every index, flight in again.flights {
-      flight == Flight { ..request.flights[index], spare_seats: flight.spare_seats }
-    }
-}
-
-// Whether `listed` is the request with any of its flights at the times at which they're flown.
-spec fn is_partly_agreed(request: Request, flown: Request, listed: Request) -> Bool {
-  listed == Request { ..request, flights: listed.flights }
-    and listed.flights.size == request.flights.size
-    and every at, flight in listed.flights {
-      flight == request.flights[at] or flown.flights.get(at) == flight
-    }
-}
-
-// Nothing calls this. It's here for its claim, which is about two plans.
-pub fn moves_nobody(request: Request, listed: Request, again: Request) -> ProofOnly<Bool> {
-  // If a plan is booked, and asked for again with nothing else changed, nobody who had a route is
-  // moved, whichever of its delayed flights are now listed at their new times.
-  claim if succeeds { result }
-
-  first = plan(request)
-  second = plan(again)
-  spec flown = as_flown(request, first)
-  spec delays = delays_in(request, first)
-  spec to_agree = range_list(0, delays.size).map(at => {
-    if listed.flights.get(at) == request.flights.get(at) { delays.get(at) else 0 } else { 0 }
-  })
-
-  prove if is_partly_agreed(request, flown, listed) and is_booked(listed, first, again) {
-    every party in again.parties {
-      party.booked.size == 0 or booking_stands(as_flown(again, second), party)
-    }
-  } by {
-    suit_once_booked(request, delays, flown, first, again, to_agree)
-    all_stand(again, to_agree, second)
-  }
-
-  proof_only(
-    if is_partly_agreed(request, flown, listed) and is_booked(listed, first, again) {
-      every index, proposal in first {
-        legs = second[index].legs
-        proposal.legs.size == 0
-          or (legs.size == proposal.legs.size
-            and every step, leg in legs { leg.flight == proposal.legs[step].flight and leg.held })
-      }
-    } else {
-      true
-    }
-  )
-}
-
-// A route that can be made from now can be made from landing.
-proof fn booked_route_stands(request: Request, unbooked: Party, proposal: Proposal) {
-  spec legs = proposal.legs
-  spec party = booked_on(unbooked, proposal)
-
-  require request.flights.all_distinct(flight => flight.id)
-  require is_workable(request, unbooked, legs) and are_still_to_leave(request, legs)
-
-  claim legs.size == 0 or booking_stands(request, party)
-  claim has_good_booking(request, party)
-
-  prove every step, leg in legs {
-    booked_flight(request, party, step) is some(flight)
-      and flight.departure == leg.departure
-      and flight.arrival == leg.arrival
-      and not flight.cancelled
-  }
-
-  prove every step in 0..legs.size {
-    party.arrival.time <= booked_landing(request, party, step).time
-  }
-
-  // No flight comes twice, since each lands later than those before it.
-  prove every step in 0..legs.size {
-    every earlier in 0..step { legs[earlier].arrival.time < legs[step].arrival.time }
-  }
-}

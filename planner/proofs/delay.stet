@@ -12,7 +12,7 @@ pub spec fn are_allowed(request: Request, delays: [Size]) -> Bool {
 }
 
 // When the flight at this position leaves, in microseconds.
-spec fn leaves_at(request: Request, delays: [Size], at: Int) -> Int {
+pub spec fn leaves_at(request: Request, delays: [Size], at: Int) -> Int {
   flight = request.flights.get(at) else return 0
   flight.departure.time.micros() + in_micros(delays.get(at) else 0)
 }
@@ -24,7 +24,7 @@ spec fn booked_at(request: Request, party: Party, step: Int) -> Int {
   at
 }
 
-spec fn makes_with(request: Request, party: Party, delays: [Size], step: Int) -> Bool {
+pub spec fn makes_with(request: Request, party: Party, delays: [Size], step: Int) -> Bool {
   lands = booked_delay(request, party, delays, step - 1)
   would_make(request, party, step, lands, booked_delay(request, party, delays, step))
 }
@@ -276,7 +276,7 @@ proof fn stands_alike(request: Request, delays: [Size], other: [Size], party: Pa
 }
 
 // A delay that can be granted among some others can be among any that agree on the later flights.
-proof fn granted_alike(request: Request, delays: [Size], other: [Size], at: Int) {
+pub proof fn granted_alike(request: Request, delays: [Size], other: [Size], at: Int) {
   require are_allowed(request, delays) and are_allowed(request, other) and 0 <= at < delays.size
 
   spec granted = delays.with_item_at(at, other[at])
@@ -347,7 +347,7 @@ proof fn all_are_weighed(request: Request, delays: [Size], needs: [Need]) {
   asks_are_needs(request, delays)
 }
 
-proof fn asks_are_needs(request: Request, delays: [Size]) {
+pub proof fn asks_are_needs(request: Request, delays: [Size]) {
   require request.flights.all_distinct(flight => flight.id) and are_allowed(request, delays)
   claim every at in 0..delays.size {
     every party in request.parties {
@@ -363,43 +363,6 @@ proof fn asks_are_needs(request: Request, delays: [Size]) {
   }
 
   claim every at, minutes in delays { delays.with_item_at(at, minutes) == delays }
-}
-
-// Whether every booking stands with these delays, and each of them is needed in full.
-pub spec fn suit_everyone(request: Request, delays: [Size]) -> Bool {
-  are_allowed(request, delays)
-    and (every party in request.parties {
-      party.booked.size == 0 or stands_with(request, party, delays)
-    })
-    and every at, minutes in delays {
-      minutes == 0 or any party in request.parties { is_saved(request, delays, party, at) }
-    }
-}
-
-// Nobody asks for more than such delays, and each is granted if those after it are.
-pub proof fn get_what_suits(request: Request, suiting: [Size], delays: [Size], at: Int) {
-  require request.flights.all_distinct(flight => flight.id) and suit_everyone(request, suiting)
-  require are_asked(request, delays) and are_most_asked(request, delays)
-  require break_no_booking(request, delays) and 0 <= at < delays.size
-  decreases last_micros - leaves_at(request, suiting, at)
-  claim delays[at] == suiting[at]
-
-  asks_are_needs(request, delays)
-  prove every party in request.parties {
-    if needs_just(request, party, at, delays[at]) { delays[at] <= suiting[at] }
-  } by {
-    prove makes_with(request, party, suiting, 0)
-  }
-
-  prove every next, minutes in suiting {
-    if leaves_at(request, suiting, next) > leaves_at(request, suiting, at) {
-      delays[next] == minutes
-    }
-  } by {
-    get_what_suits(request, suiting, delays, next)
-  }
-
-  granted_alike(request, delays, suiting, at)
 }
 
 // Whether `flown` is the request with its flights listed at their times after these delays.
