@@ -15,8 +15,9 @@ pub fn moves_nobody(request: Request, listed: Request, again: Request) -> ProofO
   spec is_asked_again =
     is_partly_agreed(request, as_flown(request, first), listed) and is_booked(listed, first, again)
 
-  prove if is_asked_again { every_booking_stands(as_flown(again, second)) } by {
+  prove if is_asked_again { keep_their_flights(first, second) } by {
     new_bookings_stand(request, first, listed, again, second)
+    new_bookings_are_kept(listed, first, again, second)
   }
 
   proof_only(not is_asked_again or keep_their_flights(first, second))

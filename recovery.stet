@@ -5,7 +5,7 @@ part moves_nobody, proofs/recovery, proofs/delays, proofs/moves_nobody
 import json
 import ./planner/booking { BadBooking, can_be_kept }
 import ./planner/care { Wait, meals_for }
-import ./planner/comfort { inside_after }
+import ./planner/comfort { inside_after, is_as_good }
 import ./planner/delay {
   all_stand_when_flown, are_allowed, asks_are_needs, asks_what_it_needs, delays_for, granted_alike,
   is_delayed, is_saved, leaves_at, makes_with, needs_just, same_ids, stands_when_flown, with_delays,
@@ -36,8 +36,8 @@ pub fn plan(request: Request) -> List<Proposal> fails Duplicate | BadBooking {
     == (is_unambiguous(request)
       and every party in request.parties { has_good_booking(request, party) })
 
-  // Every call ends with a plan or a refusal, unless a count of meals overflows.
-  claim never panics except [meals_for]
+  // Every call ends with a plan or a refusal, unless a count of meals or people overflows.
+  claim never panics except [meals_for, Seating.people_seated]
   claim terminates
 
   // No flight is delayed past its limit, or by more than some party asks for.

@@ -6,10 +6,12 @@ import ./care { FreeTime, Wait, care_for, meals_for }
 import ./reasons { Explanation, PassedOver, Reason }
 import ./request { Party, Stop }
 import ./rules {
-  can_connect, has_every_wait, is_time_listed, is_back_in_time, is_cared_for, is_stranded_wait,
-  is_sheltered_between, moves_every_bag, settles_booking, time_inside_between, time_inside_during,
+  can_connect, counted_from, has_every_wait, is_time_listed, is_back_in_time, is_cared_for,
+  is_stranded_wait, is_sheltered_between, legs_counted_from, moves_every_bag, settles_booking,
+  start_of, time_inside_between, time_inside_during,
 }
 import ./search { Network }
+import ./timetable { Timetable }
 
 pub data Leg {
   flight: Text,
@@ -62,14 +64,14 @@ pub fn propose(
   route: [Size],
   why: Explanation,
 ) -> Proposal {
+  spec request = network.timetable.request
   spec policy = network.policy
   spec flights = network.timetable.flights
   spec times = network.timetable.connection_times
   spec now = if booking.stands() { party.arrival.time } else { network.timetable.now }
   proved require delays.size == flights.size and every index in route { index < flights.size }
-  spec begins_as_booked = route.size > 0 and party.booked.first() == flights[route[0]].id
-  spec start = if begins_as_booked { party.arrival.time } else { network.timetable.now }
   proved require every step, index in route {
+    start = counted_from(request, party, flights[route[0]].id)
     landing = if step == 0 { party.arrival } else { flights[route[step - 1]].arrival }
     not flights[index].cancelled
       and flights[index].departure.time >= network.timetable.now
@@ -89,7 +91,13 @@ pub fn propose(
       and leg.delay_minutes == delays[route[step]]
   }
 
-  claim moves_every_bag(times, start, party, result.legs, result.bag_transfers)
+  claim moves_every_bag(
+    times,
+    legs_counted_from(request, party, result.legs),
+    party,
+    result.legs,
+    result.bag_transfers,
+  )
   claim has_every_wait(party, result)
     and every wait in result.waits { is_cared_for(policy, party, wait) }
 
@@ -99,7 +107,10 @@ pub fn propose(
       == time_inside_between(times, now, policy, party, landing, leg.departure)
   }
 
-  claim if route.size == 0 { is_stranded_wait(now, policy, party, result.waits[0]) }
+  claim if route.size == 0 {
+    is_stranded_wait(network.timetable.now, policy, party, result.waits[0])
+  }
+
   claim every step, leg in result.legs {
     landing = if step == 0 { party.arrival } else { result.legs[step - 1].arrival }
     is_sheltered_between(times, now, policy, party, result.waits[step], landing, leg.departure)
@@ -118,11 +129,12 @@ pub fn propose(
     }
   })
 
-  waits = if route.is_empty() {
+  prove every step in 0..legs.size { party.arrival.time < legs[step].arrival.time }
+  waits = if legs.is_empty() {
     [stranded_wait(network, party)]
   } else {
-    List.filled_by(route.size, step => {
-      landing = network.timetable.end_of(party, route[..step])
+    List.filled_by(legs.size, step => {
+      landing = landing_before(party, legs, step)
       wait_between(network, party, landing, legs[step].departure, keeps_booking: booking.stands())
     })
   }
@@ -133,12 +145,16 @@ pub fn propose(
     infants: party.travelers.count(traveler => traveler.on_lap),
     legs,
     waits,
-    bag_transfers: bag_transfers(network, party, route),
+    bag_transfers: bag_transfers(network.timetable, party, route, legs),
     reason: why.reason,
     passed_over: why.passed_over,
     missed: booking.missed,
     release: party.booked.filter(id => not legs.any(leg => leg.flight == id)),
   }
+}
+
+fn landing_before(party: Party, legs: [Leg], step: Size) -> read Stop {
+  if step == 0 { party.arrival } else { legs[step - 1].arrival }
 }
 
 fn wait_between(
@@ -149,8 +165,8 @@ fn wait_between(
   keeps_booking: Bool,
 ) -> Wait {
   spec times = network.timetable.connection_times
-  spec now = if keeps_booking { landing.time } else { network.timetable.now }
-  proved require is_time_listed(times, landing, departure)
+  spec now = if keeps_booking { party.arrival.time } else { network.timetable.now }
+  proved require is_time_listed(times, landing, departure) and party.arrival.time <= landing.time
   claim is_back_in_time(times, network.policy, party, result, landing, departure)
   claim is_sheltered_between(times, now, network.policy, party, result, landing, departure)
   claim time_inside_during(result)
@@ -166,16 +182,41 @@ fn stranded_wait(network: Network, party: Party) -> Wait {
   care_for(network.policy, party, party.arrival, until, FreeTime { from, until })
 }
 
-fn bag_transfers(network: Network, party: Party, route: [Size]) -> List<BagTransfer> {
+fn bag_transfers(
+  timetable: Timetable,
+  party: Party,
+  route: [Size],
+  legs: [Leg],
+) -> List<BagTransfer> {
+  spec times = timetable.connection_times
+  spec start = legs_counted_from(timetable.request, party, legs)
+  proved require route.size == legs.size and every step, leg in legs {
+    landing = if step == 0 { party.arrival } else { legs[step - 1].arrival }
+    timetable.flights.get(route[step]) is some(flight)
+      and flight.id == leg.flight
+      and flight.departure == leg.departure
+      and flight.arrival == leg.arrival
+      and not flight.cancelled
+      and leg.departure.time >= timetable.now
+      and can_connect(times, start, party, landing, leg.departure)
+  }
+
+  claim moves_every_bag(times, start, party, legs, result)
+  claim never panics
+
   if party.checked_bags == 0 { return [] }
 
-  timetable = network.timetable
-  List.filled_by(route.size, step => {
-    flight = timetable.flights[route[step]]
-    from = timetable.end_of(party, route[..step])
-    to = flight.departure
-    minutes = (to.time - timetable.connection_start(party, from, flight)) / 1m
-    spare_minutes = minutes - timetable.connection_on_route(from, to).bag_minutes
-    BagTransfer { bags: party.checked_bags, to_flight: flight.id, from, to, spare_minutes }
+  prove every step in 0..legs.size {
+    landing = if step == 0 { party.arrival } else { legs[step - 1].arrival }
+    timetable.connection_start(party, landing, timetable.flights[route[step]]).micros()
+      == start_of(landing, start)
+  }
+
+  List.filled_by(legs.size, step => {
+    from = landing_before(party, legs, step)
+    to = legs[step].departure
+    sets_off = timetable.connection_start(party, from, timetable.flights[route[step]])
+    spare_minutes = (to.time - sets_off) / 1m - timetable.connection_on_route(from, to).bag_minutes
+    BagTransfer { bags: party.checked_bags, to_flight: legs[step].flight, from, to, spare_minutes }
   })
 }

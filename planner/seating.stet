@@ -106,7 +106,7 @@ pub fn seat(situation: Situation) -> Seating {
     }
   }
 
-  claim never panics
+  claim never panics except [Seating.people_seated]
 
   parties = situation.parties
 
@@ -336,7 +336,7 @@ fn Seating.has_route_for(self, situation: Situation, party: Int) -> Bool {
   situation.network.earliest(situation.parties[party], :connections_and_seats(seats)) is not none
 }
 
-fn Seating.people_seated(self, parties: [Party]) -> Int {
+pub fn Seating.people_seated(self, parties: [Party]) -> Int {
   var people = 0
   for index, route in @routes {
     if not route.is_empty() { people += parties[index].seats() }

@@ -21,7 +21,8 @@ spec fn suit_everyone(request: Request, delays: [Size]) -> Bool {
     }
 }
 
-// This is the whole argument. What it requires of the two plans is among `plan`'s claims.
+// `moves_nobody` uses this lemma and the next. What they require of a plan is among `plan`'s
+// claims.
 proof fn new_bookings_stand(
   request: Request,
   first: [Proposal],
@@ -50,6 +51,21 @@ proof fn new_bookings_stand(
 
   suit_once_booked(request, delays, flown, first, again, to_agree)
   all_stand(again, to_agree, second)
+}
+
+proof fn new_bookings_are_kept(
+  listed: Request,
+  first: [Proposal],
+  again: Request,
+  second: [Proposal],
+) {
+  require is_booked(listed, first, again) and second.size == again.parties.size
+  require every index, party in again.parties {
+    settles_booking(party, second[index])
+      and (party.booked.size == 0 or keeps_booking(party, second[index]))
+  }
+
+  claim keep_their_flights(first, second)
 }
 
 // The delays that are still to be agreed suit everyone

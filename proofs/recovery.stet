@@ -251,6 +251,18 @@ proof fn fair_seating_is_fair_plan(
   } by {
     same_routes(request, situation.network, parties[party], route)
   }
+
+  // A route that's open by the rules is open in the seating, so the party's own is as good.
+  spec own = seating.routes[party]
+  prove every route: List<Size> {
+    is_open = could_take(request, parties[party], route) and every index in route {
+      has_room_for(request, proposals, party, request.flights[index])
+    }
+
+    if is_open {
+      own.size > 0 and is_as_good(situation.network, parties[party], own, route)
+    }
+  }
 }
 
 spec fn blames_rightly(
