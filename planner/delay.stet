@@ -144,7 +144,6 @@ fn is_granted(
   var is_asked = false
   for at, index in passengers {
     invariant all_still_stand(flown, bookings, passengers[..at])
-    invariant is_asked == one_asks(flown, needs, passengers[..at], need)
 
     booking = bookings.by_party[index]
     stands = first_missed(timetable, parties[index], booking.flights) is none

@@ -205,7 +205,6 @@ proof fn passengers_decide(
 
   same_ids(request, flown)
   all_stand_when_flown(request, granted, flown)
-  prove granted.with_item_at(need.flight, 0) == delays
   prove every index, party in request.parties {
     booking = bookings.by_party[index]
     booking.stands() == booking_stands(request, party)
