@@ -12,7 +12,12 @@ func TestBookingThatStands(t *testing.T) {
 	request.Flights[0].SpareSeats, request.Flights[1].SpareSeats = 9, 0
 	proposal := mustPlan(t, request)[0]
 	expectEqual(t, proposal.Reason, KeepsBooking)
-	expectEqual(t, proposal.Legs, []Leg{{"QR3", Stop{"DOH", "", at(600)}, Stop{"LHR", "4", at(1020)}, true, 0}})
+	expectEqual(t, proposal.Legs, []Leg{{
+		Flight:    "QR3",
+		Departure: stop("DOH", 600),
+		Arrival:   stop("LHR", 1020).inTerminal("4"),
+		Held:      true,
+	}})
 	expectEqual(t, proposal.Missed, nil)
 	expectEqual(t, proposal.Release, []string{})
 }
@@ -24,7 +29,7 @@ func TestBookingOnCancelledFlight(t *testing.T) {
 	proposal := mustPlan(t, request)[0]
 	expectEqual(t, proposal.Reason, Earliest)
 	expectEqual(t, proposal.Legs, mustPlan(t, sample())[0].Legs)
-	expectEqual(t, proposal.Missed, &Missed{"QR1", Cancelled})
+	expectEqual(t, proposal.Missed, &Missed{Flight: "QR1", Obstacle: Cancelled})
 	expectEqual(t, proposal.Release, []string{"QR1"})
 }
 

@@ -15,11 +15,17 @@ func TestFlightWaitsForBags(t *testing.T) {
 		request.Flights[0].MaxDelayMinutes = limit
 		proposal := mustPlan(t, request)[0]
 		expectEqual(t, proposal.Reason, KeepsBooking)
-		expectEqual(t, proposal.Legs, []Leg{{"QR1", Stop{"DOH", "", at(100)}, Stop{"LHR", "4", at(520)}, true, 10}})
+		expectEqual(t, proposal.Legs, []Leg{{
+			Flight:       "QR1",
+			Departure:    stop("DOH", 100),
+			Arrival:      stop("LHR", 520).inTerminal("4"),
+			Held:         true,
+			DelayMinutes: 10,
+		}})
 	}
 
 	request.Flights[0].MaxDelayMinutes = 9
-	expectEqual(t, mustPlan(t, request)[0].Missed, &Missed{"QR1", TooSoonForBags})
+	expectEqual(t, mustPlan(t, request)[0].Missed, &Missed{Flight: "QR1", Obstacle: TooSoonForBags})
 }
 
 func TestNegativeLimit(t *testing.T) {

@@ -15,19 +15,29 @@ var landing = time.Date(2027, 1, 7, 23, 30, 0, 0, time.FixedZone("Doha", 3*60*60
 // at returns the time that many minutes after the late flight lands.
 func at(minute int) time.Time { return landing.Add(time.Duration(minute) * time.Minute).UTC() }
 
+func stop(airport string, minute int) Stop { return Stop{Airport: airport, Time: at(minute)} }
+
+func (s Stop) inTerminal(terminal string) Stop {
+	s.Terminal = terminal
+	return s
+}
+
 func sample() Request {
 	return Request{
 		Now: landing,
 		Parties: []Party{{
-			ID:          "Rao",
-			Travelers:   []Traveler{{"Asha", []string{"DOH"}, false}, {"ديف", []string{"DOH"}, false}},
-			Arrival:     Stop{"DOH", "", landing},
+			ID: "Rao",
+			Travelers: []Traveler{
+				{Name: "Asha", MayEnterAt: []string{"DOH"}},
+				{Name: "ديف", MayEnterAt: []string{"DOH"}},
+			},
+			Arrival:     Stop{Airport: "DOH", Time: landing},
 			Destination: "LHR",
 			CheckedBags: 3,
 		}},
 		Flights: []Flight{
-			{"QR1", Stop{"DOH", "", at(90)}, Stop{"LHR", "4", at(510)}, 1, false, 0},
-			{"QR3", Stop{"DOH", "", at(600)}, Stop{"LHR", "4", at(1020)}, 2, false, 0},
+			{ID: "QR1", Departure: stop("DOH", 90), Arrival: stop("LHR", 510).inTerminal("4"), SpareSeats: 1},
+			{ID: "QR3", Departure: stop("DOH", 600), Arrival: stop("LHR", 1020).inTerminal("4"), SpareSeats: 2},
 		},
 		ConnectionTimes: []ConnectionTime{{Airport: "DOH", PeopleMinutes: 45, BagMinutes: 60}},
 		Policy: Policy{
@@ -63,9 +73,13 @@ func TestRoute(t *testing.T) {
 	proposal := mustPlan(t, sample())[0]
 	expectEqual(t, proposal.Party, "Rao")
 	expectEqual(t, proposal.Seats, 2)
-	expectEqual(t, proposal.Legs, []Leg{{"QR3", Stop{"DOH", "", at(600)}, Stop{"LHR", "4", at(1020)}, false, 0}})
+	expectEqual(t, proposal.Legs, []Leg{{
+		Flight:    "QR3",
+		Departure: stop("DOH", 600),
+		Arrival:   stop("LHR", 1020).inTerminal("4"),
+	}})
 	expectEqual(t, proposal.BagTransfers, []BagTransfer{
-		{3, "QR3", Stop{"DOH", "", at(0)}, Stop{"DOH", "", at(600)}, 540},
+		{Bags: 3, ToFlight: "QR3", From: stop("DOH", 0), To: stop("DOH", 600), SpareMinutes: 540},
 	})
 }
 
@@ -73,7 +87,9 @@ func TestCare(t *testing.T) {
 	request := sample()
 	expectWait := func(want Shelter) {
 		t.Helper()
-		expectEqual(t, mustPlan(t, request)[0].Waits, []Wait{{"DOH", at(0), at(600), 4, want}})
+		expectEqual(t, mustPlan(t, request)[0].Waits, []Wait{
+			{Airport: "DOH", From: at(0), Until: at(600), Meals: 4, Shelter: want},
+		})
 	}
 	expectWait(Shelter{Kind: Hotel, Rooms: 1, CheckIn: at(60), CheckOut: at(495)})
 
@@ -107,7 +123,8 @@ func TestReasons(t *testing.T) {
 		c.change(&request)
 		proposal := mustPlan(t, request)[0]
 		expectEqual(t, proposal.Reason, c.reason)
-		expectEqual(t, proposal.PassedOver[0], PassedOver{[]string{"QR1"}, "QR1", c.obstacle})
+		expectEqual(t, proposal.PassedOver[0],
+			PassedOver{Flights: []string{"QR1"}, BlockedFlight: "QR1", Obstacle: c.obstacle})
 	}
 }
 
@@ -129,14 +146,14 @@ func TestPriority(t *testing.T) {
 func TestChangeOfTerminal(t *testing.T) {
 	request := sample()
 	request.Flights = []Flight{
-		{"out", Stop{"DOH", "", at(60)}, Stop{"FRA", "1", at(400)}, 2, false, 0},
-		{"on", Stop{"FRA", "2", at(500)}, Stop{"LHR", "4", at(600)}, 2, false, 0},
+		{ID: "out", Departure: stop("DOH", 60), Arrival: stop("FRA", 400).inTerminal("1"), SpareSeats: 2},
+		{ID: "on", Departure: stop("FRA", 500).inTerminal("2"), Arrival: stop("LHR", 600).inTerminal("4"), SpareSeats: 2},
 	}
 	request.ConnectionTimes = append(request.ConnectionTimes,
 		ConnectionTime{Airport: "FRA", FromTerminal: "1", ToTerminal: "2", PeopleMinutes: 50, BagMinutes: 90})
 	expectEqual(t, mustPlan(t, request)[0].BagTransfers, []BagTransfer{
-		{3, "out", Stop{"DOH", "", at(0)}, Stop{"DOH", "", at(60)}, 0},
-		{3, "on", Stop{"FRA", "1", at(400)}, Stop{"FRA", "2", at(500)}, 10},
+		{Bags: 3, ToFlight: "out", From: stop("DOH", 0), To: stop("DOH", 60), SpareMinutes: 0},
+		{Bags: 3, ToFlight: "on", From: stop("FRA", 400).inTerminal("1"), To: stop("FRA", 500).inTerminal("2"), SpareMinutes: 10},
 	})
 
 	request.Policy.MaxFlights = 1
@@ -146,8 +163,9 @@ func TestChangeOfTerminal(t *testing.T) {
 func TestStrandedCare(t *testing.T) {
 	request := sample()
 	request.Flights = nil
+	hotel := Shelter{Kind: Hotel, Rooms: 1, CheckIn: at(60), CheckOut: at(1380)}
 	expectEqual(t, mustPlan(t, request)[0].Waits, []Wait{
-		{"DOH", at(0), at(1440), 10, Shelter{Kind: Hotel, Rooms: 1, CheckIn: at(60), CheckOut: at(1380)}},
+		{Airport: "DOH", From: at(0), Until: at(1440), Meals: 10, Shelter: hotel},
 	})
 }
 

@@ -21,7 +21,9 @@ func busyHub(people, largestParty, mostSeats int) Request {
 	for number := range 151 {
 		for _, from := range terminals {
 			for _, to := range terminals {
-				request.ConnectionTimes = append(request.ConnectionTimes, ConnectionTime{airport(number), from, to, 45, 60, false})
+				request.ConnectionTimes = append(request.ConnectionTimes, ConnectionTime{
+					Airport: airport(number), FromTerminal: from, ToTerminal: to, PeopleMinutes: 45, BagMinutes: 60,
+				})
 			}
 		}
 	}
@@ -33,9 +35,13 @@ func busyHub(people, largestParty, mostSeats int) Request {
 		}
 		departs := random.Intn(48 * 60)
 		request.Flights = append(request.Flights, Flight{
-			ID:         fmt.Sprint("F", number),
-			Departure:  Stop{airport(from), terminals[random.Intn(2)], at(departs)},
-			Arrival:    Stop{airport(1 + random.Intn(150)), terminals[random.Intn(2)], at(departs + 60 + random.Intn(420))},
+			ID:        fmt.Sprint("F", number),
+			Departure: stop(airport(from), departs).inTerminal(terminals[random.Intn(2)]),
+			Arrival: Stop{
+				Airport:  airport(1 + random.Intn(150)),
+				Terminal: terminals[random.Intn(2)],
+				Time:     at(departs + 60 + random.Intn(420)),
+			},
 			SpareSeats: random.Intn(mostSeats + 1),
 		})
 	}
@@ -45,12 +51,12 @@ func busyHub(people, largestParty, mostSeats int) Request {
 		people -= size
 		party := Party{
 			ID:          fmt.Sprint("P", people),
-			Arrival:     Stop{airport(0), "1", landing},
+			Arrival:     Stop{Airport: airport(0), Terminal: "1", Time: landing},
 			Destination: airport(1 + random.Intn(20)),
 			CheckedBags: random.Intn(size + 1),
 		}
 		for range size {
-			party.Travelers = append(party.Travelers, Traveler{"Traveler", []string{airport(0)}, false})
+			party.Travelers = append(party.Travelers, Traveler{Name: "Traveler", MayEnterAt: []string{airport(0)}})
 		}
 		request.Parties = append(request.Parties, party)
 	}
@@ -203,8 +209,12 @@ func TestManyTiesAreCheap(t *testing.T) {
 			flight.Arrival.Airport = fmt.Sprint("A", 2+random.Intn(8))
 		}
 	}
-	request.Flights = append(request.Flights,
-		Flight{"last", Stop{"A9", "1", at(2800)}, Stop{"A1", "1", at(2900)}, 200, false, 0})
+	request.Flights = append(request.Flights, Flight{
+		ID:         "last",
+		Departure:  stop("A9", 2800).inTerminal("1"),
+		Arrival:    stop("A1", 2900).inTerminal("1"),
+		SpareSeats: 200,
+	})
 	for index := range request.Parties {
 		request.Parties[index].Destination = "A1"
 		request.Parties[index].Travelers[0].MayEnterAt = nil
