@@ -1,10 +1,6 @@
 package recovery
 
-import (
-	"errors"
-	"strings"
-	"testing"
-)
+import "testing"
 
 func TestBookingThatStands(t *testing.T) {
 	request := sample()
@@ -36,8 +32,5 @@ func TestBookingOnCancelledFlight(t *testing.T) {
 func TestBadBooking(t *testing.T) {
 	request := sample()
 	request.Parties[0].Booked = []string{"QR99"}
-	_, err := Plan(request)
-	if !errors.Is(err, ErrBadRequest) || !strings.Contains(err.Error(), "party Rao has flight QR99") {
-		t.Errorf("got %v, want a bad request that names the party and the flight", err)
-	}
+	expectBadRequest(t, request, "party Rao has flight QR99")
 }

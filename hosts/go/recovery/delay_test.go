@@ -1,9 +1,7 @@
 package recovery
 
 import (
-	"errors"
 	"math"
-	"strings"
 	"testing"
 )
 
@@ -31,8 +29,5 @@ func TestFlightWaitsForBags(t *testing.T) {
 func TestNegativeLimit(t *testing.T) {
 	request := sample()
 	request.Flights[1].MaxDelayMinutes = -1
-	_, err := Plan(request)
-	if !errors.Is(err, ErrBadRequest) || !strings.Contains(err.Error(), "flights[1].max_delay_minutes") {
-		t.Errorf("got %v, want a bad request that names the limit", err)
-	}
+	expectBadRequest(t, request, "flights[1].max_delay_minutes")
 }

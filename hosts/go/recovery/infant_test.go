@@ -1,10 +1,6 @@
 package recovery
 
-import (
-	"errors"
-	"strings"
-	"testing"
-)
+import "testing"
 
 func TestInfantWhoCannotEnterKeepsItsParentsInside(t *testing.T) {
 	proposals, err := PlanJSON([]byte(`{
@@ -44,9 +40,6 @@ func TestEachInfantNeedsALap(t *testing.T) {
 
 	for _, travelers := range [][]Traveler{{adult, infant, infant}, {infant}} {
 		request.Parties[0].Travelers = travelers
-		_, err := Plan(request)
-		if !errors.Is(err, ErrBadRequest) || !strings.Contains(err.Error(), "a lap of its own") {
-			t.Errorf("got %v, want a bad request that mentions laps", err)
-		}
+		expectBadRequest(t, request, "a lap of its own")
 	}
 }

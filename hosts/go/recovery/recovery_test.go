@@ -1,73 +1,14 @@
 package recovery
 
 import (
-	"errors"
 	"math"
 	"reflect"
+	"strconv"
 	"strings"
 	"sync"
 	"testing"
 	"time"
 )
-
-var landing = time.Date(2027, 1, 7, 23, 30, 0, 0, time.FixedZone("Doha", 3*60*60))
-
-// at returns the time that many minutes after the late flight lands.
-func at(minute int) time.Time { return landing.Add(time.Duration(minute) * time.Minute).UTC() }
-
-func stop(airport string, minute int) Stop { return Stop{Airport: airport, Time: at(minute)} }
-
-func (s Stop) inTerminal(terminal string) Stop {
-	s.Terminal = terminal
-	return s
-}
-
-func sample() Request {
-	return Request{
-		Now: landing,
-		Parties: []Party{{
-			ID: "Rao",
-			Travelers: []Traveler{
-				{Name: "Asha", MayEnterAt: []string{"DOH"}},
-				{Name: "ديف", MayEnterAt: []string{"DOH"}},
-			},
-			Arrival:     Stop{Airport: "DOH", Time: landing},
-			Destination: "LHR",
-			CheckedBags: 3,
-		}},
-		Flights: []Flight{
-			{ID: "QR1", Departure: stop("DOH", 90), Arrival: stop("LHR", 510).inTerminal("4"), SpareSeats: 1},
-			{ID: "QR3", Departure: stop("DOH", 600), Arrival: stop("LHR", 1020).inTerminal("4"), SpareSeats: 2},
-		},
-		ConnectionTimes: []ConnectionTime{{Airport: "DOH", PeopleMinutes: 45, BagMinutes: 60}},
-		Policy: Policy{
-			MaxFlights:          2,
-			FirstMealMinutes:    120,
-			MealIntervalMinutes: 300,
-			RestAfterMinutes:    480,
-			HotelTripMinutes:    60,
-			ShortestStayMinutes: 240,
-			GuestsPerRoom:       2,
-			StrandedCareMinutes: 1440,
-		},
-	}
-}
-
-func mustPlan(t *testing.T, request Request) []Proposal {
-	t.Helper()
-	proposals, err := Plan(request)
-	if err != nil {
-		t.Fatal(err)
-	}
-	return proposals
-}
-
-func expectEqual[T any](t *testing.T, got, want T) {
-	t.Helper()
-	if !reflect.DeepEqual(got, want) {
-		t.Errorf("got  %+v\nwant %+v", got, want)
-	}
-}
 
 func TestRoute(t *testing.T) {
 	proposal := mustPlan(t, sample())[0]
@@ -215,10 +156,7 @@ func TestBadRequests(t *testing.T) {
 	} {
 		request := sample()
 		spoil(&request)
-		_, err := Plan(request)
-		if !errors.Is(err, ErrBadRequest) || !strings.Contains(err.Error(), message) {
-			t.Errorf("got %v, want a bad request that mentions %q", err, message)
-		}
+		expectBadRequest(t, request, message)
 	}
 }
 
@@ -242,9 +180,7 @@ func TestCallsAtTheSameTime(t *testing.T) {
 func TestIDInLatin1(t *testing.T) {
 	request := sample()
 	request.Parties[0].ID = "M\xfcller"
-	if proposals, err := Plan(request); !errors.Is(err, ErrBadRequest) {
-		t.Errorf("got %+v and %v, want a bad request", proposals, err)
-	}
+	expectBadRequest(t, request, "UTF-8")
 }
 
 func TestTerminalsInLatin1AreNotMixedUp(t *testing.T) {
@@ -252,9 +188,7 @@ func TestTerminalsInLatin1AreNotMixedUp(t *testing.T) {
 	request := sample()
 	request.Parties[0].Arrival.Terminal, request.Flights[1].Departure.Terminal = "\xc4", "\xd6"
 	request.ConnectionTimes[0].FromTerminal, request.ConnectionTimes[0].ToTerminal = "\xc4", "\xc4"
-	if proposals, err := Plan(request); !errors.Is(err, ErrBadRequest) {
-		t.Errorf("got %+v and %v, want a bad request", proposals, err)
-	}
+	expectBadRequest(t, request, "UTF-8")
 }
 
 // textsIn returns every string inside a value, so a field that's added later is tried too.
@@ -286,9 +220,7 @@ func TestTextIsNeverChanged(t *testing.T) {
 		for _, bad := range []string{"\xfc", "\xe2\x82", "\xed\xa0\x80", "\xc0\x80"} {
 			text := texts()[index]
 			text.SetString(text.String() + bad)
-			if _, err := Plan(request); !errors.Is(err, ErrBadRequest) || !strings.Contains(err.Error(), "UTF-8") {
-				t.Errorf("%q gave %v, want a bad request that mentions UTF-8", text.String(), err)
-			}
+			t.Run(strconv.Quote(text.String()), func(t *testing.T) { expectBadRequest(t, request, "UTF-8") })
 		}
 	}
 

@@ -63,6 +63,13 @@ func busyHub(people, largestParty, mostSeats int) Request {
 	return request
 }
 
+func timePlan(t *testing.T, request Request) ([]Proposal, time.Duration) {
+	t.Helper()
+	started := time.Now()
+	proposals := mustPlan(t, request)
+	return proposals, time.Since(started)
+}
+
 func TestRealSizes(t *testing.T) {
 	for _, c := range []struct {
 		name                            string
@@ -75,9 +82,7 @@ func TestRealSizes(t *testing.T) {
 	} {
 		t.Run(c.name, func(t *testing.T) {
 			request := busyHub(c.people, c.largestParty, c.mostSeats)
-			started := time.Now()
-			proposals := mustPlan(t, request)
-			took := time.Since(started)
+			proposals, took := timePlan(t, request)
 
 			expectEqual(t, len(proposals), len(request.Parties))
 			booked, seated := map[string]int{}, 0
@@ -144,9 +149,8 @@ func TestThousandsArePlannedInSeconds(t *testing.T) {
 	} {
 		t.Run(c.name, func(t *testing.T) {
 			request := among(30, busyHub(c.people, c.largestParty, c.mostSeats))
-			started := time.Now()
-			proposals := mustPlan(t, request)
-			took, seated := time.Since(started), 0
+			proposals, took := timePlan(t, request)
+			seated := 0
 			for _, proposal := range proposals {
 				if len(proposal.Legs) > 0 {
 					seated += proposal.Seats
@@ -174,21 +178,15 @@ func TestTriesAreCheapInAnyLargeRequest(t *testing.T) {
 	}
 }
 
-func timePlan(t *testing.T, request Request) time.Duration {
-	started := time.Now()
-	mustPlan(t, request)
-	return time.Since(started)
-}
-
 // Comparing two plans takes the speed of the machine out of the test.
 func expectCheapTries(t *testing.T, request Request) {
-	withTries := timePlan(t, request)
+	_, withTries := timePlan(t, request)
 
 	// A party that's alone in its priority has nobody to choose before.
 	for index := range request.Parties {
 		request.Parties[index].Priority = -index
 	}
-	without := timePlan(t, request)
+	_, without := timePlan(t, request)
 
 	t.Logf("took %v with tries, and %v without", withTries, without)
 	if withTries > 40*without {
@@ -219,11 +217,11 @@ func TestManyTiesAreCheap(t *testing.T) {
 		request.Parties[index].Destination = "A1"
 		request.Parties[index].Travelers[0].MayEnterAt = nil
 	}
-	withTies := timePlan(t, request)
+	_, withTies := timePlan(t, request)
 
 	// If no wait earns a rest, no route is kinder than another.
 	request.Policy.RestAfterMinutes = 10_000
-	without := timePlan(t, request)
+	_, without := timePlan(t, request)
 
 	t.Logf("took %v with time inside, and %v without", withTies, without)
 	if withTies > 20*without {
@@ -281,11 +279,15 @@ func TestCancellingFlightsMovesJustTheirPeople(t *testing.T) {
 
 func TestNoRouteIsSoughtForThoseWhoKeepABooking(t *testing.T) {
 	request := busyHub(3000, 1, 100_000)
-	started := time.Now()
-	proposals := mustPlan(t, request)
-	without := time.Since(started)
+	proposals, without := timePlan(t, request)
 	booked := book(request, proposals)
-	withBookings := min(timePlan(t, booked), timePlan(t, booked), timePlan(t, booked))
+
+	// This plan is so quick that one pause would spoil its time, so the best of three counts.
+	times := make([]time.Duration, 3)
+	for run := range times {
+		_, times[run] = timePlan(t, booked)
+	}
+	withBookings := slices.Min(times)
 
 	t.Logf("took %v with bookings, and %v without", withBookings, without)
 	if withBookings > without/4 {
