@@ -22,7 +22,7 @@ import ./planner/rules {
   is_treated_fairly, is_unambiguous, is_workable, keeps_booking, last_micros, later_by,
   legs_counted_from, makes_booked, moves_every_bag, new_seats_on, now_for, seats_ahead, seats_for,
   seats_to_give, settles_booking, stands_with, time_inside_between, time_inside_during,
-  works_on_paper, would_make,
+  works_on_paper,
 }
 import ./planner/search { Network }
 import ./planner/seating { Seating, seat }

@@ -2,7 +2,7 @@
 
 part proofs/booking
 
-import ./request { Flight, Party, Request, SeatCount, Stop }
+import ./request { Party, Request, SeatCount, Stop }
 import ./rules {
   booked_flight, booked_landing, booking_stands, can_connect, gives_up, has_good_booking, holds,
   is_booked_through, is_missed_rightly, lacks_a_time, makes_booked, position_of, seats_given_up,

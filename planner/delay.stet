@@ -6,8 +6,8 @@ import ./booking { BadBooking, Booking, Bookings, first_missed, is_as_booked }
 import ./request { Party, Request }
 import ./rules {
   after_delay, are_asked, are_most_asked, asks_for, booked_delay, booked_flight, booked_landing,
-  booking_stands, break_no_booking, has_good_booking, in_micros, is_unambiguous, later_by,
-  makes_booked, may_wait, position_of, stands_with, would_make,
+  booking_stands, break_no_booking, has_good_booking, in_micros, is_unambiguous, later_by, may_wait,
+  position_of, stands_with, would_make,
 }
 import ./timetable { Timetable, minutes_short }
 

@@ -2,7 +2,6 @@
 
 import ../recovery { plan }
 import ../planner/care { Hotel, Shelter, TerminalPlace }
-import ../planner/proposal { Proposal }
 import ../planner/request { Airport, Party, Policy, Request }
 import ../planner/samples { at, flight, party, policy, request_with }
 
